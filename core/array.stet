@@ -1,0 +1,197 @@
+// Writes stripes to a set of disks, and reads them back, repairing what it finds wrong.
+import ./disk { Disk }
+import ./layout { Geometry, RecordSize }
+import ./parity { Cell, Columns, checksum }
+
+// Finds a record, and says whether what was found is right. The checksum covers the record and the
+// zeros that fill its last sector.
+pub data Pointer { start: Size, size: RecordSize, checksum: u64 }
+
+// What has been seen of one disk. Each count is of stripes.
+pub data Health {
+  // The disk has missed writes, so it can't stand in for another until it's rebuilt.
+  is_stale: Bool = false,
+  // The disk was online, but couldn't read a sector.
+  read_errors: Int = 0,
+  // The disk returned wrong bytes, and wasn't stale.
+  checksum_errors: Int = 0,
+  // The disk's part of the stripe was rewritten.
+  repairs: Int = 0,
+}
+
+pub data Member { disk: Disk, health: Health = Health {} }
+
+// A disk that fails a write is taken offline, so a disk that's still online after a series of
+// writes has taken them all.
+pub fn Member.write(edit self, sector: Size, bytes: [u8]) -> ignorable Bool {
+  if @disk.write(sector, bytes) { return true }
+  @disk.unplug()
+  @health.is_stale = true
+  false
+}
+
+pub type Array {
+  pub readonly geometry: Geometry,
+  pub members: List<Member>,
+  // These are kept between calls only to save allocating them.
+  buffer: List<u8> = [],
+  as_found: List<u8> = [],
+}
+
+pub fn Array.new(geometry: Geometry, take disks: List<Disk>) -> Array {
+  require disks.size == geometry.disks
+
+  var members = List<Member>()
+  for disk in take disks { members.push(Member { disk }) }
+  Array { geometry, members }
+}
+
+fn columns_of(geometry: Geometry, size: RecordSize) -> Columns {
+  Columns { shape: geometry.shape(size), sector_size: geometry.sector_size }
+}
+
+// Writes a record as a whole stripe. A disk that doesn't take its part is marked as stale.
+pub fn Array.write(edit self, start: Size, record: [u8]) -> Pointer {
+  claim Disk.read never called
+
+  columns = columns_of(@geometry, record.size)
+  parity_size = columns.parity_size()
+  @buffer.grow_to(columns.total_size(), 0)
+  edit stripe = @buffer[..columns.total_size()]
+  sum = if parity_size + record.size == stripe.size {
+    write_columns(@geometry, edit @members, start, columns, record, edit stripe[..parity_size])
+  } else {
+    stripe[parity_size..parity_size + record.size].copy_from(record)
+    stripe[parity_size + record.size..].fill(0)
+    write_columns(
+      @geometry,
+      edit @members,
+      start,
+      columns,
+      stripe[parity_size..],
+      edit stripe[..parity_size],
+    )
+  }
+
+  Pointer { start, size: record.size, checksum: sum }
+}
+
+// Returns the data's checksum.
+fn write_columns(
+  geometry: Geometry,
+  edit members: [Member],
+  start: Size,
+  columns: Columns,
+  data: [u8],
+  edit scratch: [u8],
+) -> u64 {
+  parity.compute(columns, data, edit scratch)
+  for column in 0..columns.shape.width {
+    top = geometry.locate_column(start, column)
+    at = columns.start(column) - scratch.size
+    bytes = if column == 0 { scratch[..] } else { data[at..at + columns.size(column)] }
+    members[top.disk].write(top.sector, bytes)
+  }
+
+  checksum(data)
+}
+
+// Whether a read looks at the parity of a stripe whose data is sound.
+pub type Depth = data_only | with_parity
+
+// Passes the record to `receive`, or returns false if the stripe is too damaged to recover.
+pub fn Array.read(edit self, pointer: Pointer, depth: Depth, receive: fn([u8])) -> Bool {
+  claim never uses Disk.write except [repair_column]
+
+  columns = columns_of(@geometry, pointer.size)
+  @buffer.grow_to(columns.total_size(), 0)
+  edit stripe = @buffer[..columns.total_size()]
+  var missing = List<Cell>()
+  for column in 1..columns.shape.width {
+    read_column(@geometry, edit @members, pointer, column, edit stripe, edit missing)
+  }
+
+  is_sound = depth is :data_only
+    and missing.is_empty()
+    and checksum(stripe[columns.parity_size()..]) == pointer.checksum
+  if not is_sound {
+    read_column(@geometry, edit @members, pointer, 0, edit stripe, edit missing)
+    @as_found.clear()
+    @as_found.extend(stripe)
+    suspect = stale_column(@geometry, @members, pointer)
+    if not parity.recover(columns, edit stripe, missing, pointer.checksum, suspect) { return false }
+    for column in 0..columns.shape.width {
+      is_missing = missing.any(cell => cell.column == column)
+      repair_column(@geometry, edit @members, pointer, column, stripe, @as_found, is_missing)
+    }
+  }
+
+  receive(record_in(stripe[columns.parity_size()..], pointer))
+  true
+}
+
+fn record_in(data: [u8], pointer: Pointer) -> [u8] {
+  proved require checksum(data) == pointer.checksum
+
+  data[..pointer.size]
+}
+
+// Reads a column into its place in `stripe`, and lists the sectors that couldn't be read.
+fn read_column(
+  geometry: Geometry,
+  edit members: [Member],
+  pointer: Pointer,
+  column: Size,
+  edit stripe: [u8],
+  edit missing: List<Cell>,
+) {
+  columns = columns_of(geometry, pointer.size)
+  top = geometry.locate_column(pointer.start, column)
+  edit member = members[top.disk]
+  edit into = stripe[columns.start(column)..][..columns.size(column)]
+  if member.disk.read(top.sector, edit into) { return }
+  if member.disk.is_online { member.health.read_errors += 1 }
+
+  // The column's other sectors may be needed to recover a loss on another disk.
+  for row in 0..columns.shape.height(column) {
+    if not member.disk.read(top.sector + row, edit into.chunk(row, geometry.sector_size)) {
+      missing.push(Cell { column, row })
+    }
+  }
+}
+
+// Rewrites a column from the recovered stripe, if it was missing or wrong.
+fn repair_column(
+  geometry: Geometry,
+  edit members: [Member],
+  pointer: Pointer,
+  column: Size,
+  stripe: [u8],
+  as_found: [u8],
+  is_missing: Bool,
+) {
+  proved require checksum(stripe[columns_of(geometry, pointer.size).parity_size()..])
+    == pointer.checksum
+
+  columns = columns_of(geometry, pointer.size)
+  top = geometry.locate_column(pointer.start, column)
+  edit member = members[top.disk]
+  if not member.disk.is_online { return }
+  at = columns.start(column)
+  right = stripe[at..at + columns.size(column)]
+  if not is_missing {
+    if right == as_found[at..at + right.size] { return }
+    if not member.health.is_stale { member.health.checksum_errors += 1 }
+  }
+
+  if member.write(top.sector, right) { member.health.repairs += 1 }
+}
+
+// The first of the stripe's columns that's on a stale disk.
+fn stale_column(geometry: Geometry, members: [Member], pointer: Pointer) -> Size? {
+  for column in 0..geometry.shape(pointer.size).width {
+    if members[geometry.locate_column(pointer.start, column).disk].health.is_stale { return column }
+  }
+
+  none
+}
