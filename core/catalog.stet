@@ -1,0 +1,211 @@
+// The names and pieces of all the files, and the changes that can be made to them.
+//
+// On disk, the catalog is a series of changes that build it from nothing. Each is a byte for its
+// kind, and then its fields in order. Numbers are little-endian, and a name or a list follows its
+// 64-bit length.
+import cursor { Cursor }
+import sorted { SortedMap }
+import ./array { Pointer }
+import ./errors { Error }
+import ./file { File, Piece }
+import ./layout { RecordSize }
+
+pub type Change =
+  | put(Text, List<Piece>)
+  | patch(Text, Size, List<Piece>)
+  | truncate(Text, Size)
+  | rename(Text, Text)
+  | remove(Text)
+
+pub type Catalog {
+  pub readonly files: SortedMap<Text, File> = SortedMap(),
+  // The size of what `snapshot` would return.
+  pub readonly snapshot_size: Size = 0,
+}
+
+pub fn Catalog.new() -> Catalog { Catalog {} }
+
+pub fn Catalog.find(self, name: Str) -> read File fails Error {
+  @files.get(name) else fail :not_found(name)
+}
+
+// Fails if a change can't be applied.
+pub fn Catalog.check(self, change: Change) fails Error {
+  match change {
+    :put(_, _) => {}
+    :patch(name, at, _) | :truncate(name, at) => if at > @find(name).size() { fail :past_end }
+    :rename(name, _) | :remove(name) => _ = @find(name)
+  }
+}
+
+// Applies a change that has been checked, and returns the pieces that are no longer in use.
+pub fn Catalog.apply(edit self, take change: Change) -> List<Piece> {
+  match take change {
+    :put(name, pieces) => @put(name, File { pieces })
+    :patch(name, at, pieces) => @splice(name, at, pieces.last()?.end() else at, pieces)
+    :truncate(name, size) => @splice(name, size, Size.largest(), [])
+    :rename(from, to) => @put(to, @remove(from))
+    :remove(name) => @remove(name).pieces
+  }
+}
+
+fn Catalog.put(edit self, take name: Text, take file: File) -> List<Piece> {
+  overhead = entry_overhead + name.size
+  @snapshot_size += overhead + file.pieces.size * piece_size
+  replaced = @files.put(name, file) else return []
+  @snapshot_size -= overhead + replaced.pieces.size * piece_size
+  replaced.pieces
+}
+
+fn Catalog.remove(edit self, name: Str) -> File {
+  file = @files.remove(name) else panic("the change was checked")
+  @snapshot_size -= entry_overhead + name.size + file.pieces.size * piece_size
+  file
+}
+
+fn Catalog.splice(edit self, name: Str, from: Size, to: Size, pieces: [Piece]) -> List<Piece> {
+  edit file = @files.get(name) else panic("the change was checked")
+  before = file.pieces.size
+  dropped = file.splice(from, to, pieces)
+  @snapshot_size += (file.pieces.size - before) * piece_size
+  dropped
+}
+
+// The shortest series of changes that builds this catalog.
+pub fn Catalog.snapshot(self) -> List<u8> {
+  var out = List<u8>()
+  out.reserve(@snapshot_size)
+  for entry in @files.iter() { encode_put(edit out, entry.key, entry.value.pieces) }
+  out
+}
+
+// The most that `snapshot_size` can be after a change whose encoding has this size. A patch can
+// also split one piece in two.
+pub fn Catalog.snapshot_size_after(self, change_size: Size) -> Size {
+  @snapshot_size + change_size + piece_size
+}
+
+// Builds the catalog from a series of changes. Returns none if they aren't ones that a pool makes.
+pub fn Catalog.replay(changes: [u8]) -> Catalog? {
+  var catalog = Catalog {}, input = cursor.new(changes)
+  while not input.is_at_end() {
+    decreases input.remaining()
+
+    change = decode(edit input) catch _ { return none }
+    catalog.check(change) catch _ { return none }
+    _ = catalog.apply(change)
+  }
+
+  catalog
+}
+
+pub const pointer_size = 20
+const piece_size = 8 + pointer_size
+const entry_overhead = 1 + 8 + 8  // The kind, and the lengths of the name and the pieces.
+
+table Kind {
+  put
+  patch
+  truncate
+  rename
+  remove
+}
+
+pub fn Change.encode(self) -> List<u8> {
+  var out = List<u8>()
+  match self {
+    :put(name, pieces) => encode_put(edit out, name, pieces)
+    :patch(name, at, pieces) => {
+      encode_head(edit out, :patch, name)
+      out.put_le64(u64(at))
+      encode_pieces(edit out, pieces)
+    }
+    :truncate(name, size) => {
+      encode_head(edit out, :truncate, name)
+      out.put_le64(u64(size))
+    }
+    :rename(from, to) => {
+      encode_head(edit out, :rename, from)
+      encode_name(edit out, to)
+    }
+    :remove(name) => encode_head(edit out, :remove, name)
+  }
+
+  out
+}
+
+fn encode_put(edit out: List<u8>, name: Str, pieces: [Piece]) {
+  encode_head(edit out, :put, name)
+  encode_pieces(edit out, pieces)
+}
+
+fn encode_head(edit out: List<u8>, kind: Kind, name: Str) {
+  out.push(u8(Int(kind)))
+  encode_name(edit out, name)
+}
+
+fn encode_name(edit out: List<u8>, name: Str) {
+  out.put_le64(u64(name.size))
+  out.extend(name)
+}
+
+// Offsets are left out, since each piece begins where the last one ended.
+fn encode_pieces(edit out: List<u8>, pieces: [Piece]) {
+  out.put_le64(u64(pieces.size))
+  for piece in pieces {
+    out.put_le32(u32(piece.skip))
+    out.put_le32(u32(piece.size))
+    encode_pointer(edit out, piece.pointer)
+  }
+}
+
+// No record is empty, so a size of zero stands for none.
+pub fn encode_pointer(edit out: List<u8>, pointer: Pointer?) {
+  out.put_le64(u64(pointer?.start else 0))
+  out.put_le32(u32(pointer?.size else 0))
+  out.put_le64(pointer?.checksum else 0)
+}
+
+pub data Malformed {}
+
+fn decode(edit input: Cursor) -> Change {
+  kind = Kind.all.get(input.u8()) else fail Malformed {}
+  name = decode_name(edit input)
+  match kind {
+    :put => :put(name, decode_pieces(edit input, 0))
+    :patch => {
+      at = decode_size(edit input)
+      :patch(name, at, decode_pieces(edit input, at))
+    }
+    :truncate => :truncate(name, decode_size(edit input))
+    :rename => :rename(name, decode_name(edit input))
+    :remove => :remove(name)
+  }
+}
+
+pub fn decode_size(edit input: Cursor) -> Size { Size.of(input.le64()) else fail Malformed {} }
+
+fn decode_name(edit input: Cursor) -> Text {
+  input.bytes(decode_size(edit input)).utf8() else fail Malformed {}
+}
+
+fn decode_pieces(edit input: Cursor, from: Size) -> List<Piece> {
+  var pieces = List<Piece>(), offset = from
+  for _ in 0..decode_size(edit input) {
+    skip = Int(input.le32())
+    size = RecordSize.of(input.le32()) else fail Malformed {}
+    pointer = decode_pointer(edit input) else fail Malformed {}
+    if skip + size > pointer.size { fail Malformed {} }
+    pieces.push(Piece { offset, skip, size, pointer })
+    offset = Size.of(offset + size) else fail Malformed {}
+  }
+
+  pieces
+}
+
+pub fn decode_pointer(edit input: Cursor) -> Pointer? {
+  start = decode_size(edit input)
+  size = input.le32()
+  checksum = input.le64()
+  Pointer { start, size: try RecordSize.of(size), checksum }
+}
