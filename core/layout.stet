@@ -85,6 +85,22 @@ pub data Usage { data: Int = 0, parity: Int = 0, padding: Int = 0 }
 
 pub fn Usage.total(self) -> Int { @data + @parity + @padding }
 
+pub fn Usage.plus(self, other: Usage) -> Usage {
+  Usage {
+    data: @data + other.data,
+    parity: @parity + other.parity,
+    padding: @padding + other.padding,
+  }
+}
+
+pub fn Usage.minus(self, other: Usage) -> Usage {
+  Usage {
+    data: @data - other.data,
+    parity: @parity - other.parity,
+    padding: @padding - other.padding,
+  }
+}
+
 pub fn Geometry.usage(self, size: RecordSize) -> Usage {
   shape = @shape(size)
   tail = shape.data_sectors * @sector_size - size
