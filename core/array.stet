@@ -38,12 +38,16 @@ pub type Array {
   as_found: List<u8> = [],
 }
 
-pub fn Array.new(geometry: Geometry, take disks: List<Disk>) -> Array {
-  require disks.size == geometry.disks
+pub fn Array.new(geometry: Geometry, take members: List<Member>) -> Array {
+  require members.size == geometry.disks
 
-  var members = List<Member>()
-  for disk in take disks { members.push(Member { disk }) }
   Array { geometry, members }
+}
+
+pub fn Array.into_disks(take self) -> List<Disk> {
+  var disks = List<Disk>()
+  for member in take @members { disks.push(take member.disk) }
+  disks
 }
 
 fn columns_of(geometry: Geometry, size: RecordSize) -> Columns {

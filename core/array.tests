@@ -6,7 +6,7 @@ type SmallRecord = Int where 1 <= it <= 9000
 
 fn array_of(disks: Disks) -> Array {
   geometry = Geometry { disks, sectors_per_disk: 20, sector_size: 512 }
-  Array.new(geometry, List.filled(disks, Disk.new(20)))
+  Array.new(geometry, List.filled(disks, Member { disk: Disk.new(20) }))
 }
 
 fn noise(size: Size) -> List<u8> {

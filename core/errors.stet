@@ -5,6 +5,18 @@ pub type Error =
   | not_found(Text)
   // The offset is beyond the end of the file.
   | past_end
+  // There isn't room. No file has changed.
+  | full
+  // These files have more damage than parity can undo.
+  | damaged(List<Text>)
+  // So does the list of files.
+  | damaged_catalog
+  // The disk at this position is offline, and the pool can't do this without it. Nothing has
+  // changed.
+  | offline(Size)
+  // Disks went offline during this change or an earlier one, which may or may not have been made.
+  // Files can still be read. To find out, and to make more changes, close the pool and open it.
+  | interrupted
   // The disk at this position is too small, or has another sector size.
   | unsuitable_disk(Size)
   // The disk at this position belongs to another pool, or to another position.
@@ -19,6 +31,11 @@ Error is Shown {
     match self {
       :not_found(name) => "there's no file named {name}"
       :past_end => "that's beyond the end of the file"
+      :full => "the pool is full"
+      :damaged(names) => "too damaged to recover: {names.join(", ")}"
+      :damaged_catalog => "the list of files is too damaged to recover"
+      :offline(at) => "disk {at} is offline, and the pool can't do this without it"
+      :interrupted => "disks failed during a change, so the pool has to be opened again"
       :unsuitable_disk(at) => "disk {at} is too small, or has another sector size"
       :misplaced_disk(at) => "disk {at} belongs to another pool, or to another position"
       :wrong_disk_count => "a pool has from 3 to 255 disks, and always the same number"

@@ -1,4 +1,5 @@
 import random
+import ./array { Member }
 import ./disk { Disk }
 import ./layout { DiskCount }
 
@@ -12,7 +13,7 @@ test "what's appended loads again, and costs no more than the worst case" (
   seed: Int,
 ) {
   geometry = Geometry { disks, sectors_per_disk: 100, sector_size: 512 }
-  var array = Array.new(geometry, List.filled(disks, Disk.new(100)))
+  var array = Array.new(geometry, List.filled(disks, Member { disk: Disk.new(100) }))
   var rng = random.new(seed)
 
   // These leave holes of every size, down to nothing but the smallest.
@@ -40,7 +41,7 @@ test "what's appended loads again, and costs no more than the worst case" (
 
 test "a journal with a lost block doesn't load" {
   geometry = Geometry { disks: 3, sectors_per_disk: 9, sector_size: 512 }
-  var array = Array.new(geometry, List.filled(3, Disk.new(9)))
+  var array = Array.new(geometry, List.filled(3, Member { disk: Disk.new(9) }))
   var ledger = Ledger.of(geometry, [], []) else panic("nothing is in use")
   var journal = Journal.new()
   for _ in 0..2 { journal.append(edit array, edit ledger, 512, "change") }

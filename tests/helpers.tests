@@ -1,0 +1,33 @@
+import random
+import stripefs { Disk, Pool }
+
+pub fn new_pool(disks: Size = 5, sectors: Size = 64, record_size: Int = 4096) -> Pool {
+  Pool.format(List.filled(disks, Disk.new(sectors)), record_size)
+}
+
+// Bytes that are the same each time, and unlike those of another size or seed.
+pub fn noise(size: Size, seed: Int = 0) -> List<u8> {
+  var rng = random.stream(seed, size)
+  rng.bytes(size)
+}
+
+pub fn contents_of(edit pool: Pool) -> Map<Text, List<u8>> {
+  var files = Map<Text, List<u8>>()
+  for name in pool.names() { files[name] = pool.read(name) }
+  files
+}
+
+pub fn sectors_read(pool: Pool) -> Int { pool.close().sum(disk => disk.sectors_read) }
+pub fn sectors_written(pool: Pool) -> Int { pool.close().sum(disk => disk.sectors_written) }
+
+// Expects these files with each disk missing in turn, both at once and after opening the pool
+// again.
+pub fn expect_survives_any_loss(pool: Pool, files: Map<Text, List<u8>>) {
+  for lost in 0..pool.disk_count() {
+    var degraded = copy pool
+    degraded.disk(lost).unplug()
+    expect contents_of(edit degraded) == files
+    degraded = Pool.open(degraded.close())
+    expect contents_of(edit degraded) == files
+  }
+}
