@@ -150,11 +150,45 @@ pub fn Pool.write(edit self, name: Str, contents: [u8]) fails Error {
   @commit(:put(name, @store(0, contents)))
 }
 
+// Writes over part of a file, which grows if the bytes run past its end. A record that's only
+// partly covered keeps its whole stripe.
+pub fn Pool.write_at(edit self, name: Str, offset: Size, bytes: [u8]) fails Error {
+  claim simulated.Disk.read never called
+
+  if offset > @catalog.find(name).size() { fail :past_end }
+  @prepare()
+  @commit(:patch(name, offset, @store(offset, bytes)))
+}
+
+// Adds to the end of a file that exists.
+pub fn Pool.append(edit self, name: Str, bytes: [u8]) fails Error {
+  claim simulated.Disk.read never called
+
+  @write_at(name, @catalog.find(name).size(), bytes)
+}
+
+// Keeps the first `size` bytes of a file, which has to have that many.
+pub fn Pool.truncate(edit self, name: Str, size: Size) fails Error {
+  claim simulated.Disk.read never called
+
+  @change_catalog(:truncate(name, size))
+}
+
+// Replaces any file that has the new name.
+pub fn Pool.rename(edit self, from: Str, to: Str) fails Error {
+  claim simulated.Disk.read never called
+
+  @change_catalog(:rename(from, to))
+}
+
 // This works however full the pool is.
 pub fn Pool.remove(edit self, name: Str) fails Error {
   claim simulated.Disk.read never called
 
-  change = Change.remove(name)
+  @change_catalog(:remove(name))
+}
+
+fn Pool.change_catalog(edit self, take change: Change) fails Error {
   @catalog.check(change)
   @prepare()
   @commit(change)

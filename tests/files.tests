@@ -67,3 +67,45 @@ test "the sizes of disks, sectors and records may be odd ones" {
   pool.write("photo", noise(15_000))
   expect_survives_any_loss(pool, Map.of_pairs([("photo", noise(15_000))]))
 }
+
+test "part of a file can be changed without reading anything, even with a disk missing" {
+  var pool = new_pool(), expected = noise(10_000)
+  pool.write("photo", expected)
+  pool.disk(each(0..5)).unplug()
+  for (offset, size) in [(100, 10), (4000, 200), (105, 1), (9990, 30), (0, 0)] {
+    pool.write_at("photo", offset, noise(size))
+    expected.replace_range(offset, min(offset + size, expected.size), noise(size))
+  }
+
+  pool.truncate("photo", 10_010)
+  pool.append("photo", "end")
+  expect sectors_read(pool) == 0
+  expect pool.read("photo") == concat([expected[..10_010], "end"])
+  pool = Pool.open(pool.close())
+  expect pool.read("photo") == concat([expected[..10_010], "end"])
+}
+
+test "a stripe that's split into many pieces is read once" {
+  var pool = new_pool()
+  pool.write("text", noise(4096))
+  for at in 1..=10 { pool.write_at("text", at * 100, "!") }
+  _ = pool.read("text")
+  expect sectors_read(pool) == 8 + 10
+}
+
+test "a file can't be given a gap" {
+  var pool = new_pool()
+  pool.write("text", "abc")
+  expect pool.write_at("text", 4, "e") fails :past_end
+  expect pool.truncate("text", 4) fails :past_end
+  expect pool.append("other", "e") fails :not_found("other")
+}
+
+test "a rename replaces its target, and a file can be renamed to itself" {
+  var pool = new_pool()
+  for name in ["old", "new"] { pool.write(name, name) }
+  pool.rename("new", "old")
+  pool.rename("old", "old")
+  expect pool.rename("new", "old") fails :not_found("new")
+  expect_survives_any_loss(pool, Map.of_pairs([("old", copy "new".bytes)]))
+}
