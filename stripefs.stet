@@ -18,6 +18,7 @@ pub type Disk = simulated.Disk
 pub type Error = errors.Error
 pub type RecordSize = layout.RecordSize
 pub type SectorSize = layout.SectorSize
+pub type Usage = layout.Usage
 
 pub const default_record_size = 128 * 1024
 
@@ -151,7 +152,7 @@ pub fn Pool.write(edit self, name: Str, contents: [u8]) fails Error {
 }
 
 // Writes over part of a file, which grows if the bytes run past its end. A record that's only
-// partly covered keeps its whole stripe.
+// partly covered keeps its whole stripe, as `Space.overwritten` shows.
 pub fn Pool.write_at(edit self, name: Str, offset: Size, bytes: [u8]) fails Error {
   claim simulated.Disk.read never called
 
@@ -192,6 +193,41 @@ fn Pool.change_catalog(edit self, take change: Change) fails Error {
   @catalog.check(change)
   @prepare()
   @commit(change)
+}
+
+// Where the disks' bytes are. The fields from `files` to `free` add up to `total`.
+pub data Space {
+  total: Int,
+  // The files' stripes. Their data is the sum of the files' sizes.
+  files: Usage,
+  // Bytes that were written over or cut off, in stripes that are still partly in use. Writing the
+  // file again frees them.
+  overwritten: Int,
+  // The stripes that hold names and pointers.
+  catalog: Usage,
+  labels: Int,
+  // The last sector, if an odd number would be left for stripes.
+  unusable: Int,
+  free: Int,
+  // What's left of `free` and `catalog` after holding back room for the catalog to be rewritten. A
+  // write takes its data, parity and padding from this, and a few sectors for its entry.
+  available: Int,
+}
+
+pub fn Pool.space(self) -> Space {
+  geometry = @label.geometry
+  sector = geometry.sector_size
+  free = @ledger.free_sectors()
+  Space {
+    total: geometry.disks * geometry.sectors_per_disk * sector,
+    files: Usage { ..@ledger.files, data: @ledger.files.data - @ledger.overwritten },
+    overwritten: @ledger.overwritten,
+    catalog: @journal.usage,
+    labels: geometry.disks * sector,
+    unusable: (geometry.disks * (geometry.sectors_per_disk - 1) - geometry.capacity()) * sector,
+    free: free * sector,
+    available: (free + @journal_sectors() - @held_back(@catalog.snapshot_size)) * sector,
+  }
 }
 
 // Every change begins here.

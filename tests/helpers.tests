@@ -31,3 +31,10 @@ pub fn expect_survives_any_loss(pool: Pool, files: Map<Text, List<u8>>) {
     expect contents_of(edit degraded) == files
   }
 }
+
+pub fn accounts_for_every_byte(pool: Pool) -> Bool {
+  space = pool.space()
+  used = space.files.total() + space.overwritten + space.catalog.total()
+  used + space.labels + space.unusable + space.free == space.total
+    and 0 <= space.available <= space.free + space.catalog.total()
+}
