@@ -4,7 +4,7 @@
 pub module
 
 import sorted
-import ./core/array { Array, Member }
+import ./core/array { Array, Member, Pointer }
 import ./core/catalog { Catalog, Change }
 import ./core/disk as simulated
 import ./core/errors
@@ -16,6 +16,7 @@ import ./core/ledger { Ledger }
 
 pub type Disk = simulated.Disk
 pub type Error = errors.Error
+pub type Health = array.Health
 pub type RecordSize = layout.RecordSize
 pub type SectorSize = layout.SectorSize
 pub type Usage = layout.Usage
@@ -63,10 +64,7 @@ pub fn Pool.format(take disks: List<Disk>, record_size: RecordSize = default_rec
 pub fn Pool.open(take disks: List<Disk>) -> Pool fails Error {
   var members = members_of(disks)
   newest = label.read_newest(edit members)
-  if members.count(member => not member.disk.is_online) > 1 {
-    fail :offline(first_offline(members) else panic("some are offline"))
-  }
-
+  require_one_offline_at_most(members)
   load(newest, members)
 }
 
@@ -77,13 +75,13 @@ fn members_of(take disks: List<Disk>) -> List<Member> {
 }
 
 fn load(newest: Label, take members: List<Member>) -> Pool fails Error {
-  var array = Array.new(newest.geometry, members)
-  (loaded, changes) = journal.load(edit array, newest.head) else fail :damaged_catalog
+  var disks = Array.new(newest.geometry, members)
+  (loaded, changes) = journal.load(edit disks, newest.head) else fail :damaged_catalog
   catalog = Catalog.replay(changes) else fail :damaged_catalog
   var stripes = List<LiveStripe>()
   for entry in catalog.files.iter() { stripes.append(entry.value.stripes()) }
   ledger = Ledger.of(newest.geometry, loaded.blocks, stripes) else fail :damaged_catalog
-  var pool = Pool { array, label: newest, journal: loaded, catalog, ledger }
+  var pool = Pool { array: disks, label: newest, journal: loaded, catalog, ledger }
   if not pool.has_room_for_journal() { fail :damaged_catalog }
 
   // A disk that's away may hold an unfinished change, one generation ahead. Going two ahead keeps
@@ -105,6 +103,13 @@ pub fn Pool.disk(self, at: Size) -> edit Disk {
   @array.members[at].disk
 }
 
+// What has been seen of the disk at a position since the pool was opened.
+pub fn Pool.health(self, at: Size) -> Health {
+  require at < @disk_count()
+
+  @array.members[at].health
+}
+
 // The names of the files that begin with a prefix, in order of their bytes.
 pub fn Pool.names(self, prefix: Str = "") -> List<Text> {
   sorted.with_prefix(@catalog.files.iter(), prefix).map((name, _) => name)
@@ -123,6 +128,8 @@ pub fn Pool.read(edit self, name: Str) -> List<u8> fails Error {
 // Fills `into` from an offset in a file, or as much of it as the file reaches, and returns how many
 // bytes that was.
 pub fn Pool.read_at(edit self, name: Str, offset: Size, edit into: [u8]) -> Size fails Error {
+  claim never uses simulated.Disk.write except [array.repair_column]
+
   found = @catalog.find(name)
   if offset > found.size() { fail :past_end }
   size = min(into.size, found.size() - offset)
@@ -230,20 +237,115 @@ pub fn Pool.space(self) -> Space {
   }
 }
 
+// Puts a new disk at a position, whatever it held, and rebuilds it. If the rebuild fails, the disk
+// stays, and is stale.
+pub fn Pool.replace_disk(edit self, at: Size, take disk: Disk) -> ignorable Walk fails Error {
+  require at < @disk_count()
+
+  if @is_interrupted { fail :interrupted }
+  if not label.suits(disk, @label.geometry) { fail :unsuitable_disk(at) }
+
+  // A disk that works may hold the only copy of what another has lost.
+  if @array.members[at].disk.is_online and is_needed(@array.members, at) { fail :still_needed(at) }
+
+  var member = Member { disk, health: Health { is_stale: true } }
+  if not label.erase(edit member) { fail :offline(at) }
+  @array.members[at] = member
+  @rebuild()
+}
+
+// Brings stale disks up to date, by walking the live files and visiting the stripes that have a
+// part on one. Every disk has to be online. If files are lost, it rebuilds the rest and fails with
+// their names, and the disks stay stale until you remove or rewrite those and call it again.
+pub fn Pool.rebuild(edit self) -> ignorable Walk fails Error {
+  if first_offline(@array.members) is some(at) { fail :offline(at) }
+  walk = @walk(:stale_stripes)
+  if first_offline(@array.members) is some(at) { fail :offline(at) }
+  walk
+}
+
+// Checks the data and parity of every stripe that's in use, and repairs what it can. If files are
+// lost, it fails with their names once it has done the rest.
+pub fn Pool.scrub(edit self) -> ignorable Walk fails Error { @walk(:all_stripes) }
+
+// What a rebuild or a scrub did. A repair rewrites one disk's part of one stripe.
+pub data Walk { stripes: Int, repairs: Int }
+
+type Scope = stale_stripes | all_stripes
+
+fn Pool.walk(edit self, scope: Scope) -> Walk fails Error {
+  @require_usable()
+  repairs_before = @repairs()
+  var stripes = 0, lost = List<Text>()
+  for entry in @catalog.files.iter() {
+    pointers = entry.value.stripes().map(stripe => stripe.pointer)
+    if not mend(edit @array, pointers, scope, edit stripes) { lost.push(entry.key) }
+  }
+
+  is_journal_sound = mend(edit @array, @journal.blocks, scope, edit stripes)
+
+  // With two disks gone, a stripe that can't be read may not be lost at all.
+  @require_usable()
+
+  // The catalog is all in memory, so it can be written again.
+  if not is_journal_sound { @compact() }
+  if lost.is_empty() {
+    for edit member in @array.members {
+      if member.disk.is_online { member.health.is_stale = false }
+    }
+  }
+
+  @write_labels(@label.generation + 1)
+  if not lost.is_empty() { fail :damaged(lost) }
+  Walk { stripes, repairs: @repairs() - repairs_before }
+}
+
+// Repairs each stripe that's in scope, and returns false if any is beyond repair.
+fn mend(edit disks: Array, pointers: [Pointer], scope: Scope, edit visited: Int) -> Bool {
+  claim never uses simulated.Disk.write except [array.repair_column]
+
+  var is_sound = true
+  for pointer in pointers {
+    if scope is :stale_stripes and not disks.touches_stale_disk(pointer) { continue }
+    visited += 1
+    if not disks.read(pointer, :with_parity, _ => {}) { is_sound = false }
+  }
+
+  is_sound
+}
+
+fn Pool.repairs(self) -> Int { @array.members.sum(member => member.health.repairs) }
+
+fn Pool.require_usable(self) fails Error {
+  if @is_interrupted { fail :interrupted }
+  require_one_offline_at_most(@array.members)
+}
+
+fn require_one_offline_at_most(members: [Member]) fails Error {
+  if first_offline(members) is some(at) and first_offline(members[at + 1..]) is not none {
+    fail :offline(at)
+  }
+}
+
 // Every change begins here.
 fn Pool.prepare(edit self) fails Error {
   if @is_interrupted { fail :interrupted }
 
   // Otherwise the change would rest on a journal that may need two disks that it doesn't have.
-  if first_offline(@array.members) is some(offline) {
-    for at, member in @array.members {
-      if at != offline and (member.health.is_stale or not member.disk.is_online) {
-        fail :offline(offline)
-      }
-    }
+  if first_offline(@array.members) is some(at) and is_needed(@array.members, at) {
+    fail :offline(at)
   }
 
   if @journal_sectors() > 2 * @worst_case(@catalog.snapshot_size) { @compact() }
+}
+
+// Whether the pool can't do without a disk, because some other one is offline or stale.
+fn is_needed(members: [Member], at: Size) -> Bool {
+  for other, member in members {
+    if other != at and (member.health.is_stale or not member.disk.is_online) { return true }
+  }
+
+  false
 }
 
 fn first_offline(members: [Member]) -> Size? {

@@ -191,6 +191,10 @@ fn repair_column(
   if member.write(top.sector, right) { member.health.repairs += 1 }
 }
 
+pub fn Array.touches_stale_disk(self, pointer: Pointer) -> Bool {
+  stale_column(@geometry, @members, pointer) is not none
+}
+
 // The first of the stripe's columns that's on a stale disk.
 fn stale_column(geometry: Geometry, members: [Member], pointer: Pointer) -> Size? {
   for column in 0..geometry.shape(pointer.size).width {

@@ -14,6 +14,8 @@ pub type Error =
   // The disk at this position is offline, and the pool can't do this without it. Nothing has
   // changed.
   | offline(Size)
+  // The disk at this position works, and can't be replaced while another is offline or stale.
+  | still_needed(Size)
   // Disks went offline during this change or an earlier one, which may or may not have been made.
   // Files can still be read. To find out, and to make more changes, close the pool and open it.
   | interrupted
@@ -35,6 +37,7 @@ Error is Shown {
       :damaged(names) => "too damaged to recover: {names.join(", ")}"
       :damaged_catalog => "the list of files is too damaged to recover"
       :offline(at) => "disk {at} is offline, and the pool can't do this without it"
+      :still_needed(at) => "disk {at} is needed until the other disks have been rebuilt"
       :interrupted => "disks failed during a change, so the pool has to be opened again"
       :unsuitable_disk(at) => "disk {at} is too small, or has another sector size"
       :misplaced_disk(at) => "disk {at} belongs to another pool, or to another position"

@@ -50,6 +50,11 @@ pub fn Label.write_to(self, edit members: [Member]) {
   }
 }
 
+// Makes sure that a disk can't be taken for a member of any pool. Returns false if it's offline.
+pub fn erase(edit member: Member) -> Bool {
+  member.write(0, List.filled(member.disk.sector_size, u8(0)))
+}
+
 fn decode(sector: [u8]) -> Stored {
   var input = cursor.new(sector)
   if input.le64() != checksum(input.rest) { fail Malformed {} }
