@@ -1,6 +1,6 @@
 // Writes stripes to a set of disks, and reads them back, repairing what it finds wrong.
 import ./disk { Disk }
-import ./layout { Geometry, RecordSize }
+import ./layout { Geometry, RecordSize, max_record_size }
 import ./parity { Cell, Columns, checksum }
 
 // Finds a record, and says whether what was found is right. The checksum covers the record and the
@@ -56,6 +56,8 @@ fn columns_of(geometry: Geometry, size: RecordSize) -> Columns {
 
 // Writes a record as a whole stripe. A disk that doesn't take its part is marked as stale.
 pub fn Array.write(edit self, start: Size, record: [u8]) -> Pointer {
+  require 1 <= record.size <= max_record_size
+
   claim Disk.read never called
 
   columns = columns_of(@geometry, record.size)
@@ -135,6 +137,7 @@ pub fn Array.read(edit self, pointer: Pointer, depth: Depth, receive: fn([u8])) 
 }
 
 fn record_in(data: [u8], pointer: Pointer) -> [u8] {
+  require pointer.size <= data.size
   proved require checksum(data) == pointer.checksum
 
   data[..pointer.size]
