@@ -124,7 +124,7 @@ pub fn Array.read(edit self, pointer: Pointer, depth: Depth, receive: fn([u8])) 
     read_column(@geometry, edit @members, pointer, 0, edit stripe, edit missing)
     @as_found.clear()
     @as_found.extend(stripe)
-    suspect = stale_column(@geometry, @members, pointer)
+    suspect = likeliest_liar(@geometry, @members, pointer)
     if not parity.recover(columns, edit stripe, missing, pointer.checksum, suspect) { return false }
     for column in 0..columns.shape.width {
       is_missing = missing.any(cell => cell.column == column)
@@ -195,14 +195,21 @@ fn repair_column(
 }
 
 pub fn Array.touches_stale_disk(self, pointer: Pointer) -> Bool {
-  stale_column(@geometry, @members, pointer) is not none
+  suspect = likeliest_liar(@geometry, @members, pointer)
+  @members[@geometry.locate_column(pointer.start, suspect).disk].health.is_stale
 }
 
-// The first of the stripe's columns that's on a stale disk.
-fn stale_column(geometry: Geometry, members: [Member], pointer: Pointer) -> Size? {
+// The column that's on a stale disk, or else on the one that has been wrong most often. Each wrong
+// guess costs a checksum of the whole record.
+fn likeliest_liar(geometry: Geometry, members: [Member], pointer: Pointer) -> Size {
+  var suspect = 0, most_errors = 0
   for column in 0..geometry.shape(pointer.size).width {
-    if members[geometry.locate_column(pointer.start, column).disk].health.is_stale { return column }
+    health = members[geometry.locate_column(pointer.start, column).disk].health
+    if health.is_stale { return column }
+    if health.checksum_errors > most_errors {
+      (suspect, most_errors) = (column, health.checksum_errors)
+    }
   }
 
-  none
+  suspect
 }

@@ -42,7 +42,7 @@ pub fn recover(
   edit stripe: [u8],
   missing: [Cell],
   expected: u64,
-  suspect: Size?,
+  suspect: Size,
 ) -> Bool {
   claim if result { checksum(stripe[columns.parity_size()..]) == expected }
 
@@ -63,7 +63,7 @@ pub fn recover(
   // Parity can't say which column is wrong, so the checksum judges each in turn. Blaming column 0
   // leaves the data as it is.
   for turn in 0..columns.shape.width {
-    column = ((suspect else 0) + turn) % columns.shape.width
+    column = (suspect + turn) % columns.shape.width
     at = columns.start(column)
     size = columns.size(column)
     xor_into(edit stripe[at..at + size], errors[..size])

@@ -72,7 +72,7 @@ test "two bad sectors in a row can't be recovered" (disks: Disks, sectors: Secto
   for reported in 0..=2 {
     var stripe = plain_stripe(disks, data)
     for cell in cells { garble(columns, edit stripe, cell) }
-    expect not recover(columns, edit stripe, cells[..reported], checksum(data), none)
+    expect not recover(columns, edit stripe, cells[..reported], checksum(data), 0)
   }
 }
 
@@ -82,6 +82,6 @@ test "the last row's parity is mended along with a short column" {
   var stripe = plain_stripe(4, data)
   garble(columns, edit stripe, Cell { column: 3, row: 0 })
   garble(columns, edit stripe, Cell { column: 0, row: 1 })
-  expect recover(columns, edit stripe, [], checksum(data), none)
+  expect recover(columns, edit stripe, [], checksum(data), 0)
   expect stripe == plain_stripe(4, data)
 }
