@@ -1,0 +1,59 @@
+// A disk's image can come from anywhere, and a checksum doesn't stop someone who means to forge it.
+import ./core/parity { checksum }
+
+fn pool_with_a_file() -> Pool {
+  var pool = Pool.format(List.filled(3, Disk.new(16)))
+  pool.write("text", "Sea view")
+  pool
+}
+
+fn Pool.with_entry(take self, entry: [u8]) -> List<Disk> {
+  @journal.append(edit @array, edit @ledger, @label.record_size, entry)
+  @write_labels(@label.generation + 1)
+  @close()
+}
+
+test "a catalog that no pool would write is refused" {
+  pool = pool_with_a_file()
+  forged = each(
+    Change.put("shares a stripe", pool.catalog.find("text").pieces),
+    Change.put("leaves no room for the journal".repeat(150), []),
+    Change.remove("isn't there"),
+  )
+
+  expect Pool.open(pool.with_entry(forged.encode())) fails :damaged_catalog
+}
+
+test "a forged label is refused, or gives a pool that works" {
+  var disks = pool_with_a_file().close()
+  at = each(8..72)
+  bits = each(u8(0x01), 0x02, 0xff)
+  for edit disk in disks {
+    var sector = copy disk.image()[..512]
+    sector[at] ^= bits
+    sector.store_le64(0, checksum(sector[8..]))
+    expect disk.write(0, sector)
+  }
+
+  var pool = Pool.open(disks) catch _ { return }
+  pool.write("other", "Hill view")
+  expect pool.read("other") == "Hill view".bytes
+}
+
+test "a pool whose catalog is lost doesn't open" {
+  var pool = pool_with_a_file()
+  for at in 0..2 {
+    for sector in 1..16 { pool.disk(at).make_unreadable(sector) }
+  }
+
+  pool.disk(2).make_unreadable(1)
+  expect Pool.open(pool.close()) fails :damaged_catalog
+}
+
+test "a pool isn't made on a disk that's offline" {
+  var disks = List.filled(3, Disk.new(16))
+  disks[2].unplug()
+  expect Pool.format(disks) fails :offline(2)
+}
+
+expect "{Error.damaged(["a", "b"])}" == "too damaged to recover: a, b"
