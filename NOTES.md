@@ -18,3 +18,22 @@
    happened entirely or not at all.
 5. A rebuild visits only space that's in use.
 6. The space report counts parity and padding exactly, and accounts for every byte.
+
+## Other rules that a user would notice
+- A name is any text. There are no folders, and `names` lists in order of bytes.
+- A file has no gaps: `write_at`, `read_at` and `truncate` refuse an offset beyond its end.
+- A pool needs three disks, since two could each run alone and disagree about which is newer.
+- All disks have one sector size, of at least 512 bytes. The pool uses as much of each as the smallest
+  had when it was formatted, and `Space.total` counts only that.
+- A record is cut shorter when no hole is large enough for it, which costs more parity.
+- Room is held back for rewriting the catalog, so that `remove` always works. Any other change,
+  even `truncate` or `rename`, can fail with `full`. Replacing a file needs room for both versions.
+- A disk that fails a write is taken offline. A disk that was offline during a change or an `open`,
+  or whose label is damaged at `open`, is stale until a `rebuild` or a `scrub` succeeds.
+- Changes are refused while one disk is offline and another is offline or stale. Reads are still
+  tried. `open` needs all the disks but one to be online, and two readable labels.
+- Each row of a stripe can lose a sector on a different disk, if the disks report it. Wrong bytes
+  that aren't reported can be undone on only one disk for each stripe.
+- A read doesn't look at parity unless it needs it, so only a scrub finds parity that's gone bad.
+- The counts in `health` start at zero when a pool is opened, and leave out labels.
+- A disk is assumed to write each sector entirely or not at all.

@@ -11,7 +11,7 @@ pub type Error =
   | damaged(List<Text>)
   // So does the list of files.
   | damaged_catalog
-  // The disk at this position is offline, and the pool can't do this without it. Nothing has
+  // The disk at this position is offline, and the pool can't do this without it. No file has
   // changed.
   | offline(Size)
   // The disk at this position works, and can't be replaced while another is offline or stale.
