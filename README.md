@@ -4,7 +4,9 @@ fresh stripe that's just wide enough for it, with an XOR parity sector for each 
 description takes two sectors, and a photograph spreads over every disk. Any one disk can go missing
 or return wrong bytes, and a lost disk is rebuilt by walking the live files.
 
-Add it to a program with `stet add PATH/TO/THIS/FOLDER local/stripefs`.
+Add it to a program with `stet add PATH/TO/THIS/FOLDER local/stripefs`, and write
+`may use Random`, indented, below its entry in package.stet. A new pool gets a random id, so that
+another pool's disk is never taken for one of its own.
 
 ```stet
 import local/stripefs { Disk, Pool }
