@@ -78,8 +78,7 @@ also held in memory, so a change reads nothing.
 - A rebuild reads and writes only stripes in use, and the labels.
 - A power failure after any sector, on each disk, leaves a write whole or absent.
 - A full pool can always be emptied, and scattered free space can be used.
-- Forged labels and catalogs are refused without a panic. Indexes and arithmetic are checked at run
-  time.
+- A forged label or catalog doesn't cause a panic. Indexes and arithmetic are checked at run time.
 
 ## Speed
 bench/main.stet stores a million descriptions of 300 bytes and 500 photographs of 4 MB on five disks.
