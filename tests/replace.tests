@@ -1,0 +1,96 @@
+// Replacing a disk that still works, while there's damage that nobody has noticed.
+import stripefs { Disk, Pool }
+import ./helpers { expect_survives_any_loss, sectors_read, sectors_written }
+
+fn photo() -> List<u8> { List.filled_by(100_000, at => u8(at % 251)) }
+
+fn pool_with_photo(sectors: Size = 200) -> Pool {
+  var pool = Pool.format(List.filled(5, Disk.new(sectors)))
+  pool.write("photo", photo())
+  pool
+}
+
+// Each disk's read errors and checksum errors.
+fn blame(pool: Pool) -> List<(Int, Int)> {
+  List.filled_by(5, at => (pool.health(at).read_errors, pool.health(at).checksum_errors))
+}
+
+fn expect_whole(pool: Pool) {
+  for at in 0..5 { expect not pool.health(at).is_stale }
+  expect_survives_any_loss(pool, Map.of_pairs([("photo", photo())]))
+}
+
+test "a wrong byte on another disk is mended and counted" {
+  var pool = pool_with_photo()
+  pool.disk(2).corrupt(600)
+  pool.replace_disk(1, Disk.new(200))
+  expect blame(pool) == [(0, 0), (0, 0), (0, 1), (0, 0), (0, 0)]
+  expect_whole(pool)
+}
+
+test "so is an unreadable sector" {
+  var pool = pool_with_photo()
+  pool.disk(2).make_unreadable(1)
+  pool.replace_disk(1, Disk.new(200))
+  expect blame(pool) == [(0, 0), (0, 0), (1, 0), (0, 0), (0, 0)]
+  expect_whole(pool)
+}
+
+test "so is wrong parity, which a read doesn't notice" {
+  var pool = pool_with_photo()
+  pool.disk(0).corrupt(600)
+  expect pool.read("photo") == photo()
+  pool.replace_disk(1, Disk.new(200))
+  expect blame(pool) == [(0, 1), (0, 0), (0, 0), (0, 0), (0, 0)]
+  expect_whole(pool)
+}
+
+test "the old disk's damage leaves with it" {
+  var pool = pool_with_photo()
+  pool.disk(1).corrupt(600)
+  pool.replace_disk(1, Disk.new(200))
+  expect pool.read("photo") == photo()
+  expect blame(pool) == List.filled(5, (0, 0))
+  expect_whole(pool)
+}
+
+test "a new disk that fails partway costs no file" {
+  var pool = pool_with_photo(), spare = Disk.new(200)
+  pool.disk(2).corrupt(600)
+  spare.unplug_after(5)
+  expect pool.replace_disk(1, spare) fails :offline(1)
+  expect pool.read("photo") == photo()
+  pool.replace_disk(1, Disk.new(200))
+  expect_whole(pool)
+}
+
+test "only the file that was already lost is named" {
+  var pool = pool_with_photo()
+  pool.write("second", photo())
+  for at in [600, 30_000] { pool.disk(2).corrupt(at) }
+  pool.disk(3).corrupt(601)
+  expect pool.replace_disk(1, Disk.new(200)) fails :damaged(["photo"])
+  expect pool.health(1).is_stale and pool.read("second") == photo()
+  pool.remove("photo")
+  pool.rebuild()
+  expect_survives_any_loss(pool, Map.of_pairs([("second", photo())]))
+}
+
+test "a disk that's offline can't cover for a wrong byte on another" {
+  var pool = pool_with_photo()
+  pool.disk(2).corrupt(600)
+  pool.disk(1).unplug()
+  expect pool.replace_disk(1, Disk.new(200)) fails :damaged(["photo"])
+}
+
+test "a replacement reads and writes no more on larger disks" {
+  var counts = List<(Int, Int)>()
+  for sectors in [200, 20_000] {
+    var pool = pool_with_photo(sectors)
+    pool.disk(2).corrupt(600)
+    pool.replace_disk(1, Disk.new(sectors))
+    counts.push((sectors_read(pool), sectors_written(pool)))
+  }
+
+  expect counts[0] == counts[1]
+}
