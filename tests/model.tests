@@ -19,7 +19,7 @@ type Edit =
 
 type Fault = unplug | plug_in | corrupt(Length) | make_unreadable(Length) | unplug_after(Length)
 type Cure = replace | scrub
-type Step = change(Edit) | harm(Fault) | cure(Cure) | reopen
+type Step = change(Edit) | harm(Fault) | cure(Cure) | swap(Length) | reopen
 type Steps = List<Step> where it.size <= 24
 
 // Each byte remembers the record that it was written in.
@@ -114,6 +114,15 @@ fn cure(edit pool: Pool, faulty: Size, how: Cure) {
   }
 }
 
+// Replaces a disk that has nothing wrong with it. The faulty one may be away, or fail meanwhile.
+fn swap_another(edit pool: Pool, faulty: Size, pick: Length) {
+  at = (faulty + 1 + pick % (pool.disk_count() - 1)) % pool.disk_count()
+  is_away = not pool.disk(faulty).is_online or pool.health(faulty).is_stale
+  _ = pool.replace_disk(at, Disk.new(pool.disk(at).sectors)) catch e {
+    expect e == if is_away { :still_needed(at) } else { :offline(faulty) }
+  }
+}
+
 fn run(disks: Disks, is_roomy: Bool, steps: [Step]) {
   var pool = new_pool(disks, if is_roomy { 100 } else { 45 / disks }, record_size)
   var model = Model {}, faulty = 0
@@ -132,6 +141,7 @@ fn run(disks: Disks, is_roomy: Bool, steps: [Step]) {
         cure(edit pool, faulty, how)
         faulty = (faulty + 1) % disks
       }
+      :swap(pick) => swap_another(edit pool, faulty, pick)
       :reopen => {
         space = pool.space()
         pool = Pool.open(pool.close())
@@ -164,7 +174,7 @@ test "so does a long run on a pool that's nearly full" {
   for _ in 0..200 {
     name = Name.all[rng.below(3)]
     pick = rng.below(5000)
-    steps.push(match rng.below(12) {
+    steps.push(match rng.below(13) {
       0..=1 => :change(:write(name, pick))
       2..=5 => :change(:write_at(name, pick, rng.below(1200)))
       6 => :change(:truncate(name, pick))
@@ -172,6 +182,7 @@ test "so does a long run on a pool that's nearly full" {
       8 => :harm(if pick % 2 == 0 { :corrupt(pick) } else { :make_unreadable(pick) })
       9 => :harm(if pick % 2 == 0 { :plug_in } else { :unplug_after(pick / 2) })
       10 => :cure(if pick % 2 == 0 { :replace } else { :scrub })
+      11 => :swap(pick)
       else => :reopen
     })
   }

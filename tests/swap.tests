@@ -1,0 +1,177 @@
+// Replacing a working disk never costs a file. These tests draw the pool, the damage and the disks
+// that fail, and learn what to expect from what could be read just before.
+import stripefs { Disk, Error, Pool }
+import ./helpers { contents_of, expect_survives_any_loss, new_pool, noise }
+
+const sectors = 40
+
+type Disks = Int where 3 <= it <= 6
+type Pick = Int where 0 <= it < 1000
+type Hundreds = Int where 1 <= it <= 45
+type Sizes = List<Hundreds> where 1 <= it.size <= 4
+data Damage { disk: Pick, sector: Pick, is_reported: Bool }
+type Damages = List<Damage> where it.size <= 8
+type OldDisk = sound | stale | fails_when_written
+
+data Swap {
+  disks: Disks,
+  at: Pick,
+  sizes: Sizes,
+  damages: Damages,
+  old_disk: OldDisk,
+  // How far the new disk gets, if it fails.
+  new_disk_fails: Pick?,
+}
+
+// Records are short, so a file often has a narrow last stripe that misses the old disk.
+fn stocked_pool(swap: Swap, at: Size) -> Pool {
+  var pool = new_pool(swap.disks, sectors, record_size: 2048)
+  for number, size in swap.sizes {
+    if swap.old_disk is :stale and number == swap.sizes.size - 1 { pool.disk(at).unplug() }
+    pool.write("file {number}", noise(size * 100, number))
+  }
+
+  pool.disk(at).plug_in()
+  Pool.open(pool.close())
+}
+
+// Only the rows of sectors that have been written are hit, including the labels.
+fn damage(edit pool: Pool, damages: [Damage]) {
+  last_byte = pool.close().filter_map(disk => disk.image().find_last_where(byte => byte != 0)).max()
+  rows = (last_byte else panic("the disks have labels")) / 512 + 1
+  for number, hit in damages {
+    edit disk = pool.disk(hit.disk % pool.disk_count())
+    sector = hit.sector % rows
+    if hit.is_reported { disk.make_unreadable(sector) } else { disk.corrupt(sector * 512 + number) }
+  }
+}
+
+// Reading repairs, so this reads a copy.
+fn peek(pool: Pool, name: Str) -> List<u8>? {
+  var reader = copy pool
+  reader.read(name) catch _ { return none }
+}
+
+// A file has a part on a disk if that disk and some other can spoil it between them.
+fn has_part_on(sound: Pool, name: Str, at: Size) -> Bool {
+  for other in 0..sound.disk_count() {
+    if other == at { continue }
+    var pool = copy sound
+    for sector in 1..sectors {
+      pool.disk(at).corrupt(sector * 512 + 100)
+      pool.disk(other).corrupt(sector * 512 + 200)
+    }
+
+    if peek(pool, name) is none { return true }
+  }
+
+  false
+}
+
+fn failure_of_replacing(edit pool: Pool, at: Size, take disk: Disk) -> Error? {
+  _ = pool.replace_disk(at, disk) catch e { return e }
+  none
+}
+
+// What a scrub of a copy has to add to each disk's health.
+fn errors_after_scrub(pool: Pool) -> List<(Int, Int)> {
+  var scrubbed = copy pool
+  _ = scrubbed.scrub() catch :damaged(_) {}
+  List.filled_by(
+    pool.disk_count(),
+    at => (scrubbed.health(at).read_errors, scrubbed.health(at).checksum_errors),
+  )
+}
+
+fn check(swap: Swap) {
+  at = swap.at % swap.disks
+  var sound = stocked_pool(swap, at), pool = copy sound
+  files = contents_of(edit sound)
+  _ = sound.scrub()
+  damage(edit pool, swap.damages)
+  readable = pool.names().filter(name => peek(pool, name) is not none)
+  on_old_disk = pool.names().filter(name => has_part_on(sound, name, at))
+  lost = on_old_disk.filter(name => not readable.has(name))
+  var errors = errors_after_scrub(pool)
+  errors[at] = (0, 0)
+
+  var spare = Disk.new(sectors)
+  if swap.new_disk_fails is some(pick) {
+    var trial = copy pool
+    _ = failure_of_replacing(edit trial, at, spare)
+    spare.unplug_after(1 + pick % (trial.disk(at).sectors_written - 1))
+  }
+
+  if swap.old_disk is :fails_when_written { pool.disk(at).unplug_after(0) }
+  failure = failure_of_replacing(edit pool, at, spare)
+  reopened = Pool.open(pool.close())
+  for name in readable {
+    expect peek(pool, name) == files[name] == peek(reopened, name)
+  }
+
+  if swap.new_disk_fails is not none {
+    expect failure == Error.offline(at)
+  } else if not lost.is_empty() {
+    expect failure == Error.damaged(lost) and pool.health(at).is_stale
+  } else {
+    expect failure is none and errors_after_scrub(pool) == errors
+    for disk in 0..swap.disks { expect not pool.health(disk).is_stale }
+    for away in 0..swap.disks {
+      var degraded = copy pool
+      degraded.disk(away).unplug()
+      restarted = Pool.open(degraded.close())
+      for name in on_old_disk {
+        expect peek(degraded, name) == files[name] == peek(restarted, name)
+      }
+    }
+  }
+}
+
+test "replacing a working disk keeps every file that could be read" (swap: Swap) {
+  set_time_limit(120s)
+  check(swap)
+}
+
+test "so it does with one fault in any sector, whichever disk is replaced" {
+  set_time_limit(120s)
+  fault = Damage { disk: each(0..4), sector: each(0..5), is_reported: each(false, true) }
+  check(Swap {
+    disks: 4,
+    at: each(0..4),
+    sizes: [22, 3],
+    damages: [fault],
+    old_disk: :sound,
+    new_disk_fails: none,
+  })
+}
+
+// Disk 2 may fail as it's repaired, or at any of its labels.
+test "so it does if the new disk and another fail at any point" {
+  set_time_limit(120s)
+  var pool = new_pool(disks: 3, sectors: 16), spare = Disk.new(16)
+  pool.write("photo", noise(3000))
+  if each(false, true) { pool.disk(2).corrupt(600) }
+  pool.disk(2).unplug_after(each(0..=5))
+  spare.unplug_after(each(0..=7))
+  _ = failure_of_replacing(edit pool, 0, spare)
+  expect pool.read("photo") == noise(3000)
+  expect peek(Pool.open(pool.close()), "photo") == noise(3000)
+}
+
+test "a stale disk that's being replaced is never taken for a fresh one" {
+  set_time_limit(120s)
+  var pool = new_pool(disks: 3, sectors: 16), spare = Disk.new(16)
+  pool.disk(0).unplug()
+  pool.write("photo", noise(3000))
+  pool.disk(0).plug_in()
+  pool = Pool.open(pool.close())
+  pool.disk(2).unplug_after(each(0..=2))
+  spare.unplug_after(each(0..=8))
+  _ = failure_of_replacing(edit pool, 0, spare)
+
+  var disks = pool.close()
+  for edit disk in disks { disk.plug_in() }
+  pool = Pool.open(disks)
+  pool.rebuild()
+  expect_survives_any_loss(pool, Map.of_pairs([("photo", noise(3000))]))
+}
