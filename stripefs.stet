@@ -4,7 +4,7 @@
 pub module
 
 import sorted
-import ./core/array { Array, Member, Pointer }
+import ./core/array { Array, Member, Pointer, Spare }
 import ./core/catalog { Catalog, Change }
 import ./core/disk as simulated
 import ./core/errors
@@ -237,8 +237,9 @@ pub fn Pool.space(self) -> Space {
   }
 }
 
-// Puts a new disk at a position, whatever it held, and rebuilds it. If the rebuild fails, the disk
-// stays, and is stale.
+// Puts a new disk at a position, whatever it held, and rebuilds it. If the new disk fails partway,
+// or files turn out to be lost, it stays, and is stale. Replacing a disk that's online never costs
+// a file: it's read until the new one is filled, and it stays if the pool can't do without it.
 pub fn Pool.replace_disk(edit self, at: Size, take disk: Disk) -> ignorable Walk fails Error {
   require at < @disk_count()
 
@@ -250,17 +251,45 @@ pub fn Pool.replace_disk(edit self, at: Size, take disk: Disk) -> ignorable Walk
 
   var member = Member { disk, health: Health { is_stale: true } }
   if not label.erase(edit member) { fail :offline(at) }
+  if @array.members[at].disk.is_online { return @hand_over(at, member) }
   @array.members[at] = member
   @rebuild()
+}
+
+// Fills a new disk while the old one can still cover for damage on the others. That damage is
+// repaired on the way, so the files no longer depend on the old disk even if the new one fails.
+fn Pool.hand_over(edit self, at: Size, take member: Member) -> Walk fails Error {
+  @array.spare = Spare { position: at, member }
+  var findings = @survey(:files_on(at))
+  spare = @array.spare.take() else panic("a survey leaves the spare in place")
+  findings.walk.repairs += spare.member.health.repairs
+
+  // If another disk failed a repair, the old one can only give way to a complete copy.
+  is_complete =
+    spare.member.disk.is_online and findings.lost.is_empty() and findings.is_journal_sound
+  if not is_complete { require_all_online(@array.members) }
+  outgoing = replace(edit @array.members[at], spare.member)
+  {
+    // This leaves a stale disk too far behind to be taken for the new one, should it go back in.
+    if outgoing.health.is_stale { @write_labels(@label.generation + 1) }
+    @settle(findings)
+  } catch e {
+    // Two disks have failed. If the new one is among them, the old one can stand in for the other.
+    if not @array.members[at].disk.is_online { @array.members[at] = outgoing }
+    fail e
+  }
+
+  require_all_online(@array.members)
+  findings.outcome()
 }
 
 // Brings stale disks up to date, by walking the live files and visiting the stripes that have a
 // part on one. Every disk has to be online. If files are lost, it rebuilds the rest and fails with
 // their names, and the disks stay stale until you remove or rewrite those and call it again.
 pub fn Pool.rebuild(edit self) -> ignorable Walk fails Error {
-  if first_offline(@array.members) is some(at) { fail :offline(at) }
+  require_all_online(@array.members)
   walk = @walk(:stale_stripes)
-  if first_offline(@array.members) is some(at) { fail :offline(at) }
+  require_all_online(@array.members)
   walk
 }
 
@@ -271,33 +300,55 @@ pub fn Pool.scrub(edit self) -> ignorable Walk fails Error { @walk(:all_stripes)
 // What a rebuild or a scrub did. A repair rewrites one disk's part of one stripe.
 pub data Walk { stripes: Int, repairs: Int }
 
-type Scope = stale_stripes | all_stripes
+// `files_on` is every stripe of each file that has a part on one disk, and the whole journal, since
+// those files can't be found without it.
+type Scope = stale_stripes | all_stripes | files_on(Size)
+
+data Findings { walk: Walk, lost: List<Text>, is_journal_sound: Bool }
+
+fn Findings.outcome(self) -> Walk fails Error {
+  if not @lost.is_empty() { fail :damaged(@lost) }
+  @walk
+}
 
 fn Pool.walk(edit self, scope: Scope) -> Walk fails Error {
   @require_usable()
+  findings = @survey(scope)
+
+  // With two disks gone, a stripe that can't be read may not be lost at all.
+  @require_usable()
+  @settle(findings)
+  findings.outcome()
+}
+
+// Repairs what it can of the files and the journal.
+fn Pool.survey(edit self, scope: Scope) -> Findings {
   repairs_before = @repairs()
   var stripes = 0, lost = List<Text>()
   for entry in @catalog.files.iter() {
     pointers = entry.value.stripes().map(stripe => stripe.pointer)
+    if scope is :files_on(at) and not pointers.any(pointer => @array.touches(pointer, at)) {
+      continue
+    }
+
     if not mend(edit @array, pointers, scope, edit stripes) { lost.push(entry.key) }
   }
 
   is_journal_sound = mend(edit @array, @journal.blocks, scope, edit stripes)
+  Findings { walk: Walk { stripes, repairs: @repairs() - repairs_before }, lost, is_journal_sound }
+}
 
-  // With two disks gone, a stripe that can't be read may not be lost at all.
-  @require_usable()
-
+// Writes the labels after a survey. If no file was lost, the disks that are online aren't stale.
+fn Pool.settle(edit self, findings: Findings) fails Error {
   // The catalog is all in memory, so it can be written again.
-  if not is_journal_sound { @compact() }
-  if lost.is_empty() {
+  if not findings.is_journal_sound { @compact() }
+  if findings.lost.is_empty() {
     for edit member in @array.members {
       if member.disk.is_online { member.health.is_stale = false }
     }
   }
 
   @write_labels(@label.generation + 1)
-  if not lost.is_empty() { fail :damaged(lost) }
-  Walk { stripes, repairs: @repairs() - repairs_before }
 }
 
 // Repairs each stripe that's in scope, and returns false if any is beyond repair.
@@ -319,6 +370,10 @@ fn Pool.repairs(self) -> Int { @array.members.sum(member => member.health.repair
 fn Pool.require_usable(self) fails Error {
   if @is_interrupted { fail :interrupted }
   require_one_offline_at_most(@array.members)
+}
+
+fn require_all_online(members: [Member]) fails Error {
+  if first_offline(members) is some(at) { fail :offline(at) }
 }
 
 fn require_one_offline_at_most(members: [Member]) fails Error {

@@ -30,9 +30,15 @@ pub fn Member.write(edit self, sector: Size, bytes: [u8]) -> ignorable Bool {
   false
 }
 
+// A disk that's being filled, to take over from the member at a position.
+pub data Spare { position: Size, member: Member }
+
 pub type Array {
   pub readonly geometry: Geometry,
   pub members: List<Member>,
+  // A read that checks a stripe's parity writes that position's part to the spare. The member there
+  // is only read, since a write that it failed would take it offline while it's still needed.
+  pub spare: Spare? = none,
   // These are kept between calls only to save allocating them.
   buffer: List<u8> = [],
   as_found: List<u8> = [],
@@ -127,8 +133,14 @@ pub fn Array.read(edit self, pointer: Pointer, depth: Depth, receive: fn([u8])) 
     suspect = likeliest_liar(@geometry, @members, pointer)
     if not parity.recover(columns, edit stripe, missing, pointer.checksum, suspect) { return false }
     for column in 0..columns.shape.width {
-      is_missing = missing.any(cell => cell.column == column)
-      repair_column(@geometry, edit @members, pointer, column, stripe, @as_found, is_missing)
+      position = @geometry.locate_column(pointer.start, column).disk
+      if edit @spare is some(spare) and spare.position == position {
+        repair_column(@geometry, edit spare.member, pointer, column, stripe, [], is_missing: true)
+      } else {
+        is_missing = missing.any(cell => cell.column == column)
+        edit member = @members[position]
+        repair_column(@geometry, edit member, pointer, column, stripe, @as_found, is_missing)
+      }
     }
   }
 
@@ -170,7 +182,7 @@ fn read_column(
 // Rewrites a column from the recovered stripe, if it was missing or wrong.
 fn repair_column(
   geometry: Geometry,
-  edit members: [Member],
+  edit member: Member,
   pointer: Pointer,
   column: Size,
   stripe: [u8],
@@ -182,7 +194,6 @@ fn repair_column(
 
   columns = columns_of(geometry, pointer.size)
   top = geometry.locate_column(pointer.start, column)
-  edit member = members[top.disk]
   if not member.disk.is_online { return }
   at = columns.start(column)
   right = stripe[at..at + columns.size(column)]
@@ -192,6 +203,14 @@ fn repair_column(
   }
 
   if member.write(top.sector, right) { member.health.repairs += 1 }
+}
+
+pub fn Array.touches(self, pointer: Pointer, position: Size) -> Bool {
+  for column in 0..@geometry.shape(pointer.size).width {
+    if @geometry.locate_column(pointer.start, column).disk == position { return true }
+  }
+
+  false
 }
 
 pub fn Array.touches_stale_disk(self, pointer: Pointer) -> Bool {

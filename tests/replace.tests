@@ -94,3 +94,17 @@ test "a replacement reads and writes no more on larger disks" {
 
   expect counts[0] == counts[1]
 }
+
+// "photo" is walked before "second", and has the disks' first 49 sectors after their labels.
+test "if another disk fails a repair, the new disk goes in only if it's complete" {
+  var pool = pool_with_photo()
+  pool.write("second", photo())
+  is_copied_first = each(true, false)
+  pool.disk(1).corrupt(if is_copied_first { 600 } else { 30_000 })
+  pool.disk(2).corrupt(if is_copied_first { 30_000 } else { 600 })
+  pool.disk(2).unplug_after(0)
+  expect pool.replace_disk(1, Disk.new(300)) fails :offline(2)
+  expect pool.disk(1).sectors == if is_copied_first { 300 } else { 200 }
+  if not is_copied_first { pool.disk(2).plug_in() }
+  expect pool.read("photo") == photo() == pool.read("second")
+}

@@ -155,6 +155,12 @@ test "so it does if the new disk and another fail at any point" {
   spare.unplug_after(each(0..=7))
   _ = failure_of_replacing(edit pool, 0, spare)
   expect pool.read("photo") == noise(3000)
+
+  // A disk that lasted through the replacement isn't to fail as the pool is opened.
+  for at in [0, 2] {
+    if pool.disk(at).is_online { pool.disk(at).plug_in() }
+  }
+
   expect peek(Pool.open(pool.close()), "photo") == noise(3000)
 }
 
