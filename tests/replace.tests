@@ -108,3 +108,12 @@ test "if another disk fails a repair, the new disk goes in only if it's complete
   if not is_copied_first { pool.disk(2).plug_in() }
   expect pool.read("photo") == photo() == pool.read("second")
 }
+
+test "a file that's named as lost couldn't be read just before" {
+  var pool = pool_with_photo()
+  pool.write("second", photo().reversed())
+  for at in [1, 2] { pool.disk(at).make_unreadable(60) }
+  var before = copy pool
+  expect pool.replace_disk(1, Disk.new(200)) fails :damaged(["second"])
+  expect before.read("second") fails :damaged(["second"])
+}
