@@ -103,3 +103,19 @@ test "a disk that missed a write is mended, and isn't blamed" {
   expect array.reads_as(pointer, noise(2000))
   expect array.members[1].health == Health { is_stale: true, repairs: 1 }
 }
+
+// Otherwise a walk over other stripes could cost a file that was readable before it.
+test "whether a record can be read depends only on the disks" (
+  disks: Disks,
+  size: SmallRecord,
+  unreadable: List<Start>,
+) {
+  var used = array_of(disks)
+  pointer = used.write(0, noise(size))
+  for address in unreadable {
+    used.members[address % disks].disk.make_unreadable(1 + address / disks)
+  }
+
+  var fresh = Array.new(used.geometry, used.members)
+  expect used.reads_as(pointer, noise(size)) == fresh.reads_as(pointer, noise(size))
+}
