@@ -173,7 +173,10 @@ fn read_column(
 
   // The column's other sectors may be needed to recover a loss on another disk.
   for row in 0..columns.shape.height(column) {
-    if not member.disk.read(top.sector + row, edit into.chunk(row, geometry.sector_size)) {
+    edit sector = into.chunk(row, geometry.sector_size)
+    if not member.disk.read(top.sector + row, edit sector) {
+      // What an earlier call left in the buffer mustn't decide whether this stripe can be read.
+      sector.fill(0)
       missing.push(Cell { column, row })
     }
   }
