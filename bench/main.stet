@@ -46,6 +46,7 @@ fn main() -> u8 {
   time("read descriptions", () => read_all(edit pool, "text/", text))
   time("read photographs", () => read_all(edit pool, "photo/", photo))
   time("scrub", () => { _ = pool.scrub() })
+  time("replace a working disk", () => { _ = pool.replace_disk(1, Disk.new(sectors)) })
   pool.disk(2).unplug()
   time("read photographs without a disk", () => read_all(edit pool, "photo/", photo))
   time("rebuild", () => { _ = pool.replace_disk(2, Disk.new(sectors)) })
