@@ -133,14 +133,17 @@ pub fn Array.read(edit self, pointer: Pointer, depth: Depth, receive: fn([u8])) 
     suspect = likeliest_liar(@geometry, @members, pointer)
     if not parity.recover(columns, edit stripe, missing, pointer.checksum, suspect) { return false }
     for column in 0..columns.shape.width {
-      position = @geometry.locate_column(pointer.start, column).disk
-      if edit @spare is some(spare) and spare.position == position {
-        repair_column(@geometry, edit spare.member, pointer, column, stripe, [], is_missing: true)
-      } else {
-        is_missing = missing.any(cell => cell.column == column)
-        edit member = @members[position]
-        repair_column(@geometry, edit member, pointer, column, stripe, @as_found, is_missing)
-      }
+      is_missing = missing.any(cell => cell.column == column)
+      repair_column(
+        @geometry,
+        edit @members,
+        edit @spare,
+        pointer,
+        column,
+        stripe,
+        @as_found,
+        is_missing,
+      )
     }
   }
 
@@ -182,10 +185,12 @@ fn read_column(
   }
 }
 
-// Rewrites a column from the recovered stripe, if it was missing or wrong.
+// Rewrites a column from the recovered stripe, if it was missing or wrong. If its disk has a spare,
+// the column always goes there instead.
 fn repair_column(
   geometry: Geometry,
-  edit member: Member,
+  edit members: [Member],
+  edit spare: Spare?,
   pointer: Pointer,
   column: Size,
   stripe: [u8],
@@ -197,15 +202,17 @@ fn repair_column(
 
   columns = columns_of(geometry, pointer.size)
   top = geometry.locate_column(pointer.start, column)
+  edit member = members[top.disk]
   if not member.disk.is_online { return }
   at = columns.start(column)
   right = stripe[at..at + columns.size(column)]
-  if not is_missing {
-    if right == as_found[at..at + right.size] { return }
-    if not member.health.is_stale { member.health.checksum_errors += 1 }
+  is_wrong = not is_missing and right != as_found[at..at + right.size]
+  if is_wrong and not member.health.is_stale { member.health.checksum_errors += 1 }
+  if edit spare is some(heir) and heir.position == top.disk {
+    if heir.member.write(top.sector, right) { heir.member.health.repairs += 1 }
+  } else if is_missing or is_wrong {
+    if member.write(top.sector, right) { member.health.repairs += 1 }
   }
-
-  if member.write(top.sector, right) { member.health.repairs += 1 }
 }
 
 pub fn Array.touches(self, pointer: Pointer, position: Size) -> Bool {

@@ -119,3 +119,16 @@ test "whether a record can be read depends only on the disks" (
   var fresh = Array.new(used.geometry, used.members)
   expect used.reads_as(pointer, noise(size)) == fresh.reads_as(pointer, noise(size))
 }
+
+test "a spare gets the right part, and the disk that it takes over from is blamed but not written" {
+  var array = array_of(4)
+  pointer = array.write(0, noise(6 * 512))
+  sound = array.images()
+  array.members[2].disk.corrupt(512)
+  damaged = array.images()
+  array.spare = Spare { position: 2, member: Member { disk: Disk.new(20) } }
+  expect array.reads_as(pointer, noise(6 * 512), :with_parity)
+  expect array.images() == damaged and array.members[2].health == Health { checksum_errors: 1 }
+  spare = array.spare else panic("it was just set")
+  expect spare.member.disk.image() == sound[2] and spare.member.health == Health { repairs: 1 }
+}
