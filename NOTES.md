@@ -1,13 +1,7 @@
 # Notes
 
 ## Open questions
-- SPEC.md doesn't say what a write into the middle of a record does. Copying the rest of the record
-  would need its parity while a disk is missing, which "writes never read old parity" forbids. So
-  such a write gets a stripe of its own, and the old stripe stays until none of its bytes are in
-  use. Is the space that this holds (`Space.overwritten`) acceptable?
-- SPEC.md counts "padding" without defining it. Here it's the zeros that fill a stripe's last
-  sector, and the one sector that rounds a stripe up to an even count, so that no hole is too small
-  to use.
+None.
 
 ## Rules that must always hold
 1. Every file reads back as it was written, with any one disk missing or returning wrong bytes. With
@@ -16,12 +10,16 @@
 3. A repair is written back only when the reconstructed data matches its checksum.
 4. A write never reads from a disk, and never touches a stripe that's in use. If the power fails, it
    happened entirely or not at all.
-5. A rebuild visits only space that's in use.
+5. A rebuild or a replacement visits only space that's in use.
 6. The space report counts parity and padding exactly, and accounts for every byte.
+7. Replacing a working disk never costs a file, whether it succeeds or fails.
 
 ## Other rules that a user would notice
 - A name is any text. There are no folders, and `names` lists in order of bytes.
 - A file has no gaps: `write_at`, `read_at` and `truncate` refuse an offset beyond its end.
+- A partial overwrite gets its own stripe. The old stripe is held, and reported as
+  `Space.overwritten`, until none of it is in use.
+- Padding is the zeros in a stripe's last sector, plus the sector that makes its count even.
 - A pool needs three disks, since two could each run alone and disagree about which is newer.
 - All disks have one sector size, of at least 512 bytes. The pool uses as much of each as the smallest
   had when it was formatted, and `Space.total` counts only that.
@@ -34,6 +32,14 @@
   tried. `open` needs all the disks but one to be online, and two readable labels.
 - Each row of a stripe can lose a sector on a different disk, if the disks report it. Wrong bytes
   that aren't reported can be undone on only one disk for each stripe.
-- A read doesn't look at parity unless it needs it, so only a scrub finds parity that's gone bad.
+- A read doesn't look at parity unless it needs it, so parity that's gone bad waits for a scrub, or
+  for a rebuild or a replacement that visits its stripe.
+- Replacing a working disk checks the catalog, and every stripe of each file that has a part on that
+  disk. If such a file is beyond repair in any stripe, it's named, and the new disk goes in stale.
+  Other files aren't looked at.
+- If a working disk's replacement fails partway, it goes in offline and stale, and the call fails
+  with `offline` for that position, even if some files were already lost.
+- If another disk fails during such a replacement, the call fails. The old disk stays, unless the new
+  one works and has all that the old one could give.
 - The counts in `health` start at zero when a pool is opened, and leave out labels.
 - A disk is assumed to write each sector entirely or not at all.

@@ -38,7 +38,7 @@ demo/main.stet is a longer tour, which `stet run demo/main.stet` builds and runs
 | `read(name)`, `read_at(name, offset, edit buffer)` | Reads a file or part of one, and repairs the damage that it meets. |
 | `names(prefix)`, `size_of(name)` | Lists the files, or gives one's size. |
 | `space()` | Says where every byte is: data, parity, padding, catalog and free space. |
-| `replace_disk(at, disk)` | Puts in a new disk, and rebuilds it. |
+| `replace_disk(at, disk)` | Puts in a new disk, and rebuilds it. An old disk that's online is read until the new one is filled, so it covers for damage on the others, which is repaired too. |
 | `rebuild()` | Brings up to date a disk that's *stale*, because it was away or blank. Until then, it can't stand in for another. |
 | `scrub()` | Checks and repairs every stripe in use, including its parity. |
 | `health(at)` | Says whether a disk is stale, and how often it has failed a read or returned wrong bytes. |
@@ -67,15 +67,19 @@ also held in memory, so a change reads nothing.
 - One stripe's data, parity and padding add up to exactly the space that it takes. The pool's totals
   are only tested.
 - `write`, `write_at`, `append`, `truncate`, `rename` and `remove` never read from a disk.
-- `read_at`, which `read` calls, and the walk over the stripes in a scrub or a rebuild write to a
-  disk only through one repair function. It's reached only with a stripe whose data matches its
-  pointer's checksum, which is checked on every call. That it then writes the right sectors is only
-  tested.
+- `read_at`, which `read` calls, and the walk over the stripes in a scrub, a rebuild or a
+  replacement write to a disk only through one repair function. It's reached only with a stripe
+  whose data matches its pointer's checksum, which is checked on every call. That it then writes the
+  right sectors is only tested.
 
 ## What's only tested
 - Every file reads correctly with any one disk missing, lying or losing sectors, and the liar is
   named. The parity, the allocator and the whole pool are each compared with a plain version.
-- A rebuild reads and writes only stripes in use, and the labels.
+- A rebuild or a replacement reads and writes only stripes in use, and the labels.
+- Replacing a working disk keeps every file that could be read just before, with wrong bytes or
+  unreadable sectors on any disks, and even if the new disk fails. After a success, each file that
+  had a part on the old disk survives the loss of any one disk. If yet another disk goes offline
+  meanwhile, a file that also has damage elsewhere may need that one plugged back in.
 - A power failure after any sector, on each disk, leaves a write whole or absent.
 - A full pool can always be emptied, and scattered free space can be used.
 - A forged label or catalog doesn't cause a panic. Indexes and arithmetic are checked at run time.
