@@ -5,7 +5,9 @@ None.
 
 ## Rules that must always hold
 1. Every file reads back as it was written, with any one disk missing or returning wrong bytes. With
-   more damage than that, a read gives the right bytes or fails.
+   more damage than that, a read gives the right bytes or fails. A CRC-64 tells right bytes from
+   wrong ones, so this leaves out wrong bytes that have the right CRC, whether a disk returns them or
+   a guess at a repair makes them. It has no such limit when the only fault is a missing disk.
 2. No two sectors that are protected by the same parity share a disk.
 3. A repair is written back only when the reconstructed data matches its checksum.
 4. A write never reads from a disk, and never touches a stripe that's in use. If the power fails, it

@@ -59,6 +59,15 @@ Names and pointers are in a journal, whose blocks are stripes like any other. A 
 data and its journal entry to free space, and then updates a label on each disk. The whole catalog is
 also held in memory, so a change reads nothing.
 
+## What the checksum can't do
+A CRC-64 notices any damage that's within eight consecutive bytes of a record, and misses about one
+in 2^64 of other random damage. It's no defense against someone who chooses the damage. XOR nine
+bytes of a record with `85 1e 0e af 2b af d8 92 01`, which is its polynomial, and the file reads back
+wrong with no error. A scrub then blames the disk that has the parity, and rewrites the parity to
+agree with the wrong bytes. A guess at which disk lied is judged by the same CRC, and can be fooled in
+the same way. If someone could tamper with the disks, sign your files. Recovery from a missing disk
+alone involves no guess.
+
 ## What's proved
 - For any number of disks, record size and address, the layout puts no two sectors of a parity row on
   one disk, and keeps a stripe within its own addresses. A stripe has the fewest sectors that hold
