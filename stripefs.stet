@@ -56,12 +56,20 @@ pub fn Pool.format(take disks: List<Disk>, record_size: RecordSize = default_rec
     head: none,
   }
 
-  load(first, members_of(disks))
+  var pool = load(first, members_of(disks))
+  pool.get_ahead()
+  pool
 }
 
 // Opens a pool from its disks, in their original order. Pass an unplugged or a blank disk in place
 // of one that's lost.
 pub fn Pool.open(take disks: List<Disk>) -> Pool fails Error {
+  var pool = load_newest(disks)
+  pool.get_ahead()
+  pool
+}
+
+fn load_newest(take disks: List<Disk>) -> Pool fails Error {
   var members = members_of(disks)
   newest = label.read_newest(edit members)
   require_one_offline_at_most(members)
@@ -81,14 +89,17 @@ fn load(newest: Label, take members: List<Member>) -> Pool fails Error {
   var stripes = List<LiveStripe>()
   for entry in catalog.files.iter() { stripes.append(entry.value.stripes()) }
   ledger = Ledger.of(newest.geometry, loaded.blocks, stripes) else fail :damaged_catalog
-  var pool = Pool { array: disks, label: newest, journal: loaded, catalog, ledger }
+  pool = Pool { array: disks, label: newest, journal: loaded, catalog, ledger }
   if not pool.has_room_for_journal() { fail :damaged_catalog }
-
-  // A disk that's away may hold an unfinished change, one generation ahead. Going two ahead keeps
-  // that from ever being taken for the newest. Each generation is written in turn, so that a power
-  // failure here can't leave a disk more than one ahead either.
-  for generation in newest.generation..=newest.generation + 2 { pool.write_labels(generation) }
   pool
+}
+
+// A disk that's away may hold an unfinished change, one generation ahead. Going two ahead keeps
+// that from ever being taken for the newest. Each generation is written in turn, so that a power
+// failure here can't leave a disk more than one ahead either.
+fn Pool.get_ahead(edit self) fails Error {
+  newest = @label.generation
+  for generation in newest..=newest + 2 { @write_labels(generation) }
 }
 
 // Gives the disks back. Every change is already on them.

@@ -1,5 +1,7 @@
 // A disk's image can come from anywhere, and a checksum doesn't stop someone who means to forge it.
 import ./core/parity { checksum }
+import ./tests/outage { Files, cuts, expect_recovers, files_of, make, returns, stale_disks }
+import ./tests/outage { stocked_pool, with_disks }
 
 fn pool_with_a_file() -> Pool {
   var pool = Pool.format(List.filled(3, Disk.new(16)))
@@ -57,3 +59,47 @@ test "a pool isn't made on a disk that's offline" {
 }
 
 expect "{Error.damaged(["a", "b"])}" == "too damaged to recover: a, b"
+
+// A failed `open` doesn't give its disks back, so these tests take its two steps themselves.
+fn disks_after_open(take disks: List<Disk>) -> List<Disk> {
+  var pool = load_newest(disks)
+  pool.get_ahead() catch :interrupted {}
+  pool.close()
+}
+
+// The disks after each power failure in a change, and the files that they may hold.
+fn cut_changes(pool: Pool, change: outage.Change) -> List<(List<Disk>, List<Files>)> {
+  var done = copy pool
+  make(edit done, change)
+  cuts(pool.close(), done.close()).map(disks => {
+    var cut = with_disks(pool, disks), allowed: List<Files> = [files_of(done)]
+    make(edit cut, change) catch :interrupted { allowed.push(files_of(pool)) }
+    (cut.close(), allowed)
+  })
+}
+
+fn offline(disks: [Disk]) -> List<Int> {
+  List.filled_by(disks.size, at => Int(at)).filter(at => not disks[at].is_online)
+}
+
+test "the power can fail in a change, and again as the pool is opened" {
+  set_time_limit(120s)
+  for (first, allowed) in cut_changes(stocked_pool(3), each(:write, :remove)) {
+    for back in returns(first) {
+      for disks in cuts(back, disks_after_open(back)) {
+        expect_recovers(disks_after_open(disks), allowed, suspect: offline(first))
+      }
+    }
+  }
+}
+
+test "it can fail in a change, and again in the next" {
+  set_time_limit(120s)
+  for (first, _) in cut_changes(stocked_pool(3), each(:write, :remove)) {
+    for back in returns(first) {
+      for (second, allowed) in cut_changes(Pool.open(back), :create) {
+        expect_recovers(second, allowed, suspect: offline(first))
+      }
+    }
+  }
+}

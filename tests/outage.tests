@@ -5,17 +5,17 @@ import ./helpers { accounts_for_every_byte, contents_of, expect_survives_any_los
 
 const sectors = 24
 
-type Files = Map<Text, List<u8>>
-type Change = create | write | write_at | append | truncate | rename | remove
+pub type Files = Map<Text, List<u8>>
+pub type Change = create | write | write_at | append | truncate | rename | remove
 
-fn stocked_pool(disks: Size) -> Pool {
+pub fn stocked_pool(disks: Size) -> Pool {
   var pool = new_pool(disks, sectors)
   pool.write("photo", noise(1100))
   pool.write("text", noise(200))
   pool
 }
 
-fn make(edit pool: Pool, change: Change) {
+pub fn make(edit pool: Pool, change: Change) {
   match change {
     :create => pool.write("map", noise(600))
     :write => pool.write("text", noise(700))
@@ -27,18 +27,18 @@ fn make(edit pool: Pool, change: Change) {
   }
 }
 
-fn files_of(pool: Pool) -> Files {
+pub fn files_of(pool: Pool) -> Files {
   var reader = copy pool
   contents_of(edit reader)
 }
 
-fn powered(take disks: List<Disk>) -> List<Disk> {
+pub fn powered(take disks: List<Disk>) -> List<Disk> {
   for edit disk in disks { disk.plug_in() }
   disks
 }
 
 // Each way to stop the disks before they have written all that they had by `after`, or just then.
-fn cuts(before: [Disk], after: [Disk]) -> List<List<Disk>> {
+pub fn cuts(before: [Disk], after: [Disk]) -> List<List<Disk>> {
   var all: List<List<Disk>> = [[]]
   for at, disk in before {
     all = all.flat_map(earlier => {
@@ -53,7 +53,7 @@ fn cuts(before: [Disk], after: [Disk]) -> List<List<Disk>> {
   all
 }
 
-fn with_disks(pool: Pool, disks: [Disk]) -> Pool {
+pub fn with_disks(pool: Pool, disks: [Disk]) -> Pool {
   var changed = copy pool
   for at, disk in disks { changed.disk(at) = disk }
   changed
@@ -70,19 +70,30 @@ fn expect_settled(pool: Pool, allowed: [Files], faulty: [Int]) {
   expect_survives_any_loss(again, files)
 }
 
-// Brings the power back. A disk may also be lost, unless another one is faulty or has missed
-// writes.
-fn expect_recovers(disks: [Disk], allowed: [Files], faulty: [Int] = []) {
-  pool = Pool.open(powered(copy disks))
-  expect_settled(pool, allowed, faulty)
-  stale = List.filled_by(disks.size, at => Int(at)).filter(at => pool.health(at).is_stale)
-  expect stale.all(at => faulty.has(at) or not disks[at].is_online)
+// The disks as they may be when the power is back: all there, or with one lost. One can only be
+// lost if no other is faulty or has missed writes.
+pub fn returns(disks: [Disk], faulty: [Int] = []) -> List<List<Disk>> {
+  var all: List<List<Disk>> = [powered(copy disks)]
+  needed = stale_disks(disks) + faulty
   for away in 0..disks.size {
-    if (stale + faulty).any(at => at != away) { continue }
+    if needed.any(at => at != away) { continue }
     var fewer = powered(copy disks)
     fewer[away].unplug()
-    expect_settled(Pool.open(fewer), allowed, faulty)
+    all.push(fewer)
   }
+
+  all
+}
+
+pub fn stale_disks(disks: [Disk]) -> List<Int> {
+  pool = Pool.open(powered(copy disks))
+  List.filled_by(disks.size, at => Int(at)).filter(at => pool.health(at).is_stale)
+}
+
+// Only a disk that stopped or was `suspect` before may be stale.
+pub fn expect_recovers(disks: [Disk], allowed: [Files], faulty: [Int] = [], suspect: [Int] = []) {
+  expect stale_disks(disks).all(at => (faulty + suspect).has(at) or not disks[at].is_online)
+  for back in returns(disks, faulty) { expect_settled(Pool.open(back), allowed, faulty) }
 }
 
 fn expect_whole_or_absent(pool: Pool, change: Change) {
