@@ -29,7 +29,8 @@ None.
 - Room is held back for rewriting the catalog, so that `remove` always works. Any other change,
   even `truncate` or `rename`, can fail with `full`. Replacing a file needs room for both versions.
 - A disk that fails a write is taken offline. A disk that was offline during a change or an `open`,
-  or whose label is damaged at `open`, is stale until a `rebuild` or a `scrub` succeeds.
+  or whose label is damaged at `open`, is stale until a `rebuild` or a `scrub` succeeds. A stale disk
+  that's replaced is still stale if it's put back.
 - Changes are refused while one disk is offline and another is offline or stale. Reads are still
   tried. `open` needs all the disks but one to be online, and two readable labels.
 - Each row of a stripe can lose a sector on a different disk, if the disks report it. Wrong bytes

@@ -106,7 +106,10 @@ pub fn read_newest(edit members: [Member]) -> Label fails Error {
 
       // A power failure among the labels leaves a disk one behind, with all of its stripes.
       is_behind = own.label.generation < newest.label.generation - 1
-      member.health.is_stale = newest.is_stale[position] or is_behind
+
+      // The newest label may be about a disk that replaced this one, so its own has a say too.
+      was_stale = own.is_stale.get(position) == true
+      member.health.is_stale = newest.is_stale[position] or is_behind or was_stale
     } else {
       member.health.is_stale = true
     }

@@ -159,3 +159,31 @@ test "a repair that the power cuts short costs no file" {
     expect_recovers(cut.close(), [files], [faulty])
   }
 }
+
+test "a replacement that the power cuts short costs no file, whichever disk is there afterward" {
+  set_time_limit(120s)
+  var pool = stocked_pool(each(3, 4))
+  files = files_of(pool)
+  at = each(0..3)
+
+  // The old disk may be stale, and may be offline.
+  if each(false, true) {
+    pool.disk(at).unplug()
+    pool.write("text", noise(200, seed: 1))
+    pool.write("text", noise(200))
+    pool = Pool.open(powered(pool.close()))
+  }
+
+  if each(false, true) { pool.disk(at).unplug() }
+  var before = pool.close(), done = copy pool
+  before[at] = Disk.new(sectors)
+  done.replace_disk(at, before[at])
+  for disks in cuts(before, done.close()) {
+    var cut = with_disks(pool, disks)
+    cut.disk(at) = pool.disk(at)
+    _ = cut.replace_disk(at, disks[at]) catch :interrupted | :offline(_) {}
+    expect_recovers(cut.close(), [files], suspect: [at])
+    cut.disk(at) = pool.disk(at)
+    expect_recovers(cut.close(), [files], suspect: [at])
+  }
+}

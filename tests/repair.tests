@@ -129,3 +129,22 @@ test "a replacement that's too small, or that fails, isn't trusted" {
   pool.rebuild()
   expect_survives_any_loss(pool, site())
 }
+
+test "a stale disk that was replaced is still stale if it's put back" {
+  var pool = stocked_pool(), files = site()
+  pool.disk(2).unplug()
+  files["late"] = noise(5000)
+  pool.write("late", noise(5000))
+  pool.disk(2).plug_in()
+  pool = Pool.open(pool.close())
+  old_disk = copy pool.disk(2)
+  if each(false, true) { pool.disk(2).unplug() }
+  pool.replace_disk(2, Disk.new(64))
+
+  var disks = pool.close()
+  disks[2] = old_disk
+  pool = Pool.open(disks)
+  expect pool.health(2).is_stale
+  pool.rebuild()
+  expect_survives_any_loss(pool, files)
+}
