@@ -97,6 +97,9 @@ fn write_columns(
   data: [u8],
   edit scratch: [u8],
 ) -> u64 {
+  proved require scratch.size == columns.length(0)
+  proved require scratch.size + data.size == columns.offset(columns.shape.width)
+
   parity.compute(columns, data, edit scratch)
   for column in 0..columns.shape.width {
     top = geometry.locate_column(start, column)
@@ -167,6 +170,13 @@ fn read_column(
   edit stripe: [u8],
   edit missing: List<Cell>,
 ) {
+  spec cut = columns_of(geometry, pointer.size)
+
+  proved require column < cut.shape.width
+  proved require every cell in missing { cut.has_cell(cell) }
+
+  claim every cell in missing { cut.has_cell(cell) }
+
   columns = columns_of(geometry, pointer.size)
   top = geometry.locate_column(pointer.start, column)
   edit member = members[top.disk]
@@ -231,6 +241,8 @@ pub fn Array.touches_stale_disk(self, pointer: Pointer) -> Bool {
 // The column that's on a stale disk, or else on the one that has been wrong most often. Each wrong
 // guess costs a checksum of the whole record.
 fn likeliest_liar(geometry: Geometry, members: [Member], pointer: Pointer) -> Size {
+  claim result < geometry.shape(pointer.size).width
+
   var suspect = 0, most_errors = 0
   for column in 0..geometry.shape(pointer.size).width {
     health = members[geometry.locate_column(pointer.start, column).disk].health

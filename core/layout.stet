@@ -48,7 +48,14 @@ pub fn Geometry.bytes_that_fit(self, sectors: Size) -> Int {
 }
 
 // How a record is cut into rows and columns. Only the last row can be narrower than `width`.
-pub data Shape { data_sectors: Size, rows: Size, width: Size, last_row_width: Size }
+pub type Shape {
+  pub readonly data_sectors: Size,
+  pub readonly rows: Size,
+  pub readonly width: Size,
+  pub readonly last_row_width: Size,
+}
+  claim @rows >= 1 and 2 <= @last_row_width <= @width
+  claim (@rows - 1) * @width + @last_row_width == @rows + @data_sectors
 
 pub fn Geometry.shape(self, size: RecordSize) -> Shape {
   data_sectors = size.ceil_div(@sector_size)
