@@ -14,6 +14,8 @@ import ./core/label { Label }
 import ./core/layout { DiskCount, Geometry, allocation_unit }
 import ./core/ledger { Ledger }
 
+pub type State = simulated.State
+
 pub type Disk = simulated.Disk
 pub type Error = errors.Error
 pub type Health = array.Health

@@ -1,5 +1,5 @@
 // Writes stripes to a set of disks, and reads them back, repairing what it finds wrong.
-import ./disk { Disk }
+import ./disk { Disk, State }
 import ./layout { Geometry, RecordSize, max_record_size }
 import ./parity { Cell, Columns, checksum }
 
@@ -24,10 +24,17 @@ pub data Member { disk: Disk, health: Health = Health {} }
 // A disk that fails a write is taken offline, so a disk that's still online after a series of
 // writes has taken them all.
 pub fn Member.write(edit self, sector: Size, bytes: [u8]) -> ignorable Bool {
+  claim was_given(@disk.state(), (old self).disk.state(), sector, bytes)
+
   if @disk.write(sector, bytes) { return true }
   @disk.unplug()
   @health.is_stale = true
   false
+}
+
+// A disk was sent one write. If it's still online, it has all of it.
+pub spec fn was_given(disk: State, before: State, sector: Int, bytes: [u8]) -> Bool {
+  disk.only_took(before, sector, bytes) and (not disk.is_online or disk.has(sector, bytes))
 }
 
 // A disk that's being filled, to take over from the member at a position.
@@ -60,11 +67,53 @@ fn columns_of(geometry: Geometry, size: RecordSize) -> Columns {
   Columns { shape: geometry.shape(size), sector_size: geometry.sector_size }
 }
 
+// Where a stripe is, and how it's cut into columns.
+pub spec data Site { geometry: Geometry, start: Int, columns: Columns }
+
+pub spec fn site_of(geometry: Geometry, start: Int, size: RecordSize) -> Site {
+  Site { geometry, start, columns: columns_of(geometry, size) }
+}
+
+pub spec fn Site.column(self, position: Int) -> Int { @geometry.column_on(@start, position) }
+pub spec fn Site.top(self, position: Int) -> Int { @geometry.top_of(@start, @column(position)) }
+pub spec fn Site.touches(self, position: Int) -> Bool { @column(position) < @columns.shape.width }
+
+// What the disk at a position should have of a stripe, from the sector `top` on.
+pub spec fn Site.part(self, stripe: [u8], position: Int) -> [u8] {
+  @columns.part(stripe, @column(position))
+}
+
+// A record's stripe: its parity, the record, and zeros to fill its last sector.
+pub spec fn Site.stripe_of(self, record: [u8]) -> [u8] {
+  data_size = @columns.offset(@columns.shape.width) - @columns.length(0)
+  @columns.with_parity(record + repeated_byte(0, max(data_size - record.size, 0)))
+}
+
+// The disk at a position was sent its part of a stripe, or was left alone if it has none.
+pub spec fn Site.was_sent(self, stripe: [u8], position: Int, disk: State, before: State) -> Bool {
+  if not @touches(position) { return identical(disk, before) }
+  was_given(disk, before, @top(position), @part(stripe, position))
+}
+
 // Writes a record as a whole stripe. A disk that doesn't take its part is marked as stale.
 pub fn Array.write(edit self, start: Size, record: [u8]) -> Pointer {
   require 1 <= record.size <= max_record_size
 
   claim Disk.read never called
+
+  // Each disk is sent its part of the stripe, where the layout says, and nothing else.
+  spec site = site_of(old @geometry, start, record.size)
+  claim @geometry == old @geometry and @members.size == old @members.size
+  claim result.start == start and result.size == record.size
+  claim site.columns.is_sound(site.stripe_of(record), result.checksum)
+  claim every at in 0..min(@members.size, @geometry.disks) {
+    site.was_sent(
+      site.stripe_of(record),
+      at,
+      @members[at].disk.state(),
+      (old @members)[at].disk.state(),
+    )
+  }
 
   columns = columns_of(@geometry, record.size)
   parity_size = columns.parity_size()
@@ -75,6 +124,8 @@ pub fn Array.write(edit self, start: Size, record: [u8]) -> Pointer {
   } else {
     stripe[parity_size..parity_size + record.size].copy_from(record)
     stripe[parity_size + record.size..].fill(0)
+    prove stripe[parity_size..]
+      == record + repeated_byte(0, stripe.size - parity_size - record.size)
     write_columns(
       @geometry,
       edit @members,
@@ -97,14 +148,35 @@ fn write_columns(
   data: [u8],
   edit scratch: [u8],
 ) -> u64 {
-  proved require scratch.size == columns.length(0)
+  spec site = Site { geometry, start, columns }
+
+  proved require columns.shape.width <= geometry.disks, scratch.size == columns.length(0)
   proved require scratch.size + data.size == columns.offset(columns.shape.width)
+
+  claim columns.is_sound(columns.with_parity(data), result)
+  claim every at in 0..min(members.size, geometry.disks) {
+    site.was_sent(
+      columns.with_parity(data),
+      at,
+      members[at].disk.state(),
+      (old members)[at].disk.state(),
+    )
+  }
 
   parity.compute(columns, data, edit scratch)
   for column in 0..columns.shape.width {
+    invariant every at in 0..min(members.size, geometry.disks) {
+      if site.column(at) < column {
+        site.was_sent(scratch + data, at, members[at].disk.state(), (old members)[at].disk.state())
+      } else {
+        identical(members[at], (old members)[at])
+      }
+    }
+
     top = geometry.locate_column(start, column)
     at = columns.start(column) - scratch.size
     bytes = if column == 0 { scratch[..] } else { data[at..at + columns.size(column)] }
+    prove bytes == columns.part(scratch + data, column)
     members[top.disk].write(top.sector, bytes)
   }
 

@@ -12,6 +12,48 @@ pub type Disk {
   unreadable: Set<Int> = Set(),
   writes_until_unplugged: Size? = none,
 }
+  claim @bytes.size == @sectors * @sector_size
+
+// What claims see of a disk. Reading it changes none of this.
+pub spec data State {
+  sector_size: SectorSize,
+  is_online: Bool,
+  bytes: List<u8>,
+  unreadable: Set<Int>,
+  sectors_written: Int,
+}
+
+pub spec fn Disk.state(self) -> State {
+  State {
+    sector_size: @sector_size,
+    is_online: @is_online,
+    bytes: @bytes,
+    unreadable: @unreadable,
+    sectors_written: @sectors_written,
+  }
+}
+
+// What a read would give for the byte that's `depth` on from the start of a sector, if anything.
+pub spec fn State.gives(self, first: Int, depth: Int) -> u8? {
+  opaque
+  if not @is_online or @unreadable.has(first + depth / @sector_size) { return none }
+  @bytes.get(first * @sector_size + depth)
+}
+
+// These bytes can be read from this sector on.
+pub spec fn State.has(self, first: Int, bytes: [u8]) -> Bool {
+  every depth in 0..bytes.size { @gives(first, depth) == some(bytes[depth]) }
+}
+
+// Since `before`, the disk has taken some, all or none of one write, and nothing else.
+pub spec fn State.only_took(self, before: State, first: Int, bytes: [u8]) -> Bool {
+  opaque
+  @sector_size == before.sector_size
+    and @bytes.size == before.bytes.size
+    and every at in 0..@bytes.size {
+      @bytes[at] == before.bytes[at] or bytes.get(at - first * @sector_size) == some(@bytes[at])
+    }
+}
 
 pub fn Disk.new(sectors: Size, sector_size: SectorSize = 512) -> Disk {
   Disk { sectors, sector_size, bytes: List.filled(sectors * sector_size, u8(0)) }
@@ -30,12 +72,27 @@ pub fn Disk.image(self) -> [u8] { @bytes }
 pub fn Disk.read(edit self, first: Size, edit into: [u8]) -> Bool {
   require into.size % @sector_size == 0
 
+  claim identical(@state(), (old self).state())
+  claim if result { @state().has(first, into) }
+  claim if not result and into.size > 0 {
+    any depth in 0..into.size { @state().gives(first, depth) is none }
+  }
+
   count = into.size / @sector_size
-  if not @can_reach(first, count) { return false }
+  if not @can_reach(first, count) {
+    prove into.size == 0 or @state().gives(first, into.size - 1) is none
+    return false
+  }
+
   @sectors_read += count
   if not @unreadable.is_empty() {
     for sector in first..first + count {
-      if @unreadable.has(sector) { return false }
+      invariant every earlier in first..sector { not @unreadable.has(earlier) }
+
+      if @unreadable.has(sector) {
+        prove @state().gives(first, (sector - first) * @sector_size) is none
+        return false
+      }
     }
   }
 
@@ -47,6 +104,10 @@ pub fn Disk.read(edit self, first: Size, edit into: [u8]) -> Bool {
 // Writes whole sectors, in order. Returns false unless all of them were written.
 pub fn Disk.write(edit self, first: Size, from: [u8]) -> Bool {
   require from.size % @sector_size == 0
+
+  claim @state().only_took((old self).state(), first, from)
+  claim if result { @state().has(first, from) and @is_online }
+  claim if not old @is_online { identical(@state(), (old self).state()) }
 
   wanted = from.size / @sector_size
   if not @can_reach(first, wanted) { return false }
@@ -62,7 +123,11 @@ pub fn Disk.write(edit self, first: Size, from: [u8]) -> Bool {
   @bytes[at..at + size].copy_from(from[..size])
   @sectors_written += count
   if not @unreadable.is_empty() {
-    for sector in first..first + count { _ = @unreadable.swap_remove(sector) }
+    for sector in first..first + count {
+      invariant every earlier in first..sector { not @unreadable.has(earlier) }
+
+      _ = @unreadable.swap_remove(sector)
+    }
   }
 
   count == wanted

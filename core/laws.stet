@@ -1,5 +1,7 @@
 // What holds of every stripe, on any disks and at any address. This file is only here for its
 // proofs.
+import ./array { Site, site_of }
+import ./disk { State }
 import ./layout { Geometry, Location, RecordSize }
 
 // A row is a parity sector and the sectors that it protects, and has one sector of each column.
@@ -10,7 +12,7 @@ pub proof fn no_row_has_two_sectors_on_one_disk(
   left: Size,
   right: Size,
 ) {
-  require left < right < geometry.shape(size).width
+  require left < right < geometry.shape(size).width, start + right <= Size.largest()
 
   claim geometry.locate_column(start, left).disk != geometry.locate_column(start, right).disk
 }
@@ -26,7 +28,7 @@ pub proof fn sectors_stay_in_their_stripe(
   spec shape = geometry.shape(size)
   spec top = geometry.locate_column(start, column)
 
-  require column < shape.width, row < shape.height(column)
+  require column < shape.width, row < shape.height(column), start + column <= Size.largest()
 
   claim 0 <= top.disk < geometry.disks and top.sector >= 1
   claim start <= (top.sector + row - 1) * geometry.disks + top.disk < start + shape.sectors()
@@ -60,4 +62,35 @@ pub proof fn usage_is_exact(geometry: Geometry, size: RecordSize) {
 
   claim usage.data == size and usage.parity == shape.height(0) * geometry.sector_size
   claim usage.data + usage.parity + usage.padding == shape.sectors() * geometry.sector_size
+}
+
+// The disk's sectors that a stripe's part is written to are the stripe's own. So neither a write
+// nor a repair can change a label, or a stripe that was given other addresses.
+pub proof fn only_its_own_sectors_change(
+  geometry: Geometry,
+  start: Size,
+  size: RecordSize,
+  stripe: [u8],
+  position: Size,
+  before: State,
+  after: State,
+  byte: Size,
+) {
+  spec site = site_of(geometry, start, size)
+  spec sector = byte / geometry.sector_size
+
+  require position < geometry.disks, after.sector_size == geometry.sector_size
+  require after.only_took(before, site.top(position), site.part(stripe, position))
+  require after.bytes.get(byte) != before.bytes.get(byte)
+
+  claim sector >= 1
+  claim start <= (sector - 1) * geometry.disks + position < start + geometry.shape(size).sectors()
+
+  column = site.column(position)
+  top = site.top(position)
+  height = geometry.shape(size).height(column)
+  prove column < site.columns.shape.width
+  prove top * geometry.sector_size <= byte < (top + height) * geometry.sector_size
+  prove top <= sector < top + height
+  prove top >= 1 and (top - 1) * geometry.disks + position == start + column
 }

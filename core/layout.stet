@@ -83,7 +83,28 @@ pub fn Shape.sectors_before(self, column: Size) -> Int {
 
 // Where a column of the stripe at `start` begins. Its later rows follow on the same disk.
 pub fn Geometry.locate_column(self, start: Size, column: Size) -> Location {
+  claim 0 <= result.disk < @disks and result.sector == @top_of(start, column)
+  claim if column < @disks {
+    every disk in 0..@disks { (disk == result.disk) == (@column_on(start, disk) == column) }
+  }
+
   @locate(start + column)
+}
+
+// The column that a disk has of the stripe at `start`, if the stripe is that wide.
+pub spec fn Geometry.column_on(self, start: Int, disk: Int) -> Int {
+  opaque
+
+  claim if 0 <= disk < @disks { 0 <= result < @disks }
+
+  first = start.floor_mod(@disks)
+  if disk >= first { disk - first } else { disk + @disks - first }
+}
+
+// The sector in which a column begins.
+pub spec fn Geometry.top_of(self, start: Int, column: Int) -> Int {
+  opaque
+  1 + (start + column) / @disks
 }
 
 // The bytes that some stripes take up. Padding is the zeros after a record in its last sector, and

@@ -70,6 +70,24 @@ pub spec fn Columns.has_parity(self, stripe: [u8]) -> Bool {
     and every depth in 0..@length(0) { @xor_across(stripe, @shape.width, depth) == 0 }
 }
 
+// The stripe that has this data. Its parity is what makes each row's XOR zero.
+pub spec fn Columns.with_parity(self, data: [u8]) -> [u8] {
+  opaque
+  blank = repeated_byte(0, @length(0)) + data
+  range_list(0, @length(0)).map(depth => @xor_across(blank, @shape.width, depth)) + data
+}
+
+// One column of a stripe. A column beyond its width is empty.
+pub spec fn Columns.part(self, stripe: [u8], column: Int) -> [u8] {
+  opaque
+
+  claim result.size == if column < @shape.width { @length(column) } else { 0 }
+  claim every depth in 0..result.size { result[depth] == @byte(stripe, column, depth) }
+
+  if column >= @shape.width { return [] }
+  range_list(0, @length(column)).map(depth => @byte(stripe, column, depth))
+}
+
 // Two stripes are the same, except perhaps in one column.
 pub spec fn Columns.agree_outside(self, a: [u8], b: [u8], column: Int) -> Bool {
   opaque
@@ -91,7 +109,7 @@ pub fn compute(columns: Columns, data: [u8], edit parity: [u8]) {
   proved require parity.size == columns.length(0)
   proved require parity.size + data.size == columns.offset(columns.shape.width)
 
-  claim columns.has_parity(parity + data)
+  claim columns.has_parity(parity + data) and parity + data == columns.with_parity(data)
 
   spec blank = repeated_byte(0, parity.size) + data
   parity.copy_from(data[..parity.size])
