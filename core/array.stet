@@ -1,4 +1,7 @@
 // Writes stripes to a set of disks, and reads them back, repairing what it finds wrong.
+part proofs/array
+
+import crc
 import ./disk { Disk, State }
 import ./layout { Geometry, RecordSize, max_record_size }
 import ./parity { Cell, Columns, checksum }
@@ -85,7 +88,7 @@ pub spec fn Site.part(self, stripe: [u8], position: Int) -> [u8] {
 
 // A record's stripe: its parity, the record, and zeros to fill its last sector.
 pub spec fn Site.stripe_of(self, record: [u8]) -> [u8] {
-  data_size = @columns.offset(@columns.shape.width) - @columns.length(0)
+  data_size = @columns.end() - @columns.length(0)
   @columns.with_parity(record + repeated_byte(0, max(data_size - record.size, 0)))
 }
 
@@ -151,7 +154,7 @@ fn write_columns(
   spec site = Site { geometry, start, columns }
 
   proved require columns.shape.width <= geometry.disks, scratch.size == columns.length(0)
-  proved require scratch.size + data.size == columns.offset(columns.shape.width)
+  proved require scratch.size + data.size == columns.end()
 
   claim columns.is_sound(columns.with_parity(data), result)
   claim every at in 0..min(members.size, geometry.disks) {
@@ -186,6 +189,30 @@ fn write_columns(
 // Whether a read looks at the parity of a stripe whose data is sound.
 pub type Depth = data_only | with_parity
 
+// The disk at a position can read its part of a stripe, and has it right.
+pub spec fn Site.is_held(self, stripe: [u8], position: Int, disk: State) -> Bool {
+  not @touches(position)
+    or (disk.sector_size == @geometry.sector_size
+      and disk.has(@top(position), @part(stripe, position)))
+}
+
+pub spec fn Site.is_held_without(self, stripe: [u8], faulty: Int, disks: [State]) -> Bool {
+  every at, disk in disks { at == faulty or @is_held(stripe, at, disk) }
+}
+
+// The disk may be offline or have unreadable sectors, but returns no wrong byte of this stripe.
+pub spec fn Site.is_honest(self, stripe: [u8], position: Int, disk: State) -> Bool {
+  disk.sector_size == @geometry.sector_size and every depth, byte in @part(stripe, position) {
+    disk.gives(@top(position), depth) is none or disk.gives(@top(position), depth) == some(byte)
+  }
+}
+
+pub spec fn states(members: [Member]) -> [State] { members.map(member => member.disk.state()) }
+
+pub spec fn Array.site(self, pointer: Pointer) -> Site {
+  site_of(@geometry, pointer.start, pointer.size)
+}
+
 // Passes the record to `receive`, or returns false if the stripe is too damaged to recover.
 pub fn Array.read(edit self, pointer: Pointer, depth: Depth, receive: fn([u8])) -> Bool {
   claim never uses Disk.write except [repair_column]
@@ -193,33 +220,8 @@ pub fn Array.read(edit self, pointer: Pointer, depth: Depth, receive: fn([u8])) 
   columns = columns_of(@geometry, pointer.size)
   @buffer.grow_to(columns.total_size(), 0)
   edit stripe = @buffer[..columns.total_size()]
-  var missing = List<Cell>()
-  for column in 1..columns.shape.width {
-    read_column(@geometry, edit @members, pointer, column, edit stripe, edit missing)
-  }
-
-  is_sound = depth is :data_only
-    and missing.is_empty()
-    and checksum(stripe[columns.parity_size()..]) == pointer.checksum
-  if not is_sound {
-    read_column(@geometry, edit @members, pointer, 0, edit stripe, edit missing)
-    @as_found.clear()
-    @as_found.extend(stripe)
-    suspect = likeliest_liar(@geometry, @members, pointer)
-    if not parity.recover(columns, edit stripe, missing, pointer.checksum, suspect) { return false }
-    for column in 0..columns.shape.width {
-      is_missing = missing.any(cell => cell.column == column)
-      repair_column(
-        @geometry,
-        edit @members,
-        edit @spare,
-        pointer,
-        column,
-        stripe,
-        @as_found,
-        is_missing,
-      )
-    }
+  if not fetch(@geometry, edit @members, edit @spare, pointer, depth, edit stripe, edit @as_found) {
+    return false
   }
 
   receive(record_in(stripe[columns.parity_size()..], pointer))
@@ -233,6 +235,120 @@ fn record_in(data: [u8], pointer: Pointer) -> [u8] {
   data[..pointer.size]
 }
 
+// Reads a stripe, and repairs it if it has to. Returns false if it's too damaged to recover.
+fn fetch(
+  geometry: Geometry,
+  edit members: [Member],
+  edit spare: Spare?,
+  pointer: Pointer,
+  depth: Depth,
+  edit stripe: [u8],
+  edit as_found: List<u8>,
+) -> Bool {
+  spec site = site_of(geometry, pointer.start, pointer.size)
+  spec before = states(old members)
+
+  require members.size == geometry.disks
+  proved require stripe.size == site.columns.end()
+
+  claim if result {
+    crc.crc64_of(0, site.columns.data_of(stripe)) == pointer.checksum
+  }
+
+  // It succeeds whatever is wrong with any one disk. Unless that disk lies, the data is exactly
+  // what was written, and that doesn't rest on the checksum.
+  claim every original: List<u8> {
+    every faulty in 0..before.size {
+      if site.columns.is_sound(original, pointer.checksum)
+          and site.is_held_without(original, faulty, before) {
+        result
+          and if site.is_honest(original, faulty, before[faulty]) {
+            site.columns.data_of(stripe) == site.columns.data_of(original)
+          }
+      }
+    }
+  }
+
+  columns = columns_of(geometry, pointer.size)
+  var missing = List<Cell>()
+  for column in 1..columns.shape.width {
+    invariant identical(states(members), before)
+    invariant site.has_read(before, stripe, missing, 1, column)
+
+    spec stripe_before = stripe
+    spec missing_before = missing
+    read_column(geometry, edit members, pointer, column, edit stripe, edit missing)
+    proof reading_adds_a_column(
+      site,
+      before,
+      stripe_before,
+      missing_before,
+      stripe,
+      missing,
+      1,
+      column,
+      column,
+    )
+  }
+
+  if depth is :data_only
+      and missing.is_empty()
+      and checksum(stripe[columns.parity_size()..]) == pointer.checksum {
+    prove every original: List<u8> {
+      every faulty in 0..before.size {
+        if site.columns.has_parity(original)
+            and site.is_held_without(original, faulty, before)
+            and site.is_honest(original, faulty, before[faulty]) {
+          columns.data_of(stripe) == columns.data_of(original)
+        }
+      }
+    } by {
+      honest_data_is_right(site, before, stripe, original, faulty)
+    }
+
+    return true
+  }
+
+  spec data_read = stripe
+  spec data_missing = missing
+  read_column(geometry, edit members, pointer, 0, edit stripe, edit missing)
+  proof reading_adds_a_column(
+    site,
+    before,
+    data_read,
+    data_missing,
+    stripe,
+    missing,
+    1,
+    columns.shape.width,
+    0,
+  )
+  prove every original: List<u8> {
+    every faulty in 0..before.size {
+      if site.columns.has_parity(original) and site.is_held_without(original, faulty, before) {
+        site.blamed(faulty) < columns.shape.width
+          and columns.only_damages(original, stripe, missing, site.blamed(faulty))
+          and if site.is_honest(original, faulty, before[faulty]) {
+            columns.is_reported(original, stripe, missing, site.blamed(faulty))
+          }
+      }
+    }
+  } by {
+    one_disk_damages_one_column(site, before, stripe, missing, original, faulty)
+  }
+
+  as_found.clear()
+  as_found.extend(stripe)
+  suspect = likeliest_liar(geometry, members, pointer)
+  if not parity.recover(columns, edit stripe, missing, pointer.checksum, suspect) { return false }
+  for column in 0..columns.shape.width {
+    is_missing = missing.any(cell => cell.column == column)
+    repair_column(geometry, edit members, edit spare, pointer, column, stripe, as_found, is_missing)
+  }
+
+  true
+}
+
 // Reads a column into its place in `stripe`, and lists the sectors that couldn't be read.
 fn read_column(
   geometry: Geometry,
@@ -242,12 +358,17 @@ fn read_column(
   edit stripe: [u8],
   edit missing: List<Cell>,
 ) {
-  spec cut = columns_of(geometry, pointer.size)
+  spec site = site_of(geometry, pointer.start, pointer.size)
 
-  proved require column < cut.shape.width
-  proved require every cell in missing { cut.has_cell(cell) }
+  proved require members.size == geometry.disks, column < site.columns.shape.width
+  proved require every cell in missing { cell.column != column }
 
-  claim every cell in missing { cut.has_cell(cell) }
+  claim identical(states(members), states(old members))
+  claim site.columns.agree_outside(old stripe, stripe, column)
+  claim site.adds_cells(old missing, missing, column)
+  claim every at in 0..members.size {
+    if site.column(at) == column { site.was_read(at, members[at].disk.state(), stripe, missing) }
+  }
 
   columns = columns_of(geometry, pointer.size)
   top = geometry.locate_column(pointer.start, column)
@@ -258,6 +379,14 @@ fn read_column(
 
   // The column's other sectors may be needed to recover a loss on another disk.
   for row in 0..columns.shape.height(column) {
+    invariant identical(member.disk.state(), (old members)[top.disk].disk.state())
+    invariant site.adds_cells(old missing, missing, column)
+    invariant member.disk.sector_size != geometry.sector_size
+      or every depth in 0..row * geometry.sector_size {
+        member.disk.state().gives(top.sector, depth) == into.get(depth)
+          or site.is_listed(missing, column, depth)
+      }
+
     edit sector = into.chunk(row, geometry.sector_size)
     if not member.disk.read(top.sector + row, edit sector) {
       // What an earlier call left in the buffer mustn't decide whether this stripe can be read.

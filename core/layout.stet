@@ -101,6 +101,16 @@ pub spec fn Geometry.column_on(self, start: Int, disk: Int) -> Int {
   if disk >= first { disk - first } else { disk + @disks - first }
 }
 
+// The disk that has a column.
+pub spec fn Geometry.disk_of(self, start: Int, column: Int) -> Int {
+  opaque
+
+  claim if 0 <= column < @disks { 0 <= result < @disks and @column_on(start, result) == column }
+
+  disk = start.floor_mod(@disks) + column
+  if disk < @disks { disk } else { disk - @disks }
+}
+
 // The sector in which a column begins.
 pub spec fn Geometry.top_of(self, start: Int, column: Int) -> Int {
   opaque

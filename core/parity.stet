@@ -29,7 +29,7 @@ pub fn Columns.parity_size(self) -> Int {
 }
 
 pub fn Columns.total_size(self) -> Int {
-  claim result == @offset(@shape.width) by { offset_in_sectors(self, @shape.width) }
+  claim result == @end() by { offset_in_sectors(self, @shape.width) }
 
   (@shape.rows + @shape.data_sectors) * @sector_size
 }
@@ -52,6 +52,9 @@ pub spec fn Columns.offset(self, column: Int) -> Int {
   if column <= 0 { 0 } else { @offset(column - 1) + @length(column - 1) }
 }
 
+pub spec fn Columns.end(self) -> Int { @offset(@shape.width) }
+pub spec fn Columns.data_of(self, stripe: [u8]) -> [u8] { stripe[min(@length(0), stripe.size)..] }
+
 // A column's byte at some depth. A short column counts as zeros below its end.
 pub spec fn Columns.byte(self, stripe: [u8], column: Int, depth: Int) -> u8 {
   if 0 <= depth < @length(column) { stripe.get(@offset(column) + depth) else 0 } else { 0 }
@@ -66,7 +69,7 @@ pub spec fn Columns.xor_across(self, stripe: [u8], count: Int, depth: Int) -> u8
 // Each byte of parity is the XOR of the data beside it.
 pub spec fn Columns.has_parity(self, stripe: [u8]) -> Bool {
   opaque
-  stripe.size == @offset(@shape.width)
+  stripe.size == @end()
     and every depth in 0..@length(0) { @xor_across(stripe, @shape.width, depth) == 0 }
 }
 
@@ -107,7 +110,7 @@ simd fn xor_into(edit target: [u8], source: [u8]) {
 // Sets each sector of `parity` to the XOR of its row of `data`.
 pub fn compute(columns: Columns, data: [u8], edit parity: [u8]) {
   proved require parity.size == columns.length(0)
-  proved require parity.size + data.size == columns.offset(columns.shape.width)
+  proved require parity.size + data.size == columns.end()
 
   claim columns.has_parity(parity + data) and parity + data == columns.with_parity(data)
 
@@ -136,9 +139,7 @@ pub fn compute(columns: Columns, data: [u8], edit parity: [u8]) {
 
 // A stripe as it was written, with this checksum.
 pub spec fn Columns.is_sound(self, stripe: [u8], expected: u64) -> Bool {
-  @has_parity(stripe)
-    and @length(0) <= stripe.size
-    and crc.crc64_of(0, stripe[@length(0)..]) == expected
+  @has_parity(stripe) and crc.crc64_of(0, @data_of(stripe)) == expected
 }
 
 // One of these sectors is at this depth in its column.
@@ -187,7 +188,7 @@ pub fn recover(
   expected: u64,
   suspect: Size,
 ) -> Bool {
-  proved require stripe.size == columns.offset(columns.shape.width), suspect < columns.shape.width
+  proved require stripe.size == columns.end(), suspect < columns.shape.width
   proved require every cell in missing { columns.has_cell(cell) }
 
   claim if result { checksum(stripe[columns.parity_size()..]) == expected }
@@ -229,7 +230,7 @@ pub fn recover(
 
 // The XOR of a whole row is zero if it's sound. If one sector is wrong, it's that sector's error.
 fn row_errors(columns: Columns, stripe: [u8]) -> List<u8> {
-  proved require stripe.size == columns.offset(columns.shape.width)
+  proved require stripe.size == columns.end()
 
   claim columns.has_errors(stripe, result)
 

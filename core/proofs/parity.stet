@@ -232,3 +232,45 @@ proof fn parity_takes_the_rest(
     }
   }
 }
+
+// Stripes whose columns are the same from `first` to `last`, except perhaps one, have the same
+// bytes there.
+pub proof fn columns_make_up_the_stripe(
+  columns: Columns,
+  a: [u8],
+  b: [u8],
+  first: Int,
+  last: Int,
+  odd: Int,
+) {
+  require 0 <= first <= last, a.size == b.size
+  require every column in first..last { column == odd or columns.is_same_column(a, b, column) }
+
+  claim every at in columns.offset(first)..columns.offset(last) {
+    (odd >= 0 and columns.offset(odd) <= at < columns.offset(odd) + columns.length(odd))
+      or a.get(at) == b.get(at)
+  }
+
+  if first < last {
+    columns_make_up_the_stripe(columns, a, b, first, last - 1, odd)
+    top = columns.offset(last - 1)
+    prove every at in top..columns.offset(last) { last - 1 == odd or a.get(at) == b.get(at) } by {
+      prove last - 1 == odd
+        or columns.byte(a, last - 1, at - top) == columns.byte(b, last - 1, at - top)
+    }
+  }
+}
+
+pub spec fn Columns.is_same_column(self, a: [u8], b: [u8], column: Int) -> Bool {
+  opaque
+  every depth in 0..@length(column) { @byte(a, column, depth) == @byte(b, column, depth) }
+}
+
+pub proof fn other_columns_are_the_same(columns: Columns, a: [u8], b: [u8], odd: Int, column: Int) {
+  require odd >= 0, column >= 0, column != odd, columns.agree_outside(a, b, odd)
+
+  claim columns.is_same_column(a, b, column)
+
+  if column < odd { columns_are_in_order(columns, column, odd) }
+  if odd < column { columns_are_in_order(columns, odd, column) }
+}

@@ -1,0 +1,230 @@
+// Lemmas about reading a stripe from its disks.
+part of array
+
+// This byte of a column is in one of the missing sectors.
+spec fn Site.is_listed(self, missing: [Cell], column: Int, depth: Int) -> Bool {
+  any cell in missing {
+    top = cell.row * @columns.sector_size
+    cell.column == column and top <= depth < top + @columns.sector_size
+  }
+}
+
+spec fn Site.adds_cells(self, before: [Cell], after: [Cell], column: Int) -> Bool {
+  before.is_prefix_of(after) and every at in before.size..after.size {
+    after[at].column == column and @columns.has_cell(after[at])
+  }
+}
+
+// Each byte of the disk's column is in `stripe` or is listed as missing, and nothing is listed if
+// it can all be read.
+spec fn Site.was_read(self, position: Int, disk: State, stripe: [u8], missing: [Cell]) -> Bool {
+  opaque
+  column = @column(position)
+  top = @top(position)
+  is_listed = any cell in missing { cell.column == column }
+  has_gap = any depth in 0..@columns.length(column) { disk.gives(top, depth) is none }
+  (has_gap or not is_listed)
+    and (disk.sector_size != @geometry.sector_size or every depth in 0..@columns.length(column) {
+      disk.gives(top, depth) == some(@columns.byte(stripe, column, depth))
+        or @is_listed(missing, column, depth)
+    })
+}
+
+// The columns from `first` to `last` have been read.
+spec fn Site.has_read(
+  self,
+  disks: [State],
+  stripe: [u8],
+  missing: [Cell],
+  first: Int,
+  last: Int,
+) -> Bool {
+  (every cell in missing { first <= cell.column < last and @columns.has_cell(cell) })
+    and every at, disk in disks {
+      if first <= @column(at) < last { @was_read(at, disk, stripe, missing) }
+    }
+}
+
+proof fn reading_adds_a_column(
+  site: Site,
+  disks: [State],
+  stripe: [u8],
+  missing: [Cell],
+  next_stripe: [u8],
+  next_missing: [Cell],
+  first: Int,
+  last: Int,
+  column: Int,
+) {
+  require 0 <= first <= last, column >= 0, column == first - 1 or column == last
+  require site.has_read(disks, stripe, missing, first, last)
+  require site.columns.agree_outside(stripe, next_stripe, column)
+  require site.adds_cells(missing, next_missing, column)
+  require every at, disk in disks {
+    if site.column(at) == column { site.was_read(at, disk, next_stripe, next_missing) }
+  }
+
+  claim site.has_read(disks, next_stripe, next_missing, min(first, column), max(last, column + 1))
+
+  prove every at, disk in disks {
+    if first <= site.column(at) < last { site.was_read(at, disk, next_stripe, next_missing) }
+  } by {
+    parity.other_columns_are_the_same(site.columns, stripe, next_stripe, column, site.column(at))
+    a_column_stays_read(site, at, disk, stripe, missing, next_stripe, next_missing, column)
+  }
+}
+
+proof fn a_column_stays_read(
+  site: Site,
+  at: Int,
+  disk: State,
+  stripe: [u8],
+  missing: [Cell],
+  next_stripe: [u8],
+  next_missing: [Cell],
+  column: Int,
+) {
+  require site.was_read(at, disk, stripe, missing), site.column(at) != column
+  require site.columns.is_same_column(stripe, next_stripe, site.column(at))
+  require site.adds_cells(missing, next_missing, column)
+
+  claim site.was_read(at, disk, next_stripe, next_missing)
+
+  prove every cell in missing { next_missing.has(cell) }
+}
+
+// The column of a faulty disk. If the stripe misses that disk, any column will do.
+spec fn Site.blamed(self, faulty: Int) -> Int {
+  if @touches(faulty) { @column(faulty) } else { 0 }
+}
+
+proof fn a_held_column_is_read_whole(
+  site: Site,
+  at: Int,
+  disk: State,
+  stripe: [u8],
+  missing: [Cell],
+  original: [u8],
+) {
+  require site.touches(at),
+    site.was_read(at, disk, stripe, missing),
+    site.is_held(original, at, disk)
+
+  claim every cell in missing { cell.column != site.column(at) }
+  claim site.columns.is_same_column(original, stripe, site.column(at))
+
+  prove every depth in 0..site.columns.length(site.column(at)) {
+    disk.gives(site.top(at), depth) == some(site.part(original, at)[depth])
+  }
+}
+
+proof fn an_honest_column_is_reported(
+  site: Site,
+  at: Int,
+  disk: State,
+  stripe: [u8],
+  missing: [Cell],
+  original: [u8],
+) {
+  require site.touches(at),
+    site.was_read(at, disk, stripe, missing),
+    site.is_honest(original, at, disk)
+
+  claim site.columns.is_reported(original, stripe, missing, site.column(at))
+
+  column = site.column(at)
+  prove every depth in 0..site.columns.length(column) {
+    site.columns.byte(stripe, column, depth) == site.part(original, at)[depth]
+      or site.is_listed(missing, column, depth)
+  }
+}
+
+// Each column that has been read is right, unless it's the faulty disk's.
+proof fn held_columns_are_right(
+  site: Site,
+  disks: [State],
+  stripe: [u8],
+  missing: [Cell],
+  original: [u8],
+  faulty: Int,
+  first: Int,
+) {
+  spec width = site.columns.shape.width
+
+  require disks.size == site.geometry.disks, width <= disks.size, first >= 0
+  require site.has_read(disks, stripe, missing, first, width)
+  require site.is_held_without(original, faulty, disks)
+
+  claim every column in first..width {
+    column == site.column(faulty)
+      or (site.columns.is_same_column(original, stripe, column)
+        and every cell in missing { cell.column != column })
+  } by {
+    at = site.geometry.disk_of(site.start, column)
+    a_held_column_is_read_whole(site, at, disks[at], stripe, missing, original)
+  }
+}
+
+proof fn honest_data_is_right(
+  site: Site,
+  disks: [State],
+  stripe: [u8],
+  original: [u8],
+  faulty: Int,
+) {
+  spec columns = site.columns
+  spec width = columns.shape.width
+
+  require disks.size == site.geometry.disks, width <= disks.size, 0 <= faulty < disks.size
+  require stripe.size == columns.end(), columns.has_parity(original)
+  require site.has_read(disks, stripe, [], 1, width)
+  require site.is_held_without(original, faulty, disks),
+    site.is_honest(original, faulty, disks[faulty])
+
+  claim columns.data_of(stripe) == columns.data_of(original)
+
+  held_columns_are_right(site, disks, stripe, [], original, faulty, 1)
+  if 1 <= site.column(faulty) < width {
+    an_honest_column_is_reported(site, faulty, disks[faulty], stripe, [], original)
+    prove columns.is_same_column(original, stripe, site.column(faulty))
+  }
+
+  parity.columns_make_up_the_stripe(columns, original, stripe, 1, width, -1)
+  prove columns.offset(1) == columns.length(0) and original.size == stripe.size
+  prove every at in columns.length(0)..stripe.size { original.get(at) == stripe.get(at) }
+}
+
+proof fn one_disk_damages_one_column(
+  site: Site,
+  disks: [State],
+  stripe: [u8],
+  missing: [Cell],
+  original: [u8],
+  faulty: Int,
+) {
+  spec columns = site.columns
+  spec width = columns.shape.width
+
+  require disks.size == site.geometry.disks, width <= disks.size, 0 <= faulty < disks.size
+  require stripe.size == columns.end(), columns.has_parity(original)
+  require site.has_read(disks, stripe, missing, 0, width)
+  require site.is_held_without(original, faulty, disks)
+
+  claim columns.only_damages(original, stripe, missing, site.blamed(faulty))
+  claim if site.is_honest(original, faulty, disks[faulty]) {
+    columns.is_reported(original, stripe, missing, site.blamed(faulty))
+  }
+
+  held_columns_are_right(site, disks, stripe, missing, original, faulty, 0)
+  parity.columns_make_up_the_stripe(columns, original, stripe, 0, width, site.blamed(faulty))
+  prove every at in 0..stripe.size {
+    original.get(at) == original[at] and stripe.get(at) == stripe[at]
+  }
+
+  prove columns.agree_outside(original, stripe, site.blamed(faulty))
+  if site.touches(faulty) and site.is_honest(original, faulty, disks[faulty]) {
+    an_honest_column_is_reported(site, faulty, disks[faulty], stripe, missing, original)
+  }
+
+  if not site.touches(faulty) { prove columns.is_same_column(original, stripe, 0) }
+}
