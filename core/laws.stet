@@ -1,7 +1,7 @@
 // What holds of every stripe, on any disks and at any address. This file is only here for its
 // proofs.
-import ./array { Site, site_of }
-import ./disk { State }
+import ./array { Array, Depth, site_of, states }
+import ./disk { Disk, State }
 import ./layout { Geometry, Location, RecordSize }
 
 // A row is a parity sector and the sectors that it protects, and has one sector of each column.
@@ -93,4 +93,39 @@ pub proof fn only_its_own_sectors_change(
   prove top * geometry.sector_size <= byte < (top + height) * geometry.sector_size
   prove top <= sector < top + height
   prove top >= 1 and (top - 1) * geometry.disks + position == start + column
+}
+
+// A record that all the disks but one took is read back, whatever that one holds or does by then.
+// If it's offline, the bytes are exactly those that were written.
+pub fn a_record_survives_one_disk(
+  take array: Array,
+  start: Size,
+  record: [u8],
+  faulty: Size,
+  take in_its_place: Disk,
+  depth: Depth,
+) -> Bool {
+  require faulty < array.members.size and array.members.size == array.geometry.disks
+  require array.members.all(member => member.disk.sector_size == array.geometry.sector_size)
+  require in_its_place.sector_size == array.geometry.sector_size
+
+  claim result
+
+  pointer = array.write(start, record)
+  for at, member in array.members {
+    if at != faulty and not member.disk.is_online { return true }
+  }
+
+  is_offline = not in_its_place.is_online
+  array.members[faulty].disk = in_its_place
+  spec site = array.site(pointer)
+  spec disks = states(array.members)
+  prove site.is_held_without(site.stripe_of(record), faulty, disks)
+  prove if is_offline {
+    site.is_honest(site.stripe_of(record), faulty, disks[faulty])
+  }
+
+  prove record.is_prefix_of(site.columns.data_of(site.stripe_of(record)))
+  var found = List<u8>()
+  array.read(pointer, depth, bytes => found.extend(bytes)) and (found == record or not is_offline)
 }
