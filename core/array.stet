@@ -207,6 +207,57 @@ pub spec fn Site.is_honest(self, stripe: [u8], position: Int, disk: State) -> Bo
   }
 }
 
+// A disk that had its part of the stripe right is left alone. Any other is sent that part and
+// nothing else, and has it right if it's still online.
+pub spec fn Site.was_mended(self, stripe: [u8], position: Int, disk: State, before: State) -> Bool {
+  opaque
+  is_left_alone = identical(disk, before)
+  (is_left_alone
+      or (not @is_held(stripe, position, before) and @was_sent(stripe, position, disk, before)))
+    and if disk.is_online and disk.sector_size == @geometry.sector_size {
+      @is_held(stripe, position, disk)
+    }
+}
+
+pub spec fn covers(spare: Spare?, position: Int) -> Bool {
+  spare is some(heir) and heir.position == position
+}
+
+// A spare is sent the part of the disk that it takes over from, if that disk is online.
+pub spec fn Site.was_copied(
+  self,
+  stripe: [u8],
+  disks: [State],
+  spare: Spare?,
+  before: Spare?,
+) -> Bool {
+  opaque
+  if before is some(was) and was.position < disks.size and disks[was.position].is_online {
+    spare is some(now)
+      and now.position == was.position
+      and @was_sent(stripe, was.position, now.member.disk.state(), was.member.disk.state())
+  } else {
+    identical(spare, before)
+  }
+}
+
+// Each disk was mended, except that one with a spare was left alone.
+pub spec fn Site.was_repaired(
+  self,
+  stripe: [u8],
+  disks: [State],
+  before: [State],
+  spare: Spare?,
+) -> Bool {
+  disks.size == before.size and every at, disk in disks {
+    if covers(spare, at) {
+      identical(disk, before[at])
+    } else {
+      @was_mended(stripe, at, disk, before[at])
+    }
+  }
+}
+
 pub spec fn states(members: [Member]) -> [State] { members.map(member => member.disk.state()) }
 
 pub spec fn Array.site(self, pointer: Pointer) -> Site {
@@ -268,6 +319,16 @@ fn fetch(
       }
     }
   }
+
+  // Either the disks are repaired from a stripe whose checksum and parity are both right, or
+  // nothing is written. A read of the parity that succeeds always repairs.
+  claim (result
+      and site.columns.is_sound(stripe, pointer.checksum)
+      and site.was_repaired(stripe, states(members), before, old spare)
+      and site.was_copied(stripe, before, spare, old spare))
+    or (identical(states(members), before)
+      and identical(spare, old spare)
+      and not (result and depth is :with_parity))
 
   columns = columns_of(geometry, pointer.size)
   var missing = List<Cell>()
@@ -341,11 +402,7 @@ fn fetch(
   as_found.extend(stripe)
   suspect = likeliest_liar(geometry, members, pointer)
   if not parity.recover(columns, edit stripe, missing, pointer.checksum, suspect) { return false }
-  for column in 0..columns.shape.width {
-    is_missing = missing.any(cell => cell.column == column)
-    repair_column(geometry, edit members, edit spare, pointer, column, stripe, as_found, is_missing)
-  }
-
+  repair(geometry, edit members, edit spare, pointer, stripe, as_found, missing)
   true
 }
 
@@ -396,6 +453,50 @@ fn read_column(
   }
 }
 
+// Writes back a recovered stripe, wherever it differs from what was found.
+fn repair(
+  geometry: Geometry,
+  edit members: [Member],
+  edit spare: Spare?,
+  pointer: Pointer,
+  stripe: [u8],
+  as_found: [u8],
+  missing: [Cell],
+) {
+  spec site = site_of(geometry, pointer.start, pointer.size)
+  spec before = states(old members)
+
+  proved require members.size == geometry.disks, as_found.size == stripe.size
+  proved require site.columns.is_sound(stripe, pointer.checksum)
+  proved require site.has_read(before, as_found, missing, 0, site.columns.shape.width)
+
+  claim site.was_repaired(stripe, states(members), before, old spare)
+  claim site.was_copied(stripe, before, spare, old spare)
+
+  for column in 0..geometry.shape(pointer.size).width {
+    invariant every at in 0..members.size {
+      if site.column(at) < column and not covers(old spare, at) {
+        site.was_mended(stripe, at, members[at].disk.state(), before[at])
+      } else {
+        identical(members[at].disk.state(), before[at])
+      }
+    }
+
+    invariant if old spare is some(was)
+        and was.position < members.size
+        and site.column(was.position) < column {
+      site.was_copied(stripe, before, spare, old spare)
+    } else {
+      identical(spare, old spare)
+    }
+
+    is_missing = missing.any(cell => cell.column == column)
+    spec at = geometry.disk_of(pointer.start, column)
+    proof what_was_found_shows_what_is_held(site, at, before[at], as_found, missing, stripe)
+    repair_column(geometry, edit members, edit spare, pointer, column, stripe, as_found, is_missing)
+  }
+}
+
 // Rewrites a column from the recovered stripe, if it was missing or wrong. If its disk has a spare,
 // the column always goes there instead.
 fn repair_column(
@@ -408,8 +509,29 @@ fn repair_column(
   as_found: [u8],
   is_missing: Bool,
 ) {
-  proved require checksum(stripe[columns_of(geometry, pointer.size).parity_size()..])
-    == pointer.checksum
+  spec site = site_of(geometry, pointer.start, pointer.size)
+  spec position = geometry.disk_of(pointer.start, column)
+  spec before = (old members)[position].disk.state()
+
+  proved require members.size == geometry.disks, column < site.columns.shape.width
+  proved require as_found.size == stripe.size, site.columns.is_sound(stripe, pointer.checksum)
+  proved require before.sector_size != geometry.sector_size
+    or site.is_held(stripe, position, before)
+      == (not is_missing and site.columns.is_same_column(stripe, as_found, column))
+
+  claim every at in 0..members.size {
+    if at == position and not covers(old spare, at) {
+      site.was_mended(stripe, at, members[at].disk.state(), before)
+    } else {
+      identical(members[at].disk.state(), (old members)[at].disk.state())
+    }
+  }
+
+  claim if covers(old spare, position) {
+    site.was_copied(stripe, states(old members), spare, old spare)
+  } else {
+    identical(spare, old spare)
+  }
 
   columns = columns_of(geometry, pointer.size)
   top = geometry.locate_column(pointer.start, column)
@@ -417,6 +539,9 @@ fn repair_column(
   if not member.disk.is_online { return }
   at = columns.start(column)
   right = stripe[at..at + columns.size(column)]
+  prove right == site.part(stripe, position)
+  prove as_found[at..at + right.size] == columns.part(as_found, column)
+  prove (right == as_found[at..at + right.size]) == columns.is_same_column(stripe, as_found, column)
   is_wrong = not is_missing and right != as_found[at..at + right.size]
   if is_wrong and not member.health.is_stale { member.health.checksum_errors += 1 }
   if edit spare is some(heir) and heir.position == top.disk {

@@ -228,3 +228,26 @@ proof fn one_disk_damages_one_column(
 
   if not site.touches(faulty) { prove columns.is_same_column(original, stripe, 0) }
 }
+
+// A disk has its part right exactly when all of it was read, and was the same.
+proof fn what_was_found_shows_what_is_held(
+  site: Site,
+  at: Int,
+  disk: State,
+  found: [u8],
+  missing: [Cell],
+  stripe: [u8],
+) {
+  spec column = site.column(at)
+
+  require site.touches(at), site.was_read(at, disk, found, missing)
+
+  claim disk.sector_size != site.geometry.sector_size
+    or site.is_held(stripe, at, disk)
+      == (not missing.any(cell => cell.column == column)
+        and site.columns.is_same_column(stripe, found, column))
+
+  if site.is_held(stripe, at, disk) {
+    a_held_column_is_read_whole(site, at, disk, found, missing, stripe)
+  }
+}
