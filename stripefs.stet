@@ -256,6 +256,12 @@ pub fn Pool.space(self) -> Space {
 pub fn Pool.replace_disk(edit self, at: Size, take disk: Disk) -> ignorable Walk fails Error {
   require at < @disk_count()
 
+  // A disk that works is left as it is, unless it's handed over.
+  claim if (old self).is_online(at) {
+    Pool.rebuild never called
+      and (@has_disk(at, (old @array.members)[at].disk.state()) or Pool.hand_over called)
+  }
+
   if @is_interrupted { fail :interrupted }
   if not label.suits(disk, @label.geometry) { fail :unsuitable_disk(at) }
 
@@ -269,9 +275,58 @@ pub fn Pool.replace_disk(edit self, at: Size, take disk: Disk) -> ignorable Walk
   @rebuild()
 }
 
+spec fn Pool.has_disk(self, at: Int, disk: simulated.State) -> Bool {
+  0 <= at < @array.members.size and identical(@array.members[at].disk.state(), disk)
+}
+
+spec fn Pool.is_online(self, at: Int) -> Bool {
+  0 <= at < @array.members.size and @array.members[at].disk.is_online
+}
+
+spec fn Pool.lacks_one_disk_at_most(self) -> Bool {
+  every at, member in @array.members { member.disk.is_online or @are_others_online(at) }
+}
+
+proof fn two_offline_are_counted(members: [Member]) {
+  claim every right in 0..members.size {
+    every left in 0..right {
+      members[left].disk.is_online
+        or members[right].disk.is_online
+        or members.count(member => not member.disk.is_online) > 1
+    }
+  }
+}
+
+spec fn Pool.are_others_online(self, at: Int) -> Bool {
+  every other, member in @array.members { other == at or member.disk.is_online }
+}
+
 // Fills a new disk while the old one can still cover for damage on the others. That damage is
 // repaired on the way, so the files no longer depend on the old disk even if the new one fails.
 fn Pool.hand_over(edit self, at: Size, take member: Member) -> Walk fails Error {
+  spec old_disk = (old @array.members)[at].disk.state()
+
+  require at < @disk_count()
+
+  claim @disk_count() == (old self).disk_count()
+
+  // The old disk is in its place, with the spare beside it, for the whole of the walk.
+  claim before Pool.survey(pool, scope) {
+    scope == :files_on(at) and array.covers(pool.array.spare, at) and pool.has_disk(at, old_disk)
+  }
+
+  // It only leaves once the walk is over. It never gives way to a disk that has failed, unless all
+  // the others work.
+  claim @has_disk(at, old_disk)
+    or (Pool.survey returned _ and (@is_online(at) or @are_others_online(at)))
+
+  // A success means that the walk lost no file, and that no disk missed a write.
+  claim if succeeds {
+    @is_online(at)
+      and @are_others_online(at)
+      and any Pool.survey(_, _) returned findings { findings.lost.is_empty() }
+  }
+
   @array.spare = Spare { position: at, member }
   var findings = @survey(:files_on(at))
   spare = @array.spare.take() else panic("a survey leaves the spare in place")
@@ -336,9 +391,14 @@ fn Pool.walk(edit self, scope: Scope) -> Walk fails Error {
 
 // Repairs what it can of the files and the journal.
 fn Pool.survey(edit self, scope: Scope) -> Findings {
+  claim never uses simulated.Disk.write except [array.repair_column]
+  claim @array.keeps_outgoing(old @array)
+
   repairs_before = @repairs()
   var stripes = 0, lost = List<Text>()
   for entry in @catalog.files.iter() {
+    invariant @array.keeps_outgoing(old @array)
+
     pointers = entry.value.stripes().map(stripe => stripe.pointer)
     if scope is :files_on(at) and not pointers.any(pointer => @array.touches(pointer, at)) {
       continue
@@ -353,6 +413,8 @@ fn Pool.survey(edit self, scope: Scope) -> Findings {
 
 // Writes the labels after a survey. If no file was lost, the disks that are online aren't stale.
 fn Pool.settle(edit self, findings: Findings) fails Error {
+  claim if succeeds { @lacks_one_disk_at_most() }
+
   // The catalog is all in memory, so it can be written again.
   if not findings.is_journal_sound { @compact() }
   if findings.lost.is_empty() {
@@ -367,9 +429,12 @@ fn Pool.settle(edit self, findings: Findings) fails Error {
 // Repairs each stripe that's in scope, and returns false if any is beyond repair.
 fn mend(edit disks: Array, pointers: [Pointer], scope: Scope, edit visited: Int) -> Bool {
   claim never uses simulated.Disk.write except [array.repair_column]
+  claim disks.geometry == old disks.geometry and disks.keeps_outgoing(old disks)
 
   var is_sound = true
   for pointer in pointers {
+    invariant disks.geometry == old disks.geometry and disks.keeps_outgoing(old disks)
+
     if scope is :stale_stripes and not disks.touches_stale_disk(pointer) { continue }
     visited += 1
     if not disks.read(pointer, :with_parity, _ => {}) { is_sound = false }
@@ -480,6 +545,8 @@ fn Pool.write_labels(edit self, generation: Int) fails Error {
 }
 
 fn Pool.require_redundancy(edit self) fails Error {
+  claim if succeeds { @lacks_one_disk_at_most() } by { two_offline_are_counted(@array.members) }
+
   if @array.members.count(member => not member.disk.is_online) > 1 {
     @is_interrupted = true
     fail :interrupted

@@ -264,9 +264,19 @@ pub spec fn Array.site(self, pointer: Pointer) -> Site {
   site_of(@geometry, pointer.start, pointer.size)
 }
 
+// If there was a spare, it's still there, and the disk that it takes over from was only read.
+pub spec fn Array.keeps_outgoing(self, before: Array) -> Bool {
+  @members.size == before.members.size and every at, member in @members {
+    if covers(before.spare, at) {
+      covers(@spare, at) and identical(member.disk.state(), before.members[at].disk.state())
+    }
+  }
+}
+
 // Passes the record to `receive`, or returns false if the stripe is too damaged to recover.
 pub fn Array.read(edit self, pointer: Pointer, depth: Depth, receive: fn([u8])) -> Bool {
   claim never uses Disk.write except [repair_column]
+  claim @geometry == old @geometry and @keeps_outgoing(old self)
 
   columns = columns_of(@geometry, pointer.size)
   @buffer.grow_to(columns.total_size(), 0)
