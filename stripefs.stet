@@ -8,7 +8,7 @@ import ./core/array { Array, Member, Pointer, Spare }
 import ./core/catalog { Catalog, Change }
 import ./core/disk as simulated
 import ./core/errors
-import ./core/file { LiveStripe, Piece }
+import ./core/file { File, LiveStripe, Piece }
 import ./core/journal { Journal }
 import ./core/label { Label }
 import ./core/layout { DiskCount, Geometry, allocation_unit }
@@ -389,15 +389,52 @@ fn Pool.walk(edit self, scope: Scope) -> Walk fails Error {
   findings.outcome()
 }
 
+spec fn Pool.is_in_use(self, pointer: Pointer) -> Bool {
+  @journal.blocks.has(pointer)
+    or any entry in @catalog.files.entries() { entry.value.points_to(pointer) }
+}
+
+// Whether a walk owes a visit to all of a file's stripes.
+spec fn Pool.is_in_scope(self, found: File, scope: Scope) -> Bool {
+  match scope {
+    :stale_stripes => false
+    :all_stripes => true
+    :files_on(at) => at < @array.geometry.disks
+      and any piece in found.pieces { @array.site(piece.pointer).touches(at) }
+  }
+}
+
+spec fn was_mended(found: File) -> Bool {
+  every piece in found.pieces {
+    Array.read(pointer: piece.pointer, depth: :with_parity) returned true
+  }
+}
+
 // Repairs what it can of the files and the journal.
 fn Pool.survey(edit self, scope: Scope) -> Findings {
   claim never uses simulated.Disk.write except [array.repair_column]
+  claim never uses simulated.Disk.read except [Array.read]
   claim @array.keeps_outgoing(old @array)
+
+  // It visits only stripes that are in use.
+  claim before Array.read(_, pointer, _, _) { (old self).is_in_use(pointer) }
+
+  // Each file that has a part on the disk is named as lost, or all of its stripes were mended.
+  claim every entry in old @catalog.files.entries() {
+    if (old self).is_in_scope(entry.value, scope) {
+      result.lost.has(entry.key) or was_mended(entry.value)
+    }
+  }
 
   repairs_before = @repairs()
   var stripes = 0, lost = List<Text>()
   for entry in @catalog.files.iter() {
-    invariant @array.keeps_outgoing(old @array)
+    invariant @array.geometry == old @array.geometry and @array.keeps_outgoing(old @array)
+    invariant every done in @catalog.files.entries()[
+      ..@catalog.files.entries().size - _rest.entries().size
+    ] {
+      if (old self).is_in_scope(done.value, scope) { lost.has(done.key) or was_mended(done.value) }
+    }
 
     pointers = entry.value.stripes().map(stripe => stripe.pointer)
     if scope is :files_on(at) and not pointers.any(pointer => @array.touches(pointer, at)) {
@@ -430,9 +467,20 @@ fn Pool.settle(edit self, findings: Findings) fails Error {
 fn mend(edit disks: Array, pointers: [Pointer], scope: Scope, edit visited: Int) -> Bool {
   claim never uses simulated.Disk.write except [array.repair_column]
   claim disks.geometry == old disks.geometry and disks.keeps_outgoing(old disks)
+  claim if result and scope is not :stale_stripes {
+    every pointer in pointers {
+      Array.read(pointer: pointer, depth: :with_parity) returned true
+    }
+  }
 
   var is_sound = true
-  for pointer in pointers {
+  for done, pointer in pointers {
+    invariant if is_sound and scope is not :stale_stripes {
+      every earlier in pointers[..done] {
+        Array.read(pointer: earlier, depth: :with_parity) returned true
+      }
+    }
+
     invariant disks.geometry == old disks.geometry and disks.keeps_outgoing(old disks)
 
     if scope is :stale_stripes and not disks.touches_stale_disk(pointer) { continue }

@@ -562,7 +562,11 @@ fn repair_column(
 }
 
 pub fn Array.touches(self, pointer: Pointer, position: Size) -> Bool {
+  claim result == (position < @geometry.disks and @site(pointer).touches(position))
+
   for column in 0..@geometry.shape(pointer.size).width {
+    invariant position >= @geometry.disks or @site(pointer).column(position) >= column
+
     if @geometry.locate_column(pointer.start, column).disk == position { return true }
   }
 

@@ -22,6 +22,7 @@ pub type Catalog {
   // The size of what `snapshot` would return.
   pub readonly snapshot_size: Size = 0,
 }
+  claim @files.is_valid()
 
 pub fn Catalog.new() -> Catalog { Catalog {} }
 

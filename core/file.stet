@@ -58,10 +58,25 @@ pub fn File.splice(edit self, from: Size, to: Size, pieces: [Piece]) -> List<Pie
 // A stripe, and how many bytes of its record are still part of the file.
 pub data LiveStripe { pointer: Pointer, live_bytes: Size }
 
+pub spec fn File.points_to(self, pointer: Pointer) -> Bool {
+  any piece in @pieces { piece.pointer == pointer }
+}
+
 // Each stripe that the file uses, once, in order of address.
 pub fn File.stripes(self) -> List<LiveStripe> {
+  claim every stripe in result { @points_to(stripe.pointer) }
+  claim every piece in @pieces {
+    any stripe in result { stripe.pointer == piece.pointer }
+  }
+
   var stripes = List<LiveStripe>()
-  for piece in @pieces.sorted_by(piece => piece.pointer.start) {
+  in_order = @pieces.sorted_by(piece => piece.pointer.start)
+  for done, piece in in_order {
+    invariant every stripe in stripes { @points_to(stripe.pointer) }
+    invariant every earlier in in_order[..done] {
+      any stripe in stripes { stripe.pointer == earlier.pointer }
+    }
+
     if edit stripes.last() is some(stripe) and stripe.pointer == piece.pointer {
       stripe.live_bytes += piece.size
     } else {
