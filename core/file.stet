@@ -1,5 +1,7 @@
 // A file is a list of pieces, each of which is part or all of one stripe's record. A write into the
 // middle of a file trims the pieces that it covers, so it never has to read them.
+part proofs/file
+
 import ./array { Pointer }
 import ./layout { RecordSize }
 
@@ -7,6 +9,28 @@ import ./layout { RecordSize }
 pub data Piece { offset: Size, skip: Size, size: RecordSize, pointer: Pointer }
 
 pub fn Piece.end(self) -> Size { @offset + @size }
+
+// The bytes that these pieces have in one stripe, or in all if `stripe` is none.
+pub spec fn bytes_in(pieces: [Piece], stripe: Pointer?) -> Int {
+  claim result >= 0
+
+  pieces.sum(piece => piece.bytes_in(stripe))
+}
+
+pub spec fn Piece.bytes_in(self, stripe: Pointer?) -> Int {
+  if stripe is none or stripe == some(@pointer) { @size } else { 0 }
+}
+
+// The pieces follow each other from an offset, with no gaps.
+pub spec fn run_from(pieces: [Piece], offset: Int) -> Bool {
+  opaque
+  every at in 0..pieces.size { pieces[at].offset == end_of(pieces, at, offset) }
+}
+
+// Where the first `count` pieces end, if they begin at an offset.
+pub spec fn end_of(pieces: [Piece], count: Int, offset: Int) -> Int {
+  if 0 < count <= pieces.size { pieces[count - 1].offset + pieces[count - 1].size } else { offset }
+}
 
 // The part of the piece that's between two offsets in the file, which have to overlap it.
 pub fn Piece.clip(self, from: Size, to: Size) -> Piece {
@@ -22,41 +46,104 @@ pub fn Piece.clip(self, from: Size, to: Size) -> Piece {
 // The pieces are in order, with no gaps.
 pub data File { pieces: List<Piece> = [] }
 
-pub fn File.size(self) -> Size { @pieces.last()?.end() else 0 }
+pub fn File.size(self) -> Size {
+  claim result == end_of(@pieces, @pieces.size, 0)
+  claim if run_from(@pieces, 0) { result == bytes_in(@pieces, none) } by {
+    sizes_add_up(@pieces, 0)
+  }
+
+  @pieces.last()?.end() else 0
+}
 
 // The positions of the first piece that overlaps the range, and of the one after the last.
 fn File.overlapping(self, from: Size, to: Size) -> (Int, Int) {
   require from < to
 
+  claim 0 <= result.0 <= @pieces.size and 0 <= result.1 <= @pieces.size
+  claim if run_from(@pieces, 0) { overlap(@pieces, from, to, result.0, result.1) }
+
   first = @pieces.partition_point(piece => piece.end() <= from)
-  (first, @pieces.partition_point(piece => piece.offset < to))
+  last = @pieces.partition_point(piece => piece.offset < to)
+  proof if run_from(@pieces, 0) { the_edges_decide(@pieces, from, to, first, last) }
+  (first, last)
 }
 
 // The pieces that hold a range of the file, clipped to it.
 pub fn File.between(self, from: Size, to: Size) -> List<Piece> {
   if to <= from { return [] }
   (first, last) = @overlapping(from, to)
-  @pieces[first..last].map(piece => piece.clip(from, to))
+  clip_all(@pieces[first..last], from, to)
+}
+
+fn clip_all(pieces: [Piece], from: Size, to: Size) -> List<Piece> {
+  claim result.size == pieces.size
+  claim every at in 0..pieces.size { is_clipped(result[at], pieces[at], from, to) }
+
+  pieces.map(piece => piece.clip(from, to))
 }
 
 // Puts `pieces` in place of a range, and returns what was there.
 pub fn File.splice(edit self, from: Size, to: Size, pieces: [Piece]) -> List<Piece> {
-  if to <= from { return [] }
-  dropped = @between(from, to)
+  // The file still has no gaps, and no byte of any stripe is lost or counted twice.
+  claim if fits(old @pieces, from, to, pieces) {
+    run_from(@pieces, 0) and every stripe: Pointer? {
+      bytes_in(@pieces, stripe) + bytes_in(result, stripe)
+        == bytes_in(old @pieces, stripe) + bytes_in(pieces, stripe)
+    }
+  }
+
+  if to <= from {
+    proof if run_from(pieces, from) { pieces_are_in_order(pieces, from) }
+    return []
+  }
+
   (first, last) = @overlapping(from, to)
+  dropped = clip_all(@pieces[first..last], from, to)
   var kept = List<Piece>()
   if first < last and @pieces[first].offset < from { kept.push(@pieces[first].clip(0, from)) }
+  spec head = kept
   kept.extend(pieces)
   if first < last and @pieces[last - 1].end() > to {
-    kept.push(@pieces[last - 1].clip(to, @size()))
+    kept.push(@pieces[last - 1].clip(to, @pieces[last - 1].end()))
+  }
+
+  spec tail = kept[head.size + pieces.size..]
+  prove kept == head + pieces + tail
+  proof if fits(@pieces, from, to, pieces) {
+    splicing_leaves_no_gap(@pieces, from, to, first, last, head, pieces, tail)
+    prove every stripe: Pointer? {
+      bytes_in(head, stripe) + bytes_in(dropped, stripe) + bytes_in(tail, stripe)
+        == bytes_in(@pieces[first..last], stripe)
+    } by {
+      clipping_loses_nothing(@pieces, from, to, first, last, head, dropped, tail, stripe)
+    }
   }
 
   @pieces.replace_range(first, last, kept)
+  prove @pieces == (old @pieces)[..first] + head + pieces + tail + (old @pieces)[last..]
+  prove old @pieces == (old @pieces)[..first] + (old @pieces)[first..last] + (old @pieces)[last..]
   dropped
+}
+
+// The new pieces fill the range, unless there are none and it reaches the file's end.
+pub spec fn fits(file: [Piece], from: Int, to: Int, pieces: [Piece]) -> Bool {
+  size = end_of(file, file.size, 0)
+  run_from(file, 0)
+    and run_from(pieces, from)
+    and from <= size
+    and (to == end_of(pieces, pieces.size, from) or (pieces.is_empty() and to >= size))
 }
 
 // A stripe, and how many bytes of its record are still part of the file.
 pub data LiveStripe { pointer: Pointer, live_bytes: Size }
+
+pub spec fn live_in(stripes: [LiveStripe], which: Pointer?) -> Int {
+  stripes.sum(stripe => if which is none or which == some(stripe.pointer) {
+    stripe.live_bytes
+  } else {
+    0
+  })
+}
 
 pub spec fn File.points_to(self, pointer: Pointer) -> Bool {
   any piece in @pieces { piece.pointer == pointer }
@@ -65,6 +152,7 @@ pub spec fn File.points_to(self, pointer: Pointer) -> Bool {
 // Each stripe that the file uses, once, in order of address.
 pub fn File.stripes(self) -> List<LiveStripe> {
   claim every stripe in result { @points_to(stripe.pointer) }
+  claim every which: Pointer? { live_in(result, which) == bytes_in(@pieces, which) }
   claim every piece in @pieces {
     any stripe in result { stripe.pointer == piece.pointer }
   }
@@ -73,6 +161,7 @@ pub fn File.stripes(self) -> List<LiveStripe> {
   in_order = @pieces.sorted_by(piece => piece.pointer.start)
   for done, piece in in_order {
     invariant every stripe in stripes { @points_to(stripe.pointer) }
+    invariant every which: Pointer? { live_in(stripes, which) == bytes_in(in_order[..done], which) }
     invariant every earlier in in_order[..done] {
       any stripe in stripes { stripe.pointer == earlier.pointer }
     }
