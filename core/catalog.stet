@@ -7,7 +7,7 @@ import cursor { Cursor }
 import sorted { SortedMap }
 import ./array { Pointer }
 import ./errors { Error }
-import ./file { File, Piece }
+import ./file { File, Piece, bytes_in, end_of, fits, run_from }
 import ./layout { RecordSize }
 
 pub type Change =
@@ -17,12 +17,43 @@ pub type Change =
   | rename(Text, Text)
   | remove(Text)
 
+pub spec fn Change.pieces(self) -> [Piece] {
+  if self is :put(_, pieces) | :patch(_, _, pieces) { pieces } else { [] }
+}
+
+pub spec fn Change.has_no_gap(self) -> Bool {
+  match self {
+    :put(_, pieces) => run_from(pieces, 0)
+    :patch(_, at, pieces) => run_from(pieces, at)
+    :truncate(_, _) | :rename(_, _) | :remove(_) => true
+  }
+}
+
 pub type Catalog {
   pub readonly files: SortedMap<Text, File> = SortedMap(),
   // The size of what `snapshot` would return.
   pub readonly snapshot_size: Size = 0,
 }
   claim @files.is_valid()
+
+pub spec fn Catalog.has_no_gap(self) -> Bool {
+  every entry in @files.entries() { run_from(entry.value.pieces, 0) }
+}
+
+// The bytes that the files have in one stripe, or in all if `stripe` is none.
+pub spec fn Catalog.bytes_in(self, stripe: Pointer?) -> Int {
+  @files.entries().sum(entry => bytes_in(entry.value.pieces, stripe))
+}
+
+// The change doesn't begin beyond the end of its file.
+pub spec fn Catalog.reaches(self, change: Change) -> Bool {
+  if change is :patch(name, at, _) | :truncate(name, at) {
+    @files.get(name) is some(found)
+      and at <= end_of(found.pieces, found.pieces.size, 0) <= Size.largest()
+  } else {
+    true
+  }
+}
 
 pub fn Catalog.new() -> Catalog { Catalog {} }
 
@@ -32,6 +63,8 @@ pub fn Catalog.find(self, name: Str) -> read File fails Error {
 
 // Fails if a change can't be applied.
 pub fn Catalog.check(self, change: Change) fails Error {
+  claim if succeeds { @reaches(change) }
+
   match change {
     :put(_, _) => {}
     :patch(name, at, _) | :truncate(name, at) => if at > @find(name).size() { fail :past_end }
@@ -41,6 +74,14 @@ pub fn Catalog.check(self, change: Change) fails Error {
 
 // Applies a change that has been checked, and returns the pieces that are no longer in use.
 pub fn Catalog.apply(edit self, take change: Change) -> List<Piece> {
+  // Each byte that was in use or is new is then either in use or returned.
+  claim if (old self).has_no_gap() and (old self).reaches(change) and change.has_no_gap() {
+    @has_no_gap() and every stripe: Pointer? {
+      @bytes_in(stripe) + bytes_in(result, stripe)
+        == (old self).bytes_in(stripe) + bytes_in(change.pieces(), stripe)
+    }
+  }
+
   match take change {
     :put(name, pieces) => @put(name, File { pieces })
     :patch(name, at, pieces) => @splice(name, at, pieces.last()?.end() else at, pieces)
@@ -51,6 +92,12 @@ pub fn Catalog.apply(edit self, take change: Change) -> List<Piece> {
 }
 
 fn Catalog.put(edit self, take name: Text, take file: File) -> List<Piece> {
+  claim if (old self).has_no_gap() and run_from(file.pieces, 0) { @has_no_gap() }
+  claim every stripe: Pointer? {
+    @bytes_in(stripe) + bytes_in(result, stripe)
+      == (old self).bytes_in(stripe) + bytes_in(file.pieces, stripe)
+  }
+
   overhead = entry_overhead + name.size
   @snapshot_size += overhead + file.pieces.size * piece_size
   replaced = @files.put(name, file) else return []
@@ -59,12 +106,26 @@ fn Catalog.put(edit self, take name: Text, take file: File) -> List<Piece> {
 }
 
 fn Catalog.remove(edit self, name: Str) -> File {
+  claim if (old self).has_no_gap() { @has_no_gap() and run_from(result.pieces, 0) }
+  claim every stripe: Pointer? {
+    @bytes_in(stripe) + bytes_in(result.pieces, stripe) == (old self).bytes_in(stripe)
+  }
+
   file = @files.remove(name) else panic("the change was checked")
   @snapshot_size -= entry_overhead + name.size + file.pieces.size * piece_size
   file
 }
 
 fn Catalog.splice(edit self, name: Str, from: Size, to: Size, pieces: [Piece]) -> List<Piece> {
+  claim if (old self).has_no_gap()
+      and (old @files).get(name) is some(found)
+      and fits(found.pieces, from, to, pieces) {
+    @has_no_gap() and every stripe: Pointer? {
+      @bytes_in(stripe) + bytes_in(result, stripe)
+        == (old self).bytes_in(stripe) + bytes_in(pieces, stripe)
+    }
+  }
+
   edit file = @files.get(name) else panic("the change was checked")
   before = file.pieces.size
   dropped = file.splice(from, to, pieces)
@@ -88,9 +149,12 @@ pub fn Catalog.snapshot_size_after(self, change_size: Size) -> Size {
 
 // Builds the catalog from a series of changes. Returns none if they aren't ones that a pool makes.
 pub fn Catalog.replay(changes: [u8]) -> Catalog? {
+  claim if result is some(built) { built.has_no_gap() }
+
   var catalog = Catalog {}, input = cursor.new(changes)
   while not input.is_at_end() {
     decreases input.remaining()
+    invariant catalog.has_no_gap()
 
     change = decode(edit input) catch _ { return none }
     catalog.check(change) catch _ { return none }
@@ -170,6 +234,8 @@ pub fn encode_pointer(edit out: List<u8>, pointer: Pointer?) {
 pub data Malformed {}
 
 fn decode(edit input: Cursor) -> Change {
+  claim if succeeds { result.has_no_gap() }
+
   kind = Kind.all.get(input.u8()) else fail Malformed {}
   name = decode_name(edit input)
   match kind {
@@ -191,8 +257,12 @@ fn decode_name(edit input: Cursor) -> Text {
 }
 
 fn decode_pieces(edit input: Cursor, from: Size) -> List<Piece> {
+  claim if succeeds { run_from(result, from) }
+
   var pieces = List<Piece>(), offset = from
   for _ in 0..decode_size(edit input) {
+    invariant run_from(pieces, from) and offset == end_of(pieces, pieces.size, from)
+
     skip = Int(input.le32())
     size = RecordSize.of(input.le32()) else fail Malformed {}
     pointer = decode_pointer(edit input) else fail Malformed {}
