@@ -135,7 +135,7 @@ pub spec fn fits(file: [Piece], from: Int, to: Int, pieces: [Piece]) -> Bool {
 }
 
 // A stripe, and how many bytes of its record are still part of the file.
-pub data LiveStripe { pointer: Pointer, live_bytes: Size }
+pub data LiveStripe { pointer: Pointer, live_bytes: Size } where live_bytes > 0
 
 pub spec fn live_in(stripes: [LiveStripe], which: Pointer?) -> Int {
   stripes.sum(stripe => if which is none or which == some(stripe.pointer) {

@@ -32,8 +32,18 @@ pub data Geometry { disks: DiskCount, sectors_per_disk: Size, sector_size: Secto
 
 // The number of addresses that stripes may use.
 pub fn Geometry.capacity(self) -> Int {
+  claim result == @addresses()
+
   sectors = @disks * (@sectors_per_disk - 1)
   sectors - sectors % allocation_unit
+}
+
+pub spec fn Geometry.addresses(self) -> Int {
+  opaque
+
+  claim result % allocation_unit == 0
+
+  @disks * (@sectors_per_disk - 1) / allocation_unit * allocation_unit
 }
 
 pub data Location { disk: Int, sector: Int }
@@ -58,6 +68,8 @@ pub type Shape {
   claim (@rows - 1) * @width + @last_row_width == @rows + @data_sectors
 
 pub fn Geometry.shape(self, size: RecordSize) -> Shape {
+  claim never panics
+
   data_sectors = size.ceil_div(@sector_size)
   rows = data_sectors.ceil_div(@disks - 1)
   Shape {
@@ -70,6 +82,19 @@ pub fn Geometry.shape(self, size: RecordSize) -> Shape {
 
 // The sectors that the stripe takes, with its parity and padding.
 pub fn Shape.sectors(self) -> Int { (@data_sectors + @rows).round_up(allocation_unit) }
+
+pub spec fn Geometry.sectors_for(self, size: RecordSize) -> Int {
+  opaque
+
+  claim result >= allocation_unit and result % allocation_unit == 0
+
+  @shape(size).sectors()
+}
+
+// Whether an address belongs to the stripe of this size at `start`.
+pub spec fn Geometry.spans(self, start: Int, size: RecordSize, address: Int) -> Bool {
+  start <= address < start + @sectors_for(size)
+}
 
 // The number of sectors in a column.
 pub fn Shape.height(self, column: Size) -> Int {
@@ -139,7 +164,21 @@ pub fn Usage.minus(self, other: Usage) -> Usage {
   }
 }
 
+// A stripe's parity is a sector for each row, and its padding is whatever else isn't data.
+pub spec fn Geometry.parity_for(self, size: RecordSize) -> Int {
+  opaque
+  @shape(size).rows * @sector_size
+}
+
+pub spec fn Geometry.padding_for(self, size: RecordSize) -> Int {
+  opaque
+  @sectors_for(size) * @sector_size - size - @parity_for(size)
+}
+
 pub fn Geometry.usage(self, size: RecordSize) -> Usage {
+  claim result.data == size and result.parity == @parity_for(size)
+  claim result.padding == @padding_for(size)
+
   shape = @shape(size)
   tail = shape.data_sectors * @sector_size - size
   rounding = (shape.data_sectors + shape.rows) % allocation_unit * @sector_size

@@ -1,0 +1,103 @@
+// Lemmas about counting addresses.
+part of ledger
+
+// Holes begin and end at even addresses.
+spec fn are_in_pairs(allocator: Allocator) -> Bool {
+  every address: Int {
+    address % 2 != 0 or allocator.is_free(address) == allocator.is_free(address + 1)
+  }
+}
+
+proof fn runs_are_stripes(geometry: Geometry, stripes: [Pointer], runs: [Run]) {
+  require runs.size == stripes.size
+  require every at, run in runs {
+    run.start == stripes[at].start and run.sectors == geometry.sectors_for(stripes[at].size)
+  }
+
+  claim runs.sum(run => run.sectors) == sectors_of(geometry, stripes)
+  claim every address: Int {
+    runs.count(run => run.has(address)) == users(geometry, stripes, address)
+  }
+}
+
+proof fn stripes_are_in_pairs(geometry: Geometry, stripes: [Pointer], address: Int) {
+  require address % 2 == 0, every stripe in stripes { stripe.start % allocation_unit == 0 }
+
+  claim users(geometry, stripes, address) == users(geometry, stripes, address + 1)
+}
+
+proof fn a_new_ledger_balances(ledger: Ledger, stripes: [Pointer]) {
+  spec geometry = ledger.geometry
+
+  require ledger.stripes.is_empty(), ledger.overwritten_in.is_empty(), ledger.files == Usage {}
+  require ledger.allocator.is_valid(),
+    every stripe in stripes { stripe.start % allocation_unit == 0 }
+  require ledger.allocator.free + sectors_of(geometry, stripes) == geometry.addresses()
+  require every address: Int {
+    Int(ledger.is_free(address)) + users(geometry, stripes, address)
+      == Int(0 <= address < geometry.addresses())
+  }
+
+  claim ledger.balances(stripes)
+
+  prove every address: Int {
+    address % 2 != 0 or ledger.is_free(address) == ledger.is_free(address + 1)
+  } by {
+    stripes_are_in_pairs(geometry, stripes, address)
+  }
+}
+
+pub proof fn a_block_is_lent(ledger: Ledger, blocks: [Pointer], at: Int) {
+  require ledger.balances(blocks), 0 <= at < blocks.size
+
+  claim ledger.has_lent(blocks[at].start, blocks[at].size)
+}
+
+pub proof fn counting_a_block_balances(before: Ledger, after: Ledger, blocks: [Pointer], at: Int) {
+  require 0 <= at < blocks.size, before.balances(blocks), after.is_valid()
+  require after.exceeds(before, blocks[at].start, blocks[at].size)
+
+  claim after.balances(blocks.without(at))
+}
+
+proof fn a_run_is_in_pairs(before: Allocator, after: Allocator, run: Run, wanted: Int) {
+  require are_in_pairs(before), run.sectors > 0, wanted % 2 == 0
+  require every address: Int {
+    Int(after.is_free(address)) + Int(run.has(address)) == Int(before.is_free(address))
+  }
+
+  require not before.is_free(run.start - 1)
+  require run.sectors == wanted or not before.is_free(run.start + run.sectors)
+
+  claim run.start % 2 == 0 and run.sectors % 2 == 0 and are_in_pairs(after)
+
+  prove before.is_free(run.start) and before.is_free(run.start + run.sectors - 1)
+}
+
+// A record that's cut to fit a run takes all of it.
+proof fn a_run_fits_its_record(geometry: Geometry, sectors: Size, size: RecordSize) {
+  spec room = (sectors - sectors.ceil_div(geometry.disks)) * geometry.sector_size
+
+  require 0 < sectors <= geometry.sectors_for(size), sectors % 2 == 0
+
+  claim room > 0 and geometry.sectors_for(min(size, room)) == sectors
+}
+
+// No other stripe begins where a file's does, or has any of its addresses.
+proof fn a_stripe_is_alone(ledger: Ledger, at: Int) {
+  spec stripe = ledger.stripes[at]
+  spec others = ledger.stripes.without(at)
+
+  require ledger.is_valid(), 0 <= at < ledger.stripes.size
+
+  claim every other in others { other.start != stripe.start }
+  claim every other in ledger.stripes { other == stripe or others.has(other) }
+  claim every address: Int {
+    users(ledger.geometry, ledger.stripes, address)
+      == users(ledger.geometry, others, address)
+        + Int(ledger.geometry.spans(stripe.start, stripe.size, address))
+  }
+
+  prove ledger.counts(stripe.start) <= 1
+  prove users(ledger.geometry, others, stripe.start) == 0
+}
