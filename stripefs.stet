@@ -8,11 +8,11 @@ import ./core/array { Array, Member, Pointer, Spare }
 import ./core/catalog { Catalog, Change }
 import ./core/disk as simulated
 import ./core/errors
-import ./core/file { File, LiveStripe, Piece }
+import ./core/file { File, Piece, bytes_in, end_of, run_from }
 import ./core/journal { Journal }
 import ./core/label { Label }
 import ./core/layout { DiskCount, Geometry, allocation_unit }
-import ./core/ledger { Ledger }
+import ./core/ledger { Ledger, is_usage_of }
 
 pub type State = simulated.State
 
@@ -34,12 +34,34 @@ pub type Pool {
   ledger: Ledger,
   is_interrupted: Bool = false,
 }
+  claim @array.geometry == @label.geometry and @ledger.geometry == @label.geometry
+  claim @catalog.has_no_gap() and @journal.is_counted(@label.geometry)
+  // Each address is free, or in one stripe of a file, or in one block of the journal.
+  claim @ledger.balances(@journal.blocks)
+  // The ledger holds every byte that a file has. It holds more only between `store` and `commit`.
+  claim every which: Pointer? { @ledger.live_bytes(which) >= @catalog.bytes_in(which) }
+  claim every method except [disk, store, commit] { @has_same_surplus(old self) }
+
+// The bytes that the ledger holds in a stripe, or in all of them, and that no file has.
+spec fn Pool.surplus(self, which: Pointer?) -> Int {
+  @ledger.live_bytes(which) - @catalog.bytes_in(which)
+}
+
+spec fn Pool.leaks_nothing(self) -> Bool {
+  every which: Pointer? { @surplus(which) == 0 }
+}
+
+spec fn Pool.has_same_surplus(self, before: Pool) -> Bool {
+  every which: Pointer? { @surplus(which) == before.surplus(which) }
+}
 
 // Makes an empty pool, whatever the disks held. It uses as much of each as the smallest has. Files
 // are cut into records of at most `record_size`, which is rounded down to whole sectors, but not to
 // none.
 pub fn Pool.format(take disks: List<Disk>, record_size: RecordSize = default_record_size) -> Pool
     fails Error uses Random {
+  claim if succeeds { result.leaks_nothing() }
+
   count = DiskCount.of(disks.size) else fail :wrong_disk_count
   sector_size = disks[0].sector_size
   var sectors_per_disk = disks[0].sectors
@@ -66,6 +88,8 @@ pub fn Pool.format(take disks: List<Disk>, record_size: RecordSize = default_rec
 // Opens a pool from its disks, in their original order. Pass an unplugged or a blank disk in place
 // of one that's lost.
 pub fn Pool.open(take disks: List<Disk>) -> Pool fails Error {
+  claim if succeeds { result.leaks_nothing() }
+
   var pool = load_newest(disks)
   pool.get_ahead()
   pool
@@ -85,12 +109,12 @@ fn members_of(take disks: List<Disk>) -> List<Member> {
 }
 
 fn load(newest: Label, take members: List<Member>) -> Pool fails Error {
+  claim if succeeds { result.leaks_nothing() }
+
   var disks = Array.new(newest.geometry, members)
   (loaded, changes) = journal.load(edit disks, newest.head) else fail :damaged_catalog
   catalog = Catalog.replay(changes) else fail :damaged_catalog
-  var stripes = List<LiveStripe>()
-  for entry in catalog.files.iter() { stripes.append(entry.value.stripes()) }
-  ledger = Ledger.of(newest.geometry, loaded.blocks, stripes) else fail :damaged_catalog
+  ledger = Ledger.of(newest.geometry, loaded.blocks, catalog.stripes()) else fail :damaged_catalog
   pool = Pool { array: disks, label: newest, journal: loaded, catalog, ledger }
   if not pool.has_room_for_journal() { fail :damaged_catalog }
   pool
@@ -210,6 +234,8 @@ pub fn Pool.remove(edit self, name: Str) fails Error {
 }
 
 fn Pool.change_catalog(edit self, take change: Change) fails Error {
+  proved require change.pieces().is_empty()
+
   @catalog.check(change)
   @prepare()
   @commit(change)
@@ -510,6 +536,8 @@ fn require_one_offline_at_most(members: [Member]) fails Error {
 
 // Every change begins here.
 fn Pool.prepare(edit self) fails Error {
+  claim identical(@catalog, old @catalog)
+
   if @is_interrupted { fail :interrupted }
 
   // Otherwise the change would rest on a journal that may need two disks that it doesn't have.
@@ -533,12 +561,31 @@ fn first_offline(members: [Member]) -> Size? {
   members.find_where(member => not member.disk.is_online)
 }
 
+// The pool holds these pieces, and `other` doesn't.
+spec fn Pool.has_surplus_of(self, pieces: [Piece], other: Pool) -> Bool {
+  every which: Pointer? {
+    @surplus(which) == other.surplus(which) + bytes_in(pieces, which)
+  }
+}
+
 // Writes bytes to fresh stripes, and returns them as the pieces of a file from `offset` on.
 fn Pool.store(edit self, offset: Size, bytes: [u8]) -> List<Piece> fails Error {
+  claim identical(@catalog, old @catalog)
+  claim if fails { @has_same_surplus(old self) }
+  claim if succeeds {
+    run_from(result, offset) and @has_surplus_of(result, old self)
+  }
+
   if bytes.size > @ledger.free_sectors() * @label.geometry.sector_size { fail :full }
   var pieces = List<Piece>(), done = 0
   while done < bytes.size {
     decreases bytes.size - done
+    invariant @ledger.geometry == old @ledger.geometry and @array.geometry == old @array.geometry
+    invariant @ledger.balances(@journal.blocks)
+    invariant run_from(pieces, offset) and end_of(pieces, pieces.size, offset) == offset + done
+    invariant every which: Pointer? {
+      @ledger.live_bytes(which) == (old @ledger).live_bytes(which) + bytes_in(pieces, which)
+    }
 
     slot = @ledger.allocate(min(bytes.size - done, @label.record_size)) else {
       @ledger.drop(pieces)
@@ -557,6 +604,11 @@ fn Pool.store(edit self, offset: Size, bytes: [u8]) -> List<Piece> fails Error {
 // Makes a change that has been checked. What it replaces is freed only once the labels have moved
 // on.
 fn Pool.commit(edit self, take change: Change) fails Error {
+  proved require change.has_no_gap(), @catalog.reaches(change)
+  proved require every which: Pointer? { bytes_in(change.pieces(), which) <= @surplus(which) }
+
+  claim (old self).has_surplus_of(change.pieces(), self)
+
   entry = change.encode()
   @record(entry, change is :remove(_)) catch e {
     if change is :put(_, pieces) | :patch(_, _, pieces) { @ledger.drop(pieces) }
@@ -567,6 +619,8 @@ fn Pool.commit(edit self, take change: Change) fails Error {
 }
 
 fn Pool.record(edit self, entry: [u8], is_removal: Bool) fails Error {
+  claim identical(@catalog, old @catalog)
+
   needed = @held_back(@catalog.snapshot_size_after(entry.size)) + @worst_case(entry.size)
   if not is_removal and needed > @ledger.free_sectors() + @journal_sectors() { fail :full }
   @journal.append(edit @array, edit @ledger, @label.record_size, entry)
@@ -577,7 +631,18 @@ fn Pool.record(edit self, entry: [u8], is_removal: Bool) fails Error {
 fn Pool.compact(edit self) fails Error {
   var fresh = Journal.new()
   fresh.append(edit @array, edit @ledger, @label.record_size, @catalog.snapshot())
-  for block in @journal.blocks { @ledger.release(block) }
+  for done, block in @journal.blocks {
+    invariant @ledger.geometry == old @ledger.geometry and @ledger.has_same_files(old @ledger)
+    invariant @ledger.balances(@journal.blocks[done..] + fresh.blocks)
+
+    spec before = @ledger
+    spec blocks = @journal.blocks[done..] + fresh.blocks
+    proof ledger.a_block_is_lent(before, blocks, 0)
+    @ledger.release(block)
+    proof ledger.counting_a_block_balances(before, @ledger, blocks, 0)
+    prove blocks.without(0) == @journal.blocks[done + 1..] + fresh.blocks
+  }
+
   @journal = fresh
   @write_labels(@label.generation + 1)
 }

@@ -7,7 +7,7 @@ import cursor { Cursor }
 import sorted { SortedMap }
 import ./array { Pointer }
 import ./errors { Error }
-import ./file { File, Piece, bytes_in, end_of, fits, run_from }
+import ./file { File, LiveStripe, Piece, bytes_in, end_of, fits, live_in, run_from }
 import ./layout { RecordSize }
 
 pub type Change =
@@ -131,6 +131,23 @@ fn Catalog.splice(edit self, name: Str, from: Size, to: Size, pieces: [Piece]) -
   dropped = file.splice(from, to, pieces)
   @snapshot_size += (file.pieces.size - before) * piece_size
   dropped
+}
+
+// Each stripe of each file.
+pub fn Catalog.stripes(self) -> List<LiveStripe> {
+  claim every which: Pointer? { live_in(result, which) == @bytes_in(which) }
+
+  var stripes = List<LiveStripe>()
+  for entry in @files.iter() {
+    invariant every which: Pointer? {
+      live_in(stripes, which) + _rest.entries().sum(each => bytes_in(each.value.pieces, which))
+        == @bytes_in(which)
+    }
+
+    stripes.append(entry.value.stripes())
+  }
+
+  stripes
 }
 
 // The shortest series of changes that builds this catalog.

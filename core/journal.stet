@@ -4,11 +4,30 @@ import cursor
 import ./array { Array, Pointer }
 import ./catalog { decode_pointer, encode_pointer, pointer_size }
 import ./layout { Geometry, RecordSize, Usage, allocation_unit }
-import ./ledger { Ledger, is_in_bounds }
+import ./ledger { Ledger, is_in_bounds, is_usage_of, sectors_of, users }
 
 pub type Journal { pub readonly blocks: List<Pointer> = [], pub readonly usage: Usage = Usage {} }
 
 pub fn Journal.new() -> Journal { Journal {} }
+
+pub spec fn Journal.is_counted(self, geometry: Geometry) -> Bool {
+  is_usage_of(@usage, geometry, @blocks)
+    and every block in @blocks { block.start % allocation_unit == 0 }
+}
+
+// The ledger gave up just the addresses that the journal gained.
+pub spec fn Journal.took_blocks_from(self, now: Ledger, before: Journal, was: Ledger) -> Bool {
+  geometry = was.geometry
+  now.geometry == geometry
+    and now.is_valid()
+    and now.has_same_files(was)
+    and now.counted_sectors() + sectors_of(geometry, @blocks)
+      == was.counted_sectors() + sectors_of(geometry, before.blocks)
+    and every address: Int {
+      now.counts(address) + users(geometry, @blocks, address)
+        == was.counts(address) + users(geometry, before.blocks, address)
+    }
+}
 
 // The most sectors that appending this many bytes can take, which is when every hole is as small as
 // it can be.
@@ -24,9 +43,18 @@ pub fn Journal.append(
   record_size: RecordSize,
   bytes: [u8],
 ) {
+  proved require ledger.is_valid(), ledger.geometry == array.geometry, @is_counted(array.geometry)
+
+  claim array.geometry == old array.geometry and @is_counted(array.geometry)
+  claim @took_blocks_from(ledger, old self, old ledger)
+  claim before Array.write(_, start, record) { (old ledger).is_clear(start, record.size) }
+
   var block = List<u8>(), done = 0
   while done < bytes.size {
     decreases bytes.size - done
+    invariant array.geometry == old array.geometry and @is_counted(array.geometry)
+    invariant @took_blocks_from(ledger, old self, old ledger)
+    invariant every address: Int { ledger.counts(address) <= (old ledger).counts(address) }
 
     slot = ledger.allocate(min(pointer_size + bytes.size - done, record_size))
       else panic("room is held back for the journal")
@@ -43,9 +71,14 @@ pub fn Journal.append(
 // Returns the journal that ends at `head`, and all that was appended to it. Returns none if a block
 // is lost.
 pub fn load(edit array: Array, head: Pointer?) -> (Journal, List<u8>)? {
+  claim array.geometry == old array.geometry
+  claim if result is some((loaded, _)) { loaded.is_counted(array.geometry) }
+
   geometry = array.geometry
   var journal = Journal {}, parts = List<List<u8>>(), next = head
   while next is some(pointer) {
+    invariant array.geometry == geometry and journal.is_counted(geometry)
+
     if not is_in_bounds(geometry, pointer) { return none }
     journal.blocks.push(pointer)
     journal.usage = journal.usage.plus(geometry.usage(pointer.size))

@@ -35,6 +35,12 @@ pub spec fn is_usage_of(usage: Usage, geometry: Geometry, stripes: [Pointer]) ->
 
 pub spec fn Ledger.is_free(self, address: Int) -> Bool { @allocator.is_free(address) }
 
+// All of a stripe for a record of this size would be in free space.
+pub spec fn Ledger.is_clear(self, start: Int, size: Int) -> Bool {
+  RecordSize.of(size) is some(record_size)
+    and every address in start..start + @geometry.sectors_for(record_size) { @is_free(address) }
+}
+
 // How many times the ledger counts an address, as free or as a file's.
 pub spec fn Ledger.counts(self, address: Int) -> Int {
   Int(@is_free(address)) + users(@geometry, @stripes, address)
@@ -158,6 +164,7 @@ pub fn Ledger.allocate(edit self, size: RecordSize) -> Slot? {
       and slot.size <= size
       and @has_lent(slot.start, slot.size)
       and (old self).exceeds(self, slot.start, slot.size)
+      and (old self).is_clear(slot.start, slot.size)
   }
 
   run = try @allocator.allocate(@geometry.shape(size).sectors())
