@@ -260,7 +260,48 @@ pub data Space {
   available: Int,
 }
 
+spec fn sum_of(usage: Usage) -> Int { usage.data + usage.parity + usage.padding }
+
 pub fn Pool.space(self) -> Space {
+  // Every byte of the disks is reported once.
+  claim result.total
+    == @label.geometry.disks * @label.geometry.sectors_per_disk * @label.geometry.sector_size
+  claim result.total
+    == sum_of(result.files)
+      + result.overwritten
+      + sum_of(result.catalog)
+      + result.labels
+      + result.unusable
+      + result.free
+
+  // The parity and padding are those of the stripes in use, and the data is what the files hold.
+  claim is_usage_of(result.catalog, @label.geometry, @journal.blocks)
+  claim is_usage_of(
+    Usage { ..result.files, data: @ledger.files.data },
+    @label.geometry,
+    @ledger.stripes,
+  )
+  claim result.files.data + result.overwritten == @ledger.files.data
+  claim if @leaks_nothing() {
+    result.files.data
+        == @catalog.files.entries().sum(entry => entry.value.pieces.sum(piece => piece.size))
+      and every pointer: Pointer {
+        @ledger.stripes.count_of(pointer) == Int(@catalog.points_to(pointer))
+      }
+  }
+
+  proof {
+    ledger.usage_fills_its_sectors(@journal.usage, @label.geometry, @journal.blocks)
+    ledger.the_files_add_up(@ledger)
+    prove every pointer: Pointer {
+      @ledger.stripes.count_of(pointer) == Int(@ledger.live_bytes(pointer) > 0)
+        and @catalog.points_to(pointer) == (@catalog.bytes_in(pointer) > 0)
+    } by {
+      ledger.a_live_stripe_is_counted_once(@ledger, pointer)
+      catalog.a_stripe_in_use_has_bytes(@catalog, pointer)
+    }
+  }
+
   geometry = @label.geometry
   sector = geometry.sector_size
   free = @ledger.free_sectors()
@@ -416,8 +457,7 @@ fn Pool.walk(edit self, scope: Scope) -> Walk fails Error {
 }
 
 spec fn Pool.is_in_use(self, pointer: Pointer) -> Bool {
-  @journal.blocks.has(pointer)
-    or any entry in @catalog.files.entries() { entry.value.points_to(pointer) }
+  @journal.blocks.has(pointer) or @catalog.points_to(pointer)
 }
 
 // Whether a walk owes a visit to all of a file's stripes.

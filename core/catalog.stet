@@ -45,6 +45,18 @@ pub spec fn Catalog.bytes_in(self, stripe: Pointer?) -> Int {
   @files.entries().sum(entry => bytes_in(entry.value.pieces, stripe))
 }
 
+pub spec fn Catalog.points_to(self, stripe: Pointer) -> Bool {
+  any entry in @files.entries() { entry.value.points_to(stripe) }
+}
+
+pub proof fn a_stripe_in_use_has_bytes(catalog: Catalog, stripe: Pointer) {
+  claim catalog.points_to(stripe) == (catalog.bytes_in(stripe) > 0)
+
+  prove every entry in catalog.files.entries() {
+    entry.value.points_to(stripe) == (bytes_in(entry.value.pieces, stripe) > 0)
+  }
+}
+
 // The change doesn't begin beyond the end of its file.
 pub spec fn Catalog.reaches(self, change: Change) -> Bool {
   if change is :patch(name, at, _) | :truncate(name, at) {

@@ -101,3 +101,52 @@ proof fn a_stripe_is_alone(ledger: Ledger, at: Int) {
   prove ledger.counts(stripe.start) <= 1
   prove users(ledger.geometry, others, stripe.start) == 0
 }
+
+pub proof fn usage_fills_its_sectors(usage: Usage, geometry: Geometry, stripes: [Pointer]) {
+  require is_usage_of(usage, geometry, stripes)
+
+  claim usage.data + usage.parity + usage.padding
+    == sectors_of(geometry, stripes) * geometry.sector_size
+
+  each_stripe_fills_its_sectors(geometry, stripes)
+}
+
+proof fn each_stripe_fills_its_sectors(geometry: Geometry, stripes: [Pointer]) {
+  claim stripes.sum(stripe => stripe.size)
+      + stripes.sum(stripe => geometry.parity_for(stripe.size))
+      + stripes.sum(stripe => geometry.padding_for(stripe.size))
+    == sectors_of(geometry, stripes) * geometry.sector_size
+
+  if stripes.last() is some(last) {
+    earlier = stripes[..stripes.size - 1]
+    each_stripe_fills_its_sectors(geometry, earlier)
+    prove sectors_of(geometry, stripes)
+      == sectors_of(geometry, earlier) + geometry.sectors_for(last.size)
+    prove last.size + geometry.parity_for(last.size) + geometry.padding_for(last.size)
+      == geometry.sectors_for(last.size) * geometry.sector_size
+  }
+}
+
+pub proof fn the_files_add_up(ledger: Ledger) {
+  spec files = ledger.files
+
+  require ledger.is_valid()
+
+  claim is_usage_of(files, ledger.geometry, ledger.stripes)
+  claim files.data + files.parity + files.padding
+    == sectors_of(ledger.geometry, ledger.stripes) * ledger.geometry.sector_size
+  claim ledger.live_bytes(none) == files.data - ledger.overwritten
+
+  usage_fills_its_sectors(files, ledger.geometry, ledger.stripes)
+}
+
+pub proof fn a_live_stripe_is_counted_once(ledger: Ledger, stripe: Pointer) {
+  require ledger.is_valid()
+
+  claim ledger.stripes.count_of(stripe) == Int(ledger.live_bytes(stripe) > 0)
+
+  if ledger.stripes.find(stripe) is some(at) {
+    a_stripe_is_alone(ledger, at)
+    prove ledger.stripes.without(at).count_of(stripe) == 0
+  }
+}
