@@ -25,6 +25,9 @@ pub type Usage = layout.Usage
 
 pub const default_record_size = 128 * 1024
 
+// Each of these claims that its stripes go where none is in use.
+claim never uses Array.write except [Pool.store, Pool.record, Pool.compact]
+
 // The whole catalog is kept in memory, so a change never has to read anything.
 pub type Pool {
   array: Array,
@@ -190,6 +193,7 @@ pub fn Pool.read_at(edit self, name: Str, offset: Size, edit into: [u8]) -> Size
 // Creates a file, or replaces all of its contents.
 pub fn Pool.write(edit self, name: Str, contents: [u8]) fails Error {
   claim simulated.Disk.read never called
+  claim never uses simulated.Disk.write except [Array.write, Label.write_to]
 
   @prepare()
   @commit(:put(name, @store(0, contents)))
@@ -199,6 +203,7 @@ pub fn Pool.write(edit self, name: Str, contents: [u8]) fails Error {
 // partly covered keeps its whole stripe, as `Space.overwritten` shows.
 pub fn Pool.write_at(edit self, name: Str, offset: Size, bytes: [u8]) fails Error {
   claim simulated.Disk.read never called
+  claim never uses simulated.Disk.write except [Array.write, Label.write_to]
 
   if offset > @catalog.find(name).size() { fail :past_end }
   @prepare()
@@ -208,6 +213,7 @@ pub fn Pool.write_at(edit self, name: Str, offset: Size, bytes: [u8]) fails Erro
 // Adds to the end of a file that exists.
 pub fn Pool.append(edit self, name: Str, bytes: [u8]) fails Error {
   claim simulated.Disk.read never called
+  claim never uses simulated.Disk.write except [Array.write, Label.write_to]
 
   @write_at(name, @catalog.find(name).size(), bytes)
 }
@@ -215,6 +221,7 @@ pub fn Pool.append(edit self, name: Str, bytes: [u8]) fails Error {
 // Keeps the first `size` bytes of a file, which has to have that many.
 pub fn Pool.truncate(edit self, name: Str, size: Size) fails Error {
   claim simulated.Disk.read never called
+  claim never uses simulated.Disk.write except [Array.write, Label.write_to]
 
   @change_catalog(:truncate(name, size))
 }
@@ -222,6 +229,7 @@ pub fn Pool.truncate(edit self, name: Str, size: Size) fails Error {
 // Replaces any file that has the new name.
 pub fn Pool.rename(edit self, from: Str, to: Str) fails Error {
   claim simulated.Disk.read never called
+  claim never uses simulated.Disk.write except [Array.write, Label.write_to]
 
   @change_catalog(:rename(from, to))
 }
@@ -229,6 +237,7 @@ pub fn Pool.rename(edit self, from: Str, to: Str) fails Error {
 // This works however full the pool is.
 pub fn Pool.remove(edit self, name: Str) fails Error {
   claim simulated.Disk.read never called
+  claim never uses simulated.Disk.write except [Array.write, Label.write_to]
 
   @change_catalog(:remove(name))
 }
@@ -608,6 +617,48 @@ spec fn Pool.has_surplus_of(self, pieces: [Piece], other: Pool) -> Bool {
   }
 }
 
+// A stripe for a record of this size would share no address with one that's in use.
+spec fn Pool.is_clear(self, start: Int, size: Int) -> Bool {
+  geometry = @label.geometry
+  RecordSize.of(size) is some(record_size) and every used: Pointer {
+    if @is_in_use(used) {
+      start + geometry.sectors_for(record_size) <= used.start
+        or used.start + geometry.sectors_for(used.size) <= start
+    }
+  }
+}
+
+proof fn free_space_is_clear(pool: Pool) {
+  claim every start: Size {
+    every size: Size {
+      if pool.ledger.is_clear(start, size) { pool.is_clear(start, size) }
+    }
+  }
+
+  prove every used: Pointer {
+    if pool.is_in_use(used) {
+      pool.journal.blocks.has(used) or pool.ledger.stripes.has(used)
+    }
+  } by {
+    ledger.a_live_stripe_is_counted_once(pool.ledger, used)
+    catalog.a_stripe_in_use_has_bytes(pool.catalog, used)
+  }
+
+  geometry = pool.label.geometry
+  prove every start: Size {
+    every size: RecordSize {
+      every used: Pointer {
+        if pool.ledger.is_clear(start, size) and pool.is_in_use(used) {
+          start + geometry.sectors_for(size) <= used.start
+            or used.start + geometry.sectors_for(used.size) <= start
+        }
+      }
+    }
+  } by {
+    ledger.a_stripe_is_not_free(pool.ledger, pool.journal.blocks, used, max(start, used.start))
+  }
+}
+
 // Writes bytes to fresh stripes, and returns them as the pieces of a file from `offset` on.
 fn Pool.store(edit self, offset: Size, bytes: [u8]) -> List<Piece> fails Error {
   claim identical(@catalog, old @catalog)
@@ -616,12 +667,19 @@ fn Pool.store(edit self, offset: Size, bytes: [u8]) -> List<Piece> fails Error {
     run_from(result, offset) and @has_surplus_of(result, old self)
   }
 
+  claim before Array.write(_, start, record) { (old self).is_clear(start, record.size) }
+
+  proof free_space_is_clear(self)
   if bytes.size > @ledger.free_sectors() * @label.geometry.sector_size { fail :full }
   var pieces = List<Piece>(), done = 0
   while done < bytes.size {
     decreases bytes.size - done
     invariant @ledger.geometry == old @ledger.geometry and @array.geometry == old @array.geometry
     invariant @ledger.balances(@journal.blocks)
+    invariant every address: Int {
+      if @ledger.is_free(address) { (old @ledger).is_free(address) }
+    }
+
     invariant run_from(pieces, offset) and end_of(pieces, pieces.size, offset) == offset + done
     invariant every which: Pointer? {
       @ledger.live_bytes(which) == (old @ledger).live_bytes(which) + bytes_in(pieces, which)
@@ -648,6 +706,8 @@ fn Pool.commit(edit self, take change: Change) fails Error {
   proved require every which: Pointer? { bytes_in(change.pieces(), which) <= @surplus(which) }
 
   claim (old self).has_surplus_of(change.pieces(), self)
+  claim before Catalog.apply(_, _) { Pool.record returned _ }
+  claim if fails { identical(@catalog, old @catalog) }
 
   entry = change.encode()
   @record(entry, change is :remove(_)) catch e {
@@ -660,7 +720,13 @@ fn Pool.commit(edit self, take change: Change) fails Error {
 
 fn Pool.record(edit self, entry: [u8], is_removal: Bool) fails Error {
   claim identical(@catalog, old @catalog)
+  claim before Array.write(_, start, record) { (old self).is_clear(start, record.size) }
+  claim before Label.write_to(_, _) { Journal.append returned _ }
+  claim if succeeds {
+    Label.write_to returned _ and @label.head == @journal.blocks.last()
+  }
 
+  proof free_space_is_clear(self)
   needed = @held_back(@catalog.snapshot_size_after(entry.size)) + @worst_case(entry.size)
   if not is_removal and needed > @ledger.free_sectors() + @journal_sectors() { fail :full }
   @journal.append(edit @array, edit @ledger, @label.record_size, entry)
@@ -669,6 +735,9 @@ fn Pool.record(edit self, entry: [u8], is_removal: Bool) fails Error {
 
 // Starts the journal again from a snapshot of the catalog.
 fn Pool.compact(edit self) fails Error {
+  claim before Array.write(_, start, record) { (old self).is_clear(start, record.size) }
+
+  proof free_space_is_clear(self)
   var fresh = Journal.new()
   fresh.append(edit @array, edit @ledger, @label.record_size, @catalog.snapshot())
   for done, block in @journal.blocks {

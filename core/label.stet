@@ -24,6 +24,10 @@ data Stored { label: Label, position: Size, is_stale: List<Bool> }
 
 // A disk that's offline is about to miss this label, so the others' say that it's stale.
 pub fn Label.write_to(self, edit members: [Member]) {
+  require members.size == @geometry.disks
+
+  claim before Disk.write(_, first, bytes) { first == 0 and bytes.size == @geometry.sector_size }
+
   for edit member in members {
     if not member.disk.is_online { member.health.is_stale = true }
   }

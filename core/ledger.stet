@@ -157,6 +157,11 @@ pub fn Ledger.free_sectors(self) -> Size { @allocator.free }
 pub fn Ledger.allocate(edit self, size: RecordSize) -> Slot? {
   claim @geometry == old @geometry and @has_same_files(old self)
   claim if result is none { identical(self, old self) }
+  claim if (old self).is_valid() {
+    every address: Int {
+      if @is_free(address) { (old self).is_free(address) }
+    }
+  }
 
   // The record's whole stripe was free, and it takes nothing more.
   claim if (old self).is_valid() and result is some(slot) {
@@ -187,7 +192,7 @@ pub fn Ledger.release(edit self, pointer: Pointer) {
 
 // Counts a stripe as a file's. `unused` is how much of its record has been overwritten.
 pub fn Ledger.count_file_stripe(edit self, pointer: Pointer, unused: Size = 0) {
-  claim @geometry == old @geometry
+  claim @geometry == old @geometry and identical(@allocator, old @allocator)
   claim if (old self).is_valid()
       and (old self).has_lent(pointer.start, pointer.size)
       and unused < pointer.size {

@@ -150,3 +150,15 @@ pub proof fn a_live_stripe_is_counted_once(ledger: Ledger, stripe: Pointer) {
     prove ledger.stripes.without(at).count_of(stripe) == 0
   }
 }
+
+pub proof fn a_stripe_is_not_free(
+  ledger: Ledger,
+  blocks: [Pointer],
+  stripe: Pointer,
+  address: Int,
+) {
+  require ledger.balances(blocks), blocks.has(stripe) or ledger.stripes.has(stripe)
+  require 0 <= address <= Size.largest()
+
+  claim not (ledger.geometry.spans(stripe.start, stripe.size, address) and ledger.is_free(address))
+}
