@@ -4,8 +4,9 @@
 pub module
 
 import sorted
-import ./core/array { Array, Member, Pointer, Spare }
+import ./core/array { Array, Member, Pointer, Spare, are_enough, states }
 import ./core/catalog { Catalog, Change }
+import ./core/contents { has_file, read_range }
 import ./core/disk as simulated
 import ./core/errors
 import ./core/file { File, Piece, bytes_in, end_of, run_from }
@@ -158,8 +159,23 @@ pub fn Pool.names(self, prefix: Str = "") -> List<Text> {
 // Returns none if there's no such file.
 pub fn Pool.size_of(self, name: Str) -> Size? { @catalog.files.get(name)?.size() }
 
+// The disks that are online have this file, with these contents.
+spec fn Pool.stores(self, name: Str, contents: [u8]) -> Bool {
+  @catalog.files.get(name) is some(found)
+    and has_file(@array.geometry, states(@array.members), found, contents)
+}
+
+spec fn Pool.has_enough_disks(self) -> Bool { are_enough(@array.geometry, states(@array.members)) }
+
 // Returns a file's contents, and repairs any damage that it meets.
 pub fn Pool.read(edit self, name: Str) -> List<u8> fails Error {
+  // A file reads correctly with any one disk missing.
+  claim every stored: List<u8> {
+    if (old self).stores(name, stored) and (old self).has_enough_disks() {
+      succeeds and result == stored
+    }
+  }
+
   var contents = List.filled(@catalog.find(name).size(), u8(0))
   _ = @read_at(name, 0, edit contents)
   contents
@@ -169,24 +185,19 @@ pub fn Pool.read(edit self, name: Str) -> List<u8> fails Error {
 // bytes that was.
 pub fn Pool.read_at(edit self, name: Str, offset: Size, edit into: [u8]) -> Size fails Error {
   claim never uses simulated.Disk.write except [array.repair_column]
+  claim every stored: List<u8> {
+    if (old self).stores(name, stored) and (old self).has_enough_disks() and offset <= stored.size {
+      succeeds
+        and result == min(into.size, stored.size - offset)
+        and into[..result] == stored[offset..offset + result]
+        and identical(states(@array.members), states(old @array.members))
+    }
+  }
 
   found = @catalog.find(name)
   if offset > found.size() { fail :past_end }
   size = min(into.size, found.size() - offset)
-
-  // A stripe that holds several pieces is read only once.
-  var pieces = found.between(offset, offset + size)
-  pieces.sort_by(piece => piece.pointer.start)
-  for group in pieces.chunks_by(piece => piece.pointer.start) {
-    is_sound = @array.read(group[0].pointer, :data_only, record => {
-      for piece in group {
-        into[piece.offset - offset..][..piece.size].copy_from(record[piece.skip..][..piece.size])
-      }
-    })
-
-    if not is_sound { fail :damaged([name]) }
-  }
-
+  if not read_range(edit @array, found, offset, edit into[..size]) { fail :damaged([name]) }
   size
 }
 

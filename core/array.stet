@@ -213,10 +213,29 @@ pub spec fn Site.was_mended(self, stripe: [u8], position: Int, disk: State, befo
   opaque
   is_left_alone = identical(disk, before)
   (is_left_alone
-      or (not @is_held(stripe, position, before) and @was_sent(stripe, position, disk, before)))
+      or (before.is_online
+        and not @is_held(stripe, position, before)
+        and @was_sent(stripe, position, disk, before)))
     and if disk.is_online and disk.sector_size == @geometry.sector_size {
       @is_held(stripe, position, disk)
     }
+}
+
+// Every disk of the right kind that's online has its part.
+pub spec fn Site.is_kept(self, stripe: [u8], disks: [State]) -> Bool {
+  opaque
+  every at, disk in disks {
+    if disk.is_online and disk.sector_size == @geometry.sector_size { @is_held(stripe, at, disk) }
+  }
+}
+
+// The disks are of the right kind, and at most one is missing.
+pub spec fn are_enough(geometry: Geometry, disks: [State]) -> Bool {
+  opaque
+  every at, disk in disks {
+    disk.sector_size == geometry.sector_size
+      and (disk.is_online or every other in 0..disks.size { other == at or disks[other].is_online })
+  }
 }
 
 pub spec fn covers(spare: Spare?, position: Int) -> Bool {
@@ -317,7 +336,7 @@ fn fetch(
   }
 
   // It succeeds whatever is wrong with any one disk. Unless that disk lies, the data is exactly
-  // what was written, and that doesn't rest on the checksum.
+  // what was written, and any repair is made from that.
   claim every original: List<u8> {
     every faulty in 0..before.size {
       if site.columns.is_sound(original, pointer.checksum)
@@ -325,9 +344,23 @@ fn fetch(
         result
           and if site.is_honest(original, faulty, before[faulty]) {
             site.columns.data_of(stripe) == site.columns.data_of(original)
+              and (stripe == original or identical(states(members), before))
           }
       }
     }
+  }
+
+  // So with one disk missing and nothing else wrong, it gives the data and writes nothing.
+  claim every original: List<u8> {
+    if site.columns.is_sound(original, pointer.checksum)
+        and site.is_kept(original, before)
+        and are_enough(geometry, before) {
+      result
+        and site.columns.data_of(stripe) == site.columns.data_of(original)
+        and identical(states(members), before)
+    }
+  } by {
+    a_missing_disk_is_honest(site, original, before)
   }
 
   // Either the disks are repaired from a stripe whose checksum and parity are both right, or

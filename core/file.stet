@@ -21,6 +21,16 @@ pub spec fn Piece.bytes_in(self, stripe: Pointer?) -> Int {
   if stripe is none or stripe == some(@pointer) { @size } else { 0 }
 }
 
+pub spec fn Piece.has(self, offset: Int) -> Bool { @offset <= offset < @offset + @size }
+
+// The piece is part of another, and finds each of its bytes in the same place.
+pub spec fn Piece.is_within(self, whole: Piece) -> Bool {
+  @pointer == whole.pointer
+    and @offset - @skip == whole.offset - whole.skip
+    and whole.offset <= @offset
+    and @offset + @size <= whole.offset + whole.size
+}
+
 // The pieces follow each other from an offset, with no gaps.
 pub spec fn run_from(pieces: [Piece], offset: Int) -> Bool {
   opaque
@@ -70,9 +80,30 @@ fn File.overlapping(self, from: Size, to: Size) -> (Int, Int) {
 
 // The pieces that hold a range of the file, clipped to it.
 pub fn File.between(self, from: Size, to: Size) -> List<Piece> {
+  claim every part in result {
+    any whole in @pieces { part.is_within(whole) }
+  }
+
+  claim if run_from(@pieces, 0) and to <= end_of(@pieces, @pieces.size, 0) {
+    every offset in from..to {
+      any part in result { part.has(offset) }
+    }
+  }
+
   if to <= from { return [] }
   (first, last) = @overlapping(from, to)
-  clip_all(@pieces[first..last], from, to)
+  parts = clip_all(@pieces[first..last], from, to)
+  prove every at in 0..parts.size { parts[at].is_within(@pieces[first + at]) }
+  proof if run_from(@pieces, 0) and to <= end_of(@pieces, @pieces.size, 0) {
+    prove every offset in from..to {
+      any part in parts { part.has(offset) }
+    } by {
+      at = place_of(@pieces, @pieces.size, offset)
+      prove first <= at < last and parts[at - first].has(offset)
+    }
+  }
+
+  parts
 }
 
 fn clip_all(pieces: [Piece], from: Size, to: Size) -> List<Piece> {

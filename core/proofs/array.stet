@@ -251,3 +251,16 @@ proof fn what_was_found_shows_what_is_held(
     a_held_column_is_read_whole(site, at, disk, found, missing, stripe)
   }
 }
+
+// The disk that's offline, or any if none is.
+spec fn absentee(disks: [State]) -> Int { disks.find_where(disk => not disk.is_online) else 0 }
+
+proof fn a_missing_disk_is_honest(site: Site, stripe: [u8], disks: [State]) {
+  spec lost = absentee(disks)
+
+  claim if disks.size > 0 and site.is_kept(stripe, disks) and are_enough(site.geometry, disks) {
+    0 <= lost < disks.size
+      and site.is_held_without(stripe, lost, disks)
+      and site.is_honest(stripe, lost, disks[lost])
+  }
+}

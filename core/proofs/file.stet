@@ -43,8 +43,23 @@ proof fn the_edges_decide(pieces: [Piece], from: Int, to: Int, first: Int, last:
   pieces_are_in_order(pieces, 0)
 }
 
+// Which of the first `count` pieces has an offset.
+spec fn place_of(pieces: [Piece], count: Int, offset: Int) -> Int {
+  require 0 <= count <= pieces.size
+
+  claim if run_from(pieces, 0) and 0 <= offset < end_of(pieces, count, 0) {
+    0 <= result < count and pieces[result].has(offset)
+  }
+
+  if count == 0 or pieces[count - 1].offset <= offset {
+    count - 1
+  } else {
+    place_of(pieces, count - 1, offset)
+  }
+}
+
 spec fn is_clipped(part: Piece, whole: Piece, from: Int, to: Int) -> Bool {
-  part.pointer == whole.pointer
+  part.is_within(whole)
     and part.offset == max(from, whole.offset)
     and part.offset + part.size == min(to, whole.offset + whole.size)
 }

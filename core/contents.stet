@@ -1,0 +1,143 @@
+// Gathers a file's bytes from its stripes.
+import ./array { Array, are_enough, site_of, states }
+import ./disk { State }
+import ./file { File, Piece, end_of, run_from }
+import ./layout { Geometry }
+
+// The disks that are online have a sound stripe, in which the piece finds its part of `contents`.
+pub spec fn has_piece(geometry: Geometry, disks: [State], piece: Piece, contents: [u8]) -> Bool {
+  opaque
+  site = site_of(geometry, piece.pointer.start, piece.pointer.size)
+  any stripe: List<u8> {
+    site.columns.is_sound(stripe, piece.pointer.checksum)
+      and site.is_kept(stripe, disks)
+      and is_found_in(site.columns.data_of(stripe), piece, contents)
+  }
+}
+
+pub spec fn is_found_in(record: [u8], piece: Piece, contents: [u8]) -> Bool {
+  every at in piece.offset..piece.offset + piece.size {
+    record.get(piece.skip + at - piece.offset) == contents.get(at)
+  }
+}
+
+// The disks that are online have these contents, where the file says.
+pub spec fn has_file(geometry: Geometry, disks: [State], file: File, contents: [u8]) -> Bool {
+  run_from(file.pieces, 0)
+    and end_of(file.pieces, file.pieces.size, 0) == contents.size
+    and every piece in file.pieces { has_piece(geometry, disks, piece, contents) }
+}
+
+// Fills `into` from an offset in a file. Returns false if a stripe is too damaged to recover.
+pub fn read_range(edit array: Array, file: File, offset: Size, edit into: [u8]) -> Bool {
+  spec geometry = old array.geometry
+  spec disks = states(old array.members)
+
+  claim array.geometry == geometry
+  claim every contents: List<u8> {
+    if are_enough(geometry, disks)
+        and has_file(geometry, disks, file, contents)
+        and offset + into.size <= contents.size {
+      result
+        and into == contents[offset..offset + into.size]
+        and identical(states(array.members), disks)
+    }
+  }
+
+  // A stripe that holds several pieces is read only once.
+  var pieces = file.between(offset, offset + into.size)
+  pieces.sort_by(piece => piece.pointer.start)
+  prove every contents: List<u8> {
+    every piece in pieces {
+      if has_file(geometry, disks, file, contents) { has_piece(geometry, disks, piece, contents) }
+    }
+  } by {
+    if file.pieces.first_where(whole => piece.is_within(whole)) is some(whole) {
+      a_part_is_there_too(geometry, disks, whole, piece, contents)
+    }
+  }
+
+  var done = 0
+  while done < pieces.size {
+    decreases pieces.size - done
+    invariant array.geometry == geometry and 0 <= done <= pieces.size
+    invariant every contents: List<u8> {
+      if are_enough(geometry, disks) and has_file(geometry, disks, file, contents) {
+        identical(states(array.members), disks)
+          and is_filled(into, offset, pieces[..done], contents)
+      }
+    }
+
+    pointer = pieces[done].pointer
+    count = pieces[done..].find_where(piece => piece.pointer != pointer) else pieces.size - done
+    if not read_group(edit array, pieces[done..done + count], offset, edit into) { return false }
+    done += count
+  }
+
+  true
+}
+
+// `into` has these pieces' bytes right.
+spec fn is_filled(into: [u8], offset: Int, pieces: [Piece], contents: [u8]) -> Bool {
+  every at in 0..into.size {
+    if any piece in pieces { piece.has(offset + at) } {
+      some(into[at]) == contents.get(offset + at)
+    }
+  }
+}
+
+// Reads one stripe, and copies out these pieces of it.
+fn read_group(edit array: Array, pieces: [Piece], offset: Size, edit into: [u8]) -> Bool {
+  spec geometry = old array.geometry
+  spec disks = states(old array.members)
+
+  proved require pieces.size > 0, every piece in pieces { piece.pointer == pieces[0].pointer }
+
+  claim array.geometry == geometry
+  claim every at in 0..into.size {
+    into[at] == (old into)[at] or any piece in pieces { piece.has(offset + at) }
+  }
+
+  claim every contents: List<u8> {
+    if are_enough(geometry, disks)
+        and every piece in pieces { has_piece(geometry, disks, piece, contents) } {
+      result
+        and identical(states(array.members), disks)
+        and is_filled(into, offset, pieces, contents)
+    }
+  }
+
+  array.read(pieces[0].pointer, :data_only, record => copy_out(record, pieces, offset, edit into))
+}
+
+fn copy_out(record: [u8], pieces: [Piece], offset: Size, edit into: [u8]) {
+  claim is_copied(record, pieces, offset, into, old into)
+
+  for done, piece in pieces {
+    invariant is_copied(record, pieces[..done], offset, into, old into)
+
+    into[piece.offset - offset..][..piece.size].copy_from(record[piece.skip..][..piece.size])
+  }
+}
+
+spec fn is_copied(record: [u8], pieces: [Piece], offset: Int, into: [u8], before: [u8]) -> Bool {
+  into.size == before.size and every at in 0..into.size {
+    (into[at] == before[at] and every piece in pieces { not piece.has(offset + at) })
+      or any piece in pieces {
+        piece.has(offset + at)
+          and record.get(piece.skip + offset + at - piece.offset) == some(into[at])
+      }
+  }
+}
+
+proof fn a_part_is_there_too(
+  geometry: Geometry,
+  disks: [State],
+  whole: Piece,
+  part: Piece,
+  contents: [u8],
+) {
+  claim if has_piece(geometry, disks, whole, contents) and part.is_within(whole) {
+    has_piece(geometry, disks, part, contents)
+  }
+}
