@@ -100,7 +100,7 @@ pub spec fn Site.was_sent(self, stripe: [u8], position: Int, disk: State, before
 
 // Writes a record as a whole stripe. A disk that doesn't take its part is marked as stale.
 pub fn Array.write(edit self, start: Size, record: [u8]) -> Pointer {
-  require 1 <= record.size <= max_record_size
+  require 1 <= record.size <= max_record_size, @members.size == @geometry.disks
 
   claim Disk.read never called
 
@@ -109,12 +109,30 @@ pub fn Array.write(edit self, start: Size, record: [u8]) -> Pointer {
   claim @geometry == old @geometry and @members.size == old @members.size
   claim result.start == start and result.size == record.size
   claim site.columns.is_sound(site.stripe_of(record), result.checksum)
-  claim every at in 0..min(@members.size, @geometry.disks) {
+  claim every at in 0..@members.size {
     site.was_sent(
       site.stripe_of(record),
       at,
       @members[at].disk.state(),
       (old @members)[at].disk.state(),
+    )
+  }
+
+  // So the disks that are online have it, and still have every stripe at other addresses.
+  claim site.is_kept(site.stripe_of(record), states(@members))
+  claim every other: Pointer {
+    if @geometry.are_apart(start, record.size, other.start, other.size) {
+      @still_has(old self, other)
+    }
+  } by {
+    a_write_spares_other_stripes(
+      @geometry,
+      start,
+      record.size,
+      site.stripe_of(record),
+      states(@members),
+      states(old @members),
+      other,
     )
   }
 
@@ -227,6 +245,23 @@ pub spec fn Site.is_kept(self, stripe: [u8], disks: [State]) -> Bool {
   every at, disk in disks {
     if disk.is_online and disk.sector_size == @geometry.sector_size { @is_held(stripe, at, disk) }
   }
+}
+
+// If the disks had a pointer's stripe before, those that are online still do.
+pub spec fn still_have(
+  geometry: Geometry,
+  disks: [State],
+  before: [State],
+  pointer: Pointer,
+) -> Bool {
+  site = site_of(geometry, pointer.start, pointer.size)
+  every stripe: List<u8> {
+    if site.is_kept(stripe, before) { site.is_kept(stripe, disks) }
+  }
+}
+
+pub spec fn Array.still_has(self, before: Array, pointer: Pointer) -> Bool {
+  still_have(before.geometry, states(@members), states(before.members), pointer)
 }
 
 // The disks are of the right kind, and at most one is missing.

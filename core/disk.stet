@@ -50,6 +50,8 @@ pub spec fn State.only_took(self, before: State, first: Int, bytes: [u8]) -> Boo
   opaque
   @sector_size == before.sector_size
     and @bytes.size == before.bytes.size
+    and (before.is_online or not @is_online)
+    and (every sector in @unreadable { before.unreadable.has(sector) })
     and every at in 0..@bytes.size {
       @bytes[at] == before.bytes[at] or bytes.get(at - first * @sector_size) == some(@bytes[at])
     }
@@ -125,6 +127,7 @@ pub fn Disk.write(edit self, first: Size, from: [u8]) -> Bool {
   if not @unreadable.is_empty() {
     for sector in first..first + count {
       invariant every earlier in first..sector { not @unreadable.has(earlier) }
+      invariant every other in @unreadable { (old @unreadable).has(other) }
 
       _ = @unreadable.swap_remove(sector)
     }

@@ -1,7 +1,7 @@
 // Sector 0 of each disk is a label, which points to the catalog. It's the only thing that's changed
 // in place, and a change takes effect when the labels do.
 import cursor
-import ./array { Member, Pointer }
+import ./array { Member, Pointer, only_took_a_label, states, still_have }
 import ./catalog { Malformed, decode_pointer, decode_size, encode_pointer }
 import ./disk { Disk }
 import ./errors { Error }
@@ -27,6 +27,11 @@ pub fn Label.write_to(self, edit members: [Member]) {
   require members.size == @geometry.disks
 
   claim before Disk.write(_, first, bytes) { first == 0 and bytes.size == @geometry.sector_size }
+  claim every pointer: Pointer {
+    still_have(@geometry, states(members), states(old members), pointer)
+  } by {
+    array.labels_spare_every_stripe(@geometry, states(members), states(old members), pointer)
+  }
 
   for edit member in members {
     if not member.disk.is_online { member.health.is_stale = true }
@@ -48,6 +53,15 @@ pub fn Label.write_to(self, edit members: [Member]) {
   sector.grow_to(@geometry.sector_size, 0)
 
   for position, edit member in members {
+    invariant sector.size == @geometry.sector_size
+    invariant every at in 0..members.size {
+      if at < position {
+        only_took_a_label(@geometry, members[at].disk.state(), (old members)[at].disk.state())
+      } else {
+        identical(members[at].disk, (old members)[at].disk)
+      }
+    }
+
     sector[8] = u8(position)
     sector.store_le64(0, checksum(sector[8..]))
     member.write(0, sector)

@@ -86,13 +86,8 @@ pub proof fn only_its_own_sectors_change(
   claim sector >= 1
   claim start <= (sector - 1) * geometry.disks + position < start + geometry.shape(size).sectors()
 
-  column = site.column(position)
-  top = site.top(position)
-  height = geometry.shape(size).height(column)
-  prove column < site.columns.shape.width
-  prove top * geometry.sector_size <= byte < (top + height) * geometry.sector_size
-  prove top <= sector < top + height
-  prove top >= 1 and (top - 1) * geometry.disks + position == start + column
+  prove site.touches(position)
+  array.a_part_is_in_its_stripe(geometry, start, size, position, byte)
 }
 
 // A record that all the disks but one took is read back, whatever that one holds or does by then.

@@ -96,6 +96,17 @@ pub spec fn Geometry.spans(self, start: Int, size: RecordSize, address: Int) -> 
   start <= address < start + @sectors_for(size)
 }
 
+// Two stripes have no address in common.
+pub spec fn Geometry.are_apart(
+  self,
+  start: Int,
+  size: RecordSize,
+  other: Int,
+  other_size: RecordSize,
+) -> Bool {
+  start + @sectors_for(size) <= other or other + @sectors_for(other_size) <= start
+}
+
 // The number of sectors in a column.
 pub fn Shape.height(self, column: Size) -> Int {
   if column < @last_row_width { @rows } else { @rows - 1 }

@@ -264,3 +264,146 @@ proof fn a_missing_disk_is_honest(site: Site, stripe: [u8], disks: [State]) {
       and site.is_honest(stripe, lost, disks[lost])
   }
 }
+
+// Each byte of a disk's part is in a sector that has one of the stripe's own addresses.
+pub proof fn a_part_is_in_its_stripe(
+  geometry: Geometry,
+  start: Size,
+  size: RecordSize,
+  position: Int,
+  byte: Int,
+) {
+  spec site = site_of(geometry, start, size)
+  spec sector = byte / geometry.sector_size
+  spec depth = byte - site.top(position) * geometry.sector_size
+
+  require 0 <= position < geometry.disks, site.touches(position)
+  require 0 <= depth < site.columns.length(site.column(position))
+
+  claim sector >= 1 and geometry.spans(start, size, (sector - 1) * geometry.disks + position)
+
+  column = site.column(position)
+  top = site.top(position)
+  height = geometry.shape(size).height(column)
+  prove top >= 1 and (top - 1) * geometry.disks + position == start + column
+  prove top * geometry.sector_size <= byte < (top + height) * geometry.sector_size
+  prove top <= sector < top + height
+  prove geometry.sectors_for(size) == geometry.shape(size).sectors()
+}
+
+// A disk keeps its part of a stripe through a write to other bytes.
+proof fn a_part_outlasts_a_write(
+  site: Site,
+  stripe: [u8],
+  position: Int,
+  disk: State,
+  before: State,
+  first: Int,
+  bytes: [u8],
+) {
+  spec top = site.top(position) * disk.sector_size
+
+  require disk.only_took(before, first, bytes),
+    disk.is_online,
+    site.is_held(stripe, position, before)
+  require every byte in top..top + site.part(stripe, position).size {
+    not (0 <= byte - first * disk.sector_size < bytes.size)
+  }
+
+  claim site.is_held(stripe, position, disk)
+
+  part = site.part(stripe, position)
+  prove every depth in 0..part.size {
+    disk.gives(site.top(position), depth) == some(part[depth])
+  } by {
+    prove before.gives(site.top(position), depth) == some(part[depth])
+    prove not (0 <= top + depth - first * disk.sector_size < bytes.size)
+  }
+}
+
+proof fn a_write_spares_other_stripes(
+  geometry: Geometry,
+  start: Size,
+  size: RecordSize,
+  written: [u8],
+  disks: [State],
+  before: [State],
+  other: Pointer,
+) {
+  spec site = site_of(geometry, start, size)
+  spec there = site_of(geometry, other.start, other.size)
+
+  require disks.size == before.size, disks.size == geometry.disks
+  require every at, disk in disks { site.was_sent(written, at, disk, before[at]) }
+  require geometry.are_apart(start, size, other.start, other.size)
+
+  claim still_have(geometry, disks, before, other)
+
+  prove every stripe: List<u8> {
+    every at, disk in disks {
+      if there.is_kept(stripe, before)
+          and disk.is_online
+          and disk.sector_size == geometry.sector_size {
+        there.is_held(stripe, at, disk)
+      }
+    }
+  } by {
+    if site.touches(at) and there.touches(at) {
+      top = there.top(at) * geometry.sector_size
+      prove every byte in top..top + there.part(stripe, at).size {
+        not (0 <= byte - site.top(at) * geometry.sector_size < site.part(written, at).size)
+      } by {
+        a_part_is_in_its_stripe(geometry, start, size, at, byte)
+        a_part_is_in_its_stripe(geometry, other.start, other.size, at, byte)
+      }
+
+      a_part_outlasts_a_write(
+        there,
+        stripe,
+        at,
+        disk,
+        before[at],
+        site.top(at),
+        site.part(written, at),
+      )
+    }
+  }
+}
+
+// The disk has taken nothing but a label, if that.
+pub spec fn only_took_a_label(geometry: Geometry, disk: State, before: State) -> Bool {
+  any bytes: List<u8> {
+    bytes.size == geometry.sector_size and disk.only_took(before, 0, bytes)
+  }
+}
+
+pub proof fn labels_spare_every_stripe(
+  geometry: Geometry,
+  disks: [State],
+  before: [State],
+  pointer: Pointer,
+) {
+  spec site = site_of(geometry, pointer.start, pointer.size)
+
+  require disks.size == before.size, disks.size == geometry.disks
+  require every at, disk in disks { only_took_a_label(geometry, disk, before[at]) }
+
+  claim still_have(geometry, disks, before, pointer)
+
+  prove every stripe: List<u8> {
+    every at, disk in disks {
+      every bytes: List<u8> {
+        if site.is_kept(stripe, before)
+            and disk.is_online
+            and disk.sector_size == geometry.sector_size
+            and bytes.size == geometry.sector_size
+            and disk.only_took(before[at], 0, bytes) {
+          site.is_held(stripe, at, disk)
+        }
+      }
+    }
+  } by {
+    prove site.top(at) >= 1
+    a_part_outlasts_a_write(site, stripe, at, disk, before[at], 0, bytes)
+  }
+}
