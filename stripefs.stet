@@ -6,7 +6,7 @@ pub module
 import sorted
 import ./core/array { Array, Member, Pointer, Spare, are_enough, states }
 import ./core/catalog { Catalog, Change }
-import ./core/contents { has_file, read_range }
+import ./core/contents { has_file, have_written, read_range }
 import ./core/disk as simulated
 import ./core/errors
 import ./core/file { File, Piece, bytes_in, end_of, run_from }
@@ -163,6 +163,11 @@ pub fn Pool.size_of(self, name: Str) -> Size? { @catalog.files.get(name)?.size()
 spec fn Pool.stores(self, name: Str, contents: [u8]) -> Bool {
   @catalog.files.get(name) is some(found)
     and has_file(@array.geometry, states(@array.members), found, contents)
+}
+
+// No stripe of a file was harmed, unless its disk went offline.
+spec fn Pool.spares(self, before: Pool) -> Bool {
+  @array.geometry == before.array.geometry and before.ledger.is_intact(@array, before.array)
 }
 
 spec fn Pool.has_enough_disks(self) -> Bool { are_enough(@array.geometry, states(@array.members)) }
@@ -596,7 +601,7 @@ fn require_one_offline_at_most(members: [Member]) fails Error {
 
 // Every change begins here.
 fn Pool.prepare(edit self) fails Error {
-  claim identical(@catalog, old @catalog)
+  claim identical(@catalog, old @catalog) and @spares(old self)
 
   if @is_interrupted { fail :interrupted }
 
@@ -672,8 +677,13 @@ proof fn free_space_is_clear(pool: Pool) {
 
 // Writes bytes to fresh stripes, and returns them as the pieces of a file from `offset` on.
 fn Pool.store(edit self, offset: Size, bytes: [u8]) -> List<Piece> fails Error {
-  claim identical(@catalog, old @catalog)
+  claim identical(@catalog, old @catalog) and @spares(old self)
   claim if fails { @has_same_surplus(old self) }
+  claim if succeeds {
+    end_of(result, result.size, offset) == offset + bytes.size
+      and have_written(@array, result, offset, bytes)
+  }
+
   claim if succeeds {
     run_from(result, offset) and @has_surplus_of(result, old self)
   }
@@ -691,6 +701,9 @@ fn Pool.store(edit self, offset: Size, bytes: [u8]) -> List<Piece> fails Error {
       if @ledger.is_free(address) { (old @ledger).is_free(address) }
     }
 
+    invariant (old @ledger).is_intact(@array, old @array)
+    invariant every piece in pieces { @ledger.holds(piece.pointer) }
+    invariant have_written(@array, pieces, offset, bytes)
     invariant run_from(pieces, offset) and end_of(pieces, pieces.size, offset) == offset + done
     invariant every which: Pointer? {
       @ledger.live_bytes(which) == (old @ledger).live_bytes(which) + bytes_in(pieces, which)
@@ -701,9 +714,12 @@ fn Pool.store(edit self, offset: Size, bytes: [u8]) -> List<Piece> fails Error {
       fail :full
     }
 
+    spec before = @array
     pointer = @array.write(slot.start, bytes[done..done + slot.size])
     @ledger.count_file_stripe(pointer)
-    pieces.push(Piece { offset: offset + done, skip: 0, size: slot.size, pointer })
+    piece = Piece { offset: offset + done, skip: 0, size: slot.size, pointer }
+    proof contents.a_fresh_stripe_adds_a_piece(@array, before, pieces, piece, offset, bytes)
+    pieces.push(piece)
     done += slot.size
   }
 
@@ -719,6 +735,7 @@ fn Pool.commit(edit self, take change: Change) fails Error {
   claim (old self).has_surplus_of(change.pieces(), self)
   claim before Catalog.apply(_, _) { Pool.record returned _ }
   claim if fails { identical(@catalog, old @catalog) }
+  claim @spares(old self)
 
   entry = change.encode()
   @record(entry, change is :remove(_)) catch e {
@@ -730,7 +747,7 @@ fn Pool.commit(edit self, take change: Change) fails Error {
 }
 
 fn Pool.record(edit self, entry: [u8], is_removal: Bool) fails Error {
-  claim identical(@catalog, old @catalog)
+  claim identical(@catalog, old @catalog) and @spares(old self)
   claim before Array.write(_, start, record) { (old self).is_clear(start, record.size) }
   claim before Label.write_to(_, _) { Journal.append returned _ }
   claim if succeeds {
@@ -746,6 +763,7 @@ fn Pool.record(edit self, entry: [u8], is_removal: Bool) fails Error {
 
 // Starts the journal again from a snapshot of the catalog.
 fn Pool.compact(edit self) fails Error {
+  claim @spares(old self)
   claim before Array.write(_, start, record) { (old self).is_clear(start, record.size) }
 
   proof free_space_is_clear(self)
@@ -770,6 +788,8 @@ fn Pool.compact(edit self) fails Error {
 // Points the labels at the journal's end, provided that all the disks but one have every write so
 // far.
 fn Pool.write_labels(edit self, generation: Int) fails Error {
+  claim @spares(old self)
+
   @require_redundancy()
   @label.generation = generation
   @label.head = @journal.blocks.last()

@@ -1,5 +1,5 @@
 // Gathers a file's bytes from its stripes.
-import ./array { Array, are_enough, site_of, states }
+import ./array { Array, are_enough, site_of, states, still_have }
 import ./disk { State }
 import ./file { File, Piece, end_of, run_from }
 import ./layout { Geometry }
@@ -26,6 +26,18 @@ pub spec fn has_file(geometry: Geometry, disks: [State], file: File, contents: [
   run_from(file.pieces, 0)
     and end_of(file.pieces, file.pieces.size, 0) == contents.size
     and every piece in file.pieces { has_piece(geometry, disks, piece, contents) }
+}
+
+// The pieces are on the disks, as they would be for any contents that have these bytes at an
+// offset.
+pub spec fn have_written(array: Array, pieces: [Piece], offset: Int, bytes: [u8]) -> Bool {
+  every contents: List<u8> {
+    if appears_at(contents, bytes, offset) {
+      every piece in pieces {
+        has_piece(array.geometry, states(array.members), piece, contents)
+      }
+    }
+  }
 }
 
 // Fills `into` from an offset in a file. Returns false if a stripe is too damaged to recover.
@@ -139,5 +151,53 @@ proof fn a_part_is_there_too(
 ) {
   claim if has_piece(geometry, disks, whole, contents) and part.is_within(whole) {
     has_piece(geometry, disks, part, contents)
+  }
+}
+
+pub proof fn a_piece_stays(array: Array, before: Array, piece: Piece, contents: [u8]) {
+  claim if array.geometry == before.geometry
+      and array.still_has(before, piece.pointer)
+      and has_piece(before.geometry, states(before.members), piece, contents) {
+    has_piece(array.geometry, states(array.members), piece, contents)
+  }
+}
+
+pub proof fn a_fresh_stripe_adds_a_piece(
+  array: Array,
+  before: Array,
+  pieces: [Piece],
+  piece: Piece,
+  offset: Int,
+  bytes: [u8],
+) {
+  spec site = array.site(piece.pointer)
+  spec record = bytes[piece.offset - offset..piece.offset - offset + piece.size]
+
+  require offset <= piece.offset, piece.offset + piece.size <= offset + bytes.size
+  require piece.skip == 0, piece.size == piece.pointer.size, array.geometry == before.geometry
+  require site.columns.is_sound(site.stripe_of(record), piece.pointer.checksum)
+  require site.is_kept(site.stripe_of(record), states(array.members))
+  require have_written(before, pieces, offset, bytes)
+  require every earlier in pieces { array.still_has(before, earlier.pointer) }
+
+  claim have_written(array, pieces + [piece], offset, bytes)
+
+  prove record.is_prefix_of(site.columns.data_of(site.stripe_of(record)))
+  prove every contents: List<u8> {
+    if appears_at(contents, bytes, offset) {
+      has_piece(array.geometry, states(array.members), piece, contents)
+    }
+  } by {
+    prove is_found_in(site.columns.data_of(site.stripe_of(record)), piece, contents)
+  }
+
+  prove every contents: List<u8> {
+    every earlier in pieces {
+      if appears_at(contents, bytes, offset) {
+        has_piece(array.geometry, states(array.members), earlier, contents)
+      }
+    }
+  } by {
+    a_piece_stays(array, before, earlier, contents)
   }
 }

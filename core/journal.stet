@@ -46,7 +46,7 @@ pub fn Journal.append(
   proved require ledger.is_valid(), ledger.geometry == array.geometry, @is_counted(array.geometry)
 
   claim array.geometry == old array.geometry and @is_counted(array.geometry)
-  claim @took_blocks_from(ledger, old self, old ledger)
+  claim @took_blocks_from(ledger, old self, old ledger) and (old ledger).is_intact(array, old array)
   claim before Array.write(_, start, record) { (old ledger).is_clear(start, record.size) }
 
   var block = List<u8>(), done = 0
@@ -54,6 +54,7 @@ pub fn Journal.append(
     decreases bytes.size - done
     invariant array.geometry == old array.geometry and @is_counted(array.geometry)
     invariant @took_blocks_from(ledger, old self, old ledger)
+    invariant (old ledger).is_intact(array, old array)
     invariant every address: Int { ledger.counts(address) <= (old ledger).counts(address) }
 
     slot = ledger.allocate(min(pointer_size + bytes.size - done, record_size))

@@ -2,7 +2,7 @@
 part proofs/ledger
 
 import ./allocator { Allocator, Run }
-import ./array { Pointer }
+import ./array { Array, Pointer }
 import ./file { LiveStripe, Piece, bytes_in, live_in }
 import ./layout { Geometry, RecordSize, Usage, allocation_unit }
 
@@ -55,6 +55,15 @@ pub spec fn Ledger.live_bytes(self, which: Pointer?) -> Int {
   opaque
   stripe = which else return @files.data - @overwritten
   if @stripes.has(stripe) { stripe.size - (@overwritten_in.get(stripe.start) else 0) } else { 0 }
+}
+
+pub spec fn Ledger.holds(self, stripe: Pointer) -> Bool { @live_bytes(stripe) > 0 }
+
+// The disks that are online still have each of the files' stripes that they had before.
+pub spec fn Ledger.is_intact(self, array: Array, before: Array) -> Bool {
+  every stripe: Pointer {
+    if @holds(stripe) { array.still_has(before, stripe) }
+  }
 }
 
 pub spec fn Ledger.is_valid(self) -> Bool {
@@ -170,6 +179,16 @@ pub fn Ledger.allocate(edit self, size: RecordSize) -> Slot? {
       and @has_lent(slot.start, slot.size)
       and (old self).exceeds(self, slot.start, slot.size)
       and (old self).is_clear(slot.start, slot.size)
+  }
+
+  claim if (old self).is_valid() and result is some(slot) {
+    every stripe: Pointer {
+      if @holds(stripe) {
+        @geometry.are_apart(slot.start, slot.size, stripe.start, stripe.size)
+      }
+    }
+  } by {
+    what_is_lent_is_apart(self)
   }
 
   run = try @allocator.allocate(@geometry.shape(size).sectors())

@@ -162,3 +162,17 @@ pub proof fn a_stripe_is_not_free(
 
   claim not (ledger.geometry.spans(stripe.start, stripe.size, address) and ledger.is_free(address))
 }
+
+proof fn what_is_lent_is_apart(ledger: Ledger) {
+  claim every slot: Slot {
+    every stripe: Pointer {
+      if ledger.is_valid() and ledger.has_lent(slot.start, slot.size) and ledger.holds(stripe) {
+        ledger.geometry.are_apart(slot.start, slot.size, stripe.start, stripe.size)
+      }
+    }
+  } by {
+    prove ledger.stripes.has(stripe)
+    prove ledger.geometry.spans(stripe.start, stripe.size, max(slot.start, stripe.start))
+    prove ledger.counts(max(slot.start, stripe.start)) > 0
+  }
+}
