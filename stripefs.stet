@@ -6,7 +6,7 @@ pub module
 import sorted
 import ./core/array { Array, Member, Pointer, Spare, are_enough, states }
 import ./core/catalog { Catalog, Change }
-import ./core/contents { has_file, have_written, read_range }
+import ./core/contents { have_written, read_range, stores, would_store }
 import ./core/disk as simulated
 import ./core/errors
 import ./core/file { File, Piece, bytes_in, end_of, run_from }
@@ -161,8 +161,16 @@ pub fn Pool.size_of(self, name: Str) -> Size? { @catalog.files.get(name)?.size()
 
 // The disks that are online have this file, with these contents.
 spec fn Pool.stores(self, name: Str, contents: [u8]) -> Bool {
-  @catalog.files.get(name) is some(found)
-    and has_file(@array.geometry, states(@array.members), found, contents)
+  stores(@array, @catalog, name, contents)
+}
+
+// Each file that was stored still is, unless it's one of these.
+spec fn Pool.keeps_files(self, before: Pool, changed: [Str]) -> Bool {
+  every name: Text {
+    every stored: List<u8> {
+      if before.stores(name, stored) and not changed.has(name) { @stores(name, stored) }
+    }
+  }
 }
 
 // No stripe of a file was harmed, unless its disk went offline.
@@ -211,6 +219,9 @@ pub fn Pool.write(edit self, name: Str, contents: [u8]) fails Error {
   claim simulated.Disk.read never called
   claim never uses simulated.Disk.write except [Array.write, Label.write_to]
 
+  claim if succeeds { @stores(name, contents) }
+  claim @keeps_files(old self, if succeeds { [name] } else { [] })
+
   @prepare()
   @commit(:put(name, @store(0, contents)))
 }
@@ -221,15 +232,38 @@ pub fn Pool.write_at(edit self, name: Str, offset: Size, bytes: [u8]) fails Erro
   claim simulated.Disk.read never called
   claim never uses simulated.Disk.write except [Array.write, Label.write_to]
 
+  claim if succeeds { @has_overwritten(name, offset, bytes, old self) }
+  claim @keeps_files(old self, if succeeds { [name] } else { [] })
+
   if offset > @catalog.find(name).size() { fail :past_end }
   @prepare()
   @commit(:patch(name, offset, @store(offset, bytes)))
+}
+
+spec fn Pool.has_overwritten(self, name: Str, offset: Int, bytes: [u8], before: Pool) -> Bool {
+  every was: List<u8> {
+    every now: List<u8> {
+      if before.stores(name, was)
+          and 0 <= offset <= was.size
+          and now == was[..offset] + bytes + was[min(offset + bytes.size, was.size)..] {
+        @stores(name, now)
+      }
+    }
+  }
 }
 
 // Adds to the end of a file that exists.
 pub fn Pool.append(edit self, name: Str, bytes: [u8]) fails Error {
   claim simulated.Disk.read never called
   claim never uses simulated.Disk.write except [Array.write, Label.write_to]
+
+  claim every was: List<u8> {
+    if succeeds and (old self).stores(name, was) {
+      @has_overwritten(name, was.size, bytes, old self)
+    }
+  }
+
+  claim @keeps_files(old self, if succeeds { [name] } else { [] })
 
   @write_at(name, @catalog.find(name).size(), bytes)
 }
@@ -239,6 +273,12 @@ pub fn Pool.truncate(edit self, name: Str, size: Size) fails Error {
   claim simulated.Disk.read never called
   claim never uses simulated.Disk.write except [Array.write, Label.write_to]
 
+  claim every was: List<u8> {
+    if succeeds and (old self).stores(name, was) { size <= was.size and @stores(name, was[..size]) }
+  }
+
+  claim @keeps_files(old self, if succeeds { [name] } else { [] })
+
   @change_catalog(:truncate(name, size))
 }
 
@@ -246,6 +286,13 @@ pub fn Pool.truncate(edit self, name: Str, size: Size) fails Error {
 pub fn Pool.rename(edit self, from: Str, to: Str) fails Error {
   claim simulated.Disk.read never called
   claim never uses simulated.Disk.write except [Array.write, Label.write_to]
+
+  claim every was: List<u8> {
+    if succeeds and (old self).stores(from, was) { @stores(to, was) }
+  }
+
+  claim if succeeds { from == to or not @catalog.files.has(from) }
+  claim @keeps_files(old self, if succeeds { [from, to] } else { [] })
 
   @change_catalog(:rename(from, to))
 }
@@ -255,11 +302,20 @@ pub fn Pool.remove(edit self, name: Str) fails Error {
   claim simulated.Disk.read never called
   claim never uses simulated.Disk.write except [Array.write, Label.write_to]
 
+  claim if succeeds { not @catalog.files.has(name) }
+  claim @keeps_files(old self, if succeeds { [name] } else { [] })
+
   @change_catalog(:remove(name))
 }
 
 fn Pool.change_catalog(edit self, take change: Change) fails Error {
   proved require change.pieces().is_empty()
+
+  claim if succeeds {
+    (old @catalog).reaches(change) and @has_made(change, old self)
+  } else {
+    @keeps_files(old self, [])
+  }
 
   @catalog.check(change)
   @prepare()
@@ -602,6 +658,9 @@ fn require_one_offline_at_most(members: [Member]) fails Error {
 // Every change begins here.
 fn Pool.prepare(edit self) fails Error {
   claim identical(@catalog, old @catalog) and @spares(old self)
+  claim @keeps_files(old self, []) by {
+    contents.files_stay(@array, old @array, old @ledger, @catalog)
+  }
 
   if @is_interrupted { fail :interrupted }
 
@@ -678,6 +737,10 @@ proof fn free_space_is_clear(pool: Pool) {
 // Writes bytes to fresh stripes, and returns them as the pieces of a file from `offset` on.
 fn Pool.store(edit self, offset: Size, bytes: [u8]) -> List<Piece> fails Error {
   claim identical(@catalog, old @catalog) and @spares(old self)
+  claim @keeps_files(old self, []) by {
+    contents.files_stay(@array, old @array, old @ledger, @catalog)
+  }
+
   claim if fails { @has_same_surplus(old self) }
   claim if succeeds {
     end_of(result, result.size, offset) == offset + bytes.size
@@ -726,6 +789,14 @@ fn Pool.store(edit self, offset: Size, bytes: [u8]) -> List<Piece> fails Error {
   pieces
 }
 
+spec fn Pool.has_made(self, change: Change, before: Pool) -> Bool {
+  @catalog.follows(before.catalog, change) and every name: Text {
+    every stored: List<u8> {
+      if would_store(before.array, before.catalog, change, name, stored) { @stores(name, stored) }
+    }
+  }
+}
+
 // Makes a change that has been checked. What it replaces is freed only once the labels have moved
 // on.
 fn Pool.commit(edit self, take change: Change) fails Error {
@@ -735,7 +806,22 @@ fn Pool.commit(edit self, take change: Change) fails Error {
   claim (old self).has_surplus_of(change.pieces(), self)
   claim before Catalog.apply(_, _) { Pool.record returned _ }
   claim if fails { identical(@catalog, old @catalog) }
-  claim @spares(old self)
+  claim if fails { @keeps_files(old self, []) } by {
+    contents.files_stay(@array, old @array, old @ledger, @catalog)
+  }
+
+  claim if succeeds { @has_made(change, old self) } by {
+    contents.files_stay(@array, old @array, old @ledger, @catalog)
+    prove every name: Text {
+      every stored: List<u8> {
+        if would_store(old @array, old @catalog, change, name, stored) {
+          stores(old @array, @catalog, name, stored)
+        }
+      }
+    } by {
+      contents.a_change_stores(old @array, @catalog, old @catalog, change, name, stored)
+    }
+  }
 
   entry = change.encode()
   @record(entry, change is :remove(_)) catch e {

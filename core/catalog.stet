@@ -7,7 +7,7 @@ import cursor { Cursor }
 import sorted { SortedMap }
 import ./array { Pointer }
 import ./errors { Error }
-import ./file { File, LiveStripe, Piece, bytes_in, end_of, fits, live_in, run_from }
+import ./file { File, LiveStripe, Piece, bytes_in, end_of, fits, is_spliced, live_in, run_from }
 import ./layout { RecordSize }
 
 pub type Change =
@@ -57,6 +57,48 @@ pub proof fn a_stripe_in_use_has_bytes(catalog: Catalog, stripe: Pointer) {
   }
 }
 
+pub spec fn Change.names(self, name: Str) -> Bool {
+  match self {
+    :put(own, _) | :patch(own, _, _) | :truncate(own, _) | :remove(own) => name == own
+    :rename(from, to) => name == from or name == to
+  }
+}
+
+// This is the catalog after a change.
+pub spec fn Catalog.follows(self, before: Catalog, change: Change) -> Bool {
+  (every other: Text {
+    change.names(other) or @files.get(other) == before.files.get(other)
+  })
+    and match change {
+      :put(name, pieces) => @files.get(name) is some(found) and found.pieces == pieces
+      :patch(name, at, pieces) =>
+        @has_spliced(before, name, at, end_of(pieces, pieces.size, at), pieces)
+      :truncate(name, size) => @has_spliced(before, name, size, Size.largest(), [])
+      :rename(from, to) =>
+        @files.get(to) == before.files.get(from) and (from == to or not @files.has(from))
+      :remove(name) => not @files.has(name)
+    }
+}
+
+pub spec fn Catalog.has_spliced(
+  self,
+  before: Catalog,
+  name: Str,
+  from: Int,
+  to: Int,
+  pieces: [Piece],
+) -> Bool {
+  @files.get(name) is some(now)
+    and before.files.get(name) is some(was)
+    and is_spliced(now.pieces, was.pieces, from, to, pieces)
+}
+
+spec fn Catalog.only_changes(self, before: Catalog, name: Str) -> Bool {
+  every other: Text {
+    other == name or @files.get(other) == before.files.get(other)
+  }
+}
+
 // The change doesn't begin beyond the end of its file.
 pub spec fn Catalog.reaches(self, change: Change) -> Bool {
   if change is :patch(name, at, _) | :truncate(name, at) {
@@ -88,7 +130,7 @@ pub fn Catalog.check(self, change: Change) fails Error {
 pub fn Catalog.apply(edit self, take change: Change) -> List<Piece> {
   // Each byte that was in use or is new is then either in use or returned.
   claim if (old self).has_no_gap() and (old self).reaches(change) and change.has_no_gap() {
-    @has_no_gap() and every stripe: Pointer? {
+    @follows(old self, change) and @has_no_gap() and every stripe: Pointer? {
       @bytes_in(stripe) + bytes_in(result, stripe)
         == (old self).bytes_in(stripe) + bytes_in(change.pieces(), stripe)
     }
@@ -104,6 +146,7 @@ pub fn Catalog.apply(edit self, take change: Change) -> List<Piece> {
 }
 
 fn Catalog.put(edit self, take name: Text, take file: File) -> List<Piece> {
+  claim @only_changes(old self, name) and @files.get(name) == file
   claim if (old self).has_no_gap() and run_from(file.pieces, 0) { @has_no_gap() }
   claim every stripe: Pointer? {
     @bytes_in(stripe) + bytes_in(result, stripe)
@@ -118,6 +161,7 @@ fn Catalog.put(edit self, take name: Text, take file: File) -> List<Piece> {
 }
 
 fn Catalog.remove(edit self, name: Str) -> File {
+  claim @only_changes(old self, name) and (old @files).get(name) == result and not @files.has(name)
   claim if (old self).has_no_gap() { @has_no_gap() and run_from(result.pieces, 0) }
   claim every stripe: Pointer? {
     @bytes_in(stripe) + bytes_in(result.pieces, stripe) == (old self).bytes_in(stripe)
@@ -132,10 +176,13 @@ fn Catalog.splice(edit self, name: Str, from: Size, to: Size, pieces: [Piece]) -
   claim if (old self).has_no_gap()
       and (old @files).get(name) is some(found)
       and fits(found.pieces, from, to, pieces) {
-    @has_no_gap() and every stripe: Pointer? {
-      @bytes_in(stripe) + bytes_in(result, stripe)
-        == (old self).bytes_in(stripe) + bytes_in(pieces, stripe)
-    }
+    @only_changes(old self, name)
+      and @has_spliced(old self, name, from, to, pieces)
+      and @has_no_gap()
+      and every stripe: Pointer? {
+        @bytes_in(stripe) + bytes_in(result, stripe)
+          == (old self).bytes_in(stripe) + bytes_in(pieces, stripe)
+      }
   }
 
   edit file = @files.get(name) else panic("the change was checked")

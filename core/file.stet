@@ -123,6 +123,10 @@ pub fn File.splice(edit self, from: Size, to: Size, pieces: [Piece]) -> List<Pie
     }
   }
 
+  claim if fits(old @pieces, from, to, pieces) {
+    is_spliced(@pieces, old @pieces, from, to, pieces)
+  }
+
   if to <= from {
     proof if run_from(pieces, from) { pieces_are_in_order(pieces, from) }
     return []
@@ -154,6 +158,24 @@ pub fn File.splice(edit self, from: Size, to: Size, pieces: [Piece]) -> List<Pie
   prove @pieces == (old @pieces)[..first] + head + pieces + tail + (old @pieces)[last..]
   prove old @pieces == (old @pieces)[..first] + (old @pieces)[first..last] + (old @pieces)[last..]
   dropped
+}
+
+// The file has the new pieces, and outside of the range it has what it had before.
+pub spec fn is_spliced(
+  file: [Piece],
+  before: [Piece],
+  from: Int,
+  to: Int,
+  pieces: [Piece],
+) -> Bool {
+  opaque
+  size = end_of(before, before.size, 0)
+  end_of(file, file.size, 0) == (if to < size { size } else { end_of(pieces, pieces.size, from) })
+    and every piece in file {
+      pieces.has(piece)
+        or (max(piece.offset, from) >= min(piece.offset + piece.size, to)
+          and any whole in before { piece.is_within(whole) })
+    }
 }
 
 // The new pieces fill the range, unless there are none and it reaches the file's end.

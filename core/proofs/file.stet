@@ -13,7 +13,7 @@ pub proof fn sizes_add_up(pieces: [Piece], offset: Int) {
   }
 }
 
-proof fn pieces_are_in_order(pieces: [Piece], offset: Int) {
+pub proof fn pieces_are_in_order(pieces: [Piece], offset: Int) {
   require run_from(pieces, offset)
 
   claim every at in 0..pieces.size { offset <= pieces[at].offset }
@@ -104,6 +104,7 @@ proof fn splicing_leaves_no_gap(
   require are_ends(file, from, to, first, last, head, tail)
 
   claim run_from(file[..first] + head + pieces + tail + file[last..], 0)
+  claim is_spliced(file[..first] + head + pieces + tail + file[last..], file, from, to, pieces)
 
   pieces_are_in_order(file, 0)
   prove first == file.size or file[first].offset == end_of(file, first, 0)
