@@ -3,6 +3,8 @@
 
 pub module
 
+part core/terms/pool, core/proofs/pool
+
 import sorted
 import ./core/array { Array, Member, Pointer, Spare, are_enough, states }
 import ./core/catalog { Catalog, Change }
@@ -45,19 +47,6 @@ pub type Pool {
   // The ledger holds every byte that a file has. It holds more only between `store` and `commit`.
   claim every which: Pointer? { @ledger.live_bytes(which) >= @catalog.bytes_in(which) }
   claim every method except [disk, store, commit] { @has_same_surplus(old self) }
-
-// The bytes that the ledger holds in a stripe, or in all of them, and that no file has.
-spec fn Pool.surplus(self, which: Pointer?) -> Int {
-  @ledger.live_bytes(which) - @catalog.bytes_in(which)
-}
-
-spec fn Pool.leaks_nothing(self) -> Bool {
-  every which: Pointer? { @surplus(which) == 0 }
-}
-
-spec fn Pool.has_same_surplus(self, before: Pool) -> Bool {
-  every which: Pointer? { @surplus(which) == before.surplus(which) }
-}
 
 // Makes an empty pool, whatever the disks held. It uses as much of each as the smallest has. Files
 // are cut into records of at most `record_size`, which is rounded down to whole sectors, but not to
@@ -159,27 +148,6 @@ pub fn Pool.names(self, prefix: Str = "") -> List<Text> {
 // Returns none if there's no such file.
 pub fn Pool.size_of(self, name: Str) -> Size? { @catalog.files.get(name)?.size() }
 
-// The disks that are online have this file, with these contents.
-spec fn Pool.stores(self, name: Str, contents: [u8]) -> Bool {
-  stores(@array, @catalog, name, contents)
-}
-
-// Each file that was stored still is, unless it's one of these.
-spec fn Pool.keeps_files(self, before: Pool, changed: [Str]) -> Bool {
-  every name: Text {
-    every stored: List<u8> {
-      if before.stores(name, stored) and not changed.has(name) { @stores(name, stored) }
-    }
-  }
-}
-
-// No stripe of a file was harmed, unless its disk went offline.
-spec fn Pool.spares(self, before: Pool) -> Bool {
-  @array.geometry == before.array.geometry and before.ledger.is_intact(@array, before.array)
-}
-
-spec fn Pool.has_enough_disks(self) -> Bool { are_enough(@array.geometry, states(@array.members)) }
-
 // Returns a file's contents, and repairs any damage that it meets.
 pub fn Pool.read(edit self, name: Str) -> List<u8> fails Error {
   // A file reads correctly with any one disk missing.
@@ -218,7 +186,6 @@ pub fn Pool.read_at(edit self, name: Str, offset: Size, edit into: [u8]) -> Size
 pub fn Pool.write(edit self, name: Str, contents: [u8]) fails Error {
   claim simulated.Disk.read never called
   claim never uses simulated.Disk.write except [Array.write, Label.write_to]
-
   claim if succeeds { @stores(name, contents) }
   claim @keeps_files(old self, if succeeds { [name] } else { [] })
 
@@ -231,7 +198,6 @@ pub fn Pool.write(edit self, name: Str, contents: [u8]) fails Error {
 pub fn Pool.write_at(edit self, name: Str, offset: Size, bytes: [u8]) fails Error {
   claim simulated.Disk.read never called
   claim never uses simulated.Disk.write except [Array.write, Label.write_to]
-
   claim if succeeds { @has_overwritten(name, offset, bytes, old self) }
   claim @keeps_files(old self, if succeeds { [name] } else { [] })
 
@@ -240,23 +206,10 @@ pub fn Pool.write_at(edit self, name: Str, offset: Size, bytes: [u8]) fails Erro
   @commit(:patch(name, offset, @store(offset, bytes)))
 }
 
-spec fn Pool.has_overwritten(self, name: Str, offset: Int, bytes: [u8], before: Pool) -> Bool {
-  every was: List<u8> {
-    every now: List<u8> {
-      if before.stores(name, was)
-          and 0 <= offset <= was.size
-          and now == was[..offset] + bytes + was[min(offset + bytes.size, was.size)..] {
-        @stores(name, now)
-      }
-    }
-  }
-}
-
 // Adds to the end of a file that exists.
 pub fn Pool.append(edit self, name: Str, bytes: [u8]) fails Error {
   claim simulated.Disk.read never called
   claim never uses simulated.Disk.write except [Array.write, Label.write_to]
-
   claim every was: List<u8> {
     if succeeds and (old self).stores(name, was) {
       @has_overwritten(name, was.size, bytes, old self)
@@ -272,7 +225,6 @@ pub fn Pool.append(edit self, name: Str, bytes: [u8]) fails Error {
 pub fn Pool.truncate(edit self, name: Str, size: Size) fails Error {
   claim simulated.Disk.read never called
   claim never uses simulated.Disk.write except [Array.write, Label.write_to]
-
   claim every was: List<u8> {
     if succeeds and (old self).stores(name, was) { size <= was.size and @stores(name, was[..size]) }
   }
@@ -286,7 +238,6 @@ pub fn Pool.truncate(edit self, name: Str, size: Size) fails Error {
 pub fn Pool.rename(edit self, from: Str, to: Str) fails Error {
   claim simulated.Disk.read never called
   claim never uses simulated.Disk.write except [Array.write, Label.write_to]
-
   claim every was: List<u8> {
     if succeeds and (old self).stores(from, was) { @stores(to, was) }
   }
@@ -301,7 +252,6 @@ pub fn Pool.rename(edit self, from: Str, to: Str) fails Error {
 pub fn Pool.remove(edit self, name: Str) fails Error {
   claim simulated.Disk.read never called
   claim never uses simulated.Disk.write except [Array.write, Label.write_to]
-
   claim if succeeds { not @catalog.files.has(name) }
   claim @keeps_files(old self, if succeeds { [name] } else { [] })
 
@@ -340,8 +290,6 @@ pub data Space {
   // write takes its data, parity and padding from this, and a few sectors for its entry.
   available: Int,
 }
-
-spec fn sum_of(usage: Usage) -> Int { usage.data + usage.parity + usage.padding }
 
 pub fn Pool.space(self) -> Space {
   // Every byte of the disks is reported once.
@@ -407,7 +355,7 @@ pub fn Pool.replace_disk(edit self, at: Size, take disk: Disk) -> ignorable Walk
   // A disk that works is left as it is, unless it's handed over.
   claim if (old self).is_online(at) {
     Pool.rebuild never called
-      and (@has_disk(at, (old @array.members)[at].disk.state()) or Pool.hand_over called)
+      and (@has_disk(at, (old @array.members)[at].disk) or Pool.hand_over called)
   }
 
   if @is_interrupted { fail :interrupted }
@@ -423,36 +371,10 @@ pub fn Pool.replace_disk(edit self, at: Size, take disk: Disk) -> ignorable Walk
   @rebuild()
 }
 
-spec fn Pool.has_disk(self, at: Int, disk: simulated.State) -> Bool {
-  0 <= at < @array.members.size and identical(@array.members[at].disk.state(), disk)
-}
-
-spec fn Pool.is_online(self, at: Int) -> Bool {
-  0 <= at < @array.members.size and @array.members[at].disk.is_online
-}
-
-spec fn Pool.lacks_one_disk_at_most(self) -> Bool {
-  every at, member in @array.members { member.disk.is_online or @are_others_online(at) }
-}
-
-proof fn two_offline_are_counted(members: [Member]) {
-  claim every right in 0..members.size {
-    every left in 0..right {
-      members[left].disk.is_online
-        or members[right].disk.is_online
-        or members.count(member => not member.disk.is_online) > 1
-    }
-  }
-}
-
-spec fn Pool.are_others_online(self, at: Int) -> Bool {
-  every other, member in @array.members { other == at or member.disk.is_online }
-}
-
 // Fills a new disk while the old one can still cover for damage on the others. That damage is
 // repaired on the way, so the files no longer depend on the old disk even if the new one fails.
 fn Pool.hand_over(edit self, at: Size, take member: Member) -> Walk fails Error {
-  spec old_disk = (old @array.members)[at].disk.state()
+  spec old_disk = (old @array.members)[at].disk
 
   require at < @disk_count()
 
@@ -535,26 +457,6 @@ fn Pool.walk(edit self, scope: Scope) -> Walk fails Error {
   @require_usable()
   @settle(findings)
   findings.outcome()
-}
-
-spec fn Pool.is_in_use(self, pointer: Pointer) -> Bool {
-  @journal.blocks.has(pointer) or @catalog.points_to(pointer)
-}
-
-// Whether a walk owes a visit to all of a file's stripes.
-spec fn Pool.is_in_scope(self, found: File, scope: Scope) -> Bool {
-  match scope {
-    :stale_stripes => false
-    :all_stripes => true
-    :files_on(at) => at < @array.geometry.disks
-      and any piece in found.pieces { @array.site(piece.pointer).touches(at) }
-  }
-}
-
-spec fn was_mended(found: File) -> Bool {
-  every piece in found.pieces {
-    Array.read(pointer: piece.pointer, depth: :with_parity) returned true
-  }
 }
 
 // Repairs what it can of the files and the journal.
@@ -685,55 +587,6 @@ fn first_offline(members: [Member]) -> Size? {
   members.find_where(member => not member.disk.is_online)
 }
 
-// The pool holds these pieces, and `other` doesn't.
-spec fn Pool.has_surplus_of(self, pieces: [Piece], other: Pool) -> Bool {
-  every which: Pointer? {
-    @surplus(which) == other.surplus(which) + bytes_in(pieces, which)
-  }
-}
-
-// A stripe for a record of this size would share no address with one that's in use.
-spec fn Pool.is_clear(self, start: Int, size: Int) -> Bool {
-  geometry = @label.geometry
-  RecordSize.of(size) is some(record_size) and every used: Pointer {
-    if @is_in_use(used) {
-      start + geometry.sectors_for(record_size) <= used.start
-        or used.start + geometry.sectors_for(used.size) <= start
-    }
-  }
-}
-
-proof fn free_space_is_clear(pool: Pool) {
-  claim every start: Size {
-    every size: Size {
-      if pool.ledger.is_clear(start, size) { pool.is_clear(start, size) }
-    }
-  }
-
-  prove every used: Pointer {
-    if pool.is_in_use(used) {
-      pool.journal.blocks.has(used) or pool.ledger.stripes.has(used)
-    }
-  } by {
-    ledger.a_live_stripe_is_counted_once(pool.ledger, used)
-    catalog.a_stripe_in_use_has_bytes(pool.catalog, used)
-  }
-
-  geometry = pool.label.geometry
-  prove every start: Size {
-    every size: RecordSize {
-      every used: Pointer {
-        if pool.ledger.is_clear(start, size) and pool.is_in_use(used) {
-          start + geometry.sectors_for(size) <= used.start
-            or used.start + geometry.sectors_for(used.size) <= start
-        }
-      }
-    }
-  } by {
-    ledger.a_stripe_is_not_free(pool.ledger, pool.journal.blocks, used, max(start, used.start))
-  }
-}
-
 // Writes bytes to fresh stripes, and returns them as the pieces of a file from `offset` on.
 fn Pool.store(edit self, offset: Size, bytes: [u8]) -> List<Piece> fails Error {
   claim identical(@catalog, old @catalog) and @spares(old self)
@@ -787,14 +640,6 @@ fn Pool.store(edit self, offset: Size, bytes: [u8]) -> List<Piece> fails Error {
   }
 
   pieces
-}
-
-spec fn Pool.has_made(self, change: Change, before: Pool) -> Bool {
-  @catalog.follows(before.catalog, change) and every name: Text {
-    every stored: List<u8> {
-      if would_store(before.array, before.catalog, change, name, stored) { @stores(name, stored) }
-    }
-  }
 }
 
 // Makes a change that has been checked. What it replaces is freed only once the labels have moved

@@ -1,0 +1,112 @@
+// The terms that a pool's claims use.
+part of stripefs
+
+// The bytes that the ledger holds in a stripe, or in all of them, and that no file has.
+spec fn Pool.surplus(self, which: Pointer?) -> Int {
+  @ledger.live_bytes(which) - @catalog.bytes_in(which)
+}
+
+spec fn Pool.leaks_nothing(self) -> Bool {
+  every which: Pointer? { @surplus(which) == 0 }
+}
+
+spec fn Pool.has_same_surplus(self, before: Pool) -> Bool {
+  every which: Pointer? { @surplus(which) == before.surplus(which) }
+}
+
+// The disks that are online have this file, with these contents.
+spec fn Pool.stores(self, name: Str, contents: [u8]) -> Bool {
+  stores(@array, @catalog, name, contents)
+}
+
+// Each file that was stored still is, unless it's one of these.
+spec fn Pool.keeps_files(self, before: Pool, changed: [Str]) -> Bool {
+  every name: Text {
+    every stored: List<u8> {
+      if before.stores(name, stored) and not changed.has(name) { @stores(name, stored) }
+    }
+  }
+}
+
+// No stripe of a file was harmed, unless its disk went offline.
+spec fn Pool.spares(self, before: Pool) -> Bool {
+  @array.geometry == before.array.geometry and before.ledger.is_intact(@array, before.array)
+}
+
+spec fn Pool.has_enough_disks(self) -> Bool { are_enough(@array.geometry, states(@array.members)) }
+
+spec fn Pool.has_overwritten(self, name: Str, offset: Int, bytes: [u8], before: Pool) -> Bool {
+  every was: List<u8> {
+    every now: List<u8> {
+      if before.stores(name, was)
+          and 0 <= offset <= was.size
+          and now == was[..offset] + bytes + was[min(offset + bytes.size, was.size)..] {
+        @stores(name, now)
+      }
+    }
+  }
+}
+
+spec fn sum_of(usage: Usage) -> Int { usage.data + usage.parity + usage.padding }
+
+spec fn Pool.has_disk(self, at: Int, disk: Disk) -> Bool {
+  0 <= at < @array.members.size and identical(@array.members[at].disk.state(), disk.state())
+}
+
+spec fn Pool.is_online(self, at: Int) -> Bool {
+  0 <= at < @array.members.size and @array.members[at].disk.is_online
+}
+
+spec fn Pool.lacks_one_disk_at_most(self) -> Bool {
+  every at, member in @array.members { member.disk.is_online or @are_others_online(at) }
+}
+
+spec fn Pool.are_others_online(self, at: Int) -> Bool {
+  every other, member in @array.members { other == at or member.disk.is_online }
+}
+
+spec fn Pool.is_in_use(self, pointer: Pointer) -> Bool {
+  @journal.blocks.has(pointer) or @catalog.points_to(pointer)
+}
+
+// Whether a walk owes a visit to all of a file's stripes.
+spec fn Pool.is_in_scope(self, found: File, scope: Scope) -> Bool {
+  match scope {
+    :stale_stripes => false
+    :all_stripes => true
+    :files_on(at) => at < @array.geometry.disks
+      and any piece in found.pieces { @array.site(piece.pointer).touches(at) }
+  }
+}
+
+spec fn was_mended(found: File) -> Bool {
+  every piece in found.pieces {
+    Array.read(pointer: piece.pointer, depth: :with_parity) returned true
+  }
+}
+
+// The pool holds these pieces, and `other` doesn't.
+spec fn Pool.has_surplus_of(self, pieces: [Piece], other: Pool) -> Bool {
+  every which: Pointer? {
+    @surplus(which) == other.surplus(which) + bytes_in(pieces, which)
+  }
+}
+
+// A stripe for a record of this size would share no address with one that's in use.
+spec fn Pool.is_clear(self, start: Int, size: Int) -> Bool {
+  geometry = @label.geometry
+  RecordSize.of(size) is some(record_size) and every used: Pointer {
+    if @is_in_use(used) {
+      start + geometry.sectors_for(record_size) <= used.start
+        or used.start + geometry.sectors_for(used.size) <= start
+    }
+  }
+}
+
+spec fn Pool.has_made(self, change: Change, before: Pool) -> Bool {
+  @catalog.follows(before.catalog, change) and every name: Text {
+    every stored: List<u8> {
+      if would_store(before.array, before.catalog, change, name, stored) { @stores(name, stored) }
+    }
+  }
+}
