@@ -103,3 +103,6 @@ test "it can fail in a change, and again in the next" {
     }
   }
 }
+
+// The proof would also hold if its conditions were never met.
+expect reads_back_without(stocked_pool(4), "photo", "Sea view".repeat(700), each(0..4)) == true

@@ -1,4 +1,4 @@
-// Lemmas about a whole pool.
+// Lemmas about a whole pool, and its main rule from end to end.
 part of stripefs
 
 proof fn two_offline_are_counted(members: [Member]) {
@@ -40,4 +40,23 @@ proof fn free_space_is_clear(pool: Pool) {
   } by {
     ledger.a_stripe_is_not_free(pool.ledger, pool.journal.blocks, used, max(start, used.start))
   }
+}
+
+// Whatever a pool holds, a file that's written to it reads back with any one disk missing. This
+// returns none if the write fails, or if some other disk is offline or of the wrong kind.
+fn reads_back_without(take pool: Pool, name: Str, written: [u8], lost: Size) -> Bool? {
+  claim result != false
+
+  pool.write(name, written) catch _ { return none }
+  spec before = pool.array
+  pool.disk(lost).unplug()
+  for at, member in pool.array.members {
+    if member.disk.sector_size != pool.array.geometry.sector_size { return none }
+    if at != lost and not member.disk.is_online { return none }
+  }
+
+  proof contents.files_stay(pool.array, before, pool.ledger, pool.catalog)
+  prove pool.stores(name, written) and pool.has_enough_disks()
+  found = pool.read(name) catch _ { return false }
+  found == written
 }
