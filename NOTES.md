@@ -32,7 +32,9 @@ None.
   or whose label is damaged at `open`, is stale until a `rebuild` or a `scrub` succeeds. A stale disk
   that's replaced is still stale if it's put back.
 - Changes are refused while one disk is offline and another is offline or stale. Reads are still
-  tried. `open` needs all the disks but one to be online, and two readable labels.
+  tried. `open` needs all the disks but one to be online, and two readable labels. It repairs
+  the catalog as it loads it, so if two disks are stale and one of them fails then, it can fail with
+  `damaged_catalog` until that disk is back.
 - Each row of a stripe can lose a sector on a different disk, if the disks report it. Wrong bytes
   that aren't reported can be undone on only one disk for each stripe.
 - A read doesn't look at parity unless it needs it, so parity that's gone bad waits for a scrub, or

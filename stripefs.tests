@@ -1,5 +1,7 @@
 // A disk's image can come from anywhere, and a checksum doesn't stop someone who means to forge it.
+import random
 import ./core/parity { checksum }
+import ./tests/helpers { noise }
 import ./tests/outage { Files, cuts, expect_recovers, files_of, make, returns, stale_disks }
 import ./tests/outage { stocked_pool, with_disks }
 
@@ -106,3 +108,70 @@ test "it can fail in a change, and again in the next" {
 
 // The proof would also hold if its conditions were never met.
 expect reads_back_without(stocked_pool(4), "photo", "Sea view".repeat(700), each(0..4)) == true
+
+type Disks = Int where 3 <= it <= 5
+
+// A disk often lasts, since a pool that loses two at once does little.
+fn stop_some(edit rng: random.Rng, edit disks: [Disk]) {
+  for edit disk in disks {
+    if rng.chance(0.6) { disk.unplug_after(rng.below(4)) }
+  }
+}
+
+fn fail_repeatedly(count: Disks, seed: Int) {
+  var rng = random.new(seed), pool = stocked_pool(count)
+  var disks = pool.close(), allowed: List<Files> = [files_of(pool)]
+  for _ in 0..30 {
+    var back = rng.choice(returns(disks)) else panic("all the disks may come back")
+    if rng.chance(0.5) {
+      stop_some(edit rng, edit back)
+
+      // A stale disk that stops as it's repaired may have the only copy of what another one missed.
+      disks = disks_after_open(back) catch :damaged_catalog {
+        expect stale_disks(disks).size >= 2
+        continue
+      }
+
+      continue
+    }
+
+    pool = Pool.open(back)
+    expect allowed.has(files_of(pool))
+    if offline(back).is_empty() and rng.chance(0.7) { pool.rebuild() }
+
+    // An `open` that was cut short can leave only some labels saying that a disk is stale. So this
+    // may come to light only now that another is away.
+    if offline(back) is [away] and any at in 0..count { at != away and pool.health(at).is_stale } {
+      expect pool.write("text", "refused") fails :offline(away)
+      disks = pool.close()
+      allowed = [files_of(pool)]
+      continue
+    }
+
+    // Each change needs its files, and `write_at` needs 300 bytes.
+    for name in ["photo", "text"] {
+      if (pool.size_of(name) else 0) < 300 { pool.write(name, noise(400)) }
+    }
+
+    change = outage.Change.all[rng.below(outage.Change.all.size)]
+    var done = copy pool, stopping = pool.close()
+    make(edit done, change)
+    allowed = [files_of(done)]
+    stop_some(edit rng, edit stopping)
+    var cut = with_disks(pool, stopping)
+    make(edit cut, change) catch :interrupted { allowed.push(files_of(pool)) }
+    disks = cut.close()
+  }
+
+  expect_recovers(disks, allowed, suspect: List.filled_by(count, at => Int(at)))
+}
+
+test "the power can fail again and again, while disks come and go" (count: Disks, seed: Int) {
+  set_time_limit(120s)
+  fail_repeatedly(count, seed)
+}
+
+test "so it can in the runs that found labels that disagree, and two stale disks" {
+  fail_repeatedly(4, 4_604_112)
+  fail_repeatedly(3, -283_159_768_434_283_776)
+}
