@@ -729,7 +729,7 @@ fn Pool.write_labels(edit self, generation: Int) fails Error {
 }
 
 fn Pool.require_redundancy(edit self) fails Error {
-  claim if succeeds { @lacks_one_disk_at_most() } by { two_offline_are_counted(@array.members) }
+  claim if succeeds { @lacks_one_disk_at_most() }
 
   if @array.members.count(member => not member.disk.is_online) > 1 {
     @is_interrupted = true

@@ -104,7 +104,6 @@ pub fn Allocator.allocate(edit self, sectors: Size) -> Run? {
   }
 
   (size, start) = (@by_size.iter().at_least((sectors, 0)).first() else try @by_size.last()).key
-  prove if @is_valid() { @end_by_start.get(start) == start + size }
   @remove_hole(start, start + size)
   if size > sectors { @add_hole(start + sectors, start + size) }
   Run { start, sectors: min(size, sectors) }
@@ -128,12 +127,6 @@ pub fn Allocator.release(edit self, run: Run) {
   proof if is_fair { neighbors_are_whole_holes(self, run, start, end) }
   if start < run.start { @remove_hole(start, run.start) }
   if end > run.end() { @remove_hole(run.end(), end) }
-  prove if is_fair {
-    @is_valid() and every address: Int {
-      @is_free(address) == ((old self).is_free(address) and not (start <= address < end))
-    }
-  }
-
   @add_hole(start, end)
 }
 

@@ -112,8 +112,6 @@ pub fn Array.write(edit self, start: Size, record: [u8]) -> Pointer {
   } else {
     stripe[parity_size..parity_size + record.size].copy_from(record)
     stripe[parity_size + record.size..].fill(0)
-    prove stripe[parity_size..]
-      == record + repeated_byte(0, stripe.size - parity_size - record.size)
     write_columns(
       @geometry,
       edit @members,
@@ -259,6 +257,8 @@ fn fetch(
   var missing = List<Cell>()
   for column in 1..columns.shape.width {
     invariant identical(states(members), before)
+
+    // Each byte of the columns so far is as its disk has it, or is listed as missing.
     invariant site.has_read(before, stripe, missing, 1, column)
 
     spec stripe_before = stripe
@@ -361,7 +361,6 @@ fn read_column(
 
   // The column's other sectors may be needed to recover a loss on another disk.
   for row in 0..columns.shape.height(column) {
-    invariant identical(member.disk.state(), (old members)[top.disk].disk.state())
     invariant site.adds_cells(old missing, missing, column)
     invariant member.disk.sector_size != geometry.sector_size
       or every depth in 0..row * geometry.sector_size {
@@ -465,7 +464,6 @@ fn repair_column(
   at = columns.start(column)
   right = stripe[at..at + columns.size(column)]
   prove right == site.part(stripe, position)
-  prove as_found[at..at + right.size] == columns.part(as_found, column)
   prove (right == as_found[at..at + right.size]) == columns.is_same_column(stripe, as_found, column)
   is_wrong = not is_missing and right != as_found[at..at + right.size]
   if is_wrong and not member.health.is_stale { member.health.checksum_errors += 1 }

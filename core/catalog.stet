@@ -51,10 +51,6 @@ pub spec fn Catalog.points_to(self, stripe: Pointer) -> Bool {
 
 pub proof fn a_stripe_in_use_has_bytes(catalog: Catalog, stripe: Pointer) {
   claim catalog.points_to(stripe) == (catalog.bytes_in(stripe) > 0)
-
-  prove every entry in catalog.files.entries() {
-    entry.value.points_to(stripe) == (bytes_in(entry.value.pieces, stripe) > 0)
-  }
 }
 
 pub spec fn Change.names(self, name: Str) -> Bool {
@@ -230,7 +226,6 @@ pub fn Catalog.replay(changes: [u8]) -> Catalog? {
   var catalog = Catalog {}, input = cursor.new(changes)
   while not input.is_at_end() {
     decreases input.remaining()
-    invariant catalog.has_no_gap()
 
     change = decode(edit input) catch _ { return none }
     catalog.check(change) catch _ { return none }

@@ -40,7 +40,6 @@ pub fn read_range(edit array: Array, file: File, offset: Size, edit into: [u8]) 
   var done = 0
   while done < pieces.size {
     decreases pieces.size - done
-    invariant array.geometry == geometry and 0 <= done <= pieces.size
     invariant every contents: List<u8> {
       if are_enough(geometry, disks) and has_file(geometry, disks, file, contents) {
         identical(states(array.members), disks)
@@ -84,9 +83,7 @@ fn read_group(edit array: Array, pieces: [Piece], offset: Size, edit into: [u8])
 fn copy_out(record: [u8], pieces: [Piece], offset: Size, edit into: [u8]) {
   claim is_copied(record, pieces, offset, into, old into)
 
-  for done, piece in pieces {
-    invariant is_copied(record, pieces[..done], offset, into, old into)
-
+  for piece in pieces {
     into[piece.offset - offset..][..piece.size].copy_from(record[piece.skip..][..piece.size])
   }
 }

@@ -81,11 +81,7 @@ pub fn Disk.read(edit self, first: Size, edit into: [u8]) -> Bool {
   }
 
   count = into.size / @sector_size
-  if not @can_reach(first, count) {
-    prove into.size == 0 or @state().gives(first, into.size - 1) is none
-    return false
-  }
-
+  if not @can_reach(first, count) { return false }
   @sectors_read += count
   if not @unreadable.is_empty() {
     for sector in first..first + count {
@@ -127,7 +123,6 @@ pub fn Disk.write(edit self, first: Size, from: [u8]) -> Bool {
   if not @unreadable.is_empty() {
     for sector in first..first + count {
       invariant every earlier in first..sector { not @unreadable.has(earlier) }
-      invariant every other in @unreadable { (old @unreadable).has(other) }
 
       _ = @unreadable.swap_remove(sector)
     }

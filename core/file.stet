@@ -58,9 +58,7 @@ pub data File { pieces: List<Piece> = [] }
 
 pub fn File.size(self) -> Size {
   claim result == end_of(@pieces, @pieces.size, 0)
-  claim if run_from(@pieces, 0) { result == bytes_in(@pieces, none) } by {
-    sizes_add_up(@pieces, 0)
-  }
+  claim if run_from(@pieces, 0) { result == bytes_in(@pieces, none) }
 
   @pieces.last()?.end() else 0
 }
@@ -143,7 +141,6 @@ pub fn File.splice(edit self, from: Size, to: Size, pieces: [Piece]) -> List<Pie
   }
 
   spec tail = kept[head.size + pieces.size..]
-  prove kept == head + pieces + tail
   proof if fits(@pieces, from, to, pieces) {
     splicing_leaves_no_gap(@pieces, from, to, first, last, head, pieces, tail)
     prove every stripe: Pointer? {
@@ -213,7 +210,6 @@ pub fn File.stripes(self) -> List<LiveStripe> {
   var stripes = List<LiveStripe>()
   in_order = @pieces.sorted_by(piece => piece.pointer.start)
   for done, piece in in_order {
-    invariant every stripe in stripes { @points_to(stripe.pointer) }
     invariant every which: Pointer? { live_in(stripes, which) == bytes_in(in_order[..done], which) }
     invariant every earlier in in_order[..done] {
       any stripe in stripes { stripe.pointer == earlier.pointer }

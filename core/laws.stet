@@ -86,7 +86,6 @@ pub proof fn only_its_own_sectors_change(
   claim sector >= 1
   claim start <= (sector - 1) * geometry.disks + position < start + geometry.shape(size).sectors()
 
-  prove site.touches(position)
   array.a_part_is_in_its_stripe(geometry, start, size, position, byte)
 }
 

@@ -46,11 +46,9 @@ pub fn Ledger.of(geometry: Geometry, journal: [Pointer], files: [LiveStripe]) ->
   pointers = journal + files.map(stripe => stripe.pointer)
   if not pointers.all(pointer => is_in_bounds(geometry, pointer)) { return none }
   used = pointers.map(pointer => run_of(geometry, pointer))
-  proof runs_are_stripes(geometry, pointers, used)
   var ledger = Ledger { geometry, allocator: try Allocator.around(geometry.capacity(), used) }
   proof a_new_ledger_balances(ledger, pointers)
   for done, stripe in files {
-    invariant ledger.geometry == geometry
     invariant ledger.balances(pointers[..journal.size] + pointers[journal.size + done..])
     invariant every which: Pointer? { ledger.live_bytes(which) == live_in(files[..done], which) }
 
@@ -60,11 +58,8 @@ pub fn Ledger.of(geometry: Geometry, journal: [Pointer], files: [LiveStripe]) ->
     proof a_block_is_lent(ledger, others, journal.size)
     ledger.count_file_stripe(stripe.pointer, unused)
     proof counting_a_block_balances(before, ledger, others, journal.size)
-    prove others.without(journal.size)
-      == pointers[..journal.size] + pointers[journal.size + done + 1..]
   }
 
-  prove pointers[..journal.size] + pointers[journal.size + files.size..] == journal
   ledger
 }
 
@@ -150,7 +145,6 @@ pub fn Ledger.drop(edit self, pieces: [Piece]) {
   claim if is_fair { @has_dropped(old self, pieces) }
 
   for done, piece in pieces {
-    invariant @geometry == old @geometry
     invariant if is_fair { @has_dropped(old self, pieces[..done]) }
 
     prove pieces == pieces[..done] + [piece] + pieces[done + 1..]

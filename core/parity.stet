@@ -117,7 +117,6 @@ pub fn recover(
       }
     }
   } by {
-    agreement_carries(columns, original, found, stripe, column)
     errors_undo_one_column(columns, original, stripe, errors, column)
     if columns.is_reported(original, found, missing, column) {
       reported_errors_are_used_up(columns, original, found, found_errors, errors, missing, column)
@@ -156,23 +155,7 @@ fn fill_in(columns: Columns, edit stripe: [u8], edit errors: [u8], missing: [Cel
     }
   }
 
-  for done, cell in missing {
-    invariant columns.has_errors(stripe, errors)
-    invariant columns.clears(old errors, errors, missing[..done])
-    invariant every column in 0..columns.shape.width {
-      if every each in missing { each.column == column } {
-        columns.agree_outside(old stripe, stripe, column)
-      }
-    }
-
-    spec before = stripe
-    fill_in_sector(columns, edit stripe, edit errors, cell)
-    prove if columns.agree_outside(old stripe, before, cell.column) {
-      columns.agree_outside(old stripe, stripe, cell.column)
-    } by {
-      agreement_carries(columns, old stripe, before, stripe, cell.column)
-    }
-  }
+  for cell in missing { fill_in_sector(columns, edit stripe, edit errors, cell) }
 }
 
 fn fill_in_sector(columns: Columns, edit stripe: [u8], edit errors: [u8], cell: Cell) {
@@ -186,20 +169,10 @@ fn fill_in_sector(columns: Columns, edit stripe: [u8], edit errors: [u8], cell: 
     errors[depth] == if top <= depth < top + columns.sector_size { 0 } else { (old errors)[depth] }
   }
 
-  proof columns_are_in_order(columns, cell.column, columns.shape.width)
   at = columns.start_of(cell)
   edit error = errors[cell.row * columns.sector_size..][..columns.sector_size]
   xor_into(edit stripe[at..at + columns.sector_size], error)
   error.fill(0)
-  prove every depth in 0..errors.size {
-    columns.byte(stripe, cell.column, depth)
-      == if top <= depth < top + columns.sector_size {
-        columns.byte(old stripe, cell.column, depth) ^ (old errors)[depth]
-      } else {
-        columns.byte(old stripe, cell.column, depth)
-      }
-  }
-
   proof errors_can_move(columns, old stripe, old errors, stripe, errors, cell.column)
 }
 

@@ -70,27 +70,7 @@ proof fn reading_adds_a_column(
     if first <= site.column(at) < last { site.was_read(at, disk, next_stripe, next_missing) }
   } by {
     parity.other_columns_are_the_same(site.columns, stripe, next_stripe, column, site.column(at))
-    a_column_stays_read(site, at, disk, stripe, missing, next_stripe, next_missing, column)
   }
-}
-
-proof fn a_column_stays_read(
-  site: Site,
-  at: Int,
-  disk: State,
-  stripe: [u8],
-  missing: [Cell],
-  next_stripe: [u8],
-  next_missing: [Cell],
-  column: Int,
-) {
-  require site.was_read(at, disk, stripe, missing), site.column(at) != column
-  require site.columns.is_same_column(stripe, next_stripe, site.column(at))
-  require site.adds_cells(missing, next_missing, column)
-
-  claim site.was_read(at, disk, next_stripe, next_missing)
-
-  prove every cell in missing { next_missing.has(cell) }
 }
 
 // The column of a faulty disk. If the stripe misses that disk, any column will do.
@@ -112,31 +92,6 @@ proof fn a_held_column_is_read_whole(
 
   claim every cell in missing { cell.column != site.column(at) }
   claim site.columns.is_same_column(original, stripe, site.column(at))
-
-  prove every depth in 0..site.columns.length(site.column(at)) {
-    disk.gives(site.top(at), depth) == some(site.part(original, at)[depth])
-  }
-}
-
-proof fn an_honest_column_is_reported(
-  site: Site,
-  at: Int,
-  disk: State,
-  stripe: [u8],
-  missing: [Cell],
-  original: [u8],
-) {
-  require site.touches(at),
-    site.was_read(at, disk, stripe, missing),
-    site.is_honest(original, at, disk)
-
-  claim site.columns.is_reported(original, stripe, missing, site.column(at))
-
-  column = site.column(at)
-  prove every depth in 0..site.columns.length(column) {
-    site.columns.byte(stripe, column, depth) == site.part(original, at)[depth]
-      or site.is_listed(missing, column, depth)
-  }
 }
 
 // Each column that has been read is right, unless it's the faulty disk's.
@@ -184,14 +139,8 @@ proof fn honest_data_is_right(
   claim columns.data_of(stripe) == columns.data_of(original)
 
   held_columns_are_right(site, disks, stripe, [], original, faulty, 1)
-  if 1 <= site.column(faulty) < width {
-    an_honest_column_is_reported(site, faulty, disks[faulty], stripe, [], original)
-    prove columns.is_same_column(original, stripe, site.column(faulty))
-  }
 
   parity.columns_make_up_the_stripe(columns, original, stripe, 1, width, -1)
-  prove columns.offset(1) == columns.length(0) and original.size == stripe.size
-  prove every at in columns.length(0)..stripe.size { original.get(at) == stripe.get(at) }
 }
 
 proof fn one_disk_damages_one_column(
@@ -217,16 +166,8 @@ proof fn one_disk_damages_one_column(
 
   held_columns_are_right(site, disks, stripe, missing, original, faulty, 0)
   parity.columns_make_up_the_stripe(columns, original, stripe, 0, width, site.blamed(faulty))
-  prove every at in 0..stripe.size {
-    original.get(at) == original[at] and stripe.get(at) == stripe[at]
-  }
 
   prove columns.agree_outside(original, stripe, site.blamed(faulty))
-  if site.touches(faulty) and site.is_honest(original, faulty, disks[faulty]) {
-    an_honest_column_is_reported(site, faulty, disks[faulty], stripe, missing, original)
-  }
-
-  if not site.touches(faulty) { prove columns.is_same_column(original, stripe, 0) }
 }
 
 // A disk has its part right exactly when all of it was read, and was the same.
@@ -246,10 +187,6 @@ proof fn what_was_found_shows_what_is_held(
     or site.is_held(stripe, at, disk)
       == (not missing.any(cell => cell.column == column)
         and site.columns.is_same_column(stripe, found, column))
-
-  if site.is_held(stripe, at, disk) {
-    a_held_column_is_read_whole(site, at, disk, found, missing, stripe)
-  }
 }
 
 // The disk that's offline, or any if none is.
@@ -286,9 +223,7 @@ pub proof fn a_part_is_in_its_stripe(
   top = site.top(position)
   height = geometry.shape(size).height(column)
   prove top >= 1 and (top - 1) * geometry.disks + position == start + column
-  prove top * geometry.sector_size <= byte < (top + height) * geometry.sector_size
   prove top <= sector < top + height
-  prove geometry.sectors_for(size) == geometry.shape(size).sectors()
 }
 
 // A disk keeps its part of a stripe through a write to other bytes.
@@ -313,12 +248,7 @@ proof fn a_part_outlasts_a_write(
   claim site.is_held(stripe, position, disk)
 
   part = site.part(stripe, position)
-  prove every depth in 0..part.size {
-    disk.gives(site.top(position), depth) == some(part[depth])
-  } by {
-    prove before.gives(site.top(position), depth) == some(part[depth])
-    prove not (0 <= top + depth - first * disk.sector_size < bytes.size)
-  }
+  prove every depth in 0..part.size { disk.gives(site.top(position), depth) == some(part[depth]) }
 }
 
 proof fn a_write_spares_other_stripes(
@@ -403,7 +333,6 @@ pub proof fn labels_spare_every_stripe(
       }
     }
   } by {
-    prove site.top(at) >= 1
     a_part_outlasts_a_write(site, stripe, at, disk, before[at], 0, bytes)
   }
 }

@@ -122,7 +122,6 @@ pub proof fn a_change_stores(
       and files.files.get(name) is some(now)
       and before.files.get(name) is some(earlier) {
     disks = states(array.members)
-    prove run_from(now.pieces, 0)
     if change is :patch(_, at, pieces) {
       end = end_of(pieces, pieces.size, at)
       prove every was: List<u8> {
@@ -174,9 +173,7 @@ pub proof fn files_stay(array: Array, before: Array, held: Ledger, files: Catalo
       prove every piece in found.pieces {
         has_piece(array.geometry, states(array.members), piece, contents)
       } by {
-        prove found.points_to(piece.pointer) and files.points_to(piece.pointer)
         catalog.a_stripe_in_use_has_bytes(files, piece.pointer)
-        a_piece_stays(array, before, piece, contents)
       }
     }
   }

@@ -1,18 +1,6 @@
 // Lemmas about cutting and joining pieces.
 part of file
 
-pub proof fn sizes_add_up(pieces: [Piece], offset: Int) {
-  claim if run_from(pieces, offset) {
-    end_of(pieces, pieces.size, offset) == offset + bytes_in(pieces, none)
-  }
-
-  if run_from(pieces, offset) {
-    prove every count in 0..pieces.size + 1 {
-      end_of(pieces, count, offset) == offset + bytes_in(pieces[..count], none)
-    }
-  }
-}
-
 pub proof fn pieces_are_in_order(pieces: [Piece], offset: Int) {
   require run_from(pieces, offset)
 
@@ -105,18 +93,6 @@ proof fn splicing_leaves_no_gap(
 
   claim run_from(file[..first] + head + pieces + tail + file[last..], 0)
   claim is_spliced(file[..first] + head + pieces + tail + file[last..], file, from, to, pieces)
-
-  pieces_are_in_order(file, 0)
-  prove first == file.size or file[first].offset == end_of(file, first, 0)
-  prove last == file.size or file[last].offset == end_of(file, last, 0)
-  prove run_from(file[..first], 0) and run_from(file[last..], end_of(file, last, 0))
-  runs_join(file[..first], head, 0)
-  prove end_of(file[..first] + head, first + head.size, 0) == from
-  runs_join(file[..first] + head, pieces, 0)
-  runs_join(file[..first] + head + pieces, tail, 0)
-  if last < file.size {
-    runs_join(file[..first] + head + pieces + tail, file[last..], 0)
-  }
 }
 
 proof fn clipping_loses_nothing(
@@ -136,10 +112,4 @@ proof fn clipping_loses_nothing(
 
   claim bytes_in(head, stripe) + bytes_in(dropped, stripe) + bytes_in(tail, stripe)
     == bytes_in(file[first..last], stripe)
-
-  pieces_are_in_order(file, 0)
-  prove every count in 1..dropped.size {
-    bytes_in(head, stripe) + bytes_in(dropped[..count], stripe)
-      == bytes_in(file[first..first + count], stripe)
-  }
 }

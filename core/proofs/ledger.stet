@@ -8,24 +8,6 @@ spec fn are_in_pairs(allocator: Allocator) -> Bool {
   }
 }
 
-proof fn runs_are_stripes(geometry: Geometry, stripes: [Pointer], runs: [Run]) {
-  require runs.size == stripes.size
-  require every at, run in runs {
-    run.start == stripes[at].start and run.sectors == geometry.sectors_for(stripes[at].size)
-  }
-
-  claim runs.sum(run => run.sectors) == sectors_of(geometry, stripes)
-  claim every address: Int {
-    runs.count(run => run.has(address)) == users(geometry, stripes, address)
-  }
-}
-
-proof fn stripes_are_in_pairs(geometry: Geometry, stripes: [Pointer], address: Int) {
-  require address % 2 == 0, every stripe in stripes { stripe.start % allocation_unit == 0 }
-
-  claim users(geometry, stripes, address) == users(geometry, stripes, address + 1)
-}
-
 proof fn a_new_ledger_balances(ledger: Ledger, stripes: [Pointer]) {
   spec geometry = ledger.geometry
 
@@ -42,8 +24,6 @@ proof fn a_new_ledger_balances(ledger: Ledger, stripes: [Pointer]) {
 
   prove every address: Int {
     address % 2 != 0 or ledger.is_free(address) == ledger.is_free(address + 1)
-  } by {
-    stripes_are_in_pairs(geometry, stripes, address)
   }
 }
 
@@ -70,8 +50,6 @@ proof fn a_run_is_in_pairs(before: Allocator, after: Allocator, run: Run, wanted
   require run.sectors == wanted or not before.is_free(run.start + run.sectors)
 
   claim run.start % 2 == 0 and run.sectors % 2 == 0 and are_in_pairs(after)
-
-  prove before.is_free(run.start) and before.is_free(run.start + run.sectors - 1)
 }
 
 // A record that's cut to fit a run takes all of it.
@@ -99,7 +77,6 @@ proof fn a_stripe_is_alone(ledger: Ledger, at: Int) {
   }
 
   prove ledger.counts(stripe.start) <= 1
-  prove users(ledger.geometry, others, stripe.start) == 0
 }
 
 pub proof fn usage_fills_its_sectors(usage: Usage, geometry: Geometry, stripes: [Pointer]) {
@@ -120,10 +97,6 @@ proof fn each_stripe_fills_its_sectors(geometry: Geometry, stripes: [Pointer]) {
   if stripes.last() is some(last) {
     earlier = stripes[..stripes.size - 1]
     each_stripe_fills_its_sectors(geometry, earlier)
-    prove sectors_of(geometry, stripes)
-      == sectors_of(geometry, earlier) + geometry.sectors_for(last.size)
-    prove last.size + geometry.parity_for(last.size) + geometry.padding_for(last.size)
-      == geometry.sectors_for(last.size) * geometry.sector_size
   }
 }
 
@@ -171,8 +144,6 @@ proof fn what_is_lent_is_apart(ledger: Ledger) {
       }
     }
   } by {
-    prove ledger.stripes.has(stripe)
-    prove ledger.geometry.spans(stripe.start, stripe.size, max(slot.start, stripe.start))
     prove ledger.counts(max(slot.start, stripe.start)) > 0
   }
 }

@@ -32,9 +32,7 @@ proof fn one_column_differs(columns: Columns, a: [u8], b: [u8], odd: Int, count:
   if count > 0 {
     one_column_differs(columns, a, b, odd, count - 1, depth)
     if count - 1 < odd { columns_are_in_order(columns, count - 1, odd) }
-    if odd < count - 1 { columns_are_in_order(columns, odd, count - 1) }
     prove count - 1 == odd or columns.byte(a, count - 1, depth) == columns.byte(b, count - 1, depth)
-    cases odd == count - 1
     xor_regroups(
       columns.xor_across(a, count - 1, depth),
       columns.byte(a, odd, depth),
@@ -85,12 +83,6 @@ proof fn flipping_twice_undoes(columns: Columns, stripe: [u8], column: Int, erro
   claim columns.flipped(columns.flipped(stripe, column, errors), column, errors) == stripe
 }
 
-proof fn agreement_carries(columns: Columns, a: [u8], b: [u8], c: [u8], column: Int) {
-  require columns.agree_outside(a, b, column), columns.agree_outside(b, c, column)
-
-  claim columns.agree_outside(a, c, column)
-}
-
 proof fn errors_are_the_change_in_parity(
   columns: Columns,
   stripe: [u8],
@@ -104,7 +96,6 @@ proof fn errors_are_the_change_in_parity(
   claim columns.has_errors(stripe, errors)
 
   sound = parity + stripe[parity.size..]
-  prove columns.agree_outside(sound, stripe, 0)
   prove every depth in 0..errors.size {
     errors[depth] == columns.xor_across(stripe, columns.shape.width, depth)
   } by {
@@ -136,9 +127,7 @@ proof fn errors_can_move(
     left[depth] == columns.xor_across(moved, columns.shape.width, depth)
   } by {
     one_column_differs(columns, stripe, moved, column, columns.shape.width, depth)
-    prove errors[depth] == columns.xor_across(stripe, columns.shape.width, depth)
     xor_cancels(errors[depth], columns.byte(stripe, column, depth))
-    cases columns.byte(moved, column, depth) == columns.byte(stripe, column, depth)
   }
 }
 
@@ -212,8 +201,6 @@ proof fn parity_takes_the_rest(
 
   columns_are_in_order(columns, column, width)
   columns_are_in_order(columns, 0, width)
-  prove columns.agree_outside(stripe, guess, column)
-  prove columns.agree_outside(guess, mended, 0)
   prove every depth in 0..errors.size { columns.xor_across(mended, width, depth) == 0 } by {
     one_column_differs(columns, stripe, guess, column, width, depth)
     one_column_differs(columns, guess, mended, 0, width, depth)
@@ -253,11 +240,6 @@ pub proof fn columns_make_up_the_stripe(
 
   if first < last {
     columns_make_up_the_stripe(columns, a, b, first, last - 1, odd)
-    top = columns.offset(last - 1)
-    prove every at in top..columns.offset(last) { last - 1 == odd or a.get(at) == b.get(at) } by {
-      prove last - 1 == odd
-        or columns.byte(a, last - 1, at - top) == columns.byte(b, last - 1, at - top)
-    }
   }
 }
 
@@ -270,7 +252,4 @@ pub proof fn other_columns_are_the_same(columns: Columns, a: [u8], b: [u8], odd:
   require odd >= 0, column >= 0, column != odd, columns.agree_outside(a, b, odd)
 
   claim columns.is_same_column(a, b, column)
-
-  if column < odd { columns_are_in_order(columns, column, odd) }
-  if odd < column { columns_are_in_order(columns, odd, column) }
 }

@@ -1,16 +1,6 @@
 // Lemmas about a whole pool, and its main rule from end to end.
 part of stripefs
 
-proof fn two_offline_are_counted(members: [Member]) {
-  claim every right in 0..members.size {
-    every left in 0..right {
-      members[left].disk.is_online
-        or members[right].disk.is_online
-        or members.count(member => not member.disk.is_online) > 1
-    }
-  }
-}
-
 proof fn free_space_is_clear(pool: Pool) {
   claim every start: Size {
     every size: Size {
@@ -23,7 +13,6 @@ proof fn free_space_is_clear(pool: Pool) {
       pool.journal.blocks.has(used) or pool.ledger.stripes.has(used)
     }
   } by {
-    ledger.a_live_stripe_is_counted_once(pool.ledger, used)
     catalog.a_stripe_in_use_has_bytes(pool.catalog, used)
   }
 
