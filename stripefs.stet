@@ -303,6 +303,9 @@ pub fn Pool.space(self) -> Space {
       + result.unusable
       + result.free
 
+  claim result.labels == @label.geometry.disks * @label.geometry.sector_size
+  claim result.unusable == 0 or result.unusable == @label.geometry.sector_size
+
   // The parity and padding are those of the stripes in use, and the data is what the files hold.
   claim is_usage_of(result.catalog, @label.geometry, @journal.blocks)
   claim is_usage_of(
@@ -433,7 +436,15 @@ pub fn Pool.rebuild(edit self) -> ignorable Walk fails Error {
 
 // Checks the data and parity of every stripe that's in use, and repairs what it can. If files are
 // lost, it fails with their names once it has done the rest.
-pub fn Pool.scrub(edit self) -> ignorable Walk fails Error { @walk(:all_stripes) }
+pub fn Pool.scrub(edit self) -> ignorable Walk fails Error {
+  claim if succeeds {
+    any Pool.survey(_, scope) returned findings {
+      scope is :all_stripes and findings.lost.is_empty()
+    }
+  }
+
+  @walk(:all_stripes)
+}
 
 // What a rebuild or a scrub did. A repair rewrites one disk's part of one stripe.
 pub data Walk { stripes: Int, repairs: Int }
@@ -468,7 +479,7 @@ fn Pool.survey(edit self, scope: Scope) -> Findings {
   // It visits only stripes that are in use.
   claim before Array.read(_, pointer, _, _) { (old self).is_in_use(pointer) }
 
-  // Each file that has a part on the disk is named as lost, or all of its stripes were mended.
+  // Each file that's in scope is named as lost, or all of its stripes were mended.
   claim every entry in old @catalog.files.entries() {
     if (old self).is_in_scope(entry.value, scope) {
       result.lost.has(entry.key) or was_mended(entry.value)

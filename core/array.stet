@@ -176,6 +176,7 @@ pub type Depth = data_only | with_parity
 pub fn Array.read(edit self, pointer: Pointer, depth: Depth, receive: fn([u8])) -> Bool {
   claim never uses Disk.write except [repair_column]
   claim @geometry == old @geometry and @keeps_outgoing(old self)
+  claim fetch(pointer: pointer, depth: depth) returned result
 
   columns = columns_of(@geometry, pointer.size)
   @buffer.grow_to(columns.total_size(), 0)

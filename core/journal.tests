@@ -48,3 +48,10 @@ test "a journal with a lost block doesn't load" {
   for at in 0..2 { array.members[at].disk.make_unreadable(1) }
   expect load(edit array, journal.blocks.last()) is none
 }
+
+test "nor does one whose block is too short to point to another" {
+  geometry = Geometry { disks: 3, sectors_per_disk: 9, sector_size: 512 }
+  var array = Array.new(geometry, List.filled(3, Member { disk: Disk.new(9) }))
+  head = array.write(0, List.filled(pointer_size - 1, u8(0)))
+  expect load(edit array, head) is none
+}

@@ -70,14 +70,6 @@ spec fn are_ends(
     and (tail.is_empty() or is_clipped(tail[0], pieces[last - 1], to, end))
 }
 
-pub proof fn runs_join(left: [Piece], right: [Piece], offset: Int) {
-  require run_from(left, offset), run_from(right, end_of(left, left.size, offset))
-
-  claim run_from(left + right, offset)
-  claim end_of(left + right, left.size + right.size, offset)
-    == end_of(right, right.size, end_of(left, left.size, offset))
-}
-
 proof fn splicing_leaves_no_gap(
   file: [Piece],
   from: Int,
