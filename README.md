@@ -69,27 +69,61 @@ the same way. If someone could tamper with the disks, sign your files. Recovery 
 alone involves no guess.
 
 ## What's proved
-- For any number of disks, record size and address, the layout puts no two sectors of a parity row on
-  one disk, and keeps a stripe within its own addresses. A stripe has the fewest sectors that hold
-  its record and parity, plus at most one of padding. That reads and writes follow this layout is
-  only tested.
-- One stripe's data, parity and padding add up to exactly the space that it takes. The pool's totals
-  are only tested.
-- `write`, `write_at`, `append`, `truncate`, `rename` and `remove` never read from a disk.
-- `read_at`, which `read` calls, and the walk over the stripes in a scrub, a rebuild or a
-  replacement write to a disk only through one repair function. It's reached only with a stripe
-  whose data matches its pointer's checksum, which is checked on every call. That it then writes the
-  right sectors is only tested.
+These hold for any number of disks and any sizes, as long as each disk has the pool's sector size.
+They're about calls that return or fail, and that no call panics is only tested. core/terms/ defines
+the main words that the claims use, and core/proofs/ has the lemmas.
+
+**A file reads correctly with any one disk missing.**
+- After a `write`, every disk that's still online has its part of the file. `write_at`, `append`,
+  `truncate` and `rename` leave the bytes that they should in such a file. Those calls and `remove`
+  keep every other such file as it was. If one fails, the open pool keeps them all.
+- If every disk that's online has its part of a file, and at most one is offline, `read` and
+  `read_at` give exactly its bytes and write nothing. That doesn't rest on the checksum.
+- This stops at `close`: that `open` finds the same files is only tested. So is that files stay whole
+  through a repair, a scrub, a rebuild or a replacement, and that a change succeeds when it should.
+
+**One stripe is read whatever is wrong with one disk.** If that disk is offline or reports its bad
+sectors, the bytes are exactly those that were written. If it lies, they have the pointer's CRC. For
+a whole file, and for naming the liar, this is only tested.
+
+**Stripes follow the layout.** It puts no two sectors of a parity row on one disk, and gives a stripe
+the fewest sectors that hold its record and parity, plus at most one of padding. A write sends each
+disk its part at the place that the layout gives, and changes no byte outside of the stripe.
+
+**A repair writes only what's right.** It's made only from a stripe whose data matches its checksum
+and whose parity matches its data. The checksum is tested on every call. A disk that has its part
+right isn't written, and any other is sent that part and nothing else. Once a stripe has been
+repaired, each disk that's online has its part, or its replacement was sent it. `read_at` and the
+walk of a scrub, a rebuild or a replacement write in no other way.
+
+**A change never reads a disk, or writes to a stripe that's in use.** Each address is always free, or
+in one stripe of a file, or in one block of the journal, and fresh stripes go only to free ones. Apart
+from those, a change writes only labels. A file's old stripes are freed only after that.
+That this makes it safe from a power failure is only tested.
+
+**The space report is exact.** Its fields add up to `total`. The files' data is the sum of their
+sizes, parity and padding are those of the stripes in use, each counted once, and no call leaks
+space. `available` is only tested.
+
+**A working disk is only read while its replacement is filled,** and stays in its place until that
+walk is over. The walk visits only stripes in use, as those of a scrub and a rebuild do. It repairs and
+copies every stripe of each file that has a part on the old disk, or else finds that file lost, and
+then the call doesn't succeed. The old disk never gives way to one that has failed, unless all the
+others are online. That these steps together never cost a file is only tested.
 
 ## What's only tested
-- Every file reads correctly with any one disk missing, lying or losing sectors, and the liar is
-  named. The parity, the allocator and the whole pool are each compared with a plain version.
-- A rebuild or a replacement reads and writes only stripes in use, and the labels.
+- A pool agrees with a plain model while one disk at a time is missing, lying or losing sectors, and
+  while it's closed and opened, scrubbed and given new disks.
+- A rebuild visits every stripe that a stale disk needs, and a disk is stale when it should be.
 - Replacing a working disk keeps every file that could be read just before, with wrong bytes or
   unreadable sectors on any disks, and even if the new disk fails. After a success, each file that
   had a part on the old disk survives the loss of any one disk. If yet another disk goes offline
   meanwhile, a file that also has damage elsewhere may need that one plugged back in.
-- A power failure after any sector, on each disk, leaves a write whole or absent.
+- A power failure leaves a change whole or absent, and costs no file in a read's repair, a scrub, a
+  rebuild, a replacement or an `open`. On small pools, it's tried after every sector of each disk: on
+  three to five disks for a change, three or four for a repair or a replacement, and three for an
+  `open` or a second failure. Random runs try many failures in a row, on three to five disks. One
+  during `format` isn't tested.
 - A full pool can always be emptied, and scattered free space can be used.
 - A forged label or catalog doesn't cause a panic. Indexes and arithmetic are checked at run time.
 

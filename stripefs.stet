@@ -361,6 +361,8 @@ pub fn Pool.replace_disk(edit self, at: Size, take disk: Disk) -> ignorable Walk
       and (@has_disk(at, (old @array.members)[at].disk) or Pool.hand_over called)
   }
 
+  claim if (old self).is_online(at) and succeeds { Pool.hand_over returned _ }
+
   if @is_interrupted { fail :interrupted }
   if not label.suits(disk, @label.geometry) { fail :unsuitable_disk(at) }
 
