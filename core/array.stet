@@ -231,7 +231,18 @@ fn fetch(
     }
   }
 
-  // So with one disk missing and nothing else wrong, it gives the data and writes nothing.
+  // Nothing that a stale disk holds can change the data, even if it has the right checksum.
+  claim every original: List<u8> {
+    every stale in 0..before.size {
+      if site.columns.is_sound(original, pointer.checksum)
+          and site.is_held_without(original, stale, before)
+          and is_only_stale(old members, stale) {
+        result and site.columns.data_of(stripe) == site.columns.data_of(original)
+      }
+    }
+  }
+
+  // With one disk missing and nothing else wrong, it gives the data and writes nothing.
   claim every original: List<u8> {
     if site.columns.is_sound(original, pointer.checksum)
         and site.is_kept(original, before)

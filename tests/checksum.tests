@@ -1,7 +1,7 @@
 // A CRC-64 can't notice every wrong byte. These tests mark the limit that README.md gives.
 import crc
 import stripefs { Disk, Pool }
-import ./helpers { new_pool, noise }
+import ./helpers { contents_of, expect_survives_any_loss, new_pool, noise }
 
 // The checksum's polynomial, which is one bit longer than the checksum.
 const polynomial: [u8; 9] = [0x85, 0x1e, 0x0e, 0xaf, 0x2b, 0xaf, 0xd8, 0x92, 0x01]
@@ -54,4 +54,64 @@ test "a blank disk doesn't turn a file into zeros that have the same checksum" {
   disks[each(0..3)] = Disk.new(64)
   pool = Pool.open(disks)
   expect pool.read("upload") == polynomial[..]
+}
+
+// Sectors that a CRC-64 can't tell from each other, or from zeros.
+fn lookalikes(sectors: Size, seed: Int) -> List<u8> {
+  var bytes = List<u8>()
+  for sector in 0..sectors {
+    (left, right) = (page(seed * 16 + sector), page(-1))
+    bytes.append(List.filled_by(512, at => left[at] ^ right[at]))
+  }
+
+  bytes
+}
+
+type Disks = Int where 3 <= it <= 6
+type Sectors = Int where 1 <= it <= 9
+type Name = rooms | prices
+type Absence = unplugged | blank | fails_after(Sectors)
+type Cure = rebuild | scrub | replace
+type Writes = List<(Name, Sectors)> where it.size <= 5
+data Episode { disk: Sectors, absence: Absence, writes: Writes, is_reopened: Bool, cure: Cure }
+type Episodes = List<Episode> where it.size <= 4
+
+test "a disk that goes missing and comes back changes no file, with no help from the checksum" (
+  count: Disks,
+  episodes: Episodes,
+) {
+  set_time_limit(120s)
+  var pool = new_pool(count), files = Map<Text, List<u8>>(), seed = 0
+  for episode in episodes {
+    at = episode.disk % count
+    match episode.absence {
+      :unplugged => pool.disk(at).unplug()
+      :fails_after(sectors) => pool.disk(at).unplug_after(sectors)
+      :blank => {
+        var disks = pool.close()
+        disks[at] = Disk.new(64)
+        pool = Pool.open(disks)
+      }
+    }
+
+    for (name, sectors) in episode.writes {
+      seed += 1
+      files[name.name] = lookalikes(sectors, seed)
+      pool.write(name.name, files[name.name])
+    }
+
+    pool.disk(at).plug_in()
+    if episode.is_reopened { pool = Pool.open(pool.close()) }
+
+    // Reading repairs, so it's done on a copy.
+    var reader = copy pool
+    expect contents_of(edit reader) == files
+    match episode.cure {
+      :rebuild => pool.rebuild()
+      :scrub => pool.scrub()
+      :replace => pool.replace_disk(at, Disk.new(64))
+    }
+
+    expect_survives_any_loss(pool, files)
+  }
 }

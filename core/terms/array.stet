@@ -102,6 +102,11 @@ pub spec fn are_enough(geometry: Geometry, disks: [State]) -> Bool {
   }
 }
 
+// The disk at this position is stale, and no other is.
+pub spec fn is_only_stale(members: [Member], position: Int) -> Bool {
+  every at, member in members { member.health.is_stale == (at == position) }
+}
+
 pub spec fn covers(spare: Spare?, position: Int) -> Bool {
   spare is some(heir) and heir.position == position
 }
