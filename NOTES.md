@@ -7,7 +7,8 @@ None.
 1. Every file reads back as it was written, with any one disk missing or returning wrong bytes. With
    more damage than that, a read gives the right bytes or fails. A CRC-64 tells right bytes from
    wrong ones, so this leaves out wrong bytes that have the right CRC, whether a disk returns them or
-   a guess at a repair makes them. It has no such limit when the only fault is a missing disk.
+   a guess at a repair makes them. It has no such limit when the only fault is one disk that's
+   missing, or that's stale because it was away or blank.
 2. No two sectors that are protected by the same parity share a disk.
 3. A repair is written back only when the reconstructed data matches its checksum.
 4. A write never reads from a disk, and never touches a stripe that's in use. If the power fails, it
@@ -37,8 +38,8 @@ None.
   `damaged_catalog` until that disk is back.
 - Each row of a stripe can lose a sector on a different disk, if the disks report it. Wrong bytes
   that aren't reported can be undone on only one disk for each stripe.
-- A read doesn't look at parity unless it needs it, so parity that's gone bad waits for a scrub, or
-  for a rebuild or a replacement that visits its stripe.
+- A read doesn't look at a stripe's parity unless its data is damaged or is partly on a stale disk.
+  So parity that's gone bad waits for a scrub, or for a rebuild or a replacement that visits it.
 - Replacing a working disk checks the catalog, and every stripe of each file that has a part on that
   disk. If such a file is beyond repair in any stripe, it's named, and the new disk goes in stale.
   Other files aren't looked at.

@@ -65,8 +65,8 @@ in 2^64 of other random damage. It's no defense against someone who chooses the 
 bytes of a record with `85 1e 0e af 2b af d8 92 01`, which is its polynomial, and the file reads back
 wrong with no error. A scrub then blames the disk that has the parity, and rewrites the parity to
 agree with the wrong bytes. A guess at which disk lied is judged by the same CRC, and can be fooled in
-the same way. If someone could tamper with the disks, sign your files. Recovery from a missing disk
-alone involves no guess.
+the same way. If someone could tamper with the disks, sign your files. Recovery from one disk that's
+missing or stale involves no guess, if nothing else is wrong.
 
 ## What's proved
 These hold for any number of disks and any sizes, as long as each disk has the pool's sector size.
@@ -82,9 +82,9 @@ the main words that the claims use, and core/proofs/ has the lemmas.
 - This stops at `close`: that `open` finds the same files is only tested. So is that files stay whole
   through a repair, a scrub, a rebuild or a replacement, and that a change succeeds when it should.
 
-**One stripe is read whatever is wrong with one disk.** If that disk is offline or reports its bad
-sectors, the bytes are exactly those that were written. If it lies, they have the pointer's CRC. For
-a whole file, and for naming the liar, this is only tested.
+**One stripe is read whatever is wrong with one disk.** If that disk is offline, reports its bad
+sectors or is the only stale one, the bytes are exactly those that were written. If it lies, they
+have the pointer's CRC. For a whole file, and for naming the liar, this is only tested.
 
 **Stripes follow the layout.** It puts no two sectors of a parity row on one disk, and gives a stripe
 the fewest sectors that hold its record and parity, plus at most one of padding. A write sends each

@@ -268,7 +268,7 @@ fn fetch(
   columns = columns_of(geometry, pointer.size)
   var missing = List<Cell>()
   for column in 1..columns.shape.width {
-    invariant identical(states(members), before)
+    invariant identical(states(members), before) and are_as_stale(members, old members)
 
     // Each byte of the columns so far is as its disk has it, or is listed as missing.
     invariant site.has_read(before, stripe, missing, 1, column)
@@ -289,8 +289,10 @@ fn fetch(
     )
   }
 
+  // What a stale disk holds may be an older record with the same checksum, so parity decides.
   if depth is :data_only
       and missing.is_empty()
+      and not has_stale_data(geometry, members, pointer)
       and checksum(stripe[columns.parity_size()..]) == pointer.checksum {
     prove every original: List<u8> {
       every faulty in 0..before.size {
@@ -302,6 +304,18 @@ fn fetch(
       }
     } by {
       honest_data_is_right(site, before, stripe, original, faulty)
+    }
+
+    prove every original: List<u8> {
+      every stale in 0..before.size {
+        if site.columns.has_parity(original)
+            and site.is_held_without(original, stale, before)
+            and is_only_stale(old members, stale) {
+          columns.data_of(stripe) == columns.data_of(original)
+        }
+      }
+    } by {
+      honest_data_is_right(site, before, stripe, original, stale)
     }
 
     return true
@@ -357,7 +371,7 @@ fn read_column(
   proved require members.size == geometry.disks, column < site.columns.shape.width
   proved require every cell in missing { cell.column != column }
 
-  claim identical(states(members), states(old members))
+  claim identical(states(members), states(old members)) and are_as_stale(members, old members)
   claim site.columns.agree_outside(old stripe, stripe, column)
   claim site.adds_cells(old missing, missing, column)
   claim every at in 0..members.size {
@@ -503,13 +517,40 @@ pub fn Array.touches_stale_disk(self, pointer: Pointer) -> Bool {
   @members[@geometry.locate_column(pointer.start, suspect).disk].health.is_stale
 }
 
+fn has_stale_data(geometry: Geometry, members: [Member], pointer: Pointer) -> Bool {
+  spec site = site_of(geometry, pointer.start, pointer.size)
+
+  proved require members.size == geometry.disks
+
+  claim result == any at, member in members { member.health.is_stale and site.has_data_on(at) }
+
+  for column in 1..geometry.shape(pointer.size).width {
+    invariant every at, member in members {
+      not (member.health.is_stale and 1 <= site.column(at) < column)
+    }
+
+    if members[geometry.locate_column(pointer.start, column).disk].health.is_stale { return true }
+  }
+
+  false
+}
+
 // The column that's on a stale disk, or else on the one that has been wrong most often. Each wrong
 // guess costs a checksum of the whole record.
 fn likeliest_liar(geometry: Geometry, members: [Member], pointer: Pointer) -> Size {
+  spec site = site_of(geometry, pointer.start, pointer.size)
+
   claim result < geometry.shape(pointer.size).width
+  claim every at in 0..min(members.size, geometry.disks) {
+    if is_only_stale(members, at) and site.touches(at) { result == site.column(at) }
+  }
 
   var suspect = 0, most_errors = 0
   for column in 0..geometry.shape(pointer.size).width {
+    invariant every at in 0..min(members.size, geometry.disks) {
+      not (members[at].health.is_stale and site.column(at) < column)
+    }
+
     health = members[geometry.locate_column(pointer.start, column).disk].health
     if health.is_stale { return column }
     if health.checksum_errors > most_errors {

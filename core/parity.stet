@@ -105,6 +105,14 @@ pub fn recover(
     }
   }
 
+  // So is the data, if the damage is all in the suspect's column.
+  claim every original: List<u8> {
+    if columns.is_sound(original, expected)
+        and columns.only_damages(original, old stripe, missing, suspect) {
+      columns.data_of(stripe) == columns.data_of(original)
+    }
+  }
+
   spec found = stripe
   var errors = row_errors(columns, stripe)
   spec found_errors = errors
@@ -194,6 +202,10 @@ fn find_liar(
     if columns.is_sound(columns.flipped(old stripe, column, errors), expected) {
       result and if is_zero(errors) { stripe == columns.flipped(old stripe, column, errors) }
     }
+  }
+
+  claim if columns.is_sound(columns.flipped(old stripe, suspect, errors), expected) {
+    columns.data_of(stripe) == columns.data_of(columns.flipped(old stripe, suspect, errors))
   }
 
   parity_size = columns.parity_size()

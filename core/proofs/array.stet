@@ -133,8 +133,8 @@ proof fn honest_data_is_right(
   require disks.size == site.geometry.disks, width <= disks.size, 0 <= faulty < disks.size
   require stripe.size == columns.end(), columns.has_parity(original)
   require site.has_read(disks, stripe, [], 1, width)
-  require site.is_held_without(original, faulty, disks),
-    site.is_honest(original, faulty, disks[faulty])
+  require site.is_held_without(original, faulty, disks)
+  require site.is_honest(original, faulty, disks[faulty]) or not site.has_data_on(faulty)
 
   claim columns.data_of(stripe) == columns.data_of(original)
 

@@ -19,6 +19,10 @@ pub spec fn Site.top(self, position: Int) -> Int { @geometry.top_of(@start, @col
 
 pub spec fn Site.touches(self, position: Int) -> Bool { @column(position) < @columns.shape.width }
 
+spec fn Site.has_data_on(self, position: Int) -> Bool {
+  @touches(position) and @column(position) != 0
+}
+
 // What the disk at a position should have of a stripe, from the sector `top` on.
 pub spec fn Site.part(self, stripe: [u8], position: Int) -> [u8] {
   @columns.part(stripe, @column(position))
@@ -105,6 +109,11 @@ pub spec fn are_enough(geometry: Geometry, disks: [State]) -> Bool {
 // The disk at this position is stale, and no other is.
 pub spec fn is_only_stale(members: [Member], position: Int) -> Bool {
   every at, member in members { member.health.is_stale == (at == position) }
+}
+
+spec fn are_as_stale(members: [Member], before: [Member]) -> Bool {
+  members.size == before.size
+    and every at, member in members { member.health.is_stale == before[at].health.is_stale }
 }
 
 pub spec fn covers(spare: Spare?, position: Int) -> Bool {
