@@ -362,6 +362,7 @@ pub fn Pool.replace_disk(edit self, at: Size, take disk: Disk) -> ignorable Walk
   }
 
   claim if (old self).is_online(at) and succeeds { Pool.hand_over returned _ }
+  claim if fails :damaged(_) { @are_all_online() }
 
   if @is_interrupted { fail :interrupted }
   if not label.suits(disk, @label.geometry) { fail :unsuitable_disk(at) }
@@ -384,6 +385,7 @@ fn Pool.hand_over(edit self, at: Size, take member: Member) -> Walk fails Error 
   require at < @disk_count()
 
   claim @disk_count() == (old self).disk_count()
+  claim if fails :damaged(_) { @are_all_online() }
 
   // The old disk is in its place, with the spare beside it, for the whole of the walk.
   claim before Pool.survey(pool, scope) {
@@ -430,6 +432,8 @@ fn Pool.hand_over(edit self, at: Size, take member: Member) -> Walk fails Error 
 // part on one. Every disk has to be online. If files are lost, it rebuilds the rest and fails with
 // their names, and the disks stay stale until you remove or rewrite those and call it again.
 pub fn Pool.rebuild(edit self) -> ignorable Walk fails Error {
+  claim if fails :damaged(_) { @are_all_online() }
+
   require_all_online(@array.members)
   walk = @walk(:stale_stripes)
   require_all_online(@array.members)
@@ -439,6 +443,7 @@ pub fn Pool.rebuild(edit self) -> ignorable Walk fails Error {
 // Checks the data and parity of every stripe that's in use, and repairs what it can. If files are
 // lost, it fails with their names once it has done the rest.
 pub fn Pool.scrub(edit self) -> ignorable Walk fails Error {
+  claim if fails :damaged(_) { @are_all_online() }
   claim if succeeds {
     any Pool.survey(_, scope) returned findings {
       scope is :all_stripes and findings.lost.is_empty()
@@ -463,6 +468,8 @@ fn Findings.outcome(self) -> Walk fails Error {
 }
 
 fn Pool.walk(edit self, scope: Scope) -> Walk fails Error {
+  claim if fails :damaged(_) { @are_all_online() }
+
   @require_usable()
   findings = @survey(scope)
 
@@ -512,6 +519,7 @@ fn Pool.survey(edit self, scope: Scope) -> Findings {
 
 // Writes the labels after a survey. If no file was lost, the disks that are online aren't stale.
 fn Pool.settle(edit self, findings: Findings) fails Error {
+  claim if fails { fails :interrupted }
   claim if succeeds { @lacks_one_disk_at_most() }
 
   // The catalog is all in memory, so it can be written again.
@@ -707,6 +715,7 @@ fn Pool.record(edit self, entry: [u8], is_removal: Bool) fails Error {
 
 // Starts the journal again from a snapshot of the catalog.
 fn Pool.compact(edit self) fails Error {
+  claim if fails { fails :interrupted }
   claim @spares(old self)
   claim before Array.write(_, start, record) { (old self).is_clear(start, record.size) }
 
@@ -732,6 +741,7 @@ fn Pool.compact(edit self) fails Error {
 // Points the labels at the journal's end, provided that all the disks but one have every write so
 // far.
 fn Pool.write_labels(edit self, generation: Int) fails Error {
+  claim if fails { fails :interrupted }
   claim @spares(old self)
 
   @require_redundancy()

@@ -1,6 +1,8 @@
 // Whoever is told that data is lost may remove it or format the disks, so it has to be true.
-import stripefs { Pool }
-import ./helpers { new_pool, noise }
+import random
+import stripefs { Disk, Pool }
+import ./helpers { expect_survives_any_loss, new_pool, noise }
+import ./outage { Files, files_of, powered }
 
 // Disk 1 is stale, and lacks its part of "second" and of the catalog.
 fn pool_with_a_stale_disk() -> Pool {
@@ -38,4 +40,48 @@ test "nor does `open` say so of the catalog" {
   expect Pool.open(pool.close()) fails :offline(2)
   pool.disk(2).plug_in()
   expect Pool.open(pool.close()).names() == ["first", "second", "text"]
+}
+
+type Disks = Int where 3 <= it <= 6
+type Step = write | unplug | unplug_soon | plug_in | rebuild | scrub | replace | reopen
+
+// Only a disk that works is replaced, so none that's away is ever gone for good.
+fn take_step(edit pool: Pool, edit rng: random.Rng, name: Str, contents: [u8]) -> Step {
+  at = rng.below(pool.disk_count())
+  step = Step.all[rng.below(Step.all.size)]
+  match step {
+    :write => pool.write(name, contents)
+    :unplug => pool.disk(at).unplug()
+    :unplug_soon => pool.disk(at).unplug_after(rng.below(6))
+    :plug_in => for each_disk in 0..pool.disk_count() { pool.disk(each_disk).plug_in() }
+    :rebuild => pool.rebuild()
+    :scrub => pool.scrub()
+    :replace => if pool.disk(at).is_online { pool.replace_disk(at, Disk.new(64)) }
+    :reopen => pool = Pool.open(copy pool.close())
+  }
+
+  step
+}
+
+test "however disks come and go, nothing is lost or said to be" (count: Disks, seed: Int) {
+  set_time_limit(120s)
+  var rng = random.new(seed), pool = new_pool(count), files: Files = Map()
+  for number in 0..80 {
+    name = "file {rng.below(3)}"
+    var changed = copy files
+    changed[name] = noise(rng.below(3000), number)
+    {
+      if take_step(edit pool, edit rng, name, changed[name]) is :write { files = changed }
+    } catch e {
+      expect e is :offline(_) | :still_needed(_) | :interrupted
+      if e is :interrupted {
+        pool = Pool.open(powered(pool.close()))
+        if files_of(pool) == changed { files = changed }
+      }
+    }
+  }
+
+  pool = Pool.open(powered(pool.close()))
+  pool.rebuild()
+  expect_survives_any_loss(pool, files)
 }

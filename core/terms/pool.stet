@@ -57,6 +57,10 @@ spec fn Pool.is_online(self, at: Int) -> Bool {
   0 <= at < @array.members.size and @array.members[at].disk.is_online
 }
 
+spec fn Pool.are_all_online(self) -> Bool {
+  every member in @array.members { member.disk.is_online }
+}
+
 spec fn Pool.lacks_one_disk_at_most(self) -> Bool {
   every at, member in @array.members { member.disk.is_online or @are_others_online(at) }
 }
