@@ -33,9 +33,11 @@ None.
   or whose label is damaged at `open`, is stale until a `rebuild` or a `scrub` succeeds. A stale disk
   that's replaced is still stale if it's put back.
 - Changes are refused while one disk is offline and another is offline or stale. Reads are still
-  tried. `open` needs all the disks but one to be online, and two readable labels. It repairs
-  the catalog as it loads it, so if two disks are stale and one of them fails then, it can fail with
-  `damaged_catalog` until that disk is back.
+  tried. `open` needs all the disks but one to be online, and two readable labels. If one is
+  stale, `open` may need all the others, and fails with `offline` until they're back.
+- Only a read reports damage that an offline disk might undo. `open`, `scrub`, `rebuild` and
+  `replace_disk` fail with `offline` instead. To learn what's lost without that disk, replace it, or
+  give `open` a blank one.
 - Each row of a stripe can lose a sector on a different disk, if the disks report it. Wrong bytes
   that aren't reported can be undone on only one disk for each stripe.
 - A read doesn't look at a stripe's parity unless its data is damaged or is partly on a stale disk.

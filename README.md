@@ -105,6 +105,9 @@ That this makes it safe from a power failure is only tested.
 sizes, parity and padding are those of the stripes in use, each counted once, and no call leaks
 space. `available` is only tested.
 
+**A scrub, a rebuild or a replacement names files as lost only if every disk is online.** That `open`
+doesn't give up on a pool whose disks are just away is only tested.
+
 **A working disk is only read while its replacement is filled,** and stays in its place until that
 walk is over. The walk visits only stripes in use, as those of a scrub and a rebuild do. It repairs and
 copies every stripe of each file that has a part on the old disk, or else finds that file lost, and

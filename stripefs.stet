@@ -90,7 +90,12 @@ pub fn Pool.open(take disks: List<Disk>) -> Pool fails Error {
 
 fn load_newest(take disks: List<Disk>) -> Pool fails Error {
   var members = members_of(disks)
-  newest = label.read_newest(edit members)
+  newest = label.read_newest(edit members) catch :no_pool {
+    // A disk that's away may have a label.
+    require_all_online(members)
+    fail :no_pool
+  }
+
   require_one_offline_at_most(members)
   load(newest, members)
 }
@@ -105,7 +110,12 @@ fn load(newest: Label, take members: List<Member>) -> Pool fails Error {
   claim if succeeds { result.leaks_nothing() }
 
   var disks = Array.new(newest.geometry, members)
-  (loaded, changes) = journal.load(edit disks, newest.head) else fail :damaged_catalog
+  (loaded, changes) = journal.load(edit disks, newest.head) else {
+    // A disk that's away may have what's missing.
+    require_all_online(disks.members)
+    fail :damaged_catalog
+  }
+
   catalog = Catalog.replay(changes) else fail :damaged_catalog
   ledger = Ledger.of(newest.geometry, loaded.blocks, catalog.stripes()) else fail :damaged_catalog
   pool = Pool { array: disks, label: newest, journal: loaded, catalog, ledger }
@@ -441,7 +451,8 @@ pub fn Pool.rebuild(edit self) -> ignorable Walk fails Error {
 }
 
 // Checks the data and parity of every stripe that's in use, and repairs what it can. If files are
-// lost, it fails with their names once it has done the rest.
+// lost, it fails with their names once it has done the rest, or with `offline` if a disk that's
+// away might save them.
 pub fn Pool.scrub(edit self) -> ignorable Walk fails Error {
   claim if fails :damaged(_) { @are_all_online() }
   claim if succeeds {
@@ -472,10 +483,11 @@ fn Pool.walk(edit self, scope: Scope) -> Walk fails Error {
 
   @require_usable()
   findings = @survey(scope)
-
-  // With two disks gone, a stripe that can't be read may not be lost at all.
   @require_usable()
   @settle(findings)
+
+  // A file that can't be read may only need a disk to be plugged back in.
+  if not findings.lost.is_empty() { require_all_online(@array.members) }
   findings.outcome()
 }
 

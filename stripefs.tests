@@ -127,7 +127,7 @@ fn fail_repeatedly(count: Disks, seed: Int) {
       stop_some(edit rng, edit back)
 
       // A stale disk that stops as it's repaired may have the only copy of what another one missed.
-      disks = disks_after_open(back) catch :damaged_catalog {
+      disks = disks_after_open(back) catch :offline(_) {
         expect stale_disks(disks).size >= 2
         continue
       }

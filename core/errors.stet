@@ -7,9 +7,10 @@ pub type Error =
   | past_end
   // There isn't room. No file has changed.
   | full
-  // These files have more damage than parity can undo.
+  // These files have more damage than parity can undo. A read counts a disk that's offline as
+  // damage, so it may succeed once that's back. The other calls fail with `offline` then.
   | damaged(List<Text>)
-  // So does the list of files.
+  // The list of files has more damage than parity can undo.
   | damaged_catalog
   // The disk at this position is offline, and the pool can't do this without it. No file has
   // changed.
@@ -25,7 +26,7 @@ pub type Error =
   | misplaced_disk(Size)
   // There are too few disks, too many, or not as many as the pool was made with.
   | wrong_disk_count
-  // Fewer than two of the disks have a label that can be read.
+  // All the disks are online, and fewer than two have a label that can be read.
   | no_pool
 
 Error is Shown {
