@@ -60,6 +60,12 @@ test "a pool isn't made on a disk that's offline" {
   expect Pool.format(disks) fails :offline(2)
 }
 
+test "nor on one that goes offline, and so keeps another pool's label" {
+  var disks = pool_with_a_file().close()
+  disks[2].unplug_after(0)
+  expect Pool.format(disks) fails :offline(2)
+}
+
 expect "{Error.damaged(["a", "b"])}" == "too damaged to recover: a, b"
 
 // A failed `open` doesn't give its disks back, so these tests take its two steps themselves.
