@@ -55,6 +55,9 @@ pub fn Pool.format(take disks: List<Disk>, record_size: RecordSize = default_rec
     fails Error uses Random {
   claim if succeeds { result.leaks_nothing() }
 
+  // A disk that missed its label would still belong to the pool that it was in before.
+  claim if succeeds { result.are_all_online() }
+
   count = DiskCount.of(disks.size) else fail :wrong_disk_count
   sector_size = disks[0].sector_size
   var sectors_per_disk = disks[0].sectors

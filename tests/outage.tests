@@ -122,6 +122,21 @@ test "so does one that begins by compacting the journal" {
   expect_whole_or_absent(pool, change)
 }
 
+test "a format that the power cuts short fails, or gives a pool that opens" {
+  set_time_limit(120s)
+  count = each(3, 4)
+  before = if each(false, true) {
+    stocked_pool(count).close()
+  } else {
+    List.filled(count, Disk.new(sectors))
+  }
+
+  for disks in cuts(before, Pool.format(before).close()) {
+    pool = Pool.format(disks) catch :interrupted | :offline(_) { continue }
+    expect_recovers(pool.close(), [Map()])
+  }
+}
+
 type Mending = read | scrub | rebuild
 
 fn mend(edit pool: Pool, how: Mending) {
