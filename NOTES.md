@@ -24,6 +24,7 @@ None.
   `Space.overwritten`, until none of it is in use.
 - Padding is the zeros in a stripe's last sector, plus the sector that makes its count even.
 - A pool needs three disks, since two could each run alone and disagree about which is newer.
+- `format` needs every disk to stay online. If it fails partway, what they held may be gone.
 - All disks have one sector size, of at least 512 bytes. The pool uses as much of each as the smallest
   had when it was formatted, and `Space.total` counts only that.
 - A record is cut shorter when no hole is large enough for it, which costs more parity.

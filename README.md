@@ -125,8 +125,8 @@ others are online. That these steps together never cost a file is only tested.
 - A power failure leaves a change whole or absent, and costs no file in a read's repair, a scrub, a
   rebuild, a replacement or an `open`. On small pools, it's tried after every sector of each disk: on
   three to five disks for a change, three or four for a repair or a replacement, and three for an
-  `open` or a second failure. Random runs try many failures in a row, on three to five disks. One
-  during `format` isn't tested.
+  `open` or a second failure. Random runs try many failures in a row, on three to five disks.
+- A `format` that succeeds gives a pool that opens, wherever the power fails, on three or four disks.
 - A full pool can always be emptied, and scattered free space can be used.
 - A forged label or catalog doesn't cause a panic. Indexes and arithmetic are checked at run time.
 

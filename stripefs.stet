@@ -78,6 +78,7 @@ pub fn Pool.format(take disks: List<Disk>, record_size: RecordSize = default_rec
 
   var pool = load(first, members_of(disks))
   pool.get_ahead()
+  require_all_online(pool.array.members)
   pool
 }
 
