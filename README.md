@@ -77,6 +77,7 @@ the main words that the claims use, and core/proofs/ has the lemmas.
 - After a `write`, every disk that's still online has its part of the file. `write_at`, `append`,
   `truncate` and `rename` leave the bytes that they should in such a file. Those calls and `remove`
   keep every other such file as it was. If one fails, the open pool keeps them all.
+- A change only succeeds if at most one disk is offline when it ends.
 - If every disk that's online has its part of a file, and at most one is offline, `read` and
   `read_at` give exactly its bytes and write nothing. That doesn't rest on the checksum.
 - This stops at `close`: that `open` finds the same files is only tested. So is that files stay whole

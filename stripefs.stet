@@ -200,6 +200,7 @@ pub fn Pool.read_at(edit self, name: Str, offset: Size, edit into: [u8]) -> Size
 pub fn Pool.write(edit self, name: Str, contents: [u8]) fails Error {
   claim simulated.Disk.read never called
   claim never uses simulated.Disk.write except [Array.write, Label.write_to]
+  claim if succeeds { @lacks_one_disk_at_most() }
   claim if succeeds { @stores(name, contents) }
   claim @keeps_files(old self, if succeeds { [name] } else { [] })
 
@@ -212,6 +213,7 @@ pub fn Pool.write(edit self, name: Str, contents: [u8]) fails Error {
 pub fn Pool.write_at(edit self, name: Str, offset: Size, bytes: [u8]) fails Error {
   claim simulated.Disk.read never called
   claim never uses simulated.Disk.write except [Array.write, Label.write_to]
+  claim if succeeds { @lacks_one_disk_at_most() }
   claim if succeeds { @has_overwritten(name, offset, bytes, old self) }
   claim @keeps_files(old self, if succeeds { [name] } else { [] })
 
@@ -224,6 +226,7 @@ pub fn Pool.write_at(edit self, name: Str, offset: Size, bytes: [u8]) fails Erro
 pub fn Pool.append(edit self, name: Str, bytes: [u8]) fails Error {
   claim simulated.Disk.read never called
   claim never uses simulated.Disk.write except [Array.write, Label.write_to]
+  claim if succeeds { @lacks_one_disk_at_most() }
   claim every was: List<u8> {
     if succeeds and (old self).stores(name, was) {
       @has_overwritten(name, was.size, bytes, old self)
@@ -239,6 +242,7 @@ pub fn Pool.append(edit self, name: Str, bytes: [u8]) fails Error {
 pub fn Pool.truncate(edit self, name: Str, size: Size) fails Error {
   claim simulated.Disk.read never called
   claim never uses simulated.Disk.write except [Array.write, Label.write_to]
+  claim if succeeds { @lacks_one_disk_at_most() }
   claim every was: List<u8> {
     if succeeds and (old self).stores(name, was) { size <= was.size and @stores(name, was[..size]) }
   }
@@ -252,6 +256,7 @@ pub fn Pool.truncate(edit self, name: Str, size: Size) fails Error {
 pub fn Pool.rename(edit self, from: Str, to: Str) fails Error {
   claim simulated.Disk.read never called
   claim never uses simulated.Disk.write except [Array.write, Label.write_to]
+  claim if succeeds { @lacks_one_disk_at_most() }
   claim every was: List<u8> {
     if succeeds and (old self).stores(from, was) { @stores(to, was) }
   }
@@ -266,6 +271,7 @@ pub fn Pool.rename(edit self, from: Str, to: Str) fails Error {
 pub fn Pool.remove(edit self, name: Str) fails Error {
   claim simulated.Disk.read never called
   claim never uses simulated.Disk.write except [Array.write, Label.write_to]
+  claim if succeeds { @lacks_one_disk_at_most() }
   claim if succeeds { not @catalog.files.has(name) }
   claim @keeps_files(old self, if succeeds { [name] } else { [] })
 
@@ -275,6 +281,7 @@ pub fn Pool.remove(edit self, name: Str) fails Error {
 fn Pool.change_catalog(edit self, take change: Change) fails Error {
   proved require change.pieces().is_empty()
 
+  claim if succeeds { @lacks_one_disk_at_most() }
   claim if succeeds {
     (old @catalog).reaches(change) and @has_made(change, old self)
   } else {
@@ -687,6 +694,7 @@ fn Pool.commit(edit self, take change: Change) fails Error {
 
   claim (old self).has_surplus_of(change.pieces(), self)
   claim before Catalog.apply(_, _) { Pool.record returned _ }
+  claim if succeeds { @lacks_one_disk_at_most() }
   claim if fails { identical(@catalog, old @catalog) }
   claim if fails { @keeps_files(old self, []) } by {
     contents.files_stay(@array, old @array, old @ledger, @catalog)
@@ -718,6 +726,7 @@ fn Pool.record(edit self, entry: [u8], is_removal: Bool) fails Error {
   claim identical(@catalog, old @catalog) and @spares(old self)
   claim before Array.write(_, start, record) { (old self).is_clear(start, record.size) }
   claim before Label.write_to(_, _) { Journal.append returned _ }
+  claim if succeeds { @lacks_one_disk_at_most() }
   claim if succeeds {
     Label.write_to returned _ and @label.head == @journal.blocks.last()
   }
