@@ -1,7 +1,27 @@
 # Notes
 
 ## Open questions
-None.
+1. **Should a stronger hash replace the CRC-64?** Its limits (README.md) don't all need someone who
+   tampers. With pages that end in their own CRC-64 and two stale disks, a rebuild can write wrong
+   bytes and report success. A cryptographic hash would end that, but changes the format and is
+   slower.
+2. **Should the catalog survive the loss of two disks?** It has one parity, like a file. If the power
+   stops one disk early in a change, and another is lost before the rebuild, `open` can fail with
+   `damaged_catalog`, and no file can be reached. It could be copied to more disks, or `open` could
+   offer to go back one change.
+3. **Should a disk whose label is one change old be checked at `open`?** It's trusted, since a power
+   failure leaves such disks whole. An image that was saved one change too early isn't, and `rebuild`
+   skips it. Checking would make `open` scrub the pool after a power failure.
+4. **Should a read fail with `offline`, not `damaged`, when a disk that's away might save the file?**
+   The other calls do. A read says `damaged`, so its caller could give up on a file that's whole.
+5. **Should a pool give back the disks that it doesn't keep?** A failed `open` or `format` drops them
+   all, so a caller has to keep a copy to try again. `replace_disk` drops the old one, even if it
+   worked and the new one failed, which leaves the pool with no disk to spare.
+6. **Should `disk(at)` stop a caller from assigning another disk?** A blank one isn't marked stale, so
+   `rebuild` skips it. One with larger sectors makes a read panic, and a scrub reports success on
+   one with smaller sectors without mending it. It could offer only the calls that damage a disk.
+7. **Do files get many scattered `write_at` calls?** Their total time grows with the square of their
+   number: 50,000 into one file took 0.7 s, and 200,000 took 10 s. A tree of pieces would avoid that.
 
 ## Rules that must always hold
 1. Every file reads back as it was written, with any one disk missing or returning wrong bytes. With

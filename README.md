@@ -42,13 +42,16 @@ demo/main.stet is a longer tour, which `stet run demo/main.stet` builds and runs
 | `rebuild()` | Brings up to date a disk that's *stale*, because it was away or blank. Until then, it can't stand in for another. |
 | `scrub()` | Checks and repairs every stripe in use, including its parity. |
 | `health(at)` | Says whether a disk is stale, and how often it has failed a read or returned wrong bytes. |
-| `disk(at)` | The disk itself, to look at or to damage. |
+| `disk(at)` | The disk itself, to look at or to damage. To put in another, use `replace_disk`. |
 
 Each change is on the disks when its call returns. core/errors.stet lists the failures.
 
-A `Disk` is memory, made by `Disk.new(sectors, sector_size)` or `Disk.from_image(bytes)`. Save its
-`image()` to keep it. It counts `sectors_read` and `sectors_written`, and goes wrong when you call
-`unplug()`, `unplug_after(sectors)`, `make_unreadable(sector)` or `corrupt(byte_offset)`.
+A `Disk` is memory, made by `Disk.new(sectors, sector_size)` or `Disk.from_image(bytes)`. It counts
+`sectors_read` and `sectors_written`, and goes wrong when you call `unplug()`,
+`unplug_after(sectors)`, `make_unreadable(sector)` or `corrupt(byte_offset)`.
+
+To keep a pool, save every disk's `image()`, all or none. A mix of old and new images may not open,
+and one that's a single change old is taken for up to date, and isn't put right until a scrub.
 
 ## How it works
 core/layout.stet has a picture of some stripes. A pointer to one holds its address, its record's size
@@ -64,9 +67,16 @@ A CRC-64 notices any damage that's within eight consecutive bytes of a record, a
 in 2^64 of other random damage. It's no defense against someone who chooses the damage. XOR nine
 bytes of a record with `85 1e 0e af 2b af d8 92 01`, which is its polynomial, and the file reads back
 wrong with no error. A scrub then blames the disk that has the parity, and rewrites the parity to
-agree with the wrong bytes. A guess at which disk lied is judged by the same CRC, and can be fooled in
-the same way. If someone could tamper with the disks, sign your files. Recovery from one disk that's
-missing or stale involves no guess, if nothing else is wrong.
+agree with the wrong bytes. If someone could tamper with the disks, sign your files.
+
+A guess at which disk lied is judged by the same CRC, and is easier to fool. Eight chosen bytes can
+do it. So can about one in 2^17 of random damage, if a disk's part of one record is a multiple of
+32,767 sectors, which takes records of about 32 MiB or more.
+
+Pages that end in their own CRC-64, of the kind that xz uses, all have the same checksum. So an old
+one can pass for a new one, if a disk silently drops a write or two disks are stale at once.
+
+Recovery from one disk that's missing or stale involves no guess, if nothing else is wrong.
 
 ## What's proved
 These hold for any number of disks and any sizes, as long as each disk has the pool's sector size.
@@ -127,6 +137,8 @@ others are online. That these steps together never cost a file is only tested.
   rebuild, a replacement or an `open`. On small pools, it's tried after every sector of each disk: on
   three to five disks for a change, three or four for a repair or a replacement, and three for an
   `open` or a second failure. Random runs try many failures in a row, on three to five disks.
+  A disk that stops before the others may be stale afterward. Until it's rebuilt, losing another
+  counts as losing two, and can cost the whole catalog.
 - A `format` that succeeds gives a pool that opens, wherever the power fails, on three or four disks.
 - A full pool can always be emptied, and scattered free space can be used.
 - A forged label or catalog doesn't cause a panic. Indexes and arithmetic are checked at run time.

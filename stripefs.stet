@@ -140,7 +140,8 @@ pub fn Pool.close(take self) -> List<Disk> { (take @array).into_disks() }
 
 pub fn Pool.disk_count(self) -> Size { @array.members.size }
 
-// The disk at a position, so that you can look at it, unplug it or damage it.
+// The disk at a position, so that you can look at it, unplug it or damage it. To put in another,
+// use `replace_disk`. One that's assigned here isn't checked or rebuilt.
 pub fn Pool.disk(self, at: Size) -> edit Disk {
   require at < @disk_count()
 
@@ -308,7 +309,8 @@ pub data Space {
   unusable: Int,
   free: Int,
   // What's left of `free` and `catalog` after holding back room for the catalog to be rewritten. A
-  // write takes its data, parity and padding from this, and a few sectors for its entry.
+  // write takes its data, parity and padding from this, and up to 230 bytes or so for each of its
+  // records, plus a few sectors for its name.
   available: Int,
 }
 

@@ -30,6 +30,14 @@ test "eight wrong bytes in a row are noticed and mended" (pattern: u64) {
   expect blame(pool) == List.filled_by(5, at => Int(at == disk and pattern != 0))
 }
 
+// This is the polynomial divided by x^2 + 1. It changes the checksum, but not if it's in two
+// columns.
+test "eight bytes that are chosen to fool the guess are noticed, and mended wrongly" {
+  var pool = pool_with_flipped(4, 600, [0x81, 0xac, 0xfc, 0xdc, 0x08, 0x23, 0x38, 0x7a])
+  expect pool.read("photo") != noise(100_000)
+  expect blame(pool) == [0, 1, 0, 0, 0]
+}
+
 // A sector that ends in its own CRC-64, as a database's page might. All of these have the same CRC.
 fn page(seed: Int) -> List<u8> {
   var bytes = noise(504, seed)
