@@ -273,20 +273,7 @@ fn fetch(
     // Each byte of the columns so far is as its disk has it, or is listed as missing.
     invariant site.has_read(before, stripe, missing, 1, column)
 
-    spec stripe_before = stripe
-    spec missing_before = missing
     read_column(geometry, edit members, pointer, column, edit stripe, edit missing)
-    proof reading_adds_a_column(
-      site,
-      before,
-      stripe_before,
-      missing_before,
-      stripe,
-      missing,
-      1,
-      column,
-      column,
-    )
   }
 
   // What a stale disk holds may be an older record with the same checksum, so parity decides.
@@ -304,18 +291,6 @@ fn fetch(
       }
     } by {
       honest_data_is_right(site, before, stripe, original, faulty)
-    }
-
-    prove every original: List<u8> {
-      every stale in 0..before.size {
-        if site.columns.has_parity(original)
-            and site.is_held_without(original, stale, before)
-            and is_only_stale(old members, stale) {
-          columns.data_of(stripe) == columns.data_of(original)
-        }
-      }
-    } by {
-      honest_data_is_right(site, before, stripe, original, stale)
     }
 
     return true

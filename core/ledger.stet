@@ -50,6 +50,8 @@ pub fn Ledger.of(geometry: Geometry, journal: [Pointer], files: [LiveStripe]) ->
   proof a_new_ledger_balances(ledger, pointers)
   for done, stripe in files {
     invariant ledger.balances(pointers[..journal.size] + pointers[journal.size + done..])
+
+    // The stripes so far are counted, each with its live bytes.
     invariant every which: Pointer? { ledger.live_bytes(which) == live_in(files[..done], which) }
 
     unused = try Size.of(stripe.pointer.size - stripe.live_bytes)

@@ -208,8 +208,6 @@ proof fn parity_takes_the_rest(
     prove columns.byte(mended, 0, depth) == mended[depth]
     xor_cancels(errors[depth], guess[depth])
     if depth < columns.length(column) {
-      prove columns.byte(guess, column, depth)
-        == columns.byte(stripe, column, depth) ^ errors[depth]
       xor_cancels(errors[depth], columns.byte(stripe, column, depth))
       prove columns.xor_across(guess, width, depth) == 0
       prove mended[depth] == guess[depth]
