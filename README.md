@@ -12,14 +12,16 @@ another pool's disk is never taken for one of its own.
 import local/stripefs { Disk, Pool }
 
 fn main() {
-  var pool = Pool.format(List.filled(5, Disk.new(2048)))  // Five disks of 2,048 sectors.
+  var disks = List.filled(5, Disk.new(2048))  // Five disks of 2,048 sectors.
+  var pool = Pool.format(edit disks)
   pool.write("alpenhof/text", "Quiet rooms by the lake.")
 
   pool.disk(1).unplug()
   Console.print(pool.read("alpenhof/text").utf8_lossy())  // Quiet rooms by the lake.
   pool.replace_disk(1, Disk.new(2048))
 
-  pool = Pool.open(pool.close())  // Everything is on the disks.
+  disks = pool.close()  // Everything is on the disks.
+  pool = Pool.open(edit disks)
   files = pool.space().files
   Console.print("{files.data} {files.parity} {files.padding}")  // 24 512 488
 }
@@ -30,8 +32,8 @@ demo/main.stet is a longer tour, which `stet run demo/main.stet` builds and runs
 ## Calls
 | On a `Pool` | What it does |
 |-|-|
-| `format(disks, record_size)` | Makes an empty pool on 3 to 255 disks. Files are cut into records of up to 128 KiB by default. |
-| `close()`, `open(disks)` | Gives the disks back, or opens them again in the same order. An unplugged or a blank disk can stand for a lost one. |
+| `format(edit disks, record_size)` | Makes an empty pool on 3 to 255 disks. Files are cut into records of up to 128 KiB by default. |
+| `close()`, `open(edit disks)` | Gives the disks back, or opens them again in the same order. An unplugged or a blank disk can stand for a lost one. |
 | `write(name, bytes)` | Creates or replaces a file. |
 | `write_at(name, offset, bytes)`, `append(name, bytes)`, `truncate(name, size)` | Changes part of a file. |
 | `rename(from, to)`, `remove(name)` | Renames or removes a file. |

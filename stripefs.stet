@@ -51,7 +51,7 @@ pub type Pool {
 // Makes an empty pool, whatever the disks held. It uses as much of each as the smallest has. Files
 // are cut into records of at most `record_size`, which is rounded down to whole sectors, but not to
 // none.
-pub fn Pool.format(take disks: List<Disk>, record_size: RecordSize = default_record_size) -> Pool
+pub fn Pool.format(edit disks: List<Disk>, record_size: RecordSize = default_record_size) -> Pool
     fails Error uses Random {
   claim if succeeds { result.leaks_nothing() }
 
@@ -76,7 +76,7 @@ pub fn Pool.format(take disks: List<Disk>, record_size: RecordSize = default_rec
     head: none,
   }
 
-  var pool = load(first, members_of(disks))
+  var pool = load(first, members_of(replace(edit disks, [])))
   pool.get_ahead()
   require_all_online(pool.array.members)
   pool
@@ -84,10 +84,10 @@ pub fn Pool.format(take disks: List<Disk>, record_size: RecordSize = default_rec
 
 // Opens a pool from its disks, in their original order. Pass an unplugged or a blank disk in place
 // of one that's lost.
-pub fn Pool.open(take disks: List<Disk>) -> Pool fails Error {
+pub fn Pool.open(edit disks: List<Disk>) -> Pool fails Error {
   claim if succeeds { result.leaks_nothing() }
 
-  var pool = load_newest(disks)
+  var pool = load_newest(replace(edit disks, []))
   pool.get_ahead()
   pool
 }

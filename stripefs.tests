@@ -1,12 +1,12 @@
 // A disk's image can come from anywhere, and a checksum doesn't stop someone who means to forge it.
 import random
 import ./core/parity { checksum }
-import ./tests/helpers { noise }
+import ./tests/helpers { formatted, noise, opened }
 import ./tests/outage { Files, cuts, expect_recovers, files_of, make, returns, stale_disks }
 import ./tests/outage { stocked_pool, with_disks }
 
 fn pool_with_a_file() -> Pool {
-  var pool = Pool.format(List.filled(3, Disk.new(16)))
+  var pool = formatted(List.filled(3, Disk.new(16)))
   pool.write("text", "Sea view")
   pool
 }
@@ -25,7 +25,7 @@ test "a catalog that no pool would write is refused" {
     Change.remove("isn't there"),
   )
 
-  expect Pool.open(pool.with_entry(forged.encode())) fails :damaged_catalog
+  expect opened(pool.with_entry(forged.encode())) fails :damaged_catalog
 }
 
 test "a forged label is refused, or gives a pool that works" {
@@ -39,7 +39,7 @@ test "a forged label is refused, or gives a pool that works" {
     expect disk.write(0, sector)
   }
 
-  var pool = Pool.open(disks) catch _ { return }
+  var pool = opened(disks) catch _ { return }
   pool.write("other", "Hill view")
   expect pool.read("other") == "Hill view".bytes
 }
@@ -51,19 +51,19 @@ test "a pool whose catalog is lost doesn't open" {
   }
 
   pool.disk(2).make_unreadable(1)
-  expect Pool.open(pool.close()) fails :damaged_catalog
+  expect opened(pool.close()) fails :damaged_catalog
 }
 
 test "a pool isn't made on a disk that's offline" {
   var disks = List.filled(3, Disk.new(16))
   disks[2].unplug()
-  expect Pool.format(disks) fails :offline(2)
+  expect formatted(disks) fails :offline(2)
 }
 
 test "nor on one that goes offline, and so keeps another pool's label" {
   var disks = pool_with_a_file().close()
   disks[2].unplug_after(0)
-  expect Pool.format(disks) fails :offline(2)
+  expect formatted(disks) fails :offline(2)
 }
 
 expect "{Error.damaged(["a", "b"])}" == "too damaged to recover: a, b"
@@ -105,7 +105,7 @@ test "it can fail in a change, and again in the next" {
   set_time_limit(120s)
   for (first, _) in cut_changes(stocked_pool(3), each(:write, :remove)) {
     for back in returns(first) {
-      for (second, allowed) in cut_changes(Pool.open(back), :create) {
+      for (second, allowed) in cut_changes(opened(back), :create) {
         expect_recovers(second, allowed, suspect: offline(first))
       }
     }
@@ -141,7 +141,7 @@ fn fail_repeatedly(count: Disks, seed: Int) {
       continue
     }
 
-    pool = Pool.open(back)
+    pool = opened(back)
     expect allowed.has(files_of(pool))
     if offline(back).is_empty() and rng.chance(0.7) { pool.rebuild() }
 

@@ -29,7 +29,8 @@ fn main() -> u8 {
   text = rng.bytes(300)
   photo = rng.bytes(photo_size)
   sectors = 1000 + texts + photos * photo_size / 512 * 3 / 10
-  var pool = Pool.format(List.filled_by(5, _ => Disk.new(sectors)))
+  var disks = List.filled_by(5, _ => Disk.new(sectors))
+  var pool = Pool.format(edit disks)
 
   time("write descriptions", () => {
     for n in 0..texts { pool.write("text/{n}", text) }
@@ -51,10 +52,10 @@ fn main() -> u8 {
   time("read photographs without a disk", () => read_all(edit pool, "photo/", photo))
   time("rebuild", () => { _ = pool.replace_disk(2, Disk.new(sectors)) })
 
-  var disks = pool.close()
+  disks = pool.close()
   disks[0].unplug()
   start = Clock.monotonic()
-  pool = Pool.open(disks)
+  pool = Pool.open(edit disks)
   Console.print("{"open without another disk".pad_end(36)}{(Clock.monotonic() - start).ms()} ms")
   read_all(edit pool, "text/", text)
   read_all(edit pool, "photo/", photo)

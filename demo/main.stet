@@ -29,7 +29,8 @@ fn print_space(pool: Pool) {
 }
 
 fn main() {
-  var pool = Pool.format(List.filled(5, Disk.new(disk_sectors)))
+  var disks = List.filled(5, Disk.new(disk_sectors))
+  var pool = Pool.format(edit disks)
 
   Console.print("Each description takes a stripe of two sectors")
   for hotel in hotels { pool.write("{hotel}/text", description_of(hotel)) }
@@ -62,8 +63,8 @@ fn main() {
   )
 
   Console.print("The site restarts without disk 4")
-  var disks = pool.close()
+  disks = pool.close()
   disks[4].unplug()
-  pool = Pool.open(disks)
+  pool = Pool.open(edit disks)
   check_files(edit pool)
 }

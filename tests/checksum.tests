@@ -1,7 +1,7 @@
 // A CRC-64 can't notice every wrong byte. These tests mark the limit that README.md gives.
 import crc
 import stripefs { Disk, Pool }
-import ./helpers { contents_of, expect_survives_any_loss, new_pool, noise }
+import ./helpers { contents_of, expect_survives_any_loss, new_pool, noise, opened }
 
 // The checksum's polynomial, which is one bit longer than the checksum.
 const polynomial: [u8; 9] = [0x85, 0x1e, 0x0e, 0xaf, 0x2b, 0xaf, 0xd8, 0x92, 0x01]
@@ -60,7 +60,7 @@ test "a blank disk doesn't turn a file into zeros that have the same checksum" {
   pool.write("upload", polynomial)
   var disks = pool.close()
   disks[each(0..3)] = Disk.new(64)
-  pool = Pool.open(disks)
+  pool = opened(disks)
   expect pool.read("upload") == polynomial[..]
 }
 
@@ -98,7 +98,7 @@ test "a disk that goes missing and comes back changes no file, with no help from
       :blank => {
         var disks = pool.close()
         disks[at] = Disk.new(64)
-        pool = Pool.open(disks)
+        pool = opened(disks)
       }
     }
 
@@ -109,7 +109,7 @@ test "a disk that goes missing and comes back changes no file, with no help from
     }
 
     pool.disk(at).plug_in()
-    if episode.is_reopened { pool = Pool.open(pool.close()) }
+    if episode.is_reopened { pool = opened(pool.close()) }
 
     // Reading repairs, so it's done on a copy.
     var reader = copy pool

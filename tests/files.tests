@@ -1,5 +1,6 @@
 import stripefs { Disk, Pool }
-import ./helpers { contents_of, expect_survives_any_loss, new_pool, noise, sectors_read }
+import ./helpers { contents_of, expect_survives_any_loss, formatted, new_pool, noise, opened }
+import ./helpers { sectors_read }
 
 test "files of every width read back with any one disk missing" {
   var pool = new_pool(disks: each(3, 4, 5, 9), sectors: 100), files = Map<Text, List<u8>>()
@@ -18,7 +19,7 @@ test "files are listed, replaced and removed" {
   for name in ["rome/text", "oslo/text", "rome/photo", "é"] { pool.write(name, name) }
   pool.write("rome/text", "new")
   pool.remove("oslo/text")
-  pool = Pool.open(pool.close())
+  pool = opened(pool.close())
   expect pool.names() == ["rome/photo", "rome/text", "é"]
   expect pool.names("rome/t") == ["rome/text"]
   expect pool.read("rome/text") == "new".bytes and pool.size_of("rome/text") == 3
@@ -44,26 +45,26 @@ test "with two disks missing, nothing changes and a read fails" {
   for at in [1, 3] { pool.disk(at).unplug() }
   expect pool.read("photo") fails :damaged(["photo"])
   expect pool.write("photo", "new") fails :offline(1)
-  expect Pool.open(pool.close()) fails :offline(1)
+  expect opened(pool.close()) fails :offline(1)
   pool.disk(3).plug_in()
   pool.write("text", "new")
   expect pool.read("photo") == noise(9000)
 }
 
 test "disks that can't make a pool are refused" {
-  expect Pool.format(List.filled(each(0, 2, 256), Disk.new(2))) fails :wrong_disk_count
+  expect formatted(List.filled(each(0, 2, 256), Disk.new(2))) fails :wrong_disk_count
   odd = each(Disk.new(1), Disk.new(8, 4096))
-  expect Pool.format([Disk.new(8), odd, Disk.new(8)]) fails :unsuitable_disk(1)
-  expect Pool.open(List.filled(3, Disk.new(8))) fails :no_pool
+  expect formatted([Disk.new(8), odd, Disk.new(8)]) fails :unsuitable_disk(1)
+  expect opened(List.filled(3, Disk.new(8))) fails :no_pool
   var disks = new_pool().close()
   disks[2] = new_pool().close()[2]
-  expect Pool.open(disks) fails :misplaced_disk(2)
+  expect opened(disks) fails :misplaced_disk(2)
 }
 
 test "the sizes of disks, sectors and records may be odd ones" {
   sector_size = each(512, 520, 4096)
   disks = [70, 61, 90].map(sectors => Disk.new(sectors, sector_size))
-  var pool = Pool.format(disks, record_size: each(1, 5000, 0xffff_ffff))
+  var pool = formatted(disks, record_size: each(1, 5000, 0xffff_ffff))
   pool.write("photo", noise(15_000))
   expect_survives_any_loss(pool, Map.of_pairs([("photo", noise(15_000))]))
 }
@@ -81,7 +82,7 @@ test "part of a file can be changed without reading anything, even with a disk m
   pool.append("photo", "end")
   expect sectors_read(pool) == 0
   expect pool.read("photo") == concat([expected[..10_010], "end"])
-  pool = Pool.open(pool.close())
+  pool = opened(pool.close())
   expect pool.read("photo") == concat([expected[..10_010], "end"])
 }
 

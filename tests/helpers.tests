@@ -1,8 +1,15 @@
 import random
 import stripefs { Disk, Pool }
 
+// These are for tests that don't need the disks back after a failure.
+pub fn formatted(take disks: List<Disk>, record_size: Int = stripefs.default_record_size) -> Pool {
+  Pool.format(edit disks, record_size)
+}
+
+pub fn opened(take disks: List<Disk>) -> Pool { Pool.open(edit disks) }
+
 pub fn new_pool(disks: Size = 5, sectors: Size = 64, record_size: Int = 4096) -> Pool {
-  Pool.format(List.filled(disks, Disk.new(sectors)), record_size)
+  formatted(List.filled(disks, Disk.new(sectors)), record_size)
 }
 
 // Bytes that are the same each time, and unlike those of another size or seed.
@@ -27,7 +34,7 @@ pub fn expect_survives_any_loss(pool: Pool, files: Map<Text, List<u8>>) {
     var degraded = copy pool
     degraded.disk(lost).unplug()
     expect contents_of(edit degraded) == files
-    degraded = Pool.open(degraded.close())
+    degraded = opened(degraded.close())
     expect contents_of(edit degraded) == files
   }
 }

@@ -1,7 +1,7 @@
 // Whoever is told that data is lost may remove it or format the disks, so it has to be true.
 import random
 import stripefs { Disk, Pool }
-import ./helpers { expect_survives_any_loss, new_pool, noise }
+import ./helpers { expect_survives_any_loss, new_pool, noise, opened }
 import ./outage { Files, files_of, powered }
 
 // Disk 1 is stale, and lacks its part of "second" and of the catalog.
@@ -37,9 +37,9 @@ test "nor does a rebuild during which another disk goes offline" {
 test "nor does `open` say so of the catalog" {
   var pool = pool_with_a_stale_disk()
   pool.disk(2).unplug()
-  expect Pool.open(pool.close()) fails :offline(2)
+  expect opened(pool.close()) fails :offline(2)
   pool.disk(2).plug_in()
-  expect Pool.open(pool.close()).names() == ["first", "second", "text"]
+  expect opened(pool.close()).names() == ["first", "second", "text"]
 }
 
 type Disks = Int where 3 <= it <= 6
@@ -57,7 +57,7 @@ fn take_step(edit pool: Pool, edit rng: random.Rng, name: Str, contents: [u8]) -
     :rebuild => pool.rebuild()
     :scrub => pool.scrub()
     :replace => if pool.disk(at).is_online { pool.replace_disk(at, Disk.new(64)) }
-    :reopen => pool = Pool.open(copy pool.close())
+    :reopen => pool = opened(copy pool.close())
   }
 
   step
@@ -75,13 +75,13 @@ test "however disks come and go, nothing is lost or said to be" (count: Disks, s
     } catch e {
       expect e is :offline(_) | :still_needed(_) | :interrupted
       if e is :interrupted {
-        pool = Pool.open(powered(pool.close()))
+        pool = opened(powered(pool.close()))
         if files_of(pool) == changed { files = changed }
       }
     }
   }
 
-  pool = Pool.open(powered(pool.close()))
+  pool = opened(powered(pool.close()))
   pool.rebuild()
   expect_survives_any_loss(pool, files)
 }

@@ -1,8 +1,8 @@
 // Runs a pool beside a plain model, while one disk at a time goes wrong.
 import random
 import stripefs { Disk, Pool, Usage }
-import ./helpers { accounts_for_every_byte, contents_of, expect_survives_any_loss }
-import ./helpers { new_pool, noise, sectors_read }
+import ./helpers { accounts_for_every_byte, contents_of, expect_survives_any_loss, new_pool, noise }
+import ./helpers { opened, sectors_read }
 
 const record_size = 2048
 
@@ -144,7 +144,7 @@ fn run(disks: Disks, is_roomy: Bool, steps: [Step]) {
       :swap(pick) => swap_another(edit pool, faulty, pick)
       :reopen => {
         space = pool.space()
-        pool = Pool.open(pool.close())
+        pool = opened(pool.close())
         expect pool.space() == space
       }
     }

@@ -1,7 +1,8 @@
 // Cuts the power during each call that writes. As in power.tests, that's every disk stopping after
 // some number of sectors.
 import stripefs { Disk, Pool }
-import ./helpers { accounts_for_every_byte, contents_of, expect_survives_any_loss, new_pool, noise }
+import ./helpers { accounts_for_every_byte, contents_of, expect_survives_any_loss, formatted }
+import ./helpers { new_pool, noise, opened }
 
 const sectors = 24
 
@@ -64,7 +65,7 @@ pub fn with_disks(pool: Pool, disks: [Disk]) -> Pool {
 fn expect_settled(pool: Pool, allowed: [Files], faulty: [Int]) {
   files = files_of(pool)
   expect allowed.has(files) and accounts_for_every_byte(pool)
-  var again = Pool.open(powered(pool.close()))
+  var again = opened(powered(pool.close()))
   expect files_of(again) == files
   if faulty.is_empty() { again.rebuild() } else { again.scrub() }
   expect_survives_any_loss(again, files)
@@ -86,14 +87,14 @@ pub fn returns(disks: [Disk], faulty: [Int] = []) -> List<List<Disk>> {
 }
 
 pub fn stale_disks(disks: [Disk]) -> List<Int> {
-  pool = Pool.open(powered(copy disks))
+  pool = opened(powered(copy disks))
   List.filled_by(disks.size, at => Int(at)).filter(at => pool.health(at).is_stale)
 }
 
 // Only a disk that stopped or was `suspect` before may be stale.
 pub fn expect_recovers(disks: [Disk], allowed: [Files], faulty: [Int] = [], suspect: [Int] = []) {
   expect stale_disks(disks).all(at => (faulty + suspect).has(at) or not disks[at].is_online)
-  for back in returns(disks, faulty) { expect_settled(Pool.open(back), allowed, faulty) }
+  for back in returns(disks, faulty) { expect_settled(opened(back), allowed, faulty) }
 }
 
 fn expect_whole_or_absent(pool: Pool, change: Change) {
@@ -131,8 +132,8 @@ test "a format that the power cuts short fails, or gives a pool that opens" {
     List.filled(count, Disk.new(sectors))
   }
 
-  for disks in cuts(before, Pool.format(before).close()) {
-    pool = Pool.format(disks) catch :interrupted | :offline(_) { continue }
+  for disks in cuts(before, formatted(before).close()) {
+    pool = formatted(disks) catch :interrupted | :offline(_) { continue }
     expect_recovers(pool.close(), [Map()])
   }
 }
@@ -163,7 +164,7 @@ test "a repair that the power cuts short costs no file" {
   spoil(edit pool.disk(faulty), is_reported: each(false, true))
   if how is :rebuild {
     pool.disk(faulty).corrupt(0)
-    pool = Pool.open(pool.close())
+    pool = opened(pool.close())
   }
 
   var done = copy pool
@@ -186,7 +187,7 @@ test "a replacement that the power cuts short costs no file, whichever disk is t
     pool.disk(at).unplug()
     pool.write("text", noise(200, seed: 1))
     pool.write("text", noise(200))
-    pool = Pool.open(powered(pool.close()))
+    pool = opened(powered(pool.close()))
   }
 
   if each(false, true) { pool.disk(at).unplug() }

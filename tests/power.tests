@@ -1,7 +1,7 @@
 // A power failure is every disk stopping after some number of sectors. Trying each combination
 // covers every order in which the disks could have done their work.
 import stripefs { Disk, Pool }
-import ./helpers { accounts_for_every_byte, expect_survives_any_loss, new_pool, noise }
+import ./helpers { accounts_for_every_byte, expect_survives_any_loss, new_pool, noise, opened }
 
 fn powered(pool: Pool) -> List<Disk> {
   var disks = pool.close()
@@ -21,14 +21,14 @@ test "a write that the power cuts short happens entirely or not at all" {
   expect accounts_for_every_byte(pool)
 
   // If one disk stopped early and the others went on to their labels, that one is stale.
-  var recovered = Pool.open(powered(pool))
+  var recovered = opened(powered(pool))
   stale = [0, 1, 2].filter(at => recovered.health(at).is_stale)
   expect stale.size <= 1 and stale.all(at => not pool.disk(at).is_online)
 
   for away in if stale.is_empty() { [0, 1, 2].list() } else { stale } {
     var disks = powered(pool)
     disks[away].unplug()
-    var degraded = Pool.open(disks)
+    var degraded = opened(disks)
     found = degraded.read("photo")
     expect found == noise(1500) or (not is_done and found == noise(900))
   }
@@ -45,7 +45,7 @@ test "a rebuild that the power cuts short can be run again" {
   spare.unplug_after(each(0..=7))
   for at in [1, 2] { pool.disk(at).unplug_after(each(0, 1)) }
   _ = pool.replace_disk(0, spare) catch :offline(_) | :interrupted {}
-  pool = Pool.open(powered(pool))
+  pool = opened(powered(pool))
   pool.rebuild()
   expect_survives_any_loss(pool, Map.of_pairs([("photo", noise(3000))]))
 }
@@ -74,14 +74,14 @@ test "an unfinished change on a disk that was away never comes back" {
   }
 
   expect pool.write("text", "unfinished") fails :interrupted
-  var disks = powered(pool), witness = Pool.open(powered(pool))
+  var disks = powered(pool), witness = opened(powered(pool))
   expect witness.read("text") == "unfinished".bytes
 
   disks[0].unplug()
-  pool = Pool.open(disks)
+  pool = opened(disks)
   expect pool.read("text") == "old".bytes
   last = each("old", "newer")
   if last != "old" { pool.write("text", last) }
-  pool = Pool.open(powered(pool))
+  pool = opened(powered(pool))
   expect pool.read("text") == last.bytes and pool.health(0).is_stale
 }

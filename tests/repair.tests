@@ -1,5 +1,5 @@
 import stripefs { Disk, Health, Pool, Walk }
-import ./helpers { contents_of, expect_survives_any_loss, new_pool, noise, sectors_read }
+import ./helpers { contents_of, expect_survives_any_loss, new_pool, noise, opened, sectors_read }
 import ./helpers { sectors_written }
 
 fn site() -> Map<Text, List<u8>> {
@@ -68,7 +68,7 @@ test "a pool opens with a disk that lies, or that's blank" {
   var disks = stocked_pool().close()
   at = each(0..5)
   if each(true, false) { garble(edit disks[at]) } else { disks[at] = Disk.new(64) }
-  var pool = Pool.open(disks)
+  var pool = opened(disks)
   expect pool.health(at).is_stale
   pool.rebuild()
   expect_survives_any_loss(pool, site())
@@ -81,7 +81,7 @@ test "a disk that was away is stale until it's rebuilt, even after opening the p
   pool.write("late", noise(5000))
   expect pool.rebuild() fails :offline(2)
   pool.disk(2).plug_in()
-  pool = Pool.open(pool.close())
+  pool = opened(pool.close())
   expect pool.health(2).is_stale
   expect pool.replace_disk(0, Disk.new(64)) fails :still_needed(0)
   pool.disk(0).unplug()
@@ -89,7 +89,7 @@ test "a disk that was away is stale until it's rebuilt, even after opening the p
   pool.disk(0).plug_in()
 
   pool.rebuild()
-  expect not Pool.open(pool.close()).health(2).is_stale
+  expect not opened(pool.close()).health(2).is_stale
   expect pool.rebuild() == Walk { stripes: 0, repairs: 0 }
   expect_survives_any_loss(pool, files)
 }
@@ -112,7 +112,7 @@ test "after two disks are lost, the files that they didn't share are kept" {
   expect pool.scrub() fails :offline(0)
   expect pool.replace_disk(0, Disk.new(64)) fails :offline(1)
   expect pool.replace_disk(1, Disk.new(64)) fails :damaged(["photo"])
-  pool = Pool.open(pool.close())
+  pool = opened(pool.close())
   expect pool.health(0).is_stale and pool.health(1).is_stale
   pool.remove("photo")
   pool.rebuild()
@@ -125,7 +125,7 @@ test "a replacement that's too small, or that fails, isn't trusted" {
   spare.unplug_after(5)
   expect pool.replace_disk(3, spare) fails :offline(3)
   pool.disk(3).plug_in()
-  expect pool.health(3).is_stale and Pool.open(pool.close()).health(3).is_stale
+  expect pool.health(3).is_stale and opened(pool.close()).health(3).is_stale
   pool.rebuild()
   expect_survives_any_loss(pool, site())
 }
@@ -136,14 +136,14 @@ test "a stale disk that was replaced is still stale if it's put back" {
   files["late"] = noise(5000)
   pool.write("late", noise(5000))
   pool.disk(2).plug_in()
-  pool = Pool.open(pool.close())
+  pool = opened(pool.close())
   old_disk = copy pool.disk(2)
   if each(false, true) { pool.disk(2).unplug() }
   pool.replace_disk(2, Disk.new(64))
 
   var disks = pool.close()
   disks[2] = old_disk
-  pool = Pool.open(disks)
+  pool = opened(disks)
   expect pool.health(2).is_stale
   pool.rebuild()
   expect_survives_any_loss(pool, files)
@@ -156,7 +156,7 @@ test "an image that's one change old isn't seen to be stale, but a scrub mends i
   pool.write("late", noise(5000))
   var disks = pool.close()
   disks[1] = older
-  pool = Pool.open(disks)
+  pool = opened(disks)
   expect not pool.health(1).is_stale
   pool.scrub()
   expect_survives_any_loss(pool, files)

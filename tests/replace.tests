@@ -1,11 +1,11 @@
 // Replacing a disk that still works, while there's damage that nobody has noticed.
 import stripefs { Disk, Pool }
-import ./helpers { expect_survives_any_loss, sectors_read, sectors_written }
+import ./helpers { expect_survives_any_loss, formatted, sectors_read, sectors_written }
 
 fn photo() -> List<u8> { List.filled_by(100_000, at => u8(at % 251)) }
 
 fn pool_with_photo(sectors: Size = 200) -> Pool {
-  var pool = Pool.format(List.filled(5, Disk.new(sectors)))
+  var pool = formatted(List.filled(5, Disk.new(sectors)))
   pool.write("photo", photo())
   pool
 }

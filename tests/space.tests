@@ -1,5 +1,5 @@
 import stripefs { Pool, Space, Usage }
-import ./helpers { accounts_for_every_byte, expect_survives_any_loss, new_pool, noise }
+import ./helpers { accounts_for_every_byte, expect_survives_any_loss, new_pool, noise, opened }
 import ./helpers { sectors_written }
 
 test "a tiny file and a large one, counted by hand" {
@@ -28,7 +28,7 @@ test "a stripe is held until all of its record has been written over" {
   pool.write_at("text", 0, noise(512))
   expect pool.space().files == Usage { data: 1024, parity: 1024, padding: 512 }
   expect pool.space().overwritten == 512
-  expect Pool.open(pool.close()).space() == pool.space()
+  expect opened(pool.close()).space() == pool.space()
   pool.truncate("text", 512)
   expect pool.space().files == Usage { data: 512, parity: 512, padding: 0 }
   expect pool.space().overwritten == 0
@@ -51,7 +51,7 @@ test "a full pool can always be emptied, and gets all of its space back" {
   expect not names.is_empty()
   for name in names {
     pool.remove(name)
-    expect accounts_for_every_byte(pool) and Pool.open(pool.close()).space() == pool.space()
+    expect accounts_for_every_byte(pool) and opened(pool.close()).space() == pool.space()
   }
 
   expect pool.space().files == Usage {} and pool.space().available == empty.available

@@ -1,7 +1,7 @@
 // Replacing a working disk never costs a file. These tests draw the pool, the damage and the disks
 // that fail, and learn what to expect from what could be read just before.
 import stripefs { Disk, Error, Pool }
-import ./helpers { contents_of, expect_survives_any_loss, new_pool, noise }
+import ./helpers { contents_of, expect_survives_any_loss, new_pool, noise, opened }
 
 const sectors = 40
 
@@ -32,7 +32,7 @@ fn stocked_pool(swap: Swap, at: Size) -> Pool {
   }
 
   pool.disk(at).plug_in()
-  Pool.open(pool.close())
+  opened(pool.close())
 }
 
 // Only the rows of sectors that have been written are hit, including the labels.
@@ -104,7 +104,7 @@ fn check(swap: Swap) {
 
   if swap.old_disk is :fails_when_written { pool.disk(at).unplug_after(0) }
   failure = failure_of_replacing(edit pool, at, spare)
-  reopened = Pool.open(pool.close())
+  reopened = opened(pool.close())
   for name in readable {
     expect peek(pool, name) == files[name] == peek(reopened, name)
   }
@@ -119,7 +119,7 @@ fn check(swap: Swap) {
     for away in 0..swap.disks {
       var degraded = copy pool
       degraded.disk(away).unplug()
-      restarted = Pool.open(degraded.close())
+      restarted = opened(degraded.close())
       for name in on_old_disk {
         expect peek(degraded, name) == files[name] == peek(restarted, name)
       }
@@ -161,7 +161,7 @@ test "so it does if the new disk and another fail at any point" {
     if pool.disk(at).is_online { pool.disk(at).plug_in() }
   }
 
-  expect peek(Pool.open(pool.close()), "photo") == noise(3000)
+  expect peek(opened(pool.close()), "photo") == noise(3000)
 }
 
 test "a stale disk that's being replaced is never taken for a fresh one" {
@@ -170,14 +170,14 @@ test "a stale disk that's being replaced is never taken for a fresh one" {
   pool.disk(0).unplug()
   pool.write("photo", noise(3000))
   pool.disk(0).plug_in()
-  pool = Pool.open(pool.close())
+  pool = opened(pool.close())
   pool.disk(2).unplug_after(each(0..=2))
   spare.unplug_after(each(0..=8))
   _ = failure_of_replacing(edit pool, 0, spare)
 
   var disks = pool.close()
   for edit disk in disks { disk.plug_in() }
-  pool = Pool.open(disks)
+  pool = opened(disks)
   pool.rebuild()
   expect_survives_any_loss(pool, Map.of_pairs([("photo", noise(3000))]))
 }
