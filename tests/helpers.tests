@@ -12,6 +12,14 @@ pub fn new_pool(disks: Size = 5, sectors: Size = 64, record_size: Int = 4096) ->
   formatted(List.filled(disks, Disk.new(sectors)), record_size)
 }
 
+pub fn photo() -> List<u8> { List.filled_by(100_000, at => u8(at % 251)) }
+
+pub fn pool_with_photo(sectors: Size = 200) -> Pool {
+  var pool = formatted(List.filled(5, Disk.new(sectors)))
+  pool.write("photo", photo())
+  pool
+}
+
 // Bytes that are the same each time, and unlike those of another size or seed.
 pub fn noise(size: Size, seed: Int = 0) -> List<u8> {
   var rng = random.stream(seed, size)
@@ -37,6 +45,12 @@ pub fn expect_survives_any_loss(pool: Pool, files: Map<Text, List<u8>>) {
     degraded = opened(degraded.close())
     expect contents_of(edit degraded) == files
   }
+}
+
+// Expects just the photo, and no disk to be stale.
+pub fn expect_whole(pool: Pool) {
+  for at in 0..5 { expect not pool.health(at).is_stale }
+  expect_survives_any_loss(pool, Map.of_pairs([("photo", photo())]))
 }
 
 pub fn accounts_for_every_byte(pool: Pool) -> Bool {

@@ -1,23 +1,11 @@
 // Replacing a disk that still works, while there's damage that nobody has noticed.
 import stripefs { Disk, Pool }
-import ./helpers { expect_survives_any_loss, formatted, sectors_read, sectors_written }
-
-fn photo() -> List<u8> { List.filled_by(100_000, at => u8(at % 251)) }
-
-fn pool_with_photo(sectors: Size = 200) -> Pool {
-  var pool = formatted(List.filled(5, Disk.new(sectors)))
-  pool.write("photo", photo())
-  pool
-}
+import ./helpers { expect_survives_any_loss, expect_whole, photo, pool_with_photo }
+import ./helpers { sectors_read, sectors_written }
 
 // Each disk's read errors and checksum errors.
 fn blame(pool: Pool) -> List<(Int, Int)> {
   List.filled_by(5, at => (pool.health(at).read_errors, pool.health(at).checksum_errors))
-}
-
-fn expect_whole(pool: Pool) {
-  for at in 0..5 { expect not pool.health(at).is_stale }
-  expect_survives_any_loss(pool, Map.of_pairs([("photo", photo())]))
 }
 
 test "a wrong byte on another disk is mended and counted" {
