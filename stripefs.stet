@@ -54,6 +54,7 @@ pub type Pool {
 pub fn Pool.format(edit disks: List<Disk>, record_size: RecordSize = default_record_size) -> Pool
     fails Error uses Random {
   claim if succeeds { result.leaks_nothing() }
+  claim if fails { are_same_sizes(disks, old disks) }
 
   // A disk that missed its label would still belong to the pool that it was in before.
   claim if succeeds { result.are_all_online() }
@@ -86,6 +87,7 @@ pub fn Pool.format(edit disks: List<Disk>, record_size: RecordSize = default_rec
 // of one that's lost.
 pub fn Pool.open(edit disks: List<Disk>) -> Pool fails Error {
   claim if succeeds { result.leaks_nothing() }
+  claim if fails { are_same_sizes(disks, old disks) }
 
   var pool = load_newest(replace(edit disks, []))
   pool.get_ahead()

@@ -1,6 +1,8 @@
 // An `open` or a `format` that fails leaves the caller with the disks, to try again.
 import stripefs { Disk, Pool }
-import ./helpers { expect_whole, pool_with_photo }
+import ./helpers { contents_of, expect_survives_any_loss, expect_whole, formatted, new_pool, noise }
+import ./helpers { opened, pool_with_photo }
+import ./outage { powered }
 
 test "disks that were mixed up can be put in order" {
   var disks = pool_with_photo().close()
@@ -27,4 +29,77 @@ test "a format that's refused leaves the pool that the disks had" {
   expect Pool.format(edit disks) fails :unsuitable_disk(5)
   expect disks.size == 6 and disks.pop()?.sector_size == 4096
   expect_whole(Pool.open(edit disks))
+}
+
+type Disks = Int where 3 <= it <= 5
+type Pick = Int where 0 <= it < 60
+type Stranger = blank | too_small | other_sectors | from_another_pool
+type Mishap = exchange(Pick) | unplug | unplug_after(Pick) | stand_in(Stranger) | leave_out
+type Mishaps = List<(Pick, Mishap)> where 1 <= it.size <= 4
+
+// The disks are told apart by their sizes, which start here.
+const least = 24
+
+fn stranger(kind: Stranger, count: Disks) -> Disk {
+  match kind {
+    :blank => Disk.new(least + count)
+    :too_small => Disk.new(1)
+    :other_sectors => Disk.new(least + count, 1024)
+    :from_another_pool => new_pool(count, least + count).close()[0]
+  }
+}
+
+fn stocked_disks(count: Disks) -> List<Disk> {
+  var pool = formatted(List.filled_by(count, at => Disk.new(least + at)))
+  for size in [200, 3000, 700] { pool.write("file {size}", noise(size)) }
+  pool.close()
+}
+
+// Returns the disks that were set aside.
+fn muddle(edit disks: List<Disk>, count: Disks, mishaps: Mishaps) -> List<Disk> {
+  var aside = List<Disk>()
+  for (pick, mishap) in mishaps {
+    at = pick % disks.size
+    match mishap {
+      :exchange(other) => disks.swap(at, other % disks.size)
+      :unplug => disks[at].unplug()
+      :unplug_after(sectors) => disks[at].unplug_after(sectors % 4)
+      :stand_in(kind) => aside.push(replace(edit disks[at], stranger(kind, count)))
+      :leave_out => if disks.size > 1 { aside.push(disks.remove(at)) }
+    }
+  }
+
+  aside
+}
+
+fn sizes(disks: [Disk]) -> List<(Int, Int)> {
+  disks.map(disk => (Int(disk.sectors), Int(disk.sector_size)))
+}
+
+fn expect_retry_works(count: Disks, mishaps: Mishaps) {
+  var disks = stocked_disks(count), sound = opened(disks)
+  aside = muddle(edit disks, count, mishaps)
+  given = sizes(disks)
+  _ = Pool.open(edit disks) catch _ {
+    expect sizes(disks) == given
+    own = (disks + aside).filter(disk => least <= disk.sectors < least + count)
+    var pool = opened(powered(own.sorted_by(disk => disk.sectors)))
+    pool.rebuild()
+    expect_survives_any_loss(pool, contents_of(edit sound))
+  }
+}
+
+test "whatever makes an `open` fail, it costs no disk and no file" (
+  count: Disks,
+  mishaps: Mishaps,
+) {
+  set_time_limit(120s)
+  expect_retry_works(count, mishaps)
+}
+
+test "whatever makes a `format` fail, it costs no disk" (count: Disks, mishaps: Mishaps) {
+  var disks = stocked_disks(count)
+  _ = muddle(edit disks, count, mishaps)
+  given = sizes(disks)
+  _ = Pool.format(edit disks) catch _ { expect sizes(disks) == given }
 }

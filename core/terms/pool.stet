@@ -49,6 +49,13 @@ spec fn Pool.has_overwritten(self, name: Str, offset: Int, bytes: [u8], before: 
 
 spec fn sum_of(usage: Usage) -> Int { usage.data + usage.parity + usage.padding }
 
+// A disk's size is all that a write can't change, so it's how claims tell one disk from another.
+spec fn are_same_sizes(disks: [Disk], before: [Disk]) -> Bool {
+  disks.size == before.size and every at, disk in disks {
+    disk.sectors == before[at].sectors and disk.sector_size == before[at].sector_size
+  }
+}
+
 spec fn Pool.has_disk(self, at: Int, disk: Disk) -> Bool {
   0 <= at < @array.members.size and identical(@array.members[at].disk.state(), disk.state())
 }
