@@ -50,7 +50,7 @@ pub type Pool {
 
 // Makes an empty pool, whatever the disks held. It uses as much of each as the smallest has. Files
 // are cut into records of at most `record_size`, which is rounded down to whole sectors, but not to
-// none.
+// none. The pool takes the disks out of the list, unless this fails.
 pub fn Pool.format(edit disks: List<Disk>, record_size: RecordSize = default_record_size) -> Pool
     fails Error uses Random {
   claim if succeeds { result.leaks_nothing() }
@@ -77,25 +77,43 @@ pub fn Pool.format(edit disks: List<Disk>, record_size: RecordSize = default_rec
     head: none,
   }
 
-  var pool = load(first, members_of(replace(edit disks, [])))
-  pool.get_ahead()
-  require_all_online(pool.array.members)
+  var pool = empty_pool(first, members_of(replace(edit disks, [])))
+  {
+    pool.get_ahead()
+    require_all_online(pool.array.members)
+  } catch e {
+    disks = pool.close()
+    fail e
+  }
+
   pool
 }
 
 // Opens a pool from its disks, in their original order. Pass an unplugged or a blank disk in place
-// of one that's lost.
+// of one that's lost. The pool takes them out of the list, unless this fails.
 pub fn Pool.open(edit disks: List<Disk>) -> Pool fails Error {
   claim if succeeds { result.leaks_nothing() }
   claim if fails { are_same_sizes(disks, old disks) }
 
-  var pool = load_newest(replace(edit disks, []))
-  pool.get_ahead()
+  var members = members_of(replace(edit disks, []))
+  newest = read_labels(edit members) catch e {
+    disks = array.disks_of(members)
+    fail e
+  }
+
+  var pool = empty_pool(newest, members)
+  {
+    pool.load()
+    pool.get_ahead()
+  } catch e {
+    disks = pool.close()
+    fail e
+  }
+
   pool
 }
 
-fn load_newest(take disks: List<Disk>) -> Pool fails Error {
-  var members = members_of(disks)
+fn read_labels(edit members: [Member]) -> Label fails Error {
   newest = label.read_newest(edit members) catch :no_pool {
     // A disk that's away may have a label.
     require_all_online(members)
@@ -103,30 +121,44 @@ fn load_newest(take disks: List<Disk>) -> Pool fails Error {
   }
 
   require_one_offline_at_most(members)
-  load(newest, members)
+  newest
 }
 
 fn members_of(take disks: List<Disk>) -> List<Member> {
+  claim identical(result, disks.map(disk => Member { disk }))
+
   var members = List<Member>()
   for disk in take disks { members.push(Member { disk }) }
   members
 }
 
-fn load(newest: Label, take members: List<Member>) -> Pool fails Error {
-  claim if succeeds { result.leaks_nothing() }
+fn empty_pool(newest: Label, take members: List<Member>) -> Pool {
+  claim result.leaks_nothing()
 
-  var disks = Array.new(newest.geometry, members)
-  (loaded, changes) = journal.load(edit disks, newest.head) else {
+  Pool {
+    array: Array.new(newest.geometry, members),
+    label: newest,
+    journal: Journal.new(),
+    catalog: Catalog.new(),
+    ledger: Ledger.of(newest.geometry, [], []) else panic("no stripe is in use"),
+  }
+}
+
+// Reads the catalog that the label points to.
+fn Pool.load(edit self) fails Error {
+  proved require @leaks_nothing()
+
+  (loaded, changes) = journal.load(edit @array, @label.head) else {
     // A disk that's away may have what's missing.
-    require_all_online(disks.members)
+    require_all_online(@array.members)
     fail :damaged_catalog
   }
 
   catalog = Catalog.replay(changes) else fail :damaged_catalog
-  ledger = Ledger.of(newest.geometry, loaded.blocks, catalog.stripes()) else fail :damaged_catalog
-  pool = Pool { array: disks, label: newest, journal: loaded, catalog, ledger }
-  if not pool.has_room_for_journal() { fail :damaged_catalog }
-  pool
+  @ledger = Ledger.of(@label.geometry, loaded.blocks, catalog.stripes()) else fail :damaged_catalog
+  @journal = loaded
+  @catalog = catalog
+  if not @has_room_for_journal() { fail :damaged_catalog }
 }
 
 // A disk that's away may hold an unfinished change, one generation ahead. Going two ahead keeps

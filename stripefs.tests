@@ -68,10 +68,8 @@ test "nor on one that goes offline, and so keeps another pool's label" {
 
 expect "{Error.damaged(["a", "b"])}" == "too damaged to recover: a, b"
 
-// A failed `open` doesn't give its disks back, so these tests take its two steps themselves.
 fn disks_after_open(take disks: List<Disk>) -> List<Disk> {
-  var pool = load_newest(disks)
-  pool.get_ahead() catch :interrupted {}
+  pool = Pool.open(edit disks) catch :interrupted { return disks }
   pool.close()
 }
 

@@ -55,9 +55,13 @@ pub fn Array.new(geometry: Geometry, take members: List<Member>) -> Array {
   Array { geometry, members }
 }
 
-pub fn Array.into_disks(take self) -> List<Disk> {
+pub fn Array.into_disks(take self) -> List<Disk> { disks_of(take @members) }
+
+pub fn disks_of(take members: List<Member>) -> List<Disk> {
+  claim identical(result, members.map(member => member.disk))
+
   var disks = List<Disk>()
-  for member in take @members { disks.push(take member.disk) }
+  for member in take members { disks.push(take member.disk) }
   disks
 }
 
