@@ -31,6 +31,20 @@ test "a format that's refused leaves the pool that the disks had" {
   expect_whole(Pool.open(edit disks))
 }
 
+// Disk 4 is lost. Disk 0 has no label to show that it's in the wrong place.
+test "a failed `open` doesn't repair a disk that may be misplaced" {
+  var pool = new_pool()
+  for size in [700, 200] { pool.write("file {size}", noise(size)) }
+  var disks = copy pool.close()
+  disks[0].corrupt(0)
+  disks[4].unplug()
+  disks.swap(0, 4)
+  expect Pool.open(edit disks) fails :offline(0)
+  disks.swap(0, 4)
+  var retried = Pool.open(edit disks)
+  expect contents_of(edit retried) == contents_of(edit pool)
+}
+
 type Disks = Int where 3 <= it <= 5
 type Pick = Int where 0 <= it < 60
 type Stranger = blank | too_small | other_sectors | from_another_pool
