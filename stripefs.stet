@@ -148,6 +148,12 @@ fn empty_pool(newest: Label, take members: List<Member>) -> Pool {
 fn Pool.load(edit self) fails Error {
   proved require @leaks_nothing()
 
+  // A disk that has no label is stale, and may be in the wrong place or from somewhere else.
+  claim if fails
+      and any member in old @array.members { member.disk.is_online and member.health.is_stale } {
+    identical(states(@array.members), states(old @array.members))
+  }
+
   (loaded, changes) = journal.load(edit @array, @label.head) else {
     // A disk that's away may have what's missing.
     require_all_online(@array.members)

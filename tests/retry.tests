@@ -117,3 +117,33 @@ test "whatever makes a `format` fail, it costs no disk" (count: Disks, mishaps: 
   given = sizes(disks)
   _ = Pool.format(edit disks) catch _ { expect sizes(disks) == given }
 }
+
+type Absence = unplugged | unlabeled | blank
+type Hundreds = Int where 1 <= it <= 20
+type Sizes = List<Hundreds> where it.size <= 5
+
+test "an `open` that's refused writes nothing, wherever two disks without labels are" (
+  count: Disks,
+  file_sizes: Sizes,
+  absence: Absence,
+) {
+  set_time_limit(120s)
+  var pool = new_pool(count, least)
+  for number, size in file_sizes { pool.write("file {number}", noise(size * 100)) }
+  for left in 0..count {
+    for step in 1..count {
+      right = (left + step) % count
+      var disks = copy pool.close()
+      disks[left].corrupt(0)
+      match absence {
+        :unplugged => disks[right].unplug()
+        :unlabeled => disks[right].corrupt(0)
+        :blank => disks[right] = Disk.new(least)
+      }
+
+      disks.swap(left, right)
+      before = disks.map(disk => disk.sectors_written)
+      _ = Pool.open(edit disks) catch _ { expect disks.map(disk => disk.sectors_written) == before }
+    }
+  }
+}
