@@ -6,7 +6,7 @@ pub module
 part core/terms/pool, core/proofs/pool
 
 import sorted
-import ./core/array { Array, Member, Pointer, Spare, are_enough, states }
+import ./core/array { Array, Depth, Member, Pointer, Spare, are_enough, states }
 import ./core/catalog { Catalog, Change }
 import ./core/contents { have_written, read_range, stores, would_store }
 import ./core/disk as simulated
@@ -154,7 +154,9 @@ fn Pool.load(edit self) fails Error {
     identical(states(@array.members), states(old @array.members))
   }
 
-  (loaded, changes) = journal.load(edit @array, @label.head) else {
+  is_in_doubt = has_stale_disk_online(@array.members)
+  depth: Depth = if is_in_doubt { :without_repair } else { :data_only }
+  (loaded, changes) = journal.load(edit @array, @label.head, depth) else {
     // A disk that's away may have what's missing.
     require_all_online(@array.members)
     fail :damaged_catalog
@@ -165,6 +167,17 @@ fn Pool.load(edit self) fails Error {
   @journal = loaded
   @catalog = catalog
   if not @has_room_for_journal() { fail :damaged_catalog }
+  if is_in_doubt {
+    // Now the repairs can be made. That meets each unreadable sector again.
+    for edit member in @array.members { member.health.read_errors = 0 }
+    for block in @journal.blocks {
+      _ = @array.read(block, :data_only, _ => {})
+    }
+  }
+}
+
+fn has_stale_disk_online(members: [Member]) -> Bool {
+  members.any(member => member.disk.is_online and member.health.is_stale)
 }
 
 // A disk that's away may hold an unfinished change, one generation ahead. Going two ahead keeps

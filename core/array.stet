@@ -173,14 +173,16 @@ fn write_columns(
   checksum(data)
 }
 
-// Whether a read looks at the parity of a stripe whose data is sound.
-pub type Depth = data_only | with_parity
+// Whether a read looks at the parity of a stripe whose data is sound. `without_repair` doesn't, and
+// also leaves any damage that it meets.
+pub type Depth = without_repair | data_only | with_parity
 
 // Passes the record to `receive`, or returns false if the stripe is too damaged to recover.
 pub fn Array.read(edit self, pointer: Pointer, depth: Depth, receive: fn([u8])) -> Bool {
   claim never uses Disk.write except [repair_column]
   claim @geometry == old @geometry and @keeps_outgoing(old self)
   claim fetch(pointer: pointer, depth: depth) returned result
+  claim if depth is :without_repair { identical(states(@members), states(old @members)) }
 
   columns = columns_of(@geometry, pointer.size)
   @buffer.grow_to(columns.total_size(), 0)
@@ -269,6 +271,8 @@ fn fetch(
       and identical(spare, old spare)
       and not (result and depth is :with_parity))
 
+  claim if depth is :without_repair { identical(states(members), before) }
+
   columns = columns_of(geometry, pointer.size)
   var missing = List<Cell>()
   for column in 1..columns.shape.width {
@@ -281,7 +285,7 @@ fn fetch(
   }
 
   // What a stale disk holds may be an older record with the same checksum, so parity decides.
-  if depth is :data_only
+  if depth is not :with_parity
       and missing.is_empty()
       and not has_stale_data(geometry, members, pointer)
       and checksum(stripe[columns.parity_size()..]) == pointer.checksum {
@@ -332,6 +336,7 @@ fn fetch(
   as_found.extend(stripe)
   suspect = likeliest_liar(geometry, members, pointer)
   if not parity.recover(columns, edit stripe, missing, pointer.checksum, suspect) { return false }
+  if depth is :without_repair { return true }
   repair(geometry, edit members, edit spare, pointer, stripe, as_found, missing)
   true
 }

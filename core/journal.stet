@@ -1,7 +1,7 @@
 // The catalog's changes, kept in a chain of stripes. Each block begins with a pointer to the one
 // before it, so the label's checksum vouches for the whole chain, and so for every file.
 import cursor
-import ./array { Array, Pointer }
+import ./array { Array, Depth, Pointer, states }
 import ./catalog { decode_pointer, encode_pointer, pointer_size }
 import ./layout { Geometry, RecordSize, Usage, allocation_unit }
 import ./ledger { Ledger, is_in_bounds, is_usage_of, sectors_of, users }
@@ -71,8 +71,9 @@ pub fn Journal.append(
 
 // Returns the journal that ends at `head`, and all that was appended to it. Returns none if a block
 // is lost.
-pub fn load(edit array: Array, head: Pointer?) -> (Journal, List<u8>)? {
+pub fn load(edit array: Array, head: Pointer?, depth: Depth = :data_only) -> (Journal, List<u8>)? {
   claim array.geometry == old array.geometry
+  claim if depth is :without_repair { identical(states(array.members), states(old array.members)) }
   claim if result is some((loaded, _)) { loaded.is_counted(array.geometry) }
 
   geometry = array.geometry
@@ -87,7 +88,7 @@ pub fn load(edit array: Array, head: Pointer?) -> (Journal, List<u8>)? {
     // Only a chain that loops can be larger than the disks.
     if journal.usage.total() > geometry.capacity() * geometry.sector_size { return none }
     var block = List<u8>()
-    if not array.read(pointer, :data_only, bytes => block.extend(bytes)) { return none }
+    if not array.read(pointer, depth, bytes => block.extend(bytes)) { return none }
     var input = cursor.new(block)
     next = decode_pointer(edit input) catch _ { return none }
     parts.push(copy input.rest)

@@ -1,5 +1,5 @@
 // An `open` or a `format` that fails leaves the caller with the disks, to try again.
-import stripefs { Disk, Pool }
+import stripefs { Disk, Health, Pool }
 import ./helpers { contents_of, expect_survives_any_loss, expect_whole, formatted, new_pool, noise }
 import ./helpers { opened, pool_with_photo }
 import ./outage { powered }
@@ -146,4 +146,11 @@ test "an `open` that's refused writes nothing, wherever two disks without labels
       _ = Pool.open(edit disks) catch _ { expect disks.map(disk => disk.sectors_written) == before }
     }
   }
+}
+
+test "an `open` that succeeds repairs the catalog, and counts its damage once" {
+  var disks = pool_with_photo().close()  // The entry is in sector 50, on disks 1 and 2.
+  disks[2].make_unreadable(50)
+  if each(false, true) { disks[4] = Disk.new(200) }
+  expect Pool.open(edit disks).health(2) == Health { read_errors: 1, repairs: 1 }
 }
