@@ -1,7 +1,7 @@
 // Replacing a disk that still works, while there's damage that nobody has noticed.
 import stripefs { Disk, Pool }
 import ./helpers { expect_survives_any_loss, expect_whole, photo, pool_with_photo }
-import ./helpers { sectors_read, sectors_written }
+import ./helpers { opened, sectors_read, sectors_written }
 
 // Each disk's read errors and checksum errors.
 fn blame(pool: Pool) -> List<(Int, Int)> {
@@ -49,6 +49,23 @@ test "a new disk that fails partway costs no file" {
   expect pool.replace_disk(1, spare) fails :offline(1)
   expect pool.read("photo") == photo()
   pool.replace_disk(1, Disk.new(200))
+  expect_whole(pool)
+}
+
+test "nor does it cost the disk that it was to replace, wherever it fails" {
+  set_time_limit(120s)
+  var pool = pool_with_photo(), trial = copy pool
+  trial.replace_disk(1, Disk.new(300))
+  var spare = Disk.new(300)
+  spare.unplug_after(each(0..trial.disk(1).sectors_written))
+  expect pool.replace_disk(1, spare) fails :offline(1)
+  for kept in [copy pool, opened(pool.close())] {
+    expect kept.disk(1).sectors == 200 and kept.disk(1).is_online
+    expect_whole(kept)
+  }
+
+  pool.replace_disk(1, Disk.new(300))
+  expect pool.disk(1).sectors == 300
   expect_whole(pool)
 }
 
