@@ -468,10 +468,12 @@ fn Pool.hand_over(edit self, at: Size, take member: Member) -> Walk fails Error 
     scope == :files_on(at) and array.covers(pool.array.spare, at) and pool.has_disk(at, old_disk)
   }
 
-  // It only leaves once the walk is over. It never gives way to a disk that has failed, unless all
-  // the others work.
-  claim @has_disk(at, old_disk)
-    or (Pool.survey returned _ and (@is_online(at) or @are_others_online(at)))
+  // It only leaves once the walk is over, and never gives way to a disk that has failed. If it
+  // stays, it's as it was, unless the catalog was lost and had to be written again.
+  claim (@has_disk(at, old_disk) and @health(at).is_stale == (old self).health(at).is_stale)
+    or (Pool.survey returned _ and @is_online(at))
+    or (@disk(at).sectors == old_disk.sectors
+      and any Pool.survey(_, _) returned findings { not findings.is_journal_sound })
 
   // A success means that the walk lost no file, and that no disk missed a write.
   claim if succeeds {

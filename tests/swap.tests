@@ -83,6 +83,19 @@ fn errors_after_scrub(pool: Pool) -> List<(Int, Int)> {
   )
 }
 
+// The old disk is only written if the catalog was lost, and so has to be written again.
+fn expect_old_disk_stays(pool: Pool, before: Pool, at: Size, old_disk: OldDisk) {
+  expect pool.disk(at).sectors == before.disk(at).sectors
+  _ = opened(before.close()) catch :damaged_catalog {
+    expect pool.disk(at).is_online == (old_disk is not :fails_when_written)
+    expect pool.health(at).is_stale == (old_disk is not :sound)
+    return
+  }
+
+  expect pool.disk(at).is_online and pool.disk(at).image() == before.disk(at).image()
+  expect pool.health(at).is_stale == before.health(at).is_stale
+}
+
 fn check(swap: Swap) {
   at = swap.at % swap.disks
   var sound = stocked_pool(swap, at), pool = copy sound
@@ -95,7 +108,7 @@ fn check(swap: Swap) {
   var errors = errors_after_scrub(pool)
   errors[at] = (0, 0)
 
-  var spare = Disk.new(sectors)
+  var spare = Disk.new(sectors + 1)
   if swap.new_disk_fails is some(pick) {
     var trial = copy pool
     _ = failure_of_replacing(edit trial, at, spare)
@@ -103,6 +116,7 @@ fn check(swap: Swap) {
   }
 
   if swap.old_disk is :fails_when_written { pool.disk(at).unplug_after(0) }
+  before = copy pool
   failure = failure_of_replacing(edit pool, at, spare)
   reopened = opened(pool.close())
   for name in readable {
@@ -111,6 +125,7 @@ fn check(swap: Swap) {
 
   if swap.new_disk_fails is not none {
     expect failure == Error.offline(at)
+    expect_old_disk_stays(pool, before, at, swap.old_disk)
   } else if not lost.is_empty() {
     expect failure == Error.damaged(lost) and pool.health(at).is_stale
   } else {
@@ -145,6 +160,41 @@ test "so it does with one fault in any sector, whichever disk is replaced" {
   })
 }
 
+test "the old disk stays as it was, however many new ones fail and wherever they do" {
+  set_time_limit(120s)
+  var pool = new_pool(disks: 3, sectors: 16)
+  is_stale = each(false, true)
+  if is_stale { pool.disk(0).unplug() }
+  pool.write("photo", noise(3000))  // Its entry is in sector 4, on disks 1 and 2.
+  pool.disk(0).plug_in()
+  if each(false, true) {
+    for at in [1, 2] { pool.disk(at).make_unreadable(4) }
+  }
+
+  var trial = copy pool, spare = Disk.new(17)
+  trial.replace_disk(0, spare)
+  spare.unplug_after(each(0..trial.disk(0).sectors_written))
+  expect pool.replace_disk(0, spare) fails :offline(0)
+  for _ in 0..2 {
+    trial = copy pool
+    trial.replace_disk(0, Disk.new(17))
+    spare.unplug_after(trial.disk(0).sectors_written - 1)
+    expect pool.replace_disk(0, spare) fails :offline(0)
+  }
+
+  pool.write("text", "Sea view")
+  for kept in [copy pool, opened(pool.close())] {
+    expect kept.disk(0).sectors == 16 and kept.disk(0).is_online
+    expect kept.health(0).is_stale == is_stale
+  }
+
+  pool.rebuild()
+  expect_survives_any_loss(pool, Map.of_pairs([
+    ("photo", noise(3000)),
+    ("text", copy "Sea view".bytes),
+  ]))
+}
+
 // Disk 2 may fail as it's repaired, or at any of its labels.
 test "so it does if the new disk and another fail at any point" {
   set_time_limit(120s)
@@ -153,8 +203,10 @@ test "so it does if the new disk and another fail at any point" {
   if each(false, true) { pool.disk(2).corrupt(600) }
   pool.disk(2).unplug_after(each(0..=5))
   spare.unplug_after(each(0..=7))
-  _ = failure_of_replacing(edit pool, 0, spare)
+  failure = failure_of_replacing(edit pool, 0, spare)
   expect pool.read("photo") == noise(3000)
+  expect pool.disk(0).is_online and not pool.health(0).is_stale
+  expect failure is none | some(:offline(_))
 
   // A disk that lasted through the replacement isn't to fail as the pool is opened.
   for at in [0, 2] {
