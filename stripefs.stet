@@ -425,9 +425,10 @@ pub fn Pool.space(self) -> Space {
   }
 }
 
-// Puts a new disk at a position, whatever it held, and rebuilds it. If the new disk fails partway,
-// or files turn out to be lost, it stays, and is stale. Replacing a disk that's online never costs
-// a file: it's read until the new one is filled, and it stays if the pool can't do without it.
+// Puts a new disk at a position, whatever it held, and rebuilds it. If files turn out to be lost,
+// it goes in stale. Replacing a disk that's online never costs a file: it's read until the new one
+// is filled, and it stays if the new one fails or the pool can't do without it. A disk that's
+// offline gives way even to one that fails partway.
 pub fn Pool.replace_disk(edit self, at: Size, take disk: Disk) -> ignorable Walk fails Error {
   require at < @disk_count()
 
@@ -454,11 +455,12 @@ pub fn Pool.replace_disk(edit self, at: Size, take disk: Disk) -> ignorable Walk
 }
 
 // Fills a new disk while the old one can still cover for damage on the others. That damage is
-// repaired on the way, so the files no longer depend on the old disk even if the new one fails.
+// repaired on the way, so the files no longer depend on the old disk.
 fn Pool.hand_over(edit self, at: Size, take member: Member) -> Walk fails Error {
   spec old_disk = (old @array.members)[at].disk
 
   require at < @disk_count()
+  proved require @is_online(at)
 
   claim @disk_count() == (old self).disk_count()
   claim if fails :damaged(_) { @are_all_online() }
@@ -488,18 +490,24 @@ fn Pool.hand_over(edit self, at: Size, take member: Member) -> Walk fails Error 
   findings.walk.repairs += spare.member.health.repairs
 
   // If another disk failed a repair, the old one can only give way to a complete copy.
-  is_complete =
-    spare.member.disk.is_online and findings.lost.is_empty() and findings.is_journal_sound
-  if not is_complete { require_all_online(@array.members) }
+  if first_offline(@array.members) is some(other) {
+    if not spare.member.disk.is_online { fail :offline(at) }
+    if not (findings.lost.is_empty() and findings.is_journal_sound) { fail :offline(other) }
+  }
+
   outgoing = replace(edit @array.members[at], spare.member)
   {
     // This leaves a stale disk too far behind to be taken for the new one, should it go back in.
-    if outgoing.health.is_stale { @write_labels(@label.generation + 1) }
-    @settle(findings)
-  } catch e {
-    // Two disks have failed. If the new one is among them, the old one can stand in for the other.
-    if not @array.members[at].disk.is_online { @array.members[at] = outgoing }
-    fail e
+    if outgoing.health.is_stale { @write_labels(@label.generation + 1, newcomer: at) }
+    @settle(findings, newcomer: at)
+  } catch :offline(_) {
+    // The new disk takes each label first, so a sound old one has missed nothing but a new journal.
+    @array.members[at] = outgoing
+    if not findings.is_journal_sound { @compact() }
+
+    // A walk mends labels too.
+    @label.write_to(edit @array.members, :all_but(at))
+    fail :offline(at)
   }
 
   require_all_online(@array.members)
@@ -598,19 +606,22 @@ fn Pool.survey(edit self, scope: Scope) -> Findings {
 }
 
 // Writes the labels after a survey. If no file was lost, the disks that are online aren't stale.
-fn Pool.settle(edit self, findings: Findings) fails Error {
-  claim if fails { fails :interrupted }
-  claim if succeeds { @lacks_one_disk_at_most() }
+fn Pool.settle(edit self, findings: Findings, newcomer: Size? = none) fails Error {
+  claim if fails {
+    if @has_lost(newcomer) { fails :offline(_) } else { fails :interrupted }
+  }
+
+  claim if succeeds { @lacks_one_disk_at_most() and not @has_lost(newcomer) }
 
   // The catalog is all in memory, so it can be written again.
-  if not findings.is_journal_sound { @compact() }
+  if not findings.is_journal_sound { @compact(newcomer) }
   if findings.lost.is_empty() {
     for edit member in @array.members {
       if member.disk.is_online { member.health.is_stale = false }
     }
   }
 
-  @write_labels(@label.generation + 1)
+  @write_labels(@label.generation + 1, newcomer)
 }
 
 // Repairs each stripe that's in scope, and returns false if any is beyond repair.
@@ -796,8 +807,11 @@ fn Pool.record(edit self, entry: [u8], is_removal: Bool) fails Error {
 }
 
 // Starts the journal again from a snapshot of the catalog.
-fn Pool.compact(edit self) fails Error {
-  claim if fails { fails :interrupted }
+fn Pool.compact(edit self, newcomer: Size? = none) fails Error {
+  claim if fails {
+    if @has_lost(newcomer) { fails :offline(_) } else { fails :interrupted }
+  }
+
   claim @spares(old self)
   claim before Array.write(_, start, record) { (old self).is_clear(start, record.size) }
 
@@ -817,25 +831,36 @@ fn Pool.compact(edit self) fails Error {
   }
 
   @journal = fresh
-  @write_labels(@label.generation + 1)
+  @write_labels(@label.generation + 1, newcomer)
 }
 
 // Points the labels at the journal's end, provided that all the disks but one have every write so
-// far.
-fn Pool.write_labels(edit self, generation: Int) fails Error {
-  claim if fails { fails :interrupted }
+// far. If a disk that's just been put in has failed or fails now, no label changes.
+fn Pool.write_labels(edit self, generation: Int, newcomer: Size? = none) fails Error {
+  claim if fails {
+    if @has_lost(newcomer) { fails :offline(_) } else { fails :interrupted }
+  }
+
   claim @spares(old self)
 
-  @require_redundancy()
-  @label.generation = generation
-  @label.head = @journal.blocks.last()
-  @label.write_to(edit @array.members)
-  @require_redundancy()
+  @require_redundancy(newcomer)
+  next = Label { ..@label, generation, head: @journal.blocks.last() }
+  if newcomer is some(at) {
+    next.write_to(edit @array.members, :only(at))
+    @require_redundancy(newcomer)
+    next.write_to(edit @array.members, :all_but(at))
+  } else {
+    next.write_to(edit @array.members)
+  }
+
+  @require_redundancy(newcomer)
+  @label = next
 }
 
-fn Pool.require_redundancy(edit self) fails Error {
+fn Pool.require_redundancy(edit self, newcomer: Size?) fails Error {
   claim if succeeds { @lacks_one_disk_at_most() }
 
+  if newcomer is some(at) and not @array.members[at].disk.is_online { fail :offline(at) }
   if @array.members.count(member => not member.disk.is_online) > 1 {
     @is_interrupted = true
     fail :interrupted

@@ -272,6 +272,7 @@ fn fetch(
       and not (result and depth is :with_parity))
 
   claim if depth is :without_repair { identical(states(members), before) }
+  claim is_outgoing_as_stale(members, old members, old spare)
 
   columns = columns_of(geometry, pointer.size)
   var missing = List<Cell>()
@@ -406,6 +407,7 @@ fn repair(
 
   claim site.was_repaired(stripe, states(members), before, old spare)
   claim site.was_copied(stripe, before, spare, old spare)
+  claim is_outgoing_as_stale(members, old members, old spare)
 
   for column in 0..geometry.shape(pointer.size).width {
     invariant every at in 0..members.size {
@@ -461,6 +463,7 @@ fn repair_column(
     }
   }
 
+  claim is_outgoing_as_stale(members, old members, old spare)
   claim if covers(old spare, position) {
     site.was_copied(stripe, states(old members), spare, old spare)
   } else {

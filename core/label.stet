@@ -22,11 +22,25 @@ pub data Label {
 
 data Stored { label: Label, position: Size, is_stale: List<Bool> }
 
+pub type Recipients = every_disk | only(Size) | all_but(Size)
+
+fn Recipients.has(self, position: Size) -> Bool {
+  match self {
+    :every_disk => true
+    :only(at) => position == at
+    :all_but(at) => position != at
+  }
+}
+
 // A disk that's offline is about to miss this label, so the others' say that it's stale.
-pub fn Label.write_to(self, edit members: [Member]) {
+pub fn Label.write_to(self, edit members: [Member], recipients: Recipients = :every_disk) {
   require members.size == @geometry.disks
 
   claim before Disk.write(_, first, bytes) { first == 0 and bytes.size == @geometry.sector_size }
+  claim every at, member in old members {
+    if member.disk.is_online and not recipients.has(at) { identical(members[at], member) }
+  }
+
   claim every pointer: Pointer {
     still_have(@geometry, states(members), states(old members), pointer)
   } by {
@@ -55,13 +69,14 @@ pub fn Label.write_to(self, edit members: [Member]) {
   for position, edit member in members {
     invariant sector.size == @geometry.sector_size
     invariant every at in 0..members.size {
-      if at < position {
+      if at < position and recipients.has(at) {
         only_took_a_label(@geometry, members[at].disk.state(), (old members)[at].disk.state())
       } else {
         identical(members[at].disk, (old members)[at].disk)
       }
     }
 
+    if not recipients.has(position) { continue }
     sector[8] = u8(position)
     sector.store_le64(0, checksum(sector[8..]))
     member.write(0, sector)

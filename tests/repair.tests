@@ -122,6 +122,7 @@ test "after two disks are lost, the files that they didn't share are kept" {
 test "a replacement that's too small, or that fails, isn't trusted" {
   var pool = stocked_pool(), spare = Disk.new(64)
   expect pool.replace_disk(3, Disk.new(63)) fails :unsuitable_disk(3)
+  pool.disk(3).unplug()
   spare.unplug_after(5)
   expect pool.replace_disk(3, spare) fails :offline(3)
   pool.disk(3).plug_in()

@@ -83,17 +83,12 @@ fn errors_after_scrub(pool: Pool) -> List<(Int, Int)> {
   )
 }
 
-// The old disk is only written if the catalog was lost, and so has to be written again.
-fn expect_old_disk_stays(pool: Pool, before: Pool, at: Size, old_disk: OldDisk) {
-  expect pool.disk(at).sectors == before.disk(at).sectors
-  _ = opened(before.close()) catch :damaged_catalog {
-    expect pool.disk(at).is_online == (old_disk is not :fails_when_written)
-    expect pool.health(at).is_stale == (old_disk is not :sound)
-    return
-  }
-
-  expect pool.disk(at).is_online and pool.disk(at).image() == before.disk(at).image()
-  expect pool.health(at).is_stale == before.health(at).is_stale
+// The labels may be damaged too, so this puts sound ones in their place.
+fn is_catalog_lost(pool: Pool, sound: Pool) -> Bool {
+  var disks = copy pool.close()
+  for at, edit disk in disks { expect disk.write(0, sound.disk(at).image()[..512]) }
+  _ = Pool.open(edit disks) catch :damaged_catalog { return true }
+  false
 }
 
 fn check(swap: Swap) {
@@ -115,8 +110,8 @@ fn check(swap: Swap) {
     spare.unplug_after(1 + pick % (trial.disk(at).sectors_written - 1))
   }
 
-  if swap.old_disk is :fails_when_written { pool.disk(at).unplug_after(0) }
   before = copy pool
+  if swap.old_disk is :fails_when_written { pool.disk(at).unplug_after(0) }
   failure = failure_of_replacing(edit pool, at, spare)
   reopened = opened(pool.close())
   for name in readable {
@@ -124,8 +119,16 @@ fn check(swap: Swap) {
   }
 
   if swap.new_disk_fails is not none {
-    expect failure == Error.offline(at)
-    expect_old_disk_stays(pool, before, at, swap.old_disk)
+    expect failure == Error.offline(at) and pool.disk(at).sectors == sectors
+
+    // The old disk is only written if the catalog has to be written again.
+    if is_catalog_lost(before, sound) {
+      expect pool.disk(at).is_online == (swap.old_disk is not :fails_when_written)
+      expect pool.health(at).is_stale == (swap.old_disk is not :sound)
+    } else {
+      expect pool.disk(at).is_online and pool.disk(at).image() == before.disk(at).image()
+      expect pool.health(at).is_stale == before.health(at).is_stale
+    }
   } else if not lost.is_empty() {
     expect failure == Error.damaged(lost) and pool.health(at).is_stale
   } else {
@@ -158,6 +161,14 @@ test "so it does with one fault in any sector, whichever disk is replaced" {
     old_disk: :sound,
     new_disk_fails: none,
   })
+}
+
+test "a new disk that fails doesn't leave the others' labels damaged" {
+  var pool = new_pool(disks: 3), spare = Disk.new(64)
+  for at in [0, 1] { pool.disk(at).corrupt(0) }
+  spare.unplug_after(1)
+  expect pool.replace_disk(0, spare) fails :offline(0)
+  expect not opened(pool.close()).health(1).is_stale
 }
 
 test "the old disk stays as it was, however many new ones fail and wherever they do" {

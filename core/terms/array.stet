@@ -120,6 +120,13 @@ pub spec fn covers(spare: Spare?, position: Int) -> Bool {
   spare is some(heir) and heir.position == position
 }
 
+// The disk that a spare takes over from is as stale as it was.
+spec fn is_outgoing_as_stale(members: [Member], before: [Member], spare: Spare?) -> Bool {
+  members.size == before.size and every at, member in members {
+    if covers(spare, at) { member.health.is_stale == before[at].health.is_stale }
+  }
+}
+
 // A spare is sent the part of the disk that it takes over from, if that disk is online.
 pub spec fn Site.was_copied(
   self,
@@ -165,7 +172,9 @@ pub spec fn Array.site(self, pointer: Pointer) -> Site {
 pub spec fn Array.keeps_outgoing(self, before: Array) -> Bool {
   @members.size == before.members.size and every at, member in @members {
     if covers(before.spare, at) {
-      covers(@spare, at) and identical(member.disk.state(), before.members[at].disk.state())
+      covers(@spare, at)
+        and identical(member.disk.state(), before.members[at].disk.state())
+        and member.health.is_stale == before.members[at].health.is_stale
     }
   }
 }

@@ -64,6 +64,8 @@ spec fn Pool.is_online(self, at: Int) -> Bool {
   0 <= at < @array.members.size and @array.members[at].disk.is_online
 }
 
+spec fn Pool.has_lost(self, newcomer: Size?) -> Bool { newcomer is some(at) and not @is_online(at) }
+
 spec fn Pool.are_all_online(self) -> Bool {
   every member in @array.members { member.disk.is_online }
 }
