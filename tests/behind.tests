@@ -1,7 +1,10 @@
 // A disk whose label is one behind may have lost its power among the labels, and have every stripe.
 // Or it may be an image that was saved before the last change.
 import stripefs { Disk, Pool }
-import ./helpers { expect_survives_any_loss, opened, photo, pool_with_photo }
+import ./checksum { page }
+import ./helpers { expect_survives_any_loss, new_pool, noise, opened, photo, pool_with_photo }
+import ./helpers { sectors_read }
+import ./outage { Change, files_of, make, powered, stocked_pool }
 
 fn saved(disk: Disk) -> Disk {
   Disk.from_image(copy disk.image()) else panic("an image is whole sectors")
@@ -21,4 +24,93 @@ test "a disk that missed the last write has its part after a rebuild" {
   pool = opened_with(pool, at, older)
   pool.rebuild()
   expect_survives_any_loss(pool, Map.of_pairs([("photo", photo()), ("second", photo().reversed())]))
+}
+
+type Disks = Int where 3 <= it <= 6
+type Pick = Int where 0 <= it < 60
+type Call = change(Change) | scrub | replace | reopen
+
+// Earlier changes move the stripes across the disks, and some make the last one compact the
+// journal.
+data History { disks: Disks, at: Pick, earlier: Pick, last: Call, away: Pick? }
+
+test "so has one that missed any call, even if another is away as the pool opens" (
+  history: History,
+) {
+  set_time_limit(120s)
+  var pool = stocked_pool(history.disks)
+  at = history.at % history.disks
+  for number in 0..history.earlier % 7 { pool.write("text", noise(200, number)) }
+  if history.last is :scrub | :replace {
+    for sector in 1..pool.disk(at).sectors { pool.disk(at).corrupt(sector * 512) }
+  }
+
+  older = saved(pool.disk(at))
+  match history.last {
+    :change(change) => make(edit pool, change)
+    :scrub => pool.scrub()
+    :replace => pool.replace_disk(at, Disk.new(older.sectors))
+    :reopen => pool = opened(pool.close())
+  }
+
+  files = files_of(pool)
+  var disks = pool.close()
+  disks[at] = older
+  if history.away is some(pick) {
+    disks[pick % disks.size].unplug()
+    disks = Pool.open(edit disks).close() catch :offline(_) { copy disks }
+  }
+
+  pool = opened(powered(disks))
+  pool.rebuild()
+  expect_survives_any_loss(pool, files)
+  expect pool.scrub().repairs == 0
+}
+
+test "it doesn't bring back an old page that has the same checksum, and isn't blamed" {
+  var pool = new_pool(disks: 3)
+  for version in 0..each(6..10) { pool.write("page", page(version)) }
+  at = each(0..3)
+  older = saved(pool.disk(at))
+  pool.write("page", page(10))
+  pool = opened_with(pool, at, older)
+  pool.rebuild()
+  expect pool.health(at).checksum_errors == 0
+  expect_survives_any_loss(pool, Map.of_pairs([("page", page(10))]))
+}
+
+test "it's stale if its part can't be worked out" {
+  var pool = pool_with_photo()
+  older = saved(pool.disk(1))
+  pool.write("second", photo().reversed())
+  pool.disk(3).corrupt(60 * 512)
+  pool = opened_with(pool, 1, older)
+  expect pool.health(1).is_stale and opened(pool.close()).health(1).is_stale
+  expect pool.rebuild() fails :damaged(["second"])
+}
+
+// The power fails as a write gets to the labels, and only disk 0 takes its own.
+fn cut_among_the_labels(pool: Pool) -> List<Disk> {
+  var cut = copy pool, done = copy pool
+  done.write("text", "Sea view")
+  for at in 1..5 {
+    cut.disk(at).unplug_after(done.disk(at).sectors_written - pool.disk(at).sectors_written - 1)
+  }
+
+  expect cut.write("text", "Sea view") fails :interrupted
+  powered(cut.close())
+}
+
+test "a power failure leaves no disk stale, even if an older file is lost" {
+  var pool = pool_with_photo()
+  for at in [2, 3] { pool.disk(at).corrupt(600 + at) }
+  pool = opened(cut_among_the_labels(pool))
+  for at in 0..5 { expect not pool.health(at).is_stale }
+  expect pool.read("text") == "Sea view".bytes
+}
+
+test "`open` reads only labels and the catalog, and after a power failure the last change" {
+  pool = pool_with_photo()
+  expect sectors_read(opened(pool.close())) == 5 + 1
+  expect sectors_read(opened(cut_among_the_labels(pool))) <= 5 + 5 * 2 + 2
 }

@@ -39,7 +39,7 @@ test "eight bytes that are chosen to fool the guess are noticed, and mended wron
 }
 
 // A sector that ends in its own CRC-64, as a database's page might. All of these have the same CRC.
-fn page(seed: Int) -> List<u8> {
+pub fn page(seed: Int) -> List<u8> {
   var bytes = noise(504, seed)
   bytes.put_le64(crc.crc64(0, bytes))
   bytes
