@@ -13,7 +13,7 @@ import ./core/disk as simulated
 import ./core/errors
 import ./core/file { File, Piece, bytes_in, end_of, run_from }
 import ./core/journal { Journal }
-import ./core/label { Label }
+import ./core/label { Label, Laggard }
 import ./core/layout { DiskCount, Geometry, allocation_unit }
 import ./core/ledger { Ledger, is_usage_of }
 
@@ -96,14 +96,14 @@ pub fn Pool.open(edit disks: List<Disk>) -> Pool fails Error {
   claim if fails { are_same_sizes(disks, old disks) }
 
   var members = members_of(replace(edit disks, []))
-  newest = read_labels(edit members) catch e {
+  (newest, laggards) = read_labels(edit members) catch e {
     disks = array.disks_of(members)
     fail e
   }
 
   var pool = empty_pool(newest, members)
   {
-    pool.load()
+    pool.load(laggards)
     pool.get_ahead()
   } catch e {
     disks = pool.close()
@@ -113,15 +113,15 @@ pub fn Pool.open(edit disks: List<Disk>) -> Pool fails Error {
   pool
 }
 
-fn read_labels(edit members: [Member]) -> Label fails Error {
-  newest = label.read_newest(edit members) catch :no_pool {
+fn read_labels(edit members: [Member]) -> (Label, List<Laggard>) fails Error {
+  (newest, laggards) = label.read_newest(edit members) catch :no_pool {
     // A disk that's away may have a label.
     require_all_online(members)
     fail :no_pool
   }
 
   require_one_offline_at_most(members)
-  newest
+  (newest, laggards)
 }
 
 fn members_of(take disks: List<Disk>) -> List<Member> {
@@ -145,13 +145,18 @@ fn empty_pool(newest: Label, take members: List<Member>) -> Pool {
 }
 
 // Reads the catalog that the label points to.
-fn Pool.load(edit self) fails Error {
+fn Pool.load(edit self, laggards: [Laggard]) fails Error {
   proved require @leaks_nothing()
 
   // A disk that has no label is stale, and may be in the wrong place or from somewhere else.
   claim if fails
       and any member in old @array.members { member.disk.is_online and member.health.is_stale } {
     identical(states(@array.members), states(old @array.members))
+  }
+
+  // Until they're checked, laggards are the first suspects, unless a disk is known to be stale.
+  if not has_stale_disk_online(@array.members) {
+    for laggard in laggards { @array.members[laggard.position].health.is_stale = true }
   }
 
   is_in_doubt = has_stale_disk_online(@array.members)
@@ -162,17 +167,34 @@ fn Pool.load(edit self) fails Error {
     fail :damaged_catalog
   }
 
-  catalog = Catalog.replay(changes) else fail :damaged_catalog
+  (catalog, added) = Catalog.replay(changes) else fail :damaged_catalog
   @ledger = Ledger.of(@label.geometry, loaded.blocks, catalog.stripes()) else fail :damaged_catalog
   @journal = loaded
   @catalog = catalog
   if not @has_room_for_journal() { fail :damaged_catalog }
-  if is_in_doubt {
-    // Now the repairs can be made. That meets each unreadable sector again.
-    for edit member in @array.members { member.health.read_errors = 0 }
-    for block in @journal.blocks {
-      _ = @array.read(block, :data_only, _ => {})
-    }
+  if not is_in_doubt { return }
+
+  // Now the repairs can be made. That meets each unreadable sector again.
+  for edit member in @array.members { member.health.read_errors = 0 }
+  if not laggards.is_empty() { return @catch_up(laggards, added) }
+  for block in @journal.blocks {
+    _ = @array.read(block, :data_only, _ => {})
+  }
+}
+
+// Mends whatever the laggards may have missed, before they get labels that hide it. Calling them
+// stale would be simpler, but then a power failure could leave a pool with no disk to spare.
+fn Pool.catch_up(edit self, laggards: [Laggard], added: [Pointer]) {
+  if laggards.any(laggard => not laggard.missed_a_change) { _ = @survey(:all_stripes) }
+  var lost = List<Pointer>()
+  for pointer in @journal.blocks + added {
+    if not @array.read(pointer, :with_parity, _ => {}) { lost.push(pointer) }
+  }
+
+  for laggard in laggards {
+    at = laggard.position
+    may_lack_part = laggard.missed_a_change and lost.any(pointer => @array.touches(pointer, at))
+    @array.members[at].health.is_stale = may_lack_part or not @array.members[at].disk.is_online
   }
 }
 

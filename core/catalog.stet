@@ -219,20 +219,25 @@ pub fn Catalog.snapshot_size_after(self, change_size: Size) -> Size {
   @snapshot_size + change_size + piece_size
 }
 
-// Builds the catalog from a series of changes. Returns none if they aren't ones that a pool makes.
-pub fn Catalog.replay(changes: [u8]) -> Catalog? {
-  claim if result is some(built) { built.has_no_gap() }
+// Builds the catalog from a series of changes, and also returns the stripes that the last one
+// added. Returns none if they aren't changes that a pool makes.
+pub fn Catalog.replay(changes: [u8]) -> (Catalog, List<Pointer>)? {
+  claim if result is some((built, _)) { built.has_no_gap() }
 
-  var catalog = Catalog {}, input = cursor.new(changes)
+  var catalog = Catalog {}, added = List<Pointer>(), input = cursor.new(changes)
   while not input.is_at_end() {
     decreases input.remaining()
 
     change = decode(edit input) catch _ { return none }
     catalog.check(change) catch _ { return none }
+    if input.is_at_end() and change is :put(_, pieces) | :patch(_, _, pieces) {
+      added = File { pieces }.stripes().map(stripe => stripe.pointer)
+    }
+
     _ = catalog.apply(change)
   }
 
-  catalog
+  (catalog, added)
 }
 
 pub const pointer_size = 20

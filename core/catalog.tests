@@ -46,8 +46,8 @@ test "a catalog comes back from its changes, and from its snapshot" (steps: List
     expect catalog.snapshot().size == catalog.snapshot_size and catalog.snapshot_size <= bound
   }
 
-  expect catalog.equals(Catalog.replay(changes))
-  expect catalog.equals(Catalog.replay(catalog.snapshot()))
+  expect catalog.equals(Catalog.replay(changes)?.0)
+  expect catalog.equals(Catalog.replay(catalog.snapshot())?.0)
 }
 
 test "a change needs its file, and can't leave a gap in it" {
@@ -73,8 +73,8 @@ test "damaged changes never cause a panic" {
     for bits in [u8(0x01), 0x80, 0xff] {
       var damaged = copy changes
       damaged[at] ^= bits
-      if Catalog.replay(damaged) is some(catalog) {
-        expect catalog.equals(Catalog.replay(catalog.snapshot()))
+      if Catalog.replay(damaged) is some((catalog, _)) {
+        expect catalog.equals(Catalog.replay(catalog.snapshot())?.0)
       }
     }
   }

@@ -117,8 +117,13 @@ pub fn suits(disk: Disk, geometry: Geometry) -> Bool {
   disk.sector_size == geometry.sector_size and disk.sectors >= geometry.sectors_per_disk
 }
 
-// Returns the newest label, and marks the disks that are stale.
-pub fn read_newest(edit members: [Member]) -> Label fails Error {
+// A disk whose label is one behind. A power failure among the labels leaves it so, with all of its
+// stripes, but an image that was saved too early looks the same. If it didn't miss a change to the
+// catalog, it may have missed a walk's repairs.
+pub data Laggard { position: Size, missed_a_change: Bool }
+
+// Returns the newest label and the laggards that aren't stale, and marks the disks that are.
+pub fn read_newest(edit members: [Member]) -> (Label, List<Laggard>) fails Error {
   var labels = List<Stored?>()
   for edit member in members { labels.push(read_label(edit member.disk)) }
 
@@ -130,6 +135,7 @@ pub fn read_newest(edit members: [Member]) -> Label fails Error {
   }) else panic("two labels were found")
 
   if members.size != newest.label.geometry.disks { fail :wrong_disk_count }
+  var laggards = List<Laggard>()
   for position, edit member in members {
     if not suits(member.disk, newest.label.geometry) { fail :unsuitable_disk(position) }
     if labels[position] is some(own) {
@@ -137,16 +143,18 @@ pub fn read_newest(edit members: [Member]) -> Label fails Error {
         fail :misplaced_disk(position)
       }
 
-      // A power failure among the labels leaves a disk one behind, with all of its stripes.
-      is_behind = own.label.generation < newest.label.generation - 1
+      lag = newest.label.generation - own.label.generation
 
       // The newest label may be about a disk that replaced this one, so its own has a say too.
       was_stale = own.is_stale.get(position) == true
-      member.health.is_stale = newest.is_stale[position] or is_behind or was_stale
+      member.health.is_stale = newest.is_stale[position] or lag > 1 or was_stale
+      if lag == 1 and not member.health.is_stale {
+        laggards.push(Laggard { position, missed_a_change: own.label.head != newest.label.head })
+      }
     } else {
       member.health.is_stale = true
     }
   }
 
-  newest.label
+  (newest.label, laggards)
 }

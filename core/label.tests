@@ -23,14 +23,15 @@ fn stale_after_reading(members: [Member]) -> List<Bool> {
 test "a label reads back, even with the most disks" {
   label = label_at(9, disks: each(3, 255))
   var members = labeled(label)
-  expect read_newest(edit members) == label
+  expect read_newest(edit members) == (label, [])
 }
 
 test "the newest label wins, and a disk that's one behind isn't stale" {
   var members = labeled(label_at(8))
   members[2] = labeled(label_at(9))[2]
   members[3] = labeled(label_at(7))[3]
-  expect read_newest(edit members) == label_at(9)
+  expect read_newest(edit members)
+    == (label_at(9), [0, 1].map(position => Laggard { position, missed_a_change: false }))
   expect stale_after_reading(members) == [false, false, false, true]
 }
 

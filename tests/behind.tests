@@ -112,5 +112,7 @@ test "a power failure leaves no disk stale, even if an older file is lost" {
 test "`open` reads only labels and the catalog, and after a power failure the last change" {
   pool = pool_with_photo()
   expect sectors_read(opened(pool.close())) == 5 + 1
-  expect sectors_read(opened(cut_among_the_labels(pool))) <= 5 + 5 * 2 + 2
+
+  // The labels, two readings of the journal's two stripes, and the text's stripe.
+  expect sectors_read(opened(cut_among_the_labels(pool))) == 5 + 2 * 2 * 2 + 2
 }

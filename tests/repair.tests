@@ -149,16 +149,3 @@ test "a stale disk that was replaced is still stale if it's put back" {
   pool.rebuild()
   expect_survives_any_loss(pool, files)
 }
-
-test "an image that's one change old isn't seen to be stale, but a scrub mends it" {
-  var pool = stocked_pool(), files = site()
-  older = copy pool.disk(1)
-  files["late"] = noise(5000)
-  pool.write("late", noise(5000))
-  var disks = pool.close()
-  disks[1] = older
-  pool = opened(disks)
-  expect not pool.health(1).is_stale
-  pool.scrub()
-  expect_survives_any_loss(pool, files)
-}
