@@ -1,7 +1,7 @@
 // Whoever is told that data is lost may remove it or format the disks, so it has to be true.
 import random
 import stripefs { Disk, Pool }
-import ./helpers { expect_survives_any_loss, new_pool, noise, opened }
+import ./helpers { expect_survives_any_loss, new_pool, noise, opened, photo, pool_with_photo }
 import ./outage { Files, files_of, powered }
 
 // Disk 1 is stale, and lacks its part of "second" and of the catalog.
@@ -40,6 +40,25 @@ test "nor does `open` say so of the catalog" {
   expect opened(pool.close()) fails :offline(2)
   pool.disk(2).plug_in()
   expect opened(pool.close()).names() == ["first", "second", "text"]
+}
+
+test "nor does a read" {
+  var pool = pool_with_photo(), buffer = List.filled(100_000, u8(0))
+  for at in [1, 3] { pool.disk(at).unplug() }
+  expect pool.read("photo") fails :offline(1)
+  expect pool.read_at("photo", 0, edit buffer) fails :offline(1)
+  pool.disk(3).plug_in()
+  expect pool.read("photo") == photo()
+  expect pool.read_at("photo", 0, edit buffer) == 100_000 and buffer == photo()
+}
+
+test "a read only calls a file damaged while every disk is online" {
+  var pool = pool_with_photo()
+  pool.disk(2).corrupt(600)
+  pool.disk(3).corrupt(700)
+  expect pool.read("photo") fails :damaged(["photo"])
+  pool.disk(4).unplug()
+  expect pool.read("photo") fails :offline(4)
 }
 
 type Disks = Int where 3 <= it <= 6
