@@ -240,6 +240,8 @@ pub fn Pool.size_of(self, name: Str) -> Size? { @catalog.files.get(name)?.size()
 
 // Returns a file's contents, and repairs any damage that it meets.
 pub fn Pool.read(edit self, name: Str) -> List<u8> fails Error {
+  claim if fails :damaged(_) { @are_all_online() }
+
   // A file reads correctly with any one disk missing.
   claim every stored: List<u8> {
     if (old self).stores(name, stored) and (old self).has_enough_disks() {
@@ -256,6 +258,7 @@ pub fn Pool.read(edit self, name: Str) -> List<u8> fails Error {
 // bytes that was.
 pub fn Pool.read_at(edit self, name: Str, offset: Size, edit into: [u8]) -> Size fails Error {
   claim never uses simulated.Disk.write except [array.repair_column]
+  claim if fails :damaged(_) { @are_all_online() }
   claim every stored: List<u8> {
     if (old self).stores(name, stored) and (old self).has_enough_disks() and offset <= stored.size {
       succeeds

@@ -62,7 +62,7 @@ test "a read only calls a file damaged while every disk is online" {
 }
 
 type Disks = Int where 3 <= it <= 6
-type Step = write | unplug | unplug_soon | plug_in | rebuild | scrub | replace | reopen
+type Step = write | read | unplug | unplug_soon | plug_in | rebuild | scrub | replace | reopen
 
 // Only a disk that works is replaced, so none that's away is ever gone for good.
 fn take_step(edit pool: Pool, edit rng: random.Rng, name: Str, contents: [u8]) -> Step {
@@ -70,6 +70,7 @@ fn take_step(edit pool: Pool, edit rng: random.Rng, name: Str, contents: [u8]) -
   step = Step.all[rng.below(Step.all.size)]
   match step {
     :write => pool.write(name, contents)
+    :read => if pool.size_of(name) is not none { _ = pool.read(name) }
     :unplug => pool.disk(at).unplug()
     :unplug_soon => pool.disk(at).unplug_after(rng.below(6))
     :plug_in => for each_disk in 0..pool.disk_count() { pool.disk(each_disk).plug_in() }
