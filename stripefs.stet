@@ -271,7 +271,12 @@ pub fn Pool.read_at(edit self, name: Str, offset: Size, edit into: [u8]) -> Size
   found = @catalog.find(name)
   if offset > found.size() { fail :past_end }
   size = min(into.size, found.size() - offset)
-  if not read_range(edit @array, found, offset, edit into[..size]) { fail :damaged([name]) }
+  if not read_range(edit @array, found, offset, edit into[..size]) {
+    // The file may only need a disk to be plugged back in.
+    require_all_online(@array.members)
+    fail :damaged([name])
+  }
+
   size
 }
 

@@ -7,8 +7,7 @@ pub type Error =
   | past_end
   // There isn't room. No file has changed.
   | full
-  // These files have more damage than parity can undo. A read counts a disk that's offline as
-  // damage, so it may succeed once that's back. The other calls fail with `offline` then.
+  // These files have more damage than parity can undo, though every disk is online.
   | damaged(List<Text>)
   // The list of files has more damage than parity can undo.
   | damaged_catalog

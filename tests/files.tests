@@ -43,7 +43,7 @@ test "with two disks missing, nothing changes and a read fails" {
   var pool = new_pool()
   pool.write("photo", noise(9000))
   for at in [1, 3] { pool.disk(at).unplug() }
-  expect pool.read("photo") fails :damaged(["photo"])
+  expect pool.read("photo") fails :offline(1)
   expect pool.write("photo", "new") fails :offline(1)
   expect opened(pool.close()) fails :offline(1)
   pool.disk(3).plug_in()
