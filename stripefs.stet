@@ -47,6 +47,10 @@ pub type Pool {
   // The ledger holds every byte that a file has. It holds more only between `store` and `commit`.
   claim every which: Pointer? { @ledger.live_bytes(which) >= @catalog.bytes_in(which) }
   claim every method except [disk, store, commit] { @has_same_surplus(old self) }
+  // A call that uses the disks has taken offline any that was assigned and doesn't fit.
+  claim every pub method except [disk] {
+    if simulated.Disk.read called or simulated.Disk.write called { @has_no_misfit_online() }
+  }
 
 // Makes an empty pool, whatever the disks held. It uses as much of each as the smallest has. Files
 // are cut into records of at most `record_size`, which is rounded down to whole sectors, but not to

@@ -1,6 +1,7 @@
 // `disk(at)` lets a caller assign any disk at all.
 import stripefs { Disk, Pool }
 import ./helpers { expect_survives_any_loss, noise, photo, pool_with_photo }
+import ./outage { Change, make, stocked_pool }
 
 test "a disk with larger sectors counts as offline, whichever call comes first" {
   var pool = pool_with_photo()
@@ -15,4 +16,58 @@ test "a disk with larger sectors counts as offline, whichever call comes first" 
 
   pool.replace_disk(3, Disk.new(200))
   expect_survives_any_loss(pool, Map.of_pairs([("photo", photo()), ("second", noise(300))]))
+}
+
+type Disks = Int where 3 <= it <= 5
+type Pick = Int where 0 <= it < 60
+type Misfit = larger_sectors | odd_sectors | one_sector_short | no_sectors
+type Call = read | change(Change) | scrub | rebuild | replace(Pick) | unplug(Pick)
+type Calls = List<Call> where 1 <= it.size <= 6
+
+// A pool of these has 24 sectors on each disk.
+fn misfit(kind: Misfit) -> Disk {
+  match kind {
+    :larger_sectors => Disk.new(24, 1024)
+    :odd_sectors => Disk.new(24, 520)
+    :one_sector_short => Disk.new(23)
+    :no_sectors => Disk.new(0)
+  }
+}
+
+fn outcome(edit pool: Pool, call: Call) -> Text {
+  {
+    match call {
+      :read => return "{pool.read("photo").map(byte => Int(byte))}"
+      :change(change) => make(edit pool, change)
+      :scrub => return "{pool.scrub()}"
+      :rebuild => return "{pool.rebuild()}"
+      :replace(pick) => return "{pool.replace_disk(pick % pool.disk_count(), Disk.new(24))}"
+      :unplug(pick) => pool.disk(pick % pool.disk_count()).unplug()
+    }
+  } catch e {
+    return "{e}"
+  }
+
+  "done"
+}
+
+test "every call treats a disk that doesn't fit just as it does one that's unplugged" (
+  count: Disks,
+  pick: Pick,
+  kind: Misfit,
+  calls: Calls,
+) {
+  at = pick % count
+  var pool = stocked_pool(count), twin = copy pool
+  twin.disk(at).unplug()
+  for call in calls {
+    // It's put in afresh each time, so that each call is the first to meet it.
+    if not twin.disk(at).is_online { pool.disk(at) = misfit(kind) }
+    expect outcome(edit pool, call) == outcome(edit twin, call)
+    for disk in 0..count {
+      expect pool.health(disk) == twin.health(disk)
+      expect pool.disk(disk).image() == twin.disk(disk).image()
+        or pool.disk(disk).sectors_written == 0
+    }
+  }
 }

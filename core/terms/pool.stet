@@ -66,6 +66,12 @@ spec fn Pool.is_online(self, at: Int) -> Bool {
 
 spec fn Pool.has_lost(self, newcomer: Size?) -> Bool { newcomer is some(at) and not @is_online(at) }
 
+spec fn Pool.has_no_misfit_online(self) -> Bool {
+  every member in @array.members {
+    not member.disk.is_online or label.suits(member.disk, @label.geometry)
+  }
+}
+
 spec fn Pool.are_all_online(self) -> Bool {
   every member in @array.members { member.disk.is_online }
 }
