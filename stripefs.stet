@@ -47,9 +47,15 @@ pub type Pool {
   // The ledger holds every byte that a file has. It holds more only between `store` and `commit`.
   claim every which: Pointer? { @ledger.live_bytes(which) >= @catalog.bytes_in(which) }
   claim every method except [disk, store, commit] { @has_same_surplus(old self) }
-  // A call that uses the disks has taken offline any that was assigned and doesn't fit.
+  // No call reads a stripe or makes a change until it has taken offline any disk that doesn't fit.
   claim every pub method except [disk] {
-    if simulated.Disk.read called or simulated.Disk.write called { @has_no_misfit_online() }
+    before Array.read(_, _, _, _) { Pool.unplug_misfits returned _ }
+  }
+  claim every pub method except [disk] {
+    before Pool.store(_, _, _) { Pool.unplug_misfits returned _ }
+  }
+  claim every pub method except [disk] {
+    before Pool.commit(_, _) { Pool.unplug_misfits returned _ }
   }
 
 // Makes an empty pool, whatever the disks held. It uses as much of each as the smallest has. Files
@@ -220,11 +226,24 @@ pub fn Pool.close(take self) -> List<Disk> { (take @array).into_disks() }
 pub fn Pool.disk_count(self) -> Size { @array.members.size }
 
 // The disk at a position, so that you can look at it, unplug it or damage it. To put in another,
-// use `replace_disk`. One that's assigned here isn't checked or rebuilt.
+// use `replace_disk`. One that's assigned here counts as offline if it has another sector size or
+// too few sectors. If it fits, it counts as a disk that returns wrong bytes, until a scrub.
 pub fn Pool.disk(self, at: Size) -> edit Disk {
   require at < @disk_count()
 
   @array.members[at].disk
+}
+
+// `disk` can't see what its caller does, so each call that uses the disks begins with this.
+fn Pool.unplug_misfits(edit self) {
+  claim @has_no_misfit_online() and @spares(old self)
+  claim if (old self).has_no_misfit_online() {
+    identical(states(@array.members), states(old @array.members))
+  }
+
+  for edit member in @array.members {
+    if not label.suits(member.disk, @label.geometry) { member.disk.unplug() }
+  }
 }
 
 // What has been seen of the disk at a position since the pool was opened.
@@ -272,6 +291,7 @@ pub fn Pool.read_at(edit self, name: Str, offset: Size, edit into: [u8]) -> Size
     }
   }
 
+  @unplug_misfits()
   found = @catalog.find(name)
   if offset > found.size() { fail :past_end }
   size = min(into.size, found.size() - offset)
@@ -467,14 +487,15 @@ pub fn Pool.replace_disk(edit self, at: Size, take disk: Disk) -> ignorable Walk
   require at < @disk_count()
 
   // A disk that works is left as it is, unless it's handed over.
-  claim if (old self).is_online(at) {
+  claim if (old self).is_working(at) {
     Pool.rebuild never called
       and (@has_disk(at, (old @array.members)[at].disk) or Pool.hand_over called)
   }
 
-  claim if (old self).is_online(at) and succeeds { Pool.hand_over returned _ }
+  claim if (old self).is_working(at) and succeeds { Pool.hand_over returned _ }
   claim if fails :damaged(_) { @are_all_online() }
 
+  @unplug_misfits()
   if @is_interrupted { fail :interrupted }
   if not label.suits(disk, @label.geometry) { fail :unsuitable_disk(at) }
 
@@ -554,6 +575,7 @@ fn Pool.hand_over(edit self, at: Size, take member: Member) -> Walk fails Error 
 pub fn Pool.rebuild(edit self) -> ignorable Walk fails Error {
   claim if fails :damaged(_) { @are_all_online() }
 
+  @unplug_misfits()
   require_all_online(@array.members)
   walk = @walk(:stale_stripes)
   require_all_online(@array.members)
@@ -571,6 +593,7 @@ pub fn Pool.scrub(edit self) -> ignorable Walk fails Error {
     }
   }
 
+  @unplug_misfits()
   @walk(:all_stripes)
 }
 
@@ -710,6 +733,7 @@ fn Pool.prepare(edit self) fails Error {
     contents.files_stay(@array, old @array, old @ledger, @catalog)
   }
 
+  @unplug_misfits()
   if @is_interrupted { fail :interrupted }
 
   // Otherwise the change would rest on a journal that may need two disks that it doesn't have.

@@ -72,7 +72,7 @@ pub fn Disk.image(self) -> [u8] { @bytes }
 
 // Fills `into` from whole sectors. Returns false if one of them can't be read.
 pub fn Disk.read(edit self, first: Size, edit into: [u8]) -> Bool {
-  require into.size % @sector_size == 0
+  require not @is_online or into.size % @sector_size == 0
 
   claim identical(@state(), (old self).state())
   claim if result { @state().has(first, into) }
@@ -101,7 +101,7 @@ pub fn Disk.read(edit self, first: Size, edit into: [u8]) -> Bool {
 
 // Writes whole sectors, in order. Returns false unless all of them were written.
 pub fn Disk.write(edit self, first: Size, from: [u8]) -> Bool {
-  require from.size % @sector_size == 0
+  require not @is_online or from.size % @sector_size == 0
 
   claim @state().only_took((old self).state(), first, from)
   claim if result { @state().has(first, from) and @is_online }

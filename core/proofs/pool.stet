@@ -40,7 +40,7 @@ fn reads_back_without(take pool: Pool, name: Str, written: [u8], lost: Size) -> 
   spec before = pool.array
   pool.disk(lost).unplug()
   for at, member in pool.array.members {
-    if member.disk.sector_size != pool.array.geometry.sector_size { return none }
+    if not label.suits(member.disk, pool.array.geometry) { return none }
     if at != lost and not member.disk.is_online { return none }
   }
 

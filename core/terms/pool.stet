@@ -33,7 +33,9 @@ spec fn Pool.spares(self, before: Pool) -> Bool {
   @array.geometry == before.array.geometry and before.ledger.is_intact(@array, before.array)
 }
 
-spec fn Pool.has_enough_disks(self) -> Bool { are_enough(@array.geometry, states(@array.members)) }
+spec fn Pool.has_enough_disks(self) -> Bool {
+  are_enough(@array.geometry, states(@array.members)) and @has_no_misfit_online()
+}
 
 spec fn Pool.has_overwritten(self, name: Str, offset: Int, bytes: [u8], before: Pool) -> Bool {
   every was: List<u8> {
@@ -62,6 +64,10 @@ spec fn Pool.has_disk(self, at: Int, disk: Disk) -> Bool {
 
 spec fn Pool.is_online(self, at: Int) -> Bool {
   0 <= at < @array.members.size and @array.members[at].disk.is_online
+}
+
+spec fn Pool.is_working(self, at: Int) -> Bool {
+  @is_online(at) and label.suits(@array.members[at].disk, @label.geometry)
 }
 
 spec fn Pool.has_lost(self, newcomer: Size?) -> Bool { newcomer is some(at) and not @is_online(at) }
