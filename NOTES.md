@@ -1,27 +1,7 @@
 # Notes
 
 ## Open questions
-1. **Should a stronger hash replace the CRC-64?** Its limits (README.md) don't all need someone who
-   tampers. With pages that end in their own CRC-64 and two stale disks, a rebuild can write wrong
-   bytes and report success. A cryptographic hash would end that, but changes the format and is
-   slower.
-2. **Should the catalog survive the loss of two disks?** It has one parity, like a file. If the power
-   stops one disk early in a change, and another is lost before the rebuild, `open` can fail with
-   `damaged_catalog`, and no file can be reached. It could be copied to more disks, or `open` could
-   offer to go back one change.
-3. **Should a disk whose label is one change old be checked at `open`?** It's trusted, since a power
-   failure leaves such disks whole. An image that was saved one change too early isn't, and `rebuild`
-   skips it. Checking would make `open` scrub the pool after a power failure.
-4. **Should a read fail with `offline`, not `damaged`, when a disk that's away might save the file?**
-   The other calls do. A read says `damaged`, so its caller could give up on a file that's whole.
-5. **Should a pool give back the disks that it doesn't keep?** A failed `open` or `format` drops them
-   all, so a caller has to keep a copy to try again. `replace_disk` drops the old one, even if it
-   worked and the new one failed, which leaves the pool with no disk to spare.
-6. **Should `disk(at)` stop a caller from assigning another disk?** A blank one isn't marked stale, so
-   `rebuild` skips it. One with larger sectors makes a read panic, and a scrub reports success on
-   one with smaller sectors without mending it. It could offer only the calls that damage a disk.
-7. **Do files get many scattered `write_at` calls?** Their total time grows with the square of their
-   number: 50,000 into one file took 0.7 s, and 200,000 took 10 s. A tree of pieces would avoid that.
+None.
 
 ## Rules that must always hold
 1. Every file reads back as it was written, with any one disk missing or returning wrong bytes. With
@@ -36,6 +16,9 @@
 5. A rebuild or a replacement visits only space that's in use.
 6. The space report counts parity and padding exactly, and accounts for every byte.
 7. Replacing a working disk never costs a file, whether it succeeds or fails.
+8. A failed `open`, or a new disk that fails, never takes a working disk away. A failed `open` or
+   `format` leaves the caller every disk, in the order given, and a failed `open` costs no file.
+9. A file is called damaged only when every disk is online.
 
 ## Other rules that a user would notice
 - A name is any text. There are no folders, and `names` lists in order of bytes.
@@ -53,12 +36,17 @@
 - A disk that fails a write is taken offline. A disk that was offline during a change or an `open`,
   or whose label is damaged at `open`, is stale until a `rebuild` or a `scrub` succeeds. A stale disk
   that's replaced is still stale if it's put back.
+- `open` mends a disk whose label is one behind. It checks the catalog and the last change's stripes,
+  or every stripe if what the disk missed was a scrub, a rebuild, a replacement or part of an `open`.
+  The disk is left stale only if it has a part in a stripe of that change that can't be recovered.
 - Changes are refused while one disk is offline and another is offline or stale. Reads are still
   tried. `open` needs all the disks but one to be online, and two readable labels. If one is
   stale, `open` may need all the others, and fails with `offline` until they're back.
-- Only a read reports damage that an offline disk might undo. `open`, `scrub`, `rebuild` and
-  `replace_disk` fail with `offline` instead. To learn what's lost without that disk, replace it, or
-  give `open` a blank one.
+- A call that can't recover a file while disks are offline fails with `offline` for the first of
+  them, even if that disk has no part of the file. To learn what's lost without a disk, replace it,
+  or give `open` a blank one.
+- An assigned disk that doesn't fit is unplugged by the next call that reads, changes or walks the
+  pool. `open` refuses such a disk with `unsuitable_disk`, even if it's unplugged.
 - Each row of a stripe can lose a sector on a different disk, if the disks report it. Wrong bytes
   that aren't reported can be undone on only one disk for each stripe.
 - A read doesn't look at a stripe's parity unless its data is damaged or is partly on a stale disk.
@@ -66,8 +54,11 @@
 - Replacing a working disk checks the catalog, and every stripe of each file that has a part on that
   disk. If such a file is beyond repair in any stripe, it's named, and the new disk goes in stale.
   Other files aren't looked at.
-- If a working disk's replacement fails partway, it goes in offline and stale, and the call fails
-  with `offline` for that position, even if some files were already lost.
+- If a working disk's replacement fails at any point, the old disk stays, online and as stale as it
+  was. The call fails with `offline` for that position, even if some files were already lost or
+  another disk failed too. The old disk isn't written, unless the catalog was lost and has to be
+  written again. If it fails that write, it goes offline like any other.
+- If an offline disk's replacement fails partway, it goes in offline and stale.
 - If another disk fails during such a replacement, the call fails. The old disk stays, unless the new
   one works and has all that the old one could give.
 - The counts in `health` start at zero when a pool is opened, and leave out labels.

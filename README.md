@@ -27,6 +27,18 @@ fn main() {
 }
 ```
 
+`format` and `open` take the disks out of your list if they succeed. If they fail, it still has them
+all, in the same order, so you can put things right and try again:
+
+```stet
+fn open_or_plug_in(edit disks: List<Disk>) -> Pool {
+  Pool.open(edit disks) catch :offline(_) {
+    for edit disk in disks { disk.plug_in() }
+    Pool.open(edit disks)
+  }
+}
+```
+
 demo/main.stet is a longer tour, which `stet run demo/main.stet` builds and runs.
 
 ## Calls
@@ -37,10 +49,10 @@ demo/main.stet is a longer tour, which `stet run demo/main.stet` builds and runs
 | `write(name, bytes)` | Creates or replaces a file. |
 | `write_at(name, offset, bytes)`, `append(name, bytes)`, `truncate(name, size)` | Changes part of a file. |
 | `rename(from, to)`, `remove(name)` | Renames or removes a file. |
-| `read(name)`, `read_at(name, offset, edit buffer)` | Reads a file or part of one, and repairs the damage that it meets. |
+| `read(name)`, `read_at(name, offset, edit buffer)` | Reads a file or part of one, and repairs the damage that it meets. If it can't, it fails with `offline` while a disk is away, and otherwise with `damaged`. |
 | `names(prefix)`, `size_of(name)` | Lists the files, or gives one's size. |
 | `space()` | Says where every byte is: data, parity, padding, catalog and free space. |
-| `replace_disk(at, disk)` | Puts in a new disk, and rebuilds it. An old disk that's online is read until the new one is filled, so it covers for damage on the others, which is repaired too. |
+| `replace_disk(at, disk)` | Puts in a new disk, and rebuilds it. An old disk that's online is read until the new one is filled, so it covers for damage on the others, which is repaired too. It stays if the new one fails. |
 | `rebuild()` | Brings up to date a disk that's *stale*, because it was away or blank. Until then, it can't stand in for another. |
 | `scrub()` | Checks and repairs every stripe in use, including its parity. |
 | `health(at)` | Says whether a disk is stale, and how often it has failed a read or returned wrong bytes. |
@@ -52,8 +64,12 @@ A `Disk` is memory, made by `Disk.new(sectors, sector_size)` or `Disk.from_image
 `sectors_read` and `sectors_written`, and goes wrong when you call `unplug()`,
 `unplug_after(sectors)`, `make_unreadable(sector)` or `corrupt(byte_offset)`.
 
-To keep a pool, save every disk's `image()`, all or none. A mix of old and new images may not open,
-and one that's a single change old is taken for up to date, and isn't put right until a scrub.
+A disk that you assign, as in `pool.disk(3) = other`, counts as offline if it has another sector size
+or too few sectors. One that fits counts as a disk that returns wrong bytes. `rebuild` skips it, and
+it takes a scrub to mend it.
+
+To keep a pool, save every disk's `image()`, all or none. A mix of old and new images may not open.
+If just one is old, `open` mends it, or marks it as stale for `rebuild` to mend.
 
 ## How it works
 core/layout.stet has a picture of some stripes. A pointer to one holds its address, its record's size
@@ -63,6 +79,8 @@ does, which names the disk that lied.
 Names and pointers are in a journal, whose blocks are stripes like any other. A change writes its
 data and its journal entry to free space, and then updates a label on each disk. The whole catalog is
 also held in memory, so a change reads nothing.
+
+The catalog has one parity, like a file, so losing two disks can cost every file's name and pointers.
 
 ## What the checksum can't do
 A CRC-64 notices any damage that's within eight consecutive bytes of a record, and misses about one
@@ -81,9 +99,9 @@ one can pass for a new one, if a disk silently drops a write or two disks are st
 Recovery from one disk that's missing or stale involves no guess, if nothing else is wrong.
 
 ## What's proved
-These hold for any number of disks and any sizes, as long as each disk has the pool's sector size.
-They're about calls that return or fail, and that no call panics is only tested. core/terms/ defines
-the main words that the claims use, and core/proofs/ has the lemmas.
+These hold for any number of disks and any sizes, as long as each disk has the pool's sector size
+and enough sectors. They're about calls that return or fail, and that no call panics is only tested.
+core/terms/ defines the main words that the claims use, and core/proofs/ has the lemmas.
 
 **A file reads correctly with any one disk missing.**
 - After a `write`, every disk that's still online has its part of the file. `write_at`, `append`,
@@ -118,19 +136,27 @@ That this makes it safe from a power failure is only tested.
 sizes, parity and padding are those of the stripes in use, each counted once, and no call leaks
 space. `available` is only tested.
 
-**A scrub, a rebuild or a replacement names files as lost only if every disk is online.** That `open`
-doesn't give up on a pool whose disks are just away is only tested.
+**A read, a scrub, a rebuild or a replacement calls files damaged only if every disk is online.** That
+`open` doesn't give up on a pool whose disks are just away is only tested.
+
+**A failed `open` or `format` leaves you as many disks as you gave,** each with the size of the one that
+was in its place. That they still hold the files after a failed `open` is only tested.
+
+**An assigned disk that doesn't fit is unplugged** before any call reads a stripe or makes a change.
+That each call then acts as it would with that disk missing is only tested.
 
 **A working disk is only read while its replacement is filled,** and stays in its place until that
 walk is over. The walk visits only stripes in use, as those of a scrub and a rebuild do. It repairs and
 copies every stripe of each file that has a part on the old disk, or else finds that file lost, and
-then the call doesn't succeed. The old disk never gives way to one that has failed, unless all the
-others are online. That these steps together never cost a file is only tested.
+then the call doesn't succeed. Unless the catalog was lost, the call ends with a new disk that's
+online, or with the old one unwritten and as stale as it was. That these steps together never cost a
+file, and that the old disk is still sound after the next `open`, are only tested.
 
 ## What's only tested
 - A pool agrees with a plain model while one disk at a time is missing, lying or losing sectors, and
   while it's closed and opened, scrubbed and given new disks.
 - A rebuild visits every stripe that a stale disk needs, and a disk is stale when it should be.
+- After `open` and `rebuild`, a disk that missed the last change or walk has its part of it.
 - Replacing a working disk keeps every file that could be read just before, with wrong bytes or
   unreadable sectors on any disks, and even if the new disk fails. After a success, each file that
   had a part on the old disk survives the loss of any one disk. If yet another disk goes offline
@@ -157,4 +183,8 @@ Build it with `stet build bench/main.stet -o tmp/bench`, and run `tmp/bench 1000
 
 Rebuilding a disk of that pool took 0.7 s, and opening it 0.2 s. A read checks each record that it
 touches in full, however little it asks for. `write_at` slows down as one file is cut into more
-pieces: 100,000 scattered writes into one file averaged 0.15 ms.
+pieces, so the total time grows with the square of their number: 50,000 scattered writes into one
+file took 0.7 s, and 200,000 took 10 s.
+
+If the power failed among the labels of a change, `open` also checks that change's stripes. If it
+failed among those of a scrub, a rebuild, a replacement or an `open`, it takes as long as a scrub.
