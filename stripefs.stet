@@ -528,7 +528,7 @@ fn Pool.hand_over(edit self, at: Size, take member: Member) -> Walk fails Error 
   // It only leaves once the walk is over, and never gives way to a disk that has failed. If it
   // stays, it's as it was, unless the catalog was lost and had to be written again.
   claim (@has_disk(at, old_disk) and @health(at).is_stale == (old self).health(at).is_stale)
-    or (Pool.survey returned _ and @is_online(at))
+    or (Pool.survey returned _ and @is_online(at) and @disk(at).sectors == member.disk.sectors)
     or (@disk(at).sectors == old_disk.sectors
       and any Pool.survey(_, _) returned findings { not findings.is_journal_sound })
 

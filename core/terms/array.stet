@@ -173,6 +173,7 @@ pub spec fn Array.keeps_outgoing(self, before: Array) -> Bool {
   @members.size == before.members.size and every at, member in @members {
     if covers(before.spare, at) {
       covers(@spare, at)
+        and @spare?.member.disk.sectors == before.spare?.member.disk.sectors
         and identical(member.disk.state(), before.members[at].disk.state())
         and member.health.is_stale == before.members[at].health.is_stale
     }
