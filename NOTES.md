@@ -6,8 +6,8 @@ None.
 ## Rules that must always hold
 1. Every file reads back as it was written, with any one disk missing or returning wrong bytes. With
    more damage than that, a read gives the right bytes or fails. A CRC-64 tells right bytes from
-   wrong ones, so this leaves out wrong bytes that have the right CRC, whether a disk returns them or
-   a guess at a repair makes them. It has no such limit when the only fault is one disk that's
+   wrong ones, so this leaves out wrong bytes that have the right CRC, whether a disk returns them
+   or a guess at a repair makes them. It has no such limit when the only fault is one disk that's
    missing, or that's stale because it was away or blank.
 2. No two sectors that are protected by the same parity share a disk.
 3. A repair is written back only when the reconstructed data matches its checksum.
@@ -28,17 +28,18 @@ None.
 - Padding is the zeros in a stripe's last sector, plus the sector that makes its count even.
 - A pool needs three disks, since two could each run alone and disagree about which is newer.
 - `format` needs every disk to stay online. If it fails partway, what they held may be gone.
-- All disks have one sector size, of at least 512 bytes. The pool uses as much of each as the smallest
-  had when it was formatted, and `Space.total` counts only that.
+- All disks have one sector size, of at least 512 bytes. The pool uses as much of each as the
+  smallest had when it was formatted, and `Space.total` counts only that.
 - A record is cut shorter when no hole is large enough for it, which costs more parity.
 - Room is held back for rewriting the catalog, so that `remove` always works. Any other change,
   even `truncate` or `rename`, can fail with `full`. Replacing a file needs room for both versions.
 - A disk that fails a write is taken offline. A disk that was offline during a change or an `open`,
-  or whose label is damaged at `open`, is stale until a `rebuild` or a `scrub` succeeds. A stale disk
-  that's replaced is still stale if it's put back.
-- `open` mends a disk whose label is one behind. It checks the catalog and the last change's stripes,
-  or every stripe if what the disk missed was a scrub, a rebuild, a replacement or part of an `open`.
-  The disk is left stale only if it has a part in a stripe of that change that can't be recovered.
+  or whose label is damaged at `open`, is stale until a `rebuild` or a `scrub` succeeds. A stale
+  disk that's replaced is still stale if it's put back.
+- `open` mends a disk whose label is one behind. It checks the catalog and the last change's
+  stripes, or every stripe if what the disk missed was a scrub, a rebuild, a replacement or part of
+  an `open`. The disk is left stale only if it has a part in a stripe of that change that can't be
+  recovered.
 - Changes are refused while one disk is offline and another is offline or stale. Reads are still
   tried. `open` needs all the disks but one to be online, and two readable labels. If one is
   stale, `open` may need all the others, and fails with `offline` until they're back.
@@ -59,7 +60,7 @@ None.
   another disk failed too. The old disk isn't written, unless the catalog was lost and has to be
   written again. If it fails that write, it goes offline like any other.
 - If an offline disk's replacement fails partway, it goes in offline and stale.
-- If another disk fails during such a replacement, the call fails. The old disk stays, unless the new
-  one works and has all that the old one could give.
+- If another disk fails during such a replacement, the call fails. The old disk stays, unless the
+  new one works and has all that the old one could give.
 - The counts in `health` start at zero when a pool is opened, and leave out labels.
 - A disk is assumed to write each sector entirely or not at all.
