@@ -59,8 +59,8 @@ None.
   was. The call fails with `offline` for that position, even if some files were already lost or
   another disk failed too. The old disk isn't written, unless the catalog was lost and has to be
   written again. If it fails that write, it goes offline like any other.
-- If an offline disk's replacement fails partway, it goes in offline and stale.
 - If another disk fails during such a replacement, the call fails. The old disk stays, unless the
   new one works and has all that the old one could give.
+- If an offline disk's replacement fails partway, it goes in offline and stale.
 - The counts in `health` start at zero when a pool is opened, and leave out labels.
 - A disk is assumed to write each sector entirely or not at all.

@@ -81,6 +81,11 @@ pub fn Label.write_to(self, edit members: [Member], recipients: Recipients = :ev
     sector.store_le64(0, checksum(sector[8..]))
     member.write(0, sector)
   }
+
+  // A disk that was left out took none of the label.
+  prove every at, member in members {
+    recipients.has(at) or member.disk.state().only_took((old members)[at].disk.state(), 0, sector)
+  }
 }
 
 // Makes sure that a disk can't be taken for a member of any pool. Returns false if it's offline.
