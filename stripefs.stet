@@ -475,7 +475,7 @@ pub fn Pool.space(self) -> Space {
     labels: geometry.disks * sector,
     unusable: (geometry.disks * (geometry.sectors_per_disk - 1) - geometry.capacity()) * sector,
     free: free * sector,
-    available: (free + @journal_sectors() - @held_back(@catalog.snapshot_size)) * sector,
+    available: (free + @journal_sectors() - @held_back(@catalog.checkpoint_size)) * sector,
   }
 }
 
@@ -741,7 +741,7 @@ fn Pool.prepare(edit self) fails Error {
     fail :offline(at)
   }
 
-  if @journal_sectors() > 2 * @worst_case(@catalog.snapshot_size) { @compact() }
+  if @journal_sectors() > 2 * @worst_case(@catalog.checkpoint_size) { @compact() }
 }
 
 // Whether the pool can't do without a disk, because some other one is offline or stale.
@@ -858,13 +858,13 @@ fn Pool.record(edit self, entry: [u8], is_removal: Bool) fails Error {
   }
 
   proof free_space_is_clear(self)
-  needed = @held_back(@catalog.snapshot_size_after(entry.size)) + @worst_case(entry.size)
+  needed = @held_back(@catalog.checkpoint_size_after(entry.size)) + @worst_case(entry.size)
   if not is_removal and needed > @ledger.free_sectors() + @journal_sectors() { fail :full }
   @journal.append(edit @array, edit @ledger, @label.record_size, entry)
   @write_labels(@label.generation + 1)
 }
 
-// Starts the journal again from a snapshot of the catalog.
+// Starts the journal again from a checkpoint of the catalog.
 fn Pool.compact(edit self, newcomer: Size? = none) fails Error {
   claim if fails {
     if @has_lost(newcomer) { fails :offline(_) } else { fails :interrupted }
@@ -875,7 +875,7 @@ fn Pool.compact(edit self, newcomer: Size? = none) fails Error {
 
   proof free_space_is_clear(self)
   var fresh = Journal.new()
-  fresh.append(edit @array, edit @ledger, @label.record_size, @catalog.snapshot())
+  fresh.append(edit @array, edit @ledger, @label.record_size, @catalog.checkpoint())
   for done, block in @journal.blocks {
     invariant @ledger.geometry == old @ledger.geometry and @ledger.has_same_files(old @ledger)
     invariant @ledger.balances(@journal.blocks[done..] + fresh.blocks)
@@ -925,18 +925,18 @@ fn Pool.require_redundancy(edit self, newcomer: Size?) fails Error {
   }
 }
 
-// The sectors that files may not have. The journal grows to twice the worst case of a snapshot, and
-// then needs room for a new one beside it. A removal's entry fits in the room that it takes off a
-// snapshot, apart from rounding, which the last term covers.
-fn Pool.held_back(self, snapshot_size: Size) -> Int {
-  3 * @worst_case(snapshot_size) + allocation_unit
+// The sectors that files may not have. The journal grows to twice the worst case of a checkpoint,
+// and then needs room for a new one beside it. A removal's entry fits in the room that it takes off
+// a checkpoint, apart from rounding, which the last term covers.
+fn Pool.held_back(self, checkpoint_size: Size) -> Int {
+  3 * @worst_case(checkpoint_size) + allocation_unit
 }
 
 // Every change leaves this true, so that the next can compact the journal and remove a file.
 fn Pool.has_room_for_journal(self) -> Bool {
   free = @ledger.free_sectors()
-  free >= @worst_case(@catalog.snapshot_size)
-    and free + @journal_sectors() >= @held_back(@catalog.snapshot_size)
+  free >= @worst_case(@catalog.checkpoint_size)
+    and free + @journal_sectors() >= @held_back(@catalog.checkpoint_size)
 }
 
 fn Pool.worst_case(self, size: Size) -> Int { journal.worst_case(@label.geometry, size) }

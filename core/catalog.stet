@@ -31,8 +31,8 @@ pub spec fn Change.has_no_gap(self) -> Bool {
 
 pub type Catalog {
   pub readonly files: SortedMap<Text, File> = SortedMap(),
-  // The size of what `snapshot` would return.
-  pub readonly snapshot_size: Size = 0,
+  // The size of what `checkpoint` would return.
+  pub readonly checkpoint_size: Size = 0,
 }
   claim @files.is_valid()
 
@@ -150,9 +150,9 @@ fn Catalog.put(edit self, take name: Text, take file: File) -> List<Piece> {
   }
 
   overhead = entry_overhead + name.size
-  @snapshot_size += overhead + file.pieces.size * piece_size
+  @checkpoint_size += overhead + file.pieces.size * piece_size
   replaced = @files.put(name, file) else return []
-  @snapshot_size -= overhead + replaced.pieces.size * piece_size
+  @checkpoint_size -= overhead + replaced.pieces.size * piece_size
   replaced.pieces
 }
 
@@ -164,7 +164,7 @@ fn Catalog.remove(edit self, name: Str) -> File {
   }
 
   file = @files.remove(name) else panic("the change was checked")
-  @snapshot_size -= entry_overhead + name.size + file.pieces.size * piece_size
+  @checkpoint_size -= entry_overhead + name.size + file.pieces.size * piece_size
   file
 }
 
@@ -184,7 +184,7 @@ fn Catalog.splice(edit self, name: Str, from: Size, to: Size, pieces: [Piece]) -
   edit file = @files.get(name) else panic("the change was checked")
   before = file.pieces.size
   dropped = file.splice(from, to, pieces)
-  @snapshot_size += (file.pieces.size - before) * piece_size
+  @checkpoint_size += (file.pieces.size - before) * piece_size
   dropped
 }
 
@@ -206,17 +206,17 @@ pub fn Catalog.stripes(self) -> List<LiveStripe> {
 }
 
 // The shortest series of changes that builds this catalog.
-pub fn Catalog.snapshot(self) -> List<u8> {
+pub fn Catalog.checkpoint(self) -> List<u8> {
   var out = List<u8>()
-  out.reserve(@snapshot_size)
+  out.reserve(@checkpoint_size)
   for entry in @files.iter() { encode_put(edit out, entry.key, entry.value.pieces) }
   out
 }
 
-// The most that `snapshot_size` can be after a change whose encoding has this size. A patch can
+// The most that `checkpoint_size` can be after a change whose encoding has this size. A patch can
 // also split one piece in two.
-pub fn Catalog.snapshot_size_after(self, change_size: Size) -> Size {
-  @snapshot_size + change_size + piece_size
+pub fn Catalog.checkpoint_size_after(self, change_size: Size) -> Size {
+  @checkpoint_size + change_size + piece_size
 }
 
 // Builds the catalog from a series of changes, and also returns the stripes that the last one

@@ -35,19 +35,19 @@ fn Catalog.equals(self, other: Catalog?) -> Bool {
     and found.files.values() == @files.values()
 }
 
-test "a catalog comes back from its changes, and from its snapshot" (steps: List<Step>) {
+test "a catalog comes back from its changes, and from its checkpoint" (steps: List<Step>) {
   var catalog = Catalog.new(), changes = List<u8>()
   for step in steps {
     change = change_for(step)
     catalog.check(change) catch _ { continue }
     changes.extend(change.encode())
-    bound = catalog.snapshot_size_after(change.encode().size)
+    bound = catalog.checkpoint_size_after(change.encode().size)
     _ = catalog.apply(change)
-    expect catalog.snapshot().size == catalog.snapshot_size and catalog.snapshot_size <= bound
+    expect catalog.checkpoint().size == catalog.checkpoint_size and catalog.checkpoint_size <= bound
   }
 
   expect catalog.equals(Catalog.replay(changes)?.0)
-  expect catalog.equals(Catalog.replay(catalog.snapshot())?.0)
+  expect catalog.equals(Catalog.replay(catalog.checkpoint())?.0)
 }
 
 test "a change needs its file, and can't leave a gap in it" {
@@ -74,7 +74,7 @@ test "damaged changes never cause a panic" {
       var damaged = copy changes
       damaged[at] ^= bits
       if Catalog.replay(damaged) is some((catalog, _)) {
-        expect catalog.equals(Catalog.replay(catalog.snapshot())?.0)
+        expect catalog.equals(Catalog.replay(catalog.checkpoint())?.0)
       }
     }
   }
