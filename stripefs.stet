@@ -439,11 +439,11 @@ pub fn Pool.space(self) -> Space {
   // The parity and padding are those of the stripes in use, and the data is what the files hold.
   claim is_usage_of(result.catalog, @label.geometry, @journal.blocks)
   claim is_usage_of(
-    Usage { ..result.files, data: @ledger.files.data },
+    Usage { ..result.files, data: @ledger.held.data },
     @label.geometry,
     @ledger.stripes,
   )
-  claim result.files.data + result.overwritten == @ledger.files.data
+  claim result.files.data + result.overwritten == @ledger.held.data
   claim if @leaks_nothing() {
     result.files.data
         == @catalog.files.entries().sum(entry => entry.value.pieces.sum(piece => piece.size))
@@ -454,12 +454,12 @@ pub fn Pool.space(self) -> Space {
 
   proof {
     ledger.usage_fills_its_sectors(@journal.usage, @label.geometry, @journal.blocks)
-    ledger.the_files_add_up(@ledger)
+    ledger.the_stripes_add_up(@ledger)
     prove every pointer: Pointer {
       @ledger.stripes.count_of(pointer) == Int(@ledger.live_bytes(pointer) > 0)
         and @catalog.points_to(pointer) == (@catalog.bytes_in(pointer) > 0)
     } by {
-      ledger.a_live_stripe_is_counted_once(@ledger, pointer)
+      ledger.a_held_stripe_is_counted_once(@ledger, pointer)
       catalog.a_stripe_in_use_has_bytes(@catalog, pointer)
     }
   }
@@ -469,8 +469,8 @@ pub fn Pool.space(self) -> Space {
   free = @ledger.free_sectors()
   Space {
     total: geometry.disks * geometry.sectors_per_disk * sector,
-    files: Usage { ..@ledger.files, data: @ledger.files.data - @ledger.overwritten },
-    overwritten: @ledger.overwritten,
+    files: Usage { ..@ledger.held, data: @ledger.live_size },
+    overwritten: @ledger.held.data - @ledger.live_size,
     catalog: @journal.usage,
     labels: geometry.disks * sector,
     unusable: (geometry.disks * (geometry.sectors_per_disk - 1) - geometry.capacity()) * sector,
@@ -796,13 +796,13 @@ fn Pool.store(edit self, offset: Size, bytes: [u8]) -> List<Piece> fails Error {
     }
 
     slot = @ledger.allocate(min(bytes.size - done, @label.record_size)) else {
-      @ledger.drop(pieces)
+      @ledger.drop(:live, pieces)
       fail :full
     }
 
     spec before = @array
     pointer = @array.write(slot.start, bytes[done..done + slot.size])
-    @ledger.count_file_stripe(pointer)
+    @ledger.count_file_stripe(pointer, slot.size)
     piece = Piece { offset: offset + done, skip: 0, size: slot.size, pointer }
     proof contents.a_fresh_stripe_adds_a_piece(@array, before, pieces, piece, offset, bytes)
     pieces.push(piece)
@@ -841,11 +841,11 @@ fn Pool.commit(edit self, take change: Change) fails Error {
 
   entry = change.encode()
   @record(entry, change is :remove(_)) catch e {
-    if change is :put(_, pieces) | :patch(_, _, pieces) { @ledger.drop(pieces) }
+    if change is :put(_, pieces) | :patch(_, _, pieces) { @ledger.drop(:live, pieces) }
     fail e
   }
 
-  @ledger.drop(@catalog.apply(change))
+  @ledger.drop(:live, @catalog.apply(change))
 }
 
 fn Pool.record(edit self, entry: [u8], is_removal: Bool) fails Error {

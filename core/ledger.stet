@@ -1,4 +1,4 @@
-// Hands out space for stripes, and counts what the files' stripes hold.
+// Hands out space for stripes, and counts how much the live files and the snapshots use of each.
 part terms/ledger, proofs/ledger
 
 import ./allocator { Allocator, Run }
@@ -9,14 +9,26 @@ import ./layout { Geometry, RecordSize, Usage, allocation_unit }
 pub type Ledger {
   pub readonly geometry: Geometry,
   allocator: Allocator,
-  // The files' stripes. Their data includes what's overwritten.
-  pub readonly files: Usage = Usage {},
-  pub readonly overwritten: Int = 0,
-  // For each stripe that's only partly in use, by its address, how many of its bytes aren't.
-  overwritten_in: Map<Size, Int> = Map(),
-  // The stripes that `files` counts.
+  // Every stripe that a live file or a snapshot uses, whole.
+  pub readonly held: Usage = Usage {},
+  // Those of them that no live file uses.
+  pub readonly snapshots: Usage = Usage {},
+  // The sum of the live files' sizes.
+  pub readonly live_size: Int = 0,
+  // Each stripe's use by its address, unless that's `sole_use`, as it is for most.
+  uses: Map<Size, Use> = Map(),
+  // The stripes that `held` and `snapshots` count.
   pub readonly stripes: ProofOnly<List<Pointer>> = proof_only([]),
+  pub readonly snapshot_stripes: ProofOnly<List<Pointer>> = proof_only([]),
 }
+
+// A piece belongs to a live file, or to an earlier version of one that's kept for a snapshot.
+pub type User = live | kept
+
+// The sizes of the pieces that point to a stripe. They can add up to more than its record's.
+data Use { live: Size, kept: Size }
+
+fn sole_use(pointer: Pointer) -> Use { Use { live: pointer.size, kept: 0 } }
 
 // Where a stripe can go, and the size of its record.
 pub data Slot { start: Size, size: RecordSize }
@@ -35,12 +47,14 @@ pub fn is_in_bounds(geometry: Geometry, pointer: Pointer) -> Bool {
     and pointer.start + geometry.shape(pointer.size).sectors() <= geometry.capacity()
 }
 
-// Works out what's free from the stripes that are in use. Returns none if they can't all exist.
+// Works out what's free from the stripes that are in use, each of which is listed once. Returns
+// none if they can't all exist.
 pub fn Ledger.of(geometry: Geometry, journal: [Pointer], files: [LiveStripe]) -> Ledger? {
   claim if result is some(made) {
     made.geometry == geometry
       and made.balances(journal)
-      and every which: Pointer? { made.live_bytes(which) == live_in(files, which) }
+      and (every which: Pointer? { made.live_bytes(which) == live_in(files, which) })
+      and every stripe: Pointer { made.kept_bytes(stripe) == 0 }
   }
 
   pointers = journal + files.map(stripe => stripe.pointer)
@@ -53,12 +67,12 @@ pub fn Ledger.of(geometry: Geometry, journal: [Pointer], files: [LiveStripe]) ->
 
     // The stripes so far are counted, each with its live bytes.
     invariant every which: Pointer? { ledger.live_bytes(which) == live_in(files[..done], which) }
+    invariant every other: Pointer { ledger.kept_bytes(other) == 0 }
 
-    unused = try Size.of(stripe.pointer.size - stripe.live_bytes)
     spec others = pointers[..journal.size] + pointers[journal.size + done..]
     spec before = ledger
     proof a_block_is_lent(ledger, others, journal.size)
-    ledger.count_file_stripe(stripe.pointer, unused)
+    ledger.count_file_stripe(stripe.pointer, stripe.live_bytes)
     proof counting_a_block_balances(before, ledger, others, journal.size)
   }
 
@@ -115,69 +129,111 @@ pub fn Ledger.release(edit self, pointer: Pointer) {
   @allocator.release(run_of(@geometry, pointer))
 }
 
-// Counts a stripe as a file's. `unused` is how much of its record has been overwritten.
-pub fn Ledger.count_file_stripe(edit self, pointer: Pointer, unused: Size = 0) {
+// Counts a stripe as the live files', which have this many bytes in it.
+pub fn Ledger.count_file_stripe(edit self, pointer: Pointer, live: Size) {
   claim @geometry == old @geometry and identical(@allocator, old @allocator)
-  claim if (old self).is_valid()
-      and (old self).has_lent(pointer.start, pointer.size)
-      and unused < pointer.size {
-    @is_valid() and @exceeds(old self, pointer.start, pointer.size) and every which: Pointer? {
-      @live_bytes(which)
-        == (old self).live_bytes(which)
-          + if which is none or which == some(pointer) { pointer.size - unused } else { 0 }
-    }
+  claim if (old self).is_valid() and (old self).has_lent(pointer.start, pointer.size) and live > 0 {
+    @is_valid()
+      and @exceeds(old self, pointer.start, pointer.size)
+      and @has_gained(old self, pointer, live, 0)
   }
 
   prove if @has_lent(pointer.start, pointer.size) {
     @counts(pointer.start) == 0 and every stripe in @stripes { stripe.start != pointer.start }
   }
 
-  @files = @files.plus(@geometry.usage(pointer.size))
-  @overwritten += unused
-  if unused > 0 { @overwritten_in[pointer.start] = unused }
+  @held = @held.plus(@geometry.usage(pointer.size))
+  @live_size += live
+  if live != pointer.size { @uses[pointer.start] = Use { live, kept: 0 } }
   @stripes = proof_only(@stripes + [pointer])
 }
 
-// Notes that pieces are no longer in use, and frees each stripe that has nothing else in use.
-pub fn Ledger.drop(edit self, pieces: [Piece]) {
-  spec is_fair = (old self).is_valid()
-    and every stripe: Pointer { bytes_in(pieces, stripe) <= (old self).live_bytes(stripe) }
+// Notes more pieces of stripes that are already held.
+pub fn Ledger.share(edit self, user: User, pieces: [Piece]) {
+  spec is_fair = (old self).is_valid() and every piece in pieces { (old self).holds(piece.pointer) }
 
   claim @geometry == old @geometry
-  claim if is_fair { @has_dropped(old self, pieces) }
+  claim if is_fair { @counts_as(old self) and @has_more(old self, user, pieces) }
 
   for done, piece in pieces {
-    invariant if is_fair { @has_dropped(old self, pieces[..done]) }
+    invariant if is_fair {
+      @counts_as(old self) and @has_more(old self, user, pieces[..done])
+    }
 
-    prove pieces == pieces[..done] + [piece] + pieces[done + 1..]
-    prove if is_fair { piece.size <= @live_bytes(piece.pointer) }
-    @drop_piece(piece)
+    @recount(piece.pointer, user, piece.size)
   }
 }
 
-fn Ledger.drop_piece(edit self, piece: Piece) {
-  spec is_fair = (old self).is_valid() and piece.size <= (old self).live_bytes(piece.pointer)
+// Notes that pieces are no longer in use, and frees each stripe that has nothing else in use.
+pub fn Ledger.drop(edit self, user: User, pieces: [Piece]) {
+  spec is_fair = (old self).is_valid() and every stripe: Pointer {
+    bytes_in(pieces, stripe) <= (old self).bytes_of(user, stripe)
+  }
 
   claim @geometry == old @geometry
-  claim if is_fair { @has_dropped(old self, [piece]) }
+  claim if is_fair {
+    @counts_as(old self) and (old self).has_more(self, user, pieces)
+  }
 
-  pointer = piece.pointer
+  for done, piece in pieces {
+    invariant if is_fair {
+      @counts_as(old self) and (old self).has_more(self, user, pieces[..done])
+    }
+
+    prove pieces == pieces[..done] + [piece] + pieces[done + 1..]
+    prove if is_fair { piece.size <= @bytes_of(user, piece.pointer) }
+    @recount(piece.pointer, user, -piece.size)
+  }
+}
+
+// Adds to the bytes that are in use in a stripe that's held, or takes some away.
+fn Ledger.recount(edit self, pointer: Pointer, user: User, bytes: Int) {
+  spec is_fair = (old self).is_valid()
+    and (old self).holds(pointer)
+    and (old self).bytes_of(user, pointer) + bytes >= 0
+
+  claim @geometry == old @geometry
+  claim if is_fair {
+    @counts_as(old self)
+      and if user is :live {
+        @has_gained(old self, pointer, bytes, 0)
+      } else {
+        @has_gained(old self, pointer, 0, bytes)
+      }
+  }
+
   spec at = @stripes.find(pointer) else 0
   proof if is_fair { a_stripe_is_alone(self, at) }
-  unused = (@overwritten_in.swap_remove(pointer.start) else 0) + piece.size
-  @overwritten += piece.size
-  if unused < pointer.size {
-    @overwritten_in[pointer.start] = unused
-  } else {
-    @overwritten -= pointer.size
-    @files = @files.minus(@geometry.usage(pointer.size))
-    @stripes = proof_only(if at < @stripes.size { @stripes.without(at) } else { @stripes })
+  usage = @geometry.usage(pointer.size)
+  var use = @uses.swap_remove(pointer.start) else sole_use(pointer)
+  if use.live == 0 {
+    @snapshots = @snapshots.minus(usage)
+    @snapshot_stripes = proof_only(less(@snapshot_stripes, pointer))
+  }
+
+  match user {
+    :live => {
+      use.live += bytes
+      @live_size += bytes
+    }
+    :kept => use.kept += bytes
+  }
+
+  if use.live == 0 and use.kept == 0 {
+    @held = @held.minus(usage)
+    @stripes = proof_only(less(@stripes, pointer))
     prove if is_fair {
       @is_valid()
         and @has_lent(pointer.start, pointer.size)
         and (old self).exceeds(self, pointer.start, pointer.size)
     }
 
-    @release(pointer)
+    return @release(pointer)
+  }
+
+  if use != sole_use(pointer) { @uses[pointer.start] = use }
+  if use.live == 0 {
+    @snapshots = @snapshots.plus(usage)
+    @snapshot_stripes = proof_only(@snapshot_stripes + [pointer])
   }
 }

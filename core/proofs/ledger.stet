@@ -11,7 +11,8 @@ spec fn are_in_pairs(allocator: Allocator) -> Bool {
 proof fn a_new_ledger_balances(ledger: Ledger, stripes: [Pointer]) {
   spec geometry = ledger.geometry
 
-  require ledger.stripes.is_empty(), ledger.overwritten_in.is_empty(), ledger.files == Usage {}
+  require ledger.stripes.is_empty(), ledger.uses.is_empty(), ledger.held == Usage {}
+  require ledger.snapshot_stripes.is_empty(), ledger.snapshots == Usage {}
   require ledger.allocator.is_valid(),
     every stripe in stripes { stripe.start % allocation_unit == 0 }
   require ledger.allocator.free + sectors_of(geometry, stripes) == geometry.addresses()
@@ -100,23 +101,26 @@ proof fn each_stripe_fills_its_sectors(geometry: Geometry, stripes: [Pointer]) {
   }
 }
 
-pub proof fn the_files_add_up(ledger: Ledger) {
-  spec files = ledger.files
+pub proof fn the_stripes_add_up(ledger: Ledger) {
+  spec held = ledger.held
 
   require ledger.is_valid()
 
-  claim is_usage_of(files, ledger.geometry, ledger.stripes)
-  claim files.data + files.parity + files.padding
+  claim is_usage_of(held, ledger.geometry, ledger.stripes)
+  claim is_usage_of(ledger.snapshots, ledger.geometry, ledger.snapshot_stripes)
+  claim held.data + held.parity + held.padding
     == sectors_of(ledger.geometry, ledger.stripes) * ledger.geometry.sector_size
-  claim ledger.live_bytes(none) == files.data - ledger.overwritten
+  claim ledger.live_bytes(none) == ledger.live_size
 
-  usage_fills_its_sectors(files, ledger.geometry, ledger.stripes)
+  usage_fills_its_sectors(held, ledger.geometry, ledger.stripes)
 }
 
-pub proof fn a_live_stripe_is_counted_once(ledger: Ledger, stripe: Pointer) {
+pub proof fn a_held_stripe_is_counted_once(ledger: Ledger, stripe: Pointer) {
   require ledger.is_valid()
 
-  claim ledger.stripes.count_of(stripe) == Int(ledger.live_bytes(stripe) > 0)
+  claim ledger.stripes.count_of(stripe) == Int(ledger.holds(stripe))
+  claim ledger.snapshot_stripes.count_of(stripe)
+    == Int(ledger.holds(stripe) and ledger.live_bytes(stripe) == 0)
 
   if ledger.stripes.find(stripe) is some(at) {
     a_stripe_is_alone(ledger, at)

@@ -24,7 +24,7 @@ pub spec fn Ledger.is_clear(self, start: Int, size: Int) -> Bool {
     and every address in start..start + @geometry.sectors_for(record_size) { @is_free(address) }
 }
 
-// How many times the ledger counts an address, as free or as a file's.
+// How many times the ledger counts an address, as free or as held.
 pub spec fn Ledger.counts(self, address: Int) -> Int {
   Int(@is_free(address)) + users(@geometry, @stripes, address)
 }
@@ -33,16 +33,42 @@ pub spec fn Ledger.counted_sectors(self) -> Int {
   @allocator.free + sectors_of(@geometry, @stripes)
 }
 
-// The bytes that it takes to be in use in one stripe, or in all if `which` is none.
-pub spec fn Ledger.live_bytes(self, which: Pointer?) -> Int {
-  opaque
-  stripe = which else return @files.data - @overwritten
-  if @stripes.has(stripe) { stripe.size - (@overwritten_in.get(stripe.start) else 0) } else { 0 }
+spec fn less(stripes: [Pointer], stripe: Pointer) -> [Pointer] {
+  if stripes.find(stripe) is some(at) { stripes.without(at) } else { stripes }
 }
 
-pub spec fn Ledger.holds(self, stripe: Pointer) -> Bool { @live_bytes(stripe) > 0 }
+spec fn Ledger.use_of(self, stripe: Pointer) -> Use {
+  if not @stripes.has(stripe) { return Use { live: 0, kept: 0 } }
+  @uses.get(stripe.start) else sole_use(stripe)
+}
 
-// The disks that are online still have each of the files' stripes that they had before.
+// The bytes that it takes the live files to have in one stripe, or in all if `which` is none.
+pub spec fn Ledger.live_bytes(self, which: Pointer?) -> Int {
+  opaque
+
+  claim which is none or result >= 0
+
+  stripe = which else return @live_size
+  @use_of(stripe).live
+}
+
+pub spec fn Ledger.kept_bytes(self, stripe: Pointer) -> Int {
+  opaque
+
+  claim result >= 0
+
+  @use_of(stripe).kept
+}
+
+pub spec fn Ledger.bytes_of(self, user: User, stripe: Pointer) -> Int {
+  if user is :live { @live_bytes(stripe) } else { @kept_bytes(stripe) }
+}
+
+pub spec fn Ledger.holds(self, stripe: Pointer) -> Bool {
+  @live_bytes(stripe) > 0 or @kept_bytes(stripe) > 0
+}
+
+// The disks that are online still have each of the held stripes that they had before.
 pub spec fn Ledger.is_intact(self, array: Array, before: Array) -> Bool {
   every stripe: Pointer {
     if @holds(stripe) { array.still_has(before, stripe) }
@@ -52,16 +78,20 @@ pub spec fn Ledger.is_intact(self, array: Array, before: Array) -> Bool {
 pub spec fn Ledger.is_valid(self) -> Bool {
   opaque
   @allocator.is_valid()
-    and is_usage_of(@files, @geometry, @stripes)
+    and is_usage_of(@held, @geometry, @stripes)
+    and is_usage_of(@snapshots, @geometry, @snapshot_stripes)
     and (every address: Int { @counts(address) <= 1 })
     and are_in_pairs(@allocator)
     and (every stripe in @stripes { stripe.start % allocation_unit == 0 })
-    and every start, unused in @overwritten_in {
-      any stripe in @stripes { stripe.start == start and 0 < unused < stripe.size }
+    and (every start, use in @uses {
+      use.live + use.kept > 0 and any stripe in @stripes { stripe.start == start }
+    })
+    and every stripe: Pointer {
+      @snapshot_stripes.count_of(stripe) == Int(@stripes.has(stripe) and @use_of(stripe).live == 0)
     }
 }
 
-// Each address is counted exactly once: as free, as a file's, or as one of the journal's blocks.
+// Each address is counted exactly once: as free, as held, or as one of the journal's blocks.
 pub spec fn Ledger.balances(self, blocks: [Pointer]) -> Bool {
   @is_valid()
     and (every block in blocks { block.start % allocation_unit == 0 })
@@ -72,7 +102,7 @@ pub spec fn Ledger.balances(self, blocks: [Pointer]) -> Bool {
     }
 }
 
-// A stripe has been taken from the free space, and isn't counted as a file's.
+// A stripe has been taken from the free space, and isn't counted as held.
 pub spec fn Ledger.has_lent(self, start: Int, size: RecordSize) -> Bool {
   start % allocation_unit == 0
     and every address in start..start + @geometry.sectors_for(size) { @counts(address) == 0 }
@@ -89,15 +119,42 @@ pub spec fn Ledger.exceeds(self, other: Ledger, start: Int, size: RecordSize) ->
 
 pub spec fn Ledger.has_same_files(self, other: Ledger) -> Bool {
   @stripes == other.stripes
-    and every which: Pointer? { @live_bytes(which) == other.live_bytes(which) }
+    and (every which: Pointer? { @live_bytes(which) == other.live_bytes(which) })
+    and every stripe: Pointer { @kept_bytes(stripe) == other.kept_bytes(stripe) }
 }
 
-// It counts the same addresses as before, and fewer bytes in use by just these pieces.
-pub spec fn Ledger.has_dropped(self, before: Ledger, pieces: [Piece]) -> Bool {
+// It's valid, and counts the same addresses as before.
+pub spec fn Ledger.counts_as(self, before: Ledger) -> Bool {
   @is_valid()
     and @counted_sectors() == before.counted_sectors()
-    and (every address: Int { @counts(address) == before.counts(address) })
-    and every which: Pointer? {
-      @live_bytes(which) == before.live_bytes(which) - bytes_in(pieces, which)
+    and every address: Int { @counts(address) == before.counts(address) }
+}
+
+// It has this many more bytes in use in one stripe, and as many as before in the rest.
+pub spec fn Ledger.has_gained(
+  self,
+  before: Ledger,
+  pointer: Pointer,
+  live: Int,
+  kept: Int,
+) -> Bool {
+  (every which: Pointer? {
+    @live_bytes(which)
+      == before.live_bytes(which) + if which is none or which == some(pointer) { live } else { 0 }
+  })
+    and every stripe: Pointer {
+      @kept_bytes(stripe) == before.kept_bytes(stripe) + if stripe == pointer { kept } else { 0 }
+    }
+}
+
+// It has more bytes in use than `other` by just these pieces.
+pub spec fn Ledger.has_more(self, other: Ledger, user: User, pieces: [Piece]) -> Bool {
+  (every which: Pointer? {
+    @live_bytes(which)
+      == other.live_bytes(which) + if user is :live { bytes_in(pieces, which) } else { 0 }
+  })
+    and every stripe: Pointer {
+      @kept_bytes(stripe)
+        == other.kept_bytes(stripe) + if user is :kept { bytes_in(pieces, stripe) } else { 0 }
     }
 }
