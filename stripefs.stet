@@ -5,7 +5,6 @@ pub module
 
 part core/terms/pool, core/proofs/pool
 
-import sorted
 import ./core/array { Array, Depth, Member, Pointer, Spare, are_enough, states }
 import ./core/catalog { Catalog, Change }
 import ./core/contents { have_written, read_range, stores, would_store }
@@ -254,9 +253,7 @@ pub fn Pool.health(self, at: Size) -> Health {
 }
 
 // The names of the files that begin with a prefix, in order of their bytes.
-pub fn Pool.names(self, prefix: Str = "") -> List<Text> {
-  sorted.with_prefix(@catalog.files.iter(), prefix).map((name, _) => name)
-}
+pub fn Pool.names(self, prefix: Str = "") -> List<Text> { @catalog.names(prefix) }
 
 // Returns none if there's no such file.
 pub fn Pool.size_of(self, name: Str) -> Size? { @catalog.files.get(name)?.size() }
@@ -475,7 +472,7 @@ pub fn Pool.space(self) -> Space {
     labels: geometry.disks * sector,
     unusable: (geometry.disks * (geometry.sectors_per_disk - 1) - geometry.capacity()) * sector,
     free: free * sector,
-    available: (free + @journal_sectors() - @held_back(@catalog.checkpoint_size)) * sector,
+    available: (free + @journal_sectors() - @held_back(@catalog.checkpoint_size())) * sector,
   }
 }
 
@@ -741,7 +738,7 @@ fn Pool.prepare(edit self) fails Error {
     fail :offline(at)
   }
 
-  if @journal_sectors() > 2 * @worst_case(@catalog.checkpoint_size) { @compact() }
+  if @journal_sectors() > 2 * @worst_case(@catalog.checkpoint_size()) { @compact() }
 }
 
 // Whether the pool can't do without a disk, because some other one is offline or stale.
@@ -839,16 +836,15 @@ fn Pool.commit(edit self, take change: Change) fails Error {
     }
   }
 
-  entry = change.encode()
-  @record(entry, change is :remove(_)) catch e {
+  @record(change) catch e {
     if change is :put(_, pieces) | :patch(_, _, pieces) { @ledger.drop(:live, pieces) }
     fail e
   }
 
-  @ledger.drop(:live, @catalog.apply(change))
+  @ledger.drop(:live, @catalog.apply(change).dropped)
 }
 
-fn Pool.record(edit self, entry: [u8], is_removal: Bool) fails Error {
+fn Pool.record(edit self, change: Change) fails Error {
   claim identical(@catalog, old @catalog) and @spares(old self)
   claim before Array.write(_, start, record) { (old self).is_clear(start, record.size) }
   claim before Label.write_to(_, _) { Journal.append returned _ }
@@ -858,10 +854,16 @@ fn Pool.record(edit self, entry: [u8], is_removal: Bool) fails Error {
   }
 
   proof free_space_is_clear(self)
-  needed = @held_back(@catalog.checkpoint_size_after(entry.size)) + @worst_case(entry.size)
-  if not is_removal and needed > @ledger.free_sectors() + @journal_sectors() { fail :full }
+  entry = change.encode()
+  @require_room(change, entry.size)
   @journal.append(edit @array, edit @ledger, @label.record_size, entry)
   @write_labels(@label.generation + 1)
+}
+
+fn Pool.require_room(self, change: Change, entry_size: Size) fails Error {
+  if change is :remove(_) { return }
+  needed = @held_back(@catalog.checkpoint_size_after(change, entry_size)) + @worst_case(entry_size)
+  if needed > @ledger.free_sectors() + @journal_sectors() { fail :full }
 }
 
 // Starts the journal again from a checkpoint of the catalog.
@@ -935,8 +937,8 @@ fn Pool.held_back(self, checkpoint_size: Size) -> Int {
 // Every change leaves this true, so that the next can compact the journal and remove a file.
 fn Pool.has_room_for_journal(self) -> Bool {
   free = @ledger.free_sectors()
-  free >= @worst_case(@catalog.checkpoint_size)
-    and free + @journal_sectors() >= @held_back(@catalog.checkpoint_size)
+  free >= @worst_case(@catalog.checkpoint_size())
+    and free + @journal_sectors() >= @held_back(@catalog.checkpoint_size())
 }
 
 fn Pool.worst_case(self, size: Size) -> Int { journal.worst_case(@label.geometry, size) }

@@ -1,4 +1,4 @@
-// The names and pieces of all the files, and the changes that can be made to them.
+// The names and pieces of all the files and snapshots, and the changes that can be made to them.
 //
 // On disk, the catalog is a series of changes that build it from nothing. Each is a byte for its
 // kind, and then its fields in order. Numbers are little-endian, and a name or a list follows its
@@ -8,6 +8,7 @@ import sorted { SortedMap }
 import ./array { Pointer }
 import ./errors { Error }
 import ./file { File, LiveStripe, Piece, bytes_in, end_of, fits, is_spliced, live_in, run_from }
+import ./history { History, Snapshot, Version, Versions }
 import ./layout { RecordSize }
 
 pub type Change =
@@ -16,6 +17,7 @@ pub type Change =
   | truncate(Text, Size)
   | rename(Text, Text)
   | remove(Text)
+  | take_snapshot(Text)
 
 pub spec fn Change.pieces(self) -> [Piece] {
   if self is :put(_, pieces) | :patch(_, _, pieces) { pieces } else { [] }
@@ -25,14 +27,15 @@ pub spec fn Change.has_no_gap(self) -> Bool {
   match self {
     :put(_, pieces) => run_from(pieces, 0)
     :patch(_, at, pieces) => run_from(pieces, at)
-    :truncate(_, _) | :rename(_, _) | :remove(_) => true
+    :truncate(_, _) | :rename(_, _) | :remove(_) | :take_snapshot(_) => true
   }
 }
 
 pub type Catalog {
   pub readonly files: SortedMap<Text, File> = SortedMap(),
-  // The size of what `checkpoint` would return.
-  pub readonly checkpoint_size: Size = 0,
+  pub readonly history: History = History.new(),
+  // The bytes that the live files take in a checkpoint.
+  files_size: Size = 0,
 }
   claim @files.is_valid()
 
@@ -57,6 +60,16 @@ pub spec fn Change.names(self, name: Str) -> Bool {
   match self {
     :put(own, _) | :patch(own, _, _) | :truncate(own, _) | :remove(own) => name == own
     :rename(from, to) => name == from or name == to
+    :take_snapshot(_) => false
+  }
+}
+
+// The live files that the change may alter.
+fn Change.file_names(self) -> List<Text> {
+  match self {
+    :put(name, _) | :patch(name, _, _) | :truncate(name, _) | :remove(name) => [name]
+    :rename(from, to) => [from, to]
+    :take_snapshot(_) => []
   }
 }
 
@@ -73,6 +86,7 @@ pub spec fn Catalog.follows(self, before: Catalog, change: Change) -> Bool {
       :rename(from, to) =>
         @files.get(to) == before.files.get(from) and (from == to or not @files.has(from))
       :remove(name) => not @files.has(name)
+      :take_snapshot(_) => true
     }
 }
 
@@ -111,6 +125,24 @@ pub fn Catalog.find(self, name: Str) -> read File fails Error {
   @files.get(name) else fail :not_found(name)
 }
 
+// Returns none if the snapshot has no such file.
+pub fn Catalog.file_in(self, snapshot: Str, name: Str) -> read File? fails Error {
+  @history.file_at(@history.position(snapshot), name, @files.get(name))
+}
+
+pub fn Catalog.names(self, prefix: Str) -> List<Text> {
+  sorted.with_prefix(@files.iter(), prefix).map((name, _) => name)
+}
+
+pub fn Catalog.names_in(self, snapshot: Str, prefix: Str) -> List<Text> fails Error {
+  at = @history.position(snapshot)
+  var names = @names(prefix) + @history.changed_since(at, prefix)
+  names.sort()
+  names.dedup()
+  names.retain(name => @history.file_at(at, name, @files.get(name)) is not none)
+  names
+}
+
 // Fails if a change can't be applied.
 pub fn Catalog.check(self, change: Change) fails Error {
   claim if succeeds { @reaches(change) }
@@ -119,11 +151,40 @@ pub fn Catalog.check(self, change: Change) fails Error {
     :put(_, _) => {}
     :patch(name, at, _) | :truncate(name, at) => if at > @find(name).size() { fail :past_end }
     :rename(name, _) | :remove(name) => _ = @find(name)
+    :take_snapshot(name) => if @history.has(name) { fail :snapshot_exists(name) }
   }
 }
 
-// Applies a change that has been checked, and returns the pieces that are no longer in use.
-pub fn Catalog.apply(edit self, take change: Change) -> List<Piece> {
+// What a change did to the pieces in use, apart from adding those that it wrote.
+pub data Turnover {
+  // The live files no longer have these.
+  dropped: List<Piece> = [],
+  // The history now has these, and no longer has those.
+  kept: List<Piece> = [],
+  released: List<Piece> = [],
+}
+
+// Applies a change that has been checked.
+pub fn Catalog.apply(edit self, take change: Change) -> Turnover {
+  var turnover = Turnover {}
+  if change is :take_snapshot(name) {
+    @history.push(Snapshot { name, earlier: Versions.new() })
+    return turnover
+  }
+
+  names = if @history.is_empty() { List<Text>() } else { change.file_names() }
+  for name in names { @history.keep(name, @files.get(name), edit turnover.kept) }
+  turnover.dropped = @change_files(change)
+  for name in names {
+    newest = @history.snapshots.size - 1
+    @history.forget_if_same(newest, name, @files.get(name), edit turnover.released)
+  }
+
+  turnover
+}
+
+// Returns the pieces that the live files no longer have.
+fn Catalog.change_files(edit self, take change: Change) -> List<Piece> {
   // Each byte that was in use or is new is then either in use or returned.
   claim if (old self).has_no_gap() and (old self).reaches(change) and change.has_no_gap() {
     @follows(old self, change) and @has_no_gap() and every stripe: Pointer? {
@@ -138,6 +199,7 @@ pub fn Catalog.apply(edit self, take change: Change) -> List<Piece> {
     :truncate(name, size) => @splice(name, size, Size.largest(), [])
     :rename(from, to) => @put(to, @remove(from))
     :remove(name) => @remove(name).pieces
+    :take_snapshot(_) => []
   }
 }
 
@@ -150,9 +212,9 @@ fn Catalog.put(edit self, take name: Text, take file: File) -> List<Piece> {
   }
 
   overhead = entry_overhead + name.size
-  @checkpoint_size += overhead + file.pieces.size * piece_size
+  @files_size += overhead + file.pieces.size * piece_size
   replaced = @files.put(name, file) else return []
-  @checkpoint_size -= overhead + replaced.pieces.size * piece_size
+  @files_size -= overhead + replaced.pieces.size * piece_size
   replaced.pieces
 }
 
@@ -164,7 +226,7 @@ fn Catalog.remove(edit self, name: Str) -> File {
   }
 
   file = @files.remove(name) else panic("the change was checked")
-  @checkpoint_size -= entry_overhead + name.size + file.pieces.size * piece_size
+  @files_size -= entry_size(name, file)
   file
 }
 
@@ -184,11 +246,11 @@ fn Catalog.splice(edit self, name: Str, from: Size, to: Size, pieces: [Piece]) -
   edit file = @files.get(name) else panic("the change was checked")
   before = file.pieces.size
   dropped = file.splice(from, to, pieces)
-  @checkpoint_size += (file.pieces.size - before) * piece_size
+  @files_size += (file.pieces.size - before) * piece_size
   dropped
 }
 
-// Each stripe of each file.
+// Each stripe of each live file.
 pub fn Catalog.stripes(self) -> List<LiveStripe> {
   claim every which: Pointer? { live_in(result, which) == @bytes_in(which) }
 
@@ -205,18 +267,43 @@ pub fn Catalog.stripes(self) -> List<LiveStripe> {
   stripes
 }
 
-// The shortest series of changes that builds this catalog.
+// The shortest series of entries that builds this catalog: the live files, and then each snapshot
+// with its versions.
 pub fn Catalog.checkpoint(self) -> List<u8> {
   var out = List<u8>()
-  out.reserve(@checkpoint_size)
+  out.reserve(@checkpoint_size())
   for entry in @files.iter() { encode_put(edit out, entry.key, entry.value.pieces) }
+  for snapshot in @history.snapshots {
+    encode_head(edit out, :saved_snapshot, snapshot.name)
+    encode_versions(edit out, snapshot.earlier)
+  }
+
   out
 }
 
-// The most that `checkpoint_size` can be after a change whose encoding has this size. A patch can
-// also split one piece in two.
-pub fn Catalog.checkpoint_size_after(self, change_size: Size) -> Size {
-  @checkpoint_size + change_size + piece_size
+pub fn Catalog.checkpoint_size(self) -> Size { @files_size + @history.size }
+
+// The most that `checkpoint_size` can be after a change whose encoding has this size.
+pub fn Catalog.checkpoint_size_after(self, change: Change, change_size: Size) -> Size {
+  size = @checkpoint_size()
+
+  // A patch can also split one piece in two.
+  grown = size + change_size + piece_size
+  if @history.is_empty() and change is not :remove(_) { return grown }
+  match change {
+    // A file that's replaced or removed only moves to the history, if it stays at all.
+    :put(name, _) => grown + entry_size(name, none)
+    :remove(_) => if @history.is_empty() { size - change_size } else { size }
+    :patch(name, _, _) | :truncate(name, _) => grown + @size_to_keep(name)
+    :rename(from, to) => grown + @size_to_keep(from) + entry_size(to, none)
+    :take_snapshot(_) => grown
+  }
+}
+
+// What the history would grow by, if a live file were to change.
+fn Catalog.size_to_keep(self, name: Str) -> Size {
+  newest = @history.snapshots.last() else return 0
+  if newest.earlier.by_name.has(name) { 0 } else { entry_size(name, @files.get(name)) }
 }
 
 // Builds the catalog from a series of changes, and also returns the stripes that the last one
@@ -228,7 +315,15 @@ pub fn Catalog.replay(changes: [u8]) -> (Catalog, List<Pointer>)? {
   while not input.is_at_end() {
     decreases input.remaining()
 
-    change = decode(edit input) catch _ { return none }
+    kind = decode_kind(edit input) catch _ { return none }
+    if kind is :saved_snapshot {
+      snapshot = decode_snapshot(edit input) catch _ { return none }
+      if catalog.history.has(snapshot.name) { return none }
+      catalog.history.push(snapshot)
+      continue
+    }
+
+    change = decode(edit input, kind) catch _ { return none }
     catalog.check(change) catch _ { return none }
     if input.is_at_end() and change is :put(_, pieces) | :patch(_, _, pieces) {
       added = File { pieces }.stripes().map(stripe => stripe.pointer)
@@ -244,12 +339,20 @@ pub const pointer_size = 20
 const piece_size = 8 + pointer_size
 const entry_overhead = 1 + 8 + 8  // The kind, and the lengths of the name and the pieces.
 
+// The bytes of an entry that puts a file, or that removes it if there's none.
+pub fn entry_size(name: Str, file: read File?) -> Size {
+  found = file else return 1 + 8 + name.size
+  entry_overhead + name.size + found.pieces.size * piece_size
+}
+
 table Kind {
   put
   patch
   truncate
   rename
   remove
+  take_snapshot
+  saved_snapshot  // Only a checkpoint has these.
 }
 
 pub fn Change.encode(self) -> List<u8> {
@@ -270,6 +373,7 @@ pub fn Change.encode(self) -> List<u8> {
       encode_name(edit out, to)
     }
     :remove(name) => encode_head(edit out, :remove, name)
+    :take_snapshot(name) => encode_head(edit out, :take_snapshot, name)
   }
 
   out
@@ -278,6 +382,18 @@ pub fn Change.encode(self) -> List<u8> {
 fn encode_put(edit out: List<u8>, name: Str, pieces: [Piece]) {
   encode_head(edit out, :put, name)
   encode_pieces(edit out, pieces)
+}
+
+// A version takes just the room that it would as a live file, so that a removal needs none.
+fn encode_versions(edit out: List<u8>, versions: Versions) {
+  out.put_le64(u64(versions.by_name.size))
+  for (name, version) in versions.by_name.pairs() {
+    if version.file is some(file) {
+      encode_put(edit out, name, file.pieces)
+    } else {
+      encode_head(edit out, :remove, name)
+    }
+  }
 }
 
 fn encode_head(edit out: List<u8>, kind: Kind, name: Str) {
@@ -309,10 +425,11 @@ pub fn encode_pointer(edit out: List<u8>, pointer: Pointer?) {
 
 pub data Malformed {}
 
-fn decode(edit input: Cursor) -> Change {
+fn decode_kind(edit input: Cursor) -> Kind { Kind.all.get(input.u8()) else fail Malformed {} }
+
+fn decode(edit input: Cursor, kind: Kind) -> Change {
   claim if succeeds { result.has_no_gap() }
 
-  kind = Kind.all.get(input.u8()) else fail Malformed {}
   name = decode_name(edit input)
   match kind {
     :put => :put(name, decode_pieces(edit input, 0))
@@ -323,7 +440,28 @@ fn decode(edit input: Cursor) -> Change {
     :truncate => :truncate(name, decode_size(edit input))
     :rename => :rename(name, decode_name(edit input))
     :remove => :remove(name)
+    :take_snapshot => :take_snapshot(name)
+    :saved_snapshot => fail Malformed {}
   }
+}
+
+fn decode_snapshot(edit input: Cursor) -> Snapshot {
+  Snapshot { name: decode_name(edit input), earlier: decode_versions(edit input) }
+}
+
+fn decode_versions(edit input: Cursor) -> Versions {
+  var versions = Versions.new()
+  for _ in 0..decode_size(edit input) {
+    kind = decode_kind(edit input)
+    name = decode_name(edit input)
+    match kind {
+      :put => versions.put(name, Version { file: File { pieces: decode_pieces(edit input, 0) } })
+      :remove => versions.put(name, Version { file: none })
+      else => fail Malformed {}
+    }
+  }
+
+  versions
 }
 
 pub fn decode_size(edit input: Cursor) -> Size { Size.of(input.le64()) else fail Malformed {} }

@@ -8,6 +8,7 @@ type Step =
   | truncate(Name, Offset)
   | rename(Name, Name)
   | remove(Name)
+  | take_snapshot(Name)
 
 fn pieces_from(from: Size, sizes: [Length]) -> List<Piece> {
   var pieces = List<Piece>(), offset = from
@@ -26,6 +27,7 @@ fn change_for(step: Step) -> Change {
     :truncate(name, size) => :truncate(name.name, size)
     :rename(from, to) => :rename(from.name, to.name)
     :remove(name) => :remove(name.name)
+    :take_snapshot(name) => :take_snapshot(name.name)
   }
 }
 
@@ -33,6 +35,8 @@ fn Catalog.equals(self, other: Catalog?) -> Bool {
   other is some(found)
     and found.files.keys() == @files.keys()
     and found.files.values() == @files.values()
+    and found.checkpoint() == @checkpoint()
+    and found.checkpoint_size() == @checkpoint_size()
 }
 
 test "a catalog comes back from its changes, and from its checkpoint" (steps: List<Step>) {
@@ -41,13 +45,46 @@ test "a catalog comes back from its changes, and from its checkpoint" (steps: Li
     change = change_for(step)
     catalog.check(change) catch _ { continue }
     changes.extend(change.encode())
-    bound = catalog.checkpoint_size_after(change.encode().size)
+    bound = catalog.checkpoint_size_after(change, change.encode().size)
     _ = catalog.apply(change)
-    expect catalog.checkpoint().size == catalog.checkpoint_size and catalog.checkpoint_size <= bound
+    expect catalog.checkpoint().size == catalog.checkpoint_size()
+    expect catalog.checkpoint_size() <= bound
   }
 
   expect catalog.equals(Catalog.replay(changes)?.0)
   expect catalog.equals(Catalog.replay(catalog.checkpoint())?.0)
+}
+
+type Files = Map<Text, File>
+
+fn Catalog.live_files(self) -> Files { Map.of(@names(""), name => (name, copy @find(name))) }
+
+fn Catalog.files_in(self, snapshot: Str) -> Files {
+  Map.of(@names_in(snapshot, ""), name => {
+    (name, copy (@file_in(snapshot, name) else panic("it was listed")))
+  })
+}
+
+fn differences(left: Files, right: Files) -> List<Text> {
+  Name.all.map(name => Text(name.name)).filter(name => left.get(name) != right.get(name))
+}
+
+test "each snapshot is like a copy of the files, but holds only what differs from the next" (
+  steps: List<Step>,
+) {
+  var catalog = Catalog.new(), copies = List<(Text, Files)>()
+  for step in steps {
+    change = change_for(step)
+    catalog.check(change) catch _ { continue }
+    if change is :take_snapshot(name) { copies.push((name, catalog.live_files())) }
+    _ = catalog.apply(change)
+    expect catalog.history.snapshots.size == copies.size
+    for at, (name, files) in copies {
+      expect catalog.files_in(name) == files
+      next = copies.get(at + 1)?.1 else catalog.live_files()
+      expect catalog.history.snapshots[at].earlier.by_name.keys() == differences(files, next)
+    }
+  }
 }
 
 test "a change needs its file, and can't leave a gap in it" {
@@ -63,11 +100,13 @@ test "damaged changes never cause a panic" {
   steps: List<Step> = [
     :put(:a, [5, 3]),
     :patch(:a, 2, [1]),
+    :take_snapshot(:a),
     :truncate(:a, 7),
     :rename(:a, :bb),
     :remove(:bb),
   ]
-  changes = steps.flat_map(step => change_for(step).encode())
+  var changes = steps.flat_map(step => change_for(step).encode())
+  if each(false, true) { changes = (try Catalog.replay(changes)).0.checkpoint() }
   expect Catalog.replay(changes[..changes.size - 1]) is none
   for at in 0..changes.size {
     for bits in [u8(0x01), 0x80, 0xff] {

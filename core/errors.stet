@@ -3,6 +3,10 @@
 pub type Error =
   // No file has this name.
   | not_found(Text)
+  // No snapshot has this name.
+  | no_snapshot(Text)
+  // A snapshot already has this name.
+  | snapshot_exists(Text)
   // The offset is beyond the end of the file.
   | past_end
   // There isn't room. No file has changed.
@@ -32,6 +36,8 @@ Error is Shown {
   fn text(self) -> Text {
     match self {
       :not_found(name) => "there's no file named {name}"
+      :no_snapshot(name) => "there's no snapshot named {name}"
+      :snapshot_exists(name) => "there's already a snapshot named {name}"
       :past_end => "that's beyond the end of the file"
       :full => "the pool is full"
       :damaged(names) => "too damaged to recover: {names.join(", ")}"

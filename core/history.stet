@@ -1,0 +1,105 @@
+// The snapshots. Each has only the files that differ from the next one's, and the newest has only
+// those that differ from the live files. So a new snapshot is empty, and a file that's removed just
+// moves from the live files to the newest snapshot, which takes no more room.
+import sorted { SortedMap }
+import ./catalog { entry_size }
+import ./errors { Error }
+import ./file { File, Piece }
+
+// What a name stood for at some time, which may be no file.
+pub data Version { file: File? }
+
+pub type Versions { pub readonly by_name: SortedMap<Text, Version> = SortedMap() }
+
+pub fn Versions.new() -> Versions { Versions {} }
+
+pub fn Versions.put(edit self, take name: Text, take version: Version) {
+  _ = @by_name.put(name, version)
+}
+
+pub data Snapshot { name: Text, earlier: Versions }
+
+pub type History {
+  // The oldest is first.
+  pub readonly snapshots: List<Snapshot> = [],
+  // The bytes that they take in a checkpoint.
+  pub readonly size: Size = 0,
+}
+
+pub fn History.new() -> History { History {} }
+
+pub fn History.is_empty(self) -> Bool { @snapshots.is_empty() }
+
+pub fn History.has(self, snapshot: Str) -> Bool { @snapshots.any(each => each.name == snapshot) }
+
+pub fn History.position(self, snapshot: Str) -> Size fails Error {
+  @snapshots.find_where(each => each.name == snapshot) else fail :no_snapshot(snapshot)
+}
+
+pub fn History.push(edit self, take snapshot: Snapshot) {
+  @size += entry_size(snapshot.name, File {})
+  for (name, version) in snapshot.earlier.by_name.pairs() {
+    @size += entry_size(name, version.file)
+  }
+
+  @snapshots.push(snapshot)
+}
+
+// The file that a name stands for in the snapshot at a position, given the live one.
+pub fn History.file_at(self, at: Size, name: Str, live: read File?) -> read File? {
+  for snapshot in @snapshots[at..] {
+    if snapshot.earlier.by_name.get(name) is some(version) { return version.file }
+  }
+
+  live
+}
+
+// The names under a prefix that have changed since the snapshot at a position, in order. Some may
+// have changed back.
+pub fn History.changed_since(self, at: Size, prefix: Str) -> List<Text> {
+  var names = List<Text>()
+  for snapshot in @snapshots[at..] {
+    names.append(sorted.with_prefix(snapshot.earlier.by_name.iter(), prefix).map((name, _) => name))
+  }
+
+  names.sort()
+  names.dedup()
+  names
+}
+
+// Call this before a live file changes. It adds any pieces that it keeps to `kept`.
+pub fn History.keep(edit self, name: Str, live: read File?, edit kept: List<Piece>) {
+  edit newest = @snapshots.last() else return
+  if newest.earlier.by_name.has(name) { return }
+  newest.earlier.put(name, Version { file: live })
+  @size += entry_size(name, live)
+  if live is some(file) { kept.extend(file.pieces) }
+}
+
+// Forgets a snapshot's version of a file if the next has the same, and adds its pieces to
+// `released`. So a file that comes and goes between two snapshots leaves nothing behind.
+pub fn History.forget_if_same(
+  edit self,
+  at: Size,
+  name: Str,
+  live: read File?,
+  edit released: List<Piece>,
+) {
+  version = @snapshots[at].earlier.by_name.get(name) else return
+  if version.file != @file_at(at + 1, name, live) { return }
+  @size -= entry_size(name, version.file)
+  if version.file is some(file) { released.extend(file.pieces) }
+  _ = @snapshots[at].earlier.by_name.remove(name)
+}
+
+// The pieces of every version.
+pub fn History.pieces(self) -> List<Piece> {
+  var pieces = List<Piece>()
+  for snapshot in @snapshots {
+    for entry in snapshot.earlier.by_name.iter() {
+      if entry.value.file is some(file) { pieces.extend(file.pieces) }
+    }
+  }
+
+  pieces
+}
