@@ -10,7 +10,7 @@ import ./core/catalog { Catalog, Change }
 import ./core/contents { have_written, read_range, stores, would_store }
 import ./core/disk as simulated
 import ./core/errors
-import ./core/file { File, Piece, bytes_in, end_of, run_from }
+import ./core/file { File, LiveStripe, Piece, bytes_in, end_of, run_from }
 import ./core/journal { Journal }
 import ./core/label { Label, Laggard }
 import ./core/layout { DiskCount, Geometry, allocation_unit }
@@ -21,8 +21,10 @@ pub type State = simulated.State
 pub type Disk = simulated.Disk
 pub type Error = errors.Error
 pub type Health = array.Health
+pub type Losses = errors.Losses
 pub type RecordSize = layout.RecordSize
 pub type SectorSize = layout.SectorSize
+pub type SnapshotFile = errors.SnapshotFile
 pub type Usage = layout.Usage
 
 pub const default_record_size = 128 * 1024
@@ -177,7 +179,7 @@ fn Pool.load(edit self, laggards: [Laggard]) fails Error {
   }
 
   (catalog, added) = Catalog.replay(changes) else fail :damaged_catalog
-  @ledger = Ledger.of(@label.geometry, loaded.blocks, catalog.stripes()) else fail :damaged_catalog
+  @ledger = ledger_for(@label.geometry, loaded.blocks, catalog) else fail :damaged_catalog
   @journal = loaded
   @catalog = catalog
   if not @has_room_for_journal() { fail :damaged_catalog }
@@ -189,6 +191,18 @@ fn Pool.load(edit self, laggards: [Laggard]) fails Error {
   for block in @journal.blocks {
     _ = @array.read(block, :data_only, _ => {})
   }
+}
+
+// Returns none if the stripes can't all exist.
+fn ledger_for(geometry: Geometry, blocks: [Pointer], catalog: Catalog) -> Ledger? {
+  // Every piece is counted as live at first, and then the history's are moved over.
+  kept = catalog.history.pieces()
+  var stripes = catalog.stripes()
+  stripes.append(kept.map(piece => LiveStripe { pointer: piece.pointer, live_bytes: piece.size }))
+  var made = try Ledger.of(geometry, blocks, file.merged(stripes))
+  made.share(:kept, kept)
+  made.drop(:live, kept)
+  made
 }
 
 // Mends whatever the laggards may have missed, before they get labels that hide it. Calling them
@@ -289,16 +303,18 @@ pub fn Pool.read_at(edit self, name: Str, offset: Size, edit into: [u8]) -> Size
   }
 
   @unplug_misfits()
-  found = @catalog.find(name)
+  read_part(edit @array, @catalog.find(name), offset, edit into) else fail :damaged([name])
+}
+
+// Returns how many bytes it read, or none if they're lost even though every disk is online.
+fn read_part(edit disks: Array, found: File, offset: Size, edit into: [u8]) -> Size? fails Error {
   if offset > found.size() { fail :past_end }
   size = min(into.size, found.size() - offset)
-  if not read_range(edit @array, found, offset, edit into[..size]) {
-    // The file may only need a disk to be plugged back in.
-    require_all_online(@array.members)
-    fail :damaged([name])
-  }
+  if read_range(edit disks, found, offset, edit into[..size]) { return size }
 
-  size
+  // The file may only need a disk to be plugged back in.
+  require_all_online(disks.members)
+  none
 }
 
 // Creates a file, or replaces all of its contents.
@@ -383,6 +399,46 @@ pub fn Pool.remove(edit self, name: Str) fails Error {
   @change_catalog(:remove(name))
 }
 
+// Keeps a view of all the files as they are now, under a name that no other snapshot has.
+pub fn Pool.take_snapshot(edit self, snapshot: Str) fails Error {
+  claim simulated.Disk.read never called
+  claim never uses simulated.Disk.write except [Array.write, Label.write_to]
+  claim if succeeds { @lacks_one_disk_at_most() }
+  claim @keeps_files(old self, [])
+
+  @change_catalog(:take_snapshot(snapshot))
+}
+
+// The names of the snapshots, oldest first.
+pub fn Pool.snapshots(self) -> List<Text> { @catalog.history.snapshots.map(each => each.name) }
+
+// Like `names`, in a snapshot.
+pub fn Pool.names_in(self, snapshot: Str, prefix: Str = "") -> List<Text> fails Error {
+  @catalog.names_in(snapshot, prefix)
+}
+
+// Like `size_of`, in a snapshot.
+pub fn Pool.size_in(self, snapshot: Str, name: Str) -> Size? fails Error {
+  @catalog.file_in(snapshot, name)?.size()
+}
+
+// Like `read`, in a snapshot.
+pub fn Pool.read_in(edit self, snapshot: Str, name: Str) -> List<u8> fails Error {
+  var contents = List.filled(@catalog.find_in(snapshot, name).size(), u8(0))
+  _ = @read_at_in(snapshot, name, 0, edit contents)
+  contents
+}
+
+// Like `read_at`, in a snapshot.
+pub fn Pool.read_at_in(edit self, snapshot: Str, name: Str, offset: Size, edit into: [u8]) -> Size
+    fails Error {
+  claim never uses simulated.Disk.write except [array.repair_column]
+
+  @unplug_misfits()
+  read_part(edit @array, @catalog.find_in(snapshot, name), offset, edit into)
+    else fail :damaged_in_snapshots(Losses { in_snapshots: [SnapshotFile { snapshot, name }] })
+}
+
 fn Pool.change_catalog(edit self, take change: Change) fails Error {
   proved require change.pieces().is_empty()
 
@@ -401,11 +457,13 @@ fn Pool.change_catalog(edit self, take change: Change) fails Error {
 // Where the disks' bytes are. The fields from `files` to `free` add up to `total`.
 pub data Space {
   total: Int,
-  // The files' stripes. Their data is the sum of the files' sizes.
+  // The live files' stripes. Their data is the sum of the files' sizes.
   files: Usage,
   // Bytes that were written over or cut off, in stripes that are still partly in use. Writing the
   // file again frees them.
   overwritten: Int,
+  // The stripes that only snapshots use, each counted once and whole.
+  snapshots: Usage = Usage {},
   // The stripes that hold names and pointers.
   catalog: Usage,
   labels: Int,
@@ -425,6 +483,7 @@ pub fn Pool.space(self) -> Space {
   claim result.total
     == sum_of(result.files)
       + result.overwritten
+      + sum_of(result.snapshots)
       + sum_of(result.catalog)
       + result.labels
       + result.unusable
@@ -464,10 +523,12 @@ pub fn Pool.space(self) -> Space {
   geometry = @label.geometry
   sector = geometry.sector_size
   free = @ledger.free_sectors()
+  live = @ledger.held.minus(@ledger.snapshots)
   Space {
     total: geometry.disks * geometry.sectors_per_disk * sector,
-    files: Usage { ..@ledger.held, data: @ledger.live_size },
-    overwritten: @ledger.held.data - @ledger.live_size,
+    files: Usage { ..live, data: @ledger.live_size },
+    overwritten: live.data - @ledger.live_size,
+    snapshots: @ledger.snapshots,
     catalog: @journal.usage,
     labels: geometry.disks * sector,
     unusable: (geometry.disks * (geometry.sectors_per_disk - 1) - geometry.capacity()) * sector,
@@ -841,7 +902,11 @@ fn Pool.commit(edit self, take change: Change) fails Error {
     fail e
   }
 
-  @ledger.drop(:live, @catalog.apply(change).dropped)
+  // What's gained comes first, so that no stripe is freed as it passes from one user to another.
+  turnover = @catalog.apply(change)
+  @ledger.share(:kept, turnover.kept)
+  @ledger.drop(:live, turnover.dropped)
+  @ledger.drop(:kept, turnover.released)
 }
 
 fn Pool.record(edit self, change: Change) fails Error {

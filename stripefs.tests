@@ -19,8 +19,14 @@ fn Pool.with_entry(take self, entry: [u8]) -> List<Disk> {
 
 test "a catalog that no pool would write is refused" {
   pool = pool_with_a_file()
+  piece = pool.catalog.find("text").pieces[0]
   forged = each(
-    Change.put("shares a stripe", pool.catalog.find("text").pieces),
+    Change.put("overlaps a stripe", [
+      Piece { ..piece, pointer: Pointer { ..piece.pointer, size: 9 } },
+    ]),
+    Change.put("is at a stripe's place", [
+      Piece { ..piece, pointer: Pointer { ..piece.pointer, checksum: 0 } },
+    ]),
     Change.put("leaves no room for the journal".repeat(150), []),
     Change.remove("isn't there"),
   )
@@ -67,6 +73,9 @@ test "nor on one that goes offline, and so keeps another pool's label" {
 }
 
 expect "{Error.damaged(["a", "b"])}" == "too damaged to recover: a, b"
+
+expect "{Error.damaged_in_snapshots(Losses { files: ["a"], in_snapshots: [SnapshotFile { snapshot: "mon", name: "b" }] })}"
+  == "too damaged to recover: a, b in the snapshot mon"
 
 fn disks_after_open(take disks: List<Disk>) -> List<Disk> {
   pool = Pool.open(edit disks) catch :interrupted { return disks }

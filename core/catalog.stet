@@ -130,6 +130,10 @@ pub fn Catalog.file_in(self, snapshot: Str, name: Str) -> read File? fails Error
   @history.file_at(@history.position(snapshot), name, @files.get(name))
 }
 
+pub fn Catalog.find_in(self, snapshot: Str, name: Str) -> read File fails Error {
+  @file_in(snapshot, name) else fail :not_found(name)
+}
+
 pub fn Catalog.names(self, prefix: Str) -> List<Text> {
   sorted.with_prefix(@files.iter(), prefix).map((name, _) => name)
 }

@@ -60,9 +60,7 @@ type Files = Map<Text, File>
 fn Catalog.live_files(self) -> Files { Map.of(@names(""), name => (name, copy @find(name))) }
 
 fn Catalog.files_in(self, snapshot: Str) -> Files {
-  Map.of(@names_in(snapshot, ""), name => {
-    (name, copy (@file_in(snapshot, name) else panic("it was listed")))
-  })
+  Map.of(@names_in(snapshot, ""), name => (name, copy @find_in(snapshot, name)))
 }
 
 fn differences(left: Files, right: Files) -> List<Text> {

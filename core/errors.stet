@@ -1,5 +1,10 @@
 // Why a call was refused.
 
+pub data SnapshotFile { snapshot: Text, name: Text }
+
+// The live files and the snapshots' files that have more damage than parity can undo.
+pub data Losses { files: List<Text> = [], in_snapshots: List<SnapshotFile> = [] }
+
 pub type Error =
   // No file has this name.
   | not_found(Text)
@@ -11,8 +16,10 @@ pub type Error =
   | past_end
   // There isn't room. No file has changed.
   | full
-  // These files have more damage than parity can undo, though every disk is online.
+  // These live files have more damage than parity can undo, though every disk is online.
   | damaged(List<Text>)
+  // Like `damaged`, when at least one of the files is a snapshot's.
+  | damaged_in_snapshots(Losses)
   // The list of files has more damage than parity can undo.
   | damaged_catalog
   // The disk at this position is offline, and the pool can't do this without it. No file has
@@ -41,6 +48,10 @@ Error is Shown {
       :past_end => "that's beyond the end of the file"
       :full => "the pool is full"
       :damaged(names) => "too damaged to recover: {names.join(", ")}"
+      :damaged_in_snapshots(lost) => {
+        kept = lost.in_snapshots.map(file => "{file.name} in the snapshot {file.snapshot}")
+        "too damaged to recover: {(lost.files + kept).join(", ")}"
+      }
       :damaged_catalog => "the list of files is too damaged to recover"
       :offline(at) => "disk {at} is offline, and the pool can't do this without it"
       :still_needed(at) => "disk {at} is needed until the other disks have been rebuilt"

@@ -184,7 +184,7 @@ pub spec fn fits(file: [Piece], from: Int, to: Int, pieces: [Piece]) -> Bool {
     and (to == end_of(pieces, pieces.size, from) or (pieces.is_empty() and to >= size))
 }
 
-// A stripe, and how many bytes of its record are still part of the file.
+// A stripe, and how many bytes one or more files have in it.
 pub data LiveStripe { pointer: Pointer, live_bytes: Size } where live_bytes > 0
 
 pub spec fn live_in(stripes: [LiveStripe], which: Pointer?) -> Int {
@@ -223,4 +223,20 @@ pub fn File.stripes(self) -> List<LiveStripe> {
   }
 
   stripes
+}
+
+// Each of these stripes once, with all the bytes that they have in it.
+pub fn merged(take stripes: List<LiveStripe>) -> List<LiveStripe> {
+  stripes.sort_by_int(stripe => stripe.pointer.start)
+  var distinct = List<LiveStripe>()
+  distinct.reserve(stripes.size)
+  for stripe in stripes {
+    if edit distinct.last() is some(last) and last.pointer == stripe.pointer {
+      last.live_bytes += stripe.live_bytes
+    } else {
+      distinct.push(stripe)
+    }
+  }
+
+  distinct
 }

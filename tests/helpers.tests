@@ -32,6 +32,24 @@ pub fn contents_of(edit pool: Pool) -> Map<Text, List<u8>> {
   files
 }
 
+pub fn contents_in(edit pool: Pool, snapshot: Str) -> Map<Text, List<u8>> {
+  var files = Map<Text, List<u8>>()
+  for name in pool.names_in(snapshot) { files[name] = pool.read_in(snapshot, name) }
+  files
+}
+
+// Expects a snapshot to have these files with each disk missing in turn, both at once and after
+// opening the pool again.
+pub fn expect_snapshot_survives_any_loss(pool: Pool, snapshot: Str, files: Map<Text, List<u8>>) {
+  for lost in 0..pool.disk_count() {
+    var degraded = copy pool
+    degraded.disk(lost).unplug()
+    expect contents_in(edit degraded, snapshot) == files
+    degraded = opened(degraded.close())
+    expect contents_in(edit degraded, snapshot) == files
+  }
+}
+
 pub fn sectors_read(pool: Pool) -> Int { pool.close().sum(disk => disk.sectors_read) }
 pub fn sectors_written(pool: Pool) -> Int { pool.close().sum(disk => disk.sectors_written) }
 
@@ -55,7 +73,7 @@ pub fn expect_whole(pool: Pool) {
 
 pub fn accounts_for_every_byte(pool: Pool) -> Bool {
   space = pool.space()
-  used = space.files.total() + space.overwritten + space.catalog.total()
+  used = space.files.total() + space.overwritten + space.snapshots.total() + space.catalog.total()
   used + space.labels + space.unusable + space.free == space.total
     and 0 <= space.available <= space.free + space.catalog.total()
 }

@@ -1,0 +1,86 @@
+import stripefs { Disk, Pool, Usage }
+import ./helpers { accounts_for_every_byte, contents_in, expect_snapshot_survives_any_loss }
+import ./helpers { formatted, noise, opened, photo, pool_with_photo, sectors_read, sectors_written }
+
+// An inn's photograph and description, and a snapshot of them.
+pub fn inn() -> Pool {
+  var pool = formatted(List.filled(5, Disk.new(400)))
+  pool.write("inn/photo", photo())
+  pool.write("inn/text", noise(300))
+  pool.take_snapshot("mon")
+  pool
+}
+
+pub fn inn_files() -> Map<Text, List<u8>> {
+  Map.of_pairs([("inn/photo", photo()), ("inn/text", noise(300))])
+}
+
+fn usage(data: Int, parity: Int, padding: Int) -> Usage { Usage { data, parity, padding } }
+
+// The report has to be the same when it's worked out from the disks.
+fn expect_space(pool: Pool, files: Usage, overwritten: Int, snapshots: Usage) {
+  space = pool.space()
+  expect (space.files, space.overwritten, space.snapshots) == (files, overwritten, snapshots)
+  expect accounts_for_every_byte(pool) and opened(pool.close()).space() == space
+}
+
+test "a snapshot needs a name that no other has, and is listed by its age" {
+  var pool = inn()
+  expect_space(pool, usage(100_300, 25_600, 1076), 0, Usage {})
+  expect pool.take_snapshot("mon") fails :snapshot_exists("mon")
+  pool.write("mon", "A file can have a snapshot's name")
+  for name in ["a", "", "inn/text"] { pool.take_snapshot(name) }
+  expect pool.snapshots() == ["mon", "a", "", "inn/text"]
+  expect opened(pool.close()).snapshots() == pool.snapshots()
+}
+
+test "a missing snapshot isn't a missing file" {
+  var pool = inn(), buffer = [u8(0); 10]
+  expect pool.read_in("tue", "inn/text") fails :no_snapshot("tue")
+  expect pool.read_at_in("tue", "inn/text", 0, edit buffer) fails :no_snapshot("tue")
+  expect pool.names_in("tue") fails :no_snapshot("tue")
+  expect pool.size_in("tue", "inn/text") fails :no_snapshot("tue")
+  expect pool.read_in("mon", "inn/menu") fails :not_found("inn/menu")
+  expect pool.size_in("mon", "inn/menu") is none
+}
+
+test "a snapshot keeps a file that's overwritten and then removed" {
+  var pool = inn()
+  pool.write_at("inn/photo", 0, noise(300, seed: 1))
+  expect_space(pool, usage(100_300, 26_112, 1288), 300, Usage {})
+  pool.remove("inn/photo")
+  expect_space(pool, usage(300, 512, 212), 0, usage(100_000, 25_088, 864))
+  expect_snapshot_survives_any_loss(pool, "mon", inn_files())
+}
+
+test "a snapshot's files are listed, measured and read in part, as live ones are" {
+  var pool = inn(), buffer = [u8(0); 100]
+  pool.rename("inn/photo", "inn/old")
+  pool.write("spa/text", "Sauna")
+  pool.take_snapshot("tue")
+  pool.truncate("inn/text", 5)
+  expect pool.names_in("mon") == ["inn/photo", "inn/text"]
+  expect pool.names_in("mon", "inn/p") == ["inn/photo"] and pool.names_in("mon", "s").is_empty()
+  expect pool.names_in("tue", "inn/") == ["inn/old", "inn/text"]
+  expect pool.size_in("mon", "inn/text") == 300 and pool.size_in("mon", "spa/text") is none
+  expect pool.read_at_in("mon", "inn/text", 250, edit buffer) == 50
+    and buffer[..50] == noise(300)[250..]
+  expect pool.read_at_in("mon", "inn/text", 300, edit buffer) == 0
+  expect pool.read_at_in("mon", "inn/text", 301, edit buffer) fails :past_end
+}
+
+test "taking a snapshot reads nothing, and writes one entry and the labels" {
+  var pool = pool_with_photo()
+  before = sectors_written(pool)
+  pool.take_snapshot("mon")
+  expect sectors_read(pool) == 0 and sectors_written(pool) == before + 2 + 5
+}
+
+test "reading a snapshot repairs a disk that lies" {
+  var pool = inn()
+  pool.remove("inn/photo")
+  pool.disk(2).corrupt(600)
+  expect contents_in(edit pool, "mon") == inn_files()
+  expect pool.health(2).checksum_errors == 1 and pool.health(2).repairs == 1
+  expect_snapshot_survives_any_loss(pool, "mon", inn_files())
+}
