@@ -10,7 +10,7 @@ import ./core/catalog { Catalog, Change }
 import ./core/contents { have_written, read_range, stores, would_store }
 import ./core/disk as simulated
 import ./core/errors
-import ./core/file { File, LiveStripe, Piece, bytes_in, end_of, run_from }
+import ./core/file { File, Piece, bytes_in, end_of, run_from }
 import ./core/journal { Journal }
 import ./core/label { Label, Laggard }
 import ./core/layout { DiskCount, Geometry, allocation_unit }
@@ -198,7 +198,7 @@ fn ledger_for(geometry: Geometry, blocks: [Pointer], catalog: Catalog) -> Ledger
   // Every piece is counted as live at first, and then the history's are moved over.
   kept = catalog.history.pieces()
   var stripes = catalog.stripes()
-  stripes.append(kept.map(piece => LiveStripe { pointer: piece.pointer, live_bytes: piece.size }))
+  stripes.append(kept.map(piece => piece.stripe()))
   var made = try Ledger.of(geometry, blocks, file.merged(stripes))
   made.share(:kept, kept)
   made.drop(:live, kept)
@@ -388,7 +388,7 @@ pub fn Pool.rename(edit self, from: Str, to: Str) fails Error {
   @change_catalog(:rename(from, to))
 }
 
-// This works however full the pool is.
+// This works however full the pool is, even if a snapshot keeps the file's stripes.
 pub fn Pool.remove(edit self, name: Str) fails Error {
   claim simulated.Disk.read never called
   claim never uses simulated.Disk.write except [Array.write, Label.write_to]
@@ -407,6 +407,25 @@ pub fn Pool.take_snapshot(edit self, snapshot: Str) fails Error {
   claim @keeps_files(old self, [])
 
   @change_catalog(:take_snapshot(snapshot))
+}
+
+// Frees the stripes that nothing else uses. This works however full the pool is.
+pub fn Pool.delete_snapshot(edit self, snapshot: Str) fails Error {
+  claim simulated.Disk.read never called
+  claim never uses simulated.Disk.write except [Array.write, Label.write_to]
+  claim if succeeds { @lacks_one_disk_at_most() }
+  claim @keeps_files(old self, [])
+
+  @change_catalog(:delete_snapshot(snapshot))
+}
+
+// The bytes of `Space.snapshots` that deleting just this snapshot would free, with their parity and
+// padding.
+pub fn Pool.freed_by_deleting(self, snapshot: Str) -> Int fails Error {
+  pieces = @catalog.history.pieces_new_in(@catalog.history.position(snapshot))
+  file.merged(pieces.map(piece => piece.stripe()))
+    .filter(stripe => not @ledger.has_other_users(stripe))
+    .sum(stripe => @label.geometry.usage(stripe.pointer.size).total())
 }
 
 // The names of the snapshots, oldest first.
@@ -926,7 +945,7 @@ fn Pool.record(edit self, change: Change) fails Error {
 }
 
 fn Pool.require_room(self, change: Change, entry_size: Size) fails Error {
-  if change is :remove(_) { return }
+  if change is :remove(_) | :delete_snapshot(_) { return }
   needed = @held_back(@catalog.checkpoint_size_after(change, entry_size)) + @worst_case(entry_size)
   if needed > @ledger.free_sectors() + @journal_sectors() { fail :full }
 }

@@ -18,6 +18,7 @@ pub type Change =
   | rename(Text, Text)
   | remove(Text)
   | take_snapshot(Text)
+  | delete_snapshot(Text)
 
 pub spec fn Change.pieces(self) -> [Piece] {
   if self is :put(_, pieces) | :patch(_, _, pieces) { pieces } else { [] }
@@ -27,7 +28,7 @@ pub spec fn Change.has_no_gap(self) -> Bool {
   match self {
     :put(_, pieces) => run_from(pieces, 0)
     :patch(_, at, pieces) => run_from(pieces, at)
-    :truncate(_, _) | :rename(_, _) | :remove(_) | :take_snapshot(_) => true
+    :truncate(_, _) | :rename(_, _) | :remove(_) | :take_snapshot(_) | :delete_snapshot(_) => true
   }
 }
 
@@ -60,7 +61,7 @@ pub spec fn Change.names(self, name: Str) -> Bool {
   match self {
     :put(own, _) | :patch(own, _, _) | :truncate(own, _) | :remove(own) => name == own
     :rename(from, to) => name == from or name == to
-    :take_snapshot(_) => false
+    :take_snapshot(_) | :delete_snapshot(_) => false
   }
 }
 
@@ -69,7 +70,7 @@ fn Change.file_names(self) -> List<Text> {
   match self {
     :put(name, _) | :patch(name, _, _) | :truncate(name, _) | :remove(name) => [name]
     :rename(from, to) => [from, to]
-    :take_snapshot(_) => []
+    :take_snapshot(_) | :delete_snapshot(_) => []
   }
 }
 
@@ -86,7 +87,7 @@ pub spec fn Catalog.follows(self, before: Catalog, change: Change) -> Bool {
       :rename(from, to) =>
         @files.get(to) == before.files.get(from) and (from == to or not @files.has(from))
       :remove(name) => not @files.has(name)
-      :take_snapshot(_) => true
+      :take_snapshot(_) | :delete_snapshot(_) => true
     }
 }
 
@@ -156,6 +157,7 @@ pub fn Catalog.check(self, change: Change) fails Error {
     :patch(name, at, _) | :truncate(name, at) => if at > @find(name).size() { fail :past_end }
     :rename(name, _) | :remove(name) => _ = @find(name)
     :take_snapshot(name) => if @history.has(name) { fail :snapshot_exists(name) }
+    :delete_snapshot(name) => _ = @history.position(name)
   }
 }
 
@@ -174,6 +176,11 @@ pub fn Catalog.apply(edit self, take change: Change) -> Turnover {
   if change is :take_snapshot(name) {
     @history.push(Snapshot { name, earlier: Versions.new() })
     return turnover
+  }
+
+  if change is :delete_snapshot(name) {
+    at = @history.position(name) catch _ { panic("the change was checked") }
+    return Turnover { released: @history.delete(at, @files) }
   }
 
   names = if @history.is_empty() { List<Text>() } else { change.file_names() }
@@ -203,7 +210,7 @@ fn Catalog.change_files(edit self, take change: Change) -> List<Piece> {
     :truncate(name, size) => @splice(name, size, Size.largest(), [])
     :rename(from, to) => @put(to, @remove(from))
     :remove(name) => @remove(name).pieces
-    :take_snapshot(_) => []
+    :take_snapshot(_) | :delete_snapshot(_) => []
   }
 }
 
@@ -301,6 +308,7 @@ pub fn Catalog.checkpoint_size_after(self, change: Change, change_size: Size) ->
     :patch(name, _, _) | :truncate(name, _) => grown + @size_to_keep(name)
     :rename(from, to) => grown + @size_to_keep(from) + entry_size(to, none)
     :take_snapshot(_) => grown
+    :delete_snapshot(_) => size - change_size
   }
 }
 
@@ -356,6 +364,7 @@ table Kind {
   rename
   remove
   take_snapshot
+  delete_snapshot
   saved_snapshot  // Only a checkpoint has these.
 }
 
@@ -378,6 +387,7 @@ pub fn Change.encode(self) -> List<u8> {
     }
     :remove(name) => encode_head(edit out, :remove, name)
     :take_snapshot(name) => encode_head(edit out, :take_snapshot, name)
+    :delete_snapshot(name) => encode_head(edit out, :delete_snapshot, name)
   }
 
   out
@@ -445,6 +455,7 @@ fn decode(edit input: Cursor, kind: Kind) -> Change {
     :rename => :rename(name, decode_name(edit input))
     :remove => :remove(name)
     :take_snapshot => :take_snapshot(name)
+    :delete_snapshot => :delete_snapshot(name)
     :saved_snapshot => fail Malformed {}
   }
 }

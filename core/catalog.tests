@@ -9,6 +9,7 @@ type Step =
   | rename(Name, Name)
   | remove(Name)
   | take_snapshot(Name)
+  | delete_snapshot(Name)
 
 fn pieces_from(from: Size, sizes: [Length]) -> List<Piece> {
   var pieces = List<Piece>(), offset = from
@@ -28,6 +29,7 @@ fn change_for(step: Step) -> Change {
     :rename(from, to) => :rename(from.name, to.name)
     :remove(name) => :remove(name.name)
     :take_snapshot(name) => :take_snapshot(name.name)
+    :delete_snapshot(name) => :delete_snapshot(name.name)
   }
 }
 
@@ -75,6 +77,7 @@ test "each snapshot is like a copy of the files, but holds only what differs fro
     change = change_for(step)
     catalog.check(change) catch _ { continue }
     if change is :take_snapshot(name) { copies.push((name, catalog.live_files())) }
+    if change is :delete_snapshot(name) { copies.retain(each => each.0 != name) }
     _ = catalog.apply(change)
     expect catalog.history.snapshots.size == copies.size
     for at, (name, files) in copies {

@@ -225,6 +225,8 @@ pub fn File.stripes(self) -> List<LiveStripe> {
   stripes
 }
 
+pub fn Piece.stripe(self) -> LiveStripe { LiveStripe { pointer: @pointer, live_bytes: @size } }
+
 // Each of these stripes once, with all the bytes that they have in it.
 pub fn merged(take stripes: List<LiveStripe>) -> List<LiveStripe> {
   stripes.sort_by_int(stripe => stripe.pointer.start)

@@ -45,6 +45,37 @@ pub fn History.push(edit self, take snapshot: Snapshot) {
   @snapshots.push(snapshot)
 }
 
+// Removes the snapshot at a position, and returns the pieces that the history no longer has. The
+// one before it takes over each version that they shared.
+pub fn History.delete(edit self, at: Size, live: SortedMap<Text, File>) -> List<Piece> {
+  deleted = @snapshots.remove(at)
+  @size -= entry_size(deleted.name, File {})
+  var released = List<Piece>()
+  for (name, version) in deleted.earlier.by_name.pairs() {
+    if at > 0 and not @snapshots[at - 1].earlier.by_name.has(name) {
+      @snapshots[at - 1].earlier.put(name, version)
+      continue
+    }
+
+    @size -= entry_size(name, version.file)
+    if version.file is some(file) { released.extend(file.pieces) }
+    if at > 0 { @forget_if_same(at - 1, name, live.get(name), edit released) }
+  }
+
+  released
+}
+
+// The pieces of the versions that the snapshot at a position shares with no older one.
+pub fn History.pieces_new_in(self, at: Size) -> List<Piece> {
+  var pieces = List<Piece>()
+  for (name, version) in @snapshots[at].earlier.by_name.pairs() {
+    if at > 0 and not @snapshots[at - 1].earlier.by_name.has(name) { continue }
+    if version.file is some(file) { pieces.extend(file.pieces) }
+  }
+
+  pieces
+}
+
 // The file that a name stands for in the snapshot at a position, given the live one.
 pub fn History.file_at(self, at: Size, name: Str, live: read File?) -> read File? {
   for snapshot in @snapshots[at..] {

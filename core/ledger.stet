@@ -81,6 +81,12 @@ pub fn Ledger.of(geometry: Geometry, journal: [Pointer], files: [LiveStripe]) ->
 
 pub fn Ledger.free_sectors(self) -> Size { @allocator.free }
 
+// Whether a stripe that's held has bytes in use besides these.
+pub fn Ledger.has_other_users(self, stripe: LiveStripe) -> Bool {
+  use = @uses.get(stripe.pointer.start) else sole_use(stripe.pointer)
+  use.live + use.kept > stripe.live_bytes
+}
+
 // Takes room for a record of this size, or for as much of it as the largest hole holds. So free
 // space can all be used, however it's scattered. Returns none if nothing is free.
 pub fn Ledger.allocate(edit self, size: RecordSize) -> Slot? {

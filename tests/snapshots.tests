@@ -40,6 +40,8 @@ test "a missing snapshot isn't a missing file" {
   expect pool.read_at_in("tue", "inn/text", 0, edit buffer) fails :no_snapshot("tue")
   expect pool.names_in("tue") fails :no_snapshot("tue")
   expect pool.size_in("tue", "inn/text") fails :no_snapshot("tue")
+  expect pool.delete_snapshot("tue") fails :no_snapshot("tue")
+  expect pool.freed_by_deleting("tue") fails :no_snapshot("tue")
   expect pool.read_in("mon", "inn/menu") fails :not_found("inn/menu")
   expect pool.size_in("mon", "inn/menu") is none
 }
@@ -50,7 +52,24 @@ test "a snapshot keeps a file that's overwritten and then removed" {
   expect_space(pool, usage(100_300, 26_112, 1288), 300, Usage {})
   pool.remove("inn/photo")
   expect_space(pool, usage(300, 512, 212), 0, usage(100_000, 25_088, 864))
+  expect pool.freed_by_deleting("mon") == 125_952
   expect_snapshot_survives_any_loss(pool, "mon", inn_files())
+}
+
+test "a stripe that two snapshots share is freed with the second, in either order" {
+  var pool = inn()
+  (first, second) = each(("mon", "tue"), ("tue", "mon"))
+  pool.take_snapshot("tue")
+  pool.remove("inn/photo")
+  expect_space(pool, usage(300, 512, 212), 0, usage(100_000, 25_088, 864))
+  expect pool.freed_by_deleting("mon") == 0 and pool.freed_by_deleting("tue") == 0
+  pool.delete_snapshot(first)
+  expect_space(pool, usage(300, 512, 212), 0, usage(100_000, 25_088, 864))
+  expect pool.freed_by_deleting(second) == 125_952
+  expect_snapshot_survives_any_loss(pool, second, inn_files())
+  pool.delete_snapshot(second)
+  expect_space(pool, usage(300, 512, 212), 0, Usage {})
+  expect pool.snapshots().is_empty()
 }
 
 test "a snapshot's files are listed, measured and read in part, as live ones are" {

@@ -56,7 +56,7 @@ pub spec fn would_store(
           and agree_outside(contents, was, size, Size.largest())
       }
       :rename(from, to) => name == to and stores(array, files, from, contents)
-      :remove(_) | :take_snapshot(_) => false
+      :remove(_) | :take_snapshot(_) | :delete_snapshot(_) => false
     }
 }
 
