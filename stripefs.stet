@@ -469,7 +469,8 @@ fn Pool.change_catalog(edit self, take change: Change) fails Error {
   }
 
   @catalog.check(change)
-  @prepare()
+  has_snapshots = not @catalog.history.is_empty() or change is :take_snapshot(_)
+  @prepare(if has_snapshots { change } else { none })
   @commit(change)
 }
 
@@ -803,8 +804,9 @@ fn require_one_offline_at_most(members: [Member]) fails Error {
   }
 }
 
-// Every change begins here.
-fn Pool.prepare(edit self) fails Error {
+// Every change begins here. One that's `planned` is refused before anything is written if it won't
+// fit, and is otherwise sure of room for its entry.
+fn Pool.prepare(edit self, planned: read Change? = none) fails Error {
   claim identical(@catalog, old @catalog) and @spares(old self)
   claim @keeps_files(old self, []) by {
     contents.files_stay(@array, old @array, old @ledger, @catalog)
@@ -818,7 +820,16 @@ fn Pool.prepare(edit self) fails Error {
     fail :offline(at)
   }
 
-  if @journal_sectors() > 2 * @worst_case(@catalog.checkpoint_size()) { @compact() }
+  var needed = 0
+  if planned is some(change) {
+    entry_size = change.encode().size
+    @require_room(change, entry_size)
+    needed =
+      @worst_case(entry_size) + @worst_case(@catalog.checkpoint_size_after(change, entry_size))
+  }
+
+  is_journal_long = @journal_sectors() > 2 * @worst_case(@catalog.checkpoint_size())
+  if is_journal_long or needed > @ledger.free_sectors() { @compact() }
 }
 
 // Whether the pool can't do without a disk, because some other one is offline or stale.
@@ -1013,7 +1024,9 @@ fn Pool.require_redundancy(edit self, newcomer: Size?) fails Error {
 
 // The sectors that files may not have. The journal grows to twice the worst case of a checkpoint,
 // and then needs room for a new one beside it. A removal's entry fits in the room that it takes off
-// a checkpoint, apart from rounding, which the last term covers.
+// a checkpoint, apart from rounding, which the last term covers. If a snapshot keeps the file, it
+// takes none off. But its entry is smaller than a checkpoint, so it fits once the journal has been
+// compacted, which `prepare` sees to.
 fn Pool.held_back(self, checkpoint_size: Size) -> Int {
   3 * @worst_case(checkpoint_size) + allocation_unit
 }

@@ -300,15 +300,14 @@ pub fn Catalog.checkpoint_size_after(self, change: Change, change_size: Size) ->
 
   // A patch can also split one piece in two.
   grown = size + change_size + piece_size
-  if @history.is_empty() and change is not :remove(_) { return grown }
+  if @history.is_empty() { return grown }
   match change {
     // A file that's replaced or removed only moves to the history, if it stays at all.
     :put(name, _) => grown + entry_size(name, none)
-    :remove(_) => if @history.is_empty() { size - change_size } else { size }
+    :remove(_) | :delete_snapshot(_) => size
     :patch(name, _, _) | :truncate(name, _) => grown + @size_to_keep(name)
     :rename(from, to) => grown + @size_to_keep(from) + entry_size(to, none)
     :take_snapshot(_) => grown
-    :delete_snapshot(_) => size - change_size
   }
 }
 
