@@ -571,7 +571,7 @@ pub fn Pool.replace_disk(edit self, at: Size, take disk: Disk) -> ignorable Walk
   }
 
   claim if (old self).is_working(at) and succeeds { Pool.hand_over returned _ }
-  claim if fails :damaged(_) { @are_all_online() }
+  claim if fails :damaged(_) or fails :damaged_in_snapshots(_) { @are_all_online() }
 
   @unplug_misfits()
   if @is_interrupted { fail :interrupted }
@@ -596,7 +596,7 @@ fn Pool.hand_over(edit self, at: Size, take member: Member) -> Walk fails Error 
   proved require @is_online(at)
 
   claim @disk_count() == (old self).disk_count()
-  claim if fails :damaged(_) { @are_all_online() }
+  claim if fails :damaged(_) or fails :damaged_in_snapshots(_) { @are_all_online() }
 
   // The old disk is in its place, with the spare beside it, for the whole of the walk.
   claim before Pool.survey(pool, scope) {
@@ -647,11 +647,12 @@ fn Pool.hand_over(edit self, at: Size, take member: Member) -> Walk fails Error 
   findings.outcome()
 }
 
-// Brings stale disks up to date, by walking the live files and visiting the stripes that have a
-// part on one. Every disk has to be online. If files are lost, it rebuilds the rest and fails with
-// their names, and the disks stay stale until you remove or rewrite those and call it again.
+// Brings stale disks up to date, by walking the live files and the snapshots' and visiting the
+// stripes that have a part on one. Every disk has to be online. If files are lost, it rebuilds the
+// rest and fails with their names, and the disks stay stale until you remove or rewrite those, or
+// delete the snapshots that have them, and call it again.
 pub fn Pool.rebuild(edit self) -> ignorable Walk fails Error {
-  claim if fails :damaged(_) { @are_all_online() }
+  claim if fails :damaged(_) or fails :damaged_in_snapshots(_) { @are_all_online() }
 
   @unplug_misfits()
   require_all_online(@array.members)
@@ -664,7 +665,7 @@ pub fn Pool.rebuild(edit self) -> ignorable Walk fails Error {
 // lost, it fails with their names once it has done the rest, or with `offline` if a disk that's
 // away might save them.
 pub fn Pool.scrub(edit self) -> ignorable Walk fails Error {
-  claim if fails :damaged(_) { @are_all_online() }
+  claim if fails :damaged(_) or fails :damaged_in_snapshots(_) { @are_all_online() }
   claim if succeeds {
     any Pool.survey(_, scope) returned findings {
       scope is :all_stripes and findings.lost.is_empty()
@@ -682,15 +683,16 @@ pub data Walk { stripes: Int, repairs: Int }
 // those files can't be found without it.
 type Scope = stale_stripes | all_stripes | files_on(Size)
 
-data Findings { walk: Walk, lost: List<Text>, is_journal_sound: Bool }
+data Findings { walk: Walk, lost: Losses, is_journal_sound: Bool }
 
 fn Findings.outcome(self) -> Walk fails Error {
-  if not @lost.is_empty() { fail :damaged(@lost) }
+  if not @lost.in_snapshots.is_empty() { fail :damaged_in_snapshots(@lost) }
+  if not @lost.files.is_empty() { fail :damaged(@lost.files) }
   @walk
 }
 
 fn Pool.walk(edit self, scope: Scope) -> Walk fails Error {
-  claim if fails :damaged(_) { @are_all_online() }
+  claim if fails :damaged(_) or fails :damaged_in_snapshots(_) { @are_all_online() }
 
   @require_usable()
   findings = @survey(scope)
@@ -702,7 +704,7 @@ fn Pool.walk(edit self, scope: Scope) -> Walk fails Error {
   findings.outcome()
 }
 
-// Repairs what it can of the files and the journal.
+// Repairs what it can of the files, the snapshots and the journal.
 fn Pool.survey(edit self, scope: Scope) -> Findings {
   claim never uses simulated.Disk.write except [array.repair_column]
   claim never uses simulated.Disk.read except [Array.read]
@@ -714,30 +716,40 @@ fn Pool.survey(edit self, scope: Scope) -> Findings {
   // Each file that's in scope is named as lost, or all of its stripes were mended.
   claim every entry in old @catalog.files.entries() {
     if (old self).is_in_scope(entry.value, scope) {
-      result.lost.has(entry.key) or was_mended(entry.value)
+      result.lost.files.has(entry.key) or was_mended(entry.value)
     }
   }
 
   repairs_before = @repairs()
-  var stripes = 0, lost = List<Text>()
-  for entry in @catalog.files.iter() {
-    invariant @array.geometry == old @array.geometry and @array.keeps_outgoing(old @array)
-    invariant every done in @catalog.files.entries()[
-      ..@catalog.files.entries().size - _rest.entries().size
-    ] {
-      if (old self).is_in_scope(done.value, scope) { lost.has(done.key) or was_mended(done.value) }
-    }
-
-    pointers = entry.value.stripes().map(stripe => stripe.pointer)
-    if scope is :files_on(at) and not pointers.any(pointer => @array.touches(pointer, at)) {
-      continue
-    }
-
-    if not mend(edit @array, pointers, scope, edit stripes) { lost.push(entry.key) }
+  var stripes = 0, lost = Losses {}
+  broken = mend(edit @array, @stripes_for(scope), scope, edit stripes)
+  if not broken.is_empty() {
+    lost = @catalog.losses(found => {
+      @takes_in(scope, found) and found.pieces.any(piece => broken.has(piece.pointer))
+    })
   }
 
-  is_journal_sound = mend(edit @array, @journal.blocks, scope, edit stripes)
+  is_journal_sound = mend(edit @array, @journal.blocks, scope, edit stripes).is_empty()
   Findings { walk: Walk { stripes, repairs: @repairs() - repairs_before }, lost, is_journal_sound }
+}
+
+fn Pool.takes_in(self, scope: Scope, found: File) -> Bool {
+  :files_on(at) = scope else return true
+  found.pieces.any(piece => @array.touches(piece.pointer, at))
+}
+
+// The stripes of the files that a scope takes in, each once.
+fn Pool.stripes_for(self, scope: Scope) -> List<Pointer> {
+  var pointers = List<Pointer>(), shared = Set<Pointer>()
+  for found in @catalog.all_files() {
+    if not @takes_in(scope, found) { continue }
+    for stripe in found.stripes() {
+      if @ledger.has_other_users(stripe) and not shared.add(stripe.pointer) { continue }
+      pointers.push(stripe.pointer)
+    }
+  }
+
+  pointers
 }
 
 // Writes the labels after a survey. If no file was lost, the disks that are online aren't stale.
@@ -759,21 +771,21 @@ fn Pool.settle(edit self, findings: Findings, newcomer: Size? = none) fails Erro
   @write_labels(@label.generation + 1, newcomer)
 }
 
-// Repairs each stripe that's in scope, and returns false if any is beyond repair.
-fn mend(edit disks: Array, pointers: [Pointer], scope: Scope, edit visited: Int) -> Bool {
+// Repairs each stripe that's in scope, and returns those that are beyond repair.
+fn mend(edit disks: Array, pointers: [Pointer], scope: Scope, edit visited: Int) -> Set<Pointer> {
   claim never uses simulated.Disk.write except [array.repair_column]
   claim disks.geometry == old disks.geometry and disks.keeps_outgoing(old disks)
-  claim if result and scope is not :stale_stripes {
+  claim if scope is not :stale_stripes {
     every pointer in pointers {
-      Array.read(pointer: pointer, depth: :with_parity) returned true
+      result.has(pointer) or Array.read(pointer: pointer, depth: :with_parity) returned true
     }
   }
 
-  var is_sound = true
+  var broken = Set<Pointer>()
   for done, pointer in pointers {
-    invariant if is_sound and scope is not :stale_stripes {
+    invariant if scope is not :stale_stripes {
       every earlier in pointers[..done] {
-        Array.read(pointer: earlier, depth: :with_parity) returned true
+        broken.has(earlier) or Array.read(pointer: earlier, depth: :with_parity) returned true
       }
     }
 
@@ -781,10 +793,10 @@ fn mend(edit disks: Array, pointers: [Pointer], scope: Scope, edit visited: Int)
 
     if scope is :stale_stripes and not disks.touches_stale_disk(pointer) { continue }
     visited += 1
-    if not disks.read(pointer, :with_parity, _ => {}) { is_sound = false }
+    if not disks.read(pointer, :with_parity, _ => {}) { _ = broken.add(pointer) }
   }
 
-  is_sound
+  broken
 }
 
 fn Pool.repairs(self) -> Int { @array.members.sum(member => member.health.repairs) }

@@ -6,7 +6,7 @@
 import cursor { Cursor }
 import sorted { SortedMap }
 import ./array { Pointer }
-import ./errors { Error }
+import ./errors { Error, Losses }
 import ./file { File, LiveStripe, Piece, bytes_in, end_of, fits, is_spliced, live_in, run_from }
 import ./history { History, Snapshot, Version, Versions }
 import ./layout { RecordSize }
@@ -276,6 +276,23 @@ pub fn Catalog.stripes(self) -> List<LiveStripe> {
   }
 
   stripes
+}
+
+// The live files, and then the history's.
+pub fn Catalog.all_files(self) -> List<read File> {
+  var all = List<read File>()
+  for entry in @files.iter() { all.push(entry.value) }
+  all.append(@history.files())
+  all
+}
+
+pub fn Catalog.losses(self, is_lost: fn(File) -> Bool) -> Losses {
+  var files = List<Text>()
+  for entry in @files.iter() {
+    if is_lost(entry.value) { files.push(entry.key) }
+  }
+
+  Losses { in_snapshots: @history.losses(files, is_lost), files }
 }
 
 // The shortest series of entries that builds this catalog: the live files, and then each snapshot

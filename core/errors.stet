@@ -5,6 +5,8 @@ pub data SnapshotFile { snapshot: Text, name: Text }
 // The live files and the snapshots' files that have more damage than parity can undo.
 pub data Losses { files: List<Text> = [], in_snapshots: List<SnapshotFile> = [] }
 
+pub fn Losses.is_empty(self) -> Bool { @files.is_empty() and @in_snapshots.is_empty() }
+
 pub type Error =
   // No file has this name.
   | not_found(Text)

@@ -1,9 +1,9 @@
 // The snapshots. Each has only the files that differ from the next one's, and the newest has only
 // those that differ from the live files. So a new snapshot is empty, and a file that's removed just
 // moves from the live files to the newest snapshot, which takes no more room.
-import sorted { SortedMap }
+import sorted { SortedMap, SortedSet }
 import ./catalog { entry_size }
-import ./errors { Error }
+import ./errors { Error, SnapshotFile }
 import ./file { File, Piece }
 
 // What a name stood for at some time, which may be no file.
@@ -123,14 +123,41 @@ pub fn History.forget_if_same(
   _ = @snapshots[at].earlier.by_name.remove(name)
 }
 
-// The pieces of every version.
-pub fn History.pieces(self) -> List<Piece> {
-  var pieces = List<Piece>()
+// The file of each version that has one.
+pub fn History.files(self) -> List<read File> {
+  var files = List<read File>()
   for snapshot in @snapshots {
     for entry in snapshot.earlier.by_name.iter() {
-      if entry.value.file is some(file) { pieces.extend(file.pieces) }
+      if entry.value.file is some(file) { files.push(file) }
     }
   }
 
+  files
+}
+
+pub fn History.pieces(self) -> List<Piece> {
+  var pieces = List<Piece>()
+  for file in @files() { pieces.extend(file.pieces) }
   pieces
+}
+
+// Names each lost file for each snapshot that has it, given the live files that are lost.
+pub fn History.losses(self, live: [Text], is_lost: fn(File) -> Bool) -> List<SnapshotFile> {
+  var names = SortedSet.of(live), losses = List<SnapshotFile>()
+  for snapshot in reverse @snapshots {
+    for (name, version) in snapshot.earlier.by_name.pairs() {
+      if version.file is some(file) and is_lost(file) {
+        _ = names.add(name)
+      } else {
+        _ = names.remove(name)
+      }
+    }
+
+    for name in names.iter().descending() {
+      losses.push(SnapshotFile { snapshot: snapshot.name, name })
+    }
+  }
+
+  losses.reverse()
+  losses
 }
