@@ -19,6 +19,8 @@ pub type Change =
   | remove(Text)
   | take_snapshot(Text)
   | delete_snapshot(Text)
+  // Gives each of these names its version.
+  | restore(Versions)
 
 pub spec fn Change.pieces(self) -> [Piece] {
   if self is :put(_, pieces) | :patch(_, _, pieces) { pieces } else { [] }
@@ -28,7 +30,12 @@ pub spec fn Change.has_no_gap(self) -> Bool {
   match self {
     :put(_, pieces) => run_from(pieces, 0)
     :patch(_, at, pieces) => run_from(pieces, at)
-    :truncate(_, _) | :rename(_, _) | :remove(_) | :take_snapshot(_) | :delete_snapshot(_) => true
+    :truncate(_, _)
+      | :rename(_, _)
+      | :remove(_)
+      | :take_snapshot(_)
+      | :delete_snapshot(_)
+      | :restore(_) => true
   }
 }
 
@@ -62,6 +69,7 @@ pub spec fn Change.names(self, name: Str) -> Bool {
     :put(own, _) | :patch(own, _, _) | :truncate(own, _) | :remove(own) => name == own
     :rename(from, to) => name == from or name == to
     :take_snapshot(_) | :delete_snapshot(_) => false
+    :restore(versions) => versions.by_name.has(name)
   }
 }
 
@@ -70,6 +78,7 @@ fn Change.file_names(self) -> List<Text> {
   match self {
     :put(name, _) | :patch(name, _, _) | :truncate(name, _) | :remove(name) => [name]
     :rename(from, to) => [from, to]
+    :restore(versions) => versions.by_name.keys()
     :take_snapshot(_) | :delete_snapshot(_) => []
   }
 }
@@ -88,6 +97,9 @@ pub spec fn Catalog.follows(self, before: Catalog, change: Change) -> Bool {
         @files.get(to) == before.files.get(from) and (from == to or not @files.has(from))
       :remove(name) => not @files.has(name)
       :take_snapshot(_) | :delete_snapshot(_) => true
+      :restore(versions) => every name: Text {
+        if versions.by_name.get(name) is some(version) { @files.get(name) == version.file }
+      }
     }
 }
 
@@ -148,12 +160,34 @@ pub fn Catalog.names_in(self, snapshot: Str, prefix: Str) -> List<Text> fails Er
   names
 }
 
+// The change that makes the files of these names the same as a snapshot's. It leaves out those that
+// already are.
+fn Catalog.restoring(self, at: Size, names: [Text]) -> Change {
+  var versions = Versions.new()
+  for name in names {
+    file = @history.file_at(at, name, @files.get(name))
+    if file != @files.get(name) { versions.put(name, Version { file }) }
+  }
+
+  :restore(versions)
+}
+
+pub fn Catalog.restoring_file(self, snapshot: Str, name: Str) -> Change fails Error {
+  _ = @find_in(snapshot, name)
+  @restoring(@history.position(snapshot), [name])
+}
+
+pub fn Catalog.restoring_prefix(self, snapshot: Str, prefix: Str) -> Change fails Error {
+  at = @history.position(snapshot)
+  @restoring(at, @history.changed_since(at, prefix))
+}
+
 // Fails if a change can't be applied.
 pub fn Catalog.check(self, change: Change) fails Error {
   claim if succeeds { @reaches(change) }
 
   match change {
-    :put(_, _) => {}
+    :put(_, _) | :restore(_) => {}
     :patch(name, at, _) | :truncate(name, at) => if at > @find(name).size() { fail :past_end }
     :rename(name, _) | :remove(name) => _ = @find(name)
     :take_snapshot(name) => if @history.has(name) { fail :snapshot_exists(name) }
@@ -163,7 +197,8 @@ pub fn Catalog.check(self, change: Change) fails Error {
 
 // What a change did to the pieces in use, apart from adding those that it wrote.
 pub data Turnover {
-  // The live files no longer have these.
+  // The live files now have these, and no longer have those.
+  restored: List<Piece> = [],
   dropped: List<Piece> = [],
   // The history now has these, and no longer has those.
   kept: List<Piece> = [],
@@ -185,6 +220,7 @@ pub fn Catalog.apply(edit self, take change: Change) -> Turnover {
 
   names = if @history.is_empty() { List<Text>() } else { change.file_names() }
   for name in names { @history.keep(name, @files.get(name), edit turnover.kept) }
+  if change is :restore(versions) { turnover.restored = versions.pieces() }
   turnover.dropped = @change_files(change)
   for name in names {
     newest = @history.snapshots.size - 1
@@ -210,8 +246,22 @@ fn Catalog.change_files(edit self, take change: Change) -> List<Piece> {
     :truncate(name, size) => @splice(name, size, Size.largest(), [])
     :rename(from, to) => @put(to, @remove(from))
     :remove(name) => @remove(name).pieces
+    :restore(versions) => @restore(versions)
     :take_snapshot(_) | :delete_snapshot(_) => []
   }
+}
+
+fn Catalog.restore(edit self, versions: Versions) -> List<Piece> {
+  var dropped = List<Piece>()
+  for entry in versions.by_name.iter() {
+    if entry.value.file is some(file) {
+      dropped.append(@put(entry.key, file))
+    } else if @files.has(entry.key) {
+      dropped.append(@remove(entry.key).pieces)
+    }
+  }
+
+  dropped
 }
 
 fn Catalog.put(edit self, take name: Text, take file: File) -> List<Piece> {
@@ -325,7 +375,25 @@ pub fn Catalog.checkpoint_size_after(self, change: Change, change_size: Size) ->
     :patch(name, _, _) | :truncate(name, _) => grown + @size_to_keep(name)
     :rename(from, to) => grown + @size_to_keep(from) + entry_size(to, none)
     :take_snapshot(_) => grown
+    :restore(versions) => size + max(@growth_by_restoring(versions), 0)
   }
+}
+
+// This is exact, so that undoing an update that filled the pool isn't refused for want of room.
+fn Catalog.growth_by_restoring(self, versions: Versions) -> Int {
+  var growth = 0
+  for (name, version) in versions.by_name.pairs() {
+    growth += @size_to_keep(name)
+    if version.file is some(file) { growth += entry_size(name, file) }
+    if @files.get(name) is some(file) { growth -= entry_size(name, file) }
+
+    // The newest snapshot no longer needs a version of its own.
+    if @history.snapshots.last()?.earlier.by_name.get(name) == version {
+      growth -= entry_size(name, version.file)
+    }
+  }
+
+  growth
 }
 
 // What the history would grow by, if a live file were to change.
@@ -381,6 +449,7 @@ table Kind {
   remove
   take_snapshot
   delete_snapshot
+  restore
   saved_snapshot  // Only a checkpoint has these.
 }
 
@@ -404,6 +473,10 @@ pub fn Change.encode(self) -> List<u8> {
     :remove(name) => encode_head(edit out, :remove, name)
     :take_snapshot(name) => encode_head(edit out, :take_snapshot, name)
     :delete_snapshot(name) => encode_head(edit out, :delete_snapshot, name)
+    :restore(versions) => {
+      encode_head(edit out, :restore, "")
+      encode_versions(edit out, versions)
+    }
   }
 
   out
@@ -472,6 +545,7 @@ fn decode(edit input: Cursor, kind: Kind) -> Change {
     :remove => :remove(name)
     :take_snapshot => :take_snapshot(name)
     :delete_snapshot => :delete_snapshot(name)
+    :restore => :restore(decode_versions(edit input))
     :saved_snapshot => fail Malformed {}
   }
 }

@@ -10,6 +10,7 @@ type Step =
   | remove(Name)
   | take_snapshot(Name)
   | delete_snapshot(Name)
+  | restore(Name, Name?)
 
 fn pieces_from(from: Size, sizes: [Length]) -> List<Piece> {
   var pieces = List<Piece>(), offset = from
@@ -21,7 +22,7 @@ fn pieces_from(from: Size, sizes: [Length]) -> List<Piece> {
   pieces
 }
 
-fn change_for(step: Step) -> Change {
+fn Catalog.change_for(self, step: Step) -> Change {
   match step {
     :put(name, sizes) => :put(name.name, pieces_from(0, sizes))
     :patch(name, at, sizes) => :patch(name.name, at, pieces_from(at, sizes))
@@ -30,6 +31,8 @@ fn change_for(step: Step) -> Change {
     :remove(name) => :remove(name.name)
     :take_snapshot(name) => :take_snapshot(name.name)
     :delete_snapshot(name) => :delete_snapshot(name.name)
+    :restore(snapshot, some(name)) => @restoring_file(snapshot.name, name.name)
+    :restore(snapshot, none) => @restoring_prefix(snapshot.name, "")
   }
 }
 
@@ -44,13 +47,20 @@ fn Catalog.equals(self, other: Catalog?) -> Bool {
 test "a catalog comes back from its changes, and from its checkpoint" (steps: List<Step>) {
   var catalog = Catalog.new(), changes = List<u8>()
   for step in steps {
-    change = change_for(step)
+    change = catalog.change_for(step) catch _ { continue }
     catalog.check(change) catch _ { continue }
     changes.extend(change.encode())
+    before = catalog.checkpoint_size()
     bound = catalog.checkpoint_size_after(change, change.encode().size)
     _ = catalog.apply(change)
     expect catalog.checkpoint().size == catalog.checkpoint_size()
     expect catalog.checkpoint_size() <= bound
+
+    // The pool relies on these to find room for a change that it can't refuse.
+    if change is :restore(_) { expect bound == max(before, catalog.checkpoint_size()) }
+    if change is :restore(_) | :remove(_) | :delete_snapshot(_) {
+      expect change.encode().size <= before
+    }
   }
 
   expect catalog.equals(Catalog.replay(changes)?.0)
@@ -74,11 +84,15 @@ test "each snapshot is like a copy of the files, but holds only what differs fro
 ) {
   var catalog = Catalog.new(), copies = List<(Text, Files)>()
   for step in steps {
-    change = change_for(step)
+    change = catalog.change_for(step) catch _ { continue }
     catalog.check(change) catch _ { continue }
     if change is :take_snapshot(name) { copies.push((name, catalog.live_files())) }
     if change is :delete_snapshot(name) { copies.retain(each => each.0 != name) }
     _ = catalog.apply(change)
+    if step is :restore(snapshot, none) {
+      expect catalog.live_files() == catalog.files_in(snapshot.name)
+    }
+
     expect catalog.history.snapshots.size == copies.size
     for at, (name, files) in copies {
       expect catalog.files_in(name) == files
@@ -90,11 +104,11 @@ test "each snapshot is like a copy of the files, but holds only what differs fro
 
 test "a change needs its file, and can't leave a gap in it" {
   var catalog = Catalog.new()
-  _ = catalog.apply(change_for(:put(:a, [5])))
-  expect catalog.check(change_for(:patch(:a, 5, [1]))) succeeds
-  expect catalog.check(change_for(:patch(:a, 6, [1]))) fails :past_end
-  expect catalog.check(change_for(:truncate(:a, 6))) fails :past_end
-  expect catalog.check(change_for(:remove(:bb))) fails :not_found("bb")
+  _ = catalog.apply(catalog.change_for(:put(:a, [5])))
+  expect catalog.check(catalog.change_for(:patch(:a, 5, [1]))) succeeds
+  expect catalog.check(catalog.change_for(:patch(:a, 6, [1]))) fails :past_end
+  expect catalog.check(catalog.change_for(:truncate(:a, 6))) fails :past_end
+  expect catalog.check(catalog.change_for(:remove(:bb))) fails :not_found("bb")
 }
 
 test "damaged changes never cause a panic" {
@@ -105,9 +119,19 @@ test "damaged changes never cause a panic" {
     :truncate(:a, 7),
     :rename(:a, :bb),
     :remove(:bb),
+    :put(:ccc, [2]),
+    :take_snapshot(:bb),
+    :restore(:a, none),
+    :delete_snapshot(:a),
   ]
-  var changes = steps.flat_map(step => change_for(step).encode())
-  if each(false, true) { changes = (try Catalog.replay(changes)).0.checkpoint() }
+  var built = Catalog.new(), changes = List<u8>()
+  for step in steps {
+    change = built.change_for(step)
+    changes.extend(change.encode())
+    _ = built.apply(change)
+  }
+
+  if each(false, true) { changes = built.checkpoint() }
   expect Catalog.replay(changes[..changes.size - 1]) is none
   for at in 0..changes.size {
     for bits in [u8(0x01), 0x80, 0xff] {

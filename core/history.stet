@@ -17,6 +17,22 @@ pub fn Versions.put(edit self, take name: Text, take version: Version) {
   _ = @by_name.put(name, version)
 }
 
+pub fn Versions.pieces(self) -> List<Piece> {
+  var pieces = List<Piece>()
+  for entry in @by_name.iter() {
+    if entry.value.file is some(file) { pieces.extend(file.pieces) }
+  }
+
+  pieces
+}
+
+// The bytes that they take in the journal.
+pub fn Versions.size(self) -> Size {
+  var size = 0
+  for (name, version) in @by_name.pairs() { size += entry_size(name, version.file) }
+  size
+}
+
 pub data Snapshot { name: Text, earlier: Versions }
 
 pub type History {
@@ -37,11 +53,7 @@ pub fn History.position(self, snapshot: Str) -> Size fails Error {
 }
 
 pub fn History.push(edit self, take snapshot: Snapshot) {
-  @size += entry_size(snapshot.name, File {})
-  for (name, version) in snapshot.earlier.by_name.pairs() {
-    @size += entry_size(name, version.file)
-  }
-
+  @size += entry_size(snapshot.name, File {}) + snapshot.earlier.size()
   @snapshots.push(snapshot)
 }
 
@@ -137,7 +149,7 @@ pub fn History.files(self) -> List<read File> {
 
 pub fn History.pieces(self) -> List<Piece> {
   var pieces = List<Piece>()
-  for file in @files() { pieces.extend(file.pieces) }
+  for snapshot in @snapshots { pieces.append(snapshot.earlier.pieces()) }
   pieces
 }
 

@@ -57,6 +57,8 @@ pub spec fn would_store(
       }
       :rename(from, to) => name == to and stores(array, files, from, contents)
       :remove(_) | :take_snapshot(_) | :delete_snapshot(_) => false
+      :restore(versions) => versions.by_name.get(name)?.file is some(found)
+        and has_file(array.geometry, states(array.members), found, contents)
     }
 }
 
