@@ -15,6 +15,7 @@ import ./core/journal { Journal }
 import ./core/label { Label, Laggard }
 import ./core/layout { DiskCount, Geometry, allocation_unit }
 import ./core/ledger { Ledger, is_usage_of }
+import ./core/overlaps { Overlaps }
 
 pub type State = simulated.State
 
@@ -39,6 +40,7 @@ pub type Pool {
   journal: Journal,
   catalog: Catalog,
   ledger: Ledger,
+  overlaps: Overlaps = Overlaps.new(),
   is_interrupted: Bool = false,
 }
   claim @array.geometry == @label.geometry and @ledger.geometry == @label.geometry
@@ -179,7 +181,10 @@ fn Pool.load(edit self, laggards: [Laggard]) fails Error {
   }
 
   (catalog, added) = Catalog.replay(changes) else fail :damaged_catalog
-  @ledger = ledger_for(@label.geometry, loaded.blocks, catalog) else fail :damaged_catalog
+  (counted, is_any_shared) =
+    ledger_for(@label.geometry, loaded.blocks, catalog) else fail :damaged_catalog
+  if is_any_shared { @overlaps = overlaps_in(catalog, counted) }
+  @ledger = counted
   @journal = loaded
   @catalog = catalog
   if not @has_room_for_journal() { fail :damaged_catalog }
@@ -193,15 +198,31 @@ fn Pool.load(edit self, laggards: [Laggard]) fails Error {
   }
 }
 
-// Returns none if the stripes can't all exist.
-fn ledger_for(geometry: Geometry, blocks: [Pointer], catalog: Catalog) -> Ledger? {
+// Also says whether any stripe is shared. Returns none if the stripes can't all exist.
+fn ledger_for(geometry: Geometry, blocks: [Pointer], catalog: Catalog) -> (Ledger, Bool)? {
   // Every piece is counted as live at first, and then the history's are moved over.
   kept = catalog.history.pieces()
   var stripes = catalog.stripes()
+  if stripes.any(stripe => stripe.live_bytes > stripe.pointer.size) { return none }
   stripes.append(kept.map(piece => piece.stripe()))
-  var made = try Ledger.of(geometry, blocks, file.merged(stripes))
+  listed = stripes.size
+  distinct = file.merged(stripes)
+  var made = try Ledger.of(geometry, blocks, distinct)
   made.share(:kept, kept)
   made.drop(:live, kept)
+  (made, distinct.size < listed)
+}
+
+// Watches each stripe that a live file shares with another, or with the history.
+fn overlaps_in(catalog: Catalog, counted: Ledger) -> Overlaps {
+  var made = Overlaps.new()
+  for entry in catalog.files.iter() {
+    shared = entry.value.stripes().filter(stripe => counted.has_other_users(stripe))
+    if shared.is_empty() { continue }
+    pointers = Set.of(shared.map(stripe => stripe.pointer))
+    made.add(entry.value.pieces.filter(piece => pointers.has(piece.pointer)))
+  }
+
   made
 }
 
@@ -409,6 +430,25 @@ pub fn Pool.take_snapshot(edit self, snapshot: Str) fails Error {
   @change_catalog(:take_snapshot(snapshot))
 }
 
+// Makes a live file what it is in a snapshot. It doesn't check the bytes.
+pub fn Pool.restore(edit self, snapshot: Str, name: Str) fails Error {
+  claim simulated.Disk.read never called
+  claim never uses simulated.Disk.write except [Array.write, Label.write_to]
+  claim if succeeds { @lacks_one_disk_at_most() }
+
+  @change_catalog(@catalog.restoring_file(snapshot, name))
+}
+
+// Makes the live files under a prefix exactly a snapshot's, as one change, and so removes those
+// that it lacks. The empty prefix rolls back the whole pool. Every snapshot stays.
+pub fn Pool.restore_prefix(edit self, snapshot: Str, prefix: Str) fails Error {
+  claim simulated.Disk.read never called
+  claim never uses simulated.Disk.write except [Array.write, Label.write_to]
+  claim if succeeds { @lacks_one_disk_at_most() }
+
+  @change_catalog(@catalog.restoring_prefix(snapshot, prefix))
+}
+
 // Frees the stripes that nothing else uses. This works however full the pool is.
 pub fn Pool.delete_snapshot(edit self, snapshot: Str) fails Error {
   claim simulated.Disk.read never called
@@ -477,10 +517,11 @@ fn Pool.change_catalog(edit self, take change: Change) fails Error {
 // Where the disks' bytes are. The fields from `files` to `free` add up to `total`.
 pub data Space {
   total: Int,
-  // The live files' stripes. Their data is the sum of the files' sizes.
+  // The live files' stripes. Their data is the sum of the files' sizes, except that a byte which
+  // restored files share counts once.
   files: Usage,
-  // Bytes that were written over or cut off, in stripes that are still partly in use. Writing the
-  // file again frees them.
+  // Bytes that were written over or cut off, in stripes that live files still use part of. Writing
+  // the file again frees them, unless a snapshot has them.
   overwritten: Int,
   // The stripes that only snapshots use, each counted once and whole.
   snapshots: Usage = Usage {},
@@ -544,10 +585,11 @@ pub fn Pool.space(self) -> Space {
   sector = geometry.sector_size
   free = @ledger.free_sectors()
   live = @ledger.held.minus(@ledger.snapshots)
+  data = @ledger.live_size - @overlaps.excess
   Space {
     total: geometry.disks * geometry.sectors_per_disk * sector,
-    files: Usage { ..live, data: @ledger.live_size },
-    overwritten: live.data - @ledger.live_size,
+    files: Usage { ..live, data },
+    overwritten: live.data - data,
     snapshots: @ledger.snapshots,
     catalog: @journal.usage,
     labels: geometry.disks * sector,
@@ -946,9 +988,13 @@ fn Pool.commit(edit self, take change: Change) fails Error {
 
   // What's gained comes first, so that no stripe is freed as it passes from one user to another.
   turnover = @catalog.apply(change)
+  @ledger.share(:live, turnover.restored)
   @ledger.share(:kept, turnover.kept)
   @ledger.drop(:live, turnover.dropped)
   @ledger.drop(:kept, turnover.released)
+  @overlaps.add(turnover.restored)
+  @overlaps.watch(turnover.kept)
+  @overlaps.drop(turnover.dropped)
 }
 
 fn Pool.record(edit self, change: Change) fails Error {
@@ -969,7 +1015,10 @@ fn Pool.record(edit self, change: Change) fails Error {
 
 fn Pool.require_room(self, change: Change, entry_size: Size) fails Error {
   if change is :remove(_) | :delete_snapshot(_) { return }
-  needed = @held_back(@catalog.checkpoint_size_after(change, entry_size)) + @worst_case(entry_size)
+  var needed = @held_back(@catalog.checkpoint_size_after(change, entry_size))
+
+  // A restore's entry is smaller than a checkpoint, so it fits in what's held back.
+  if change is not :restore(_) { needed += @worst_case(entry_size) }
   if needed > @ledger.free_sectors() + @journal_sectors() { fail :full }
 }
 

@@ -27,8 +27,10 @@ test "a catalog that no pool would write is refused" {
     Change.put("is at a stripe's place", [
       Piece { ..piece, pointer: Pointer { ..piece.pointer, checksum: 0 } },
     ]),
+    Change.put("has a record's bytes twice", [piece, Piece { ..piece, offset: piece.size }]),
     Change.put("leaves no room for the journal".repeat(150), []),
     Change.remove("isn't there"),
+    Change.delete_snapshot("isn't there"),
   )
 
   expect opened(pool.with_entry(forged.encode())) fails :damaged_catalog

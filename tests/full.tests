@@ -80,6 +80,31 @@ test "a removal that frees nothing leaves room to rewrite the catalog, however l
   }
 }
 
+test "an update that removed every file and filled the pool can be undone" {
+  var pool = new_pool(sectors: 200)
+  names = fill(edit pool, "old/", 300, name_size: each(0, 600))
+  for name in names[names.size * 9 / 10..] { pool.remove(name) }
+  make_room_and_take(edit pool, pool.names(), "mon")
+  files = contents_of(edit pool)
+  for name in pool.names() { pool.remove(name) }
+  _ = fill(edit pool, "new/", 1)
+  pool.restore_prefix("mon", "")
+  expect contents_of(edit pool) == files and opened(pool.close()).space() == pool.space()
+}
+
+test "a restore that needs more room than there is changes nothing" {
+  var pool = new_pool(sectors: 100)
+  for number in 0..5 { pool.write("{number}".pad_end(600, '.'), "Sea view") }
+  pool.take_snapshot("mon")
+  for name in pool.names() { pool.remove(name) }
+  pool.take_snapshot("tue")
+  names = fill(edit pool, "new/", 1)
+  pool.remove(names[0])
+  (space, files) = (pool.space(), contents_of(edit pool))
+  expect pool.restore_prefix("mon", "0") fails :full
+  expect pool.space() == space and contents_of(edit pool) == files
+}
+
 test "a snapshot that's refused doesn't even compact the journal" {
   var pool = new_pool(sectors: 20)
   for round in 0..each(1..8) { pool.write("price", "{round}") }

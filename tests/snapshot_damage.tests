@@ -72,6 +72,17 @@ test "it goes by the name that it has in each, and those that lack it aren't nam
   expect pool.scrub() fails :damaged_in_snapshots(lost)
 }
 
+test "a lost file is restored without a check, and is then named under each of its names" {
+  var pool = inn()
+  pool.rename("inn/photo", "inn/old")
+  ruin_the_photo(edit pool)
+  pool.restore("mon", "inn/photo")
+  pool.delete_snapshot("mon")
+  before = sectors_read(pool)
+  expect pool.scrub() fails :damaged(["inn/old", "inn/photo"])
+  expect sectors_read(pool) - before < 400
+}
+
 test "a live file that no snapshot has is lost just as it would be without them" {
   var pool = inn()
   pool.write("new", noise(100_000))

@@ -1,6 +1,11 @@
 import stripefs { Disk, Pool, Usage }
-import ./helpers { accounts_for_every_byte, contents_in, expect_snapshot_survives_any_loss }
-import ./helpers { formatted, noise, opened, photo, pool_with_photo, sectors_read, sectors_written }
+import ./helpers {
+  accounts_for_every_byte, contents_in, contents_of, expect_snapshot_survives_any_loss,
+}
+import ./helpers {
+  expect_survives_any_loss, formatted, noise, opened, photo, pool_with_photo, sectors_read,
+  sectors_written,
+}
 
 // An inn's photograph and description, and a snapshot of them.
 pub fn inn() -> Pool {
@@ -40,10 +45,15 @@ test "a missing snapshot isn't a missing file" {
   expect pool.read_at_in("tue", "inn/text", 0, edit buffer) fails :no_snapshot("tue")
   expect pool.names_in("tue") fails :no_snapshot("tue")
   expect pool.size_in("tue", "inn/text") fails :no_snapshot("tue")
+  expect pool.restore("tue", "inn/text") fails :no_snapshot("tue")
+  expect pool.restore_prefix("tue", "") fails :no_snapshot("tue")
   expect pool.delete_snapshot("tue") fails :no_snapshot("tue")
   expect pool.freed_by_deleting("tue") fails :no_snapshot("tue")
   expect pool.read_in("mon", "inn/menu") fails :not_found("inn/menu")
   expect pool.size_in("mon", "inn/menu") is none
+  expect pool.restore("mon", "inn/menu") fails :not_found("inn/menu")
+  pool.write("inn/menu", "Soup")
+  expect pool.restore("mon", "inn/menu") fails :not_found("inn/menu")
 }
 
 test "a snapshot keeps a file that's overwritten and then removed" {
@@ -102,4 +112,76 @@ test "reading a snapshot repairs a disk that lies" {
   expect contents_in(edit pool, "mon") == inn_files()
   expect pool.health(2).checksum_errors == 1 and pool.health(2).repairs == 1
   expect_snapshot_survives_any_loss(pool, "mon", inn_files())
+}
+
+test "a prefix and then a file are restored, and two live files share a stripe" {
+  var pool = inn(), files = inn_files()
+  pool.write("inn/text", noise(300, seed: 1))
+  pool.rename("inn/photo", "inn/old")
+  pool.write("spa/text", noise(300, seed: 2))
+  pool.take_snapshot("tue")
+  pool.restore_prefix("mon", "inn/")
+  expect sectors_read(pool) == 0
+  files["spa/text"] = noise(300, seed: 2)
+  expect contents_of(edit pool) == files and pool.snapshots() == ["mon", "tue"]
+  expect_space(pool, usage(100_600, 26_112, 1288), 0, usage(300, 512, 212))
+
+  pool.restore("tue", "inn/old")
+  expect_space(pool, usage(100_600, 26_112, 1288), 0, usage(300, 512, 212))
+  if each(false, true) { pool = opened(pool.close()) }
+  pool.write_at("inn/old", 0, noise(300, seed: 3))
+  expect pool.read("inn/photo") == photo()
+  expect_space(pool, usage(100_900, 26_624, 1500), 0, usage(300, 512, 212))
+  pool.remove("inn/photo")
+  expect_space(pool, usage(100_600, 26_624, 1500), 300, usage(300, 512, 212))
+
+  for snapshot in ["mon", "tue"] { pool.delete_snapshot(snapshot) }
+  pool.write("new", noise(100_000))
+  expect pool.read("inn/old") == noise(300, seed: 3) + photo()[300..]
+}
+
+test "files go on sharing a stripe once the snapshots are gone, even each its own part" {
+  var pool = inn()
+  pool.rename("inn/photo", "inn/old")
+  pool.restore("mon", "inn/photo")
+  pool.delete_snapshot("mon")
+  pool.truncate("inn/old", 40_000)
+  pool.write_at("inn/photo", 0, photo()[..40_000])
+  expect pool.space().files.data == 140_300 and pool.space().overwritten == 0
+  if each(false, true) { pool = opened(pool.close()) }
+  pool.take_snapshot("tue")
+  pool.rename("inn/old", "inn/older")
+  pool.restore("tue", "inn/old")
+  expect pool.space().files.data == 140_300 and pool.space().overwritten == 0
+  pool.remove("inn/photo")
+  expect pool.space().files.data == 40_300 and pool.space().overwritten == 60_000
+}
+
+test "the empty prefix rolls back the whole pool, and can be undone from a later snapshot" {
+  var pool = inn()
+  pool.remove("inn/photo")
+  pool.append("inn/text", "!")
+  pool.write("", "No name")
+  later = contents_of(edit pool)
+  pool.take_snapshot("tue")
+  pool.restore_prefix("mon", "")
+  expect_survives_any_loss(pool, inn_files())
+  expect_snapshot_survives_any_loss(pool, "tue", later)
+  pool.restore_prefix("tue", "")
+  expect_survives_any_loss(pool, later)
+  expect_snapshot_survives_any_loss(pool, "mon", inn_files())
+}
+
+test "taking, restoring and deleting are refused for the same disk failures as a write" {
+  var pool = inn()
+  pool.disk(1).unplug()
+  pool.write("inn/text", "Disk 1 misses this")
+  if each(false, true) { pool.disk(1).plug_in() }
+  pool.disk(3).unplug()
+  at = if pool.disk(1).is_online { 3 } else { 1 }
+  expect pool.write("inn/text", "") fails :offline(at)
+  expect pool.take_snapshot("tue") fails :offline(at)
+  expect pool.restore("mon", "inn/photo") fails :offline(at)
+  expect pool.restore_prefix("mon", "") fails :offline(at)
+  expect pool.delete_snapshot("mon") fails :offline(at)
 }
