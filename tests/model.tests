@@ -2,7 +2,7 @@
 import random
 import stripefs { Disk, Pool, Usage }
 import ./helpers { accounts_for_every_byte, contents_of, expect_survives_any_loss, new_pool, noise }
-import ./helpers { opened, sectors_read }
+import ./helpers { contents_in, expect_snapshot_survives_any_loss, opened, sectors_read }
 
 const record_size = 2048
 
@@ -16,6 +16,11 @@ type Edit =
   | truncate(Name, Length)
   | rename(Name, Name)
   | remove(Name)
+  | snapshot(Day, Action)
+
+type Day = mon | tue | wed
+type Action = keep | restore(Name) | restore_prefix(Name, Letters) | delete
+type Letters = Int where 0 <= it <= 1
 
 type Fault = unplug | plug_in | corrupt(Length) | make_unreadable(Length) | unplug_after(Length)
 type Cure = replace | scrub
@@ -25,7 +30,11 @@ type Steps = List<Step> where it.size <= 24
 // Each byte remembers the record that it was written in.
 data Record { write: Int, number: Int, size: Int }
 data Byte { value: u8, record: Record }
-type Model { files: Map<Text, List<Byte>> = Map() }
+type Files = Map<Text, List<Byte>>
+
+// A snapshot is a copy of all the files.
+data Snapshot { name: Text, files: Files }
+type Model { files: Files = Map(), snapshots: List<Snapshot> = [] }
 
 fn written(size: Length, write: Int) -> List<Byte> {
   values = noise(size, write)
@@ -38,20 +47,24 @@ fn written(size: Length, write: Int) -> List<Byte> {
   })
 }
 
-fn Model.contents(self) -> Map<Text, List<u8>> {
+fn values_of(files: Files) -> Map<Text, List<u8>> {
   var contents = Map<Text, List<u8>>()
-  for name, bytes in @files { contents[name] = bytes.map(byte => byte.value) }
+  for name, bytes in files { contents[name] = bytes.map(byte => byte.value) }
   contents
 }
 
-// The files' usage and what's overwritten, if no record had to be cut to fit a hole.
-fn Model.usage(self, disks: Disks) -> (Usage, Int) {
-  var records = Set<Record>(), usage = Usage {}, stored = 0
-  for _, bytes in @files {
-    usage.data += bytes.size
+fn records_of(files: Files) -> Set<Record> {
+  var records = Set<Record>()
+  for _, bytes in files {
     for run in bytes.chunks_by(byte => byte.record) { _ = records.add(run[0].record) }
   }
 
+  records
+}
+
+// What these records take, if none had to be cut to fit a hole.
+fn usage_of(records: Set<Record>, disks: Disks) -> Usage {
+  var usage = Usage {}
   for record in records {
     var data = 0, parity = 0
     while data * 512 < record.size {
@@ -59,12 +72,77 @@ fn Model.usage(self, disks: Disks) -> (Usage, Int) {
       data += 1
     }
 
-    stored += record.size
+    usage.data += record.size
     usage.parity += parity * 512
     usage.padding += data * 512 - record.size + (data + parity) % 2 * 512
   }
 
-  (usage, stored - usage.data)
+  usage
+}
+
+// The files' usage and what's overwritten. A byte never moves within a file, so files that share
+// one have it at the same offset.
+fn Model.usage(self, disks: Disks) -> (Usage, Int) {
+  files = @files.values()
+  var data = 0
+  for number, bytes in files {
+    for at, byte in bytes {
+      if not files[..number].any(other => other.get(at) == byte) { data += 1 }
+    }
+  }
+
+  whole = usage_of(records_of(@files), disks)
+  (Usage { ..whole, data }, whole.data - data)
+}
+
+// The records that only snapshots use, if one were deleted.
+fn Model.kept_records(self, without: Str = "") -> Set<Record> {
+  var records = Set<Record>()
+  for snapshot in @snapshots {
+    if snapshot.name != without { records.add_all(records_of(snapshot.files)) }
+  }
+
+  records.difference(records_of(@files))
+}
+
+fn expect_same_space(pool: Pool, model: Model, disks: Disks) {
+  expect (pool.space().files, pool.space().overwritten) == model.usage(disks)
+  kept = usage_of(model.kept_records(), disks)
+  expect pool.space().snapshots == kept
+  for snapshot in model.snapshots {
+    left = usage_of(model.kept_records(without: snapshot.name), disks)
+    expect pool.freed_by_deleting(snapshot.name) == kept.total() - left.total()
+  }
+}
+
+fn act_on_both(edit pool: Pool, edit model: Model, day: Str, action: Action) {
+  at = model.snapshots.find_where(snapshot => snapshot.name == day) else {
+    pool.take_snapshot(day)
+    return model.snapshots.push(Snapshot { name: day, files: model.files })
+  }
+
+  kept = model.snapshots[at].files
+  match action {
+    :keep => expect pool.take_snapshot(day) fails :snapshot_exists(day)
+    :restore(name) => if kept.get(name.name) is some(bytes) {
+      pool.restore(day, name.name)
+      model.files[name.name] = bytes
+    } else {
+      expect pool.restore(day, name.name) fails :not_found(_)
+    }
+    :restore_prefix(like, letters) => {
+      prefix = like.name[..letters]
+      pool.restore_prefix(day, prefix)
+      model.files.retain((name, _) => not name.starts_with(prefix))
+      for name, bytes in kept {
+        if name.starts_with(prefix) { model.files[name] = bytes }
+      }
+    }
+    :delete => {
+      pool.delete_snapshot(day)
+      _ = model.snapshots.remove(at)
+    }
+  }
 }
 
 // The pool goes first, so the model is left alone if the pool is full.
@@ -89,6 +167,7 @@ fn change_both(edit pool: Pool, edit model: Model, change: Edit, write: Int) {
       if model.files.swap_remove(from.name) is some(bytes) { model.files[to.name] = bytes }
     }
     :remove(name) => if model.files.swap_remove(name.name) is not none { pool.remove(name.name) }
+    :snapshot(day, action) => act_on_both(edit pool, edit model, day.name, action)
   }
 }
 
@@ -124,14 +203,16 @@ fn swap_another(edit pool: Pool, faulty: Size, pick: Length) {
 }
 
 fn run(disks: Disks, is_roomy: Bool, steps: [Step]) {
-  var pool = new_pool(disks, if is_roomy { 100 } else { 45 / disks }, record_size)
+  var pool = new_pool(disks, if is_roomy { 200 } else { 45 / disks }, record_size)
   var model = Model {}, faulty = 0
+  empty = pool.space()
   for number, step in steps {
     match step {
       :change(change) => {
         read_before = sectors_read(pool)
         change_both(edit pool, edit model, change, number) catch :full {
           expect not is_roomy and change is not :remove(_)
+          if change is :snapshot(day, :delete) { expect not pool.snapshots().has(day.name) }
         }
 
         expect sectors_read(pool) == read_before
@@ -151,14 +232,25 @@ fn run(disks: Disks, is_roomy: Bool, steps: [Step]) {
 
     // Reading repairs, so it's done on a copy to leave the damage for later steps.
     var reader = copy pool
-    expect contents_of(edit reader) == model.contents() and accounts_for_every_byte(pool)
-    if is_roomy {
-      expect (pool.space().files, pool.space().overwritten) == model.usage(disks)
+    expect contents_of(edit reader) == values_of(model.files) and accounts_for_every_byte(pool)
+    expect pool.snapshots() == model.snapshots.map(snapshot => snapshot.name)
+    for snapshot in model.snapshots {
+      expect contents_in(edit reader, snapshot.name) == values_of(snapshot.files)
     }
+
+    if is_roomy { expect_same_space(pool, model, disks) }
   }
 
   cure(edit pool, faulty, :scrub)
-  expect_survives_any_loss(pool, model.contents())
+  expect_survives_any_loss(pool, values_of(model.files))
+  for snapshot in model.snapshots {
+    expect_snapshot_survives_any_loss(pool, snapshot.name, values_of(snapshot.files))
+  }
+
+  // Whatever has happened, everything can be given back.
+  for name in pool.names() { pool.remove(name) }
+  for snapshot in pool.snapshots() { pool.delete_snapshot(snapshot) }
+  expect pool.space().available == empty.available
 }
 
 test "a pool agrees with a plain model" (disks: Disks, is_roomy: Bool, steps: Steps) {
@@ -166,26 +258,46 @@ test "a pool agrees with a plain model" (disks: Disks, is_roomy: Bool, steps: St
   run(disks, is_roomy, steps)
 }
 
+fn any_step(edit rng: random.Rng) -> Step {
+  name = Name.all[rng.below(3)]
+  pick = rng.below(5000)
+  match rng.below(13) {
+    0..=1 => :change(:write(name, pick))
+    2..=5 => :change(:write_at(name, pick, rng.below(1200)))
+    6 => :change(:truncate(name, pick))
+    7 => :change(if pick % 2 == 0 { :remove(name) } else { :rename(name, :map) })
+    8 => :harm(if pick % 2 == 0 { :corrupt(pick) } else { :make_unreadable(pick) })
+    9 => :harm(if pick % 2 == 0 { :plug_in } else { :unplug_after(pick / 2) })
+    10 => :cure(if pick % 2 == 0 { :replace } else { :scrub })
+    11 => :swap(pick)
+    else => :reopen
+  }
+}
+
 // Generated lists are short, and seldom fill a pool or scatter its free space.
 test "so does a long run on a pool that's nearly full" {
   set_time_limit(120s)
   disks = each(3..=6)
   var rng = random.new(disks), steps = List<Step>()
-  for _ in 0..200 {
+  for _ in 0..200 { steps.push(any_step(edit rng)) }
+  run(disks, false, steps)
+}
+
+// Renames are common here, since it takes one and a restore to make live files share a stripe.
+test "so does a long run with snapshots" (disks: Disks, is_roomy: Bool, seed: Int) {
+  set_time_limit(120s)
+  var rng = random.new(seed), steps = List<Step>()
+  for _ in 0..80 {
     name = Name.all[rng.below(3)]
-    pick = rng.below(5000)
-    steps.push(match rng.below(13) {
-      0..=1 => :change(:write(name, pick))
-      2..=5 => :change(:write_at(name, pick, rng.below(1200)))
-      6 => :change(:truncate(name, pick))
-      7 => :change(if pick % 2 == 0 { :remove(name) } else { :rename(name, :map) })
-      8 => :harm(if pick % 2 == 0 { :corrupt(pick) } else { :make_unreadable(pick) })
-      9 => :harm(if pick % 2 == 0 { :plug_in } else { :unplug_after(pick / 2) })
-      10 => :cure(if pick % 2 == 0 { :replace } else { :scrub })
-      11 => :swap(pick)
-      else => :reopen
+    day = Day.all[rng.below(3)]
+    steps.push(match rng.below(12) {
+      0..=1 => :change(:rename(name, Name.all[rng.below(3)]))
+      2..=3 => :change(:snapshot(day, :restore(name)))
+      4 => :change(:snapshot(day, :restore_prefix(name, rng.below(2))))
+      5 => :change(:snapshot(day, :delete))
+      else => any_step(edit rng)
     })
   }
 
-  run(disks, false, steps)
+  run(disks, is_roomy, steps)
 }
