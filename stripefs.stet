@@ -783,7 +783,9 @@ fn Pool.takes_in(self, scope: Scope, found: File) -> Bool {
 // The stripes of the files that a scope takes in, each once.
 fn Pool.stripes_for(self, scope: Scope) -> List<Pointer> {
   var pointers = List<Pointer>(), shared = Set<Pointer>()
-  for found in @catalog.all_files() {
+  all = @catalog.all_files()
+  pointers.reserve(all.size)
+  for found in all {
     if not @takes_in(scope, found) { continue }
     for stripe in found.stripes() {
       if @ledger.has_other_users(stripe) and not shared.add(stripe.pointer) { continue }

@@ -316,6 +316,7 @@ pub fn Catalog.stripes(self) -> List<LiveStripe> {
   claim every which: Pointer? { live_in(result, which) == @bytes_in(which) }
 
   var stripes = List<LiveStripe>()
+  stripes.reserve(@files.size)
   for entry in @files.iter() {
     invariant every which: Pointer? {
       live_in(stripes, which) + _rest.entries().sum(each => bytes_in(each.value.pieces, which))
@@ -331,6 +332,7 @@ pub fn Catalog.stripes(self) -> List<LiveStripe> {
 // The live files, and then the history's.
 pub fn Catalog.all_files(self) -> List<read File> {
   var all = List<read File>()
+  all.reserve(@files.size)
   for entry in @files.iter() { all.push(entry.value) }
   all.append(@history.files())
   all

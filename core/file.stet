@@ -207,6 +207,8 @@ pub fn File.stripes(self) -> List<LiveStripe> {
     any stripe in result { stripe.pointer == piece.pointer }
   }
 
+  // Most files are like this, and `open` and each walk ask it of them all.
+  if @pieces is [only] { return [only.stripe()] }
   var stripes = List<LiveStripe>()
   in_order = @pieces.sorted_by(piece => piece.pointer.start)
   for done, piece in in_order {
