@@ -361,7 +361,7 @@ pub fn Catalog.checkpoint(self) -> List<u8> {
   out
 }
 
-pub fn Catalog.checkpoint_size(self) -> Size { @files_size + @history.size }
+pub fn Catalog.checkpoint_size(self) -> Size { @files_size + @history.size() }
 
 // The most that `checkpoint_size` can be after a change whose encoding has this size.
 pub fn Catalog.checkpoint_size_after(self, change: Change, change_size: Size) -> Size {

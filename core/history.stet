@@ -9,38 +9,55 @@ import ./file { File, Piece }
 // What a name stood for at some time, which may be no file.
 pub data Version { file: File? }
 
-pub type Versions { pub readonly by_name: SortedMap<Text, Version> = SortedMap() }
+pub fn Version.pieces(self) -> [Piece] {
+  if @file is some(found) { found.pieces } else { [] }
+}
+
+pub type Versions {
+  pub readonly by_name: SortedMap<Text, Version> = SortedMap(),
+  // The bytes that they take in the journal.
+  pub readonly size: Size = 0,
+}
 
 pub fn Versions.new() -> Versions { Versions {} }
 
-pub fn Versions.put(edit self, take name: Text, take version: Version) {
-  _ = @by_name.put(name, version)
+pub fn Versions.put(edit self, name: Text, take version: Version) {
+  @size += entry_size(name, version.file)
+  if @by_name.put(name, version) is some(replaced) { @size -= entry_size(name, replaced.file) }
+}
+
+fn Versions.remove(edit self, name: Text) -> Version {
+  version = @by_name.remove(name) else panic("the caller found it")
+  @size -= entry_size(name, version.file)
+  version
+}
+
+// Takes over the later versions of the names that it lacks. It adds the pieces of the others to
+// `released`, and returns their names.
+fn Versions.absorb(edit self, later: Versions, edit released: List<Piece>) -> List<Text> {
+  var in_both = List<Text>()
+  for entry in later.by_name.iter() {
+    if @by_name.has(entry.key) {
+      released.extend(entry.value.pieces())
+      in_both.push(entry.key)
+    } else {
+      @put(entry.key, entry.value)
+    }
+  }
+
+  in_both
 }
 
 pub fn Versions.pieces(self) -> List<Piece> {
   var pieces = List<Piece>()
-  for entry in @by_name.iter() {
-    if entry.value.file is some(file) { pieces.extend(file.pieces) }
-  }
-
+  for entry in @by_name.iter() { pieces.extend(entry.value.pieces()) }
   pieces
-}
-
-// The bytes that they take in the journal.
-pub fn Versions.size(self) -> Size {
-  var size = 0
-  for (name, version) in @by_name.pairs() { size += entry_size(name, version.file) }
-  size
 }
 
 pub data Snapshot { name: Text, earlier: Versions }
 
-pub type History {
-  // The oldest is first.
-  pub readonly snapshots: List<Snapshot> = [],
-  // The bytes that they take in a checkpoint.
-  pub readonly size: Size = 0,
-}
+// The oldest snapshot is first.
+pub type History { pub readonly snapshots: List<Snapshot> = [] }
 
 pub fn History.new() -> History { History {} }
 
@@ -52,26 +69,21 @@ pub fn History.position(self, snapshot: Str) -> Size fails Error {
   @snapshots.find_where(each => each.name == snapshot) else fail :no_snapshot(snapshot)
 }
 
-pub fn History.push(edit self, take snapshot: Snapshot) {
-  @size += entry_size(snapshot.name, File {}) + snapshot.earlier.size()
-  @snapshots.push(snapshot)
+// The bytes that it takes in a checkpoint.
+pub fn History.size(self) -> Size {
+  @snapshots.sum(each => entry_size(each.name, File {}) + each.earlier.size)
 }
+
+pub fn History.push(edit self, take snapshot: Snapshot) { @snapshots.push(snapshot) }
 
 // Removes the snapshot at a position, and returns the pieces that the history no longer has. The
 // one before it takes over each version that they shared.
 pub fn History.delete(edit self, at: Size, live: SortedMap<Text, File>) -> List<Piece> {
   deleted = @snapshots.remove(at)
-  @size -= entry_size(deleted.name, File {})
+  if at == 0 { return deleted.earlier.pieces() }
   var released = List<Piece>()
-  for (name, version) in deleted.earlier.by_name.pairs() {
-    if at > 0 and not @snapshots[at - 1].earlier.by_name.has(name) {
-      @snapshots[at - 1].earlier.put(name, version)
-      continue
-    }
-
-    @size -= entry_size(name, version.file)
-    if version.file is some(file) { released.extend(file.pieces) }
-    if at > 0 { @forget_if_same(at - 1, name, live.get(name), edit released) }
+  for name in @snapshots[at - 1].earlier.absorb(deleted.earlier, edit released) {
+    @forget_if_same(at - 1, name, live.get(name), edit released)
   }
 
   released
@@ -81,17 +93,16 @@ pub fn History.delete(edit self, at: Size, live: SortedMap<Text, File>) -> List<
 pub fn History.pieces_new_in(self, at: Size) -> List<Piece> {
   var pieces = List<Piece>()
   for (name, version) in @snapshots[at].earlier.by_name.pairs() {
-    if at > 0 and not @snapshots[at - 1].earlier.by_name.has(name) { continue }
-    if version.file is some(file) { pieces.extend(file.pieces) }
+    if at == 0 or @snapshots[at - 1].earlier.by_name.has(name) { pieces.extend(version.pieces()) }
   }
 
   pieces
 }
 
 // The file that a name stands for in the snapshot at a position, given the live one.
-pub fn History.file_at(self, at: Size, name: Str, live: read File?) -> read File? {
-  for snapshot in @snapshots[at..] {
-    if snapshot.earlier.by_name.get(name) is some(version) { return version.file }
+pub fn History.file_at(self, at: Size, name: Text, live: read File?) -> read File? {
+  for later in at..@snapshots.size {
+    if @snapshots[later].earlier.by_name.get(name) is some(version) { return version.file }
   }
 
   live
@@ -101,8 +112,9 @@ pub fn History.file_at(self, at: Size, name: Str, live: read File?) -> read File
 // have changed back.
 pub fn History.changed_since(self, at: Size, prefix: Str) -> List<Text> {
   var names = List<Text>()
-  for snapshot in @snapshots[at..] {
-    names.append(sorted.with_prefix(snapshot.earlier.by_name.iter(), prefix).map((name, _) => name))
+  for later in at..@snapshots.size {
+    versions = @snapshots[later].earlier.by_name
+    names.append(sorted.with_prefix(versions.iter(), prefix).map((name, _) => name))
   }
 
   names.sort()
@@ -111,12 +123,12 @@ pub fn History.changed_since(self, at: Size, prefix: Str) -> List<Text> {
 }
 
 // Call this before a live file changes. It adds any pieces that it keeps to `kept`.
-pub fn History.keep(edit self, name: Str, live: read File?, edit kept: List<Piece>) {
+pub fn History.keep(edit self, name: Text, live: read File?, edit kept: List<Piece>) {
   edit newest = @snapshots.last() else return
   if newest.earlier.by_name.has(name) { return }
-  newest.earlier.put(name, Version { file: live })
-  @size += entry_size(name, live)
-  if live is some(file) { kept.extend(file.pieces) }
+  version = Version { file: live }
+  kept.extend(version.pieces())
+  newest.earlier.put(name, version)
 }
 
 // Forgets a snapshot's version of a file if the next has the same, and adds its pieces to
@@ -124,15 +136,13 @@ pub fn History.keep(edit self, name: Str, live: read File?, edit kept: List<Piec
 pub fn History.forget_if_same(
   edit self,
   at: Size,
-  name: Str,
+  name: Text,
   live: read File?,
   edit released: List<Piece>,
 ) {
   version = @snapshots[at].earlier.by_name.get(name) else return
   if version.file != @file_at(at + 1, name, live) { return }
-  @size -= entry_size(name, version.file)
-  if version.file is some(file) { released.extend(file.pieces) }
-  _ = @snapshots[at].earlier.by_name.remove(name)
+  released.extend(@snapshots[at].earlier.remove(name).pieces())
 }
 
 // The file of each version that has one.
