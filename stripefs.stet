@@ -6,11 +6,12 @@ pub module
 part core/terms/pool, core/proofs/pool
 
 import ./core/array { Array, Depth, Member, Pointer, Spare, are_enough, states }
-import ./core/catalog { Catalog, Change }
-import ./core/contents { have_written, read_range, stores, would_store }
+import ./core/catalog { Catalog, Change, Turnover }
+import ./core/contents { have_written, read_range, stores, stores_in, would_store }
 import ./core/disk as simulated
 import ./core/errors
 import ./core/file { File, Piece, bytes_in, end_of, run_from }
+import ./core/history
 import ./core/journal { Journal }
 import ./core/label { Label, Laggard }
 import ./core/layout { DiskCount, Geometry, allocation_unit }
@@ -45,10 +46,15 @@ pub type Pool {
 }
   claim @array.geometry == @label.geometry and @ledger.geometry == @label.geometry
   claim @catalog.has_no_gap() and @journal.is_counted(@label.geometry)
-  // Each address is free, or in one stripe of a file, or in one block of the journal.
+  // Each address is free, or in one stripe that files or snapshots use, or in one block of the
+  // journal.
   claim @ledger.balances(@journal.blocks)
   // The ledger holds every byte that a file has. It holds more only between `store` and `commit`.
   claim every which: Pointer? { @ledger.live_bytes(which) >= @catalog.bytes_in(which) }
+  // It holds just the bytes that are kept for snapshots.
+  claim every stripe: Pointer {
+    @ledger.kept_bytes(stripe) == @catalog.history.bytes_in(stripe)
+  }
   claim every method except [disk, store, commit] { @has_same_surplus(old self) }
   // No call reads a stripe or makes a change until it has taken offline any disk that doesn't fit.
   claim every pub method except [disk] {
@@ -200,16 +206,28 @@ fn Pool.load(edit self, laggards: [Laggard]) fails Error {
 
 // Also says whether any stripe is shared. Returns none if the stripes can't all exist.
 fn ledger_for(geometry: Geometry, blocks: [Pointer], catalog: Catalog) -> (Ledger, Bool)? {
+  claim if result is some((built, _)) {
+    built.geometry == geometry
+      and built.balances(blocks)
+      and (every which: Pointer? { built.live_bytes(which) == catalog.bytes_in(which) })
+      and every stripe: Pointer { built.kept_bytes(stripe) == catalog.history.bytes_in(stripe) }
+  }
+
   // Every piece is counted as live at first, and then the history's are moved over.
   kept = catalog.history.pieces()
   var stripes = catalog.stripes()
   if stripes.any(stripe => stripe.live_bytes > stripe.pointer.size) { return none }
-  stripes.append(kept.map(piece => piece.stripe()))
+  stripes.append(file.stripes_of(kept))
   listed = stripes.size
   distinct = file.merged(stripes)
   var made = try Ledger.of(geometry, blocks, distinct)
-  made.share(:kept, kept)
-  made.drop(:live, kept)
+  prove every which: Pointer? {
+    made.live_bytes(which) == catalog.bytes_in(which) + bytes_in(kept, which)
+  }
+
+  turnover = Turnover { kept, dropped: kept }
+  prove made.allows(turnover)
+  made.apply(turnover)
   (made, distinct.size < listed)
 }
 
@@ -425,7 +443,17 @@ pub fn Pool.take_snapshot(edit self, snapshot: Str) fails Error {
   claim simulated.Disk.read never called
   claim never uses simulated.Disk.write except [Array.write, Label.write_to]
   claim if succeeds { @lacks_one_disk_at_most() }
-  claim @keeps_files(old self, [])
+  claim @keeps_live_files(old self, [])
+    and @keeps_snapshots(old self, if succeeds { [snapshot] } else { [] })
+
+  // It's a new snapshot, and has just the files that were live.
+  claim if succeeds {
+    (old @catalog).history.place_of(snapshot) is none and every name: Text {
+      @catalog.shown(snapshot, name) == (old @catalog).files.get(name) and every stored: List<u8> {
+        if (old self).stores(name, stored) { @stores_in(snapshot, name, stored) }
+      }
+    }
+  }
 
   @change_catalog(:take_snapshot(snapshot))
 }
@@ -435,6 +463,11 @@ pub fn Pool.restore(edit self, snapshot: Str, name: Str) fails Error {
   claim simulated.Disk.read never called
   claim never uses simulated.Disk.write except [Array.write, Label.write_to]
   claim if succeeds { @lacks_one_disk_at_most() }
+  claim if succeeds {
+    @has_restored(name, snapshot, old self) and @catalog.files.has(name)
+  }
+
+  claim @keeps_files(old self, if succeeds { [name] } else { [] })
 
   @change_catalog(@catalog.restoring_file(snapshot, name))
 }
@@ -445,6 +478,15 @@ pub fn Pool.restore_prefix(edit self, snapshot: Str, prefix: Str) fails Error {
   claim simulated.Disk.read never called
   claim never uses simulated.Disk.write except [Array.write, Label.write_to]
   claim if succeeds { @lacks_one_disk_at_most() }
+  claim every name: Text {
+    if succeeds and name.starts_with(prefix) {
+      @has_restored(name, snapshot, old self)
+    } else {
+      @has_left(name, old self)
+    }
+  }
+
+  claim @keeps_snapshots(old self, [])
 
   @change_catalog(@catalog.restoring_prefix(snapshot, prefix))
 }
@@ -454,7 +496,8 @@ pub fn Pool.delete_snapshot(edit self, snapshot: Str) fails Error {
   claim simulated.Disk.read never called
   claim never uses simulated.Disk.write except [Array.write, Label.write_to]
   claim if succeeds { @lacks_one_disk_at_most() }
-  claim @keeps_files(old self, [])
+  claim @keeps_live_files(old self, [])
+    and @keeps_snapshots(old self, if succeeds { [snapshot] } else { [] })
 
   @change_catalog(:delete_snapshot(snapshot))
 }
@@ -463,7 +506,7 @@ pub fn Pool.delete_snapshot(edit self, snapshot: Str) fails Error {
 // padding.
 pub fn Pool.freed_by_deleting(self, snapshot: Str) -> Int fails Error {
   pieces = @catalog.history.pieces_new_in(@catalog.history.position(snapshot))
-  file.merged(pieces.map(piece => piece.stripe()))
+  file.merged(file.stripes_of(pieces))
     .filter(stripe => not @ledger.has_other_users(stripe))
     .sum(stripe => @label.geometry.usage(stripe.pointer.size).total())
 }
@@ -483,6 +526,13 @@ pub fn Pool.size_in(self, snapshot: Str, name: Str) -> Size? fails Error {
 
 // Like `read`, in a snapshot.
 pub fn Pool.read_in(edit self, snapshot: Str, name: Str) -> List<u8> fails Error {
+  claim if fails :damaged_in_snapshots(_) { @are_all_online() }
+  claim every stored: List<u8> {
+    if (old self).stores_in(snapshot, name, stored) and (old self).has_enough_disks() {
+      succeeds and result == stored
+    }
+  }
+
   var contents = List.filled(@catalog.find_in(snapshot, name).size(), u8(0))
   _ = @read_at_in(snapshot, name, 0, edit contents)
   contents
@@ -492,6 +542,17 @@ pub fn Pool.read_in(edit self, snapshot: Str, name: Str) -> List<u8> fails Error
 pub fn Pool.read_at_in(edit self, snapshot: Str, name: Str, offset: Size, edit into: [u8]) -> Size
     fails Error {
   claim never uses simulated.Disk.write except [array.repair_column]
+  claim if fails :damaged_in_snapshots(_) { @are_all_online() }
+  claim every stored: List<u8> {
+    if (old self).stores_in(snapshot, name, stored)
+        and (old self).has_enough_disks()
+        and offset <= stored.size {
+      succeeds
+        and result == min(into.size, stored.size - offset)
+        and into[..result] == stored[offset..offset + result]
+        and identical(states(@array.members), states(old @array.members))
+    }
+  }
 
   @unplug_misfits()
   read_part(edit @array, @catalog.find_in(snapshot, name), offset, edit into)
@@ -499,19 +560,23 @@ pub fn Pool.read_at_in(edit self, snapshot: Str, name: Str, offset: Size, edit i
 }
 
 fn Pool.change_catalog(edit self, take change: Change) fails Error {
-  proved require change.pieces().is_empty()
+  proved require change.pieces().is_empty(), @catalog.can_supply(change)
 
   claim if succeeds { @lacks_one_disk_at_most() }
   claim if succeeds {
     (old @catalog).reaches(change) and @has_made(change, old self)
   } else {
-    @keeps_files(old self, [])
+    identical(@catalog, old @catalog) and @keeps_files(old self, [])
   }
 
   @catalog.check(change)
   has_snapshots = not @catalog.history.is_empty() or change is :take_snapshot(_)
   @prepare(if has_snapshots { change } else { none })
+  prove every stripe: Pointer { @ledger.holds(stripe) == (old @ledger).holds(stripe) }
+  spec made = change
   @commit(change)
+  prove (old @ledger).is_intact(@array, old @array)
+  proof contents.all_is_carried_over(@array, old @array, old @ledger, @catalog, old @catalog, made)
 }
 
 // Where the disks' bytes are. The fields from `files` to `free` add up to `total`.
@@ -553,19 +618,22 @@ pub fn Pool.space(self) -> Space {
   claim result.labels == @label.geometry.disks * @label.geometry.sector_size
   claim result.unusable == 0 or result.unusable == @label.geometry.sector_size
 
-  // The parity and padding are those of the stripes in use, and the data is what the files hold.
+  // The files and the snapshots have the held stripes between them, and the data is what the files
+  // hold, less what they share.
   claim is_usage_of(result.catalog, @label.geometry, @journal.blocks)
-  claim is_usage_of(
-    Usage { ..result.files, data: @ledger.held.data },
-    @label.geometry,
-    @ledger.stripes,
-  )
-  claim result.files.data + result.overwritten == @ledger.held.data
+  claim is_usage_of(result.snapshots, @label.geometry, @ledger.snapshot_stripes)
+  claim is_usage_of(@ledger.held, @label.geometry, @ledger.stripes)
+    and result.files.data + result.overwritten + result.snapshots.data == @ledger.held.data
+    and result.files.parity + result.snapshots.parity == @ledger.held.parity
+    and result.files.padding + result.snapshots.padding == @ledger.held.padding
   claim if @leaks_nothing() {
-    result.files.data
+    result.files.data + @overlaps.excess
         == @catalog.files.entries().sum(entry => entry.value.pieces.sum(piece => piece.size))
       and every pointer: Pointer {
-        @ledger.stripes.count_of(pointer) == Int(@catalog.points_to(pointer))
+        is_live = @catalog.points_to(pointer)
+        is_kept = @catalog.history.points_to(pointer)
+        @ledger.stripes.count_of(pointer) == Int(is_live or is_kept)
+          and @ledger.snapshot_stripes.count_of(pointer) == Int(is_kept and not is_live)
       }
   }
 
@@ -573,11 +641,15 @@ pub fn Pool.space(self) -> Space {
     ledger.usage_fills_its_sectors(@journal.usage, @label.geometry, @journal.blocks)
     ledger.the_stripes_add_up(@ledger)
     prove every pointer: Pointer {
-      @ledger.stripes.count_of(pointer) == Int(@ledger.live_bytes(pointer) > 0)
+      @ledger.stripes.count_of(pointer) == Int(@ledger.holds(pointer))
+        and @ledger.snapshot_stripes.count_of(pointer)
+          == Int(@ledger.holds(pointer) and @ledger.live_bytes(pointer) == 0)
         and @catalog.points_to(pointer) == (@catalog.bytes_in(pointer) > 0)
+        and @catalog.history.points_to(pointer) == (@catalog.history.bytes_in(pointer) > 0)
     } by {
       ledger.a_held_stripe_is_counted_once(@ledger, pointer)
       catalog.a_stripe_in_use_has_bytes(@catalog, pointer)
+      history.a_kept_stripe_has_bytes(@catalog.history, pointer)
     }
   }
 
@@ -762,32 +834,90 @@ fn Pool.survey(edit self, scope: Scope) -> Findings {
     }
   }
 
-  repairs_before = @repairs()
-  var stripes = 0, lost = Losses {}
-  broken = mend(edit @array, @stripes_for(scope), scope, edit stripes)
-  if not broken.is_empty() {
-    lost = @catalog.losses(found => {
-      @takes_in(scope, found) and found.pieces.any(piece => broken.has(piece.pointer))
-    })
+  // So is each file of each snapshot.
+  claim every snapshot in old @catalog.history.snapshots {
+    every entry in snapshot.earlier.by_name.entries() {
+      if entry.value.file is some(found) and (old self).is_in_scope(found, scope) {
+        result.lost.in_snapshots.has(SnapshotFile { snapshot: snapshot.name, name: entry.key })
+          or was_mended(found)
+      }
+    }
   }
 
+  repairs_before = @repairs()
+  var stripes = 0
+  lost = @losses(scope, mend(edit @array, @stripes_for(scope), scope, edit stripes))
   is_journal_sound = mend(edit @array, @journal.blocks, scope, edit stripes).is_empty()
   Findings { walk: Walk { stripes, repairs: @repairs() - repairs_before }, lost, is_journal_sound }
 }
 
+// Names the files that a scope takes in and that have any of these stripes.
+fn Pool.losses(self, scope: Scope, broken: Set<Pointer>) -> Losses {
+  claim every entry in @catalog.files.entries() {
+    if @is_lost(entry.value, scope, broken) { result.files.has(entry.key) }
+  }
+
+  claim every snapshot in @catalog.history.snapshots {
+    every entry in snapshot.earlier.by_name.entries() {
+      if entry.value.file is some(found) and @is_lost(found, scope, broken) {
+        result.in_snapshots.has(SnapshotFile { snapshot: snapshot.name, name: entry.key })
+      }
+    }
+  }
+
+  if broken.is_empty() { return Losses {} }
+  var lost = Set<File>()
+  all = @catalog.all_files()
+  for done, found in all {
+    invariant every earlier in all[..done] {
+      if @is_lost(earlier, scope, broken) { lost.has(earlier) }
+    }
+
+    if @takes_in(scope, found) and found.pieces.any(piece => broken.has(piece.pointer)) {
+      _ = lost.add(found)
+    }
+  }
+
+  @catalog.losses(lost)
+}
+
 fn Pool.takes_in(self, scope: Scope, found: File) -> Bool {
+  claim if @is_in_scope(found, scope) { result }
+
   :files_on(at) = scope else return true
   found.pieces.any(piece => @array.touches(piece.pointer, at))
 }
 
 // The stripes of the files that a scope takes in, each once.
 fn Pool.stripes_for(self, scope: Scope) -> List<Pointer> {
+  claim every pointer in result { @is_in_use(pointer) }
+  claim every found: File {
+    if (@catalog.has_live(found) or @catalog.history.keeps(found)) and @is_in_scope(found, scope) {
+      every piece in found.pieces { result.has(piece.pointer) }
+    }
+  }
+
   var pointers = List<Pointer>(), shared = Set<Pointer>()
   all = @catalog.all_files()
   pointers.reserve(all.size)
-  for found in all {
+  for done, found in all {
+    invariant every pointer in pointers { @is_in_use(pointer) }
+    invariant every pointer in shared { pointers.has(pointer) }
+    invariant every earlier in all[..done] {
+      if @is_in_scope(earlier, scope) {
+        every piece in earlier.pieces { pointers.has(piece.pointer) }
+      }
+    }
+
     if not @takes_in(scope, found) { continue }
-    for stripe in found.stripes() {
+    spec before = pointers
+    stripes = found.stripes()
+    for at, stripe in stripes {
+      invariant every pointer in pointers { @is_in_use(pointer) }
+      invariant every pointer in shared { pointers.has(pointer) }
+      invariant every pointer in before { pointers.has(pointer) }
+      invariant every earlier in stripes[..at] { pointers.has(earlier.pointer) }
+
       if @ledger.has_other_users(stripe) and not shared.add(stripe.pointer) { continue }
       pointers.push(stripe.pointer)
     }
@@ -959,7 +1089,7 @@ fn Pool.store(edit self, offset: Size, bytes: [u8]) -> List<Piece> fails Error {
 // Makes a change that has been checked. What it replaces is freed only once the labels have moved
 // on.
 fn Pool.commit(edit self, take change: Change) fails Error {
-  proved require change.has_no_gap(), @catalog.reaches(change)
+  proved require change.has_no_gap(), @catalog.reaches(change), @catalog.can_supply(change)
   proved require every which: Pointer? { bytes_in(change.pieces(), which) <= @surplus(which) }
 
   claim (old self).has_surplus_of(change.pieces(), self)
@@ -970,30 +1100,31 @@ fn Pool.commit(edit self, take change: Change) fails Error {
     contents.files_stay(@array, old @array, old @ledger, @catalog)
   }
 
+  claim @spares(old self)
+  claim every stripe: Pointer {
+    if @catalog.uses(stripe) { (old @ledger).holds(stripe) }
+  }
+
   claim if succeeds { @has_made(change, old self) } by {
-    contents.files_stay(@array, old @array, old @ledger, @catalog)
-    prove every name: Text {
-      every stored: List<u8> {
-        if would_store(old @array, old @catalog, change, name, stored) {
-          stores(old @array, @catalog, name, stored)
-        }
-      }
-    } by {
-      contents.a_change_stores(old @array, @catalog, old @catalog, change, name, stored)
-    }
+    contents.all_is_carried_over(@array, old @array, old @ledger, @catalog, old @catalog, change)
   }
 
   @record(change) catch e {
+    prove every stripe: Pointer {
+      bytes_in(change.pieces(), stripe) <= @ledger.live_bytes(stripe)
+    }
+
     if change is :put(_, pieces) | :patch(_, _, pieces) { @ledger.drop(:live, pieces) }
     fail e
   }
 
-  // What's gained comes first, so that no stripe is freed as it passes from one user to another.
   turnover = @catalog.apply(change)
-  @ledger.share(:live, turnover.restored)
-  @ledger.share(:kept, turnover.kept)
-  @ledger.drop(:live, turnover.dropped)
-  @ledger.drop(:kept, turnover.released)
+  prove @ledger.allows(turnover)
+  prove every stripe: Pointer {
+    if @catalog.uses(stripe) { (old @ledger).holds(stripe) }
+  }
+
+  @ledger.apply(turnover)
   @overlaps.add(turnover.restored)
   @overlaps.watch(turnover.kept)
   @overlaps.drop(turnover.dropped)

@@ -26,6 +26,10 @@ pub spec fn Change.pieces(self) -> [Piece] {
   if self is :put(_, pieces) | :patch(_, _, pieces) { pieces } else { [] }
 }
 
+pub spec fn Change.restores(self, stripe: Pointer?) -> Int {
+  if self is :restore(versions) { versions.bytes_in(stripe) } else { 0 }
+}
+
 pub spec fn Change.has_no_gap(self) -> Bool {
   match self {
     :put(_, pieces) => run_from(pieces, 0)
@@ -60,8 +64,55 @@ pub spec fn Catalog.points_to(self, stripe: Pointer) -> Bool {
   any entry in @files.entries() { entry.value.points_to(stripe) }
 }
 
+pub spec fn Catalog.has_live(self, found: File) -> Bool {
+  any entry in @files.entries() { entry.value == found }
+}
+
+// A live file or a snapshot uses the stripe.
+pub spec fn Catalog.uses(self, stripe: Pointer) -> Bool {
+  @bytes_in(stripe) > 0 or @history.bytes_in(stripe) > 0
+}
+
+// A change only restores stripes that are still there.
+pub spec fn Catalog.can_supply(self, change: Change) -> Bool {
+  every stripe: Pointer {
+    if change.restores(stripe) > 0 { @history.bytes_in(stripe) > 0 }
+  }
+}
+
+// The file that a snapshot has under a name. This is none if either is missing.
+pub spec fn Catalog.shown(self, snapshot: Str, name: Text) -> File? {
+  at = @history.place_of(snapshot) else return none
+  @history.shows(at, name, @files.get(name))
+}
+
+// A new snapshot shows the live files, and each other that wasn't deleted shows what it did.
+pub spec fn Catalog.shows_as(self, before: Catalog, change: Change) -> Bool {
+  every snapshot: Text {
+    every name: Text {
+      if change is :take_snapshot(taken) and taken == snapshot {
+        @shown(snapshot, name) == before.files.get(name)
+      } else {
+        (change is :delete_snapshot(deleted) and deleted == snapshot)
+          or @shown(snapshot, name) == before.shown(snapshot, name)
+      }
+    }
+  }
+}
+
 pub proof fn a_stripe_in_use_has_bytes(catalog: Catalog, stripe: Pointer) {
   claim catalog.points_to(stripe) == (catalog.bytes_in(stripe) > 0)
+}
+
+pub proof fn what_is_shown_is_in_use(catalog: Catalog, snapshot: Str, name: Text, piece: Piece) {
+  require catalog.shown(snapshot, name) is some(found) and found.pieces.has(piece)
+
+  claim catalog.uses(piece.pointer)
+
+  if catalog.history.place_of(snapshot) is some(at) {
+    history.what_is_shown_is_kept(catalog.history, at, name, catalog.files.get(name))
+    a_stripe_in_use_has_bytes(catalog, piece.pointer)
+  }
 }
 
 pub spec fn Change.names(self, name: Str) -> Bool {
@@ -75,6 +126,8 @@ pub spec fn Change.names(self, name: Str) -> Bool {
 
 // The live files that the change may alter.
 fn Change.file_names(self) -> List<Text> {
+  claim every name: Text { result.has(name) == @names(name) }
+
   match self {
     :put(name, _) | :patch(name, _, _) | :truncate(name, _) | :remove(name) => [name]
     :rename(from, to) => [from, to]
@@ -98,7 +151,7 @@ pub spec fn Catalog.follows(self, before: Catalog, change: Change) -> Bool {
       :remove(name) => not @files.has(name)
       :take_snapshot(_) | :delete_snapshot(_) => true
       :restore(versions) => every name: Text {
-        if versions.by_name.get(name) is some(version) { @files.get(name) == version.file }
+        @files.get(name) == before.would_have(versions, name)
       }
     }
 }
@@ -122,8 +175,9 @@ spec fn Catalog.only_changes(self, before: Catalog, name: Str) -> Bool {
   }
 }
 
-// The change doesn't begin beyond the end of its file.
+// The change doesn't begin beyond the end of its file, or take a snapshot's name.
 pub spec fn Catalog.reaches(self, change: Change) -> Bool {
+  if change is :take_snapshot(name) { return @history.place_of(name) is none }
   if change is :patch(name, at, _) | :truncate(name, at) {
     @files.get(name) is some(found)
       and at <= end_of(found.pieces, found.pieces.size, 0) <= Size.largest()
@@ -140,6 +194,8 @@ pub fn Catalog.find(self, name: Str) -> read File fails Error {
 
 // Returns none if the snapshot has no such file.
 pub fn Catalog.file_in(self, snapshot: Str, name: Str) -> read File? fails Error {
+  claim if succeeds { result == @shown(snapshot, name) } else { @shown(snapshot, name) is none }
+
   @history.file_at(@history.position(snapshot), name, @files.get(name))
 }
 
@@ -160,11 +216,35 @@ pub fn Catalog.names_in(self, snapshot: Str, prefix: Str) -> List<Text> fails Er
   names
 }
 
+// The live file that a name would stand for after a restore.
+pub spec fn Catalog.would_have(self, versions: Versions, name: Text) -> File? {
+  if versions.by_name.get(name) is some(version) { version.file } else { @files.get(name) }
+}
+
 // The change that makes the files of these names the same as a snapshot's. It leaves out those that
 // already are.
 fn Catalog.restoring(self, at: Size, names: [Text]) -> Change {
+  claim result is :restore(made) and @can_supply(result) and every name: Text {
+    @would_have(made, name)
+      == if names.has(name) { @history.shows(at, name, @files.get(name)) } else { @files.get(name) }
+  }
+
   var versions = Versions.new()
-  for name in names {
+  for done, name in names {
+    invariant every stripe: Pointer {
+      if versions.bytes_in(stripe) > 0 { @history.bytes_in(stripe) > 0 }
+    }
+
+    invariant every other: Text {
+      @would_have(versions, other)
+        == if names[..done].has(other) {
+          @history.shows(at, other, @files.get(other))
+        } else {
+          @files.get(other)
+        }
+    }
+
+    proof history.what_is_shown_is_kept(@history, at, name, @files.get(name))
     file = @history.file_at(at, name, @files.get(name))
     if file != @files.get(name) { versions.put(name, Version { file }) }
   }
@@ -173,12 +253,37 @@ fn Catalog.restoring(self, at: Size, names: [Text]) -> Change {
 }
 
 pub fn Catalog.restoring_file(self, snapshot: Str, name: Str) -> Change fails Error {
+  claim if succeeds {
+    @shown(snapshot, name) is not none
+      and @can_supply(result)
+      and result is :restore(made)
+      and every other: Text {
+        @would_have(made, other)
+          == if other == name { @shown(snapshot, name) } else { @files.get(other) }
+      }
+  }
+
   _ = @find_in(snapshot, name)
   @restoring(@history.position(snapshot), [name])
 }
 
 pub fn Catalog.restoring_prefix(self, snapshot: Str, prefix: Str) -> Change fails Error {
+  claim if succeeds {
+    @can_supply(result) and result is :restore(made) and every name: Text {
+      @would_have(made, name)
+        == if name.starts_with(prefix) { @shown(snapshot, name) } else { @files.get(name) }
+    }
+  }
+
   at = @history.position(snapshot)
+  prove every name: Text {
+    if every later in at..@history.snapshots.size { @history.version(later, name) is none } {
+      @shown(snapshot, name) == @files.get(name)
+    }
+  } by {
+    history.unchanged_is_live(@history, at, name, @files.get(name))
+  }
+
   @restoring(at, @history.changed_since(at, prefix))
 }
 
@@ -207,10 +312,29 @@ pub data Turnover {
 
 // Applies a change that has been checked.
 pub fn Catalog.apply(edit self, take change: Change) -> Turnover {
-  var turnover = Turnover {}
+  proved require @has_no_gap(), @reaches(change), change.has_no_gap()
+
+  claim @follows(old self, change) and @has_no_gap() and @shows_as(old self, change)
+
+  // Each byte that was in use or is new is then either in use or returned.
+  claim every stripe: Pointer? {
+    @bytes_in(stripe) + bytes_in(result.dropped, stripe)
+      == (old self).bytes_in(stripe) + bytes_in(change.pieces(), stripe) + change.restores(stripe)
+  }
+
+  claim every stripe: Pointer? {
+    @history.bytes_in(stripe) + bytes_in(result.released, stripe)
+      == (old @history).bytes_in(stripe) + bytes_in(result.kept, stripe)
+  }
+
+  claim every stripe: Pointer? { bytes_in(result.restored, stripe) == change.restores(stripe) }
+  claim every stripe: Pointer {
+    if bytes_in(result.kept, stripe) > 0 { (old self).bytes_in(stripe) > 0 }
+  }
+
   if change is :take_snapshot(name) {
     @history.push(Snapshot { name, earlier: Versions.new() })
-    return turnover
+    return Turnover {}
   }
 
   if change is :delete_snapshot(name) {
@@ -218,25 +342,104 @@ pub fn Catalog.apply(edit self, take change: Change) -> Turnover {
     return Turnover { released: @history.delete(at, @files) }
   }
 
-  names = if @history.is_empty() { List<Text>() } else { change.file_names() }
-  for name in names { @history.keep(name, @files.get(name), edit turnover.kept) }
+  var turnover = Turnover {}
   if change is :restore(versions) { turnover.restored = versions.pieces() }
+  names = if @history.is_empty() { List<Text>() } else { change.file_names() }
+  turnover.kept = @keep(names)
   turnover.dropped = @change_files(change)
-  for name in names {
-    newest = @history.snapshots.size - 1
-    @history.forget_if_same(newest, name, @files.get(name), edit turnover.released)
+  turnover.released = @forget_unchanged(names)
+  turnover
+}
+
+// Has the newest snapshot keep the live files of these names, and returns the pieces that it
+// gained.
+fn Catalog.keep(edit self, names: [Text]) -> List<Piece> {
+  proved require @has_no_gap()
+
+  claim identical(@files, old @files) and @history.has_same_names(old @history)
+  claim every name: Text {
+    every file: File? {
+      @history.shows_as(
+        file,
+        name,
+        old @history,
+        if names.has(name) { @files.get(name) } else { file },
+      )
+    }
   }
 
-  turnover
+  claim every stripe: Pointer? {
+    @history.bytes_in(stripe) == (old @history).bytes_in(stripe) + bytes_in(result, stripe)
+  }
+
+  claim every stripe: Pointer {
+    if bytes_in(result, stripe) > 0 { @bytes_in(stripe) > 0 }
+  }
+
+  var kept = List<Piece>()
+  for done, name in names {
+    invariant @history.has_same_names(old @history)
+    invariant every other: Text {
+      every file: File? {
+        @history.shows_as(
+          file,
+          other,
+          old @history,
+          if names[..done].has(other) { @files.get(other) } else { file },
+        )
+      }
+    }
+
+    invariant every stripe: Pointer? {
+      @history.bytes_in(stripe) == (old @history).bytes_in(stripe) + bytes_in(kept, stripe)
+    }
+
+    invariant every stripe: Pointer {
+      if bytes_in(kept, stripe) > 0 { @bytes_in(stripe) > 0 }
+    }
+
+    @history.keep(name, @files.get(name), edit kept)
+  }
+
+  kept
+}
+
+// Has the newest snapshot forget those of these names whose live files are the same as its own, and
+// returns the pieces that it lost.
+fn Catalog.forget_unchanged(edit self, names: [Text]) -> List<Piece> {
+  claim identical(@files, old @files) and @history.has_same_names(old @history)
+  claim every name: Text {
+    @history.shows_as(@files.get(name), name, old @history, @files.get(name))
+  }
+
+  claim every stripe: Pointer? {
+    @history.bytes_in(stripe) + bytes_in(result, stripe) == (old @history).bytes_in(stripe)
+  }
+
+  var released = List<Piece>()
+  for name in names {
+    invariant @history.has_same_names(old @history)
+    invariant every other: Text {
+      @history.shows_as(@files.get(other), other, old @history, @files.get(other))
+    }
+
+    invariant every stripe: Pointer? {
+      @history.bytes_in(stripe) + bytes_in(released, stripe) == (old @history).bytes_in(stripe)
+    }
+
+    @history.forget_if_same(@history.snapshots.size - 1, name, @files.get(name), edit released)
+  }
+
+  released
 }
 
 // Returns the pieces that the live files no longer have.
 fn Catalog.change_files(edit self, take change: Change) -> List<Piece> {
-  // Each byte that was in use or is new is then either in use or returned.
+  claim identical(@history, old @history)
   claim if (old self).has_no_gap() and (old self).reaches(change) and change.has_no_gap() {
     @follows(old self, change) and @has_no_gap() and every stripe: Pointer? {
       @bytes_in(stripe) + bytes_in(result, stripe)
-        == (old self).bytes_in(stripe) + bytes_in(change.pieces(), stripe)
+        == (old self).bytes_in(stripe) + bytes_in(change.pieces(), stripe) + change.restores(stripe)
     }
   }
 
@@ -252,8 +455,35 @@ fn Catalog.change_files(edit self, take change: Change) -> List<Piece> {
 }
 
 fn Catalog.restore(edit self, versions: Versions) -> List<Piece> {
+  spec all = versions.by_name.entries()
+
+  claim every name: Text { @files.get(name) == (old self).would_have(versions, name) }
+  claim if (old self).has_no_gap() { @has_no_gap() }
+  claim every stripe: Pointer? {
+    @bytes_in(stripe) + bytes_in(result, stripe)
+      == (old self).bytes_in(stripe) + versions.bytes_in(stripe)
+  }
+
   var dropped = List<Piece>()
   for entry in versions.by_name.iter() {
+    invariant versions.ends_with(_rest.entries())
+    invariant if (old self).has_no_gap() { @has_no_gap() }
+    invariant every name: Text {
+      versions.by_name.has(name) or @files.get(name) == (old @files).get(name)
+    }
+
+    invariant every done in all[..all.size - _rest.entries().size] {
+      @files.get(done.key) == done.value.file
+    }
+
+    invariant every stripe: Pointer? {
+      @bytes_in(stripe)
+          + bytes_in(dropped, stripe)
+          + _rest.entries().sum(each => each.value.bytes_in(stripe))
+        == (old self).bytes_in(stripe) + versions.bytes_in(stripe)
+    }
+
+    proof history.a_version_is_found(versions, entry)
     if entry.value.file is some(file) {
       dropped.append(@put(entry.key, file))
     } else if @files.has(entry.key) {
@@ -331,20 +561,44 @@ pub fn Catalog.stripes(self) -> List<LiveStripe> {
 
 // The live files, and then the history's.
 pub fn Catalog.all_files(self) -> List<read File> {
+  claim every found in result { @has_live(found) or @history.keeps(found) }
+  claim every entry in @files.entries() { result.has(entry.value) }
+  claim every found: File {
+    if @history.keeps(found) { result.has(found) }
+  }
+
   var all = List<read File>()
   all.reserve(@files.size)
-  for entry in @files.iter() { all.push(entry.value) }
+  for entry in @files.iter() {
+    invariant every found in all { @has_live(found) }
+    invariant every done in @files.entries()[..@files.entries().size - _rest.entries().size] {
+      all.has(done.value)
+    }
+
+    all.push(entry.value)
+  }
+
   all.append(@history.files())
   all
 }
 
-pub fn Catalog.losses(self, is_lost: fn(File) -> Bool) -> Losses {
-  var files = List<Text>()
-  for entry in @files.iter() {
-    if is_lost(entry.value) { files.push(entry.key) }
+pub fn Catalog.losses(self, lost: Set<File>) -> Losses {
+  claim every entry in @files.entries() {
+    if lost.has(entry.value) { result.files.has(entry.key) }
   }
 
-  Losses { in_snapshots: @history.losses(files, is_lost), files }
+  claim every snapshot in @history.snapshots { snapshot.is_named_in(result.in_snapshots, lost) }
+
+  var files = List<Text>()
+  for entry in @files.iter() {
+    invariant every done in @files.entries()[..@files.entries().size - _rest.entries().size] {
+      if lost.has(done.value) { files.has(done.key) }
+    }
+
+    if lost.has(entry.value) { files.push(entry.key) }
+  }
+
+  Losses { in_snapshots: @history.losses(files, lost), files }
 }
 
 // The shortest series of entries that builds this catalog: the live files, and then each snapshot

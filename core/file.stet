@@ -227,14 +227,25 @@ pub fn File.stripes(self) -> List<LiveStripe> {
   stripes
 }
 
-pub fn Piece.stripe(self) -> LiveStripe { LiveStripe { pointer: @pointer, live_bytes: @size } }
+fn Piece.stripe(self) -> LiveStripe { LiveStripe { pointer: @pointer, live_bytes: @size } }
+
+// The stripe of each piece.
+pub fn stripes_of(pieces: [Piece]) -> List<LiveStripe> {
+  claim every which: Pointer? { live_in(result, which) == bytes_in(pieces, which) }
+
+  pieces.map(piece => piece.stripe())
+}
 
 // Each of these stripes once, with all the bytes that they have in it.
 pub fn merged(take stripes: List<LiveStripe>) -> List<LiveStripe> {
+  claim every which: Pointer? { live_in(result, which) == live_in(old stripes, which) }
+
   stripes.sort_by_int(stripe => stripe.pointer.start)
   var distinct = List<LiveStripe>()
   distinct.reserve(stripes.size)
-  for stripe in stripes {
+  for done, stripe in stripes {
+    invariant every which: Pointer? { live_in(distinct, which) == live_in(stripes[..done], which) }
+
     if edit distinct.last() is some(last) and last.pointer == stripe.pointer {
       last.live_bytes += stripe.live_bytes
     } else {

@@ -1,10 +1,13 @@
 // The snapshots. Each has only the files that differ from the next one's, and the newest has only
 // those that differ from the live files. So a new snapshot is empty, and a file that's removed just
 // moves from the live files to the newest snapshot, which takes no more room.
-import sorted { SortedMap, SortedSet }
+part terms/history, proofs/history
+
+import sorted { SortedMap }
+import ./array { Pointer }
 import ./catalog { entry_size }
 import ./errors { Error, SnapshotFile }
-import ./file { File, Piece }
+import ./file { File, Piece, bytes_in, run_from }
 
 // What a name stood for at some time, which may be no file.
 pub data Version { file: File? }
@@ -18,15 +21,37 @@ pub type Versions {
   // The bytes that they take in the journal.
   pub readonly size: Size = 0,
 }
+  claim @by_name.is_valid()
+  claim every entry in @by_name.entries() { entry.value.has_no_gap() }
 
 pub fn Versions.new() -> Versions { Versions {} }
 
 pub fn Versions.put(edit self, name: Text, take version: Version) {
+  proved require version.has_no_gap()
+
+  claim every other: Text {
+    @by_name.get(other) == if other == name { some(version) } else { (old @by_name).get(other) }
+  }
+
+  claim every stripe: Pointer? {
+    @bytes_in(stripe) + ((old @by_name).get(name)?.bytes_in(stripe) else 0)
+      == (old self).bytes_in(stripe) + version.bytes_in(stripe)
+  }
+
   @size += entry_size(name, version.file)
   if @by_name.put(name, version) is some(replaced) { @size -= entry_size(name, replaced.file) }
 }
 
 fn Versions.remove(edit self, name: Text) -> Version {
+  claim (old @by_name).get(name) == result and not @by_name.has(name)
+  claim every other: Text {
+    other == name or @by_name.get(other) == (old @by_name).get(other)
+  }
+
+  claim every stripe: Pointer? {
+    @bytes_in(stripe) + result.bytes_in(stripe) == (old self).bytes_in(stripe)
+  }
+
   version = @by_name.remove(name) else panic("the caller found it")
   @size -= entry_size(name, version.file)
   version
@@ -35,22 +60,120 @@ fn Versions.remove(edit self, name: Text) -> Version {
 // Takes over the later versions of the names that it lacks. It adds the pieces of the others to
 // `released`, and returns their names.
 fn Versions.absorb(edit self, later: Versions, edit released: List<Piece>) -> List<Text> {
+  claim every name: Text {
+    @by_name.get(name) == ((old @by_name).get(name) else later.by_name.get(name))
+  }
+
+  claim every stripe: Pointer? {
+    @bytes_in(stripe) + bytes_in(released, stripe)
+      == (old self).bytes_in(stripe) + bytes_in(old released, stripe) + later.bytes_in(stripe)
+  }
+
   var in_both = List<Text>()
   for entry in later.by_name.iter() {
+    invariant later.ends_with(_rest.entries())
+    invariant every name: Text {
+      @by_name.get(name) == (old @by_name).get(name)
+        or (not (old @by_name).has(name) and @by_name.get(name) == later.by_name.get(name))
+    }
+
+    invariant every done in later.by_name.entries()[
+      ..later.by_name.entries().size - _rest.entries().size
+    ] {
+      @by_name.has(done.key)
+    }
+
+    invariant every stripe: Pointer? {
+      @bytes_in(stripe)
+          + bytes_in(released, stripe)
+          + _rest.entries().sum(each => each.value.bytes_in(stripe))
+        == (old self).bytes_in(stripe) + bytes_in(old released, stripe) + later.bytes_in(stripe)
+    }
+
+    proof a_version_is_found(later, entry)
+    prove every stripe: Pointer? {
+      bytes_in(entry.value.pieces(), stripe) == entry.value.bytes_in(stripe)
+    }
+
+    spec before = self
     if @by_name.has(entry.key) {
       released.extend(entry.value.pieces())
       in_both.push(entry.key)
     } else {
       @put(entry.key, entry.value)
+      prove every stripe: Pointer? {
+        @bytes_in(stripe) == before.bytes_in(stripe) + entry.value.bytes_in(stripe)
+      }
     }
   }
 
   in_both
 }
 
+fn Versions.names(self, prefix: Str) -> List<Text> {
+  claim every name: Text {
+    result.has(name) == (@by_name.has(name) and name.starts_with(prefix))
+  }
+
+  proof a_prefix_picks_its_names(@by_name.entries(), prefix)
+  sorted.with_prefix(@by_name.iter(), prefix).map((name, _) => name)
+}
+
+fn Versions.names_of(self, wanted: Set<File>) -> List<Text> {
+  claim every entry in @by_name.entries() {
+    if entry.value.file is some(found) and wanted.has(found) { result.has(entry.key) }
+  }
+
+  var names = List<Text>()
+  for entry in @by_name.iter() {
+    invariant every done in @by_name.entries()[..@by_name.entries().size - _rest.entries().size] {
+      if done.value.file is some(found) and wanted.has(found) { names.has(done.key) }
+    }
+
+    if entry.value.file is some(file) and wanted.has(file) { names.push(entry.key) }
+  }
+
+  names
+}
+
+fn Versions.files(self) -> List<read File> {
+  claim every found in result {
+    any entry in @by_name.entries() { entry.value.file == found }
+  }
+
+  claim every entry in @by_name.entries() {
+    if entry.value.file is some(found) { result.has(found) }
+  }
+
+  var files = List<read File>()
+  for entry in @by_name.iter() {
+    invariant every found in files {
+      any each in @by_name.entries() { each.value.file == found }
+    }
+
+    invariant every done in @by_name.entries()[..@by_name.entries().size - _rest.entries().size] {
+      if done.value.file is some(found) { files.has(found) }
+    }
+
+    if entry.value.file is some(file) { files.push(file) }
+  }
+
+  files
+}
+
 pub fn Versions.pieces(self) -> List<Piece> {
+  claim every stripe: Pointer? { bytes_in(result, stripe) == @bytes_in(stripe) }
+
   var pieces = List<Piece>()
-  for entry in @by_name.iter() { pieces.extend(entry.value.pieces()) }
+  for entry in @by_name.iter() {
+    invariant every stripe: Pointer? {
+      bytes_in(pieces, stripe) + _rest.entries().sum(each => each.value.bytes_in(stripe))
+        == @bytes_in(stripe)
+    }
+
+    pieces.extend(entry.value.pieces())
+  }
+
   pieces
 }
 
@@ -66,6 +189,8 @@ pub fn History.is_empty(self) -> Bool { @snapshots.is_empty() }
 pub fn History.has(self, snapshot: Str) -> Bool { @snapshots.any(each => each.name == snapshot) }
 
 pub fn History.position(self, snapshot: Str) -> Size fails Error {
+  claim if succeeds { @place_of(snapshot) == result } else { @place_of(snapshot) is none }
+
   @snapshots.find_where(each => each.name == snapshot) else fail :no_snapshot(snapshot)
 }
 
@@ -74,15 +199,54 @@ pub fn History.size(self) -> Size {
   @snapshots.sum(each => entry_size(each.name, File {}) + each.earlier.size)
 }
 
-pub fn History.push(edit self, take snapshot: Snapshot) { @snapshots.push(snapshot) }
+pub fn History.push(edit self, take snapshot: Snapshot) {
+  claim identical(@snapshots, old @snapshots + [snapshot])
+  claim if snapshot.earlier.by_name.entries().is_empty() {
+    every name: Text {
+      every live: File? {
+        every at in 0..@snapshots.size {
+          @shows(at, name, live) == (old self).shows(at, name, live)
+        }
+      }
+    }
+  } by {
+    prove every name: Text {
+      every live: File? {
+        every at in 0..@snapshots.size {
+          (old self).shows(at, name, live) == @shows(at, name, live)
+        }
+      }
+    } by {
+      alike_back_to(old self, self, 0, @snapshots.size - 1, 0, name, live, live)
+    }
+  }
+
+  @snapshots.push(snapshot)
+}
 
 // Removes the snapshot at a position, and returns the pieces that the history no longer has. The
 // one before it takes over each version that they shared.
 pub fn History.delete(edit self, at: Size, live: SortedMap<Text, File>) -> List<Piece> {
+  claim @lacks_only(at, old self, live)
+  claim every stripe: Pointer? {
+    @bytes_in(stripe) + bytes_in(result, stripe) == (old self).bytes_in(stripe)
+  }
+
   deleted = @snapshots.remove(at)
-  if at == 0 { return deleted.earlier.pieces() }
+  if at == 0 {
+    proof the_rest_show_the_same(self, old self, at, live)
+    return deleted.earlier.pieces()
+  }
+
   var released = List<Piece>()
-  for name in @snapshots[at - 1].earlier.absorb(deleted.earlier, edit released) {
+  in_both = @snapshots[at - 1].earlier.absorb(deleted.earlier, edit released)
+  proof the_rest_show_the_same(self, old self, at, live)
+  for name in in_both {
+    invariant @lacks_only(at, old self, live)
+    invariant every stripe: Pointer? {
+      @bytes_in(stripe) + bytes_in(released, stripe) == (old self).bytes_in(stripe)
+    }
+
     @forget_if_same(at - 1, name, live.get(name), edit released)
   }
 
@@ -101,7 +265,11 @@ pub fn History.pieces_new_in(self, at: Size) -> List<Piece> {
 
 // The file that a name stands for in the snapshot at a position, given the live one.
 pub fn History.file_at(self, at: Size, name: Text, live: read File?) -> read File? {
+  claim result == @shows(at, name, live)
+
   for later in at..@snapshots.size {
+    invariant @shows(later, name, live) == @shows(at, name, live)
+
     if @snapshots[later].earlier.by_name.get(name) is some(version) { return version.file }
   }
 
@@ -111,10 +279,23 @@ pub fn History.file_at(self, at: Size, name: Text, live: read File?) -> read Fil
 // The names under a prefix that have changed since the snapshot at a position, in order. Some may
 // have changed back.
 pub fn History.changed_since(self, at: Size, prefix: Str) -> List<Text> {
+  claim every name in result { name.starts_with(prefix) }
+  claim every name: Text {
+    every later in at..@snapshots.size {
+      if name.starts_with(prefix) and @version(later, name) is not none { result.has(name) }
+    }
+  }
+
   var names = List<Text>()
   for later in at..@snapshots.size {
-    versions = @snapshots[later].earlier.by_name
-    names.append(sorted.with_prefix(versions.iter(), prefix).map((name, _) => name))
+    invariant every name in names { name.starts_with(prefix) }
+    invariant every name: Text {
+      every done in at..later {
+        if name.starts_with(prefix) and @version(done, name) is not none { names.has(name) }
+      }
+    }
+
+    names.append(@snapshots[later].earlier.names(prefix))
   }
 
   names.sort()
@@ -124,6 +305,35 @@ pub fn History.changed_since(self, at: Size, prefix: Str) -> List<Text> {
 
 // Call this before a live file changes. It adds any pieces that it keeps to `kept`.
 pub fn History.keep(edit self, name: Text, live: read File?, edit kept: List<Piece>) {
+  proved require live is none or live is some(found) and run_from(found.pieces, 0)
+
+  // No snapshot then depends on what that name stands for.
+  claim @has_same_names(old self)
+  claim every other: Text {
+    every file: File? {
+      @shows_as(file, other, old self, if other == name { live } else { file })
+    }
+  } by {
+    if not @snapshots.is_empty() {
+      alike_back_to(
+        self,
+        old self,
+        0,
+        @snapshots.size - 1,
+        0,
+        other,
+        file,
+        if other == name { live } else { file },
+      )
+    }
+  }
+
+  claim every stripe: Pointer? {
+    added = bytes_in(kept, stripe) - bytes_in(old kept, stripe)
+    @bytes_in(stripe) == (old self).bytes_in(stripe) + added
+      and added <= Version { file: live }.bytes_in(stripe)
+  }
+
   edit newest = @snapshots.last() else return
   if newest.earlier.by_name.has(name) { return }
   version = Version { file: live }
@@ -140,6 +350,21 @@ pub fn History.forget_if_same(
   live: read File?,
   edit released: List<Piece>,
 ) {
+  claim @has_same_names(old self)
+  claim every other: Text {
+    every file: File? {
+      if other != name or file == live { @shows_as(file, other, old self, file) }
+    }
+  } by {
+    alike_back_to(self, old self, at + 1, @snapshots.size, 0, other, file, file)
+    alike_back_to(self, old self, 0, at, 0, other, file, file)
+  }
+
+  claim every stripe: Pointer? {
+    @bytes_in(stripe) + bytes_in(released, stripe)
+      == (old self).bytes_in(stripe) + bytes_in(old released, stripe)
+  }
+
   version = @snapshots[at].earlier.by_name.get(name) else return
   if version.file != @file_at(at + 1, name, live) { return }
   released.extend(@snapshots[at].earlier.remove(name).pieces())
@@ -147,37 +372,56 @@ pub fn History.forget_if_same(
 
 // The file of each version that has one.
 pub fn History.files(self) -> List<read File> {
-  var files = List<read File>()
-  for snapshot in @snapshots {
-    for entry in snapshot.earlier.by_name.iter() {
-      if entry.value.file is some(file) { files.push(file) }
+  claim every found in result { @keeps(found) }
+  claim every snapshot in @snapshots {
+    every entry in snapshot.earlier.by_name.entries() {
+      if entry.value.file is some(found) { result.has(found) }
     }
+  }
+
+  var files = List<read File>()
+  for done, snapshot in @snapshots {
+    invariant every found in files { @keeps(found) }
+    invariant every earlier in @snapshots[..done] {
+      every entry in earlier.earlier.by_name.entries() {
+        if entry.value.file is some(found) { files.has(found) }
+      }
+    }
+
+    files.append(snapshot.earlier.files())
   }
 
   files
 }
 
 pub fn History.pieces(self) -> List<Piece> {
+  claim every stripe: Pointer? { bytes_in(result, stripe) == @bytes_in(stripe) }
+
   var pieces = List<Piece>()
-  for snapshot in @snapshots { pieces.append(snapshot.earlier.pieces()) }
+  for done, snapshot in @snapshots {
+    invariant every stripe: Pointer? {
+      bytes_in(pieces, stripe) == @snapshots[..done].sum(each => each.earlier.bytes_in(stripe))
+    }
+
+    pieces.append(snapshot.earlier.pieces())
+  }
+
   pieces
 }
 
-// Names each lost file for each snapshot that has it, given the live files that are lost.
-pub fn History.losses(self, live: [Text], is_lost: fn(File) -> Bool) -> List<SnapshotFile> {
-  var names = SortedSet.of(live), losses = List<SnapshotFile>()
-  for snapshot in reverse @snapshots {
-    for (name, version) in snapshot.earlier.by_name.pairs() {
-      if version.file is some(file) and is_lost(file) {
-        _ = names.add(name)
-      } else {
-        _ = names.remove(name)
-      }
-    }
+// Names each lost file for each snapshot that has it, given the names of the live ones.
+pub fn History.losses(self, take names: List<Text>, lost: Set<File>) -> List<SnapshotFile> {
+  claim every snapshot in @snapshots { snapshot.is_named_in(result, lost) }
 
-    for name in names.iter().descending() {
-      losses.push(SnapshotFile { snapshot: snapshot.name, name })
-    }
+  var losses = List<SnapshotFile>()
+  for at, snapshot in reverse @snapshots {
+    invariant every newer in @snapshots[at..] { newer.is_named_in(losses, lost) }
+
+    // It has the files of the one after it, apart from its own versions.
+    names.retain(name => not snapshot.earlier.by_name.has(name))
+    names.append(snapshot.earlier.names_of(lost))
+    names.sort()
+    losses.append(names.reversed().map(name => SnapshotFile { snapshot: snapshot.name, name }))
   }
 
   losses.reverse()

@@ -3,6 +3,7 @@ part terms/ledger, proofs/ledger
 
 import ./allocator { Allocator, Run }
 import ./array { Array, Pointer }
+import ./catalog { Turnover }
 import ./file { LiveStripe, Piece, bytes_in, live_in }
 import ./layout { Geometry, RecordSize, Usage, allocation_unit }
 
@@ -144,19 +145,116 @@ pub fn Ledger.count_file_stripe(edit self, pointer: Pointer, live: Size) {
       and @has_gained(old self, pointer, live, 0)
   }
 
+  @hold(pointer, Use { live, kept: 0 })
+}
+
+fn Ledger.hold(edit self, pointer: Pointer, use: Use) {
+  spec is_fair = (old self).is_valid()
+    and (old self).has_lent(pointer.start, pointer.size)
+    and use.live + use.kept > 0
+
+  claim @geometry == old @geometry and identical(@allocator, old @allocator)
+  claim if is_fair {
+    @is_valid() and @exceeds(old self, pointer.start, pointer.size)
+  }
+
+  claim if is_fair { @has_gained(old self, pointer, use.live, use.kept) }
+
   prove if @has_lent(pointer.start, pointer.size) {
     @counts(pointer.start) == 0 and every stripe in @stripes { stripe.start != pointer.start }
   }
 
-  @held = @held.plus(@geometry.usage(pointer.size))
-  @live_size += live
-  if live != pointer.size { @uses[pointer.start] = Use { live, kept: 0 } }
+  usage = @geometry.usage(pointer.size)
+  @held = @held.plus(usage)
   @stripes = proof_only(@stripes + [pointer])
+  @live_size += use.live
+  if use != sole_use(pointer) { @uses[pointer.start] = use }
+  if use.live == 0 {
+    @snapshots = @snapshots.plus(usage)
+    @snapshot_stripes = proof_only(@snapshot_stripes + [pointer])
+  }
+}
+
+// Stops counting a stripe that's held, without freeing it.
+fn Ledger.let_go(edit self, pointer: Pointer) -> Use {
+  spec is_fair = (old self).is_valid() and (old self).holds(pointer)
+
+  claim @geometry == old @geometry
+  claim if is_fair { @is_valid() and @has_lent(pointer.start, pointer.size) }
+  claim if is_fair { (old self).exceeds(self, pointer.start, pointer.size) }
+  claim if is_fair {
+    result.live == (old self).live_bytes(pointer) and result.kept == (old self).kept_bytes(pointer)
+  }
+
+  claim if is_fair {
+    (old self).has_gained(self, pointer, result.live, result.kept)
+  }
+
+  proof if is_fair {
+    a_stripe_is_alone(self, @stripes.find(pointer) else 0)
+    one_less(@geometry, @held, @stripes, pointer)
+    if @live_bytes(pointer) == 0 { one_less(@geometry, @snapshots, @snapshot_stripes, pointer) }
+  }
+
+  use = @uses.swap_remove(pointer.start) else sole_use(pointer)
+  usage = @geometry.usage(pointer.size)
+  @held = @held.minus(usage)
+  @stripes = proof_only(less(@stripes, pointer))
+  @live_size -= use.live
+  if use.live == 0 {
+    @snapshots = @snapshots.minus(usage)
+    @snapshot_stripes = proof_only(less(@snapshot_stripes, pointer))
+  }
+
+  use
+}
+
+// Notes what a change did. What's gained comes first, so that no stripe is freed as it passes from
+// one user to another.
+pub fn Ledger.apply(edit self, turnover: Turnover) {
+  spec is_fair = (old self).is_valid() and (old self).allows(turnover)
+
+  claim @geometry == old @geometry
+  claim if is_fair { @counts_as(old self) }
+  claim if is_fair {
+    every which: Pointer? {
+      @live_bytes(which) + bytes_in(turnover.dropped, which)
+        == (old self).live_bytes(which) + bytes_in(turnover.restored, which)
+    }
+  }
+
+  claim if is_fair {
+    every stripe: Pointer {
+      @kept_bytes(stripe) + bytes_in(turnover.released, stripe)
+        == (old self).kept_bytes(stripe) + bytes_in(turnover.kept, stripe)
+    }
+  }
+
+  @share(:live, turnover.restored)
+  prove if is_fair {
+    every stripe: Pointer {
+      if bytes_in(turnover.kept, stripe) > 0 { @holds(stripe) }
+    }
+  }
+
+  @share(:kept, turnover.kept)
+  prove if is_fair {
+    every stripe: Pointer { bytes_in(turnover.dropped, stripe) <= @live_bytes(stripe) }
+  }
+
+  @drop(:live, turnover.dropped)
+  prove if is_fair {
+    every stripe: Pointer { bytes_in(turnover.released, stripe) <= @kept_bytes(stripe) }
+  }
+
+  @drop(:kept, turnover.released)
 }
 
 // Notes more pieces of stripes that are already held.
-pub fn Ledger.share(edit self, user: User, pieces: [Piece]) {
-  spec is_fair = (old self).is_valid() and every piece in pieces { (old self).holds(piece.pointer) }
+fn Ledger.share(edit self, user: User, pieces: [Piece]) {
+  spec is_fair = (old self).is_valid() and every stripe: Pointer {
+    if bytes_in(pieces, stripe) > 0 { (old self).holds(stripe) }
+  }
 
   claim @geometry == old @geometry
   claim if is_fair { @counts_as(old self) and @has_more(old self, user, pieces) }
@@ -166,6 +264,8 @@ pub fn Ledger.share(edit self, user: User, pieces: [Piece]) {
       @counts_as(old self) and @has_more(old self, user, pieces[..done])
     }
 
+    prove pieces == pieces[..done] + [piece] + pieces[done + 1..]
+    prove if is_fair { (old self).holds(piece.pointer) }
     @recount(piece.pointer, user, piece.size)
   }
 }
@@ -208,38 +308,11 @@ fn Ledger.recount(edit self, pointer: Pointer, user: User, bytes: Int) {
       }
   }
 
-  spec at = @stripes.find(pointer) else 0
-  proof if is_fair { a_stripe_is_alone(self, at) }
-  usage = @geometry.usage(pointer.size)
-  var use = @uses.swap_remove(pointer.start) else sole_use(pointer)
-  if use.live == 0 {
-    @snapshots = @snapshots.minus(usage)
-    @snapshot_stripes = proof_only(less(@snapshot_stripes, pointer))
-  }
-
+  var use = @let_go(pointer)
   match user {
-    :live => {
-      use.live += bytes
-      @live_size += bytes
-    }
+    :live => use.live += bytes
     :kept => use.kept += bytes
   }
 
-  if use.live == 0 and use.kept == 0 {
-    @held = @held.minus(usage)
-    @stripes = proof_only(less(@stripes, pointer))
-    prove if is_fair {
-      @is_valid()
-        and @has_lent(pointer.start, pointer.size)
-        and (old self).exceeds(self, pointer.start, pointer.size)
-    }
-
-    return @release(pointer)
-  }
-
-  if use != sole_use(pointer) { @uses[pointer.start] = use }
-  if use.live == 0 {
-    @snapshots = @snapshots.plus(usage)
-    @snapshot_stripes = proof_only(@snapshot_stripes + [pointer])
-  }
+  if use.live == 0 and use.kept == 0 { @release(pointer) } else { @hold(pointer, use) }
 }

@@ -105,7 +105,7 @@ proof fn only_its_bytes_matter(
   claim has_piece(geometry, disks, piece, contents)
 }
 
-pub proof fn a_change_stores(
+proof fn a_change_stores(
   array: Array,
   files: Catalog,
   before: Catalog,
@@ -159,10 +159,13 @@ pub proof fn a_change_stores(
   }
 }
 
-// A file stays stored for as long as the stripes that the ledger holds are intact.
+// A file stays stored, live or in a snapshot, for as long as the stripes that the ledger holds are
+// intact.
 pub proof fn files_stay(array: Array, before: Array, held: Ledger, files: Catalog) {
   require array.geometry == before.geometry, held.is_intact(array, before)
-  require every stripe: Pointer { files.bytes_in(stripe) <= held.live_bytes(stripe) }
+  require every stripe: Pointer {
+    if files.uses(stripe) { held.holds(stripe) }
+  }
 
   claim every name: Text {
     every contents: List<u8> {
@@ -177,4 +180,62 @@ pub proof fn files_stay(array: Array, before: Array, held: Ledger, files: Catalo
       }
     }
   }
+
+  claim every snapshot: Text {
+    every name: Text {
+      every contents: List<u8> {
+        if stores_in(before, files, snapshot, name, contents) {
+          stores_in(array, files, snapshot, name, contents)
+        }
+      }
+    }
+  } by {
+    if files.shown(snapshot, name) is some(found) {
+      prove every piece in found.pieces {
+        has_piece(array.geometry, states(array.members), piece, contents)
+      } by {
+        catalog.what_is_shown_is_in_use(files, snapshot, name, piece)
+        a_piece_stays(array, before, piece, contents)
+      }
+    }
+  }
+}
+
+// After a change, the disks have each file that they had the stripes for before it.
+pub proof fn all_is_carried_over(
+  array: Array,
+  before: Array,
+  held: Ledger,
+  files: Catalog,
+  earlier: Catalog,
+  change: Change,
+) {
+  require array.geometry == before.geometry, held.is_intact(array, before)
+  require every stripe: Pointer {
+    if files.uses(stripe) { held.holds(stripe) }
+  }
+
+  require files.has_no_gap(), files.follows(earlier, change), earlier.reaches(change)
+
+  claim every name: Text {
+    every contents: List<u8> {
+      if would_store(before, earlier, change, name, contents) {
+        stores(array, files, name, contents)
+      }
+    }
+  } by {
+    a_change_stores(before, files, earlier, change, name, contents)
+  }
+
+  claim every snapshot: Text {
+    every name: Text {
+      every contents: List<u8> {
+        if stores_in(before, files, snapshot, name, contents) {
+          stores_in(array, files, snapshot, name, contents)
+        }
+      }
+    }
+  }
+
+  files_stay(array, before, held, files)
 }

@@ -80,6 +80,21 @@ proof fn a_stripe_is_alone(ledger: Ledger, at: Int) {
   prove ledger.counts(stripe.start) <= 1
 }
 
+proof fn one_less(geometry: Geometry, usage: Usage, stripes: [Pointer], stripe: Pointer) {
+  spec rest = less(stripes, stripe)
+
+  require is_usage_of(usage, geometry, stripes), stripes.has(stripe)
+
+  claim usage.data - stripe.size == rest.sum(each => each.size)
+  claim usage.parity - geometry.parity_for(stripe.size)
+    == rest.sum(each => geometry.parity_for(each.size))
+  claim usage.padding - geometry.padding_for(stripe.size)
+    == rest.sum(each => geometry.padding_for(each.size))
+  claim every other: Pointer {
+    rest.count_of(other) == stripes.count_of(other) - Int(other == stripe)
+  }
+}
+
 pub proof fn usage_fills_its_sectors(usage: Usage, geometry: Geometry, stripes: [Pointer]) {
   require is_usage_of(usage, geometry, stripes)
 

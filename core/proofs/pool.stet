@@ -14,6 +14,7 @@ proof fn free_space_is_clear(pool: Pool) {
     }
   } by {
     catalog.a_stripe_in_use_has_bytes(pool.catalog, used)
+    history.a_kept_stripe_has_bytes(pool.catalog.history, used)
   }
 
   geometry = pool.label.geometry

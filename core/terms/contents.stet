@@ -30,6 +30,17 @@ pub spec fn stores(array: Array, files: Catalog, name: Str, contents: [u8]) -> B
     and has_file(array.geometry, states(array.members), found, contents)
 }
 
+pub spec fn stores_in(
+  array: Array,
+  files: Catalog,
+  snapshot: Str,
+  name: Text,
+  contents: [u8],
+) -> Bool {
+  files.shown(snapshot, name) is some(found)
+    and has_file(array.geometry, states(array.members), found, contents)
+}
+
 // A file would have these contents, if the catalog had this change.
 pub spec fn would_store(
   array: Array,

@@ -158,3 +158,14 @@ pub spec fn Ledger.has_more(self, other: Ledger, user: User, pieces: [Piece]) ->
         == other.kept_bytes(stripe) + if user is :kept { bytes_in(pieces, stripe) } else { 0 }
     }
 }
+
+// The change only shares stripes that are held, and gives up no more than is in use.
+pub spec fn Ledger.allows(self, turnover: Turnover) -> Bool {
+  every stripe: Pointer {
+    restored = bytes_in(turnover.restored, stripe)
+    kept = bytes_in(turnover.kept, stripe)
+    (@holds(stripe) or restored + kept == 0)
+      and bytes_in(turnover.dropped, stripe) <= @live_bytes(stripe) + restored
+      and bytes_in(turnover.released, stripe) <= @kept_bytes(stripe) + kept
+  }
+}

@@ -19,8 +19,16 @@ spec fn Pool.stores(self, name: Str, contents: [u8]) -> Bool {
   stores(@array, @catalog, name, contents)
 }
 
-// Each file that was stored still is, unless it's one of these.
+spec fn Pool.stores_in(self, snapshot: Str, name: Text, contents: [u8]) -> Bool {
+  stores_in(@array, @catalog, snapshot, name, contents)
+}
+
+// Each file that was stored still is, unless it's one of these live ones.
 spec fn Pool.keeps_files(self, before: Pool, changed: [Str]) -> Bool {
+  @keeps_live_files(before, changed) and @keeps_snapshots(before, [])
+}
+
+spec fn Pool.keeps_live_files(self, before: Pool, changed: [Str]) -> Bool {
   every name: Text {
     every stored: List<u8> {
       if before.stores(name, stored) and not changed.has(name) { @stores(name, stored) }
@@ -28,7 +36,21 @@ spec fn Pool.keeps_files(self, before: Pool, changed: [Str]) -> Bool {
   }
 }
 
-// No stripe of a file was harmed, unless its disk went offline.
+// Each snapshot but these has the same files as before, and those that were stored still are.
+spec fn Pool.keeps_snapshots(self, before: Pool, changed: [Str]) -> Bool {
+  every snapshot: Text {
+    every name: Text {
+      if not changed.has(snapshot) {
+        @catalog.shown(snapshot, name) == before.catalog.shown(snapshot, name)
+          and every stored: List<u8> {
+            if before.stores_in(snapshot, name, stored) { @stores_in(snapshot, name, stored) }
+          }
+      }
+    }
+  }
+}
+
+// No stripe of a file or a snapshot was harmed, unless its disk went offline.
 spec fn Pool.spares(self, before: Pool) -> Bool {
   @array.geometry == before.array.geometry and before.ledger.is_intact(@array, before.array)
 }
@@ -91,7 +113,7 @@ spec fn Pool.are_others_online(self, at: Int) -> Bool {
 }
 
 spec fn Pool.is_in_use(self, pointer: Pointer) -> Bool {
-  @journal.blocks.has(pointer) or @catalog.points_to(pointer)
+  @journal.blocks.has(pointer) or @catalog.points_to(pointer) or @catalog.history.points_to(pointer)
 }
 
 // Whether a walk owes a visit to all of a file's stripes.
@@ -102,6 +124,10 @@ spec fn Pool.is_in_scope(self, found: File, scope: Scope) -> Bool {
     :files_on(at) => at < @array.geometry.disks
       and any piece in found.pieces { @array.site(piece.pointer).touches(at) }
   }
+}
+
+spec fn Pool.is_lost(self, found: File, scope: Scope, broken: Set<Pointer>) -> Bool {
+  @is_in_scope(found, scope) and any piece in found.pieces { broken.has(piece.pointer) }
 }
 
 spec fn was_mended(found: File) -> Bool {
@@ -129,9 +155,34 @@ spec fn Pool.is_clear(self, start: Int, size: Int) -> Bool {
 }
 
 spec fn Pool.has_made(self, change: Change, before: Pool) -> Bool {
-  @catalog.follows(before.catalog, change) and every name: Text {
-    every stored: List<u8> {
-      if would_store(before.array, before.catalog, change, name, stored) { @stores(name, stored) }
+  @catalog.follows(before.catalog, change)
+    and (every name: Text {
+      every stored: List<u8> {
+        if would_store(before.array, before.catalog, change, name, stored) { @stores(name, stored) }
+      }
+    })
+    and @catalog.shows_as(before.catalog, change)
+    and every snapshot: Text {
+      every name: Text {
+        every stored: List<u8> {
+          if stores_in(before.array, @catalog, snapshot, name, stored) {
+            @stores_in(snapshot, name, stored)
+          }
+        }
+      }
     }
+}
+
+// The live file is the one that the snapshot had, or is missing as that one was.
+spec fn Pool.has_restored(self, name: Text, snapshot: Str, before: Pool) -> Bool {
+  @catalog.files.get(name) == before.catalog.shown(snapshot, name) and every stored: List<u8> {
+    if before.stores_in(snapshot, name, stored) { @stores(name, stored) }
+  }
+}
+
+// The live file is the same as before, or is still missing.
+spec fn Pool.has_left(self, name: Text, before: Pool) -> Bool {
+  @catalog.files.get(name) == before.catalog.files.get(name) and every stored: List<u8> {
+    if before.stores(name, stored) { @stores(name, stored) }
   }
 }

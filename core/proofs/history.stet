@@ -1,0 +1,111 @@
+// Lemmas about what snapshots show.
+part of history
+
+// Snapshots that have the same versions of a name show the same, if those after them do.
+proof fn alike_back_to(
+  now: History,
+  before: History,
+  from: Int,
+  to: Int,
+  shift: Int,
+  name: Text,
+  live: File?,
+  was: File?,
+) {
+  require 0 <= from <= to <= now.snapshots.size, shift >= 0, to + shift <= before.snapshots.size
+  require every at in from..to { now.version(at, name) == before.version(at + shift, name) }
+  require now.shows(to, name, live) == before.shows(to + shift, name, was)
+  decreases to - from
+
+  claim every at in from..=to {
+    now.shows(at, name, live) == before.shows(at + shift, name, was)
+  }
+
+  if from < to {
+    alike_back_to(now, before, from + 1, to, shift, name, live, was)
+  }
+}
+
+// A snapshot was removed, and the one before it took over the versions that it lacked.
+proof fn the_rest_show_the_same(
+  now: History,
+  before: History,
+  gone: Int,
+  live: SortedMap<Text, File>,
+) {
+  spec size = now.snapshots.size
+
+  require 0 <= gone <= size, size == before.snapshots.size - 1
+  require every at in 0..size {
+    now.snapshots[at].name == before.snapshots[at + Int(at >= gone)].name
+  }
+
+  require every name: Text {
+    every at in 0..size {
+      now.version(at, name)
+        == if at == gone - 1 {
+          before.version(at, name) else before.version(gone, name)
+        } else {
+          before.version(at + Int(at >= gone), name)
+        }
+    }
+  }
+
+  claim now.lacks_only(gone, before, live)
+
+  prove every name: Text {
+    every at in 0..size {
+      now.shows(at, name, live.get(name))
+        == before.shows(at + Int(at >= gone), name, live.get(name))
+    }
+  } by {
+    alike_back_to(now, before, gone, size, 1, name, live.get(name), live.get(name))
+    if gone > 0 {
+      alike_back_to(now, before, 0, gone - 1, 0, name, live.get(name), live.get(name))
+    }
+  }
+}
+
+// If no snapshot from this one on has a version of a name, it shows the live file.
+pub proof fn unchanged_is_live(history: History, from: Int, name: Text, live: File?) {
+  decreases history.snapshots.size - from
+
+  claim if every at in from..history.snapshots.size { history.version(at, name) is none } {
+    history.shows(from, name, live) == live
+  }
+
+  if from < history.snapshots.size { unchanged_is_live(history, from + 1, name, live) }
+}
+
+// A snapshot shows the live file, or one of the history's versions.
+pub proof fn what_is_shown_is_kept(history: History, from: Int, name: Text, live: File?) {
+  spec shown = Version { file: history.shows(from, name, live) }
+
+  decreases history.snapshots.size - from
+
+  claim shown.file == live
+    or (shown.has_no_gap()
+      and (any at in 0..history.snapshots.size { history.version(at, name) == shown })
+      and every stripe: Pointer? { shown.bytes_in(stripe) <= history.bytes_in(stripe) })
+
+  if from < history.snapshots.size { what_is_shown_is_kept(history, from + 1, name, live) }
+}
+
+pub proof fn a_kept_stripe_has_bytes(history: History, stripe: Pointer) {
+  claim history.points_to(stripe) == (history.bytes_in(stripe) > 0)
+}
+
+pub proof fn a_version_is_found(versions: Versions, entry: sorted.Entry<Text, Version>) {
+  require versions.by_name.entries().has(entry)
+
+  claim versions.by_name.get(entry.key) == entry.value
+}
+
+proof fn a_prefix_picks_its_names(entries: [sorted.Entry<Text, Version>], prefix: Str) {
+  claim every name: Text {
+    (any entry in sorted.entries_with_prefix(entries, prefix) { entry.key == name })
+      == (name.starts_with(prefix) and any entry in entries { entry.key == name })
+  }
+
+  if entries.size > 0 { a_prefix_picks_its_names(entries[1..], prefix) }
+}

@@ -1,0 +1,99 @@
+// Terms for claims: what a snapshot shows, and the bytes that are kept for it.
+part of history
+
+pub spec fn Version.has_no_gap(self) -> Bool {
+  if @file is some(found) { run_from(found.pieces, 0) }
+}
+
+// The bytes that it has in one stripe, or in all if `stripe` is none.
+pub spec fn Version.bytes_in(self, stripe: Pointer?) -> Int {
+  claim result >= 0
+
+  if @file is some(found) { bytes_in(found.pieces, stripe) } else { 0 }
+}
+
+pub spec fn Versions.bytes_in(self, stripe: Pointer?) -> Int {
+  claim result >= 0
+
+  @by_name.entries().sum(entry => entry.value.bytes_in(stripe))
+}
+
+// These are the entries that a loop over the versions has yet to visit.
+pub spec fn Versions.ends_with(self, rest: [sorted.Entry<Text, Version>]) -> Bool {
+  all = @by_name.entries()
+  rest.size <= all.size and identical(rest, all[all.size - rest.size..])
+}
+
+pub spec fn History.bytes_in(self, stripe: Pointer?) -> Int {
+  claim result >= 0
+
+  @snapshots.sum(snapshot => snapshot.earlier.bytes_in(stripe))
+}
+
+pub spec fn History.keeps(self, found: File) -> Bool {
+  any snapshot in @snapshots {
+    any entry in snapshot.earlier.by_name.entries() { entry.value.file == found }
+  }
+}
+
+pub spec fn History.points_to(self, stripe: Pointer) -> Bool {
+  any snapshot in @snapshots {
+    any entry in snapshot.earlier.by_name.entries() {
+      entry.value.file is some(found) and found.points_to(stripe)
+    }
+  }
+}
+
+// The version that the snapshot at a position has for itself, if any.
+pub spec fn History.version(self, at: Int, name: Text) -> Version? {
+  if 0 <= at < @snapshots.size { @snapshots[at].earlier.by_name.get(name) } else { none }
+}
+
+// The file that the snapshot at a position shows under a name, given the live one.
+pub spec fn History.shows(self, at: Int, name: Text, live: File?) -> File? {
+  decreases @snapshots.size - at
+
+  if at >= @snapshots.size { return live }
+  if @version(at, name) is some(version) { version.file } else { @shows(at + 1, name, live) }
+}
+
+pub spec fn History.place_of(self, snapshot: Str) -> Int? {
+  @snapshots.find_where(each => each.name == snapshot)
+}
+
+pub spec fn History.has_same_names(self, before: History) -> Bool {
+  @snapshots.size == before.snapshots.size
+    and every at in 0..@snapshots.size { @snapshots[at].name == before.snapshots[at].name }
+}
+
+// Each snapshot shows what it did under a name, though the live file may have changed.
+pub spec fn History.shows_as(self, live: File?, name: Text, before: History, was: File?) -> Bool {
+  every at in 0..@snapshots.size { @shows(at, name, live) == before.shows(at, name, was) }
+}
+
+// It has all the snapshots but one that `before` had, and they show the same.
+pub spec fn History.lacks_only(
+  self,
+  gone: Int,
+  before: History,
+  live: SortedMap<Text, File>,
+) -> Bool {
+  @snapshots.size == before.snapshots.size - 1
+    and (every at in 0..@snapshots.size {
+      @snapshots[at].name == before.snapshots[at + Int(at >= gone)].name
+    })
+    and every name: Text {
+      every at in 0..@snapshots.size {
+        @shows(at, name, live.get(name)) == before.shows(at + Int(at >= gone), name, live.get(name))
+      }
+    }
+}
+
+// Each lost file that the snapshot has for itself is among these.
+pub spec fn Snapshot.is_named_in(self, losses: [SnapshotFile], lost: Set<File>) -> Bool {
+  every entry in @earlier.by_name.entries() {
+    if entry.value.file is some(found) and lost.has(found) {
+      losses.has(SnapshotFile { snapshot: @name, name: entry.key })
+    }
+  }
+}
