@@ -56,6 +56,10 @@ pub type Pool {
     @ledger.kept_bytes(stripe) == @catalog.history.bytes_in(stripe)
   }
   claim every method except [disk, store, commit] { @has_same_surplus(old self) }
+  // It takes a snapshot to make the files' data less than the sum of their sizes.
+  claim every pub method except [disk] {
+    if (old self).is_plain() { @overlaps.is_idle() }
+  }
   // No call reads a stripe or makes a change until it has taken offline any disk that doesn't fit.
   claim every pub method except [disk] {
     before Array.read(_, _, _, _) { Pool.unplug_misfits returned _ }
@@ -562,6 +566,7 @@ pub fn Pool.read_at_in(edit self, snapshot: Str, name: Str, offset: Size, edit i
 fn Pool.change_catalog(edit self, take change: Change) fails Error {
   proved require change.pieces().is_empty(), @catalog.can_supply(change)
 
+  claim if (old self).is_plain() and change is not :restore(_) { @overlaps.is_idle() }
   claim if succeeds { @lacks_one_disk_at_most() }
   claim if succeeds {
     (old @catalog).reaches(change) and @has_made(change, old self)
@@ -1101,6 +1106,7 @@ fn Pool.commit(edit self, take change: Change) fails Error {
   }
 
   claim @spares(old self)
+  claim if (old self).is_plain() and change is not :restore(_) { @overlaps.is_idle() }
   claim every stripe: Pointer {
     if @catalog.uses(stripe) { (old @ledger).holds(stripe) }
   }

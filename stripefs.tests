@@ -121,8 +121,9 @@ test "it can fail in a change, and again in the next" {
   }
 }
 
-// The proof would also hold if its conditions were never met.
+// The proofs would also hold if their conditions were never met.
 expect reads_back_without(stocked_pool(4), "photo", "Sea view".repeat(700), each(0..4)) == true
+expect outlasts_an_update(stocked_pool(4), "photo", "Sea view".repeat(700), "", each(0..4)) == true
 
 type Disks = Int where 3 <= it <= 5
 

@@ -332,6 +332,10 @@ pub fn Catalog.apply(edit self, take change: Change) -> Turnover {
     if bytes_in(result.kept, stripe) > 0 { (old self).bytes_in(stripe) > 0 }
   }
 
+  claim if (old @history).is_empty() and change is not :restore(_) {
+    result.kept.is_empty() and result.restored.is_empty()
+  }
+
   if change is :take_snapshot(name) {
     @history.push(Snapshot { name, earlier: Versions.new() })
     return Turnover {}
@@ -375,6 +379,8 @@ fn Catalog.keep(edit self, names: [Text]) -> List<Piece> {
   claim every stripe: Pointer {
     if bytes_in(result, stripe) > 0 { @bytes_in(stripe) > 0 }
   }
+
+  claim if names.is_empty() { result.is_empty() }
 
   var kept = List<Piece>()
   for done, name in names {

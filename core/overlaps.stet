@@ -13,15 +13,21 @@ pub type Overlaps {
 
 pub fn Overlaps.new() -> Overlaps { Overlaps {} }
 
+pub spec fn Overlaps.is_idle(self) -> Bool { @excess == 0 and @covers.is_empty() }
+
 // Starts to watch these live pieces' stripes. For one that's new to it, they have to be all the
 // live pieces that it has.
 pub fn Overlaps.watch(edit self, pieces: [Piece]) {
+  claim if pieces.is_empty() { identical(self, old self) }
+
   if pieces.is_empty() { return }
   @add(pieces.filter(piece => not @covers.has(piece.pointer.start)))
 }
 
 // Notes new live pieces of stripes that are watched, or that no live file uses.
 pub fn Overlaps.add(edit self, pieces: [Piece]) {
+  claim if pieces.is_empty() { identical(self, old self) }
+
   for piece in pieces {
     edit cover = @covers.get_or_insert_by(piece.pointer.start, () => Cover {})
     @excess += cover.count(piece, 1)
@@ -29,8 +35,12 @@ pub fn Overlaps.add(edit self, pieces: [Piece]) {
 }
 
 pub fn Overlaps.drop(edit self, pieces: [Piece]) {
+  claim if (old self).is_idle() { @is_idle() }
+
   // From the end, a file that's in many pieces leaves no spans to shift.
   for piece in reverse pieces {
+    invariant if (old self).is_idle() { @is_idle() }
+
     edit cover = @covers.get(piece.pointer.start) else continue
     @excess += cover.count(piece, -1)
     if cover.spans.size == 1 { _ = @covers.swap_remove(piece.pointer.start) }

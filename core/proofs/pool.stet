@@ -50,3 +50,24 @@ fn reads_back_without(take pool: Pool, name: Str, written: [u8], lost: Size) -> 
   found = pool.read(name) catch _ { return false }
   found == written
 }
+
+// Whatever a pool holds, a file that's written over after a snapshot reads back from it with any
+// one disk missing. This returns none as `reads_back_without` does.
+fn outlasts_an_update(take pool: Pool, name: Str, first: [u8], second: [u8], lost: Size) -> Bool? {
+  claim result != false
+
+  pool.write(name, first) catch _ { return none }
+  pool.take_snapshot("before") catch _ { return none }
+  pool.write(name, second) catch _ { return none }
+  spec before = pool.array
+  pool.disk(lost).unplug()
+  for at, member in pool.array.members {
+    if not label.suits(member.disk, pool.array.geometry) { return none }
+    if at != lost and not member.disk.is_online { return none }
+  }
+
+  proof contents.files_stay(pool.array, before, pool.ledger, pool.catalog)
+  prove pool.stores_in("before", name, first) and pool.has_enough_disks()
+  found = pool.read_in("before", name) catch _ { return false }
+  found == first
+}

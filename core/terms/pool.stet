@@ -10,6 +10,9 @@ spec fn Pool.leaks_nothing(self) -> Bool {
   every which: Pointer? { @surplus(which) == 0 }
 }
 
+// It has no snapshot, and nothing that one has left behind.
+spec fn Pool.is_plain(self) -> Bool { @catalog.history.is_empty() and @overlaps.is_idle() }
+
 spec fn Pool.has_same_surplus(self, before: Pool) -> Bool {
   every which: Pointer? { @surplus(which) == before.surplus(which) }
 }
