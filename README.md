@@ -2,7 +2,8 @@
 A file system on several simulated disks, as a Stet package. Each piece of a file is written as a
 fresh stripe that's just wide enough for it, with an XOR parity sector for each row. A hotel's
 description takes two sectors, and a photograph spreads over every disk. Any one disk can go missing
-or return wrong bytes, and a lost disk is rebuilt by walking the live files.
+or return wrong bytes, and a lost disk is rebuilt by walking the files. Snapshots let you undo a bad
+update.
 
 Add it to a program with `stet add PATH/TO/THIS/FOLDER local/stripefs`, and write
 `may use Random`, indented, below its entry in package.stet. A new pool gets a random id, so that
@@ -39,6 +40,24 @@ fn open_or_plug_in(edit disks: List<Disk>) -> Pool {
 }
 ```
 
+A snapshot is a named view of all the files, which never changes. It copies none of their bytes, so
+take one before an update that might go wrong:
+
+```stet
+fn import_photographs(edit pool: Pool) {
+  pool.write("alpenhof/photo", "The lake")
+  pool.take_snapshot("before import")
+
+  pool.write("alpenhof/photo", "The wrong hotel's car park")
+  pool.write("alpenhof/menu", "The wrong hotel's menu")
+  Console.print(pool.read_in("before import", "alpenhof/photo").utf8_lossy())  // The lake
+
+  pool.restore_prefix("before import", "alpenhof/")  // This also removes the menu.
+  Console.print(pool.read("alpenhof/photo").utf8_lossy())  // The lake
+  pool.delete_snapshot("before import")
+}
+```
+
 demo/main.stet is a longer tour, which `stet run demo/main.stet` builds and runs.
 
 ## Calls
@@ -51,14 +70,25 @@ demo/main.stet is a longer tour, which `stet run demo/main.stet` builds and runs
 | `rename(from, to)`, `remove(name)` | Renames or removes a file. |
 | `read(name)`, `read_at(name, offset, edit buffer)` | Reads a file or part of one, and repairs the damage that it meets. If it can't, it fails with `offline` while a disk is away, and otherwise with `damaged`. |
 | `names(prefix)`, `size_of(name)` | Lists the files, or gives one's size. |
-| `space()` | Says where every byte is: data, parity, padding, catalog and free space. |
+| `space()` | Says where every byte is: data, parity, padding, catalog and free space. Its `snapshots` are the stripes that only snapshots use. |
+| `take_snapshot(snapshot)`, `snapshots()` | Takes a snapshot under a new name, or lists them, oldest first. |
+| `names_in(snapshot, prefix)`, `size_in(snapshot, name)`, `read_in(snapshot, name)`, `read_at_in(snapshot, name, offset, edit buffer)` | Like `names`, `size_of`, `read` and `read_at`, in a snapshot. |
+| `restore(snapshot, name)` | Makes one live file what it is in a snapshot. |
+| `restore_prefix(snapshot, prefix)` | Makes the live files under a prefix exactly the snapshot's, as one change. The prefix `""` rolls back the whole pool. |
+| `delete_snapshot(snapshot)`, `freed_by_deleting(snapshot)` | Deletes a snapshot, or says how many bytes of stripes that would free. |
 | `replace_disk(at, disk)` | Puts in a new disk, and rebuilds it. An old disk that's online is read until the new one is filled, so it covers for damage on the others, which is repaired too. It stays if the new one fails. |
 | `rebuild()` | Brings up to date a disk that's *stale*, because it was away or blank. Until then, it can't stand in for another. |
 | `scrub()` | Checks and repairs every stripe in use, including its parity. |
 | `health(at)` | Says whether a disk is stale, and how often it has failed a read or returned wrong bytes. |
 | `disk(at)` | The disk itself, to look at or to damage. To put in another, use `replace_disk`. |
 
-Each change is on the disks when its call returns. core/errors.stet lists the failures.
+Each change is on the disks when its call returns. core/errors.stet lists the failures. A missing
+snapshot is `no_snapshot`. When a snapshot's file is lost, a read, a scrub, a rebuild or a
+replacement fails with `damaged_in_snapshots` and not `damaged`. That lists the live files that are
+lost, and apart from them each snapshot's, as a `SnapshotFile { snapshot, name }`.
+
+Pools that were saved before there were snapshots open as they are. Once a pool has had a snapshot,
+that older code may refuse it with `damaged_catalog`.
 
 A `Disk` is memory, made by `Disk.new(sectors, sector_size)` or `Disk.from_image(bytes)`. It counts
 `sectors_read` and `sectors_written`, and goes wrong when you call `unplug()`,
@@ -80,7 +110,11 @@ Names and pointers are in a journal, whose blocks are stripes like any other. A 
 data and its journal entry to free space, and then updates a label on each disk. The whole catalog is
 also held in memory, so a change reads nothing.
 
-The catalog has one parity, like a file, so losing two disks can cost every file's name and pointers.
+A snapshot holds the names and pointers of just the files that differ in the next one, or in the live
+files if it's the newest. A stripe is freed when the last pointer to it goes.
+
+The catalog has one parity, like a file, so losing two disks can cost every file's name and pointers,
+and every snapshot.
 
 ## What the checksum can't do
 A CRC-64 notices any damage that's within eight consecutive bytes of a record, and misses about one
@@ -113,6 +147,17 @@ core/terms/ defines the main words that the claims use, and core/proofs/ has the
 - This stops at `close`: that `open` finds the same files is only tested. So is that files stay whole
   through a repair, a scrub, a rebuild or a replacement, and that a change succeeds when it should.
 
+**A snapshot reads as the files did when it was taken, with any one disk missing.**
+- A new snapshot has just the files that were live. No change to the live files, and no taking,
+  restoring or deleting of another snapshot, alters which files it has or harms their stripes.
+- If every disk that's online has its part of such a file, and at most one is offline, `read_in` and
+  `read_at_in` give exactly its bytes.
+- After `restore` or `restore_prefix`, the files that were asked for are the snapshot's, those under
+  the prefix that it lacks are gone, and the other live files are as they were. If either fails, the
+  open pool keeps them all.
+- This has the same limits as for live files: `open`, repairs, walks and a disk that lies are only
+  tested. So are `snapshots`, `names_in` and `size_in`.
+
 **One stripe is read whatever is wrong with one disk.** If that disk is offline, reports its bad
 sectors or is the only stale one, the bytes are exactly those that were written. If it lies, they
 have the pointer's CRC. For a whole file, and for naming the liar, this is only tested.
@@ -124,37 +169,44 @@ disk its part at the place that the layout gives, and changes no byte outside of
 **A repair writes only what's right.** It's made only from a stripe whose data matches its checksum
 and whose parity matches its data. The checksum is tested on every call. A disk that has its part
 right isn't written, and any other is sent that part and nothing else. Once a stripe has been
-repaired, each disk that's online has its part, or its replacement was sent it. `read_at` and the
-walk of a scrub, a rebuild or a replacement write in no other way.
+repaired, each disk that's online has its part, or its replacement was sent it. `read_at`,
+`read_at_in` and the walk of a scrub, a rebuild or a replacement write in no other way.
 
-**A change never reads a disk, or writes to a stripe that's in use.** Each address is always free, or
-in one stripe of a file, or in one block of the journal, and fresh stripes go only to free ones. Apart
-from those, a change writes only labels. A file's old stripes are freed only after that.
-That this makes it safe from a power failure is only tested.
+**A change never reads a disk, or writes to a stripe that's in use.** Each address is always free,
+or in one stripe that files or snapshots use, or in one block of the journal, and fresh stripes go
+only to free ones. Apart from those, a change writes only labels. A file's old stripes are freed
+only after that. That this makes it safe from a power failure is only tested.
 
-**The space report is exact.** Its fields add up to `total`. The files' data is the sum of their
-sizes, parity and padding are those of the stripes in use, each counted once, and no call leaks
-space. `available` is only tested.
+**The space report is exact.** Its fields add up to `total`. Each stripe that a live file or a
+snapshot points to is counted once, with its parity and padding: in `snapshots` if no live file does,
+and otherwise in `files` and `overwritten`. No other is held, so no call leaks space. The files' data
+is the sum of their sizes, less a count of the bytes that they share. That count stays at zero
+while a pool that shares nothing has no snapshot. That it's otherwise right, even after `open`, is
+only tested, as are `available` and `freed_by_deleting`.
 
-**A read, a scrub, a rebuild or a replacement calls files damaged only if every disk is online.** That
-`open` doesn't give up on a pool whose disks are just away is only tested.
+**A read, a scrub, a rebuild or a replacement calls files damaged only if every disk is online.**
+That `open` doesn't give up on a pool whose disks are just away is only tested.
 
-**A failed `open` or `format` leaves you as many disks as you gave,** each with the size of the one that
-was in its place. That they still hold the files after a failed `open` is only tested.
+**A failed `open` or `format` leaves you as many disks as you gave,** each with the size of the one
+that was in its place. That they still hold the files after a failed `open` is only tested.
 
 **An assigned disk that doesn't fit is unplugged** before any call reads a stripe or makes a change.
 That each call then acts as it would with that disk missing is only tested.
 
 **A working disk is only read while its replacement is filled,** and stays in its place until that
-walk is over. The walk visits only stripes in use, as those of a scrub and a rebuild do. It repairs and
-copies every stripe of each file that has a part on the old disk, or else finds that file lost, and
-then the call doesn't succeed. Unless the catalog was lost, the call ends with a new disk that's
-online, or with the old one unwritten and as stale as it was. That these steps together never cost a
-file, and that the old disk is still sound after the next `open`, are only tested.
+walk is over. The walk visits only stripes in use, as those of a scrub and a rebuild do. It repairs
+and copies every stripe of each file, live or in a snapshot, that has a part on the old disk, or
+else finds that file lost, and then the call doesn't succeed. Unless the catalog was lost, the call
+ends with a new disk that's online, or with the old one unwritten and as stale as it was. That these
+steps together never cost a file, and that the old disk is still sound after the next `open`, are
+only tested.
 
 ## What's only tested
 - A pool agrees with a plain model while one disk at a time is missing, lying or losing sectors, and
-  while it's closed and opened, scrubbed and given new disks.
+  while it's closed and opened, scrubbed and given new disks. The model's snapshots are plain copies.
+- A walk visits a shared stripe once, and names a lost file for every snapshot that has it.
+- A snapshot holds only the files that differ from the next. test/many_snapshots.stet keeps a hundred
+  of 100,000 files.
 - A rebuild visits every stripe that a stale disk needs, and a disk is stale when it should be.
 - After `open` and `rebuild`, a disk that missed the last change or walk has its part of it.
 - Replacing a working disk keeps every file that could be read just before, with wrong bytes or
@@ -162,13 +214,13 @@ file, and that the old disk is still sound after the next `open`, are only teste
   had a part on the old disk survives the loss of any one disk. If yet another disk goes offline
   meanwhile, a file that also has damage elsewhere may need that one plugged back in.
 - A power failure leaves a change whole or absent, and costs no file in a read's repair, a scrub, a
-  rebuild, a replacement or an `open`. On small pools, it's tried after every sector of each disk: on
-  three to five disks for a change, three or four for a repair or a replacement, and three for an
-  `open` or a second failure. Random runs try many failures in a row, on three to five disks.
-  A disk that stops before the others may be stale afterward. Until it's rebuilt, losing another
-  counts as losing two, and can cost the whole catalog.
+  rebuild, a replacement or an `open`. On small pools, it's tried after every sector of each disk:
+  on three to five disks for a change, three or four for a repair or a replacement, and three for an
+  `open`, a second failure or a change that involves a snapshot. Random runs try many failures in a
+  row, on three to five disks. A disk that stops before the others may be stale afterward. Until
+  it's rebuilt, losing another counts as losing two, and can cost the whole catalog.
 - A `format` that succeeds gives a pool that opens, wherever the power fails, on three or four disks.
-- A full pool can always be emptied, and scattered free space can be used.
+- A full pool can always be emptied, with or without snapshots, and scattered free space can be used.
 - A forged label or catalog doesn't cause a panic. Indexes and arithmetic are checked at run time.
 
 ## Speed
@@ -185,6 +237,12 @@ Rebuilding a disk of that pool took 0.7 s, and opening it 0.2 s. A read checks e
 touches in full, however little it asks for. `write_at` slows down as one file is cut into more
 pieces, so the total time grows with the square of their number: 50,000 scattered writes into one
 file took 0.7 s, and 200,000 took 10 s.
+
+Taking a snapshot doesn't depend on the number of files. Finding a file in one takes a lookup for each
+later snapshot, and restoring a prefix does that for each file under it that has changed since.
+Deleting one takes time for each file that differs in the next, and `open` repeats that until the
+journal is next compacted. With a million descriptions, all rewritten across a hundred snapshots, a
+read in the oldest took 7 µs, rolling back to it 7 s, and then deleting each from the newest 0.2 s.
 
 If the power failed among the labels of a change, `open` also checks that change's stripes. If it
 failed among those of a scrub, a rebuild, a replacement or an `open`, it takes as long as a scrub.

@@ -603,7 +603,8 @@ pub data Space {
   free: Int,
   // What's left of `free` and `catalog` after holding back room for the catalog to be rewritten. A
   // write takes its data, parity and padding from this, and up to 230 bytes or so for each of its
-  // records, plus a few sectors for its name.
+  // records, plus a few sectors for its name. The first change to a file after a snapshot can take
+  // as much again for each record that the file had.
   available: Int,
 }
 
