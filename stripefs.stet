@@ -225,10 +225,6 @@ fn ledger_for(geometry: Geometry, blocks: [Pointer], catalog: Catalog) -> (Ledge
   listed = stripes.size
   distinct = file.merged(stripes)
   var made = try Ledger.of(geometry, blocks, distinct)
-  prove every which: Pointer? {
-    made.live_bytes(which) == catalog.bytes_in(which) + bytes_in(kept, which)
-  }
-
   turnover = Turnover { kept, dropped: kept }
   prove made.allows(turnover)
   made.apply(turnover)
@@ -577,10 +573,8 @@ fn Pool.change_catalog(edit self, take change: Change) fails Error {
   @catalog.check(change)
   has_snapshots = not @catalog.history.is_empty() or change is :take_snapshot(_)
   @prepare(if has_snapshots { change } else { none })
-  prove every stripe: Pointer { @ledger.holds(stripe) == (old @ledger).holds(stripe) }
   spec made = change
   @commit(change)
-  prove (old @ledger).is_intact(@array, old @array)
   proof contents.all_is_carried_over(@array, old @array, old @ledger, @catalog, old @catalog, made)
 }
 
@@ -907,7 +901,6 @@ fn Pool.stripes_for(self, scope: Scope) -> List<Pointer> {
   all = @catalog.all_files()
   pointers.reserve(all.size)
   for done, found in all {
-    invariant every pointer in pointers { @is_in_use(pointer) }
     invariant every pointer in shared { pointers.has(pointer) }
     invariant every earlier in all[..done] {
       if @is_in_scope(earlier, scope) {
@@ -919,7 +912,6 @@ fn Pool.stripes_for(self, scope: Scope) -> List<Pointer> {
     spec before = pointers
     stripes = found.stripes()
     for at, stripe in stripes {
-      invariant every pointer in pointers { @is_in_use(pointer) }
       invariant every pointer in shared { pointers.has(pointer) }
       invariant every pointer in before { pointers.has(pointer) }
       invariant every earlier in stripes[..at] { pointers.has(earlier.pointer) }
@@ -962,15 +954,7 @@ fn mend(edit disks: Array, pointers: [Pointer], scope: Scope, edit visited: Int)
   }
 
   var broken = Set<Pointer>()
-  for done, pointer in pointers {
-    invariant if scope is not :stale_stripes {
-      every earlier in pointers[..done] {
-        broken.has(earlier) or Array.read(pointer: earlier, depth: :with_parity) returned true
-      }
-    }
-
-    invariant disks.geometry == old disks.geometry and disks.keeps_outgoing(old disks)
-
+  for pointer in pointers {
     if scope is :stale_stripes and not disks.touches_stale_disk(pointer) { continue }
     visited += 1
     if not disks.read(pointer, :with_parity, _ => {}) { _ = broken.add(pointer) }
@@ -1061,15 +1045,15 @@ fn Pool.store(edit self, offset: Size, bytes: [u8]) -> List<Piece> fails Error {
   var pieces = List<Piece>(), done = 0
   while done < bytes.size {
     decreases bytes.size - done
-    invariant @ledger.geometry == old @ledger.geometry and @array.geometry == old @array.geometry
     invariant @ledger.balances(@journal.blocks)
     invariant every address: Int {
       if @ledger.is_free(address) { (old @ledger).is_free(address) }
     }
 
-    invariant (old @ledger).is_intact(@array, old @array)
+    // The pieces so far are on the disks, and are held, so that the next stripe can't land on them.
     invariant every piece in pieces { @ledger.holds(piece.pointer) }
     invariant have_written(@array, pieces, offset, bytes)
+    invariant (old @ledger).is_intact(@array, old @array)
     invariant run_from(pieces, offset) and end_of(pieces, pieces.size, offset) == offset + done
     invariant every which: Pointer? {
       @ledger.live_bytes(which) == (old @ledger).live_bytes(which) + bytes_in(pieces, which)
@@ -1127,10 +1111,6 @@ fn Pool.commit(edit self, take change: Change) fails Error {
 
   turnover = @catalog.apply(change)
   prove @ledger.allows(turnover)
-  prove every stripe: Pointer {
-    if @catalog.uses(stripe) { (old @ledger).holds(stripe) }
-  }
-
   @ledger.apply(turnover)
   @overlaps.add(turnover.restored)
   @overlaps.watch(turnover.kept)

@@ -383,23 +383,7 @@ fn Catalog.keep(edit self, names: [Text]) -> List<Piece> {
   claim if names.is_empty() { result.is_empty() }
 
   var kept = List<Piece>()
-  for done, name in names {
-    invariant @history.has_same_names(old @history)
-    invariant every other: Text {
-      every file: File? {
-        @history.shows_as(
-          file,
-          other,
-          old @history,
-          if names[..done].has(other) { @files.get(other) } else { file },
-        )
-      }
-    }
-
-    invariant every stripe: Pointer? {
-      @history.bytes_in(stripe) == (old @history).bytes_in(stripe) + bytes_in(kept, stripe)
-    }
-
+  for name in names {
     invariant every stripe: Pointer {
       if bytes_in(kept, stripe) > 0 { @bytes_in(stripe) > 0 }
     }
@@ -424,15 +408,6 @@ fn Catalog.forget_unchanged(edit self, names: [Text]) -> List<Piece> {
 
   var released = List<Piece>()
   for name in names {
-    invariant @history.has_same_names(old @history)
-    invariant every other: Text {
-      @history.shows_as(@files.get(other), other, old @history, @files.get(other))
-    }
-
-    invariant every stripe: Pointer? {
-      @history.bytes_in(stripe) + bytes_in(released, stripe) == (old @history).bytes_in(stripe)
-    }
-
     @history.forget_if_same(@history.snapshots.size - 1, name, @files.get(name), edit released)
   }
 
@@ -575,15 +550,7 @@ pub fn Catalog.all_files(self) -> List<read File> {
 
   var all = List<read File>()
   all.reserve(@files.size)
-  for entry in @files.iter() {
-    invariant every found in all { @has_live(found) }
-    invariant every done in @files.entries()[..@files.entries().size - _rest.entries().size] {
-      all.has(done.value)
-    }
-
-    all.push(entry.value)
-  }
-
+  for entry in @files.iter() { all.push(entry.value) }
   all.append(@history.files())
   all
 }
@@ -597,10 +564,6 @@ pub fn Catalog.losses(self, lost: Set<File>) -> Losses {
 
   var files = List<Text>()
   for entry in @files.iter() {
-    invariant every done in @files.entries()[..@files.entries().size - _rest.entries().size] {
-      if lost.has(done.value) { files.has(done.key) }
-    }
-
     if lost.has(entry.value) { files.push(entry.key) }
   }
 

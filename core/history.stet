@@ -126,10 +126,6 @@ fn Versions.names_of(self, wanted: Set<File>) -> List<Text> {
 
   var names = List<Text>()
   for entry in @by_name.iter() {
-    invariant every done in @by_name.entries()[..@by_name.entries().size - _rest.entries().size] {
-      if done.value.file is some(found) and wanted.has(found) { names.has(done.key) }
-    }
-
     if entry.value.file is some(file) and wanted.has(file) { names.push(entry.key) }
   }
 
@@ -147,14 +143,6 @@ fn Versions.files(self) -> List<read File> {
 
   var files = List<read File>()
   for entry in @by_name.iter() {
-    invariant every found in files {
-      any each in @by_name.entries() { each.value.file == found }
-    }
-
-    invariant every done in @by_name.entries()[..@by_name.entries().size - _rest.entries().size] {
-      if done.value.file is some(found) { files.has(found) }
-    }
-
     if entry.value.file is some(file) { files.push(file) }
   }
 
@@ -209,16 +197,6 @@ pub fn History.push(edit self, take snapshot: Snapshot) {
         }
       }
     }
-  } by {
-    prove every name: Text {
-      every live: File? {
-        every at in 0..@snapshots.size {
-          (old self).shows(at, name, live) == @shows(at, name, live)
-        }
-      }
-    } by {
-      alike_back_to(old self, self, 0, @snapshots.size - 1, 0, name, live, live)
-    }
   }
 
   @snapshots.push(snapshot)
@@ -241,15 +219,7 @@ pub fn History.delete(edit self, at: Size, live: SortedMap<Text, File>) -> List<
   var released = List<Piece>()
   in_both = @snapshots[at - 1].earlier.absorb(deleted.earlier, edit released)
   proof the_rest_show_the_same(self, old self, at, live)
-  for name in in_both {
-    invariant @lacks_only(at, old self, live)
-    invariant every stripe: Pointer? {
-      @bytes_in(stripe) + bytes_in(released, stripe) == (old self).bytes_in(stripe)
-    }
-
-    @forget_if_same(at - 1, name, live.get(name), edit released)
-  }
-
+  for name in in_both { @forget_if_same(at - 1, name, live.get(name), edit released) }
   released
 }
 
@@ -380,17 +350,7 @@ pub fn History.files(self) -> List<read File> {
   }
 
   var files = List<read File>()
-  for done, snapshot in @snapshots {
-    invariant every found in files { @keeps(found) }
-    invariant every earlier in @snapshots[..done] {
-      every entry in earlier.earlier.by_name.entries() {
-        if entry.value.file is some(found) { files.has(found) }
-      }
-    }
-
-    files.append(snapshot.earlier.files())
-  }
-
+  for snapshot in @snapshots { files.append(snapshot.earlier.files()) }
   files
 }
 

@@ -68,7 +68,6 @@ pub fn Ledger.of(geometry: Geometry, journal: [Pointer], files: [LiveStripe]) ->
 
     // The stripes so far are counted, each with its live bytes.
     invariant every which: Pointer? { ledger.live_bytes(which) == live_in(files[..done], which) }
-    invariant every other: Pointer { ledger.kept_bytes(other) == 0 }
 
     spec others = pointers[..journal.size] + pointers[journal.size + done..]
     spec before = ledger

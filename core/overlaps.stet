@@ -39,8 +39,6 @@ pub fn Overlaps.drop(edit self, pieces: [Piece]) {
 
   // From the end, a file that's in many pieces leaves no spans to shift.
   for piece in reverse pieces {
-    invariant if (old self).is_idle() { @is_idle() }
-
     edit cover = @covers.get(piece.pointer.start) else continue
     @excess += cover.count(piece, -1)
     if cover.spans.size == 1 { _ = @covers.swap_remove(piece.pointer.start) }

@@ -137,10 +137,7 @@ pub proof fn a_held_stripe_is_counted_once(ledger: Ledger, stripe: Pointer) {
   claim ledger.snapshot_stripes.count_of(stripe)
     == Int(ledger.holds(stripe) and ledger.live_bytes(stripe) == 0)
 
-  if ledger.stripes.find(stripe) is some(at) {
-    a_stripe_is_alone(ledger, at)
-    prove ledger.stripes.without(at).count_of(stripe) == 0
-  }
+  if ledger.stripes.find(stripe) is some(at) { a_stripe_is_alone(ledger, at) }
 }
 
 pub proof fn a_stripe_is_not_free(
