@@ -165,6 +165,8 @@ pub fn Versions.pieces(self) -> List<Piece> {
   pieces
 }
 
+// `earlier` has what each name stood for then, if that differs in the next snapshot or the live
+// files.
 pub data Snapshot { name: Text, earlier: Versions }
 
 // The oldest snapshot is first.
