@@ -1,7 +1,12 @@
 # Notes
 
 ## Open questions
-None.
+- What should erasing do to a file that shares a stripe with a snapshot, or with another live file
+  that was restored from one? The ticket doesn't say. Wiping the stripe would break rules 1, 4 and 10,
+  and succeeding without wiping it would break rule 13. So for now it's refused with `shared_with`,
+  which names the other files, and nothing changes. To erase a passport scan that's in a snapshot,
+  you have to delete that whole snapshot first. Taking one file out of a snapshot would need an
+  exception to rule 10.
 
 ## Rules that must always hold
 1. Every file reads back as it was written, with any one disk missing or returning wrong bytes. With
@@ -12,7 +17,8 @@ None.
 2. No two sectors that are protected by the same parity share a disk.
 3. A repair is written back only when the reconstructed data matches its checksum.
 4. A change never reads from a disk, and never touches a stripe that's in use, by a live file or by
-   a snapshot. If the power fails, it happened entirely or not at all.
+   a snapshot. If the power fails, it happened entirely or not at all, except that an erased file
+   may be gone without all of its zeros.
 5. A rebuild or a replacement visits only space that's in use. It and a scrub visit a stripe once,
    however many files and snapshots share it.
 6. The space report counts parity and padding exactly, and reports every byte once. Deleting the
@@ -23,10 +29,12 @@ None.
 9. A file is called damaged only when every disk is online.
 10. Until it's deleted, a snapshot reads exactly as the files did when it was taken, whatever changes
     follow, with any one disk missing or lying. Rule 1's limit on the CRC applies.
-11. A full pool can always be emptied. Removing a file and deleting a snapshot are never refused as
-    full, even if they free nothing.
+11. A full pool can always be emptied. Removing or erasing a file and deleting a snapshot are never
+    refused as full, even if they free nothing.
 12. The room that a snapshot takes, on the disks and in memory, grows with the files changed since,
     and not with the number of files. Taking, restoring and deleting copy no file's bytes.
+13. When erasing succeeds, every stripe that the file was stored in is all zeros, on every disk.
+    Erasing reads no disk.
 
 ## Other rules that a user would notice
 - A name is any text. There are no folders, and `names` lists in order of bytes.
@@ -42,15 +50,22 @@ None.
 - All disks have one sector size, of at least 512 bytes. The pool uses as much of each as the
   smallest had when it was formatted, and `Space.total` counts only that.
 - A record is cut shorter when no hole is large enough for it, which costs more parity.
-- Room is held back for rewriting the catalog, so that `remove` and `delete_snapshot` always work.
-  Any other change, even `truncate` or `rename`, can fail with `full`. Replacing a file needs room
-  for both versions.
+- Room is held back for rewriting the catalog, so that `remove`, `erase` and `delete_snapshot` always
+  fit. Any other change, even `truncate` or `rename`, can fail with `full`. Replacing a file needs
+  room for both versions.
 - A restore is refused as full only if it makes the catalog larger. So rolling back to the newest
   snapshot always works.
 - The first change to a file after a snapshot keeps a copy of its name and all of its pointers. That
   counts in `Space.catalog`, and not in `Space.snapshots` or `freed_by_deleting`.
 - A missing snapshot or file, or a snapshot's name that's taken, is reported before a disk failure,
   and a disk failure before `full`. A restore that alters no file is still a change.
+- `erase` reports a missing file first, then the first disk that's offline, then an interrupted pool,
+  and then `shared_with`. None of those writes a sector. An empty file has no stripe to share, so it
+  can be erased while a snapshot has it.
+- `erase` also zeros the sector that makes a stripe's count even, which may hold older bytes.
+- `erase` fails with `not_wiped` only if the disk that failed missed some of its zeros. One that fails
+  during the call and has no sector of the file's stripes is just left offline and stale. If several
+  disks fail, even after the file is removed, the pool is `interrupted`.
 - If only live files are lost, a call fails with `damaged`. If any snapshot's file is, it fails with
   `damaged_in_snapshots`, which lists the live ones too. A walk lists the oldest snapshot's first,
   and each one's in order of name. A read names only the file and the snapshot that it was asked for.
