@@ -173,6 +173,23 @@ fn write_columns(
   checksum(data)
 }
 
+// Writes zeros to every address of these stripes. That includes a sector of padding, which still
+// has whatever was there before. Returns a disk that didn't take all of its zeros, if any didn't.
+pub fn Array.wipe(edit self, pointers: [Pointer]) -> Size? {
+  require @members.size == @geometry.disks
+
+  zeros = List.filled(@geometry.sector_size, u8(0))
+  var missed: Size? = none
+  for pointer in pointers {
+    for address in pointer.start..pointer.start + @geometry.shape(pointer.size).sectors() {
+      place = @geometry.locate(address)
+      if not @members[place.disk].write(place.sector, zeros) { missed = place.disk }
+    }
+  }
+
+  missed
+}
+
 // Whether a read looks at the parity of a stripe whose data is sound. `without_repair` doesn't, and
 // also leaves any damage that it meets.
 pub type Depth = without_repair | data_only | with_parity

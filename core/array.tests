@@ -132,3 +132,41 @@ test "a spare gets the right part, and the disk that it takes over from is blame
   spare = array.spare else panic("it was just set")
   expect spare.member.disk.image() == sound[2] and spare.member.health == Health { repairs: 1 }
 }
+
+fn array_of_ones(disks: Disks) -> Array {
+  var array = array_of(disks)
+  for edit member in array.members { member.write(0, List.filled(20 * 512, u8(1))) }
+  array
+}
+
+test "a wipe zeros just a stripe's addresses, with its padding" (
+  disks: Disks,
+  start: Start,
+  size: SmallRecord,
+) {
+  var array = array_of_ones(disks), expected = array.images()
+  pointer = array.write(start, noise(size))
+  expect array.wipe([pointer]) is none and array.sectors_read() == 0
+  data_sectors = size.ceil_div(512)
+  for address in start..start + (data_sectors + data_sectors.ceil_div(disks - 1)).round_up(2) {
+    expected[address % disks].chunk(1 + address / disks, 512).fill(0)
+  }
+
+  expect array.images() == expected
+}
+
+test "a wipe carries on past a disk that fails, and names it" {
+  var array = array_of_ones(4)
+  pointers = [array.write(0, noise(6 * 512)), array.write(8, noise(3 * 512))]
+  var whole = copy array
+  expect whole.wipe(pointers) is none
+
+  // Each disk has three sectors of those.
+  failing = each(0..4)
+  taken = each(0..=3)
+  array.members[failing].disk.unplug_after(taken)
+  expect array.wipe(pointers) == if taken < 3 { some(failing) } else { none }
+  for at in 0..4 {
+    expect (array.images()[at] == whole.images()[at]) == (at != failing or taken == 3)
+  }
+}
