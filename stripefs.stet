@@ -10,7 +10,7 @@ import ./core/catalog { Catalog, Change, Turnover }
 import ./core/contents { have_written, read_range, stores, stores_in, would_store }
 import ./core/disk as simulated
 import ./core/errors
-import ./core/file { File, Piece, bytes_in, end_of, run_from }
+import ./core/file { File, LiveStripe, Piece, bytes_in, end_of, run_from }
 import ./core/history
 import ./core/journal { Journal }
 import ./core/label { Label, Laggard }
@@ -436,6 +436,35 @@ pub fn Pool.remove(edit self, name: Str) fails Error {
   claim @keeps_files(old self, if succeeds { [name] } else { [] })
 
   @change_catalog(:remove(name))
+}
+
+// Removes a file, and overwrites each of its stripes with zeros. Every disk has to be online, and
+// no snapshot or other file may use any of those stripes. This works however full the pool is.
+pub fn Pool.erase(edit self, name: Str) fails Error {
+  stripes = @catalog.find(name).stripes()
+  @unplug_misfits()
+  require_all_online(@array.members)
+  @require_usable()
+  if stripes.any(stripe => @is_shared(name, stripe)) { fail :shared_with(@sharers(name, stripes)) }
+
+  // The zeros come last, so that a power failure can't leave a file that's half wiped.
+  @change_catalog(:remove(name))
+  missed = @array.wipe(stripes.map(stripe => stripe.pointer))
+  @require_redundancy(none)
+  if missed is some(at) { fail :not_wiped(at) }
+}
+
+// Whether one of a live file's stripes would still be in use without that file. The ledger doesn't
+// count a snapshot's use of a file until the file changes.
+fn Pool.is_shared(self, name: Str, stripe: LiveStripe) -> Bool {
+  @catalog.history.shows_live(name) or @ledger.has_other_users(stripe)
+}
+
+// The files that use any of a live file's stripes, apart from that one.
+fn Pool.sharers(self, name: Str, stripes: [LiveStripe]) -> Losses {
+  var users = @losses(:all_stripes, Set.of(stripes.map(stripe => stripe.pointer)))
+  users.files.retain(other => other != name)
+  users
 }
 
 // Keeps a view of all the files as they are now, under a name that no other snapshot has.

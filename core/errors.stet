@@ -2,10 +2,16 @@
 
 pub data SnapshotFile { snapshot: Text, name: Text }
 
-// The live files and the snapshots' files that have more damage than parity can undo.
+// The live files and the snapshots' files that have more damage than parity can undo, or that would
+// have if some file were erased.
 pub data Losses { files: List<Text> = [], in_snapshots: List<SnapshotFile> = [] }
 
 pub fn Losses.is_empty(self) -> Bool { @files.is_empty() and @in_snapshots.is_empty() }
+
+fn Losses.list(self) -> Text {
+  kept = @in_snapshots.map(file => "{file.name} in the snapshot {file.snapshot}")
+  (@files + kept).join(", ")
+}
 
 pub type Error =
   // No file has this name.
@@ -40,6 +46,11 @@ pub type Error =
   | wrong_disk_count
   // All the disks are online, and fewer than two have a label that can be read.
   | no_pool
+  // The file can't be erased, since these others use some of its stripes. No file has changed.
+  | shared_with(Losses)
+  // The file that was being erased is removed, but the disk at this position failed before it had
+  // taken its zeros, and may still hold some of it. The other disks are wiped.
+  | not_wiped(Size)
 
 Error is Shown {
   fn text(self) -> Text {
@@ -50,10 +61,7 @@ Error is Shown {
       :past_end => "that's beyond the end of the file"
       :full => "the pool is full"
       :damaged(names) => "too damaged to recover: {names.join(", ")}"
-      :damaged_in_snapshots(lost) => {
-        kept = lost.in_snapshots.map(file => "{file.name} in the snapshot {file.snapshot}")
-        "too damaged to recover: {(lost.files + kept).join(", ")}"
-      }
+      :damaged_in_snapshots(lost) => "too damaged to recover: {lost.list()}"
       :damaged_catalog => "the list of files is too damaged to recover"
       :offline(at) => "disk {at} is offline, and the pool can't do this without it"
       :still_needed(at) => "disk {at} is needed until the other disks have been rebuilt"
@@ -62,6 +70,8 @@ Error is Shown {
       :misplaced_disk(at) => "disk {at} belongs to another pool, or to another position"
       :wrong_disk_count => "a pool has from 3 to 255 disks, and always the same number"
       :no_pool => "fewer than two of the disks have a pool's label"
+      :shared_with(others) => "erasing the file would also destroy {others.list()}"
+      :not_wiped(at) => "the file is removed, but disk {at} failed and may still hold some of it"
     }
   }
 }

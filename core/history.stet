@@ -248,6 +248,11 @@ pub fn History.file_at(self, at: Size, name: Text, live: read File?) -> read Fil
   live
 }
 
+// Whether some snapshot has the live file of this name, and so no copy of its pieces.
+pub fn History.shows_live(self, name: Str) -> Bool {
+  @snapshots.last() is some(newest) and not newest.earlier.by_name.has(name)
+}
+
 // The names under a prefix that have changed since the snapshot at a position, in order. Some may
 // have changed back.
 pub fn History.changed_since(self, at: Size, prefix: Str) -> List<Text> {

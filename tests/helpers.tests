@@ -53,6 +53,8 @@ pub fn expect_snapshot_survives_any_loss(pool: Pool, snapshot: Str, files: Map<T
 pub fn sectors_read(pool: Pool) -> Int { pool.close().sum(disk => disk.sectors_read) }
 pub fn sectors_written(pool: Pool) -> Int { pool.close().sum(disk => disk.sectors_written) }
 
+pub fn images(pool: Pool) -> List<List<u8>> { pool.close().map(disk => copy disk.image()) }
+
 // Expects these files with each disk missing in turn, both at once and after opening the pool
 // again.
 pub fn expect_survives_any_loss(pool: Pool, files: Map<Text, List<u8>>) {
