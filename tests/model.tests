@@ -1,6 +1,6 @@
 // Runs a pool beside a plain model, while one disk at a time goes wrong.
 import random
-import stripefs { Disk, Pool, Usage }
+import stripefs { Disk, Losses, Pool, SnapshotFile, Usage }
 import ./helpers { accounts_for_every_byte, contents_of, expect_survives_any_loss, new_pool, noise }
 import ./helpers { contents_in, expect_snapshot_survives_any_loss, opened, sectors_read }
 
@@ -24,7 +24,7 @@ type Letters = Int where 0 <= it <= 1
 
 type Fault = unplug | plug_in | corrupt(Length) | make_unreadable(Length) | unplug_after(Length)
 type Cure = replace | scrub
-type Step = change(Edit) | harm(Fault) | cure(Cure) | swap(Length) | reopen
+type Step = change(Edit) | erase(Name) | harm(Fault) | cure(Cure) | swap(Length) | reopen
 type Steps = List<Step> where it.size <= 24
 
 // Each byte remembers the record that it was written in.
@@ -171,6 +171,60 @@ fn change_both(edit pool: Pool, edit model: Model, change: Edit, write: Int) {
   }
 }
 
+// The names of the files that have a byte of any of these records.
+fn users_of(files: Files, records: Set<Record>) -> List<Text> {
+  files.keys().filter(name => files[name].any(byte => records.has(byte.record))).sorted()
+}
+
+fn Model.sharers(self, name: Str) -> Losses {
+  records = Set.of(@files[name].map(byte => byte.record))
+  Losses {
+    files: users_of(@files, records).filter(other => other != name),
+    in_snapshots: @snapshots.flat_map(each => {
+      users_of(each.files, records).map(other => SnapshotFile { snapshot: each.name, name: other })
+    }),
+  }
+}
+
+// In a pool that isn't roomy, a record may have been cut into several stripes. Files that share the
+// record then needn't share any of those.
+fn erase_in_both(edit pool: Pool, edit model: Model, name: Str, faulty: Size, is_roomy: Bool) {
+  bytes = copy (model.files.get(name) else {
+    expect pool.erase(name) fails :not_found(name)
+    return
+  })
+
+  if not pool.disk(faulty).is_online {
+    expect pool.erase(name) fails :offline(faulty)
+    return
+  }
+
+  sharers = model.sharers(name)
+  var unwiped: Size? = none
+  pool.erase(name) catch e {
+    if e is :shared_with(named) {
+      expect not named.is_empty() and (named == sharers or not is_roomy)
+      expect named.files.all(other => sharers.files.has(other))
+      expect named.in_snapshots.all(other => sharers.in_snapshots.has(other))
+      return
+    }
+
+    expect e == :not_wiped(faulty) and not pool.disk(faulty).is_online
+    unwiped = faulty
+  }
+
+  expect sharers.is_empty() or not is_roomy
+  for run in bytes.chunks_by(byte => byte.record) {
+    if run.size < 16 { continue }
+    sample = run[..16].map(byte => byte.value)
+    for at in 0..pool.disk_count() {
+      expect unwiped == at or not pool.disk(at).image().contains(sample)
+    }
+  }
+
+  _ = model.files.swap_remove(name)
+}
+
 fn harm(edit disk: Disk, fault: Fault) {
   match fault {
     :unplug => disk.unplug()
@@ -217,6 +271,11 @@ fn run(disks: Disks, is_roomy: Bool, steps: [Step]) {
 
         expect sectors_read(pool) == read_before
       }
+      :erase(name) => {
+        read_before = sectors_read(pool)
+        erase_in_both(edit pool, edit model, name.name, faulty, is_roomy)
+        expect sectors_read(pool) == read_before
+      }
       :harm(fault) => harm(edit pool.disk(faulty), fault)
       :cure(how) => {
         cure(edit pool, faulty, how)
@@ -261,7 +320,7 @@ test "a pool agrees with a plain model" (disks: Disks, is_roomy: Bool, steps: St
 fn any_step(edit rng: random.Rng) -> Step {
   name = Name.all[rng.below(3)]
   pick = rng.below(5000)
-  match rng.below(13) {
+  match rng.below(14) {
     0..=1 => :change(:write(name, pick))
     2..=5 => :change(:write_at(name, pick, rng.below(1200)))
     6 => :change(:truncate(name, pick))
@@ -270,6 +329,7 @@ fn any_step(edit rng: random.Rng) -> Step {
     9 => :harm(if pick % 2 == 0 { :plug_in } else { :unplug_after(pick / 2) })
     10 => :cure(if pick % 2 == 0 { :replace } else { :scrub })
     11 => :swap(pick)
+    12 => :erase(name)
     else => :reopen
   }
 }
