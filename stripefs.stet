@@ -441,6 +441,10 @@ pub fn Pool.remove(edit self, name: Str) fails Error {
 // Removes a file, and overwrites each of its stripes with zeros. Every disk has to be online, and
 // no snapshot or other file may use any of those stripes. This works however full the pool is.
 pub fn Pool.erase(edit self, name: Str) fails Error {
+  claim simulated.Disk.read never called
+  claim never uses simulated.Disk.write except [Array.write, Array.wipe, Label.write_to]
+  claim never fails :full
+
   stripes = @catalog.find(name).stripes()
   @unplug_misfits()
   require_all_online(@array.members)

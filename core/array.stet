@@ -178,16 +178,74 @@ fn write_columns(
 pub fn Array.wipe(edit self, pointers: [Pointer]) -> Size? {
   require @members.size == @geometry.disks
 
+  claim @geometry == old @geometry and @members.size == old @members.size
+  claim @has_wiped(pointers, result)
+  claim every other: Pointer {
+    if @are_all_apart(pointers, other) { @still_has(old self, other) }
+  }
+
   zeros = List.filled(@geometry.sector_size, u8(0))
   var missed: Size? = none
-  for pointer in pointers {
+  for done, pointer in pointers {
+    invariant @has_wiped(pointers[..done], missed)
+    invariant every other: Pointer {
+      if @are_all_apart(pointers, other) { @still_has(old self, other) }
+    }
+
     for address in pointer.start..pointer.start + @geometry.shape(pointer.size).sectors() {
-      place = @geometry.locate(address)
-      if not @members[place.disk].write(place.sector, zeros) { missed = place.disk }
+      invariant @has_wiped(pointers[..done], missed)
+      invariant every at, member in @members {
+        if missed is none or member.disk.is_online {
+          every earlier in pointer.start..address {
+            is_blank_at(@geometry, at, member.disk.state(), earlier)
+          }
+        }
+      }
+
+      invariant every other: Pointer {
+        if @are_all_apart(pointers, other) { @still_has(old self, other) }
+      }
+
+      if wipe_sector(@geometry, edit @members, address, zeros) is some(at) { missed = at }
     }
   }
 
   missed
+}
+
+// Returns the sector's disk if it didn't take the zeros.
+fn wipe_sector(geometry: Geometry, edit members: [Member], address: Size, zeros: [u8]) -> Size? {
+  proved require members.size == geometry.disks, zeros.size == geometry.sector_size
+  proved require every byte in zeros { byte == 0 }
+
+  claim if result is some(at) { at < members.size and not members[at].disk.is_online }
+  claim every at, member in members {
+    (result == some(at) or is_blank_at(geometry, at, member.disk.state(), address))
+      and ((old members)[at].disk.is_online or not member.disk.is_online)
+      and every other: Int {
+        if is_blank_at(geometry, at, (old members)[at].disk.state(), other) {
+          is_blank_at(geometry, at, member.disk.state(), other)
+        }
+      }
+  }
+
+  claim every other: Pointer {
+    if not geometry.spans(other.start, other.size, address) {
+      still_have(geometry, states(members), states(old members), other)
+    }
+  } by {
+    a_sector_spares_other_stripes(
+      geometry,
+      address,
+      zeros,
+      states(members),
+      states(old members),
+      other,
+    )
+  }
+
+  place = geometry.locate(address)
+  if members[place.disk].write(place.sector, zeros) { none } else { place.disk }
 }
 
 // Whether a read looks at the parity of a stripe whose data is sound. `without_repair` doesn't, and

@@ -45,6 +45,12 @@ pub spec fn State.has(self, first: Int, bytes: [u8]) -> Bool {
   every depth in 0..bytes.size { @gives(first, depth) == some(bytes[depth]) }
 }
 
+// The image has only zeros in this sector.
+pub spec fn State.is_blank(self, sector: Int) -> Bool {
+  opaque
+  every depth in 0..@sector_size { @bytes.get(sector * @sector_size + depth) == some(0) }
+}
+
 // Since `before`, the disk has taken some, all or none of one write, and nothing else.
 pub spec fn State.only_took(self, before: State, first: Int, bytes: [u8]) -> Bool {
   opaque

@@ -300,6 +300,51 @@ proof fn a_write_spares_other_stripes(
   }
 }
 
+proof fn a_sector_spares_other_stripes(
+  geometry: Geometry,
+  address: Size,
+  bytes: [u8],
+  disks: [State],
+  before: [State],
+  other: Pointer,
+) {
+  spec site = site_of(geometry, other.start, other.size)
+  spec place = geometry.locate(address)
+
+  require disks.size == before.size, disks.size == geometry.disks
+  require bytes.size == geometry.sector_size, not geometry.spans(other.start, other.size, address)
+  require every at, disk in disks {
+    if at == place.disk {
+      disk.only_took(before[at], place.sector, bytes)
+    } else {
+      identical(disk, before[at])
+    }
+  }
+
+  claim still_have(geometry, disks, before, other)
+
+  prove every stripe: List<u8> {
+    every at, disk in disks {
+      if site.is_kept(stripe, before)
+          and disk.is_online
+          and disk.sector_size == geometry.sector_size {
+        site.is_held(stripe, at, disk)
+      }
+    }
+  } by {
+    if at == place.disk and site.touches(at) {
+      top = site.top(at) * geometry.sector_size
+      prove every byte in top..top + site.part(stripe, at).size {
+        not (0 <= byte - place.sector * geometry.sector_size < bytes.size)
+      } by {
+        a_part_is_in_its_stripe(geometry, other.start, other.size, at, byte)
+      }
+
+      a_part_outlasts_a_write(site, stripe, at, disk, before[at], place.sector, bytes)
+    }
+  }
+}
+
 // The disk has taken nothing but a label, if that.
 pub spec fn only_took_a_label(geometry: Geometry, disk: State, before: State) -> Bool {
   any bytes: List<u8> {

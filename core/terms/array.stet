@@ -97,6 +97,20 @@ pub spec fn Array.still_has(self, before: Array, pointer: Pointer) -> Bool {
   still_have(before.geometry, states(@members), states(before.members), pointer)
 }
 
+// If the disk at a position is of the right kind and has this address, it has only zeros there.
+spec fn is_blank_at(geometry: Geometry, position: Int, disk: State, address: Int) -> Bool {
+  address % geometry.disks != position
+    or disk.sector_size != geometry.sector_size
+    or disk.is_blank(1 + address / geometry.disks)
+}
+
+// The disk at a position has only zeros at this stripe's addresses.
+pub spec fn is_wiped(geometry: Geometry, position: Int, disk: State, pointer: Pointer) -> Bool {
+  every address in pointer.start..pointer.start + geometry.sectors_for(pointer.size) {
+    is_blank_at(geometry, position, disk, address)
+  }
+}
+
 // The disks are of the right kind, and at most one is missing.
 pub spec fn are_enough(geometry: Geometry, disks: [State]) -> Bool {
   opaque
@@ -166,6 +180,23 @@ pub spec fn states(members: [Member]) -> [State] { members.map(member => member.
 
 pub spec fn Array.site(self, pointer: Pointer) -> Site {
   site_of(@geometry, pointer.start, pointer.size)
+}
+
+// These stripes are wiped on every disk, or else `missed` is offline and they are on those that
+// aren't.
+pub spec fn Array.has_wiped(self, pointers: [Pointer], missed: Size?) -> Bool {
+  (if missed is some(at) { at < @members.size and not @members[at].disk.is_online })
+    and every at, member in @members {
+      if missed is none or member.disk.is_online {
+        every pointer in pointers { is_wiped(@geometry, at, member.disk.state(), pointer) }
+      }
+    }
+}
+
+pub spec fn Array.are_all_apart(self, pointers: [Pointer], other: Pointer) -> Bool {
+  every pointer in pointers {
+    @geometry.are_apart(pointer.start, pointer.size, other.start, other.size)
+  }
 }
 
 // If there was a spare, it's still there, and the disk that it takes over from was only read.
