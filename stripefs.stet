@@ -33,6 +33,7 @@ pub const default_record_size = 128 * 1024
 
 // Each of these claims that its stripes go where none is in use.
 claim never uses Array.write except [Pool.store, Pool.record, Pool.compact]
+claim never uses Array.wipe except [Pool.wipe]
 
 // The whole catalog is kept in memory, so a change never has to read anything.
 pub type Pool {
@@ -289,6 +290,10 @@ pub fn Pool.disk(self, at: Size) -> edit Disk {
 // `disk` can't see what its caller does, so each call that uses the disks begins with this.
 fn Pool.unplug_misfits(edit self) {
   claim @has_no_misfit_online() and @spares(old self)
+  claim @keeps_files(old self, []) by {
+    contents.files_stay(@array, old @array, old @ledger, @catalog)
+  }
+
   claim if (old self).has_no_misfit_online() {
     identical(states(@array.members), states(old @array.members))
   }
@@ -445,15 +450,93 @@ pub fn Pool.erase(edit self, name: Str) fails Error {
   claim never uses simulated.Disk.write except [Array.write, Array.wipe, Label.write_to]
   claim never fails :full
 
+  // The file is gone, and its stripes are zeros on every disk but one that's named.
+  claim if succeeds or fails :not_wiped(_) { not @catalog.files.has(name) }
+  claim every at in 0..@disk_count() {
+    if succeeds or (fails :not_wiped(missed) and at != missed) { @has_wiped(at, name, old self) }
+  }
+
+  // No other file or snapshot is harmed, and nor is this one if it stays.
+  claim @keeps_files(old self, if @catalog.files.has(name) { [] } else { [name] })
+
+  // It's refused if a disk is offline. Neither that nor a shared stripe changes anything.
+  claim if not (old self).are_all_online() { fails :not_found(_) or fails :offline(_) }
+  claim if not (old self).are_all_online() or fails :shared_with(_) {
+    identical(@catalog, old @catalog) and every at, member in @array.members {
+      member.disk.image() == (old @array.members)[at].disk.image()
+    }
+  }
+
   stripes = @catalog.find(name).stripes()
   @unplug_misfits()
   require_all_online(@array.members)
+  prove (old self).are_all_online()
   @require_usable()
   if stripes.any(stripe => @is_shared(name, stripe)) { fail :shared_with(@sharers(name, stripes)) }
 
   // The zeros come last, so that a power failure can't leave a file that's half wiped.
+  @wipe(@remove_unshared(name, stripes))
+}
+
+// Removes a file that has these stripes to itself, and returns their pointers.
+fn Pool.remove_unshared(edit self, name: Str, stripes: [LiveStripe]) -> List<Pointer> fails Error {
+  proved require @catalog.files.get(name) is some(found) and every which: Pointer? {
+    file.live_in(stripes, which) == bytes_in(found.pieces, which)
+  }
+
+  proved require every stripe in stripes { not @is_shared(name, stripe) }
+
+  claim not (fails :full or fails :not_wiped(_) or fails :shared_with(_))
+  claim if (old self).is_plain() { @overlaps.is_idle() }
+  claim @catalog.files.has(name) == fails
+  claim @keeps_files(old self, if succeeds { [name] } else { [] })
+  claim if succeeds {
+    (every stripe in stripes { result.has(stripe.pointer) })
+      and every pointer in result { @ledger.is_clear(pointer.start, pointer.size) }
+  }
+
   @change_catalog(:remove(name))
-  missed = @array.wipe(stripes.map(stripe => stripe.pointer))
+  prove every stripe in stripes { @ledger.is_clear(stripe.pointer.start, stripe.pointer.size) } by {
+    an_unshared_stripe_is_freed(self, old self, name, stripes, stripe)
+  }
+
+  stripes.map(stripe => stripe.pointer)
+}
+
+// Writes zeros over stripes that have been freed.
+fn Pool.wipe(edit self, pointers: [Pointer]) fails Error {
+  proved require every pointer in pointers { @ledger.is_clear(pointer.start, pointer.size) }
+
+  claim before Array.wipe(_, wiped) {
+    every pointer in wiped { (old self).is_clear(pointer.start, pointer.size) }
+  }
+
+  claim identical(@catalog, old @catalog) and @spares(old self)
+  claim @keeps_files(old self, []) by {
+    contents.files_stay(@array, old @array, old @ledger, @catalog)
+  }
+
+  claim succeeds or fails :not_wiped(_) or fails :interrupted
+  claim every at, member in @array.members {
+    if succeeds or (fails :not_wiped(missed) and at != missed) {
+      every pointer in pointers {
+        array.is_wiped(@label.geometry, at, member.disk.state(), pointer)
+      }
+    }
+  }
+
+  proof free_space_is_clear(self)
+  prove every held: Pointer {
+    every pointer in pointers {
+      if @ledger.holds(held) {
+        @label.geometry.are_apart(pointer.start, pointer.size, held.start, held.size)
+      }
+    }
+  } by {
+    ledger.free_space_is_apart(@ledger, pointer, held)
+  }
+
+  missed = @array.wipe(pointers)
   @require_redundancy(none)
   if missed is some(at) { fail :not_wiped(at) }
 }
@@ -601,6 +684,10 @@ fn Pool.change_catalog(edit self, take change: Change) fails Error {
     (old @catalog).reaches(change) and @has_made(change, old self)
   } else {
     identical(@catalog, old @catalog) and @keeps_files(old self, [])
+  }
+
+  claim if succeeds {
+    @catalog.has_let_go(old @catalog, change) and @ledger.has_freed_the_rest(old @ledger)
   }
 
   @catalog.check(change)
@@ -1133,6 +1220,10 @@ fn Pool.commit(edit self, take change: Change) fails Error {
     contents.all_is_carried_over(@array, old @array, old @ledger, @catalog, old @catalog, change)
   }
 
+  claim if succeeds {
+    @catalog.has_let_go(old @catalog, change) and @ledger.has_freed_the_rest(old @ledger)
+  }
+
   @record(change) catch e {
     prove every stripe: Pointer {
       bytes_in(change.pieces(), stripe) <= @ledger.live_bytes(stripe)
@@ -1144,7 +1235,9 @@ fn Pool.commit(edit self, take change: Change) fails Error {
 
   turnover = @catalog.apply(change)
   prove @ledger.allows(turnover)
+  spec before = @ledger
   @ledger.apply(turnover)
+  proof ledger.what_is_let_go_is_free(@ledger, before)
   @overlaps.add(turnover.restored)
   @overlaps.watch(turnover.kept)
   @overlaps.drop(turnover.dropped)

@@ -100,6 +100,19 @@ pub spec fn Catalog.shows_as(self, before: Catalog, change: Change) -> Bool {
   }
 }
 
+// If the change removed a file, the live files have lost just its bytes. The history has gained
+// none, unless a snapshot showed that file.
+pub spec fn Catalog.has_let_go(self, before: Catalog, change: Change) -> Bool {
+  opaque
+  if change is :remove(name) and before.files.get(name) is some(found) {
+    every stripe: Pointer {
+      @bytes_in(stripe) + bytes_in(found.pieces, stripe) == before.bytes_in(stripe)
+        and (before.history.shows_live(name)
+          or @history.bytes_in(stripe) <= before.history.bytes_in(stripe))
+    }
+  }
+}
+
 pub proof fn a_stripe_in_use_has_bytes(catalog: Catalog, stripe: Pointer) {
   claim catalog.points_to(stripe) == (catalog.bytes_in(stripe) > 0)
 }
@@ -315,6 +328,7 @@ pub fn Catalog.apply(edit self, take change: Change) -> Turnover {
   proved require @has_no_gap(), @reaches(change), change.has_no_gap()
 
   claim @follows(old self, change) and @has_no_gap() and @shows_as(old self, change)
+  claim @has_let_go(old self, change)
 
   // Each byte that was in use or is new is then either in use or returned.
   claim every stripe: Pointer? {
@@ -380,7 +394,7 @@ fn Catalog.keep(edit self, names: [Text]) -> List<Piece> {
     if bytes_in(result, stripe) > 0 { @bytes_in(stripe) > 0 }
   }
 
-  claim if names.is_empty() { result.is_empty() }
+  claim if every name in names { not (old @history).shows_live(name) } { result.is_empty() }
 
   var kept = List<Piece>()
   for name in names {
@@ -417,6 +431,7 @@ fn Catalog.forget_unchanged(edit self, names: [Text]) -> List<Piece> {
 // Returns the pieces that the live files no longer have.
 fn Catalog.change_files(edit self, take change: Change) -> List<Piece> {
   claim identical(@history, old @history)
+  claim if change is :remove(name) { (old @files).get(name) == File { pieces: result } }
   claim if (old self).has_no_gap() and (old self).reaches(change) and change.has_no_gap() {
     @follows(old self, change) and @has_no_gap() and every stripe: Pointer? {
       @bytes_in(stripe) + bytes_in(result, stripe)

@@ -311,6 +311,8 @@ pub fn History.keep(edit self, name: Text, live: read File?, edit kept: List<Pie
       and added <= Version { file: live }.bytes_in(stripe)
   }
 
+  claim if not (old self).shows_live(name) { identical(self, old self) and kept == old kept }
+
   edit newest = @snapshots.last() else return
   if newest.earlier.by_name.has(name) { return }
   version = Version { file: live }

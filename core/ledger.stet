@@ -83,6 +83,10 @@ pub fn Ledger.free_sectors(self) -> Size { @allocator.free }
 
 // Whether a stripe that's held has bytes in use besides these.
 pub fn Ledger.has_other_users(self, stripe: LiveStripe) -> Bool {
+  claim if @holds(stripe.pointer) {
+    result == (@live_bytes(stripe.pointer) + @kept_bytes(stripe.pointer) > stripe.live_bytes)
+  }
+
   use = @uses.get(stripe.pointer.start) else sole_use(stripe.pointer)
   use.live + use.kept > stripe.live_bytes
 }

@@ -152,6 +152,44 @@ pub proof fn a_stripe_is_not_free(
   claim not (ledger.geometry.spans(stripe.start, stripe.size, address) and ledger.is_free(address))
 }
 
+pub proof fn what_is_let_go_is_free(now: Ledger, before: Ledger) {
+  require before.is_valid(), now.geometry == before.geometry, now.counts_as(before)
+  require every stripe: Pointer {
+    if now.holds(stripe) { before.holds(stripe) }
+  }
+
+  claim now.has_freed_the_rest(before)
+
+  prove every stripe: Pointer { now.stripes.has(stripe) == now.holds(stripe) } by {
+    a_held_stripe_is_counted_once(now, stripe)
+  }
+
+  prove every stripe: Pointer {
+    every address: Int {
+      if before.holds(stripe)
+          and not now.holds(stripe)
+          and now.geometry.spans(stripe.start, stripe.size, address) {
+        now.is_free(address)
+      }
+    }
+  } by {
+    if before.stripes.find(stripe) is some(at) {
+      a_stripe_is_alone(before, at)
+      prove before.counts(address) == 1
+      prove every other in now.stripes { before.stripes.without(at).has(other) }
+      prove users(now.geometry, now.stripes, address) == 0
+    }
+  }
+}
+
+pub proof fn free_space_is_apart(ledger: Ledger, free: Pointer, held: Pointer) {
+  require ledger.is_valid(), ledger.is_clear(free.start, free.size), ledger.holds(held)
+
+  claim ledger.geometry.are_apart(free.start, free.size, held.start, held.size)
+
+  prove ledger.counts(max(free.start, held.start)) <= 1
+}
+
 proof fn what_is_lent_is_apart(ledger: Ledger) {
   claim every slot: Slot {
     every stripe: Pointer {

@@ -32,6 +32,27 @@ proof fn free_space_is_clear(pool: Pool) {
   }
 }
 
+// `pool` is `before` without one file, which had these stripes.
+proof fn an_unshared_stripe_is_freed(
+  pool: Pool,
+  before: Pool,
+  name: Text,
+  stripes: [LiveStripe],
+  stripe: LiveStripe,
+) {
+  require before.catalog.files.get(name) is some(found)
+    and file.live_in(stripes, stripe.pointer) == bytes_in(found.pieces, stripe.pointer)
+  require stripes.has(stripe), not before.is_shared(name, stripe)
+  require pool.catalog.has_let_go(before.catalog, :remove(name)), pool.has_same_surplus(before)
+  require pool.ledger.has_freed_the_rest(before.ledger)
+
+  claim pool.ledger.is_clear(stripe.pointer.start, stripe.pointer.size)
+
+  prove stripe.live_bytes <= file.live_in(stripes, stripe.pointer)
+  prove before.ledger.holds(stripe.pointer)
+  prove not pool.ledger.holds(stripe.pointer)
+}
+
 // Whatever a pool holds, a file that's written to it reads back with any one disk missing. This
 // returns none if the write fails, or if some other disk is offline or of the wrong kind.
 fn reads_back_without(take pool: Pool, name: Str, written: [u8], lost: Size) -> Bool? {

@@ -75,6 +75,14 @@ pub spec fn Ledger.is_intact(self, array: Array, before: Array) -> Bool {
   }
 }
 
+// Each stripe that was held either still is, or is all free space.
+pub spec fn Ledger.has_freed_the_rest(self, before: Ledger) -> Bool {
+  opaque
+  every stripe: Pointer {
+    if before.holds(stripe) { @holds(stripe) or @is_clear(stripe.start, stripe.size) }
+  }
+}
+
 pub spec fn Ledger.is_valid(self) -> Bool {
   opaque
   @allocator.is_valid()

@@ -176,6 +176,15 @@ spec fn Pool.has_made(self, change: Change, before: Pool) -> Bool {
     }
 }
 
+// The disk at a position has only zeros in every stripe of a file that `before` had.
+spec fn Pool.has_wiped(self, at: Int, name: Str, before: Pool) -> Bool {
+  0 <= at < @array.members.size
+    and before.catalog.files.get(name) is some(found)
+    and every piece in found.pieces {
+      array.is_wiped(@label.geometry, at, @array.members[at].disk.state(), piece.pointer)
+    }
+}
+
 // The live file is the one that the snapshot had, or is missing as that one was.
 spec fn Pool.has_restored(self, name: Text, snapshot: Str, before: Pool) -> Bool {
   @catalog.files.get(name) == before.catalog.shown(snapshot, name) and every stored: List<u8> {
