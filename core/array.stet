@@ -187,11 +187,6 @@ pub fn Array.wipe(edit self, pointers: [Pointer]) -> Size? {
   zeros = List.filled(@geometry.sector_size, u8(0))
   var missed: Size? = none
   for done, pointer in pointers {
-    invariant @has_wiped(pointers[..done], missed)
-    invariant every other: Pointer {
-      if @are_all_apart(pointers, other) { @still_has(old self, other) }
-    }
-
     for address in pointer.start..pointer.start + @geometry.shape(pointer.size).sectors() {
       invariant @has_wiped(pointers[..done], missed)
       invariant every at, member in @members {

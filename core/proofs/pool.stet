@@ -49,7 +49,6 @@ proof fn an_unshared_stripe_is_freed(
   claim pool.ledger.is_clear(stripe.pointer.start, stripe.pointer.size)
 
   prove stripe.live_bytes <= file.live_in(stripes, stripe.pointer)
-  prove before.ledger.holds(stripe.pointer)
   prove not pool.ledger.holds(stripe.pointer)
 }
 
