@@ -3,7 +3,7 @@ A file system on several simulated disks, as a Stet package. Each piece of a fil
 fresh stripe that's just wide enough for it, with an XOR parity sector for each row. A hotel's
 description takes two sectors, and a photograph spreads over every disk. Any one disk can go missing
 or return wrong bytes, and a lost disk is rebuilt by walking the files. Snapshots let you undo a bad
-update.
+update, and erasing a file takes its bytes off the disks.
 
 Add it to a program with `stet add PATH/TO/THIS/FOLDER local/stripefs`, and write
 `may use Random`, indented, below its entry in package.stet. A new pool gets a random id, so that
@@ -58,6 +58,17 @@ fn import_photographs(edit pool: Pool) {
 }
 ```
 
+A file that's removed stays in the disks' images until another write lands on it. To destroy one,
+erase it, and see [what that covers](#erasing):
+
+```stet
+fn destroy_passport_scan(edit pool: Pool) {
+  pool.erase("guest/passport") catch :not_wiped(at) {
+    Console.print("The scan is removed, but disk {at} may still hold some of it. Destroy that disk.")
+  }
+}
+```
+
 demo/main.stet is a longer tour, which `stet run demo/main.stet` builds and runs.
 
 ## Calls
@@ -68,6 +79,7 @@ demo/main.stet is a longer tour, which `stet run demo/main.stet` builds and runs
 | `write(name, bytes)` | Creates or replaces a file. |
 | `write_at(name, offset, bytes)`, `append(name, bytes)`, `truncate(name, size)` | Changes part of a file. |
 | `rename(from, to)`, `remove(name)` | Renames or removes a file. |
+| `erase(name)` | Removes a file, and overwrites its stripes with zeros. |
 | `read(name)`, `read_at(name, offset, edit buffer)` | Reads a file or part of one, and repairs the damage that it meets. If it can't, it fails with `offline` while a disk is away, and otherwise with `damaged`. |
 | `names(prefix)`, `size_of(name)` | Lists the files, or gives one's size. |
 | `space()` | Says where every byte is: data, parity, padding, catalog and free space. Its `snapshots` are the stripes that only snapshots use. |
@@ -100,6 +112,32 @@ it takes a scrub to mend it.
 
 To keep a pool, save every disk's `image()`, all or none. A mix of old and new images may not open.
 If just one is old, `open` mends it, or marks it as stale for `rebuild` to mend.
+
+## Erasing
+`erase` removes a file, and before it returns, it writes zeros over the data, parity and padding of
+every stripe that the file is stored in. Each is wiped whole, with any part that was overwritten or
+cut off. It reads no disk, and works on a full pool, an empty file and one that's beyond repair. A
+stale disk is wiped like the others. The space report ends up as it would after `remove`.
+
+| It fails with | When | The file |
+|-|-|-|
+| `not_found` | There's no such file. | |
+| `offline(at)` | Any disk is offline, even one with no part of the file. | Is as it was. |
+| `shared_with(others)` | A snapshot or another live file uses one of its stripes. | Is as it was. |
+| `not_wiped(at)` | One disk failed before it had taken its zeros. | Is removed, and wiped on the other disks. Destroy that one, since no rebuild or scrub wipes it. |
+| `interrupted` | The power or several disks failed. | Is as it was, or removed. Zeros may be missing, and a file that's gone can't be erased again. |
+
+A snapshot never changes, so **a file that's in one can't be erased until that snapshot is deleted.**
+`shared_with` lists the other live `files`, and the snapshots' as `in_snapshots`. Live files only
+share a stripe if one was restored from a snapshot. To erase one of those, remove the others first,
+which leaves any stripes of their own unwiped.
+
+Erasing doesn't cover:
+- The file's name and checksums in the catalog.
+- Stripes that the file had already stopped using, as when it was written again. A snapshot that has
+  such an earlier version keeps it, and deleting the snapshot doesn't wipe it.
+- Bytes left in free space by a write that failed, even one that was refused as `full`.
+- Disks that have left the pool, and images that you saved.
 
 ## How it works
 core/layout.stet has a picture of some stripes. A pointer to one holds its address, its record's size
@@ -174,8 +212,19 @@ repaired, each disk that's online has its part, or its replacement was sent it. 
 
 **A change never reads a disk, or writes to a stripe that's in use.** Each address is always free,
 or in one stripe that files or snapshots use, or in one block of the journal, and fresh stripes go
-only to free ones. Apart from those, a change writes only labels. A file's old stripes are freed
-only after that. That this makes it safe from a power failure is only tested.
+only to free ones. Apart from those, a change writes only labels, and `erase` its zeros. A file's old
+stripes are freed only after the labels, and zeros go only to stripes that are free. That this makes
+it safe from a power failure is only tested.
+
+**Erasing leaves only zeros, and harms nothing else.**
+- If `erase` succeeds, the file is gone, and every sector of each of its stripes is zeros on every
+  disk. If it fails with `not_wiped`, that's so on every disk but the one that it names.
+- Whether it succeeds or fails, the open pool keeps every other file and every snapshot, and this
+  file too if it's still listed.
+- It reads no disk, and is never refused as full. It's refused if a disk is offline, and then, or if
+  it fails with `shared_with`, no file or image has changed.
+- That it succeeds when it should, names the right disks and files when it doesn't, and leaves the
+  same space report as `remove`, is only tested.
 
 **The space report is exact.** Its fields add up to `total`. Each stripe that a live file or a
 snapshot points to is counted once, with its parity and padding: in `snapshots` if no live file does,
@@ -214,11 +263,12 @@ only tested.
   had a part on the old disk survives the loss of any one disk. If yet another disk goes offline
   meanwhile, a file that also has damage elsewhere may need that one plugged back in.
 - A power failure leaves a change whole or absent, and costs no file in a read's repair, a scrub, a
-  rebuild, a replacement or an `open`. On small pools, it's tried after every sector of each disk:
-  on three to five disks for a change, three or four for a repair or a replacement, and three for an
-  `open`, a second failure or a change that involves a snapshot. Random runs try many failures in a
-  row, on three to five disks. A disk that stops before the others may be stale afterward. Until
-  it's rebuilt, losing another counts as losing two, and can cost the whole catalog.
+  rebuild, a replacement or an `open`. An erased file may be gone without all of its zeros. On small
+  pools, it's tried after every sector of each disk: on three to five disks for a change, three or
+  four for a repair or a replacement, and three for an `open`, a second failure or a change that
+  involves a snapshot. Random runs try many failures in a row, on three to five disks. A disk that
+  stops before the others may be stale afterward. Until it's rebuilt, losing another counts as
+  losing two, and can cost the whole catalog.
 - A `format` that succeeds gives a pool that opens, wherever the power fails, on three or four disks.
 - A full pool can always be emptied, with or without snapshots, and scattered free space can be used.
 - A forged label or catalog doesn't cause a panic. Indexes and arithmetic are checked at run time.
@@ -243,6 +293,9 @@ later snapshot, and restoring a prefix does that for each file under it that has
 Deleting one takes time for each file that differs in the next, and `open` repeats that until the
 journal is next compacted. With a million descriptions, all rewritten across a hundred snapshots, a
 read in the oldest took 7 µs, rolling back to it 7 s, and then deleting each from the newest 0.2 s.
+
+Erasing a description took 2.7 µs, against 2.1 µs for removing it, and erasing a file of 2 GB took
+0.2 s. A refusal with `shared_with` looks through all the files, which took 23 ms for a million.
 
 If the power failed among the labels of a change, `open` also checks that change's stripes. If it
 failed among those of a scrub, a rebuild, a replacement or an `open`, it takes as long as a scrub.

@@ -449,6 +449,7 @@ pub fn Pool.erase(edit self, name: Str) fails Error {
   claim simulated.Disk.read never called
   claim never uses simulated.Disk.write except [Array.write, Array.wipe, Label.write_to]
   claim never fails :full
+  claim if succeeds { @lacks_one_disk_at_most() }
 
   // The file is gone, and its stripes are zeros on every disk but one that's named.
   claim if succeeds or fails :not_wiped(_) { not @catalog.files.has(name) }
@@ -516,7 +517,7 @@ fn Pool.wipe(edit self, pointers: [Pointer]) fails Error {
     contents.files_stay(@array, old @array, old @ledger, @catalog)
   }
 
-  claim succeeds or fails :not_wiped(_) or fails :interrupted
+  claim if succeeds { @lacks_one_disk_at_most() } else { fails :not_wiped(_) or fails :interrupted }
   claim every at, member in @array.members {
     if succeeds or (fails :not_wiped(missed) and at != missed) {
       every pointer in pointers {
