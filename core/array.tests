@@ -135,7 +135,7 @@ test "a spare gets the right part, and the disk that it takes over from is blame
 
 fn array_of_ones(disks: Disks) -> Array {
   var array = array_of(disks)
-  for edit member in array.members { member.write(0, List.filled(20 * 512, u8(1))) }
+  for edit member in array.members { expect member.disk.write(0, List.filled(20 * 512, u8(1))) }
   array
 }
 
