@@ -172,33 +172,40 @@ Recovery from one disk that's missing or stale involves no guess, if nothing els
 
 ## What's proved
 These hold for any number of disks and any sizes, as long as each disk has the pool's sector size
-and enough sectors. They're about calls that return or fail, and that no call panics is only tested.
+and enough sectors. A file is *whole* if every disk that's online has its part of it right. So when
+a disk comes back, the files that it missed aren't whole until it's rebuilt.
+
+The proofs share three gaps, which are only tested:
+- That no call panics, and that a change succeeds when it should.
+- That `open` finds the same files and snapshots. The proofs are about the open pool, and stop at
+  `close` or a power failure.
+- That files stay whole through a repair, a scrub, a rebuild or a replacement.
+
 core/terms/ defines the main words that the claims use, and core/proofs/ has the lemmas.
 
 **A file reads correctly with any one disk missing.**
-- After a `write`, every disk that's still online has its part of the file. `write_at`, `append`,
-  `truncate` and `rename` leave the bytes that they should in such a file. Those calls and `remove`
-  keep every other such file as it was. If one fails, the open pool keeps them all.
+- After a `write`, the file is whole. `write_at`, `append`, `truncate` and `rename` leave a whole file
+  whole, with the bytes that it should have.
+- Those calls and `remove` keep every other whole file as it was. If one fails, the open pool keeps
+  them all.
 - A change only succeeds if at most one disk is offline when it ends.
-- If every disk that's online has its part of a file, and at most one is offline, `read` and
-  `read_at` give exactly its bytes and write nothing. That doesn't rest on the checksum.
-- This stops at `close`: that `open` finds the same files is only tested. So is that files stay whole
-  through a repair, a scrub, a rebuild or a replacement, and that a change succeeds when it should.
+- If a file is whole and at most one disk is offline, `read` and `read_at` give exactly its bytes and
+  write nothing. That doesn't rest on the checksum.
 
 **A snapshot reads as the files did when it was taken, with any one disk missing.**
 - A new snapshot has just the files that were live. No change to the live files, and no taking,
   restoring or deleting of another snapshot, alters which files it has or harms their stripes.
-- If every disk that's online has its part of such a file, and at most one is offline, `read_in` and
-  `read_at_in` give exactly its bytes.
+- If such a file is whole and at most one disk is offline, `read_in` and `read_at_in` give exactly its
+  bytes.
 - After `restore` or `restore_prefix`, the files that were asked for are the snapshot's, those under
   the prefix that it lacks are gone, and the other live files are as they were. If either fails, the
   open pool keeps them all.
-- This has the same limits as for live files: `open`, repairs, walks and a disk that lies are only
-  tested. So are `snapshots`, `names_in` and `size_in`.
+- `snapshots`, `names_in` and `size_in` are only tested.
 
 **One stripe is read whatever is wrong with one disk.** If that disk is offline, reports its bad
 sectors or is the only stale one, the bytes are exactly those that were written. If it lies, they
-have the pointer's CRC. For a whole file, and for naming the liar, this is only tested.
+have the pointer's CRC. Only one stripe is proved: that a file, live or in a snapshot, survives a
+disk that's stale, losing sectors or lying is only tested. So is naming the liar.
 
 **Stripes follow the layout.** It puts no two sectors of a parity row on one disk, and gives a stripe
 the fewest sectors that hold its record and parity, plus at most one of padding. A write sends each
@@ -216,21 +223,22 @@ only to free ones. Apart from those, a change writes only labels, and `erase` it
 stripes are freed only after the labels, and zeros go only to stripes that are free. That this makes
 it safe from a power failure is only tested.
 
-**Erasing leaves only zeros, and harms nothing else.**
-- If `erase` succeeds, the file is gone, and every sector of each of its stripes is zeros on every
-  disk. If it fails with `not_wiped`, that's so on every disk but the one that it names.
+**Erasing zeros the stripes that the file is stored in, and harms no other file.** Copies of its bytes
+[may remain elsewhere](#erasing).
+- If `erase` succeeds, the file is gone, and every sector of those stripes is zeros on every disk. If
+  it fails with `not_wiped`, that's so on every disk but the one that it names.
 - Whether it succeeds or fails, the open pool keeps every other file and every snapshot, and this
   file too if it's still listed.
-- It reads no disk, and is never refused as full. It's refused if a disk is offline, and then, or if
-  it fails with `shared_with`, no file or image has changed.
-- That it succeeds when it should, names the right disks and files when it doesn't, and leaves the
-  same space report as `remove`, is only tested.
+- It's refused if a disk is offline. Neither that nor `shared_with` changes any file or image.
+- It reads no disk, and is never refused as full. That a full pool always has room to record the
+  removal is only tested.
+- That a failure names the right disks and files, and that the space report ends up as it would after
+  `remove`, are only tested.
 
 **The space report is exact.** Its fields add up to `total`. Each stripe that a live file or a
 snapshot points to is counted once, with its parity and padding: in `snapshots` if no live file does,
 and otherwise in `files` and `overwritten`. No other is held, so no call leaks space. The files' data
-is the sum of their sizes, less a count of the bytes that they share. That count stays at zero
-while a pool that shares nothing has no snapshot. That it's otherwise right, even after `open`, is
+is the sum of their sizes, less a count of the bytes that they share. That this count is right is
 only tested, as are `available` and `freed_by_deleting`.
 
 **A read, a scrub, a rebuild or a replacement calls files damaged only if every disk is online.**
@@ -242,13 +250,15 @@ that was in its place. That they still hold the files after a failed `open` is o
 **An assigned disk that doesn't fit is unplugged** before any call reads a stripe or makes a change.
 That each call then acts as it would with that disk missing is only tested.
 
-**A working disk is only read while its replacement is filled,** and stays in its place until that
-walk is over. The walk visits only stripes in use, as those of a scrub and a rebuild do. It repairs
-and copies every stripe of each file, live or in a snapshot, that has a part on the old disk, or
-else finds that file lost, and then the call doesn't succeed. Unless the catalog was lost, the call
-ends with a new disk that's online, or with the old one unwritten and as stale as it was. That these
-steps together never cost a file, and that the old disk is still sound after the next `open`, are
-only tested.
+**A scrub, a rebuild or a replacement visits only stripes that are in use.**
+
+**A working disk stays in its place, and isn't written, while its replacement is filled.**
+- If the call succeeds, each file that had a part on the old disk, live or in a snapshot, has been
+  repaired, and that part has been sent to the new disk.
+- Unless the catalog was lost, the call ends with a new disk that's online, or with the old one
+  unwritten and as stale as it was.
+- That these steps together never cost a file, and that the old disk is still sound after the next
+  `open`, are only tested.
 
 ## What's only tested
 - A pool agrees with a plain model while one disk at a time is missing, lying or losing sectors, and
