@@ -54,3 +54,68 @@ unless it says otherwise.
    `pool.disk(3) = Disk.new(400)`, it visits no stripe, and `health(3)` shows nothing wrong. Losing
    disk 1 then loses a photo.
 7. **Chosen damage is read as right.** README.md's nine bytes gave a wrong photo with no error.
+
+## 2027-01-09, a second look at the same code
+This looked where the review above didn't: several bad disks at once, the space report, and the time
+of other calls when there are snapshots. Two more bugs were found, both about speed. Within the limits
+that README.md gives, no file was lost or read wrongly, and nothing panicked.
+
+### What was tried
+- 58,000 random runs of 119 steps beside a model that knows which write each byte came from. On three
+  to six disks, any number went offline at any sector, also during `open`. New disks failed, replaced
+  ones were put back, and interrupted pools were used. After each step, a disk that the others should
+  cover for was lost. The runs also checked the files' data in the space report, `freed_by_deleting`,
+  that a write well within `available` fits, and that no erased bytes were left.
+- 100,000 runs with wrong bytes and unreadable sectors on any disks at once, with snapshots and files
+  of zeros. No scrub, rebuild or replacement cost a file, and a scrub named just the lost ones.
+- The time and memory of appending, patching, truncating, deleting snapshots, opening and replacing
+  two disks, with up to a million files or 8,760 snapshots.
+
+### Bugs
+Both are on five disks with room to spare, and default record sizes.
+
+1. **Deleting one old snapshot takes minutes, and so does every `open` after it.** Write "text/0" to
+   "text/999999" with 300 bytes each. Take the snapshot "a", write them all again, take "b", and write
+   them all again. Then, 1,095 times, take a snapshot and rewrite 100 files at random. Delete "b",
+   close the pool and open it.
+   - Each should take a second or so. Without the later snapshots, deleting took 0.8 s, and just
+     before the deletion, `open` took 1.1 s. README.md says that deleting takes time for each file
+     that differs in the next snapshot, and not that the later ones multiply it.
+   - Deleting took **106 s**, `open` took **102 s**, and a second `open` took 101 s. With 100 later
+     snapshots, each took about 4.5 s.
+2. **One snapshot makes updates near the end of a long file 340 times slower.** Write "bookings" with
+   nothing, append 300 bytes 300,000 times, and take a snapshot. Then, 300,000 times, use `write_at`
+   to replace one of the last 1,000 entries exactly, chosen at random.
+   - It should take about 0.4 s, as it does without the snapshot. README.md warns of writes that cut
+     a file into more pieces, but these add none. NOTES.md gives a cost only for the first change
+     after a snapshot.
+   - It took **136 s**, and the bytes were right. Replacing each entry once, from last to first, took
+     57 s against 0.4 s.
+
+### For the owner to decide
+These are more known gaps that could hurt a user, worst first. Each was seen on five disks. In the
+first three, they have 2,000 sectors, and begin with 1,000 texts of 300 bytes.
+
+1. **If two disks die during a change, doing what the error says loses every file.** Set disks 1 and 2
+   to go offline after no sectors, and write a text. It fails with `interrupted`, which says to open
+   the pool again, and `replace_disk` is refused. 799 texts can still be read. After `close`, opening
+   with two blanks fails with `damaged_catalog`. If the same disks die between calls, replacing them
+   keeps those 799. Nothing says to copy the files out before closing.
+2. **A disk that missed a few writes puts every older file at risk until it's rebuilt.** Unplug one
+   disk, write five new texts, plug it in, close, and open with a blank for another. For 10 of the 20
+   pairs of disks, that fails with `damaged_catalog`, though each of the 1,000 older texts lacks only
+   one disk. README.md says that the catalog has one parity.
+3. **A `replace_disk` that fails with `offline` may already have dropped the old disk.** Add a photo,
+   and unplug disk 1, which is sound, and disk 2, which is dead. Replacing disk 1 fails with
+   `offline(2)`, which reads as a refusal. But disk 1 is gone, so it can't be plugged back in, and
+   replacing disk 2 then loses the photo and 201 texts.
+4. **Daily snapshots of a growing file fill the pool, and the report doesn't point to them.** On disks
+   of 400,000 sectors, take a snapshot and append 300 bytes to a log 1,000 times, each day. The pool of
+   1 GB is full on day 103, with a log of 31 MB and 820 MB `free`. `Space.snapshots` and every
+   `freed_by_deleting` are zero. Without snapshots it lasts 854 days. NOTES.md gives the rule.
+5. **The list of lost files can take gigabytes.** With a million texts and 365 snapshots, lose two
+   disks and replace them. The failure lists 73 million files, and memory peaks at 7.1 GB, against
+   1.5 GB without snapshots. Until that call ends, the only whole catalog may be the one in memory.
+6. **`open` can be slow after all the snapshots are gone.** Rewrite a million texts across 1,095
+   snapshots, and delete those from the newest. That took 57 s, and `open` then took 50 s. README.md
+   says that it repeats the deletions.
