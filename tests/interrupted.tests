@@ -1,0 +1,80 @@
+// Replacing disks that died during a call, without closing the pool.
+import stripefs { Disk, Error, Losses, Pool, SnapshotFile }
+import ./helpers { contents_of, expect_survives_any_loss, formatted, noise, opened }
+import ./outage { Files }
+
+const sectors = 2000
+
+fn pool_with_texts() -> Pool {
+  var pool = formatted(List.filled(5, Disk.new(sectors)))
+  for number in 0..1000 { pool.write("text/{number}", noise(300, number)) }
+  pool
+}
+
+// The files that can be read, live or in a snapshot.
+fn readable(pool: Pool, snapshot: Str? = none) -> Files {
+  var reader = copy pool, files: Files = Map()
+  for name in if snapshot is some(own) { pool.names_in(own) } else { pool.names() } {
+    bytes = if snapshot is some(own) {
+      reader.read_in(own, name) catch _ { continue }
+    } else {
+      reader.read(name) catch _ { continue }
+    }
+
+    files[name] = bytes
+  }
+
+  files
+}
+
+test "replacing two disks that died during a write keeps every text" {
+  var pool = pool_with_texts(), files = contents_of(edit pool)
+  for at in [1, 3] { pool.disk(at).unplug_after(0) }
+  expect pool.write("new", noise(300, 1000)) fails :interrupted
+  expect pool.replace_disk(1, Disk.new(sectors)) fails :offline(3)
+  expect pool.disk(1).is_online
+  pool.replace_disk(3, Disk.new(sectors))
+  for at in 0..5 { expect not pool.health(at).is_stale }
+  expect_survives_any_loss(pool, files)
+  files["other"] = noise(300, 1001)
+  pool.write("other", files["other"])
+  expect_survives_any_loss(pool, files)
+}
+
+test "whichever two die, and whenever, just the texts that could still be read are kept" {
+  set_time_limit(120s)
+  var pool = pool_with_texts()
+  pool.take_snapshot("mon")
+  var done = copy pool
+  done.write("new", noise(300, 1000))
+  first = each(0..4)
+  second = each(first + 1..5)
+  for at in [first, second] {
+    pool.disk(at)
+      .unplug_after(each(0..done.disk(at).sectors_written - pool.disk(at).sectors_written))
+  }
+
+  expect pool.write("new", noise(300, 1000)) fails :interrupted
+  files = readable(pool)
+  if (first, second) == (1, 2) { expect files.size == 799 }
+  lost = pool.names().filter(name => not files.has(name))
+  expect pool.replace_disk(first, Disk.new(sectors)) fails :offline(second)
+  if lost.is_empty() {
+    pool.replace_disk(second, Disk.new(sectors))
+  } else {
+    in_snapshots = lost.map(name => SnapshotFile { snapshot: "mon", name })
+    expect pool.replace_disk(second, Disk.new(sectors)) fails :damaged_in_snapshots(Losses {
+      files: lost,
+      in_snapshots,
+    })
+  }
+
+  for view in [copy pool, opened(pool.close())] {
+    expect readable(view) == files and readable(view, "mon") == files
+  }
+
+  pool.write("other", "Sea view")
+  expect opened(pool.close()).read("other") == "Sea view".bytes
+}
+
+expect "{Error.interrupted}".contains("replace any dead disks before you close the pool")
