@@ -12,7 +12,7 @@ fn pool_with_texts() -> Pool {
 }
 
 // The files that can be read, live or in a snapshot.
-fn readable(pool: Pool, snapshot: Str? = none) -> Files {
+pub fn readable(pool: Pool, snapshot: Str? = none) -> Files {
   var reader = copy pool, files: Files = Map()
   for name in if snapshot is some(own) { pool.names_in(own) } else { pool.names() } {
     bytes = if snapshot is some(own) {

@@ -1,0 +1,188 @@
+// Disks die during any call, at any sector. Once they're replaced, the pool has to be like one
+// whose disks died between calls.
+import random
+import stripefs { Disk, Error, Pool }
+import ./helpers { accounts_for_every_byte, new_pool, noise, opened }
+import ./interrupted { readable }
+import ./outage { Files, powered }
+
+const sectors = 80
+
+type Disks = Int where 3 <= it <= 6
+
+type Call =
+  | write
+  | write_at
+  | append
+  | truncate
+  | rename
+  | remove
+  | erase
+  | take_snapshot
+  | restore
+  | delete_snapshot
+  | scrub
+  | replace
+
+fn make(edit pool: Pool, call: Call) {
+  match call {
+    :write => pool.write("text/0", noise(3000))
+    :write_at => pool.write_at("photo", 300, noise(400))
+    :append => pool.append("text/1", noise(50))
+    :truncate => pool.truncate("photo", 10)
+    :rename => pool.rename("text/2", "photo")
+    :remove => pool.remove("text/3")
+    :erase => pool.erase("scan")
+    :take_snapshot => pool.take_snapshot("tue")
+    :restore => pool.restore_prefix("mon", "")
+    :delete_snapshot => pool.delete_snapshot("mon")
+    :scrub => pool.scrub()
+    :replace => pool.replace_disk(0, Disk.new(sectors))
+  }
+}
+
+// The last writes move the stripes across the disks, and may leave the journal due for compacting.
+fn any_pool(edit rng: random.Rng, disks: Disks) -> Pool {
+  var pool = new_pool(disks, sectors)
+  for number in 0..6 { pool.write("text/{number}", noise(300, number)) }
+  pool.write("photo", noise(2500))
+  pool.take_snapshot("mon")
+  pool.write("scan", noise(1800))
+  for number in 0..rng.below(5) { pool.write("text/4", noise(200, number)) }
+  pool
+}
+
+// The names, and the files that can be read: the live ones, and then each snapshot's.
+type Views = List<(Text, List<Text>, Files)>
+
+fn views_of(pool: Pool) -> Views {
+  var views: Views = [("", pool.names(), readable(pool))]
+  for snapshot in pool.snapshots() {
+    views.push((snapshot, pool.names_in(snapshot), readable(pool, snapshot)))
+  }
+
+  views
+}
+
+fn offline(pool: Pool) -> List<Int> {
+  List.filled_by(pool.disk_count(), at => Int(at)).filter(at => not pool.disk(at).is_online)
+}
+
+// Has some of the disks stop within the sectors that they had written by `done`.
+fn stop_some(edit rng: random.Rng, edit pool: Pool, done: Pool) {
+  for at in 0..pool.disk_count() {
+    count = done.disk(at).sectors_written - pool.disk(at).sectors_written
+    if count > 0 and rng.chance(0.6) { pool.disk(at).unplug_after(rng.below(count)) }
+  }
+}
+
+// The pool before a call, after it, and after disks interrupted it.
+data Attempt { before: Pool, done: Pool, cut: Pool }
+
+fn any_attempt(edit rng: random.Rng, disks: Disks, call: Call) -> Attempt {
+  loop {
+    before = any_pool(edit rng, disks)
+    var done = copy before, cut = copy before
+    make(edit done, call)
+    stop_some(edit rng, edit cut, done)
+    make(edit cut, call) catch e {
+      if e is :interrupted { return Attempt { before, done, cut } }
+    }
+  }
+}
+
+fn failure_of_replacing(edit pool: Pool, at: Size, take disk: Disk = Disk.new(sectors)) -> Error? {
+  _ = pool.replace_disk(at, disk) catch e { return e }
+  none
+}
+
+fn expect_as_if_they_died_earlier(edit rng: random.Rng, take attempt: Attempt) {
+  Attempt { before, done, cut } = take attempt
+  var pool = cut, twin = if pool.names() == before.names() { before } else { done }
+  var dead = offline(pool)
+  rng.shuffle(edit dead)
+
+  // Some disks were only unplugged, and the others were never going to fail.
+  dead.truncate(1 + rng.below(dead.size))
+  for at in 0..pool.disk_count() {
+    if dead.has(at) { twin.disk(at).unplug() } else { pool.disk(at).plug_in() }
+  }
+
+  for at in dead {
+    expect pool.write("text/0", "refused") fails :interrupted
+    expect failure_of_replacing(edit pool, at) == failure_of_replacing(edit twin, at)
+    expect views_of(pool) == views_of(twin) and accounts_for_every_byte(pool)
+  }
+
+  expect views_of(opened(pool.close())) == views_of(twin)
+  for lost in 0..pool.disk_count() {
+    var degraded = copy pool, other = copy twin
+    degraded.disk(lost).unplug()
+    other.disk(lost).unplug()
+    expect views_of(degraded) == views_of(other)
+  }
+
+  pool.write("other", noise(5000))
+  twin.write("other", noise(5000))
+  expect views_of(opened(pool.close())) == views_of(twin)
+}
+
+test "disks that die during a call cost what they would have between calls" (
+  disks: Disks,
+  seed: Int,
+) {
+  set_time_limit(120s)
+  var rng = random.new(seed)
+  for call in Call.all {
+    expect_as_if_they_died_earlier(edit rng, any_attempt(edit rng, disks, call))
+  }
+}
+
+// Returns none if the pool doesn't open.
+fn views_after_opening(take disks: List<Disk>) -> Views? {
+  views_of(opened(disks) catch :damaged_catalog { return none })
+}
+
+test "the power can fail during the replacement, if it could have just before" (
+  disks: Disks,
+  seed: Int,
+) {
+  set_time_limit(120s)
+  var rng = random.new(seed)
+  for call in Call.all {
+    attempt = any_attempt(edit rng, disks, call)
+    allowed = [some(views_of(attempt.before)), views_of(attempt.done)]
+    var pool = copy attempt.cut, reopened = powered(attempt.cut.close())
+    dead = rng.choice(offline(pool)) else panic("disks failed")
+    reopened[dead] = Disk.new(sectors)
+
+    // A disk that stopped before the others may lack the change, and the dead one be a second loss.
+    if not allowed.has(views_after_opening(reopened)) { continue }
+    for at in 0..disks {
+      if at != dead { pool.disk(at).plug_in() }
+    }
+
+    var done = copy pool, spare = Disk.new(sectors)
+    done.replace_disk(dead, spare)
+    stop_some(edit rng, edit pool, done)
+    spare.unplug_after(1 + rng.below(done.disk(dead).sectors_written))
+    _ = failure_of_replacing(edit pool, dead, spare)
+    expect allowed.has(views_after_opening(powered(pool.close())))
+  }
+}
+
+test "the change doesn't come back with a disk that had taken it" (disks: Disks, seed: Int) {
+  set_time_limit(120s)
+  var rng = random.new(seed)
+  for call in Call.all {
+    var pool = any_attempt(edit rng, disks, call).cut
+    for at in 0..disks { pool.disk(at).plug_in() }
+    at = rng.below(disks)
+    outgoing = copy pool.disk(at)
+    pool.disk(at).unplug()
+    pool.replace_disk(at, Disk.new(sectors))
+    var back = copy pool.close()
+    back[at] = outgoing
+    expect views_of(opened(back)) == views_of(pool)
+  }
+}
