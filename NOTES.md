@@ -35,6 +35,8 @@
     and not with the number of files. Taking, restoring and deleting copy no file's bytes.
 13. When erasing succeeds, every stripe that the file was stored in is all zeros, on every disk.
     Erasing reads no disk.
+14. If they're replaced before the pool is closed, disks that die during a change cost no more of the
+    other files than if they had died earlier.
 
 ## Other rules that a user would notice
 - A name is any text. There are no folders, and `names` lists in order of bytes.
@@ -98,5 +100,8 @@
 - If another disk fails during such a replacement, the call fails. The old disk stays, unless the
   new one works and has all that the old one could give.
 - If an offline disk's replacement fails partway, it goes in offline and stale.
+- Replacing a disk in an interrupted pool leaves the change absent, except that an `erase` which got
+  as far as its zeros has removed its file. The pool stays interrupted if the call ends with any disk
+  offline, even the new one. Plugging that disk back in doesn't end it, but `open` does.
 - The counts in `health` start at zero when a pool is opened, and leave out labels.
 - A disk is assumed to write each sector entirely or not at all.

@@ -88,7 +88,7 @@ demo/main.stet is a longer tour, which `stet run demo/main.stet` builds and runs
 | `restore(snapshot, name)` | Makes one live file what it is in a snapshot. |
 | `restore_prefix(snapshot, prefix)` | Makes the live files under a prefix exactly the snapshot's, as one change. The prefix `""` rolls back the whole pool. |
 | `delete_snapshot(snapshot)`, `freed_by_deleting(snapshot)` | Deletes a snapshot, or says how many bytes of stripes that would free. |
-| `replace_disk(at, disk)` | Puts in a new disk, and rebuilds it. An old disk that's online is read until the new one is filled, so it covers for damage on the others, which is repaired too. It stays if the new one fails. |
+| `replace_disk(at, disk)` | Puts in a new disk, and rebuilds it. An old disk that's online is read until the new one is filled, so it covers for damage on the others, which is repaired too. It stays if the new one fails. One that's offline is [gone once you replace it](#when-several-disks-fail). |
 | `rebuild()` | Brings up to date a disk that's *stale*, because it was away or blank. Until then, it can't stand in for another. |
 | `scrub()` | Checks and repairs every stripe in use, including its parity. |
 | `health(at)` | Says whether a disk is stale, and how often it has failed a read or returned wrong bytes. |
@@ -112,6 +112,21 @@ it takes a scrub to mend it.
 
 To keep a pool, save every disk's `image()`, all or none. A mix of old and new images may not open.
 If just one is old, `open` mends it, or marks it as stale for `rebuild` to mend.
+
+## When several disks fail
+If two or more disks go offline during a change, it fails with `interrupted`. Files can still be read,
+but changes, scrubs, rebuilds and replacing a working disk are refused.
+
+**Replace any dead disks before you close the pool.** The only whole catalog may be the one in memory,
+so closing can cost every file. Replacing them keeps each file that can still be read, just as if
+they had died between calls. Each replacement but the last goes in, and fails with `offline` for a
+disk that's still away. Once one leaves every disk online, the pool takes changes again, even if that
+call names lost files. The interrupted change is then whole or absent, and stays that way.
+
+If no disk is dead, as after a power failure, plug them back in, and close and open the pool.
+
+**An offline disk is gone once you replace it,** even if the call then fails for another that's
+offline. So first plug in any that were only unplugged.
 
 ## Erasing
 `erase` removes a file, and before it returns, it writes zeros over the data, parity and padding of
@@ -151,8 +166,8 @@ also held in memory, so a change reads nothing.
 A snapshot holds the names and pointers of just the files that differ in the next one, or in the live
 files if it's the newest. A stripe is freed when the last pointer to it goes.
 
-The catalog has one parity, like a file, so losing two disks can cost every file's name and pointers,
-and every snapshot.
+The catalog has one parity, like a file. So losing two disks can cost every file's name and pointers,
+and every snapshot, unless you replace them while the pool is open.
 
 ## What the checksum can't do
 A CRC-64 notices any damage that's within eight consecutive bytes of a record, and misses about one
@@ -279,6 +294,8 @@ That each call then acts as it would with that disk missing is only tested.
   involves a snapshot. Random runs try many failures in a row, on three to five disks. A disk that
   stops before the others may be stale afterward. Until it's rebuilt, losing another counts as
   losing two, and can cost the whole catalog.
+- Disks that die during a change, a scrub or a replacement, and are then replaced, cost just the files
+  that they would have between calls. Random runs try any number of them, on three to six disks.
 - A `format` that succeeds gives a pool that opens, wherever the power fails, on three or four disks.
 - A full pool can always be emptied, with or without snapshots, and scattered free space can be used.
 - A forged label or catalog doesn't cause a panic. Indexes and arithmetic are checked at run time.

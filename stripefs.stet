@@ -538,7 +538,7 @@ fn Pool.wipe(edit self, pointers: [Pointer]) fails Error {
   }
 
   missed = @array.wipe(pointers)
-  @require_redundancy(none)
+  require_redundancy(@array.members, none, edit @is_interrupted)
   if missed is some(at) { fail :not_wiped(at) }
 }
 
@@ -795,7 +795,9 @@ pub fn Pool.space(self) -> Space {
 // Puts a new disk at a position, whatever it held, and rebuilds it. If files turn out to be lost,
 // it goes in stale. Replacing a disk that's online never costs a file: it's read until the new one
 // is filled, and it stays if the new one fails or the pool can't do without it. A disk that's
-// offline gives way even to one that fails partway.
+// offline gives way even to one that fails partway, and even if the call then fails for another
+// that's offline. It can be replaced in an interrupted pool, which takes changes again once that
+// leaves every disk online.
 pub fn Pool.replace_disk(edit self, at: Size, take disk: Disk) -> ignorable Walk fails Error {
   require at < @disk_count()
 
@@ -809,7 +811,7 @@ pub fn Pool.replace_disk(edit self, at: Size, take disk: Disk) -> ignorable Walk
   claim if fails :damaged(_) or fails :damaged_in_snapshots(_) { @are_all_online() }
 
   @unplug_misfits()
-  if @is_interrupted { fail :interrupted }
+  if @is_interrupted and @array.members[at].disk.is_online { fail :interrupted }
   if not label.suits(disk, @label.geometry) { fail :unsuitable_disk(at) }
 
   // A disk that works may hold the only copy of what another has lost.
@@ -819,7 +821,26 @@ pub fn Pool.replace_disk(edit self, at: Size, take disk: Disk) -> ignorable Walk
   if not label.erase(edit member) { fail :offline(at) }
   if @array.members[at].disk.is_online { return @hand_over(at, member) }
   @array.members[at] = member
-  @rebuild()
+  if @is_interrupted { @resume() } else { @rebuild() }
+}
+
+// Rebuilds an interrupted pool, which stays interrupted if any disk is left offline.
+fn Pool.resume(edit self) -> Walk fails Error {
+  claim if fails :damaged(_) or fails :damaged_in_snapshots(_) { @are_all_online() }
+
+  // Some labels may point to the unfinished change, whose stripes are free space again. They have
+  // to be overruled before anything is written there.
+  claim before Pool.rebuild(_) { Pool.get_ahead returned _ }
+
+  @get_ahead() catch _ {
+    fail :offline(first_offline(@array.members) else panic("only offline disks stop the labels"))
+  }
+
+  @is_interrupted = false
+  @rebuild() catch e {
+    @is_interrupted = first_offline(@array.members) is not none
+    fail e
+  }
 }
 
 // Fills a new disk while the old one can still cover for damage on the others. That damage is
@@ -1251,13 +1272,19 @@ fn Pool.record(edit self, change: Change) fails Error {
   claim if succeeds { @lacks_one_disk_at_most() }
   claim if succeeds {
     Label.write_to returned _ and @label.head == @journal.blocks.last()
+  } else {
+    @journal.blocks == old @journal.blocks
   }
 
   proof free_space_is_clear(self)
   entry = change.encode()
   @require_room(change, entry.size)
+  blocks_before = @journal.blocks.size
   @journal.append(edit @array, edit @ledger, @label.record_size, entry)
-  @write_labels(@label.generation + 1)
+  @write_labels(@label.generation + 1) catch e {
+    @journal.cut_back(edit @ledger, blocks_before)
+    fail e
+  }
 }
 
 fn Pool.require_room(self, change: Change, entry_size: Size) fails Error {
@@ -1269,36 +1296,32 @@ fn Pool.require_room(self, change: Change, entry_size: Size) fails Error {
   if needed > @ledger.free_sectors() + @journal_sectors() { fail :full }
 }
 
-// Starts the journal again from a checkpoint of the catalog.
+// Starts the journal again from a checkpoint of the catalog. The old journal is freed only once the
+// labels have moved on.
 fn Pool.compact(edit self, newcomer: Size? = none) fails Error {
   claim if fails {
     if @has_lost(newcomer) { fails :offline(_) } else { fails :interrupted }
   }
 
+  claim if fails { @journal.blocks == old @journal.blocks }
   claim @spares(old self)
   claim before Array.write(_, start, record) { (old self).is_clear(start, record.size) }
 
   proof free_space_is_clear(self)
   var fresh = Journal.new()
   fresh.append(edit @array, edit @ledger, @label.record_size, @catalog.checkpoint())
-  for done, block in @journal.blocks {
-    invariant @ledger.geometry == old @ledger.geometry and @ledger.has_same_files(old @ledger)
-    invariant @ledger.balances(@journal.blocks[done..] + fresh.blocks)
-
-    spec before = @ledger
-    spec blocks = @journal.blocks[done..] + fresh.blocks
-    proof ledger.a_block_is_lent(before, blocks, 0)
-    @ledger.release(block)
-    proof ledger.counting_a_block_balances(before, @ledger, blocks, 0)
-    prove blocks.without(0) == @journal.blocks[done + 1..] + fresh.blocks
+  next = Label { ..@label, generation: @label.generation + 1, head: fresh.blocks.last() }
+  publish(next, edit @array, newcomer, edit @is_interrupted) catch e {
+    fresh.cut_back(edit @ledger, 0)
+    fail e
   }
 
+  @journal.cut_back(edit @ledger, 0)
   @journal = fresh
-  @write_labels(@label.generation + 1, newcomer)
+  @label = next
 }
 
-// Points the labels at the journal's end, provided that all the disks but one have every write so
-// far. If a disk that's just been put in has failed or fails now, no label changes.
+// Points the labels at the journal's end.
 fn Pool.write_labels(edit self, generation: Int, newcomer: Size? = none) fails Error {
   claim if fails {
     if @has_lost(newcomer) { fails :offline(_) } else { fails :interrupted }
@@ -1306,26 +1329,32 @@ fn Pool.write_labels(edit self, generation: Int, newcomer: Size? = none) fails E
 
   claim @spares(old self)
 
-  @require_redundancy(newcomer)
   next = Label { ..@label, generation, head: @journal.blocks.last() }
-  if newcomer is some(at) {
-    next.write_to(edit @array.members, :only(at))
-    @require_redundancy(newcomer)
-    next.write_to(edit @array.members, :all_but(at))
-  } else {
-    next.write_to(edit @array.members)
-  }
-
-  @require_redundancy(newcomer)
+  publish(next, edit @array, newcomer, edit @is_interrupted)
   @label = next
 }
 
-fn Pool.require_redundancy(edit self, newcomer: Size?) fails Error {
-  claim if succeeds { @lacks_one_disk_at_most() }
+// Writes a label to the disks, provided that all but one have every write so far. If a disk that's
+// just been put in has failed or fails now, no label changes.
+fn publish(next: Label, edit disks: Array, newcomer: Size?, edit is_interrupted: Bool) fails Error {
+  require_redundancy(disks.members, newcomer, edit is_interrupted)
+  if newcomer is some(at) {
+    next.write_to(edit disks.members, :only(at))
+    require_redundancy(disks.members, newcomer, edit is_interrupted)
+    next.write_to(edit disks.members, :all_but(at))
+  } else {
+    next.write_to(edit disks.members)
+  }
 
-  if newcomer is some(at) and not @array.members[at].disk.is_online { fail :offline(at) }
-  if @array.members.count(member => not member.disk.is_online) > 1 {
-    @is_interrupted = true
+  require_redundancy(disks.members, newcomer, edit is_interrupted)
+}
+
+fn require_redundancy(members: [Member], newcomer: Size?, edit is_interrupted: Bool) fails Error {
+  claim if succeeds { lack_one_at_most(members) }
+
+  if newcomer is some(at) and not members[at].disk.is_online { fail :offline(at) }
+  if members.count(member => not member.disk.is_online) > 1 {
+    is_interrupted = true
     fail :interrupted
   }
 }

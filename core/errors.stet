@@ -36,7 +36,8 @@ pub type Error =
   // The disk at this position works, and can't be replaced while another is offline or stale.
   | still_needed(Size)
   // Disks went offline during this change or an earlier one, which may or may not have been made.
-  // Files can still be read. To find out, and to make more changes, close the pool and open it.
+  // Files can still be read. Replace any dead disks before you close the pool, since it may have
+  // the only whole catalog. If none is dead, as after a power failure, close the pool and open it.
   | interrupted
   // The disk at this position is too small, or has another sector size.
   | unsuitable_disk(Size)
@@ -65,7 +66,9 @@ Error is Shown {
       :damaged_catalog => "the list of files is too damaged to recover"
       :offline(at) => "disk {at} is offline, and the pool can't do this without it"
       :still_needed(at) => "disk {at} is needed until the other disks have been rebuilt"
-      :interrupted => "disks failed during a change, so the pool has to be opened again"
+      :interrupted =>
+        "disks failed during a change: replace any dead disks before you close the pool, "
+          + "or if none is dead, close it and open it again"
       :unsuitable_disk(at) => "disk {at} is too small, or has another sector size"
       :misplaced_disk(at) => "disk {at} belongs to another pool, or to another position"
       :wrong_disk_count => "a pool has from 3 to 255 disks, and always the same number"

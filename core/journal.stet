@@ -47,6 +47,7 @@ pub fn Journal.append(
 
   claim array.geometry == old array.geometry and @is_counted(array.geometry)
   claim @took_blocks_from(ledger, old self, old ledger) and (old ledger).is_intact(array, old array)
+  claim (old @blocks).is_prefix_of(@blocks)
   claim before Array.write(_, start, record) { (old ledger).is_clear(start, record.size) }
 
   var block = List<u8>(), done = 0
@@ -66,6 +67,27 @@ pub fn Journal.append(
     @blocks.push(array.write(slot.start, block))
     @usage = @usage.plus(array.geometry.usage(slot.size))
     done += size
+  }
+}
+
+// Keeps the first `size` blocks, and frees the rest.
+pub fn Journal.cut_back(edit self, edit ledger: Ledger, size: Size) {
+  proved require ledger.is_valid(), @is_counted(ledger.geometry), size <= @blocks.size
+  proved require every address: Int {
+    ledger.counts(address) + users(ledger.geometry, @blocks, address) <= 1
+  }
+
+  claim @blocks == (old @blocks)[..size] and @is_counted(ledger.geometry)
+  claim @took_blocks_from(ledger, old self, old ledger)
+
+  while @blocks.size > size {
+    decreases @blocks.size
+    invariant size <= @blocks.size and @blocks.is_prefix_of(old @blocks)
+    invariant @is_counted(ledger.geometry) and @took_blocks_from(ledger, old self, old ledger)
+
+    block = @blocks.remove(@blocks.size - 1)
+    @usage = @usage.minus(ledger.geometry.usage(block.size))
+    ledger.release(block)
   }
 }
 

@@ -107,8 +107,12 @@ spec fn Pool.are_all_online(self) -> Bool {
   every member in @array.members { member.disk.is_online }
 }
 
-spec fn Pool.lacks_one_disk_at_most(self) -> Bool {
-  every at, member in @array.members { member.disk.is_online or @are_others_online(at) }
+spec fn Pool.lacks_one_disk_at_most(self) -> Bool { lack_one_at_most(@array.members) }
+
+spec fn lack_one_at_most(members: [Member]) -> Bool {
+  every at, member in members {
+    member.disk.is_online or every other, peer in members { other == at or peer.disk.is_online }
+  }
 }
 
 spec fn Pool.are_others_online(self, at: Int) -> Bool {
