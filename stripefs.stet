@@ -61,6 +61,10 @@ pub type Pool {
   claim every pub method except [disk] {
     if (old self).is_plain() { @overlaps.is_idle() }
   }
+  // A call that's refused as full writes no stripe of a file, and no entry in the journal.
+  claim every pub method except [disk] {
+    if fails :full { Pool.store never returned _ and Pool.record never called }
+  }
   // No call reads a stripe or makes a change until it has taken offline any disk that doesn't fit.
   claim every pub method except [disk] {
     before Array.read(_, _, _, _) { Pool.unplug_misfits returned _ }
@@ -1170,7 +1174,7 @@ fn Pool.store(edit self, offset: Size, bytes: [u8]) -> List<Piece> fails Error {
     contents.files_stay(@array, old @array, old @ledger, @catalog)
   }
 
-  claim if fails { @has_same_surplus(old self) }
+  claim if fails { @has_same_surplus(old self) and identical(@array, old @array) }
   claim if succeeds {
     end_of(result, result.size, offset) == offset + bytes.size
       and have_written(@array, result, offset, bytes)

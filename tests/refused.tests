@@ -1,6 +1,9 @@
 // What a change that's refused as full leaves on the disks.
+import codec
+import random
 import stripefs { Disk, Pool }
-import ./helpers { expect_survives_any_loss, formatted, images, noise }
+import ./helpers { accounts_for_every_byte, expect_survives_any_loss, formatted, images }
+import ./helpers { new_pool, noise }
 import ./outage { Files }
 
 fn empty_pool() -> Pool { formatted(List.filled(5, Disk.new(400))) }
@@ -59,4 +62,52 @@ test "nor is a text that had room for its stripe, but not for its name" {
 
   expect_survives_any_loss(pool, files)
   expect pool.scrub().repairs == 0
+}
+
+type Disks = Int where 3 <= it <= 6
+type Call = write | append | write_at | rename
+
+fn is_refused(edit pool: Pool, call: Call, name: Str, offset: Size, bytes: [u8]) -> Bool {
+  {
+    match call {
+      :write => pool.write(name, bytes)
+      :append => pool.append(name, bytes)
+      :write_at => pool.write_at(name, offset, bytes)
+      :rename => pool.rename(name, codec.hex(bytes))
+    }
+  } catch :full {
+    return true
+  }
+
+  false
+}
+
+// This also rules out parity and checksums, which a search for the bytes wouldn't find.
+test "the disks are the same after a refusal, whatever was refused" (disks: Disks, seed: Int) {
+  set_time_limit(120s)
+  var rng = random.new(seed), pool = new_pool(disks, 200 / disks, 512 << rng.below(5))
+  for step in 0..120 {
+    name = "file {rng.below(16)}"
+    size = pool.size_of(name) else {
+      _ = is_refused(edit pool, :write, name, 0, noise(rng.below(600), step))
+      continue
+    }
+
+    match rng.below(12) {
+      0..=1 => pool.remove(name)
+      2 => if pool.snapshots().first() is some(oldest) { pool.delete_snapshot(oldest) }
+      3 => pool.take_snapshot("{step}") catch :full {}
+      4 => if step > 80 { pool.disk(0).unplug() }
+      else => {
+        call = Call.all[rng.below(Call.all.size)]
+        offset = rng.below(size + 1)
+        bytes = rng.bytes(rng.below(1 + (pool.space().free >> rng.below(4))))
+        var other = copy pool
+        if not is_refused(edit pool, call, name, offset, bytes) { continue }
+        expect is_refused(edit other, call, name, offset, rng.bytes(bytes.size))
+        is_same = images(pool) == images(other)
+        expect is_same and accounts_for_every_byte(pool)
+      }
+    }
+  }
 }
