@@ -37,6 +37,7 @@
     Erasing reads no disk.
 14. If they're replaced before the pool is closed, disks that die during a change cost no more of the
     other files than if they had died earlier.
+15. A change that's refused as full leaves none of its contents on the disks, and no parity of them.
 
 ## Other rules that a user would notice
 - A name is any text. There are no folders, and `names` lists in order of bytes.

@@ -151,7 +151,7 @@ Erasing doesn't cover:
 - The file's name and checksums in the catalog.
 - Stripes that the file had already stopped using, as when it was written again. A snapshot that has
   such an earlier version keeps it, and deleting the snapshot doesn't wipe it.
-- Bytes left in free space by a write that failed, even one that was refused as `full`.
+- Bytes left in free space by a write that was `interrupted`. One that's refused as `full` leaves none.
 - Disks that have left the pool, and images that you saved.
 
 ## How it works
@@ -237,6 +237,9 @@ or in one stripe that files or snapshots use, or in one block of the journal, an
 only to free ones. Apart from those, a change writes only labels, and `erase` its zeros. A file's old
 stripes are freed only after the labels, and zeros go only to stripes that are free. That this makes
 it safe from a power failure is only tested.
+
+**A change that's refused as full writes none of its contents.** It writes no stripe of a file, and no
+entry in the journal. It may first have rewritten the catalog of the files that were already there.
 
 **Erasing zeros the stripes that the file is stored in, and harms no other file.** Copies of its bytes
 [may remain elsewhere](#erasing).

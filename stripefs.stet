@@ -70,7 +70,7 @@ pub type Pool {
     before Array.read(_, _, _, _) { Pool.unplug_misfits returned _ }
   }
   claim every pub method except [disk] {
-    before Pool.store(_, _, _) { Pool.unplug_misfits returned _ }
+    before Pool.store(_, _, _, _) { Pool.unplug_misfits returned _ }
   }
   claim every pub method except [disk] {
     before Pool.commit(_, _) { Pool.unplug_misfits returned _ }
@@ -374,7 +374,7 @@ pub fn Pool.write(edit self, name: Str, contents: [u8]) fails Error {
   claim @keeps_files(old self, if succeeds { [name] } else { [] })
 
   @prepare()
-  @commit(:put(name, @store(0, contents)))
+  @commit(:put(name, @store(:put(name, []), 0, contents)))
 }
 
 // Writes over part of a file, which grows if the bytes run past its end. A record that's only
@@ -388,7 +388,7 @@ pub fn Pool.write_at(edit self, name: Str, offset: Size, bytes: [u8]) fails Erro
 
   if offset > @catalog.find(name).size() { fail :past_end }
   @prepare()
-  @commit(:patch(name, offset, @store(offset, bytes)))
+  @commit(:patch(name, offset, @store(:patch(name, offset, []), offset, bytes)))
 }
 
 // Adds to the end of a file that exists.
@@ -698,6 +698,7 @@ fn Pool.change_catalog(edit self, take change: Change) fails Error {
   @catalog.check(change)
   has_snapshots = not @catalog.history.is_empty() or change is :take_snapshot(_)
   @prepare(if has_snapshots { change } else { none })
+  if not has_snapshots { @require_room(change, change.encode().size) }
   spec made = change
   @commit(change)
   proof contents.all_is_carried_over(@array, old @array, old @ledger, @catalog, old @catalog, made)
@@ -792,7 +793,8 @@ pub fn Pool.space(self) -> Space {
     labels: geometry.disks * sector,
     unusable: (geometry.disks * (geometry.sectors_per_disk - 1) - geometry.capacity()) * sector,
     free: free * sector,
-    available: (free + @journal_sectors() - @held_back(@catalog.checkpoint_size())) * sector,
+    available: (free + @journal_sectors() - held_back(geometry, @catalog.checkpoint_size()))
+      * sector,
   }
 }
 
@@ -1167,14 +1169,19 @@ fn first_offline(members: [Member]) -> Size? {
   members.find_where(member => not member.disk.is_online)
 }
 
-// Writes bytes to fresh stripes, and returns them as the pieces of a file from `offset` on.
-fn Pool.store(edit self, offset: Size, bytes: [u8]) -> List<Piece> fails Error {
+// Writes bytes to fresh stripes, and returns them as the pieces of a file from `offset` on. `draft`
+// is their change, without them. Nothing is written until the stripes and that change are sure to
+// fit.
+fn Pool.store(edit self, draft: Change, offset: Size, bytes: [u8]) -> List<Piece> fails Error {
   claim identical(@catalog, old @catalog) and @spares(old self)
   claim @keeps_files(old self, []) by {
     contents.files_stay(@array, old @array, old @ledger, @catalog)
   }
 
-  claim if fails { @has_same_surplus(old self) and identical(@array, old @array) }
+  claim if fails {
+    @has_same_surplus(old self) and identical(@array, old @array)
+  }
+
   claim if succeeds {
     end_of(result, result.size, offset) == offset + bytes.size
       and have_written(@array, result, offset, bytes)
@@ -1187,13 +1194,21 @@ fn Pool.store(edit self, offset: Size, bytes: [u8]) -> List<Piece> fails Error {
   claim before Array.write(_, start, record) { (old self).is_clear(start, record.size) }
 
   proof free_space_is_clear(self)
-  if bytes.size > @ledger.free_sectors() * @label.geometry.sector_size { fail :full }
+  geometry = @label.geometry
+  journal_sectors = @journal_sectors()
+  slots = @ledger.allocate_all(bytes.size, @label.record_size) else fail :full
+  needed = room_needed(geometry, @catalog, draft, draft.size_with(slots.size))
+  if needed > @ledger.free_sectors() + journal_sectors {
+    @ledger.release_all(slots)
+    fail :full
+  }
+
   var pieces = List<Piece>(), done = 0
-  while done < bytes.size {
-    decreases bytes.size - done
-    invariant @ledger.balances(@journal.blocks)
-    invariant every address: Int {
-      if @ledger.is_free(address) { (old @ledger).is_free(address) }
+  for filled, slot in slots {
+    invariant @ledger.is_short_by(slots[filled..], old @ledger)
+    invariant done == slots[..filled].sum(each => each.size)
+    invariant every stripe: Pointer {
+      @ledger.kept_bytes(stripe) == (old @ledger).kept_bytes(stripe)
     }
 
     // The pieces so far are on the disks, and are held, so that the next stripe can't land on them.
@@ -1205,11 +1220,7 @@ fn Pool.store(edit self, offset: Size, bytes: [u8]) -> List<Piece> fails Error {
       @ledger.live_bytes(which) == (old @ledger).live_bytes(which) + bytes_in(pieces, which)
     }
 
-    slot = @ledger.allocate(min(bytes.size - done, @label.record_size)) else {
-      @ledger.drop(:live, pieces)
-      fail :full
-    }
-
+    proof ledger.the_next_slot_is_lent(@ledger, slots[filled..], old @ledger)
     spec before = @array
     pointer = @array.write(slot.start, bytes[done..done + slot.size])
     @ledger.count_file_stripe(pointer, slot.size)
@@ -1222,13 +1233,14 @@ fn Pool.store(edit self, offset: Size, bytes: [u8]) -> List<Piece> fails Error {
   pieces
 }
 
-// Makes a change that has been checked. What it replaces is freed only once the labels have moved
-// on.
+// Makes a change that has been checked, and has room. What it replaces is freed only once the
+// labels have moved on.
 fn Pool.commit(edit self, take change: Change) fails Error {
   proved require change.has_no_gap(), @catalog.reaches(change), @catalog.can_supply(change)
   proved require every which: Pointer? { bytes_in(change.pieces(), which) <= @surplus(which) }
 
   claim (old self).has_surplus_of(change.pieces(), self)
+  claim never fails :full
   claim before Catalog.apply(_, _) { Pool.record returned _ }
   claim if succeeds { @lacks_one_disk_at_most() }
   claim if fails { identical(@catalog, old @catalog) }
@@ -1281,10 +1293,8 @@ fn Pool.record(edit self, change: Change) fails Error {
   }
 
   proof free_space_is_clear(self)
-  entry = change.encode()
-  @require_room(change, entry.size)
   blocks_before = @journal.blocks.size
-  @journal.append(edit @array, edit @ledger, @label.record_size, entry)
+  @journal.append(edit @array, edit @ledger, @label.record_size, change.encode())
   @write_labels(@label.generation + 1) catch e {
     @journal.cut_back(edit @ledger, blocks_before)
     fail e
@@ -1293,11 +1303,16 @@ fn Pool.record(edit self, change: Change) fails Error {
 
 fn Pool.require_room(self, change: Change, entry_size: Size) fails Error {
   if change is :remove(_) | :delete_snapshot(_) { return }
-  var needed = @held_back(@catalog.checkpoint_size_after(change, entry_size))
+  needed = room_needed(@label.geometry, @catalog, change, entry_size)
+  if needed > @ledger.free_sectors() + @journal_sectors() { fail :full }
+}
+
+// The sectors that have to be free or in the journal, for a change to be recorded.
+fn room_needed(geometry: Geometry, files: Catalog, change: Change, entry_size: Size) -> Int {
+  needed = held_back(geometry, files.checkpoint_size_after(change, entry_size))
 
   // A restore's entry is smaller than a checkpoint, so it fits in what's held back.
-  if change is not :restore(_) { needed += @worst_case(entry_size) }
-  if needed > @ledger.free_sectors() + @journal_sectors() { fail :full }
+  if change is :restore(_) { needed } else { needed + journal.worst_case(geometry, entry_size) }
 }
 
 // Starts the journal again from a checkpoint of the catalog. The old journal is freed only once the
@@ -1368,15 +1383,15 @@ fn require_redundancy(members: [Member], newcomer: Size?, edit is_interrupted: B
 // a checkpoint, apart from rounding, which the last term covers. If a snapshot keeps the file, it
 // takes none off. But its entry is smaller than a checkpoint, so it fits once the journal has been
 // compacted, which `prepare` sees to.
-fn Pool.held_back(self, checkpoint_size: Size) -> Int {
-  3 * @worst_case(checkpoint_size) + allocation_unit
+fn held_back(geometry: Geometry, checkpoint_size: Size) -> Int {
+  3 * journal.worst_case(geometry, checkpoint_size) + allocation_unit
 }
 
 // Every change leaves this true, so that the next can compact the journal and remove a file.
 fn Pool.has_room_for_journal(self) -> Bool {
   free = @ledger.free_sectors()
   free >= @worst_case(@catalog.checkpoint_size())
-    and free + @journal_sectors() >= @held_back(@catalog.checkpoint_size())
+    and free + @journal_sectors() >= held_back(@label.geometry, @catalog.checkpoint_size())
 }
 
 fn Pool.worst_case(self, size: Size) -> Int { journal.worst_case(@label.geometry, size) }

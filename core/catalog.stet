@@ -722,6 +722,9 @@ pub fn Change.encode(self) -> List<u8> {
   out
 }
 
+// The size of a put's or a patch's encoding, if it had this many more pieces.
+pub fn Change.size_with(self, pieces: Size) -> Size { @encode().size + pieces * piece_size }
+
 fn encode_put(edit out: List<u8>, name: Str, pieces: [Piece]) {
   encode_head(edit out, :put, name)
   encode_pieces(edit out, pieces)

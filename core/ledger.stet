@@ -130,6 +130,60 @@ pub fn Ledger.allocate(edit self, size: RecordSize) -> Slot? {
   Slot { start: run.start, size: min(size, @geometry.bytes_that_fit(run.sectors)) }
 }
 
+// Takes room for this many bytes, in records of at most `record_size`. Returns none, and takes
+// nothing, if they don't all fit.
+pub fn Ledger.allocate_all(edit self, size: Size, record_size: RecordSize) -> List<Slot>? {
+  proved require @is_valid()
+
+  claim @has_same_files(old self)
+  claim if result is some(slots) {
+    @is_short_by(slots, old self)
+      and slots.sum(slot => slot.size) == size
+      and every slot in slots { (old self).is_clear(slot.start, slot.size) }
+  } else {
+    @is_short_by([], old self)
+  }
+
+  if size > @free_sectors() * @geometry.sector_size { return none }
+  var slots = List<Slot>(), left = size
+  while left > 0 {
+    decreases left
+    invariant @has_same_files(old self) and @is_short_by(slots, old self)
+    invariant slots.sum(slot => slot.size) == size - left
+    invariant every slot in slots { (old self).is_clear(slot.start, slot.size) }
+    invariant every address: Int {
+      if @is_free(address) { (old self).is_free(address) }
+    }
+
+    slot = @allocate(min(left, record_size)) else {
+      @release_all(slots)
+      return none
+    }
+
+    slots.push(slot)
+    left -= slot.size
+  }
+
+  slots
+}
+
+// Gives back slots that weren't used.
+pub fn Ledger.release_all(edit self, slots: [Slot]) {
+  proved require @is_valid(), every slot in slots { slot.start % allocation_unit == 0 }
+  proved require every address: Int { @counts(address) + takers(@geometry, slots, address) <= 1 }
+
+  claim @is_valid() and @has_same_files(old self) and (old self).is_short_by(slots, self)
+
+  for done, slot in slots {
+    invariant @is_valid()
+      and @has_same_files(old self)
+      and (old self).is_short_by(slots[..done], self)
+
+    prove slots == slots[..done] + [slot] + slots[done + 1..]
+    @release(Pointer { start: slot.start, size: slot.size, checksum: 0 })
+  }
+}
+
 pub fn Ledger.release(edit self, pointer: Pointer) {
   claim @geometry == old @geometry and @has_same_files(old self)
   claim if (old self).is_valid() and (old self).has_lent(pointer.start, pointer.size) {

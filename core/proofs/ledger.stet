@@ -201,3 +201,16 @@ proof fn what_is_lent_is_apart(ledger: Ledger) {
     prove ledger.counts(max(slot.start, stripe.start)) > 0
   }
 }
+
+pub proof fn the_next_slot_is_lent(ledger: Ledger, slots: [Slot], before: Ledger) {
+  require slots.size > 0, before.is_valid(), ledger.is_short_by(slots, before)
+
+  claim ledger.has_lent(slots[0].start, slots[0].size)
+  claim every stripe: Pointer {
+    if ledger.holds(stripe) {
+      ledger.geometry.are_apart(slots[0].start, slots[0].size, stripe.start, stripe.size)
+    }
+  }
+
+  what_is_lent_is_apart(ledger)
+}

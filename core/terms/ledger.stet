@@ -116,6 +116,23 @@ pub spec fn Ledger.has_lent(self, start: Int, size: RecordSize) -> Bool {
     and every address in start..start + @geometry.sectors_for(size) { @counts(address) == 0 }
 }
 
+// How many of these slots take up an address.
+pub spec fn takers(geometry: Geometry, slots: [Slot], address: Int) -> Int {
+  slots.count(slot => geometry.spans(slot.start, slot.size, address))
+}
+
+// It's valid, and counts what `other` does, apart from the addresses of these slots.
+pub spec fn Ledger.is_short_by(self, slots: [Slot], other: Ledger) -> Bool {
+  @is_valid()
+    and @geometry == other.geometry
+    and (every slot in slots { slot.start % allocation_unit == 0 })
+    and @counted_sectors() + slots.sum(slot => @geometry.sectors_for(slot.size))
+      == other.counted_sectors()
+    and every address: Int {
+      @counts(address) + takers(@geometry, slots, address) == other.counts(address)
+    }
+}
+
 // It counts a stripe's addresses once more than `other` does, and all else the same.
 pub spec fn Ledger.exceeds(self, other: Ledger, start: Int, size: RecordSize) -> Bool {
   @geometry == other.geometry
