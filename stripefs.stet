@@ -6,7 +6,7 @@ pub module
 part core/terms/pool, core/proofs/pool
 
 import ./core/array { Array, Depth, Member, Pointer, Spare, are_enough, states }
-import ./core/catalog { Catalog, Change, Turnover }
+import ./core/catalog { Catalog, Change, Turnover, piece_size }
 import ./core/contents { have_written, read_range, stores, stores_in, would_store }
 import ./core/disk as simulated
 import ./core/errors
@@ -698,7 +698,7 @@ fn Pool.change_catalog(edit self, take change: Change) fails Error {
   @catalog.check(change)
   has_snapshots = not @catalog.history.is_empty() or change is :take_snapshot(_)
   @prepare(if has_snapshots { change } else { none })
-  if not has_snapshots { @require_room(change, change.encode().size) }
+  if not has_snapshots { @require_room(change) }
   spec made = change
   @commit(change)
   proof contents.all_is_carried_over(@array, old @array, old @ledger, @catalog, old @catalog, made)
@@ -1146,8 +1146,8 @@ fn Pool.prepare(edit self, planned: read Change? = none) fails Error {
 
   var needed = 0
   if planned is some(change) {
-    entry_size = change.encode().size
-    @require_room(change, entry_size)
+    @require_room(change)
+    entry_size = change.size()
     needed =
       @worst_case(entry_size) + @worst_case(@catalog.checkpoint_size_after(change, entry_size))
   }
@@ -1197,7 +1197,7 @@ fn Pool.store(edit self, draft: Change, offset: Size, bytes: [u8]) -> List<Piece
   geometry = @label.geometry
   journal_sectors = @journal_sectors()
   slots = @ledger.allocate_all(bytes.size, @label.record_size) else fail :full
-  needed = room_needed(geometry, @catalog, draft, draft.size_with(slots.size))
+  needed = room_needed(geometry, @catalog, draft, draft.size() + slots.size * piece_size)
   if needed > @ledger.free_sectors() + journal_sectors {
     @ledger.release_all(slots)
     fail :full
@@ -1301,9 +1301,9 @@ fn Pool.record(edit self, change: Change) fails Error {
   }
 }
 
-fn Pool.require_room(self, change: Change, entry_size: Size) fails Error {
+fn Pool.require_room(self, change: Change) fails Error {
   if change is :remove(_) | :delete_snapshot(_) { return }
-  needed = room_needed(@label.geometry, @catalog, change, entry_size)
+  needed = room_needed(@label.geometry, @catalog, change, change.size())
   if needed > @ledger.free_sectors() + @journal_sectors() { fail :full }
 }
 

@@ -672,7 +672,7 @@ pub fn Catalog.replay(changes: [u8]) -> (Catalog, List<Pointer>)? {
 }
 
 pub const pointer_size = 20
-const piece_size = 8 + pointer_size
+pub const piece_size = 8 + pointer_size
 const entry_overhead = 1 + 8 + 8  // The kind, and the lengths of the name and the pieces.
 
 // The bytes of an entry that puts a file, or that removes it if there's none.
@@ -722,8 +722,17 @@ pub fn Change.encode(self) -> List<u8> {
   out
 }
 
-// The size of a put's or a patch's encoding, if it had this many more pieces.
-pub fn Change.size_with(self, pieces: Size) -> Size { @encode().size + pieces * piece_size }
+// The size of its encoding.
+pub fn Change.size(self) -> Size {
+  match self {
+    :put(name, pieces) => entry_overhead + name.size + pieces.size * piece_size
+    :patch(name, _, pieces) => entry_overhead + name.size + 8 + pieces.size * piece_size
+    :truncate(name, _) => entry_size(name, none) + 8
+    :rename(from, to) => entry_size(from, none) + 8 + to.size
+    :remove(name) | :take_snapshot(name) | :delete_snapshot(name) => entry_size(name, none)
+    :restore(versions) => entry_size("", none) + 8 + versions.size
+  }
+}
 
 fn encode_put(edit out: List<u8>, name: Str, pieces: [Piece]) {
   encode_head(edit out, :put, name)

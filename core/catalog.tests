@@ -50,6 +50,7 @@ test "a catalog comes back from its changes, and from its checkpoint" (steps: Li
     change = catalog.change_for(step) catch _ { continue }
     catalog.check(change) catch _ { continue }
     changes.extend(change.encode())
+    expect change.size() == change.encode().size
     before = catalog.checkpoint_size()
     bound = catalog.checkpoint_size_after(change, change.encode().size)
     _ = catalog.apply(change)
