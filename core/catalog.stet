@@ -357,7 +357,16 @@ pub fn Catalog.apply(edit self, take change: Change) -> Turnover {
 
   if change is :delete_snapshot(name) {
     at = @history.position(name) catch _ { panic("the change was checked") }
-    return Turnover { released: @history.delete(at, @files) }
+    released = @history.delete(at, @files)
+    prove every snapshot: Text {
+      every file: Text {
+        if snapshot != name { @shown(snapshot, file) == (old self).shown(snapshot, file) }
+      }
+    } by {
+      history.the_rest_are_found(@history, old @history, at, @files, snapshot)
+    }
+
+    return Turnover { released }
   }
 
   var turnover = Turnover {}
@@ -421,8 +430,9 @@ fn Catalog.forget_unchanged(edit self, names: [Text]) -> List<Piece> {
   }
 
   var released = List<Piece>()
+  count = @history.snapshots.size
   for name in names {
-    @history.forget_if_same(@history.snapshots.size - 1, name, @files.get(name), edit released)
+    @history.forget_if_same(count - 1, count, name, @files.get(name), edit released)
   }
 
   released
@@ -648,6 +658,7 @@ pub fn Catalog.replay(changes: [u8]) -> (Catalog, List<Pointer>)? {
   claim if result is some((built, _)) { built.has_no_gap() }
 
   var catalog = Catalog {}, added = List<Pointer>(), input = cursor.new(changes)
+  var unsettled = Set<Text>()
   while not input.is_at_end() {
     decreases input.remaining()
 
@@ -660,6 +671,17 @@ pub fn Catalog.replay(changes: [u8]) -> (Catalog, List<Pointer>)? {
     }
 
     change = decode(edit input, kind) catch _ { return none }
+
+    // Finishing each deletion in turn would go through the later snapshots again and again.
+    if change is :delete_snapshot(name) {
+      at = catalog.history.position(name) catch _ { return none }
+      var released = List<Piece>()
+      var names = catalog.history.merge(at, edit released)
+      if names.size > unsettled.size { swap(edit names, edit unsettled) }
+      unsettled.add_all(names)
+      continue
+    }
+
     catalog.check(change) catch _ { return none }
     if input.is_at_end() and change is :put(_, pieces) | :patch(_, _, pieces) {
       added = File { pieces }.stripes().map(stripe => stripe.pointer)
@@ -668,6 +690,7 @@ pub fn Catalog.replay(changes: [u8]) -> (Catalog, List<Pointer>)? {
     _ = catalog.apply(change)
   }
 
+  catalog.history.tidy(unsettled, catalog.files)
   (catalog, added)
 }
 

@@ -1,3 +1,5 @@
+import random
+
 type Name = a | bb | ccc
 type Length = Int where 1 <= it <= 9
 type Offset = Int where 0 <= it <= 9
@@ -80,6 +82,15 @@ fn differences(left: Files, right: Files) -> List<Text> {
   Name.all.map(name => Text(name.name)).filter(name => left.get(name) != right.get(name))
 }
 
+fn Catalog.expect_like(self, copies: [(Text, Files)]) {
+  expect @history.snapshots.size == copies.size
+  for at, (name, files) in copies {
+    expect @files_in(name) == files
+    next = copies.get(at + 1)?.1 else @live_files()
+    expect @history.snapshots[at].earlier.by_name.keys() == differences(files, next)
+  }
+}
+
 test "each snapshot is like a copy of the files, but holds only what differs from the next" (
   steps: List<Step>,
 ) {
@@ -94,12 +105,38 @@ test "each snapshot is like a copy of the files, but holds only what differs fro
       expect catalog.live_files() == catalog.files_in(snapshot.name)
     }
 
-    expect catalog.history.snapshots.size == copies.size
-    for at, (name, files) in copies {
-      expect catalog.files_in(name) == files
-      next = copies.get(at + 1)?.1 else catalog.live_files()
-      expect catalog.history.snapshots[at].earlier.by_name.keys() == differences(files, next)
+    catalog.expect_like(copies)
+  }
+}
+
+// Generated lists are short, and have three snapshots at most. Here files often change back.
+test "so it is among many, and after replaying their deletions" (seed: Int) {
+  var rng = random.new(seed), catalog = Catalog.new()
+  var copies = List<(Text, Files)>(), changes = List<u8>()
+  for number in 0..100 {
+    name = Name.all[rng.below(3)]
+    change: Change = match rng.below(10) {
+      0..=3 => catalog.change_for(:put(name, [1 + rng.below(2)]))
+      4 => if catalog.files.has(name.name) { :remove(name.name) } else { continue }
+      5..=7 => {
+        copies.push(("{number}", catalog.live_files()))
+        :take_snapshot("{number}")
+      }
+      else => {
+        if copies.is_empty() { continue }
+        :delete_snapshot(copies.remove(rng.below(copies.size)).0)
+      }
     }
+
+    changes.extend(change.encode())
+    _ = catalog.apply(change)
+    catalog.expect_like(copies)
+    if number % 10 == 0 { expect catalog.equals(Catalog.replay(changes)?.0) }
+  }
+
+  for (snapshot, files) in copies {
+    _ = catalog.apply(catalog.restoring_prefix(snapshot, ""))
+    expect catalog.live_files() == files
   }
 }
 

@@ -59,55 +59,96 @@ fn Versions.remove(edit self, name: Text) -> Version {
 
 // Takes over the later versions of the names that it lacks. It adds the pieces of the others to
 // `released`, and returns their names.
-fn Versions.absorb(edit self, later: Versions, edit released: List<Piece>) -> List<Text> {
-  claim every name: Text {
-    @by_name.get(name) == ((old @by_name).get(name) else later.by_name.get(name))
-  }
-
+fn Versions.absorb(edit self, take later: Versions, edit released: List<Piece>) -> Set<Text> {
+  claim @is_union(old self, later)
   claim every stripe: Pointer? {
     @bytes_in(stripe) + bytes_in(released, stripe)
       == (old self).bytes_in(stripe) + bytes_in(old released, stripe) + later.bytes_in(stripe)
   }
 
-  var in_both = List<Text>()
-  for entry in later.by_name.iter() {
-    invariant later.ends_with(_rest.entries())
+  // Deleting snapshots from the newest would otherwise copy the same versions again and again.
+  if later.by_name.size > 2 * @by_name.size {
+    earlier = replace(edit self, later)
+    return @add_all(earlier, edit released, is_preferred: true)
+  }
+
+  @add_all(later, edit released, is_preferred: false)
+}
+
+// Adds another's versions, and returns the names that both have. For those, it keeps the other's if
+// that `is_preferred`, and adds the pieces of the one that it doesn't keep to `released`.
+fn Versions.add_all(
+  edit self,
+  other: Versions,
+  edit released: List<Piece>,
+  is_preferred: Bool,
+) -> Set<Text> {
+  spec all = other.by_name.entries()
+
+  claim if is_preferred { @is_union(other, old self) } else { @is_union(old self, other) }
+  claim every stripe: Pointer? {
+    @bytes_in(stripe) + bytes_in(released, stripe)
+      == (old self).bytes_in(stripe) + bytes_in(old released, stripe) + other.bytes_in(stripe)
+  }
+
+  var in_both = Set<Text>()
+  for entry in other.by_name.iter() {
+    invariant other.ends_with(_rest.entries())
     invariant every name: Text {
       @by_name.get(name) == (old @by_name).get(name)
-        or (not (old @by_name).has(name) and @by_name.get(name) == later.by_name.get(name))
+        or (other.by_name.has(name)
+          and @by_name.get(name) == other.by_name.get(name)
+          and (is_preferred or not (old @by_name).has(name)))
     }
 
-    invariant every done in later.by_name.entries()[
-      ..later.by_name.entries().size - _rest.entries().size
-    ] {
-      @by_name.has(done.key)
+    invariant every done in all[..all.size - _rest.entries().size] {
+      @by_name.has(done.key) and if is_preferred { @by_name.get(done.key) == done.value }
     }
 
     invariant every stripe: Pointer? {
       @bytes_in(stripe)
           + bytes_in(released, stripe)
           + _rest.entries().sum(each => each.value.bytes_in(stripe))
-        == (old self).bytes_in(stripe) + bytes_in(old released, stripe) + later.bytes_in(stripe)
+        == (old self).bytes_in(stripe) + bytes_in(old released, stripe) + other.bytes_in(stripe)
     }
 
-    proof a_version_is_found(later, entry)
-    prove every stripe: Pointer? {
-      bytes_in(entry.value.pieces(), stripe) == entry.value.bytes_in(stripe)
+    proof a_version_is_found(other, entry)
+    if @by_name.get(entry.key) is some(own) {
+      in_both.add(entry.key)
+      released.extend(if is_preferred { own.pieces() } else { entry.value.pieces() })
+      if not is_preferred { continue }
     }
 
-    spec before = self
-    if @by_name.has(entry.key) {
-      released.extend(entry.value.pieces())
-      in_both.push(entry.key)
-    } else {
-      @put(entry.key, entry.value)
-      prove every stripe: Pointer? {
-        @bytes_in(stripe) == before.bytes_in(stripe) + entry.value.bytes_in(stripe)
-      }
-    }
+    @put(entry.key, entry.value)
   }
 
   in_both
+}
+
+// Those of these names that it has a version of. It goes through whichever has fewer.
+fn Versions.names_among(self, names: Set<Text>) -> List<Text> {
+  spec all = @by_name.entries()
+
+  claim every name: Text { result.has(name) == (names.has(name) and @by_name.has(name)) }
+
+  var found = List<Text>()
+  if names.size < @by_name.size {
+    for name in names {
+      if @by_name.has(name) { found.push(name) }
+    }
+  } else {
+    for entry in @by_name.iter() {
+      invariant @ends_with(_rest.entries())
+      invariant every name in found { names.has(name) and @by_name.has(name) }
+      invariant every done in all[..all.size - _rest.entries().size] {
+        if names.has(done.key) { found.has(done.key) }
+      }
+
+      if names.has(entry.key) { found.push(entry.key) }
+    }
+  }
+
+  found
 }
 
 fn Versions.names(self, prefix: Str) -> List<Text> {
@@ -212,17 +253,75 @@ pub fn History.delete(edit self, at: Size, live: SortedMap<Text, File>) -> List<
     @bytes_in(stripe) + bytes_in(result, stripe) == (old self).bytes_in(stripe)
   }
 
-  deleted = @snapshots.remove(at)
-  if at == 0 {
-    proof the_rest_show_the_same(self, old self, at, live)
-    return deleted.earlier.pieces()
+  var released = List<Piece>()
+  var unsettled = @merge(at, edit released)
+  proof the_rest_show_the_same(self, old self, at, live)
+
+  // Those files may have changed back, which one pass through the later snapshots shows for them
+  // all.
+  for later in at..@snapshots.size {
+    invariant @lacks_only(at, old self, live)
+    invariant every name in unsettled {
+      @shows(later, name, live.get(name)) == @shows(at, name, live.get(name))
+    }
+
+    if unsettled.is_empty() { break }
+    spec before = self
+    spec pending = unsettled
+    found = @snapshots[later].earlier.names_among(unsettled)
+    for done, name in found {
+      invariant @has_same_names(before)
+      invariant every other: Text { @shows_as(live.get(other), other, before, live.get(other)) }
+      invariant every other in unsettled { pending.has(other) and not found[..done].has(other) }
+
+      unsettled.swap_remove(name)
+      @forget_if_same(at - 1, later, name, live.get(name), edit released)
+    }
+
+    prove every name in unsettled {
+      before.shows(later + 1, name, live.get(name)) == before.shows(later, name, live.get(name))
+    }
   }
 
-  var released = List<Piece>()
-  in_both = @snapshots[at - 1].earlier.absorb(deleted.earlier, edit released)
-  proof the_rest_show_the_same(self, old self, at, live)
-  for name in in_both { @forget_if_same(at - 1, name, live.get(name), edit released) }
+  for name in unsettled {
+    @forget_if_same(at - 1, @snapshots.size, name, live.get(name), edit released)
+  }
+
   released
+}
+
+// The first half of deleting a snapshot. It returns the names for which the one before may now have
+// a version that it doesn't need, because the next has the same.
+pub fn History.merge(edit self, at: Size, edit released: List<Piece>) -> Set<Text> {
+  claim @has_merged(at, old self)
+  claim every stripe: Pointer? {
+    @bytes_in(stripe) + bytes_in(released, stripe)
+      == (old self).bytes_in(stripe) + bytes_in(old released, stripe)
+  }
+
+  deleted = @snapshots.remove(at)
+  if at > 0 {
+    return @snapshots[at - 1].earlier.absorb(take deleted.earlier, edit released)
+  }
+
+  released.append(deleted.earlier.pieces())
+  Set()
+}
+
+// Finishes any number of merges in one pass, given all the names that they returned.
+pub fn History.tidy(edit self, names: Set<Text>, live: SortedMap<Text, File>) {
+  // For each name, the last snapshot so far that had a version of it.
+  var holders = Map<Text, Size>(), released = List<Piece>()
+  for later in 0..@snapshots.size {
+    for name in @snapshots[later].earlier.names_among(names) {
+      at = holders.put(name, later) else continue
+      @forget_if_same(at, later, name, live.get(name), edit released)
+    }
+  }
+
+  for name, at in holders {
+    @forget_if_same(at, @snapshots.size, name, live.get(name), edit released)
+  }
 }
 
 // The pieces of the versions that the snapshot at a position shares with no older one.
@@ -321,18 +420,22 @@ pub fn History.keep(edit self, name: Text, live: read File?, edit kept: List<Pie
 }
 
 // Forgets a snapshot's version of a file if the next has the same, and adds its pieces to
-// `released`. So a file that comes and goes between two snapshots leaves nothing behind.
+// `released`. So a file that comes and goes between two snapshots leaves nothing behind. The caller
+// knows that no snapshot between `at` and `later` has a version of it.
 pub fn History.forget_if_same(
   edit self,
   at: Size,
+  later: Size,
   name: Text,
   live: read File?,
   edit released: List<Piece>,
 ) {
+  spec is_fair = (old self).shows(later, name, live) == (old self).shows(at + 1, name, live)
+
   claim @has_same_names(old self)
   claim every other: Text {
     every file: File? {
-      if other != name or file == live { @shows_as(file, other, old self, file) }
+      if other != name or (file == live and is_fair) { @shows_as(file, other, old self, file) }
     }
   } by {
     alike_back_to(self, old self, at + 1, @snapshots.size, 0, other, file, file)
@@ -345,7 +448,7 @@ pub fn History.forget_if_same(
   }
 
   version = @snapshots[at].earlier.by_name.get(name) else return
-  if version.file != @file_at(at + 1, name, live) { return }
+  if version.file != @file_at(later, name, live) { return }
   released.extend(@snapshots[at].earlier.remove(name).pieces())
 }
 

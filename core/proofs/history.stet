@@ -26,7 +26,6 @@ proof fn alike_back_to(
   }
 }
 
-// A snapshot was removed, and the one before it took over the versions that it lacked.
 proof fn the_rest_show_the_same(
   now: History,
   before: History,
@@ -35,21 +34,7 @@ proof fn the_rest_show_the_same(
 ) {
   spec size = now.snapshots.size
 
-  require 0 <= gone <= size, size == before.snapshots.size - 1
-  require every at in 0..size {
-    now.snapshots[at].name == before.snapshots[at + Int(at >= gone)].name
-  }
-
-  require every name: Text {
-    every at in 0..size {
-      now.version(at, name)
-        == if at == gone - 1 {
-          before.version(at, name) else before.version(gone, name)
-        } else {
-          before.version(at + Int(at >= gone), name)
-        }
-    }
-  }
+  require now.has_merged(gone, before)
 
   claim now.lacks_only(gone, before, live)
 
@@ -63,6 +48,27 @@ proof fn the_rest_show_the_same(
     if gone > 0 {
       alike_back_to(now, before, 0, gone - 1, 0, name, live.get(name), live.get(name))
     }
+  }
+}
+
+pub proof fn the_rest_are_found(
+  now: History,
+  before: History,
+  gone: Int,
+  live: SortedMap<Text, File>,
+  snapshot: Str,
+) {
+  require now.lacks_only(gone, before, live), 0 <= gone < before.snapshots.size
+  require before.snapshots[gone].name != snapshot
+
+  claim if now.place_of(snapshot) is some(at) {
+    before.place_of(snapshot) == some(at + Int(at >= gone))
+  } else {
+    before.place_of(snapshot) is none
+  }
+
+  if before.place_of(snapshot) is some(was) {
+    prove now.snapshots[was - Int(was > gone)].name == snapshot
   }
 }
 

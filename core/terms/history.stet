@@ -24,6 +24,13 @@ pub spec fn Versions.ends_with(self, rest: [sorted.Entry<Text, Version>]) -> Boo
   rest.size <= all.size and identical(rest, all[all.size - rest.size..])
 }
 
+// It has each of the first's versions, and the second's for the other names.
+pub spec fn Versions.is_union(self, first: Versions, second: Versions) -> Bool {
+  every name: Text {
+    @by_name.get(name) == (first.by_name.get(name) else second.by_name.get(name))
+  }
+}
+
 pub spec fn History.bytes_in(self, stripe: Pointer?) -> Int {
   claim result >= 0
 
@@ -69,6 +76,26 @@ pub spec fn History.has_same_names(self, before: History) -> Bool {
 // Each snapshot shows what it did under a name, though the live file may have changed.
 pub spec fn History.shows_as(self, live: File?, name: Text, before: History, was: File?) -> Bool {
   every at in 0..@snapshots.size { @shows(at, name, live) == before.shows(at, name, was) }
+}
+
+// A snapshot was removed, and the one before it took over the versions that it lacked.
+pub spec fn History.has_merged(self, gone: Int, before: History) -> Bool {
+  size = @snapshots.size
+  0 <= gone <= size
+    and size == before.snapshots.size - 1
+    and (every at in 0..size {
+      @snapshots[at].name == before.snapshots[at + Int(at >= gone)].name
+    })
+    and every name: Text {
+      every at in 0..size {
+        @version(at, name)
+          == if at == gone - 1 {
+            before.version(at, name) else before.version(gone, name)
+          } else {
+            before.version(at + Int(at >= gone), name)
+          }
+      }
+    }
 }
 
 // It has all the snapshots but one that `before` had, and they show the same.
