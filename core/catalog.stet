@@ -221,11 +221,14 @@ pub fn Catalog.names(self, prefix: Str) -> List<Text> {
 }
 
 pub fn Catalog.names_in(self, snapshot: Str, prefix: Str) -> List<Text> fails Error {
-  at = @history.position(snapshot)
-  var names = @names(prefix) + @history.changed_since(at, prefix)
+  holders = @history.changed_since(@history.position(snapshot), prefix)
+  var names = @names(prefix)
+  names.retain(name => not holders.has(name))
+  for name, at in holders {
+    if @history.file_at(at, name, none) is not none { names.push(name) }
+  }
+
   names.sort()
-  names.dedup()
-  names.retain(name => @history.file_at(at, name, @files.get(name)) is not none)
   names
 }
 
@@ -234,24 +237,28 @@ pub spec fn Catalog.would_have(self, versions: Versions, name: Text) -> File? {
   if versions.by_name.get(name) is some(version) { version.file } else { @files.get(name) }
 }
 
-// The change that makes the files of these names the same as a snapshot's. It leaves out those that
-// already are.
-fn Catalog.restoring(self, at: Size, names: [Text]) -> Change {
+// The change that makes the file of each of these names the same as in the snapshot at its
+// position. It leaves out those that already are.
+fn Catalog.restoring(self, positions: Map<Text, Size>) -> Change {
   claim result is :restore(made) and @can_supply(result) and every name: Text {
     @would_have(made, name)
-      == if names.has(name) { @history.shows(at, name, @files.get(name)) } else { @files.get(name) }
+      == if positions.get(name) is some(at) {
+        @history.shows(at, name, @files.get(name))
+      } else {
+        @files.get(name)
+      }
   }
 
   var versions = Versions.new()
-  for done, name in names {
+  for name, at in positions {
     invariant every stripe: Pointer {
       if versions.bytes_in(stripe) > 0 { @history.bytes_in(stripe) > 0 }
     }
 
     invariant every other: Text {
       @would_have(versions, other)
-        == if names[..done].has(other) {
-          @history.shows(at, other, @files.get(other))
+        == if positions.get(other) is some(from) and not _rest.has(other) {
+          @history.shows(from, other, @files.get(other))
         } else {
           @files.get(other)
         }
@@ -277,7 +284,7 @@ pub fn Catalog.restoring_file(self, snapshot: Str, name: Str) -> Change fails Er
   }
 
   _ = @find_in(snapshot, name)
-  @restoring(@history.position(snapshot), [name])
+  @restoring(Map.of_pairs([(name, @history.position(snapshot))]))
 }
 
 pub fn Catalog.restoring_prefix(self, snapshot: Str, prefix: Str) -> Change fails Error {
@@ -288,16 +295,7 @@ pub fn Catalog.restoring_prefix(self, snapshot: Str, prefix: Str) -> Change fail
     }
   }
 
-  at = @history.position(snapshot)
-  prove every name: Text {
-    if every later in at..@history.snapshots.size { @history.version(later, name) is none } {
-      @shown(snapshot, name) == @files.get(name)
-    }
-  } by {
-    history.unchanged_is_live(@history, at, name, @files.get(name))
-  }
-
-  @restoring(at, @history.changed_since(at, prefix))
+  @restoring(@history.changed_since(@history.position(snapshot), prefix))
 }
 
 // Fails if a change can't be applied.

@@ -352,31 +352,20 @@ pub fn History.shows_live(self, name: Str) -> Bool {
   @snapshots.last() is some(newest) and not newest.earlier.by_name.has(name)
 }
 
-// The names under a prefix that have changed since the snapshot at a position, in order. Some may
-// have changed back.
-pub fn History.changed_since(self, at: Size, prefix: Str) -> List<Text> {
-  claim every name in result { name.starts_with(prefix) }
-  claim every name: Text {
-    every later in at..@snapshots.size {
-      if name.starts_with(prefix) and @version(later, name) is not none { result.has(name) }
-    }
-  }
+// The names under a prefix that have changed since the snapshot at a position, though some may have
+// changed back. Each comes with the first snapshot from there on that has a version of it, so that
+// `file_at` needn't search for that.
+pub fn History.changed_since(self, at: Size, prefix: Str) -> Map<Text, Size> {
+  claim @leads_to(result, prefix, at, @snapshots.size)
 
-  var names = List<Text>()
+  var holders = Map<Text, Size>()
   for later in at..@snapshots.size {
-    invariant every name in names { name.starts_with(prefix) }
-    invariant every name: Text {
-      every done in at..later {
-        if name.starts_with(prefix) and @version(done, name) is not none { names.has(name) }
-      }
-    }
+    invariant @leads_to(holders, prefix, at, later)
 
-    names.append(@snapshots[later].earlier.names(prefix))
+    for name in @snapshots[later].earlier.names(prefix) { _ = holders.get_or_insert(name, later) }
   }
 
-  names.sort()
-  names.dedup()
-  names
+  holders
 }
 
 // Call this before a live file changes. It adds any pieces that it keeps to `kept`.

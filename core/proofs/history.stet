@@ -72,17 +72,6 @@ pub proof fn the_rest_are_found(
   }
 }
 
-// If no snapshot from this one on has a version of a name, it shows the live file.
-pub proof fn unchanged_is_live(history: History, from: Int, name: Text, live: File?) {
-  decreases history.snapshots.size - from
-
-  claim if every at in from..history.snapshots.size { history.version(at, name) is none } {
-    history.shows(from, name, live) == live
-  }
-
-  if from < history.snapshots.size { unchanged_is_live(history, from + 1, name, live) }
-}
-
 // A snapshot shows the live file, or one of the history's versions.
 pub proof fn what_is_shown_is_kept(history: History, from: Int, name: Text, live: File?) {
   spec shown = Version { file: history.shows(from, name, live) }

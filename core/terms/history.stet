@@ -64,6 +64,26 @@ pub spec fn History.shows(self, at: Int, name: Text, live: File?) -> File? {
   if @version(at, name) is some(version) { version.file } else { @shows(at + 1, name, live) }
 }
 
+// Under a prefix, the snapshot at `from` shows what the one that `holders` gives does, or else the
+// one at `to`. It has no other names.
+pub spec fn History.leads_to(
+  self,
+  holders: Map<Text, Size>,
+  prefix: Str,
+  from: Int,
+  to: Int,
+) -> Bool {
+  every name: Text {
+    every live: File? {
+      if name.starts_with(prefix) {
+        @shows(from, name, live) == @shows(holders.get(name) else to, name, live)
+      } else {
+        not holders.has(name)
+      }
+    }
+  }
+}
+
 pub spec fn History.place_of(self, snapshot: Str) -> Int? {
   @snapshots.find_where(each => each.name == snapshot)
 }
