@@ -92,6 +92,7 @@ fn Versions.add_all(
   }
 
   var in_both = Set<Text>()
+  in_both.reserve(min(@by_name.size, other.by_name.size))
   for entry in other.by_name.iter() {
     invariant other.ends_with(_rest.entries())
     invariant every name: Text {
@@ -310,17 +311,22 @@ pub fn History.merge(edit self, at: Size, edit released: List<Piece>) -> Set<Tex
 
 // Finishes any number of merges in one pass, given all the names that they returned.
 pub fn History.tidy(edit self, names: Set<Text>, live: SortedMap<Text, File>) {
-  // For each name, the last snapshot so far that had a version of it.
-  var holders = Map<Text, Size>(), released = List<Piece>()
-  for later in 0..@snapshots.size {
-    for name in @snapshots[later].earlier.names_among(names) {
-      at = holders.put(name, later) else continue
-      @forget_if_same(at, later, name, live.get(name), edit released)
-    }
-  }
+  if names.is_empty() { return }
 
-  for name, at in holders {
-    @forget_if_same(at, @snapshots.size, name, live.get(name), edit released)
+  // For each name, the first of the later snapshots that has a version of it.
+  var holders = List.filled(names.size, @snapshots.size)
+  for at in reverse 0..@snapshots.size {
+    var repeated = List<Text>()
+    for (name, version) in @snapshots[at].earlier.by_name.pairs() {
+      number = names.position(name) else continue
+      if version.file == @file_at(holders[number], name, live.get(name)) {
+        repeated.push(name)
+      } else {
+        holders[number] = at
+      }
+    }
+
+    for name in repeated { _ = @snapshots[at].earlier.remove(name) }
   }
 }
 
@@ -409,8 +415,8 @@ pub fn History.keep(edit self, name: Text, live: read File?, edit kept: List<Pie
 }
 
 // Forgets a snapshot's version of a file if the next has the same, and adds its pieces to
-// `released`. So a file that comes and goes between two snapshots leaves nothing behind. The caller
-// knows that no snapshot between `at` and `later` has a version of it.
+// `released`. So a file that comes and goes between two snapshots leaves nothing behind. The search
+// for the next one's file begins at `later`.
 pub fn History.forget_if_same(
   edit self,
   at: Size,
@@ -419,12 +425,12 @@ pub fn History.forget_if_same(
   live: read File?,
   edit released: List<Piece>,
 ) {
-  spec is_fair = (old self).shows(later, name, live) == (old self).shows(at + 1, name, live)
+  proved require @shows(later, name, live) == @shows(at + 1, name, live)
 
   claim @has_same_names(old self)
   claim every other: Text {
     every file: File? {
-      if other != name or (file == live and is_fair) { @shows_as(file, other, old self, file) }
+      if other != name or file == live { @shows_as(file, other, old self, file) }
     }
   } by {
     alike_back_to(self, old self, at + 1, @snapshots.size, 0, other, file, file)
