@@ -284,6 +284,8 @@ That each call then acts as it would with that disk missing is only tested.
 - A walk visits a shared stripe once, and names a lost file for every snapshot that has it.
 - A snapshot holds only the files that differ from the next. test/many_snapshots.stet keeps a hundred
   of 100,000 files.
+- Thousands of snapshots don't multiply the time of listing, restoring, deleting or opening, and a
+  snapshot doesn't slow a long file's updates. Scripts in test/ time them.
 - A rebuild visits every stripe that a stale disk needs, and a disk is stale when it should be.
 - After `open` and `rebuild`, a disk that missed the last change or walk has its part of it.
 - Replacing a working disk keeps every file that could be read just before, with wrong bytes or
@@ -318,11 +320,14 @@ touches in full, however little it asks for. `write_at` slows down as one file i
 pieces, so the total time grows with the square of their number: 50,000 scattered writes into one
 file took 0.7 s, and 200,000 took 10 s.
 
-Taking a snapshot doesn't depend on the number of files. Finding a file in one takes a lookup for each
-later snapshot, and restoring a prefix does that for each file under it that has changed since.
-Deleting one takes time for each file that differs in the next, and `open` repeats that until the
-journal is next compacted. With a million descriptions, all rewritten across a hundred snapshots, a
-read in the oldest took 7 µs, rolling back to it 7 s, and then deleting each from the newest 0.2 s.
+Taking a snapshot doesn't depend on the number of files. Finding one file in a snapshot takes a lookup
+for each later snapshot. Listing it, restoring a prefix or deleting it goes through the later ones
+once at most, for all the files. `open` repeats the deletions until the journal is next compacted,
+with one such pass for them all. With a million descriptions and 1,095 snapshots, listing the oldest
+took 0.3 s. Deleting one in which every file differs took 1.4 s, and opening 1.6 s, before or after.
+
+A change to a file that's the same as in the newest snapshot copies all of its pointers. Once it
+differs, updates take about as long as they do without the snapshot.
 
 Erasing a description took 2.7 µs, against 2.1 µs for removing it, and erasing a file of 2 GB took
 0.2 s. A refusal with `shared_with` looks through all the files, which took 23 ms for a million.

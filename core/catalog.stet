@@ -6,6 +6,7 @@
 import cursor { Cursor }
 import sorted { SortedMap }
 import ./array { Pointer }
+import ./differences { Differences }
 import ./errors { Error, Losses }
 import ./file { File, LiveStripe, Piece, bytes_in, end_of, fits, is_spliced, live_in, run_from }
 import ./history { History, Snapshot, Version, Versions }
@@ -48,6 +49,7 @@ pub type Catalog {
   pub readonly history: History = History.new(),
   // The bytes that the live files take in a checkpoint.
   files_size: Size = 0,
+  differences: Differences = Differences.new(),
 }
   claim @files.is_valid()
 
@@ -348,6 +350,7 @@ pub fn Catalog.apply(edit self, take change: Change) -> Turnover {
     result.kept.is_empty() and result.restored.is_empty()
   }
 
+  if change is :take_snapshot(_) | :delete_snapshot(_) { @differences = Differences.new() }
   if change is :take_snapshot(name) {
     @history.push(Snapshot { name, earlier: Versions.new() })
     return Turnover {}
@@ -430,7 +433,9 @@ fn Catalog.forget_unchanged(edit self, names: [Text]) -> List<Piece> {
   var released = List<Piece>()
   count = @history.snapshots.size
   for name in names {
-    @history.forget_if_same(count - 1, count, name, @files.get(name), edit released)
+    live = @files.get(name)
+    if @differences.find(name, live, @history) { continue }
+    @history.forget_if_same(count - 1, count, name, live, edit released)
   }
 
   released

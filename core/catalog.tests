@@ -140,6 +140,20 @@ test "so it is among many, and after replaying their deletions" (seed: Int) {
   }
 }
 
+test "a snapshot forgets a long file only while it's the same" (seed: Int) {
+  var rng = random.new(seed), catalog = Catalog.new()
+  _ = catalog.apply(catalog.change_for(:put(:a, List.filled(300, Length(2)))))
+  _ = catalog.apply(:take_snapshot("mon"))
+  copies: List<(Text, Files)> = [("mon", catalog.live_files())]
+  for _ in 0..40 {
+    // Half of these put back the piece that the snapshot has.
+    at = [0, 300, 598][rng.below(3)]
+    pointer = Pointer { start: 2 + 2 * rng.below(2), size: 2, checksum: 7 }
+    _ = catalog.apply(:patch("a", at, [Piece { offset: at, skip: 0, size: 2, pointer }]))
+    catalog.expect_like(copies)
+  }
+}
+
 test "a change needs its file, and can't leave a gap in it" {
   var catalog = Catalog.new()
   _ = catalog.apply(catalog.change_for(:put(:a, [5])))
