@@ -1,12 +1,7 @@
 # Notes
 
 ## Open questions
-- What should erasing do to a file that shares a stripe with a snapshot, or with another live file
-  that was restored from one? The ticket doesn't say. Wiping the stripe would break rules 1, 4 and 10,
-  and succeeding without wiping it would break rule 13. So for now it's refused with `shared_with`,
-  which names the other files, and nothing changes. To erase a passport scan that's in a snapshot,
-  you have to delete that whole snapshot first. Taking one file out of a snapshot would need an
-  exception to rule 10.
+None.
 
 ## Rules that must always hold
 1. Every file reads back as it was written, with any one disk missing or returning wrong bytes. With
@@ -32,9 +27,10 @@
 11. A full pool can always be emptied. Removing or erasing a file and deleting a snapshot are never
     refused as full, even if they free nothing.
 12. The room that a snapshot takes, on the disks and in memory, grows with the files changed since,
-    and not with the number of files. Taking, restoring and deleting copy no file's bytes.
+    and not with the number of files. It holds only the files that differ in the next snapshot, or in
+    the live files if it's the newest. Taking, restoring and deleting copy no file's bytes.
 13. When erasing succeeds, every stripe that the file was stored in is all zeros, on every disk.
-    Erasing reads no disk.
+    So it's refused if a snapshot or another live file shares one of them. Erasing reads no disk.
 14. If they're replaced before the pool is closed, disks that die during a change cost no more of the
     other files than if they had died earlier.
 15. A change that's refused as full leaves none of its contents on the disks, and no parity of them.
