@@ -114,14 +114,14 @@ To keep a pool, save every disk's `image()`, all or none. A mix of old and new i
 If just one is old, `open` mends it, or marks it as stale for `rebuild` to mend.
 
 ## When several disks fail
-If two or more disks go offline during a change, it fails with `interrupted`. Files can still be read,
-but changes, scrubs, rebuilds and replacing a working disk are refused.
+If disks fail during a change and leave two or more offline, it fails with `interrupted`. Files can
+still be read, but changes, scrubs, rebuilds and replacing a working disk are refused.
 
 **Replace any dead disks before you close the pool.** The only whole catalog may be the one in memory,
-so closing can cost every file. Replacing them keeps each file that can still be read, just as if
-they had died between calls. Each replacement but the last goes in, and fails with `offline` for a
-disk that's still away. Once one leaves every disk online, the pool takes changes again, even if that
-call names lost files. The interrupted change is then whole or absent, and stays that way.
+so closing can cost every file. Replacing them keeps the same files as if they had died between calls.
+Each replacement but the last goes in, and fails with `offline` for a disk that's still away. Once one
+leaves every disk online, the pool takes changes again, even if that call names lost files. The
+interrupted change is then whole or absent, and stays that way.
 
 If no disk is dead, as after a power failure, plug them back in, and close and open the pool.
 

@@ -1170,8 +1170,8 @@ fn first_offline(members: [Member]) -> Size? {
 }
 
 // Writes bytes to fresh stripes, and returns them as the pieces of a file from `offset` on. `draft`
-// is their change, without them. Nothing is written until the stripes and that change are sure to
-// fit.
+// is the change that will have those pieces. Nothing is written until there's sure to be room for
+// both the stripes and that change.
 fn Pool.store(edit self, draft: Change, offset: Size, bytes: [u8]) -> List<Piece> fails Error {
   claim identical(@catalog, old @catalog) and @spares(old self)
   claim @keeps_files(old self, []) by {
