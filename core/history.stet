@@ -113,7 +113,6 @@ fn Versions.add_all(
         == (old self).bytes_in(stripe) + bytes_in(old released, stripe) + other.bytes_in(stripe)
     }
 
-    proof a_version_is_found(other, entry)
     if @by_name.get(entry.key) is some(own) {
       in_both.add(entry.key)
       released.extend(if is_preferred { own.pieces() } else { entry.value.pieces() })
@@ -140,7 +139,6 @@ fn Versions.names_among(self, names: Set<Text>) -> List<Text> {
   } else {
     for entry in @by_name.iter() {
       invariant @ends_with(_rest.entries())
-      invariant every name in found { names.has(name) and @by_name.has(name) }
       invariant every done in all[..all.size - _rest.entries().size] {
         if names.has(done.key) { found.has(done.key) }
       }
@@ -366,6 +364,7 @@ pub fn History.changed_since(self, at: Size, prefix: Str) -> Map<Text, Size> {
 
   var holders = Map<Text, Size>()
   for later in at..@snapshots.size {
+    // A name that hasn't turned up yet is the same in `later` as in the first.
     invariant @leads_to(holders, prefix, at, later)
 
     for name in @snapshots[later].earlier.names(prefix) { _ = holders.get_or_insert(name, later) }

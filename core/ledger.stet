@@ -150,6 +150,8 @@ pub fn Ledger.allocate_all(edit self, size: Size, record_size: RecordSize) -> Li
     decreases left
     invariant @has_same_files(old self) and @is_short_by(slots, old self)
     invariant slots.sum(slot => slot.size) == size - left
+
+    // Nothing is freed meanwhile, so each slot was free from the start.
     invariant every slot in slots { (old self).is_clear(slot.start, slot.size) }
     invariant every address: Int {
       if @is_free(address) { (old self).is_free(address) }
