@@ -433,7 +433,7 @@ fn Catalog.forget_unchanged(edit self, names: [Text]) -> List<Piece> {
   var released = List<Piece>()
   count = @history.snapshots.size
   for name in names {
-    live = @files.get(name)
+    live: read File? = @files.get(name)
     if @differences.find(name, live, @history) { continue }
     @history.forget_if_same(count - 1, count, name, live, edit released)
   }
