@@ -285,7 +285,7 @@ That each call then acts as it would with that disk missing is only tested.
 - A snapshot holds only the files that differ from the next. test/many_snapshots.stet keeps a hundred
   of 100,000 files.
 - Thousands of snapshots don't multiply the time of listing, restoring, deleting or opening, and a
-  snapshot doesn't slow a long file's updates. Scripts in test/ time them.
+  snapshot doesn't slow a long file's updates. test/timing.sh times them.
 - A rebuild visits every stripe that a stale disk needs, and a disk is stale when it should be.
 - After `open` and `rebuild`, a disk that missed the last change or walk has its part of it.
 - Replacing a working disk keeps every file that could be read just before, with wrong bytes or
@@ -324,7 +324,7 @@ Taking a snapshot doesn't depend on the number of files. Finding one file in a s
 for each later snapshot. Listing it, restoring a prefix or deleting it goes through the later ones
 once at most, for all the files. `open` repeats the deletions until the journal is next compacted,
 with one such pass for them all. With a million descriptions and 1,095 snapshots, listing the oldest
-took 0.3 s. Deleting one in which every file differs took 1.4 s, and opening 1.6 s, before or after.
+took 0.3 s. Deleting one in which every file differs took 1.4 s, and opening then 1.8 s, against 1.5 s.
 
 A change to a file that's the same as in the newest snapshot copies all of its pointers. Once it
 differs, updates take about as long as they do without the snapshot.

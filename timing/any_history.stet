@@ -3,7 +3,7 @@
 // deletions does just that, so it sets the limit on any machine.
 import random
 import stripefs { Pool }
-import ./timing { check, new_pool, reopen, time, within, write_texts }
+import ./helpers { check, new_pool, reopen, time, within, write_texts }
 
 const count = 40_000
 const snapshots = 3000
@@ -78,7 +78,7 @@ fn try_habit(edit rng: random.Rng, habit: Habit) {
   within(limit, "{habit}: opening after that", () => reopen(edit pool))
 }
 
-fn main() {
+pub fn run() {
   var rng = random.new(1)
   for habit in Habit.all { try_habit(edit rng, habit) }
 }

@@ -2,7 +2,7 @@
 // it does without the snapshot, wherever they differ. Nor may opening the pool, which repeats it.
 import random
 import stripefs { Pool }
-import ./timing { check, new_pool, reopen, text, time, within }
+import ./helpers { check, new_pool, reopen, text, time, within }
 
 const entries = 100_000
 const rounds = 10_000
@@ -32,7 +32,7 @@ fn update_all(edit pool: Pool, how: Update, first: Int) {
   }
 }
 
-fn main() {
+pub fn run() {
   var plain = new_pool(150_000)
   for name in files {
     plain.write(name, "")

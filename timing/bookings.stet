@@ -1,9 +1,9 @@
 // Updates the last entries of a long file after a snapshot.
-import ./timing { check, new_pool, text, within }
+import ./helpers { check, new_pool, text, within }
 
 const count = 100_000
 
-fn main() {
+pub fn run() {
   var pool = new_pool(220_000), appended = List<u8>()
   pool.write("bookings", "")
   for number in 0..count {

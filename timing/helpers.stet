@@ -1,4 +1,4 @@
-// Helpers for the scripts that time a pool of texts.
+// Helpers for timing a pool of texts.
 import random
 import stripefs { Disk, Error, Pool }
 

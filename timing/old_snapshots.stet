@@ -1,6 +1,6 @@
 // Deletes and lists old snapshots of 100,000 texts, with thousands of later ones.
 import stripefs { Pool }
-import ./timing { check, new_pool, reopen, text, within, write_texts }
+import ./helpers { check, new_pool, reopen, text, within, write_texts }
 
 const count = 100_000
 
@@ -68,7 +68,7 @@ fn list_the_first() {
   )
 }
 
-fn main() {
+pub fn run() {
   delete_an_old_one()
   delete_newest_first()
   list_the_first()
