@@ -1,9 +1,10 @@
 // A disk's image can come from anywhere, and a checksum doesn't stop someone who means to forge it.
 import random
 import ./core/parity { checksum }
-import ./tests/helpers { formatted, noise, opened }
-import ./tests/outage { Files, cuts, expect_recovers, files_of, make, returns, stale_disks }
-import ./tests/outage { stocked_pool, with_disks }
+import ./tests/helpers/calls { Change, make }
+import ./tests/helpers/checks { Files, files_of }
+import ./tests/helpers/outages { cuts, expect_recovers, offline, returns, stale_disks, with_disks }
+import ./tests/helpers/pools { formatted, noise, opened, tiny_pool }
 
 fn pool_with_a_file() -> Pool {
   var pool = formatted(List.filled(3, Disk.new(16)))
@@ -85,7 +86,7 @@ fn disks_after_open(take disks: List<Disk>) -> List<Disk> {
 }
 
 // The disks after each power failure in a change, and the files that they may hold.
-fn cut_changes(pool: Pool, change: outage.Change) -> List<(List<Disk>, List<Files>)> {
+fn cut_changes(pool: Pool, change: calls.Change) -> List<(List<Disk>, List<Files>)> {
   var done = copy pool
   make(edit done, change)
   cuts(pool.close(), done.close()).map(disks => {
@@ -95,13 +96,9 @@ fn cut_changes(pool: Pool, change: outage.Change) -> List<(List<Disk>, List<File
   })
 }
 
-fn offline(disks: [Disk]) -> List<Int> {
-  List.filled_by(disks.size, at => Int(at)).filter(at => not disks[at].is_online)
-}
-
 test "the power can fail in a change, and again as the pool is opened" {
   set_time_limit(120s)
-  for (first, allowed) in cut_changes(stocked_pool(3), each(:write, :remove)) {
+  for (first, allowed) in cut_changes(tiny_pool(3), each(:write, :remove)) {
     for back in returns(first) {
       for disks in cuts(back, disks_after_open(back)) {
         expect_recovers(disks_after_open(disks), allowed, suspect: offline(first))
@@ -112,7 +109,7 @@ test "the power can fail in a change, and again as the pool is opened" {
 
 test "it can fail in a change, and again in the next" {
   set_time_limit(120s)
-  for (first, _) in cut_changes(stocked_pool(3), each(:write, :remove)) {
+  for (first, _) in cut_changes(tiny_pool(3), each(:write, :remove)) {
     for back in returns(first) {
       for (second, allowed) in cut_changes(opened(back), :create) {
         expect_recovers(second, allowed, suspect: offline(first))
@@ -122,8 +119,8 @@ test "it can fail in a change, and again in the next" {
 }
 
 // The proofs would also hold if their conditions were never met.
-expect reads_back_without(stocked_pool(4), "photo", "Sea view".repeat(700), each(0..4)) == true
-expect outlasts_an_update(stocked_pool(4), "photo", "Sea view".repeat(700), "", each(0..4)) == true
+expect reads_back_without(tiny_pool(4), "photo", "Sea view".repeat(700), each(0..4)) == true
+expect outlasts_an_update(tiny_pool(4), "photo", "Sea view".repeat(700), "", each(0..4)) == true
 
 type Disks = Int where 3 <= it <= 5
 
@@ -135,7 +132,7 @@ fn stop_some(edit rng: random.Rng, edit disks: [Disk]) {
 }
 
 fn fail_repeatedly(count: Disks, seed: Int) {
-  var rng = random.new(seed), pool = stocked_pool(count)
+  var rng = random.new(seed), pool = tiny_pool(count)
   var disks = pool.close(), allowed: List<Files> = [files_of(pool)]
   for _ in 0..30 {
     var back = rng.choice(returns(disks)) else panic("all the disks may come back")
@@ -169,7 +166,7 @@ fn fail_repeatedly(count: Disks, seed: Int) {
       if (pool.size_of(name) else 0) < 300 { pool.write(name, noise(400)) }
     }
 
-    change = outage.Change.all[rng.below(outage.Change.all.size)]
+    change = calls.Change.all[rng.below(calls.Change.all.size)]
     var done = copy pool, stopping = pool.close()
     make(edit done, change)
     allowed = [files_of(done)]

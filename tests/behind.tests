@@ -1,10 +1,10 @@
 // A disk whose label is one behind may have lost its power among the labels, and have every stripe.
 // Or it may be an image that was saved before the last change.
 import stripefs { Disk, Pool }
-import ./checksum { page }
-import ./helpers { expect_survives_any_loss, new_pool, noise, opened, photo, pool_with_photo }
-import ./helpers { sectors_read }
-import ./outage { Change, files_of, make, powered, stocked_pool }
+import ./helpers/calls { Change, make }
+import ./helpers/checks { expect_survives_any_loss, files_of, sectors_read }
+import ./helpers/outages { powered }
+import ./helpers/pools { new_pool, noise, opened, page, photo, pool_with_photo, tiny_pool }
 
 fn saved(disk: Disk) -> Disk {
   Disk.from_image(copy disk.image()) else panic("an image is whole sectors")
@@ -38,7 +38,7 @@ test "so has one that missed any call, even if another is away as the pool opens
   history: History,
 ) {
   set_time_limit(120s)
-  var pool = stocked_pool(history.disks)
+  var pool = tiny_pool(history.disks)
   at = history.at % history.disks
   for number in 0..history.earlier % 7 { pool.write("text", noise(200, number)) }
   if history.last is :scrub | :replace {

@@ -1,7 +1,7 @@
 // A CRC-64 can't notice every wrong byte. These tests mark the limit that README.md gives.
-import crc
 import stripefs { Disk, Pool }
-import ./helpers { contents_of, expect_survives_any_loss, new_pool, noise, opened }
+import ./helpers/checks { contents_of, expect_survives_any_loss }
+import ./helpers/pools { new_pool, noise, opened, page }
 
 // The checksum's polynomial, which is one bit longer than the checksum.
 const polynomial: [u8; 9] = [0x85, 0x1e, 0x0e, 0xaf, 0x2b, 0xaf, 0xd8, 0x92, 0x01]
@@ -36,13 +36,6 @@ test "eight bytes that are chosen to fool the guess are noticed, and mended wron
   var pool = pool_with_flipped(4, 600, [0x81, 0xac, 0xfc, 0xdc, 0x08, 0x23, 0x38, 0x7a])
   expect pool.read("photo") != noise(100_000)
   expect blame(pool) == [0, 1, 0, 0, 0]
-}
-
-// A sector that ends in its own CRC-64, as a database's page might. All of these have the same CRC.
-pub fn page(seed: Int) -> List<u8> {
-  var bytes = noise(504, seed)
-  bytes.put_le64(crc.crc64(0, bytes))
-  bytes
 }
 
 test "a disk that was away doesn't bring back an old page that has the same checksum" {

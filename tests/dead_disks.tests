@@ -1,10 +1,11 @@
 // Disks die during any call, at any sector. Once they're replaced, the pool has to be like one
 // whose disks died between calls.
 import random
-import stripefs { Disk, Error, Pool }
-import ./helpers { accounts_for_every_byte, new_pool, noise, opened }
-import ./interrupted { readable }
-import ./outage { Files, powered }
+import stripefs { Disk, Pool }
+import ./helpers/calls { failure_of_replacing }
+import ./helpers/checks { Files, accounts_for_every_byte, readable }
+import ./helpers/outages { offline, powered }
+import ./helpers/pools { new_pool, noise, opened }
 
 const sectors = 80
 
@@ -64,10 +65,6 @@ fn views_of(pool: Pool) -> Views {
   views
 }
 
-fn offline(pool: Pool) -> List<Int> {
-  List.filled_by(pool.disk_count(), at => Int(at)).filter(at => not pool.disk(at).is_online)
-}
-
 // Has some of the disks stop within the sectors that they had written by `done`.
 fn stop_some(edit rng: random.Rng, edit pool: Pool, done: Pool) {
   for at in 0..pool.disk_count() {
@@ -91,15 +88,10 @@ fn any_attempt(edit rng: random.Rng, disks: Disks, call: Call) -> Attempt {
   }
 }
 
-fn failure_of_replacing(edit pool: Pool, at: Size, take disk: Disk = Disk.new(sectors)) -> Error? {
-  _ = pool.replace_disk(at, disk) catch e { return e }
-  none
-}
-
 fn expect_as_if_they_died_earlier(edit rng: random.Rng, take attempt: Attempt) {
   Attempt { before, done, cut } = take attempt
   var pool = cut, twin = if pool.names() == before.names() { before } else { done }
-  var dead = offline(pool)
+  var dead = offline(pool.close())
   rng.shuffle(edit dead)
 
   // Some disks were only unplugged, and the others were never going to fail.
@@ -110,7 +102,8 @@ fn expect_as_if_they_died_earlier(edit rng: random.Rng, take attempt: Attempt) {
 
   for at in dead {
     expect pool.write("text/0", "refused") fails :interrupted
-    expect failure_of_replacing(edit pool, at) == failure_of_replacing(edit twin, at)
+    blank = Disk.new(sectors)
+    expect failure_of_replacing(edit pool, at, blank) == failure_of_replacing(edit twin, at, blank)
     expect views_of(pool) == views_of(twin) and accounts_for_every_byte(pool)
   }
 
@@ -153,7 +146,7 @@ test "the power can fail during the replacement, if it could have just before" (
     attempt = any_attempt(edit rng, disks, call)
     allowed = [some(views_of(attempt.before)), views_of(attempt.done)]
     var pool = copy attempt.cut, reopened = powered(attempt.cut.close())
-    dead = rng.choice(offline(pool)) else panic("disks failed")
+    dead = rng.choice(offline(pool.close())) else panic("disks failed")
     reopened[dead] = Disk.new(sectors)
 
     // A disk that stopped before the others may lack the change, and the dead one be a second loss.

@@ -1,9 +1,8 @@
 // Erasing a file, on five disks of 400 sectors.
 import stripefs { Disk, Error, Losses, Pool, SnapshotFile, Usage }
-import ./helpers { contents_of, expect_snapshot_survives_any_loss, expect_survives_any_loss }
-import ./helpers { formatted, images, noise, opened, sectors_read, sectors_written }
-
-fn empty_pool() -> Pool { formatted(List.filled(5, Disk.new(400))) }
+import ./helpers/checks { contents_of, expect_snapshot_survives_any_loss, expect_survives_any_loss }
+import ./helpers/checks { images, sectors_read, sectors_written }
+import ./helpers/pools { empty_pool, noise, opened }
 
 fn letters(letter: u8) -> List<u8> { List.filled(300, letter) }
 

@@ -1,15 +1,17 @@
 // Stops the disks after every number of sectors while a file is erased, as outage.tests does for
 // the other changes.
 import stripefs { Error, Pool }
-import ./helpers { accounts_for_every_byte, sectors_read }
-import ./outage { Files, cuts, expect_recovers, files_of, stocked_pool, with_disks }
+import ./helpers/checks { Files, accounts_for_every_byte, files_of, sectors_read }
+import ./helpers/outages { cuts, expect_recovers, offline, with_disks }
+import ./helpers/pools { tiny_pool }
 
 fn failure_of_erasing(edit pool: Pool, name: Str) -> Error? {
   pool.erase(name) catch e { return e }
   none
 }
 
-// Expects what the ticket promises if just one disk fails. Only the labels may show that it did.
+// If just one disk fails, the file is removed and the others are wiped, so that only their labels
+// show the failure. The call names that disk if it had a part of the file.
 fn expect_others_wiped(before: Pool, name: Str, cut: Pool, failed: Size, failure: Error?) {
   var erased = copy before, removed = copy before
   erased.erase(name)
@@ -29,7 +31,7 @@ fn expect_kept_or_removed(pool: Pool, name: Str) {
     var cut = with_disks(pool, disks), allowed: List<Files> = [files_of(done)]
     failure = failure_of_erasing(edit cut, name)
     expect sectors_read(cut) == 0 and accounts_for_every_byte(cut)
-    match List.filled_by(disks.size, at => at).filter(at => not cut.disk(at).is_online) {
+    match offline(cut.close()) {
       [] => expect failure is none
       [failed] => expect_others_wiped(pool, name, cut, failed, failure)
       else => {
@@ -44,12 +46,12 @@ fn expect_kept_or_removed(pool: Pool, name: Str) {
 
 test "wherever the disks stop, the file is as it was or removed" {
   set_time_limit(120s)
-  expect_kept_or_removed(stocked_pool(each(3, 4, 5)), each("photo", "text"))
+  expect_kept_or_removed(tiny_pool(each(3, 4, 5)), each("photo", "text"))
 }
 
 test "so it is if erasing begins by compacting the journal" {
   set_time_limit(120s)
-  var pool = stocked_pool(3)
+  var pool = tiny_pool(3)
   pool.append("photo", "!")
   var done = copy pool
   done.erase("photo")
@@ -58,7 +60,7 @@ test "so it is if erasing begins by compacting the journal" {
 }
 
 test "a stale disk is wiped even if another fails meanwhile" {
-  var pool = stocked_pool(4)
+  var pool = tiny_pool(4)
   stale = each(0..4)
   pool.disk(stale).unplug()
   for _ in 0..each(1..4) { pool.rename("text", "text") }

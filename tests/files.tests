@@ -1,6 +1,6 @@
-import stripefs { Disk, Pool }
-import ./helpers { contents_of, expect_survives_any_loss, formatted, new_pool, noise, opened }
-import ./helpers { sectors_read }
+import stripefs { Disk }
+import ./helpers/checks { contents_of, expect_survives_any_loss, sectors_read }
+import ./helpers/pools { formatted, new_pool, noise, opened }
 
 test "files of every width read back with any one disk missing" {
   var pool = new_pool(disks: each(3, 4, 5, 9), sectors: 100), files = Map<Text, List<u8>>()

@@ -1,17 +1,8 @@
 // A removal frees nothing if a snapshot has the file, and still has to work on a full pool.
 import stripefs { Disk, Pool, Usage }
-import ./helpers { accounts_for_every_byte, contents_in, contents_of, formatted, new_pool, noise }
-import ./helpers { expect_snapshot_survives_any_loss, opened }
-
-// Adds files until one is refused, and returns their names.
-fn fill(edit pool: Pool, prefix: Str, size: Size, name_size: Size = 0) -> List<Text> {
-  var names = List<Text>()
-  loop {
-    name = "{prefix}{names.size}".pad_end(name_size, '.')
-    pool.write(name, noise(size, names.size)) catch :full { return names }
-    names.push(name)
-  }
-}
+import ./helpers/checks { accounts_for_every_byte, contents_in, contents_of }
+import ./helpers/checks { expect_snapshot_survives_any_loss }
+import ./helpers/pools { empty_pool, fill, new_pool, opened }
 
 // Removes the newest files until the snapshot can be taken.
 fn make_room_and_take(edit pool: Pool, take names: List<Text>, snapshot: Str) {
@@ -28,7 +19,7 @@ fn make_room_and_take(edit pool: Pool, take names: List<Text>, snapshot: Str) {
 }
 
 test "a full pool with a snapshot can be emptied" {
-  var pool = formatted(List.filled(5, Disk.new(400)))
+  var pool = empty_pool()
   make_room_and_take(edit pool, fill(edit pool, "old/", 300), "mon")
   files = contents_of(edit pool)
   _ = fill(edit pool, "new/", 300)

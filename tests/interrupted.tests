@@ -1,7 +1,7 @@
 // Replacing disks that died during a call, without closing the pool.
 import stripefs { Disk, Error, Losses, Pool, SnapshotFile }
-import ./helpers { contents_of, expect_survives_any_loss, formatted, new_pool, noise, opened }
-import ./outage { Files }
+import ./helpers/checks { Files, contents_of, expect_survives_any_loss, readable }
+import ./helpers/pools { formatted, new_pool, noise, opened }
 
 const sectors = 2000
 
@@ -9,22 +9,6 @@ fn pool_with_texts() -> Pool {
   var pool = formatted(List.filled(5, Disk.new(sectors)))
   for number in 0..1000 { pool.write("text/{number}", noise(300, number)) }
   pool
-}
-
-// The files that can be read, live or in a snapshot.
-pub fn readable(pool: Pool, snapshot: Str? = none) -> Files {
-  var reader = copy pool, files: Files = Map()
-  for name in if snapshot is some(own) { pool.names_in(own) } else { pool.names() } {
-    bytes = if snapshot is some(own) {
-      reader.read_in(own, name) catch _ { continue }
-    } else {
-      reader.read(name) catch _ { continue }
-    }
-
-    files[name] = bytes
-  }
-
-  files
 }
 
 test "replacing two disks that died during a write keeps every text" {

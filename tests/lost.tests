@@ -1,8 +1,9 @@
 // Whoever is told that data is lost may remove it or format the disks, so it has to be true.
 import random
 import stripefs { Disk, Pool }
-import ./helpers { expect_survives_any_loss, new_pool, noise, opened, photo, pool_with_photo }
-import ./outage { Files, files_of, powered }
+import ./helpers/checks { Files, expect_survives_any_loss, files_of }
+import ./helpers/outages { powered }
+import ./helpers/pools { new_pool, noise, opened, photo, pool_with_photo }
 
 // Disk 1 is stale, and lacks its part of "second" and of the catalog.
 fn pool_with_a_stale_disk() -> Pool {

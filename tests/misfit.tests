@@ -1,7 +1,8 @@
 // `disk(at)` lets a caller assign any disk at all.
 import stripefs { Disk, Pool }
-import ./helpers { expect_survives_any_loss, noise, photo, pool_with_photo }
-import ./outage { Change, make, stocked_pool }
+import ./helpers/calls { Change, make }
+import ./helpers/checks { expect_survives_any_loss }
+import ./helpers/pools { noise, photo, pool_with_photo, tiny_pool }
 
 test "a disk with larger sectors counts as offline, whichever call comes first" {
   var pool = pool_with_photo()
@@ -58,7 +59,7 @@ test "every call treats a disk that doesn't fit just as it does one that's unplu
   calls: Calls,
 ) {
   at = pick % count
-  var pool = stocked_pool(count), twin = copy pool
+  var pool = tiny_pool(count), twin = copy pool
   twin.disk(at).unplug()
   for call in calls {
     // It's put in afresh each time, so that each call is the first to meet it.

@@ -1,8 +1,10 @@
 // Runs a pool beside a plain model, while one disk at a time goes wrong.
 import random
 import stripefs { Disk, Losses, Pool, SnapshotFile, Usage }
-import ./helpers { accounts_for_every_byte, contents_of, expect_survives_any_loss, new_pool, noise }
-import ./helpers { contents_in, expect_snapshot_survives_any_loss, opened, sectors_read }
+import ./helpers/checks { accounts_for_every_byte, contents_in, contents_of }
+import ./helpers/checks { expect_snapshot_survives_any_loss, expect_survives_any_loss }
+import ./helpers/checks { sectors_read }
+import ./helpers/pools { new_pool, noise, opened }
 
 const record_size = 2048
 

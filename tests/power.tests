@@ -1,13 +1,9 @@
 // A power failure is every disk stopping after some number of sectors. Trying each combination
 // covers every order in which the disks could have done their work.
-import stripefs { Disk, Pool }
-import ./helpers { accounts_for_every_byte, expect_survives_any_loss, new_pool, noise, opened }
-
-fn powered(pool: Pool) -> List<Disk> {
-  var disks = pool.close()
-  for edit disk in disks { disk.plug_in() }
-  disks
-}
+import stripefs { Disk }
+import ./helpers/checks { accounts_for_every_byte, expect_survives_any_loss }
+import ./helpers/outages { powered }
+import ./helpers/pools { new_pool, noise, opened }
 
 test "a write that the power cuts short happens entirely or not at all" {
   set_time_limit(120s)
@@ -21,12 +17,12 @@ test "a write that the power cuts short happens entirely or not at all" {
   expect accounts_for_every_byte(pool)
 
   // If one disk stopped early and the others went on to their labels, that one is stale.
-  var recovered = opened(powered(pool))
+  var recovered = opened(powered(pool.close()))
   stale = [0, 1, 2].filter(at => recovered.health(at).is_stale)
   expect stale.size <= 1 and stale.all(at => not pool.disk(at).is_online)
 
   for away in if stale.is_empty() { [0, 1, 2].list() } else { stale } {
-    var disks = powered(pool)
+    var disks = powered(pool.close())
     disks[away].unplug()
     var degraded = opened(disks)
     found = degraded.read("photo")
@@ -45,7 +41,7 @@ test "a rebuild that the power cuts short can be run again" {
   spare.unplug_after(each(0..=7))
   for at in [1, 2] { pool.disk(at).unplug_after(each(0, 1)) }
   _ = pool.replace_disk(0, spare) catch :offline(_) | :interrupted {}
-  pool = opened(powered(pool))
+  pool = opened(powered(pool.close()))
   pool.rebuild()
   expect_survives_any_loss(pool, Map.of_pairs([("photo", noise(3000))]))
 }
@@ -74,7 +70,7 @@ test "an unfinished change on a disk that was away never comes back" {
   }
 
   expect pool.write("text", "unfinished") fails :interrupted
-  var disks = powered(pool), witness = opened(powered(pool))
+  var disks = powered(pool.close()), witness = opened(powered(pool.close()))
   expect witness.read("text") == "unfinished".bytes
 
   disks[0].unplug()
@@ -82,6 +78,6 @@ test "an unfinished change on a disk that was away never comes back" {
   expect pool.read("text") == "old".bytes
   last = each("old", "newer")
   if last != "old" { pool.write("text", last) }
-  pool = opened(powered(pool))
+  pool = opened(powered(pool.close()))
   expect pool.read("text") == last.bytes and pool.health(0).is_stale
 }

@@ -1,21 +1,10 @@
 // What a change that's refused as full leaves on the disks.
 import codec
 import random
-import stripefs { Disk, Pool }
-import ./helpers { accounts_for_every_byte, expect_survives_any_loss, formatted, images }
-import ./helpers { new_pool, noise }
-import ./outage { Files }
-
-fn empty_pool() -> Pool { formatted(List.filled(5, Disk.new(400))) }
-
-// Whether any image has 16 of these bytes in a row.
-fn has_any_of(pool: Pool, bytes: [u8]) -> Bool {
-  var runs = Set<(u64, u64)>()
-  for at in 0..=bytes.size - 16 { runs.add((bytes.load_le64(at), bytes.load_le64(at + 8))) }
-  images(pool).any(image => any at in 0..=image.size - 16 {
-    runs.has((image.load_le64(at), image.load_le64(at + 8)))
-  })
-}
+import stripefs { Pool }
+import ./helpers/checks { Files, accounts_for_every_byte, expect_survives_any_loss, has_any_of }
+import ./helpers/checks { images }
+import ./helpers/pools { empty_pool, new_pool, noise }
 
 test "a scan that was refused, stored and erased is on no disk" {
   set_time_limit(120s)

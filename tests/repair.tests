@@ -1,12 +1,12 @@
-import stripefs { Disk, Health, Pool, Walk }
-import ./helpers { contents_of, expect_survives_any_loss, new_pool, noise, opened, sectors_read }
-import ./helpers { sectors_written }
+import stripefs { Disk, Pool, Walk }
+import ./helpers/checks { contents_of, expect_survives_any_loss, sectors_read, sectors_written }
+import ./helpers/pools { new_pool, noise, opened }
 
 fn site() -> Map<Text, List<u8>> {
   Map.of([1, 300, 700, 2500, 9000, 20_000], size => ("file {size}", noise(size)))
 }
 
-fn stocked_pool(disks: Size = 5, sectors: Size = 64) -> Pool {
+fn pool_with_site(disks: Size = 5, sectors: Size = 64) -> Pool {
   var pool = new_pool(disks, sectors)
   for name, contents in site() { pool.write(name, contents) }
   pool
@@ -17,7 +17,7 @@ fn garble(edit disk: Disk) {
 }
 
 test "each disk in turn can be lost and rebuilt" {
-  var pool = stocked_pool(disks: each(3, 5))
+  var pool = pool_with_site(disks: each(3, 5))
   for at in 0..pool.disk_count() {
     pool.disk(at).unplug()
     pool.replace_disk(at, Disk.new(64))
@@ -54,7 +54,7 @@ test "a rebuild visits only the stripes that are in use on the lost disk" {
 }
 
 test "a disk that lies is named, and a scrub mends all of it" {
-  var pool = stocked_pool()
+  var pool = pool_with_site()
   liar = each(0..5)
   garble(edit pool.disk(liar))
   expect contents_of(edit pool) == site()
@@ -65,7 +65,7 @@ test "a disk that lies is named, and a scrub mends all of it" {
 }
 
 test "a pool opens with a disk that lies, or that's blank" {
-  var disks = stocked_pool().close()
+  var disks = pool_with_site().close()
   at = each(0..5)
   if each(true, false) { garble(edit disks[at]) } else { disks[at] = Disk.new(64) }
   var pool = opened(disks)
@@ -75,7 +75,7 @@ test "a pool opens with a disk that lies, or that's blank" {
 }
 
 test "a disk that was away is stale until it's rebuilt, even after opening the pool again" {
-  var pool = stocked_pool(), files = site()
+  var pool = pool_with_site(), files = site()
   pool.disk(2).unplug()
   files["late"] = noise(5000)
   pool.write("late", noise(5000))
@@ -120,7 +120,7 @@ test "after two disks are lost, the files that they didn't share are kept" {
 }
 
 test "a replacement that's too small, or that fails, isn't trusted" {
-  var pool = stocked_pool(), spare = Disk.new(64)
+  var pool = pool_with_site(), spare = Disk.new(64)
   expect pool.replace_disk(3, Disk.new(63)) fails :unsuitable_disk(3)
   pool.disk(3).unplug()
   spare.unplug_after(5)
@@ -132,7 +132,7 @@ test "a replacement that's too small, or that fails, isn't trusted" {
 }
 
 test "a stale disk that was replaced is still stale if it's put back" {
-  var pool = stocked_pool(), files = site()
+  var pool = pool_with_site(), files = site()
   pool.disk(2).unplug()
   files["late"] = noise(5000)
   pool.write("late", noise(5000))

@@ -1,7 +1,7 @@
 // Replacing a disk that still works, while there's damage that nobody has noticed.
 import stripefs { Disk, Pool }
-import ./helpers { expect_survives_any_loss, expect_whole, photo, pool_with_photo }
-import ./helpers { opened, sectors_read, sectors_written }
+import ./helpers/checks { expect_survives_any_loss, expect_whole, sectors_read, sectors_written }
+import ./helpers/pools { opened, photo, pool_with_photo }
 
 // Each disk's read errors and checksum errors.
 fn blame(pool: Pool) -> List<(Int, Int)> {

@@ -1,8 +1,8 @@
 // An `open` or a `format` that fails leaves the caller with the disks, to try again.
 import stripefs { Disk, Health, Pool }
-import ./helpers { contents_of, expect_survives_any_loss, expect_whole, formatted, new_pool, noise }
-import ./helpers { opened, pool_with_photo }
-import ./outage { powered }
+import ./helpers/checks { contents_of, expect_survives_any_loss, expect_whole }
+import ./helpers/outages { powered }
+import ./helpers/pools { formatted, new_pool, noise, opened, pool_with_photo }
 
 test "disks that were mixed up can be put in order" {
   var disks = pool_with_photo().close()

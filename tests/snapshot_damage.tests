@@ -1,8 +1,7 @@
 // A snapshot's files are as safe as live ones.
 import stripefs { Disk, Losses, Pool, SnapshotFile }
-import ./helpers { contents_in, expect_snapshot_survives_any_loss, noise, opened, photo }
-import ./helpers { sectors_read }
-import ./snapshots { inn, inn_files }
+import ./helpers/checks { contents_in, expect_snapshot_survives_any_loss, sectors_read }
+import ./helpers/pools { inn, inn_files, noise, opened, photo }
 
 fn photo_in(snapshot: Str) -> SnapshotFile { SnapshotFile { snapshot, name: "inn/photo" } }
 

@@ -1,7 +1,8 @@
 // Cuts the power during each change that involves a snapshot, as outage.tests does for the others.
 import stripefs { Pool }
-import ./helpers { accounts_for_every_byte, contents_in, contents_of, noise, opened, sectors_read }
-import ./outage { Files, cuts, powered, returns, stocked_pool, with_disks }
+import ./helpers/checks { Files, accounts_for_every_byte, contents_in, contents_of, sectors_read }
+import ./helpers/outages { cuts, powered, returns, with_disks }
+import ./helpers/pools { noise, opened, tiny_pool }
 
 type Change = take_snapshot | restore | restore_prefix | delete_oldest | delete_newest | remove
 
@@ -15,7 +16,7 @@ fn views_of(pool: Pool) -> Views {
 }
 
 fn pool_with_snapshots(disks: Size) -> Pool {
-  var pool = stocked_pool(disks)
+  var pool = tiny_pool(disks)
   pool.take_snapshot("mon")
   pool.write("text", noise(100))
   pool.take_snapshot("tue")

@@ -1,24 +1,8 @@
-import stripefs { Disk, Pool, Usage }
-import ./helpers {
-  accounts_for_every_byte, contents_in, contents_of, expect_snapshot_survives_any_loss,
-}
-import ./helpers {
-  expect_survives_any_loss, formatted, noise, opened, photo, pool_with_photo, sectors_read,
-  sectors_written,
-}
-
-// An inn's photograph and description, and a snapshot of them.
-pub fn inn() -> Pool {
-  var pool = formatted(List.filled(5, Disk.new(400)))
-  pool.write("inn/photo", photo())
-  pool.write("inn/text", noise(300))
-  pool.take_snapshot("mon")
-  pool
-}
-
-pub fn inn_files() -> Map<Text, List<u8>> {
-  Map.of_pairs([("inn/photo", photo()), ("inn/text", noise(300))])
-}
+import stripefs { Pool, Usage }
+import ./helpers/checks { accounts_for_every_byte, contents_in, contents_of }
+import ./helpers/checks { expect_snapshot_survives_any_loss, expect_survives_any_loss }
+import ./helpers/checks { sectors_read, sectors_written }
+import ./helpers/pools { inn, inn_files, noise, opened, photo, pool_with_photo }
 
 fn usage(data: Int, parity: Int, padding: Int) -> Usage { Usage { data, parity, padding } }
 

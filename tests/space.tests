@@ -1,6 +1,6 @@
-import stripefs { Pool, Space, Usage }
-import ./helpers { accounts_for_every_byte, expect_survives_any_loss, new_pool, noise, opened }
-import ./helpers { sectors_written }
+import stripefs { Space, Usage }
+import ./helpers/checks { accounts_for_every_byte, expect_survives_any_loss, sectors_written }
+import ./helpers/pools { fill, new_pool, noise, opened }
 
 test "a tiny file and a large one, counted by hand" {
   var pool = new_pool(disks: 5, sectors: 100, record_size: 4096)
@@ -34,20 +34,10 @@ test "a stripe is held until all of its record has been written over" {
   expect pool.space().overwritten == 0
 }
 
-// Adds files until one is refused, and returns their names.
-fn fill(edit pool: Pool, size: Size, name_size: Size) -> List<Text> {
-  var names = List<Text>()
-  loop {
-    name = "{names.size}".pad_start(name_size, '0')
-    pool.write(name, noise(size, names.size)) catch :full { return names }
-    names.push(name)
-  }
-}
-
 test "a full pool can always be emptied, and gets all of its space back" {
   var pool = new_pool(disks: each(3, 4), sectors: 30)
   empty = pool.space()
-  names = fill(edit pool, size: each(0, 1, 1500), name_size: each(3, 480, 1200))
+  names = fill(edit pool, "", size: each(0, 1, 1500), name_size: each(3, 480, 1200))
   expect not names.is_empty()
   for name in names {
     pool.remove(name)
@@ -70,7 +60,7 @@ test "a write that doesn't fit changes nothing" {
 
 test "a large file can use space that's scattered in the smallest holes" {
   var pool = new_pool(sectors: 100), files = Map<Text, List<u8>>()
-  for at, name in fill(edit pool, size: 1, name_size: 3) {
+  for at, name in fill(edit pool, "", size: 1, name_size: 3) {
     if at % 2 == 0 { pool.remove(name) } else { files[name] = noise(1, at) }
   }
 

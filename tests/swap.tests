@@ -1,7 +1,10 @@
 // Replacing a working disk never costs a file. These tests draw the pool, the damage and the disks
 // that fail, and learn what to expect from what could be read just before.
 import stripefs { Disk, Error, Pool }
-import ./helpers { contents_of, expect_survives_any_loss, new_pool, noise, opened }
+import ./helpers/calls { failure_of_replacing }
+import ./helpers/checks { contents_of, expect_survives_any_loss }
+import ./helpers/outages { powered }
+import ./helpers/pools { new_pool, noise, opened }
 
 const sectors = 40
 
@@ -24,7 +27,7 @@ data Swap {
 }
 
 // Records are short, so a file often has a narrow last stripe that misses the old disk.
-fn stocked_pool(swap: Swap, at: Size) -> Pool {
+fn pool_before(swap: Swap, at: Size) -> Pool {
   var pool = new_pool(swap.disks, sectors, record_size: 2048)
   for number, size in swap.sizes {
     if swap.old_disk is :stale and number == swap.sizes.size - 1 { pool.disk(at).unplug() }
@@ -68,11 +71,6 @@ fn has_part_on(sound: Pool, name: Str, at: Size) -> Bool {
   false
 }
 
-fn failure_of_replacing(edit pool: Pool, at: Size, take disk: Disk) -> Error? {
-  _ = pool.replace_disk(at, disk) catch e { return e }
-  none
-}
-
 // What a scrub of a copy has to add to each disk's health.
 fn errors_after_scrub(pool: Pool) -> List<(Int, Int)> {
   var scrubbed = copy pool
@@ -93,7 +91,7 @@ fn is_catalog_lost(pool: Pool, sound: Pool) -> Bool {
 
 fn check(swap: Swap) {
   at = swap.at % swap.disks
-  var sound = stocked_pool(swap, at), pool = copy sound
+  var sound = pool_before(swap, at), pool = copy sound
   files = contents_of(edit sound)
   _ = sound.scrub()
   damage(edit pool, swap.damages)
@@ -238,9 +236,7 @@ test "a stale disk that's being replaced is never taken for a fresh one" {
   spare.unplug_after(each(0..=8))
   _ = failure_of_replacing(edit pool, 0, spare)
 
-  var disks = pool.close()
-  for edit disk in disks { disk.plug_in() }
-  pool = opened(disks)
+  pool = opened(powered(pool.close()))
   pool.rebuild()
   expect_survives_any_loss(pool, Map.of_pairs([("photo", noise(3000))]))
 }
