@@ -1,7 +1,7 @@
 // A disk's image can come from anywhere, and a checksum doesn't stop someone who means to forge it.
 import random
 import ./core/parity { checksum }
-import ./tests/helpers/calls { Change, make }
+import ./tests/helpers/calls { FileChange, make }
 import ./tests/helpers/checks { Files, files_of }
 import ./tests/helpers/outages { cuts, expect_recovers, offline, returns, stale_disks, with_disks }
 import ./tests/helpers/pools { formatted, noise, opened, tiny_pool }
@@ -86,12 +86,12 @@ fn disks_after_open(take disks: List<Disk>) -> List<Disk> {
 }
 
 // The disks after each power failure in a change, and the files that they may hold.
-fn cut_changes(pool: Pool, change: calls.Change) -> List<(List<Disk>, List<Files>)> {
+fn cut_changes(pool: Pool, change: FileChange) -> List<(List<Disk>, List<Files>)> {
   var done = copy pool
-  make(edit done, change)
+  make(edit done, change.call)
   cuts(pool.close(), done.close()).map(disks => {
     var cut = with_disks(pool, disks), allowed: List<Files> = [files_of(done)]
-    make(edit cut, change) catch :interrupted { allowed.push(files_of(pool)) }
+    make(edit cut, change.call) catch :interrupted { allowed.push(files_of(pool)) }
     (cut.close(), allowed)
   })
 }
@@ -166,13 +166,13 @@ fn fail_repeatedly(count: Disks, seed: Int) {
       if (pool.size_of(name) else 0) < 300 { pool.write(name, noise(400)) }
     }
 
-    change = calls.Change.all[rng.below(calls.Change.all.size)]
+    change = FileChange.all[rng.below(FileChange.all.size)]
     var done = copy pool, stopping = pool.close()
-    make(edit done, change)
+    make(edit done, change.call)
     allowed = [files_of(done)]
     stop_some(edit rng, edit stopping)
     var cut = with_disks(pool, stopping)
-    make(edit cut, change) catch :interrupted { allowed.push(files_of(pool)) }
+    make(edit cut, change.call) catch :interrupted { allowed.push(files_of(pool)) }
     disks = cut.close()
   }
 

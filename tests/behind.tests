@@ -1,7 +1,7 @@
 // A disk whose label is one behind may have lost its power among the labels, and have every stripe.
 // Or it may be an image that was saved before the last change.
 import stripefs { Disk, Pool }
-import ./helpers/calls { Change, make }
+import ./helpers/calls { FileChange, make }
 import ./helpers/checks { expect_survives_any_loss, files_of, sectors_read }
 import ./helpers/outages { powered }
 import ./helpers/pools { new_pool, noise, opened, page, photo, pool_with_photo, tiny_pool }
@@ -28,11 +28,11 @@ test "a disk that missed the last write has its part after a rebuild" {
 
 type Disks = Int where 3 <= it <= 6
 type Pick = Int where 0 <= it < 60
-type Call = change(Change) | scrub | replace | reopen
+type Step = change(FileChange) | scrub | replace | reopen
 
 // Earlier changes move the stripes across the disks, and some make the last one compact the
 // journal.
-data History { disks: Disks, at: Pick, earlier: Pick, last: Call, away: Pick? }
+data History { disks: Disks, at: Pick, earlier: Pick, last: Step, away: Pick? }
 
 test "so has one that missed any call, even if another is away as the pool opens" (
   history: History,
@@ -47,7 +47,7 @@ test "so has one that missed any call, even if another is away as the pool opens
 
   older = saved(pool.disk(at))
   match history.last {
-    :change(change) => make(edit pool, change)
+    :change(change) => make(edit pool, change.call)
     :scrub => pool.scrub()
     :replace => pool.replace_disk(at, Disk.new(older.sectors))
     :reopen => pool = opened(pool.close())

@@ -2,7 +2,7 @@
 // whose disks died between calls.
 import random
 import stripefs { Disk, Pool }
-import ./helpers/calls { failure_of_replacing }
+import ./helpers/calls { Call, failure_of_replacing, make }
 import ./helpers/checks { Files, accounts_for_every_byte, readable }
 import ./helpers/outages { offline, powered }
 import ./helpers/pools { new_pool, noise, opened }
@@ -11,36 +11,21 @@ const sectors = 80
 
 type Disks = Int where 3 <= it <= 6
 
-type Call =
-  | write
-  | write_at
-  | append
-  | truncate
-  | rename
-  | remove
-  | erase
-  | take_snapshot
-  | restore
-  | delete_snapshot
-  | scrub
-  | replace
-
-fn make(edit pool: Pool, call: Call) {
-  match call {
-    :write => pool.write("text/0", noise(3000))
-    :write_at => pool.write_at("photo", 300, noise(400))
-    :append => pool.append("text/1", noise(50))
-    :truncate => pool.truncate("photo", 10)
-    :rename => pool.rename("text/2", "photo")
-    :remove => pool.remove("text/3")
-    :erase => pool.erase("scan")
-    :take_snapshot => pool.take_snapshot("tue")
-    :restore => pool.restore_prefix("mon", "")
-    :delete_snapshot => pool.delete_snapshot("mon")
-    :scrub => pool.scrub()
-    :replace => pool.replace_disk(0, Disk.new(sectors))
-  }
-}
+// The calls that are made on `any_pool`.
+const every_call: List<Call> = [
+  :write("text/0", 3000),
+  :write_at("photo", 300, 400),
+  :append("text/1", 50),
+  :truncate("photo", 10),
+  :rename("text/2", "photo"),
+  :remove("text/3"),
+  :erase("scan"),
+  :take_snapshot("tue"),
+  :restore_prefix("mon", ""),
+  :delete_snapshot("mon"),
+  :scrub,
+  :replace_disk(0),
+]
 
 // The last writes move the stripes across the disks, and may leave the journal due for compacting.
 fn any_pool(edit rng: random.Rng, disks: Disks) -> Pool {
@@ -126,7 +111,7 @@ test "disks that die during a call cost what they would have between calls" (
 ) {
   set_time_limit(120s)
   var rng = random.new(seed)
-  for call in Call.all {
+  for call in every_call {
     expect_as_if_they_died_earlier(edit rng, any_attempt(edit rng, disks, call))
   }
 }
@@ -142,7 +127,7 @@ test "the power can fail during the replacement, if it could have just before" (
 ) {
   set_time_limit(120s)
   var rng = random.new(seed)
-  for call in Call.all {
+  for call in every_call {
     attempt = any_attempt(edit rng, disks, call)
     allowed = [some(views_of(attempt.before)), views_of(attempt.done)]
     var pool = copy attempt.cut, reopened = powered(attempt.cut.close())
@@ -167,7 +152,7 @@ test "the power can fail during the replacement, if it could have just before" (
 test "the change doesn't come back with a disk that had taken it" (disks: Disks, seed: Int) {
   set_time_limit(120s)
   var rng = random.new(seed)
-  for call in Call.all {
+  for call in every_call {
     var pool = any_attempt(edit rng, disks, call).cut
     for at in 0..disks { pool.disk(at).plug_in() }
     at = rng.below(disks)

@@ -1,6 +1,6 @@
 // `disk(at)` lets a caller assign any disk at all.
 import stripefs { Disk, Pool }
-import ./helpers/calls { Change, make }
+import ./helpers/calls { FileChange, make }
 import ./helpers/checks { expect_survives_any_loss }
 import ./helpers/pools { noise, photo, pool_with_photo, tiny_pool }
 
@@ -22,8 +22,8 @@ test "a disk with larger sectors counts as offline, whichever call comes first" 
 type Disks = Int where 3 <= it <= 5
 type Pick = Int where 0 <= it < 60
 type Misfit = larger_sectors | odd_sectors | one_sector_short | no_sectors
-type Call = read | change(Change) | scrub | rebuild | replace(Pick) | unplug(Pick)
-type Calls = List<Call> where 1 <= it.size <= 6
+type Step = read | change(FileChange) | scrub | rebuild | replace(Pick) | unplug(Pick)
+type Steps = List<Step> where 1 <= it.size <= 6
 
 // A pool of these has 24 sectors on each disk.
 fn misfit(kind: Misfit) -> Disk {
@@ -35,11 +35,11 @@ fn misfit(kind: Misfit) -> Disk {
   }
 }
 
-fn outcome(edit pool: Pool, call: Call) -> Text {
+fn outcome(edit pool: Pool, call: Step) -> Text {
   {
     match call {
       :read => return "{pool.read("photo").map(byte => Int(byte))}"
-      :change(change) => make(edit pool, change)
+      :change(change) => make(edit pool, change.call)
       :scrub => return "{pool.scrub()}"
       :rebuild => return "{pool.rebuild()}"
       :replace(pick) => return "{pool.replace_disk(pick % pool.disk_count(), Disk.new(24))}"
@@ -56,7 +56,7 @@ test "every call treats a disk that doesn't fit just as it does one that's unplu
   count: Disks,
   pick: Pick,
   kind: Misfit,
-  calls: Calls,
+  calls: Steps,
 ) {
   at = pick % count
   var pool = tiny_pool(count), twin = copy pool

@@ -1,12 +1,12 @@
 // Cuts the power during each call that writes. As in power.tests, that's every disk stopping after
 // some number of sectors.
 import stripefs { Disk, Pool }
-import ./helpers/calls { Change, make }
+import ./helpers/calls { Call, FileChange, make }
 import ./helpers/checks { Files, contents_of, files_of }
 import ./helpers/outages { cuts, expect_recovers, powered, with_disks }
 import ./helpers/pools { formatted, noise, opened, tiny_pool, tiny_sectors }
 
-fn expect_whole_or_absent(pool: Pool, change: Change) {
+fn expect_whole_or_absent(pool: Pool, change: Call) {
   var done = copy pool
   make(edit done, change)
   for disks in cuts(pool.close(), done.close()) {
@@ -18,14 +18,14 @@ fn expect_whole_or_absent(pool: Pool, change: Change) {
 
 test "every change that the power cuts short happens entirely or not at all" {
   set_time_limit(120s)
-  expect_whole_or_absent(tiny_pool(each(3, 4, 5)), each(Change.all))
+  expect_whole_or_absent(tiny_pool(each(3, 4, 5)), each(FileChange.all).call)
 }
 
 test "so does one that begins by compacting the journal" {
   set_time_limit(120s)
   var pool = tiny_pool(3)
   pool.append("photo", "!")
-  change = each(Change.all)
+  change = each(FileChange.all).call
   var done = copy pool
   make(edit done, change)
   expect done.space().catalog.total() < pool.space().catalog.total()

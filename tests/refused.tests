@@ -54,9 +54,9 @@ test "nor is a text that had room for its stripe, but not for its name" {
 }
 
 type Disks = Int where 3 <= it <= 6
-type Call = write | append | write_at | rename
+type Attempt = write | append | write_at | rename
 
-fn is_refused(edit pool: Pool, call: Call, name: Str, offset: Size, bytes: [u8]) -> Bool {
+fn is_refused(edit pool: Pool, call: Attempt, name: Str, offset: Size, bytes: [u8]) -> Bool {
   {
     match call {
       :write => pool.write(name, bytes)
@@ -88,7 +88,7 @@ test "the disks are the same after a refusal, whatever was refused" (disks: Disk
       3 => pool.take_snapshot("{step}") catch :full {}
       4 => if step > 80 { pool.disk(0).unplug() }
       else => {
-        call = Call.all[rng.below(Call.all.size)]
+        call = Attempt.all[rng.below(Attempt.all.size)]
         offset = rng.below(size + 1)
         bytes = rng.bytes(rng.below(1 + (pool.space().free >> rng.below(4))))
         var other = copy pool

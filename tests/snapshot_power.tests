@@ -1,10 +1,9 @@
 // Cuts the power during each change that involves a snapshot, as outage.tests does for the others.
 import stripefs { Pool }
+import ./helpers/calls { SnapshotChange, make }
 import ./helpers/checks { Files, accounts_for_every_byte, contents_in, contents_of, sectors_read }
 import ./helpers/outages { cuts, powered, returns, with_disks }
-import ./helpers/pools { noise, opened, tiny_pool }
-
-type Change = take_snapshot | restore | restore_prefix | delete_oldest | delete_newest | remove
+import ./helpers/pools { opened, tiny_pool_with_snapshots }
 
 // The live files, and then each snapshot's.
 type Views = List<(Text, Files)>
@@ -13,26 +12,6 @@ fn views_of(pool: Pool) -> Views {
   var reader = copy pool, views: Views = [("", contents_of(edit reader))]
   for snapshot in pool.snapshots() { views.push((snapshot, contents_in(edit reader, snapshot))) }
   views
-}
-
-fn pool_with_snapshots(disks: Size) -> Pool {
-  var pool = tiny_pool(disks)
-  pool.take_snapshot("mon")
-  pool.write("text", noise(100))
-  pool.take_snapshot("tue")
-  pool.rename("photo", "map")
-  pool
-}
-
-fn make(edit pool: Pool, change: Change) {
-  match change {
-    :take_snapshot => pool.take_snapshot("wed")
-    :restore => pool.restore("mon", "text")
-    :restore_prefix => pool.restore_prefix("mon", "")
-    :delete_oldest => pool.delete_snapshot("mon")
-    :delete_newest => pool.delete_snapshot("tue")
-    :remove => pool.remove("text")
-  }
 }
 
 fn expect_settled(pool: Pool, allowed: [Views]) {
@@ -50,9 +29,9 @@ fn expect_settled(pool: Pool, allowed: [Views]) {
 // Some of these begin by compacting the journal.
 test "taking, restoring and deleting happen entirely or not at all" {
   set_time_limit(120s)
-  var pool = pool_with_snapshots(3)
+  var pool = tiny_pool_with_snapshots(3)
   for _ in 0..each(0..3) { pool.rename("map", "map") }
-  change = each(Change.all)
+  change = each(SnapshotChange.all).call
   var done = copy pool
   make(edit done, change)
   expect sectors_read(done) == 0
@@ -65,10 +44,10 @@ test "taking, restoring and deleting happen entirely or not at all" {
 }
 
 test "a disk that missed one of them is brought up to date" {
-  var pool = pool_with_snapshots(each(3, 4, 5))
+  var pool = tiny_pool_with_snapshots(each(3, 4, 5))
   at = each(0..3)
   older = copy pool.disk(at)
-  make(edit pool, each(Change.all))
+  make(edit pool, each(SnapshotChange.all).call)
   var disks = copy pool.close()
   disks[at] = older
   expect_settled(opened(disks), [views_of(pool)])

@@ -48,6 +48,15 @@ pub fn tiny_pool(disks: Size) -> Pool {
   pool
 }
 
+pub fn tiny_pool_with_snapshots(disks: Size) -> Pool {
+  var pool = tiny_pool(disks)
+  pool.take_snapshot("mon")
+  pool.write("text", noise(100))
+  pool.take_snapshot("tue")
+  pool.rename("photo", "map")
+  pool
+}
+
 // An inn's photograph and description, and a snapshot of them.
 pub fn inn() -> Pool {
   var pool = empty_pool()
