@@ -2,7 +2,7 @@
 import random
 import ./core/parity { checksum }
 import ./tests/helpers/calls { FileChange, make }
-import ./tests/helpers/checks { Files, files_of }
+import ./tests/helpers/checks { Views, views_of }
 import ./tests/helpers/outages { cuts, expect_recovers, offline, returns, stale_disks, with_disks }
 import ./tests/helpers/pools { formatted, noise, opened, tiny_pool }
 
@@ -86,12 +86,12 @@ fn disks_after_open(take disks: List<Disk>) -> List<Disk> {
 }
 
 // The disks after each power failure in a change, and the files that they may hold.
-fn cut_changes(pool: Pool, change: FileChange) -> List<(List<Disk>, List<Files>)> {
+fn cut_changes(pool: Pool, change: FileChange) -> List<(List<Disk>, List<Views>)> {
   var done = copy pool
   make(edit done, change.call)
   cuts(pool.close(), done.close()).map(disks => {
-    var cut = with_disks(pool, disks), allowed: List<Files> = [files_of(done)]
-    make(edit cut, change.call) catch :interrupted { allowed.push(files_of(pool)) }
+    var cut = with_disks(pool, disks), allowed: List<Views> = [views_of(done)]
+    make(edit cut, change.call) catch :interrupted { allowed.push(views_of(pool)) }
     (cut.close(), allowed)
   })
 }
@@ -133,7 +133,7 @@ fn stop_some(edit rng: random.Rng, edit disks: [Disk]) {
 
 fn fail_repeatedly(count: Disks, seed: Int) {
   var rng = random.new(seed), pool = tiny_pool(count)
-  var disks = pool.close(), allowed: List<Files> = [files_of(pool)]
+  var disks = pool.close(), allowed: List<Views> = [views_of(pool)]
   for _ in 0..30 {
     var back = rng.choice(returns(disks)) else panic("all the disks may come back")
     if rng.chance(0.5) {
@@ -149,7 +149,7 @@ fn fail_repeatedly(count: Disks, seed: Int) {
     }
 
     pool = opened(back)
-    expect allowed.has(files_of(pool))
+    expect allowed.has(views_of(pool))
     if offline(back).is_empty() and rng.chance(0.7) { pool.rebuild() }
 
     // An `open` that was cut short can leave only some labels saying that a disk is stale. So this
@@ -157,7 +157,7 @@ fn fail_repeatedly(count: Disks, seed: Int) {
     if offline(back) is [away] and any at in 0..count { at != away and pool.health(at).is_stale } {
       expect pool.write("text", "refused") fails :offline(away)
       disks = pool.close()
-      allowed = [files_of(pool)]
+      allowed = [views_of(pool)]
       continue
     }
 
@@ -169,10 +169,10 @@ fn fail_repeatedly(count: Disks, seed: Int) {
     change = FileChange.all[rng.below(FileChange.all.size)]
     var done = copy pool, stopping = pool.close()
     make(edit done, change.call)
-    allowed = [files_of(done)]
+    allowed = [views_of(done)]
     stop_some(edit rng, edit stopping)
     var cut = with_disks(pool, stopping)
-    make(edit cut, change.call) catch :interrupted { allowed.push(files_of(pool)) }
+    make(edit cut, change.call) catch :interrupted { allowed.push(views_of(pool)) }
     disks = cut.close()
   }
 

@@ -1,10 +1,11 @@
 // A disk whose label is one behind may have lost its power among the labels, and have every stripe.
 // Or it may be an image that was saved before the last change.
 import stripefs { Disk, Pool }
-import ./helpers/calls { FileChange, make }
-import ./helpers/checks { expect_survives_any_loss, files_of, sectors_read }
-import ./helpers/outages { powered }
+import ./helpers/calls { FileChange, SnapshotChange, make }
+import ./helpers/checks { expect_survives_any_loss, files_of, sectors_read, views_of }
+import ./helpers/outages { expect_settled, powered }
 import ./helpers/pools { new_pool, noise, opened, page, photo, pool_with_photo, tiny_pool }
+import ./helpers/pools { tiny_pool_with_snapshots }
 
 fn saved(disk: Disk) -> Disk {
   Disk.from_image(copy disk.image()) else panic("an image is whole sectors")
@@ -65,6 +66,14 @@ test "so has one that missed any call, even if another is away as the pool opens
   pool.rebuild()
   expect_survives_any_loss(pool, files)
   expect pool.scrub().repairs == 0
+}
+
+test "so has one that missed a change that involves a snapshot" {
+  var pool = tiny_pool_with_snapshots(each(3, 4, 5))
+  at = each(0..3)
+  older = copy pool.disk(at)
+  make(edit pool, each(SnapshotChange.all).call)
+  expect_settled(opened_with(pool, at, older), [views_of(pool)])
 }
 
 test "it doesn't bring back an old page that has the same checksum, and isn't blamed" {

@@ -3,7 +3,7 @@
 import random
 import stripefs { Disk, Pool }
 import ./helpers/calls { Call, failure_of_replacing, make }
-import ./helpers/checks { Files, accounts_for_every_byte, readable }
+import ./helpers/checks { Views, accounts_for_every_byte, views_of }
 import ./helpers/outages { offline, powered }
 import ./helpers/pools { new_pool, noise, opened }
 
@@ -36,18 +36,6 @@ fn any_pool(edit rng: random.Rng, disks: Disks) -> Pool {
   pool.write("scan", noise(1800))
   for number in 0..rng.below(5) { pool.write("text/4", noise(200, number)) }
   pool
-}
-
-// The names, and the files that can be read: the live ones, and then each snapshot's.
-type Views = List<(Text, List<Text>, Files)>
-
-fn views_of(pool: Pool) -> Views {
-  var views: Views = [("", pool.names(), readable(pool))]
-  for snapshot in pool.snapshots() {
-    views.push((snapshot, pool.names_in(snapshot), readable(pool, snapshot)))
-  }
-
-  views
 }
 
 // Has some of the disks stop within the sectors that they had written by `done`.

@@ -1,7 +1,7 @@
 // Stops the disks after every number of sectors while a file is erased, as outage.tests does for
 // the other changes.
 import stripefs { Error, Pool }
-import ./helpers/checks { Files, accounts_for_every_byte, files_of, sectors_read }
+import ./helpers/checks { Views, accounts_for_every_byte, sectors_read, views_of }
 import ./helpers/outages { cuts, expect_recovers, offline, with_disks }
 import ./helpers/pools { tiny_pool }
 
@@ -28,7 +28,7 @@ fn expect_kept_or_removed(pool: Pool, name: Str) {
   var done = copy pool
   done.erase(name)
   for disks in cuts(pool.close(), done.close()) {
-    var cut = with_disks(pool, disks), allowed: List<Files> = [files_of(done)]
+    var cut = with_disks(pool, disks), allowed: List<Views> = [views_of(done)]
     failure = failure_of_erasing(edit cut, name)
     expect sectors_read(cut) == 0 and accounts_for_every_byte(cut)
     match offline(cut.close()) {
@@ -36,7 +36,7 @@ fn expect_kept_or_removed(pool: Pool, name: Str) {
       [failed] => expect_others_wiped(pool, name, cut, failed, failure)
       else => {
         expect failure == Error.interrupted
-        allowed.push(files_of(pool))
+        allowed.push(views_of(pool))
       }
     }
 

@@ -37,6 +37,21 @@ pub fn readable(pool: Pool, snapshot: Str? = none) -> Files {
   files
 }
 
+// The names of the live files or of one snapshot's, and the files among them that can be read.
+pub data View { snapshot: Text? = none, names: List<Text> = [], files: Files = Map() }
+
+// The live files, and then each snapshot's.
+pub type Views = List<View>
+
+pub fn views_of(pool: Pool) -> Views {
+  var views: Views = [View { names: pool.names(), files: readable(pool) }]
+  for snapshot in pool.snapshots() {
+    views.push(View { snapshot, names: pool.names_in(snapshot), files: readable(pool, snapshot) })
+  }
+
+  views
+}
+
 pub fn sectors_read(pool: Pool) -> Int { pool.close().sum(disk => disk.sectors_read) }
 pub fn sectors_written(pool: Pool) -> Int { pool.close().sum(disk => disk.sectors_written) }
 

@@ -1,6 +1,6 @@
 // Stops disks partway through a call, and brings them back.
 import stripefs { Disk, Pool }
-import ./checks { Files, accounts_for_every_byte, expect_survives_any_loss, files_of }
+import ./checks { Views, accounts_for_every_byte, views_of }
 import ./pools { opened }
 
 pub fn powered(take disks: List<Disk>) -> List<Disk> {
@@ -55,18 +55,23 @@ pub fn returns(disks: [Disk], faulty: [Int] = []) -> List<List<Disk>> {
 }
 
 // Only a disk that stopped or was `suspect` before may be stale.
-pub fn expect_recovers(disks: [Disk], allowed: [Files], faulty: [Int] = [], suspect: [Int] = []) {
+pub fn expect_recovers(disks: [Disk], allowed: [Views], faulty: [Int] = [], suspect: [Int] = []) {
   expect stale_disks(disks).all(at => (faulty + suspect).has(at) or not disks[at].is_online)
   for back in returns(disks, faulty) { expect_settled(opened(back), allowed, faulty) }
 }
 
-// Once a pool has opened, what it showed has to last, whichever disks come back. Only damage calls
-// for a scrub. A rebuild is enough for a power failure.
-fn expect_settled(pool: Pool, allowed: [Files], faulty: [Int]) {
-  files = files_of(pool)
-  expect allowed.has(files) and accounts_for_every_byte(pool)
+// Once a pool has opened, every file can be read, and what it showed has to last whichever disks
+// come back. Only damage calls for a scrub. A rebuild is enough for a power failure.
+pub fn expect_settled(pool: Pool, allowed: [Views], faulty: [Int] = []) {
+  views = views_of(pool)
+  expect views.all(view => view.files.size == view.names.size)
+  expect allowed.has(views) and accounts_for_every_byte(pool)
   var again = opened(powered(pool.close()))
-  expect files_of(again) == files
+  expect views_of(again) == views
   if faulty.is_empty() { again.rebuild() } else { again.scrub() }
-  expect_survives_any_loss(again, files)
+  for lost in 0..again.disk_count() {
+    var degraded = copy again
+    degraded.disk(lost).unplug()
+    expect views_of(degraded) == views and views_of(opened(degraded.close())) == views
+  }
 }
