@@ -1,10 +1,7 @@
-// A disk's image can come from anywhere, and a checksum doesn't stop someone who means to forge it.
-import random
+// The tests that need a pool's private parts. Most are about forgery: a disk's image can come from
+// anywhere, and a checksum doesn't stop someone who means to forge it.
 import ./core/parity { checksum }
-import ./tests/helpers/calls { FileChange, make }
-import ./tests/helpers/checks { Views, views_of }
-import ./tests/helpers/outages { cuts, expect_recovers, offline, returns, stale_disks, with_disks }
-import ./tests/helpers/pools { formatted, noise, opened, tiny_pool }
+import ./tests/helpers/pools { formatted, opened, tiny_pool }
 
 fn pool_with_a_file() -> Pool {
   var pool = formatted(List.filled(3, Disk.new(16)))
@@ -80,111 +77,6 @@ expect "{Error.damaged(["a", "b"])}" == "too damaged to recover: a, b"
 expect "{Error.damaged_in_snapshots(Losses { files: ["a"], in_snapshots: [SnapshotFile { snapshot: "mon", name: "b" }] })}"
   == "too damaged to recover: a, b in the snapshot mon"
 
-fn disks_after_open(take disks: List<Disk>) -> List<Disk> {
-  pool = Pool.open(edit disks) catch :interrupted { return disks }
-  pool.close()
-}
-
-// The disks after each power failure in a change, and the files that they may hold.
-fn cut_changes(pool: Pool, change: FileChange) -> List<(List<Disk>, List<Views>)> {
-  var done = copy pool
-  make(edit done, change.call)
-  cuts(pool.close(), done.close()).map(disks => {
-    var cut = with_disks(pool, disks), allowed: List<Views> = [views_of(done)]
-    make(edit cut, change.call) catch :interrupted { allowed.push(views_of(pool)) }
-    (cut.close(), allowed)
-  })
-}
-
-test "the power can fail in a change, and again as the pool is opened" {
-  set_time_limit(120s)
-  for (first, allowed) in cut_changes(tiny_pool(3), each(:write, :remove)) {
-    for back in returns(first) {
-      for disks in cuts(back, disks_after_open(back)) {
-        expect_recovers(disks_after_open(disks), allowed, suspect: offline(first))
-      }
-    }
-  }
-}
-
-test "it can fail in a change, and again in the next" {
-  set_time_limit(120s)
-  for (first, _) in cut_changes(tiny_pool(3), each(:write, :remove)) {
-    for back in returns(first) {
-      for (second, allowed) in cut_changes(opened(back), :create) {
-        expect_recovers(second, allowed, suspect: offline(first))
-      }
-    }
-  }
-}
-
 // The proofs would also hold if their conditions were never met.
 expect reads_back_without(tiny_pool(4), "photo", "Sea view".repeat(700), each(0..4)) == true
 expect outlasts_an_update(tiny_pool(4), "photo", "Sea view".repeat(700), "", each(0..4)) == true
-
-type Disks = Int where 3 <= it <= 5
-
-// A disk often lasts, since a pool that loses two at once does little.
-fn stop_some(edit rng: random.Rng, edit disks: [Disk]) {
-  for edit disk in disks {
-    if rng.chance(0.6) { disk.unplug_after(rng.below(4)) }
-  }
-}
-
-fn fail_repeatedly(count: Disks, seed: Int) {
-  var rng = random.new(seed), pool = tiny_pool(count)
-  var disks = pool.close(), allowed: List<Views> = [views_of(pool)]
-  for _ in 0..30 {
-    var back = rng.choice(returns(disks)) else panic("all the disks may come back")
-    if rng.chance(0.5) {
-      stop_some(edit rng, edit back)
-
-      // A stale disk that stops as it's repaired may have the only copy of what another one missed.
-      disks = disks_after_open(back) catch :offline(_) {
-        expect stale_disks(disks).size >= 2
-        continue
-      }
-
-      continue
-    }
-
-    pool = opened(back)
-    expect allowed.has(views_of(pool))
-    if offline(back).is_empty() and rng.chance(0.7) { pool.rebuild() }
-
-    // An `open` that was cut short can leave only some labels saying that a disk is stale. So this
-    // may come to light only now that another is away.
-    if offline(back) is [away] and any at in 0..count { at != away and pool.health(at).is_stale } {
-      expect pool.write("text", "refused") fails :offline(away)
-      disks = pool.close()
-      allowed = [views_of(pool)]
-      continue
-    }
-
-    // Each change needs its files, and `write_at` needs 300 bytes.
-    for name in ["photo", "text"] {
-      if (pool.size_of(name) else 0) < 300 { pool.write(name, noise(400)) }
-    }
-
-    change = FileChange.all[rng.below(FileChange.all.size)]
-    var done = copy pool, stopping = pool.close()
-    make(edit done, change.call)
-    allowed = [views_of(done)]
-    stop_some(edit rng, edit stopping)
-    var cut = with_disks(pool, stopping)
-    make(edit cut, change.call) catch :interrupted { allowed.push(views_of(pool)) }
-    disks = cut.close()
-  }
-
-  expect_recovers(disks, allowed, suspect: List.filled_by(count, at => Int(at)))
-}
-
-test "the power can fail again and again, while disks come and go" (count: Disks, seed: Int) {
-  set_time_limit(120s)
-  fail_repeatedly(count, seed)
-}
-
-test "so it can in the runs that found labels that disagree, and two stale disks" {
-  fail_repeatedly(4, 4_604_112)
-  fail_repeatedly(3, -283_159_768_434_283_776)
-}
