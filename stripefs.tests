@@ -1,4 +1,4 @@
-// The tests that need a pool's private parts. Most are about forgery: a disk's image can come from
+// Most of these tests use a pool's private fields to forge its disks. An image can come from
 // anywhere, and a checksum doesn't stop someone who means to forge it.
 import ./core/parity { checksum }
 import ./tests/helpers/pools { formatted, opened, tiny_pool }

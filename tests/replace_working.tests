@@ -1,12 +1,134 @@
-// Replacing a working disk never costs a file. These tests draw the pool, the damage and the disks
-// that fail, and learn what to expect from what could be read just before.
+// Replacing a disk that still works never costs a file, even with damage that nobody has noticed.
 import stripefs { Disk, Error, Pool }
 import ./helpers/calls { failure_of_replacing }
-import ./helpers/checks { contents_of, expect_survives_any_loss }
+import ./helpers/checks { contents_of, expect_survives_any_loss, expect_whole, sectors_read }
+import ./helpers/checks { sectors_written }
 import ./helpers/outages { powered }
-import ./helpers/pools { new_pool, noise, opened }
+import ./helpers/pools { new_pool, noise, opened, photo, pool_with_photo }
 
-const sectors = 40
+// Each disk's read errors and checksum errors.
+fn blame(pool: Pool) -> List<(Int, Int)> {
+  List.filled_by(5, at => (pool.health(at).read_errors, pool.health(at).checksum_errors))
+}
+
+test "a wrong byte on another disk is mended and counted" {
+  var pool = pool_with_photo()
+  pool.disk(2).corrupt(600)
+  pool.replace_disk(1, Disk.new(200))
+  expect blame(pool) == [(0, 0), (0, 0), (0, 1), (0, 0), (0, 0)]
+  expect_whole(pool)
+}
+
+test "so is an unreadable sector" {
+  var pool = pool_with_photo()
+  pool.disk(2).make_unreadable(1)
+  pool.replace_disk(1, Disk.new(200))
+  expect blame(pool) == [(0, 0), (0, 0), (1, 0), (0, 0), (0, 0)]
+  expect_whole(pool)
+}
+
+test "so is wrong parity, which a read doesn't notice" {
+  var pool = pool_with_photo()
+  pool.disk(0).corrupt(600)
+  expect pool.read("photo") == photo()
+  pool.replace_disk(1, Disk.new(200))
+  expect blame(pool) == [(0, 1), (0, 0), (0, 0), (0, 0), (0, 0)]
+  expect_whole(pool)
+}
+
+test "the old disk's damage leaves with it" {
+  var pool = pool_with_photo()
+  pool.disk(1).corrupt(600)
+  pool.replace_disk(1, Disk.new(200))
+  expect pool.read("photo") == photo()
+  expect blame(pool) == List.filled(5, (0, 0))
+  expect_whole(pool)
+}
+
+test "a new disk that fails partway costs no file" {
+  var pool = pool_with_photo(), spare = Disk.new(200)
+  pool.disk(2).corrupt(600)
+  spare.unplug_after(5)
+  expect pool.replace_disk(1, spare) fails :offline(1)
+  expect pool.read("photo") == photo()
+  pool.replace_disk(1, Disk.new(200))
+  expect_whole(pool)
+}
+
+test "nor does it cost the disk that it was to replace, wherever it fails" {
+  set_time_limit(120s)
+  var pool = pool_with_photo(), trial = copy pool
+  trial.replace_disk(1, Disk.new(300))
+  var spare = Disk.new(300)
+  spare.unplug_after(each(0..trial.disk(1).sectors_written))
+  expect pool.replace_disk(1, spare) fails :offline(1)
+  for kept in [copy pool, opened(pool.close())] {
+    expect kept.disk(1).sectors == 200 and kept.disk(1).is_online
+    expect_whole(kept)
+  }
+
+  pool.replace_disk(1, Disk.new(300))
+  expect pool.disk(1).sectors == 300
+  expect_whole(pool)
+}
+
+test "only the file that was already lost is named" {
+  var pool = pool_with_photo()
+  pool.write("second", photo())
+  for at in [600, 30_000] { pool.disk(2).corrupt(at) }
+  pool.disk(3).corrupt(601)
+  expect pool.replace_disk(1, Disk.new(200)) fails :damaged(["photo"])
+  expect pool.health(1).is_stale and pool.read("second") == photo()
+  pool.remove("photo")
+  pool.rebuild()
+  expect_survives_any_loss(pool, Map.of_pairs([("second", photo())]))
+}
+
+test "a disk that's offline can't cover for a wrong byte on another" {
+  var pool = pool_with_photo()
+  pool.disk(2).corrupt(600)
+  pool.disk(1).unplug()
+  expect pool.replace_disk(1, Disk.new(200)) fails :damaged(["photo"])
+}
+
+test "a replacement reads and writes no more on larger disks" {
+  var counts = List<(Int, Int)>()
+  for sectors in [200, 20_000] {
+    var pool = pool_with_photo(sectors)
+    pool.disk(2).corrupt(600)
+    pool.replace_disk(1, Disk.new(sectors))
+    counts.push((sectors_read(pool), sectors_written(pool)))
+  }
+
+  expect counts[0] == counts[1]
+}
+
+// "photo" is walked before "second", and has the disks' first 49 sectors after their labels.
+test "if another disk fails a repair, the new disk goes in only if it's complete" {
+  var pool = pool_with_photo()
+  pool.write("second", photo())
+  is_copied_first = each(true, false)
+  pool.disk(1).corrupt(if is_copied_first { 600 } else { 30_000 })
+  pool.disk(2).corrupt(if is_copied_first { 30_000 } else { 600 })
+  pool.disk(2).unplug_after(0)
+  expect pool.replace_disk(1, Disk.new(300)) fails :offline(2)
+  expect pool.disk(1).sectors == if is_copied_first { 300 } else { 200 }
+  if not is_copied_first { pool.disk(2).plug_in() }
+  expect pool.read("photo") == photo() == pool.read("second")
+}
+
+test "a file that's named as lost couldn't be read just before" {
+  var pool = pool_with_photo()
+  pool.write("second", photo().reversed())
+  for at in [1, 2] { pool.disk(at).make_unreadable(60) }
+  var before = copy pool
+  expect pool.replace_disk(1, Disk.new(200)) fails :damaged(["second"])
+  expect before.read("second") fails :damaged(["second"])
+}
+
+// The tests from here on choose the pool, the damage and the disks that fail, and learn what to
+// expect from what could be read just before.
+const drawn_sectors = 40
 
 type Disks = Int where 3 <= it <= 6
 type Pick = Int where 0 <= it < 1000
@@ -16,7 +138,7 @@ data Damage { disk: Pick, sector: Pick, is_reported: Bool }
 type Damages = List<Damage> where it.size <= 8
 type OldDisk = sound | stale | fails_when_written
 
-data Swap {
+data Scenario {
   disks: Disks,
   at: Pick,
   sizes: Sizes,
@@ -27,10 +149,10 @@ data Swap {
 }
 
 // Records are short, so a file often has a narrow last stripe that misses the old disk.
-fn pool_before(swap: Swap, at: Size) -> Pool {
-  var pool = new_pool(swap.disks, sectors, record_size: 2048)
-  for number, size in swap.sizes {
-    if swap.old_disk is :stale and number == swap.sizes.size - 1 { pool.disk(at).unplug() }
+fn pool_before(scenario: Scenario, at: Size) -> Pool {
+  var pool = new_pool(scenario.disks, drawn_sectors, record_size: 2048)
+  for number, size in scenario.sizes {
+    if scenario.old_disk is :stale and number == scenario.sizes.size - 1 { pool.disk(at).unplug() }
     pool.write("file {number}", noise(size * 100, number))
   }
 
@@ -60,7 +182,7 @@ fn has_part_on(sound: Pool, name: Str, at: Size) -> Bool {
   for other in 0..sound.disk_count() {
     if other == at { continue }
     var pool = copy sound
-    for sector in 1..sectors {
+    for sector in 1..drawn_sectors {
       pool.disk(at).corrupt(sector * 512 + 100)
       pool.disk(other).corrupt(sector * 512 + 200)
     }
@@ -89,40 +211,40 @@ fn is_catalog_lost(pool: Pool, sound: Pool) -> Bool {
   false
 }
 
-fn check(swap: Swap) {
-  at = swap.at % swap.disks
-  var sound = pool_before(swap, at), pool = copy sound
+fn check(scenario: Scenario) {
+  at = scenario.at % scenario.disks
+  var sound = pool_before(scenario, at), pool = copy sound
   files = contents_of(edit sound)
   _ = sound.scrub()
-  damage(edit pool, swap.damages)
+  damage(edit pool, scenario.damages)
   readable = pool.names().filter(name => peek(pool, name) is not none)
   on_old_disk = pool.names().filter(name => has_part_on(sound, name, at))
   lost = on_old_disk.filter(name => not readable.has(name))
   var errors = errors_after_scrub(pool)
   errors[at] = (0, 0)
 
-  var spare = Disk.new(sectors + 1)
-  if swap.new_disk_fails is some(pick) {
+  var spare = Disk.new(drawn_sectors + 1)
+  if scenario.new_disk_fails is some(pick) {
     var trial = copy pool
     _ = failure_of_replacing(edit trial, at, spare)
     spare.unplug_after(1 + pick % (trial.disk(at).sectors_written - 1))
   }
 
   before = copy pool
-  if swap.old_disk is :fails_when_written { pool.disk(at).unplug_after(0) }
+  if scenario.old_disk is :fails_when_written { pool.disk(at).unplug_after(0) }
   failure = failure_of_replacing(edit pool, at, spare)
   reopened = opened(pool.close())
   for name in readable {
     expect peek(pool, name) == files[name] == peek(reopened, name)
   }
 
-  if swap.new_disk_fails is not none {
-    expect failure == Error.offline(at) and pool.disk(at).sectors == sectors
+  if scenario.new_disk_fails is not none {
+    expect failure == Error.offline(at) and pool.disk(at).sectors == drawn_sectors
 
     // The old disk is only written if the catalog has to be written again.
     if is_catalog_lost(before, sound) {
-      expect pool.disk(at).is_online == (swap.old_disk is not :fails_when_written)
-      expect pool.health(at).is_stale == (swap.old_disk is not :sound)
+      expect pool.disk(at).is_online == (scenario.old_disk is not :fails_when_written)
+      expect pool.health(at).is_stale == (scenario.old_disk is not :sound)
     } else {
       expect pool.disk(at).is_online and pool.disk(at).image() == before.disk(at).image()
       expect pool.health(at).is_stale == before.health(at).is_stale
@@ -131,8 +253,8 @@ fn check(swap: Swap) {
     expect failure == Error.damaged(lost) and pool.health(at).is_stale
   } else {
     expect failure is none and errors_after_scrub(pool) == errors
-    for disk in 0..swap.disks { expect not pool.health(disk).is_stale }
-    for away in 0..swap.disks {
+    for disk in 0..scenario.disks { expect not pool.health(disk).is_stale }
+    for away in 0..scenario.disks {
       var degraded = copy pool
       degraded.disk(away).unplug()
       restarted = opened(degraded.close())
@@ -143,15 +265,15 @@ fn check(swap: Swap) {
   }
 }
 
-test "replacing a working disk keeps every file that could be read" (swap: Swap) {
+test "replacing a working disk keeps every file that could be read" (scenario: Scenario) {
   set_time_limit(120s)
-  check(swap)
+  check(scenario)
 }
 
 test "so it does with one fault in any sector, whichever disk is replaced" {
   set_time_limit(120s)
   fault = Damage { disk: each(0..4), sector: each(0..5), is_reported: each(false, true) }
-  check(Swap {
+  check(Scenario {
     disks: 4,
     at: each(0..4),
     sizes: [22, 3],
