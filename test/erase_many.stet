@@ -1,12 +1,9 @@
 // Erases 100,000 small files and one of 100 MB that's in many pieces, and looks at every sector.
 import stripefs { Disk, Pool, Usage }
+import ./checking { check }
 
 const file_count = 100_000
 const scan_size = 100_000_000
-
-fn check(is_true: Bool, what: Str) {
-  if not is_true { panic("it's not so that {what}") }
-}
 
 fn has_run_of(pool: Pool, letter: Str) -> Bool {
   run = letter.repeat(16)

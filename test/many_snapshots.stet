@@ -1,13 +1,10 @@
 // Keeps a hundred snapshots of 100,000 files, and then rolls back a change to every one of them.
 import stripefs { Disk, Pool, Usage }
+import ./checking { check }
 
 const file_count = 100_000
 
 fn text(number: Int, version: Int) -> Text { "{number} {version}".pad_end(300, '.') }
-
-fn check(is_true: Bool, what: Str) {
-  if not is_true { panic("it's not so that {what}") }
-}
 
 fn main() {
   var disks = List.filled_by(5, _ => Disk.new(100_000))

@@ -3,7 +3,8 @@
 // deletions does just that, so it sets the limit on any machine.
 import random
 import stripefs { Pool }
-import ./helpers { check, new_pool, reopen, time, within, write_texts }
+import ../test/checking { check }
+import ./helpers { new_pool, reopen, time, within, write_texts }
 
 const count = 40_000
 const snapshots = 3000

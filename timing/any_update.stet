@@ -2,7 +2,8 @@
 // it does without the snapshot, wherever they differ. Nor may opening the pool, which repeats it.
 import random
 import stripefs { Pool }
-import ./helpers { check, new_pool, reopen, text, time, within }
+import ../test/checking { check }
+import ./helpers { new_pool, reopen, text, time, within }
 
 const entries = 100_000
 const rounds = 10_000

@@ -1,5 +1,6 @@
 // Updates the last entries of a long file after a snapshot.
-import ./helpers { check, new_pool, text, within }
+import ../test/checking { check }
+import ./helpers { new_pool, text, within }
 
 const count = 100_000
 

@@ -1,10 +1,7 @@
 // Helpers for timing a pool of texts.
 import random
 import stripefs { Disk, Error, Pool }
-
-pub fn check(is_true: Bool, what: Str) {
-  if not is_true { panic("it's not so that {what}") }
-}
+import ../test/checking { check }
 
 pub fn time(work: fn() fails Error) -> Duration {
   start = Clock.monotonic()

@@ -1,6 +1,7 @@
 // Deletes and lists old snapshots of 100,000 texts, with thousands of later ones.
 import stripefs { Pool }
-import ./helpers { check, new_pool, reopen, text, within, write_texts }
+import ../test/checking { check }
+import ./helpers { new_pool, reopen, text, within, write_texts }
 
 const count = 100_000
 
