@@ -1,7 +1,8 @@
 // Erasing a file, on five disks of 400 sectors.
 import stripefs { Disk, Error, Losses, Pool, SnapshotFile, Usage }
-import ./helpers/checks { contents_of, expect_snapshot_survives_any_loss, expect_survives_any_loss }
-import ./helpers/checks { images, sectors_read, sectors_written }
+import ./helpers/checks { Files, contents_of, expect_snapshot_survives_any_loss }
+import ./helpers/checks { expect_survives_any_loss, has_any_of, images, sectors_read }
+import ./helpers/checks { sectors_written }
 import ./helpers/pools { empty_pool, noise, opened }
 
 fn letters(letter: u8) -> List<u8> { List.filled(300, letter) }
@@ -135,6 +136,34 @@ test "if two disks miss their zeros, neither is named as the only one" {
   for at in [1, 3] { pool.disk(at).plug_in() }
   expect_refused(edit pool, "guest/card", :interrupted)
   expect opened(pool.close()).names() == ["guest/card"]
+}
+
+test "replacing both of them leaves none of the file in the pool" {
+  set_time_limit(120s)
+  var pool = pool_with("scan", noise(100_000))
+  pool.write("card", noise(300))
+  for at in [1, 3] { pool.disk(at).unplug_after(10) }
+  expect pool.erase("scan") fails :interrupted
+  expect pool.replace_disk(1, Disk.new(400)) fails :offline(3)
+  pool.replace_disk(3, Disk.new(400))
+  expect not has_any_of(pool, noise(100_000))
+  pool = opened(pool.close())
+  expect pool.names() == ["card"] and pool.read("card") == noise(300)
+}
+
+test "a disk that wasn't wiped can leave once a stale one has been rebuilt" {
+  var pool = pool_with("scan", noise(100_000))
+  texts: Files = Map.of_pairs([("a", noise(300, 1)), ("b", noise(300, 2))])
+  pool.disk(3).unplug()
+  for name, text in texts { pool.write(name, text) }
+  pool.disk(3).plug_in()
+  pool.disk(2).unplug_after(10)
+  expect pool.erase("scan") fails :not_wiped(2)
+  expect pool.rebuild() fails :offline(2)
+  pool.disk(2).plug_in()
+  pool.rebuild()
+  pool.replace_disk(2, Disk.new(400))
+  expect_survives_any_loss(pool, texts)
 }
 
 fn in_snapshots(snapshots: [Str], name: Str) -> Error {

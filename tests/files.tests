@@ -1,4 +1,4 @@
-import stripefs { Disk }
+import stripefs { Disk, Usage }
 import ./helpers/checks { contents_of, expect_survives_any_loss, sectors_read }
 import ./helpers/pools { formatted, new_pool, noise, opened }
 
@@ -12,6 +12,15 @@ test "files of every width read back with any one disk missing" {
   expect sectors_read(pool) == 0
   expect contents_of(edit pool) == files
   expect_survives_any_loss(pool, files)
+}
+
+test "so does one that's just over a record, on the most disks" {
+  set_time_limit(120s)
+  var pool = formatted(List.filled(255, Disk.new(8)))
+  contents = noise(131_073)
+  pool.write("photo", contents)
+  expect pool.space().files == Usage { data: 131_073, parity: 1536, padding: 511 }
+  expect_survives_any_loss(pool, Map.of_pairs([("photo", contents)]))
 }
 
 test "files are listed, replaced and removed" {

@@ -1,10 +1,39 @@
-// What a change that's refused as full leaves on the disks.
+// Which refusal a change gets, and what one that's refused as full leaves on the disks.
 import codec
 import random
 import stripefs { Pool }
+import ./helpers/calls { Call, make }
 import ./helpers/checks { Files, accounts_for_every_byte, expect_survives_any_loss, has_any_of }
 import ./helpers/checks { images }
 import ./helpers/pools { empty_pool, new_pool, noise }
+
+test "a mistake is reported before disks that are offline, and those before a lack of room" {
+  var pool = empty_pool()
+  pool.write("a", noise(300))
+  pool.take_snapshot("mon")
+  for at in [1, 3] { pool.disk(at).unplug() }
+  expect pool.remove("b") fails :not_found("b")
+  expect pool.delete_snapshot("tue") fails :no_snapshot("tue")
+  expect pool.take_snapshot("mon") fails :snapshot_exists("mon")
+  expect pool.truncate("a", 301) fails :past_end
+  expect pool.write_at("a", 301, "!") fails :past_end
+  too_large = each(Call.write("b", 2_000_000), Call.rename("a", "x".repeat(500_000)))
+  expect make(edit pool, too_large) fails :offline(1)
+  for at in [1, 3] { pool.disk(at).plug_in() }
+  expect make(edit pool, too_large) fails :full
+}
+
+test "a rename that's refused compacts a long journal only if there's no snapshot" {
+  var pool = empty_pool()
+  has_snapshot = each(false, true)
+  for seed in 0..2 { pool.write("a", noise(300, seed)) }
+  if has_snapshot { pool.take_snapshot("mon") } else { pool.write("a", noise(300, 2)) }
+  before = pool.space()
+  expect before.catalog.total() == 3072
+  expect pool.rename("a", "x".repeat(500_000)) fails :full
+  expect pool.space().catalog.total() == if has_snapshot { 3072 } else { 1024 }
+  expect pool.space().available == before.available
+}
 
 test "a scan that was refused, stored and erased is on no disk" {
   set_time_limit(120s)

@@ -1,8 +1,9 @@
-import stripefs { Pool, Usage }
+import stripefs { Disk, Pool, Usage }
 import ./helpers/checks { accounts_for_every_byte, contents_in, contents_of }
 import ./helpers/checks { expect_snapshot_survives_any_loss, expect_survives_any_loss }
 import ./helpers/checks { sectors_read, sectors_written }
-import ./helpers/pools { inn, inn_files, noise, opened, photo, pool_with_photo }
+import ./helpers/pools { formatted, inn, inn_files, noise, opened, photo, pool_with_a_long_name }
+import ./helpers/pools { pool_with_photo }
 
 fn usage(data: Int, parity: Int, padding: Int) -> Usage { Usage { data, parity, padding } }
 
@@ -64,6 +65,39 @@ test "a stripe that two snapshots share is freed with the second, in either orde
   pool.delete_snapshot(second)
   expect_space(pool, usage(300, 512, 212), 0, Usage {})
   expect pool.snapshots().is_empty()
+}
+
+test "deleting a snapshot between two that have the same file leaves nothing of it" {
+  var pool = pool_with_a_long_name()
+  pool.write("a", noise(300))
+  pool.take_snapshot("mon")
+  pool.write("a", noise(300, seed: 1))
+  pool.take_snapshot("tue")
+  pool.restore("mon", "a")
+  pool.take_snapshot("wed")
+  expect pool.freed_by_deleting("tue") == 1024
+  pool.delete_snapshot("tue")
+  expect_space(pool, usage(300, 512, 212), 0, Usage {})
+  expect pool.read("a") == noise(300)
+  for snapshot in ["mon", "wed"] { expect pool.read_in(snapshot, "a") == noise(300) }
+}
+
+// A file of 256 pieces or more is compared in another way.
+test "a long file that changes back gives back the room of its kept pointers" {
+  var pool = formatted(List.filled(5, Disk.new(2000)))
+  count = each(255, 256)
+  pool.write("log", "")
+  for number in 0..count { pool.append("log", noise(300, number)) }
+  pool.take_snapshot("mon")
+  available = pool.space().available
+  pool.append("log", noise(300, count))
+  expect pool.space().available < available - 20_000
+  pool.truncate("log", count * 300)
+  expect pool.space().available == available
+  pool.write_at("log", (count - 1) * 300, noise(300, count))
+  expect pool.space().available < available - 20_000
+  pool.restore("mon", "log")
+  expect pool.space().available == available
 }
 
 test "a snapshot's files are listed, measured and read in part, as live ones are" {

@@ -38,6 +38,13 @@ pub fn pool_with_photo(sectors: Size = 200) -> Pool {
   pool
 }
 
+// An empty file, whose name is so long that a few small changes don't compact the journal.
+pub fn pool_with_a_long_name() -> Pool {
+  var pool = empty_pool()
+  pool.write("x".repeat(5000), "")
+  pool
+}
+
 pub const tiny_sectors = 24
 
 // A photo and a text, on disks so small that the power can be cut after every sector.
