@@ -3,6 +3,7 @@
 
 pub module
 
+part pool/usable
 part core/terms/pool, core/proofs/pool
 
 import ./core/array { Array, Depth, Member, Pointer, Spare, are_enough, states }
@@ -265,10 +266,6 @@ fn Pool.catch_up(edit self, laggards: [Laggard], added: [Pointer]) {
   }
 }
 
-fn has_stale_disk_online(members: [Member]) -> Bool {
-  members.any(member => member.disk.is_online and member.health.is_stale)
-}
-
 // A disk that's away may hold an unfinished change, one generation ahead. Going two ahead keeps
 // that from ever being taken for the newest. Each generation is written in turn, so that a power
 // failure here can't leave a disk more than one ahead either.
@@ -289,22 +286,6 @@ pub fn Pool.disk(self, at: Size) -> edit Disk {
   require at < @disk_count()
 
   @array.members[at].disk
-}
-
-// `disk` can't see what its caller does, so each call that uses the disks begins with this.
-fn Pool.unplug_misfits(edit self) {
-  claim @has_no_misfit_online() and @spares(old self)
-  claim @keeps_files(old self, []) by {
-    contents.files_stay(@array, old @array, old @ledger, @catalog)
-  }
-
-  claim if (old self).has_no_misfit_online() {
-    identical(states(@array.members), states(old @array.members))
-  }
-
-  for edit member in @array.members {
-    if not label.suits(member.disk, @label.geometry) { member.disk.unplug() }
-  }
 }
 
 // What has been seen of the disk at a position since the pool was opened.
@@ -1113,21 +1094,6 @@ fn mend(edit disks: Array, pointers: [Pointer], scope: Scope, edit visited: Int)
 
 fn Pool.repairs(self) -> Int { @array.members.sum(member => member.health.repairs) }
 
-fn Pool.require_usable(self) fails Error {
-  if @is_interrupted { fail :interrupted }
-  require_one_offline_at_most(@array.members)
-}
-
-fn require_all_online(members: [Member]) fails Error {
-  if first_offline(members) is some(at) { fail :offline(at) }
-}
-
-fn require_one_offline_at_most(members: [Member]) fails Error {
-  if first_offline(members) is some(at) and first_offline(members[at + 1..]) is not none {
-    fail :offline(at)
-  }
-}
-
 // Every change begins here. One that's `planned` is refused before anything is written if it won't
 // fit, and is otherwise sure of room for its entry.
 fn Pool.prepare(edit self, planned: read Change? = none) fails Error {
@@ -1140,9 +1106,7 @@ fn Pool.prepare(edit self, planned: read Change? = none) fails Error {
   if @is_interrupted { fail :interrupted }
 
   // Otherwise the change would rest on a journal that may need two disks that it doesn't have.
-  if first_offline(@array.members) is some(at) and is_needed(@array.members, at) {
-    fail :offline(at)
-  }
+  require_no_needed_disk_offline(@array.members)
 
   var needed = 0
   if planned is some(change) {
@@ -1154,19 +1118,6 @@ fn Pool.prepare(edit self, planned: read Change? = none) fails Error {
 
   is_journal_long = @journal_sectors() > 2 * @worst_case(@catalog.checkpoint_size())
   if is_journal_long or needed > @ledger.free_sectors() { @compact() }
-}
-
-// Whether the pool can't do without a disk, because some other one is offline or stale.
-fn is_needed(members: [Member], at: Size) -> Bool {
-  for other, member in members {
-    if other != at and (member.health.is_stale or not member.disk.is_online) { return true }
-  }
-
-  false
-}
-
-fn first_offline(members: [Member]) -> Size? {
-  members.find_where(member => not member.disk.is_online)
 }
 
 // Writes bytes to fresh stripes, and returns them as the pieces of a file from `offset` on. `draft`
@@ -1372,7 +1323,7 @@ fn require_redundancy(members: [Member], newcomer: Size?, edit is_interrupted: B
   claim if succeeds { lack_one_at_most(members) }
 
   if newcomer is some(at) and not members[at].disk.is_online { fail :offline(at) }
-  if members.count(member => not member.disk.is_online) > 1 {
+  if has_two_offline(members) {
     is_interrupted = true
     fail :interrupted
   }
