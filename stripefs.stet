@@ -3,7 +3,7 @@
 
 pub module
 
-part pool/usable
+part pool/erasing, pool/opening, pool/usable
 part core/terms/pool, core/proofs/pool
 
 import ./core/array { Array, Depth, Member, Pointer, Spare, are_enough, states }
@@ -140,130 +140,6 @@ pub fn Pool.open(edit disks: List<Disk>) -> Pool fails Error {
   }
 
   pool
-}
-
-fn read_labels(edit members: [Member]) -> (Label, List<Laggard>) fails Error {
-  (newest, laggards) = label.read_newest(edit members) catch :no_pool {
-    // A disk that's away may have a label.
-    require_all_online(members)
-    fail :no_pool
-  }
-
-  require_one_offline_at_most(members)
-  (newest, laggards)
-}
-
-fn members_of(take disks: List<Disk>) -> List<Member> {
-  claim identical(result, disks.map(disk => Member { disk }))
-
-  var members = List<Member>()
-  for disk in take disks { members.push(Member { disk }) }
-  members
-}
-
-fn empty_pool(newest: Label, take members: List<Member>) -> Pool {
-  claim result.leaks_nothing()
-
-  Pool {
-    array: Array.new(newest.geometry, members),
-    label: newest,
-    journal: Journal.new(),
-    catalog: Catalog.new(),
-    ledger: Ledger.of(newest.geometry, [], []) else panic("no stripe is in use"),
-  }
-}
-
-// Reads the catalog that the label points to.
-fn Pool.load(edit self, laggards: [Laggard]) fails Error {
-  proved require @leaks_nothing()
-
-  // A disk that has no label is stale, and may be in the wrong place or from somewhere else.
-  claim if fails
-      and any member in old @array.members { member.disk.is_online and member.health.is_stale } {
-    identical(states(@array.members), states(old @array.members))
-  }
-
-  // Until they're checked, laggards are the first suspects, unless a disk is known to be stale.
-  if not has_stale_disk_online(@array.members) {
-    for laggard in laggards { @array.members[laggard.position].health.is_stale = true }
-  }
-
-  is_in_doubt = has_stale_disk_online(@array.members)
-  depth: Depth = if is_in_doubt { :without_repair } else { :data_only }
-  (loaded, changes) = journal.load(edit @array, @label.head, depth) else {
-    // A disk that's away may have what's missing.
-    require_all_online(@array.members)
-    fail :damaged_catalog
-  }
-
-  (catalog, added) = Catalog.replay(changes) else fail :damaged_catalog
-  (counted, is_any_shared) =
-    ledger_for(@label.geometry, loaded.blocks, catalog) else fail :damaged_catalog
-  if is_any_shared { @overlaps = overlaps_in(catalog, counted) }
-  @ledger = counted
-  @journal = loaded
-  @catalog = catalog
-  if not @has_room_for_journal() { fail :damaged_catalog }
-  if not is_in_doubt { return }
-
-  // Now the repairs can be made. That meets each unreadable sector again.
-  for edit member in @array.members { member.health.read_errors = 0 }
-  if not laggards.is_empty() { return @catch_up(laggards, added) }
-  for block in @journal.blocks {
-    _ = @array.read(block, :data_only, _ => {})
-  }
-}
-
-// Also says whether any stripe is shared. Returns none if the stripes can't all exist.
-fn ledger_for(geometry: Geometry, blocks: [Pointer], catalog: Catalog) -> (Ledger, Bool)? {
-  claim if result is some((built, _)) {
-    built.geometry == geometry
-      and built.balances(blocks)
-      and (every which: Pointer? { built.live_bytes(which) == catalog.bytes_in(which) })
-      and every stripe: Pointer { built.kept_bytes(stripe) == catalog.history.bytes_in(stripe) }
-  }
-
-  // Every piece is counted as live at first, and then the history's are moved over.
-  kept = catalog.history.pieces()
-  var stripes = catalog.stripes()
-  if stripes.any(stripe => stripe.live_bytes > stripe.pointer.size) { return none }
-  stripes.append(file.stripes_of(kept))
-  listed = stripes.size
-  distinct = file.merged(stripes)
-  var made = try Ledger.of(geometry, blocks, distinct)
-  turnover = Turnover { kept, dropped: kept }
-  prove made.allows(turnover)
-  made.apply(turnover)
-  (made, distinct.size < listed)
-}
-
-// Watches each stripe that a live file shares with another, or with the history.
-fn overlaps_in(catalog: Catalog, counted: Ledger) -> Overlaps {
-  var made = Overlaps.new()
-  for entry in catalog.files.iter() {
-    shared = entry.value.stripes().filter(stripe => counted.has_other_users(stripe))
-    if shared.is_empty() { continue }
-    pointers = Set.of(shared.map(stripe => stripe.pointer))
-    made.add(entry.value.pieces.filter(piece => pointers.has(piece.pointer)))
-  }
-
-  made
-}
-
-// Mends whatever the laggards may have missed, before they get labels that hide it. Calling them
-// stale would be simpler, but then a power failure could leave a pool with no disk to spare.
-fn Pool.catch_up(edit self, laggards: [Laggard], added: [Pointer]) {
-  if laggards.any(laggard => not laggard.missed_a_change) { _ = @survey(:all_stripes) }
-  var lost = List<Pointer>()
-  for pointer in @journal.blocks + added {
-    if not @array.read(pointer, :with_parity, _ => {}) { lost.push(pointer) }
-  }
-
-  for laggard in laggards {
-    at = laggard.position
-    may_lack_part = laggard.missed_a_change and lost.any(pointer => @array.touches(pointer, at))
-    @array.members[at].health.is_stale = may_lack_part or not @array.members[at].disk.is_online
-  }
 }
 
 // A disk that's away may hold an unfinished change, one generation ahead. Going two ahead keeps
@@ -462,82 +338,6 @@ pub fn Pool.erase(edit self, name: Str) fails Error {
 
   // The zeros come last, so that a power failure can't leave a file that's half wiped.
   @wipe(@remove_unshared(name, stripes))
-}
-
-// Removes a file that has these stripes to itself, and returns their pointers.
-fn Pool.remove_unshared(edit self, name: Str, stripes: [LiveStripe]) -> List<Pointer> fails Error {
-  proved require @catalog.files.get(name) is some(found) and every which: Pointer? {
-    file.live_in(stripes, which) == bytes_in(found.pieces, which)
-  }
-
-  proved require every stripe in stripes { not @is_shared(name, stripe) }
-
-  claim not (fails :full or fails :not_wiped(_) or fails :shared_with(_))
-  claim if (old self).is_plain() { @overlaps.is_idle() }
-  claim @catalog.files.has(name) == fails
-  claim @keeps_files(old self, if succeeds { [name] } else { [] })
-  claim if succeeds {
-    (every stripe in stripes { result.has(stripe.pointer) })
-      and every pointer in result { @ledger.is_clear(pointer.start, pointer.size) }
-  }
-
-  @change_catalog(:remove(name))
-  prove every stripe in stripes { @ledger.is_clear(stripe.pointer.start, stripe.pointer.size) } by {
-    an_unshared_stripe_is_freed(self, old self, name, stripes, stripe)
-  }
-
-  stripes.map(stripe => stripe.pointer)
-}
-
-// Writes zeros over stripes that have been freed.
-fn Pool.wipe(edit self, pointers: [Pointer]) fails Error {
-  proved require every pointer in pointers { @ledger.is_clear(pointer.start, pointer.size) }
-
-  claim before Array.wipe(_, wiped) {
-    every pointer in wiped { (old self).is_clear(pointer.start, pointer.size) }
-  }
-
-  claim identical(@catalog, old @catalog) and @spares(old self)
-  claim @keeps_files(old self, []) by {
-    contents.files_stay(@array, old @array, old @ledger, @catalog)
-  }
-
-  claim if succeeds { @lacks_one_disk_at_most() } else { fails :not_wiped(_) or fails :interrupted }
-  claim every at, member in @array.members {
-    if succeeds or (fails :not_wiped(missed) and at != missed) {
-      every pointer in pointers {
-        array.is_wiped(@label.geometry, at, member.disk.state(), pointer)
-      }
-    }
-  }
-
-  proof free_space_is_clear(self)
-  prove every held: Pointer {
-    every pointer in pointers {
-      if @ledger.holds(held) {
-        @label.geometry.are_apart(pointer.start, pointer.size, held.start, held.size)
-      }
-    }
-  } by {
-    ledger.free_space_is_apart(@ledger, pointer, held)
-  }
-
-  missed = @array.wipe(pointers)
-  require_redundancy(@array.members, none, edit @is_interrupted)
-  if missed is some(at) { fail :not_wiped(at) }
-}
-
-// Whether one of a live file's stripes would still be in use without that file. The ledger doesn't
-// count a snapshot's use of a file until the file changes.
-fn Pool.is_shared(self, name: Str, stripe: LiveStripe) -> Bool {
-  @catalog.history.shows_live(name) or @ledger.has_other_users(stripe)
-}
-
-// The files that use any of a live file's stripes, apart from that one.
-fn Pool.sharers(self, name: Str, stripes: [LiveStripe]) -> Losses {
-  var users = @losses(:all_stripes, Set.of(stripes.map(stripe => stripe.pointer)))
-  users.files.retain(other => other != name)
-  users
 }
 
 // Keeps a view of all the files as they are now, under a name that no other snapshot has.
