@@ -3,7 +3,7 @@
 
 pub module
 
-part pool/erasing, pool/opening, pool/usable
+part pool/erasing, pool/opening, pool/replacing, pool/usable, pool/walking
 part core/terms/pool, core/proofs/pool
 
 import ./core/array { Array, Depth, Member, Pointer, Spare, are_enough, states }
@@ -611,85 +611,6 @@ pub fn Pool.replace_disk(edit self, at: Size, take disk: Disk) -> ignorable Walk
   if @is_interrupted { @resume() } else { @rebuild() }
 }
 
-// Rebuilds an interrupted pool, which stays interrupted if any disk is left offline.
-fn Pool.resume(edit self) -> Walk fails Error {
-  claim if fails :damaged(_) or fails :damaged_in_snapshots(_) { @are_all_online() }
-
-  // Some labels may point to the unfinished change, whose stripes are free space again. They have
-  // to be overruled before anything is written there.
-  claim before Pool.rebuild(_) { Pool.get_ahead returned _ }
-
-  @get_ahead() catch _ {
-    fail :offline(first_offline(@array.members) else panic("only offline disks stop the labels"))
-  }
-
-  @is_interrupted = false
-  @rebuild() catch e {
-    @is_interrupted = first_offline(@array.members) is not none
-    fail e
-  }
-}
-
-// Fills a new disk while the old one can still cover for damage on the others. That damage is
-// repaired on the way, so the files no longer depend on the old disk.
-fn Pool.hand_over(edit self, at: Size, take member: Member) -> Walk fails Error {
-  spec old_disk = (old @array.members)[at].disk
-
-  require at < @disk_count()
-  proved require @is_online(at)
-
-  claim @disk_count() == (old self).disk_count()
-  claim if fails :damaged(_) or fails :damaged_in_snapshots(_) { @are_all_online() }
-
-  // The old disk is in its place, with the spare beside it, for the whole of the walk.
-  claim before Pool.survey(pool, scope) {
-    scope == :files_on(at) and array.covers(pool.array.spare, at) and pool.has_disk(at, old_disk)
-  }
-
-  // It only leaves once the walk is over, and never gives way to a disk that has failed. If it
-  // stays, it's as it was, unless the catalog was lost and had to be written again.
-  claim (@has_disk(at, old_disk) and @health(at).is_stale == (old self).health(at).is_stale)
-    or (Pool.survey returned _ and @is_online(at) and @disk(at).sectors == member.disk.sectors)
-    or (@disk(at).sectors == old_disk.sectors
-      and any Pool.survey(_, _) returned findings { not findings.is_journal_sound })
-
-  // A success means that the walk lost no file, and that no disk missed a write.
-  claim if succeeds {
-    @is_online(at)
-      and @are_others_online(at)
-      and any Pool.survey(_, _) returned findings { findings.lost.is_empty() }
-  }
-
-  @array.spare = Spare { position: at, member }
-  var findings = @survey(:files_on(at))
-  spare = @array.spare.take() else panic("a survey leaves the spare in place")
-  findings.walk.repairs += spare.member.health.repairs
-
-  // If another disk failed a repair, the old one can only give way to a complete copy.
-  if first_offline(@array.members) is some(other) {
-    if not spare.member.disk.is_online { fail :offline(at) }
-    if not (findings.lost.is_empty() and findings.is_journal_sound) { fail :offline(other) }
-  }
-
-  outgoing = replace(edit @array.members[at], spare.member)
-  {
-    // This leaves a stale disk too far behind to be taken for the new one, should it go back in.
-    if outgoing.health.is_stale { @write_labels(@label.generation + 1, newcomer: at) }
-    @settle(findings, newcomer: at)
-  } catch :offline(_) {
-    // The new disk takes each label first, so a sound old one has missed nothing but a new journal.
-    @array.members[at] = outgoing
-    if not findings.is_journal_sound { @compact() }
-
-    // A walk mends labels too.
-    @label.write_to(edit @array.members, :all_but(at))
-    fail :offline(at)
-  }
-
-  require_all_online(@array.members)
-  findings.outcome()
-}
-
 // Brings stale disks up to date, by walking the live files and the snapshots' and visiting the
 // stripes that have a part on one. Every disk has to be online. If files are lost, it rebuilds the
 // rest and fails with their names, and the disks stay stale until you remove or rewrite those, or
@@ -721,178 +642,6 @@ pub fn Pool.scrub(edit self) -> ignorable Walk fails Error {
 
 // What a rebuild or a scrub did. A repair rewrites one disk's part of one stripe.
 pub data Walk { stripes: Int, repairs: Int }
-
-// `files_on` is every stripe of each file that has a part on one disk, and the whole journal, since
-// those files can't be found without it.
-type Scope = stale_stripes | all_stripes | files_on(Size)
-
-data Findings { walk: Walk, lost: Losses, is_journal_sound: Bool }
-
-fn Findings.outcome(self) -> Walk fails Error {
-  if not @lost.in_snapshots.is_empty() { fail :damaged_in_snapshots(@lost) }
-  if not @lost.files.is_empty() { fail :damaged(@lost.files) }
-  @walk
-}
-
-fn Pool.walk(edit self, scope: Scope) -> Walk fails Error {
-  claim if fails :damaged(_) or fails :damaged_in_snapshots(_) { @are_all_online() }
-
-  @require_usable()
-  findings = @survey(scope)
-  @require_usable()
-  @settle(findings)
-
-  // A file that can't be read may only need a disk to be plugged back in.
-  if not findings.lost.is_empty() { require_all_online(@array.members) }
-  findings.outcome()
-}
-
-// Repairs what it can of the files, the snapshots and the journal.
-fn Pool.survey(edit self, scope: Scope) -> Findings {
-  claim never uses simulated.Disk.write except [array.repair_column]
-  claim never uses simulated.Disk.read except [Array.read]
-  claim @array.keeps_outgoing(old @array)
-
-  // It visits only stripes that are in use.
-  claim before Array.read(_, pointer, _, _) { (old self).is_in_use(pointer) }
-
-  // Each file that's in scope is named as lost, or all of its stripes were mended.
-  claim every entry in old @catalog.files.entries() {
-    if (old self).is_in_scope(entry.value, scope) {
-      result.lost.files.has(entry.key) or was_mended(entry.value)
-    }
-  }
-
-  // So is each file of each snapshot.
-  claim every snapshot in old @catalog.history.snapshots {
-    every entry in snapshot.earlier.by_name.entries() {
-      if entry.value.file is some(found) and (old self).is_in_scope(found, scope) {
-        result.lost.in_snapshots.has(SnapshotFile { snapshot: snapshot.name, name: entry.key })
-          or was_mended(found)
-      }
-    }
-  }
-
-  repairs_before = @repairs()
-  var stripes = 0
-  lost = @losses(scope, mend(edit @array, @stripes_for(scope), scope, edit stripes))
-  is_journal_sound = mend(edit @array, @journal.blocks, scope, edit stripes).is_empty()
-  Findings { walk: Walk { stripes, repairs: @repairs() - repairs_before }, lost, is_journal_sound }
-}
-
-// Names the files that a scope takes in and that have any of these stripes.
-fn Pool.losses(self, scope: Scope, broken: Set<Pointer>) -> Losses {
-  claim every entry in @catalog.files.entries() {
-    if @is_lost(entry.value, scope, broken) { result.files.has(entry.key) }
-  }
-
-  claim every snapshot in @catalog.history.snapshots {
-    every entry in snapshot.earlier.by_name.entries() {
-      if entry.value.file is some(found) and @is_lost(found, scope, broken) {
-        result.in_snapshots.has(SnapshotFile { snapshot: snapshot.name, name: entry.key })
-      }
-    }
-  }
-
-  if broken.is_empty() { return Losses {} }
-  var lost = Set<File>()
-  all = @catalog.all_files()
-  for done, found in all {
-    invariant every earlier in all[..done] {
-      if @is_lost(earlier, scope, broken) { lost.has(earlier) }
-    }
-
-    if @takes_in(scope, found) and found.pieces.any(piece => broken.has(piece.pointer)) {
-      _ = lost.add(found)
-    }
-  }
-
-  @catalog.losses(lost)
-}
-
-fn Pool.takes_in(self, scope: Scope, found: File) -> Bool {
-  claim if @is_in_scope(found, scope) { result }
-
-  :files_on(at) = scope else return true
-  found.pieces.any(piece => @array.touches(piece.pointer, at))
-}
-
-// The stripes of the files that a scope takes in, each once.
-fn Pool.stripes_for(self, scope: Scope) -> List<Pointer> {
-  claim every pointer in result { @is_in_use(pointer) }
-  claim every found: File {
-    if (@catalog.has_live(found) or @catalog.history.keeps(found)) and @is_in_scope(found, scope) {
-      every piece in found.pieces { result.has(piece.pointer) }
-    }
-  }
-
-  var pointers = List<Pointer>(), shared = Set<Pointer>()
-  all = @catalog.all_files()
-  pointers.reserve(all.size)
-  for done, found in all {
-    invariant every pointer in shared { pointers.has(pointer) }
-    invariant every earlier in all[..done] {
-      if @is_in_scope(earlier, scope) {
-        every piece in earlier.pieces { pointers.has(piece.pointer) }
-      }
-    }
-
-    if not @takes_in(scope, found) { continue }
-    spec before = pointers
-    stripes = found.stripes()
-    for at, stripe in stripes {
-      invariant every pointer in shared { pointers.has(pointer) }
-      invariant every pointer in before { pointers.has(pointer) }
-      invariant every earlier in stripes[..at] { pointers.has(earlier.pointer) }
-
-      if @ledger.has_other_users(stripe) and not shared.add(stripe.pointer) { continue }
-      pointers.push(stripe.pointer)
-    }
-  }
-
-  pointers
-}
-
-// Writes the labels after a survey. If no file was lost, the disks that are online aren't stale.
-fn Pool.settle(edit self, findings: Findings, newcomer: Size? = none) fails Error {
-  claim if fails {
-    if @has_lost(newcomer) { fails :offline(_) } else { fails :interrupted }
-  }
-
-  claim if succeeds { @lacks_one_disk_at_most() and not @has_lost(newcomer) }
-
-  // The catalog is all in memory, so it can be written again.
-  if not findings.is_journal_sound { @compact(newcomer) }
-  if findings.lost.is_empty() {
-    for edit member in @array.members {
-      if member.disk.is_online { member.health.is_stale = false }
-    }
-  }
-
-  @write_labels(@label.generation + 1, newcomer)
-}
-
-// Repairs each stripe that's in scope, and returns those that are beyond repair.
-fn mend(edit disks: Array, pointers: [Pointer], scope: Scope, edit visited: Int) -> Set<Pointer> {
-  claim never uses simulated.Disk.write except [array.repair_column]
-  claim disks.geometry == old disks.geometry and disks.keeps_outgoing(old disks)
-  claim if scope is not :stale_stripes {
-    every pointer in pointers {
-      result.has(pointer) or Array.read(pointer: pointer, depth: :with_parity) returned true
-    }
-  }
-
-  var broken = Set<Pointer>()
-  for pointer in pointers {
-    if scope is :stale_stripes and not disks.touches_stale_disk(pointer) { continue }
-    visited += 1
-    if not disks.read(pointer, :with_parity, _ => {}) { _ = broken.add(pointer) }
-  }
-
-  broken
-}
-
-fn Pool.repairs(self) -> Int { @array.members.sum(member => member.health.repairs) }
 
 // Every change begins here. One that's `planned` is refused before anything is written if it won't
 // fit, and is otherwise sure of room for its entry.
