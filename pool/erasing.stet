@@ -73,6 +73,6 @@ fn Pool.wipe(edit self, pointers: [Pointer]) fails Error {
   }
 
   missed = @array.wipe(pointers)
-  require_redundancy(@array.members, none, edit @is_interrupted)
+  require_redundancy(@array.members) catch e { fail @give_up(e) }
   if missed is some(at) { fail :not_wiped(at) }
 }

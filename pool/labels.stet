@@ -9,9 +9,7 @@ fn Pool.write_labels(edit self, generation: Int, newcomer: Size? = none) fails E
 
   claim @spares(old self)
 
-  next = Label { ..@label, generation, head: @journal.blocks.last() }
-  publish(next, edit @array, newcomer, edit @is_interrupted)
-  @label = next
+  publish(edit @label, edit @array, generation, @journal, newcomer) catch e { fail @give_up(e) }
 }
 
 // A disk that's away may hold an unfinished change, one generation ahead. Going two ahead keeps
@@ -36,38 +34,36 @@ fn Pool.compact(edit self, newcomer: Size? = none) fails Error {
   proof free_space_is_clear(self)
   var fresh = Journal.new()
   fresh.append(edit @array, edit @ledger, @label.record_size, @catalog.checkpoint())
-  next = Label { ..@label, generation: @label.generation + 1, head: fresh.blocks.last() }
-  publish(next, edit @array, newcomer, edit @is_interrupted) catch e {
+  publish(edit @label, edit @array, @label.generation + 1, fresh, newcomer) catch e {
     fresh.cut_back(edit @ledger, 0)
-    fail e
+    fail @give_up(e)
   }
 
   @journal.cut_back(edit @ledger, 0)
   @journal = fresh
-  @label = next
 }
 
-// Writes a label to the disks, provided that all but one have every write so far. If a disk that's
-// just been put in has failed or fails now, no label changes.
-fn publish(next: Label, edit disks: Array, newcomer: Size?, edit is_interrupted: Bool) fails Error {
-  require_redundancy(disks.members, newcomer, edit is_interrupted)
+// Writes a label that points at a journal's end, provided that all the disks but one have every
+// write so far, and then makes it the current one. If a disk that's just been put in has failed or
+// fails now, no label changes.
+fn publish(edit current: Label, edit disks: Array, generation: Int, chain: Journal, newcomer: Size?)
+    fails Error {
+  next = Label { ..current, generation, head: chain.blocks.last() }
+  require_redundancy(disks.members, newcomer)
   if newcomer is some(at) {
     next.write_to(edit disks.members, :only(at))
-    require_redundancy(disks.members, newcomer, edit is_interrupted)
+    require_redundancy(disks.members, newcomer)
     next.write_to(edit disks.members, :all_but(at))
   } else {
     next.write_to(edit disks.members)
   }
 
-  require_redundancy(disks.members, newcomer, edit is_interrupted)
+  require_redundancy(disks.members, newcomer)
+  current = next
 }
 
-fn require_redundancy(members: [Member], newcomer: Size?, edit is_interrupted: Bool) fails Error {
-  claim if succeeds { lack_one_at_most(members) }
-
-  if newcomer is some(at) and not members[at].disk.is_online { fail :offline(at) }
-  if has_two_offline(members) {
-    is_interrupted = true
-    fail :interrupted
-  }
+// Notes why a write had to stop, and returns that. Only this makes a working pool interrupted.
+fn Pool.give_up(edit self, take reason: Error) -> Error {
+  if reason is :interrupted { @is_interrupted = true }
+  reason
 }

@@ -53,6 +53,14 @@ fn require_no_needed_disk_offline(members: [Member]) fails Error {
   if first_offline(members) is some(at) and is_needed(members, at) { fail :offline(at) }
 }
 
+// Fails if disks went offline during a write: a new one that was just put in, or any two.
+fn require_redundancy(members: [Member], newcomer: Size? = none) fails Error {
+  claim if succeeds { lack_one_at_most(members) }
+
+  if newcomer is some(at) and not members[at].disk.is_online { fail :offline(at) }
+  if has_two_offline(members) { fail :interrupted }
+}
+
 fn Pool.require_usable(self) fails Error {
   if @is_interrupted { fail :interrupted }
   require_one_offline_at_most(@array.members)
