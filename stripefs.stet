@@ -13,7 +13,7 @@ part pool/walking
 part core/terms/pool, core/proofs/pool
 
 import ./core/array { Array, Depth, Member, Pointer, Spare, are_enough, states }
-import ./core/catalog { Catalog, Change, Turnover, piece_size }
+import ./core/catalog { Catalog, Change, Turnover }
 import ./core/contents { have_written, read_range, stores, stores_in, would_store }
 import ./core/disk as simulated
 import ./core/errors
@@ -21,9 +21,10 @@ import ./core/file { File, LiveStripe, Piece, bytes_in, end_of, run_from }
 import ./core/history
 import ./core/journal { Journal }
 import ./core/label { Label, Laggard }
-import ./core/layout { DiskCount, Geometry, allocation_unit }
+import ./core/layout { DiskCount, Geometry }
 import ./core/ledger { Ledger, is_usage_of }
 import ./core/overlaps { Overlaps }
+import ./core/room { Room }
 
 pub type State = simulated.State
 
@@ -228,8 +229,7 @@ pub fn Pool.write(edit self, name: Str, contents: [u8]) fails Error {
   claim if succeeds { @stores(name, contents) }
   claim @keeps_files(old self, if succeeds { [name] } else { [] })
 
-  @prepare()
-  @commit(:put(name, @store(:put(name, []), 0, contents)))
+  @change_contents(:put(name, []), contents)
 }
 
 // Writes over part of a file, which grows if the bytes run past its end. A record that's only
@@ -241,9 +241,7 @@ pub fn Pool.write_at(edit self, name: Str, offset: Size, bytes: [u8]) fails Erro
   claim if succeeds { @has_overwritten(name, offset, bytes, old self) }
   claim @keeps_files(old self, if succeeds { [name] } else { [] })
 
-  if offset > @catalog.find(name).size() { fail :past_end }
-  @prepare()
-  @commit(:patch(name, offset, @store(:patch(name, offset, []), offset, bytes)))
+  @change_contents(:patch(name, offset, []), bytes)
 }
 
 // Adds to the end of a file that exists.
@@ -548,8 +546,7 @@ pub fn Pool.space(self) -> Space {
     labels: geometry.disks * sector,
     unusable: (geometry.disks * (geometry.sectors_per_disk - 1) - geometry.capacity()) * sector,
     free: free * sector,
-    available: (free + @journal_sectors() - held_back(geometry, @catalog.checkpoint_size()))
-      * sector,
+    available: Room.of(@ledger, @journal).available(@catalog.checkpoint_size()) * sector,
   }
 }
 

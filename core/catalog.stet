@@ -27,6 +27,15 @@ pub spec fn Change.pieces(self) -> [Piece] {
   if self is :put(_, pieces) | :patch(_, _, pieces) { pieces } else { [] }
 }
 
+// Gives a write the pieces that hold its bytes.
+pub fn Change.with_pieces(take self, take pieces: List<Piece>) -> Change {
+  match take self {
+    :put(name, _) => :put(name, pieces)
+    :patch(name, at, _) => :patch(name, at, pieces)
+    else => panic("only a write has pieces")
+  }
+}
+
 pub spec fn Change.restores(self, stripe: Pointer?) -> Int {
   if self is :restore(versions) { versions.bytes_in(stripe) } else { 0 }
 }

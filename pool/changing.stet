@@ -1,6 +1,44 @@
-// The path of a change.
+// The path of a change. It's checked, the journal is compacted if that's due, any bytes are stored
+// in fresh stripes, and then it's committed. `Room.judge` alone decides whether it fits.
 part of stripefs
 
+// Makes a change that writes bytes. It comes with no pieces, and gets those that hold the bytes.
+fn Pool.change_contents(edit self, take change: Change, bytes: [u8]) fails Error {
+  proved require change is :put(_, _) | :patch(_, _, _), change.pieces().is_empty()
+
+  claim if succeeds { @lacks_one_disk_at_most() }
+  claim if succeeds and change is :put(name, _) { @stores(name, bytes) }
+  claim if succeeds and change is :patch(name, at, _) {
+    @has_overwritten(name, at, bytes, old self)
+  }
+
+  claim if change is :put(name, _) | :patch(name, _, _) {
+    @keeps_files(old self, if succeeds { [name] } else { [] })
+  }
+
+  @prepare(change)
+
+  // Whether it fits depends on where the holes are, so it's judged only after this has moved them.
+  if @is_journal_long() { @compact() }
+  offset = if change is :patch(_, at, _) { at } else { 0 }
+  pieces = @store(change, offset, bytes)
+  spec made = change.with_pieces(pieces)
+  prove if change is :patch(name, _, _) {
+    every was: List<u8> {
+      every now: List<u8> {
+        if (old self).stores(name, was)
+            and offset <= was.size
+            and now == was[..offset] + bytes + was[min(offset + bytes.size, was.size)..] {
+          would_store(@array, @catalog, made, name, now)
+        }
+      }
+    }
+  }
+
+  @commit(change.with_pieces(pieces))
+}
+
+// Makes a change that writes no bytes of any file.
 fn Pool.change_catalog(edit self, take change: Change) fails Error {
   proved require change.pieces().is_empty(), @catalog.can_supply(change)
 
@@ -16,45 +54,47 @@ fn Pool.change_catalog(edit self, take change: Change) fails Error {
     @catalog.has_let_go(old @catalog, change) and @ledger.has_freed_the_rest(old @ledger)
   }
 
-  @catalog.check(change)
-  has_snapshots = not @catalog.history.is_empty() or change is :take_snapshot(_)
-  @prepare(if has_snapshots { change } else { none })
-  if not has_snapshots { @require_room(change) }
+  @prepare(change)
+  verdict = Room.of(@ledger, @journal).judge(@catalog, change)
+  must_compact = match verdict {
+    :fits => @is_journal_long()
+    :fits_once_compacted => true
+    // Compacting can't make it fit, and would show in `Space.catalog`, so a refusal writes nothing
+    // once snapshots are involved. Without them a truncation or a rename compacts first, as a write
+    // does. Nothing needs that, but it's what callers have always seen (NOTES.md).
+    :full => @catalog.history.is_empty() and change is not :take_snapshot(_) and @is_journal_long()
+  }
+
+  if must_compact { @compact() }
+  if verdict is :full { fail :full }
   spec made = change
   @commit(change)
   proof contents.all_is_carried_over(@array, old @array, old @ledger, @catalog, old @catalog, made)
 }
 
-// Every change begins here. One that's `planned` is refused before anything is written if it won't
-// fit, and is otherwise sure of room for its entry.
-fn Pool.prepare(edit self, planned: read Change? = none) fails Error {
+// Every change begins here. It's refused if it makes no sense, or else if the disks can't take it.
+fn Pool.prepare(edit self, change: Change) fails Error {
+  claim if succeeds { @catalog.reaches(change) }
   claim identical(@catalog, old @catalog) and @spares(old self)
   claim @keeps_files(old self, []) by {
     contents.files_stay(@array, old @array, old @ledger, @catalog)
   }
 
+  @catalog.check(change)
   @unplug_misfits()
   if @is_interrupted { fail :interrupted }
 
   // Otherwise the change would rest on a journal that may need two disks that it doesn't have.
   require_no_needed_disk_offline(@array.members)
-
-  var needed = 0
-  if planned is some(change) {
-    @require_room(change)
-    entry_size = change.size()
-    needed =
-      @worst_case(entry_size) + @worst_case(@catalog.checkpoint_size_after(change, entry_size))
-  }
-
-  is_journal_long = @journal_sectors() > 2 * @worst_case(@catalog.checkpoint_size())
-  if is_journal_long or needed > @ledger.free_sectors() { @compact() }
 }
 
-// Writes bytes to fresh stripes, and returns them as the pieces of a file from `offset` on. `draft`
-// is the change that will have those pieces. Nothing is written until there's sure to be room for
-// both the stripes and that change.
-fn Pool.store(edit self, draft: Change, offset: Size, bytes: [u8]) -> List<Piece> fails Error {
+fn Pool.is_journal_long(self) -> Bool {
+  Room.of(@ledger, @journal).is_journal_long(@catalog.checkpoint_size())
+}
+
+// Writes bytes to fresh stripes, and returns them as the pieces of a file from `offset` on. Nothing
+// is written until there's sure to be room for both the stripes and the change that they're for.
+fn Pool.store(edit self, change: Change, offset: Size, bytes: [u8]) -> List<Piece> fails Error {
   claim identical(@catalog, old @catalog) and @spares(old self)
   claim @keeps_files(old self, []) by {
     contents.files_stay(@array, old @array, old @ledger, @catalog)
@@ -76,11 +116,8 @@ fn Pool.store(edit self, draft: Change, offset: Size, bytes: [u8]) -> List<Piece
   claim before Array.write(_, start, record) { (old self).is_clear(start, record.size) }
 
   proof free_space_is_clear(self)
-  geometry = @label.geometry
-  journal_sectors = @journal_sectors()
   slots = @ledger.allocate_all(bytes.size, @label.record_size) else fail :full
-  needed = room_needed(geometry, @catalog, draft, draft.size() + slots.size * piece_size)
-  if needed > @ledger.free_sectors() + journal_sectors {
+  if Room.of(@ledger, @journal).judge(@catalog, change, slots.size) is :full {
     @ledger.release_all(slots)
     fail :full
   }
@@ -182,37 +219,3 @@ fn Pool.record(edit self, change: Change) fails Error {
     fail e
   }
 }
-
-fn Pool.require_room(self, change: Change) fails Error {
-  if change is :remove(_) | :delete_snapshot(_) { return }
-  needed = room_needed(@label.geometry, @catalog, change, change.size())
-  if needed > @ledger.free_sectors() + @journal_sectors() { fail :full }
-}
-
-// The sectors that have to be free or in the journal, for a change to be recorded.
-fn room_needed(geometry: Geometry, files: Catalog, change: Change, entry_size: Size) -> Int {
-  needed = held_back(geometry, files.checkpoint_size_after(change, entry_size))
-
-  // A restore's entry is smaller than a checkpoint, so it fits in what's held back.
-  if change is :restore(_) { needed } else { needed + journal.worst_case(geometry, entry_size) }
-}
-
-// The sectors that files may not have. The journal grows to twice the worst case of a checkpoint,
-// and then needs room for a new one beside it. A removal's entry fits in the room that it takes off
-// a checkpoint, apart from rounding, which the last term covers. If a snapshot keeps the file, it
-// takes none off. But its entry is smaller than a checkpoint, so it fits once the journal has been
-// compacted, which `prepare` sees to.
-fn held_back(geometry: Geometry, checkpoint_size: Size) -> Int {
-  3 * journal.worst_case(geometry, checkpoint_size) + allocation_unit
-}
-
-// Every change leaves this true, so that the next can compact the journal and remove a file.
-fn Pool.has_room_for_journal(self) -> Bool {
-  free = @ledger.free_sectors()
-  free >= @worst_case(@catalog.checkpoint_size())
-    and free + @journal_sectors() >= held_back(@label.geometry, @catalog.checkpoint_size())
-}
-
-fn Pool.journal_sectors(self) -> Int { @journal.usage.total() / @label.geometry.sector_size }
-
-fn Pool.worst_case(self, size: Size) -> Int { journal.worst_case(@label.geometry, size) }

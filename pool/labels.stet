@@ -28,7 +28,11 @@ fn Pool.compact(edit self, newcomer: Size? = none) fails Error {
   }
 
   claim if fails { @journal.blocks == old @journal.blocks }
-  claim @spares(old self)
+  claim identical(@catalog, old @catalog) and @spares(old self)
+  claim @keeps_files(old self, []) by {
+    contents.files_stay(@array, old @array, old @ledger, @catalog)
+  }
+
   claim before Array.write(_, start, record) { (old self).is_clear(start, record.size) }
 
   proof free_space_is_clear(self)

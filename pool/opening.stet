@@ -63,7 +63,10 @@ fn Pool.load(edit self, laggards: [Laggard]) fails Error {
   @ledger = counted
   @journal = loaded
   @catalog = catalog
-  if not @has_room_for_journal() { fail :damaged_catalog }
+  if not Room.of(@ledger, @journal).can_keep_up(@catalog.checkpoint_size()) {
+    fail :damaged_catalog
+  }
+
   if not is_in_doubt { return }
 
   // Now the repairs can be made. That meets each unreadable sector again.
