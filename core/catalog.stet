@@ -7,6 +7,7 @@ import cursor { Cursor }
 import sorted { SortedMap }
 import ./array { Pointer }
 import ./differences { Differences }
+import ./doubts { Doubts }
 import ./errors { Error, Losses }
 import ./file { File, LiveStripe, Piece, bytes_in, end_of, fits, is_spliced, live_in, run_from }
 import ./history { History, Snapshot, Version, Versions }
@@ -440,11 +441,11 @@ fn Catalog.forget_unchanged(edit self, names: [Text]) -> List<Piece> {
   }
 
   var released = List<Piece>()
-  count = @history.snapshots.size
+  newest = @history.snapshots.size - 1
   for name in names {
-    live: read File? = @files.get(name)
-    if @differences.find(name, live, @history) { continue }
-    @history.forget_if_same(count - 1, count, name, live, edit released)
+    if @history.repeats(newest, name, @files.get(name), edit @differences) {
+      @history.forget(newest, name, edit released)
+    }
   }
 
   released
@@ -670,7 +671,7 @@ pub fn Catalog.replay(changes: [u8]) -> (Catalog, List<Pointer>)? {
   claim if result is some((built, _)) { built.has_no_gap() }
 
   var catalog = Catalog {}, added = List<Pointer>(), input = cursor.new(changes)
-  var unsettled = Set<Text>()
+  var doubts = Doubts.new()
   while not input.is_at_end() {
     decreases input.remaining()
 
@@ -684,13 +685,12 @@ pub fn Catalog.replay(changes: [u8]) -> (Catalog, List<Pointer>)? {
 
     change = decode(edit input, kind) catch _ { return none }
 
-    // Finishing each deletion in turn would go through the later snapshots again and again.
+    // These are the two steps of `History.delete`. Settling after each merge would go through the
+    // later snapshots again and again, so that's done once, at the end.
     if change is :delete_snapshot(name) {
       at = catalog.history.position(name) catch _ { return none }
       var released = List<Piece>()
-      var names = catalog.history.merge(at, edit released)
-      if names.size > unsettled.size { swap(edit names, edit unsettled) }
-      unsettled.add_all(names)
+      catalog.history.merge(at, edit doubts, edit released)
       continue
     }
 
@@ -702,7 +702,7 @@ pub fn Catalog.replay(changes: [u8]) -> (Catalog, List<Pointer>)? {
     _ = catalog.apply(change)
   }
 
-  catalog.history.tidy(unsettled, catalog.files)
+  _ = catalog.history.settle(doubts, 0, catalog.files)
   (catalog, added)
 }
 

@@ -1,35 +1,43 @@
-// After each change, the newest snapshot has to know whether the file has changed back. Comparing
-// all of a long one would make every small update slow, so this remembers a piece that differed,
-// and tries that first. It goes on differing until the file is restored or replaced.
+// Compares two versions of a file. The newest snapshot's is compared after each change, and going
+// through all of a long one would make every small update slow. So this remembers a piece that
+// differed, and tries that first. It goes on differing until the file is restored or replaced.
 import ./file { File }
-import ./history { History }
 
 // A file with fewer pieces is compared too quickly to be worth the memory.
 const long_file = 256
 
-// A position is only a hint, and is checked each time.
+// By name, the position of a piece. It's only a hint, and is checked each time.
 pub type Differences { positions: Map<Text, Size> = Map() }
 
 pub fn Differences.new() -> Differences { Differences {} }
 
-// Returns true if a live file is long, and isn't the same as the newest snapshot's version of it.
-pub fn Differences.find(edit self, name: Text, live: read File?, past: History) -> Bool {
-  // So no version is kept that could have been forgotten.
-  claim if result {
-    past.version(past.snapshots.size - 1, name) is some(version) and version.file != live
+pub fn Differences.are_same(edit self, name: Text, left: read File?, right: read File?) -> Bool {
+  claim result == (left == right)
+
+  if left is some(one)
+      and right is some(other)
+      and long_file <= one.pieces.size == other.pieces.size {
+    return @have_same_pieces(name, one, other)
   }
 
-  file = live else return false
-  if file.pieces.size < long_file { return false }
-  kept = past.snapshots.last()?.earlier.by_name.get(name)?.file else return false
-  if kept.pieces.size != file.pieces.size { return true }
-  if @positions.get(name) is some(at) and kept.pieces.get(at) != file.pieces.get(at) { return true }
-  for at, piece in file.pieces {
-    if piece != kept.pieces[at] {
+  left == right
+}
+
+fn Differences.have_same_pieces(edit self, name: Text, one: File, other: File) -> Bool {
+  proved require one.pieces.size == other.pieces.size
+
+  claim result == (one == other)
+
+  if @positions.get(name) is some(at) and one.pieces.get(at) != other.pieces.get(at) {
+    return false
+  }
+
+  for at, piece in one.pieces {
+    if piece != other.pieces[at] {
       @positions[name] = at
-      return true
+      return false
     }
   }
 
-  false
+  true
 }

@@ -6,6 +6,8 @@ part terms/history, proofs/history
 import sorted { SortedMap }
 import ./array { Pointer }
 import ./catalog { entry_size }
+import ./differences { Differences }
+import ./doubts { Doubts }
 import ./errors { Error, SnapshotFile }
 import ./file { File, Piece, bytes_in, run_from }
 
@@ -59,7 +61,7 @@ fn Versions.remove(edit self, name: Text) -> Version {
 
 // Takes over the later versions of the names that it lacks. It adds the pieces of the others to
 // `released`, and returns their names.
-fn Versions.absorb(edit self, take later: Versions, edit released: List<Piece>) -> Set<Text> {
+fn Versions.absorb(edit self, take later: Versions, edit released: List<Piece>) -> List<Text> {
   claim @is_union(old self, later)
   claim every stripe: Pointer? {
     @bytes_in(stripe) + bytes_in(released, stripe)
@@ -82,7 +84,7 @@ fn Versions.add_all(
   other: Versions,
   edit released: List<Piece>,
   is_preferred: Bool,
-) -> Set<Text> {
+) -> List<Text> {
   spec all = other.by_name.entries()
 
   claim if is_preferred { @is_union(other, old self) } else { @is_union(old self, other) }
@@ -91,8 +93,7 @@ fn Versions.add_all(
       == (old self).bytes_in(stripe) + bytes_in(old released, stripe) + other.bytes_in(stripe)
   }
 
-  var in_both = Set<Text>()
-  in_both.reserve(min(@by_name.size, other.by_name.size))
+  var in_both = List<Text>()
   for entry in other.by_name.iter() {
     invariant other.ends_with(_rest.entries())
     invariant every name: Text {
@@ -114,7 +115,7 @@ fn Versions.add_all(
     }
 
     if @by_name.get(entry.key) is some(own) {
-      in_both.add(entry.key)
+      in_both.push(entry.key)
       released.extend(if is_preferred { own.pieces() } else { entry.value.pieces() })
       if not is_preferred { continue }
     }
@@ -126,14 +127,14 @@ fn Versions.add_all(
 }
 
 // Those of these names that it has a version of. It goes through whichever has fewer.
-fn Versions.names_among(self, names: Set<Text>) -> List<Text> {
+fn Versions.names_among(self, names: Map<Text, Size>) -> List<Text> {
   spec all = @by_name.entries()
 
   claim every name: Text { result.has(name) == (names.has(name) and @by_name.has(name)) }
 
   var found = List<Text>()
   if names.size < @by_name.size {
-    for name in names {
+    for name, _ in names {
       if @by_name.has(name) { found.push(name) }
     }
   } else {
@@ -244,54 +245,24 @@ pub fn History.push(edit self, take snapshot: Snapshot) {
   @snapshots.push(snapshot)
 }
 
-// Removes the snapshot at a position, and returns the pieces that the history no longer has. The
-// one before it takes over each version that they shared.
+// Removes the snapshot at a position, and returns the pieces that the history no longer has.
 pub fn History.delete(edit self, at: Size, live: SortedMap<Text, File>) -> List<Piece> {
   claim @lacks_only(at, old self, live)
   claim every stripe: Pointer? {
     @bytes_in(stripe) + bytes_in(result, stripe) == (old self).bytes_in(stripe)
   }
 
-  var released = List<Piece>()
-  var unsettled = @merge(at, edit released)
+  var doubts = Doubts.new(), released = List<Piece>()
+  @merge(at, edit doubts, edit released)
   proof the_rest_show_the_same(self, old self, at, live)
-
-  // Those files may have changed back, which one pass through the later snapshots shows for them
-  // all.
-  for later in at..@snapshots.size {
-    invariant @lacks_only(at, old self, live)
-    invariant every name in unsettled {
-      @shows(later, name, live.get(name)) == @shows(at, name, live.get(name))
-    }
-
-    if unsettled.is_empty() { break }
-    spec before = self
-    spec pending = unsettled
-    found = @snapshots[later].earlier.names_among(unsettled)
-    for done, name in found {
-      invariant @has_same_names(before)
-      invariant every other: Text { @shows_as(live.get(other), other, before, live.get(other)) }
-      invariant every other in unsettled { pending.has(other) and not found[..done].has(other) }
-
-      unsettled.swap_remove(name)
-      @forget_if_same(at - 1, later, name, live.get(name), edit released)
-    }
-
-    prove every name in unsettled {
-      before.shows(later + 1, name, live.get(name)) == before.shows(later, name, live.get(name))
-    }
-  }
-
-  for name in unsettled {
-    @forget_if_same(at - 1, @snapshots.size, name, live.get(name), edit released)
-  }
-
+  released.append(@settle(doubts, max(at - 1, 0), live))
   released
 }
 
-// The first half of deleting a snapshot. It returns the names for which the one before may now have
-// a version that it doesn't need, because the next has the same.
-pub fn History.merge(edit self, at: Size, edit released: List<Piece>) -> Set<Text> {
+// The first step of deleting a snapshot. The one before it takes over each version that they
+// shared, and any doubts about those. Where both had a version, the file may have changed back, so
+// the one that stays is in doubt too.
+pub fn History.merge(edit self, at: Size, edit doubts: Doubts, edit released: List<Piece>) {
   claim @has_merged(at, old self)
   claim every stripe: Pointer? {
     @bytes_in(stripe) + bytes_in(released, stripe)
@@ -299,33 +270,62 @@ pub fn History.merge(edit self, at: Size, edit released: List<Piece>) -> Set<Tex
   }
 
   deleted = @snapshots.remove(at)
-  if at > 0 {
-    return @snapshots[at - 1].earlier.absorb(take deleted.earlier, edit released)
-  }
-
-  released.append(deleted.earlier.pieces())
-  Set()
+  inherited = doubts.remove(deleted.name)
+  if at == 0 { return released.append(deleted.earlier.pieces()) }
+  in_both = @snapshots[at - 1].earlier.absorb(take deleted.earlier, edit released)
+  doubts.add(@snapshots[at - 1].name, in_both)
+  doubts.add(@snapshots[at - 1].name, inherited)
 }
 
-// Finishes any number of merges in one pass, given all the names that they returned.
-pub fn History.tidy(edit self, names: Set<Text>, live: SortedMap<Text, File>) {
-  if names.is_empty() { return }
+// The second step, which finishes any number of merges in one pass. It forgets each version in
+// doubt that isn't needed, and returns their pieces. No snapshot before `from` may have any doubts.
+pub fn History.settle(
+  edit self,
+  take doubts: Doubts,
+  from: Size,
+  live: SortedMap<Text, File>,
+) -> List<Piece> {
+  claim @shows_the_same(old self, live)
+  claim every stripe: Pointer? {
+    @bytes_in(stripe) + bytes_in(result, stripe) == (old self).bytes_in(stripe)
+  }
 
-  // For each name, the first of the later snapshots that has a version of it.
-  var holders = List.filled(names.size, @snapshots.size)
-  for at in reverse 0..@snapshots.size {
-    var repeated = List<Text>()
-    for (name, version) in @snapshots[at].earlier.by_name.pairs() {
-      number = names.position(name) else continue
-      if version.file == @file_at(holders[number], name, live.get(name)) {
-        repeated.push(name)
-      } else {
-        holders[number] = at
+  // A version in doubt waits here, with its snapshot's position, until a later snapshot has a
+  // version of that name to compare it with.
+  var waiting = Map<Text, Size>()
+  var differences = Differences.new(), released = List<Piece>()
+  for at in from..@snapshots.size {
+    invariant @shows_the_same(old self, live)
+    invariant every name, holder in waiting { (old self).is_followed_by(holder, at, name, live) }
+
+    if waiting.is_empty() and doubts.is_empty() { break }
+    spec before = self
+    spec pending = waiting
+    found = @snapshots[at].earlier.names_among(waiting)
+    for done, name in found {
+      invariant @shows_the_same(old self, live)
+      invariant every other, holder in waiting {
+        pending.get(other) == holder and not found[..done].has(other)
+      }
+
+      holder = waiting.swap_remove(name) else continue
+      if @repeats(holder, name, @file_at(at, name, live.get(name)), edit differences) {
+        @forget(holder, name, edit released)
       }
     }
 
-    for name in repeated { _ = @snapshots[at].earlier.remove(name) }
+    names = doubts.remove(@snapshots[at].name)
+    waiting.reserve(names.size)
+    for name in names { _ = waiting.get_or_insert(name, at) }
   }
+
+  for name, holder in waiting {
+    if @repeats(holder, name, live.get(name), edit differences) {
+      @forget(holder, name, edit released)
+    }
+  }
+
+  released
 }
 
 // The pieces of the versions that the snapshot at a position shares with no older one.
@@ -413,23 +413,32 @@ pub fn History.keep(edit self, name: Text, live: read File?, edit kept: List<Pie
   newest.earlier.put(name, version)
 }
 
-// Forgets a snapshot's version of a file if the next has the same, and adds its pieces to
-// `released`. So a file that comes and goes between two snapshots leaves nothing behind. The search
-// for the next one's file begins at `later`.
-pub fn History.forget_if_same(
-  edit self,
+// Whether the snapshot at a position has a version that it doesn't need, because the same file
+// comes `next`: in the snapshot after it, or among the live files if it's the newest.
+pub fn History.repeats(
+  self,
   at: Size,
-  later: Size,
   name: Text,
-  live: read File?,
-  edit released: List<Piece>,
-) {
-  proved require @shows(later, name, live) == @shows(at + 1, name, live)
+  next: read File?,
+  edit differences: Differences,
+) -> Bool {
+  claim result == (@version(at, name) is some(version) and version.file == next)
+
+  version = @snapshots[at].earlier.by_name.get(name) else return false
+  differences.are_same(name, version.file, next)
+}
+
+// Drops a version that the snapshot at a position `repeats`, and adds its pieces to `released`. So
+// a file that comes and goes between two snapshots leaves nothing behind.
+pub fn History.forget(edit self, at: Size, name: Text, edit released: List<Piece>) {
+  proved require @version(at, name) is not none
 
   claim @has_same_names(old self)
   claim every other: Text {
     every file: File? {
-      if other != name or file == live { @shows_as(file, other, old self, file) }
+      if other != name or (old self).shows(at, name, file) == (old self).shows(at + 1, name, file) {
+        @shows_as(file, other, old self, file)
+      }
     }
   } by {
     alike_back_to(self, old self, at + 1, @snapshots.size, 0, other, file, file)
@@ -441,8 +450,6 @@ pub fn History.forget_if_same(
       == (old self).bytes_in(stripe) + bytes_in(old released, stripe)
   }
 
-  version = @snapshots[at].earlier.by_name.get(name) else return
-  if version.file != @file_at(later, name, live) { return }
   released.extend(@snapshots[at].earlier.remove(name).pieces())
 }
 

@@ -98,6 +98,23 @@ pub spec fn History.shows_as(self, live: File?, name: Text, before: History, was
   every at in 0..@snapshots.size { @shows(at, name, live) == before.shows(at, name, was) }
 }
 
+// It has the same snapshots as before, and they show the same.
+pub spec fn History.shows_the_same(self, before: History, live: SortedMap<Text, File>) -> Bool {
+  @has_same_names(before)
+    and every name: Text { @shows_as(live.get(name), name, before, live.get(name)) }
+}
+
+// Under a name, the snapshot after the one at `at` shows what the one at `later` does.
+spec fn History.is_followed_by(
+  self,
+  at: Int,
+  later: Int,
+  name: Text,
+  live: SortedMap<Text, File>,
+) -> Bool {
+  at < later and @shows(at + 1, name, live.get(name)) == @shows(later, name, live.get(name))
+}
+
 // A snapshot was removed, and the one before it took over the versions that it lacked.
 pub spec fn History.has_merged(self, gone: Int, before: History) -> Bool {
   size = @snapshots.size
