@@ -13,9 +13,11 @@ part pool/walking
 part core/terms/pool, core/proofs/pool
 
 import ./core/array { Array, Depth, Member, Pointer, Spare, are_enough, states }
-import ./core/catalog { Catalog, Change, Turnover }
+import ./core/catalog { Catalog }
+import ./core/change { Change, Turnover }
 import ./core/contents { have_written, read_range, stores, stores_in, would_store }
 import ./core/disk as simulated
+import ./core/entries
 import ./core/errors
 import ./core/file { File, LiveStripe, Piece, bytes_in, end_of, run_from }
 import ./core/history

@@ -31,7 +31,7 @@ test "a catalog that no pool would write is refused" {
     Change.delete_snapshot("isn't there"),
   )
 
-  expect opened(pool.with_entry(forged.encode())) fails :damaged_catalog
+  expect opened(pool.with_entry(entries.encode(forged))) fails :damaged_catalog
 }
 
 test "a forged label is refused, or gives a pool that works" {

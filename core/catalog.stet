@@ -1,58 +1,15 @@
-// The names and pieces of all the files and snapshots, and the changes that can be made to them.
-//
-// On disk, the catalog is a series of changes that build it from nothing. Each is a byte for its
-// kind, and then its fields in order. Numbers are little-endian, and a name or a list follows its
-// 64-bit length.
-import cursor { Cursor }
+// The names and pieces of all the files and snapshots, and what each change does to them.
+// entries.stet has the format that they're saved in.
+import cursor
 import sorted { SortedMap }
 import ./array { Pointer }
+import ./change { Change, Turnover }
 import ./differences { Differences }
 import ./doubts { Doubts }
+import ./entries { entry_overhead, entry_size, piece_size }
 import ./errors { Error, Losses }
 import ./file { File, LiveStripe, Piece, bytes_in, end_of, fits, is_spliced, live_in, run_from }
 import ./history { History, Snapshot, Version, Versions }
-import ./layout { RecordSize }
-
-pub type Change =
-  | put(Text, List<Piece>)
-  | patch(Text, Size, List<Piece>)
-  | truncate(Text, Size)
-  | rename(Text, Text)
-  | remove(Text)
-  | take_snapshot(Text)
-  | delete_snapshot(Text)
-  // Gives each of these names its version.
-  | restore(Versions)
-
-pub spec fn Change.pieces(self) -> [Piece] {
-  if self is :put(_, pieces) | :patch(_, _, pieces) { pieces } else { [] }
-}
-
-// Gives a write the pieces that hold its bytes.
-pub fn Change.with_pieces(take self, take pieces: List<Piece>) -> Change {
-  match take self {
-    :put(name, _) => :put(name, pieces)
-    :patch(name, at, _) => :patch(name, at, pieces)
-    else => panic("only a write has pieces")
-  }
-}
-
-pub spec fn Change.restores(self, stripe: Pointer?) -> Int {
-  if self is :restore(versions) { versions.bytes_in(stripe) } else { 0 }
-}
-
-pub spec fn Change.has_no_gap(self) -> Bool {
-  match self {
-    :put(_, pieces) => run_from(pieces, 0)
-    :patch(_, at, pieces) => run_from(pieces, at)
-    :truncate(_, _)
-      | :rename(_, _)
-      | :remove(_)
-      | :take_snapshot(_)
-      | :delete_snapshot(_)
-      | :restore(_) => true
-  }
-}
 
 pub type Catalog {
   pub readonly files: SortedMap<Text, File> = SortedMap(),
@@ -137,27 +94,6 @@ pub proof fn what_is_shown_is_in_use(catalog: Catalog, snapshot: Str, name: Text
   if catalog.history.place_of(snapshot) is some(at) {
     history.what_is_shown_is_kept(catalog.history, at, name, catalog.files.get(name))
     a_stripe_in_use_has_bytes(catalog, piece.pointer)
-  }
-}
-
-pub spec fn Change.names(self, name: Str) -> Bool {
-  match self {
-    :put(own, _) | :patch(own, _, _) | :truncate(own, _) | :remove(own) => name == own
-    :rename(from, to) => name == from or name == to
-    :take_snapshot(_) | :delete_snapshot(_) => false
-    :restore(versions) => versions.by_name.has(name)
-  }
-}
-
-// The live files that the change may alter.
-fn Change.file_names(self) -> List<Text> {
-  claim every name: Text { result.has(name) == @names(name) }
-
-  match self {
-    :put(name, _) | :patch(name, _, _) | :truncate(name, _) | :remove(name) => [name]
-    :rename(from, to) => [from, to]
-    :restore(versions) => versions.by_name.keys()
-    :take_snapshot(_) | :delete_snapshot(_) => []
   }
 }
 
@@ -321,16 +257,6 @@ pub fn Catalog.check(self, change: Change) fails Error {
     :take_snapshot(name) => if @history.has(name) { fail :snapshot_exists(name) }
     :delete_snapshot(name) => _ = @history.position(name)
   }
-}
-
-// What a change did to the pieces in use, apart from adding those that it wrote.
-pub data Turnover {
-  // The live files now have these, and no longer have those.
-  restored: List<Piece> = [],
-  dropped: List<Piece> = [],
-  // The history now has these, and no longer has those.
-  kept: List<Piece> = [],
-  released: List<Piece> = [],
 }
 
 // Applies a change that has been checked.
@@ -613,12 +539,8 @@ pub fn Catalog.losses(self, lost: Set<File>) -> Losses {
 pub fn Catalog.checkpoint(self) -> List<u8> {
   var out = List<u8>()
   out.reserve(@checkpoint_size())
-  for entry in @files.iter() { encode_put(edit out, entry.key, entry.value.pieces) }
-  for snapshot in @history.snapshots {
-    encode_head(edit out, :saved_snapshot, snapshot.name)
-    encode_versions(edit out, snapshot.earlier)
-  }
-
+  for entry in @files.iter() { entries.encode_put(edit out, entry.key, entry.value.pieces) }
+  for snapshot in @history.snapshots { entries.encode_snapshot(edit out, snapshot) }
   out
 }
 
@@ -675,15 +597,15 @@ pub fn Catalog.replay(changes: [u8]) -> (Catalog, List<Pointer>)? {
   while not input.is_at_end() {
     decreases input.remaining()
 
-    kind = decode_kind(edit input) catch _ { return none }
-    if kind is :saved_snapshot {
-      snapshot = decode_snapshot(edit input) catch _ { return none }
-      if catalog.history.has(snapshot.name) { return none }
-      catalog.history.push(snapshot)
-      continue
+    entry = entries.decode(edit input) catch _ { return none }
+    change = match take entry {
+      :change(made) => made
+      :saved_snapshot(snapshot) => {
+        if catalog.history.has(snapshot.name) { return none }
+        catalog.history.push(snapshot)
+        continue
+      }
     }
-
-    change = decode(edit input, kind) catch _ { return none }
 
     // These are the two steps of `History.delete`. Settling after each merge would go through the
     // later snapshots again and again, so that's done once, at the end.
@@ -704,185 +626,4 @@ pub fn Catalog.replay(changes: [u8]) -> (Catalog, List<Pointer>)? {
 
   _ = catalog.history.settle(doubts, 0, catalog.files)
   (catalog, added)
-}
-
-pub const pointer_size = 20
-pub const piece_size = 8 + pointer_size
-const entry_overhead = 1 + 8 + 8  // The kind, and the lengths of the name and the pieces.
-
-// The bytes of an entry that puts a file, or that removes it if there's none.
-pub fn entry_size(name: Str, file: read File?) -> Size {
-  found = file else return 1 + 8 + name.size
-  entry_overhead + name.size + found.pieces.size * piece_size
-}
-
-table Kind {
-  put
-  patch
-  truncate
-  rename
-  remove
-  take_snapshot
-  delete_snapshot
-  restore
-  saved_snapshot  // Only a checkpoint has these.
-}
-
-pub fn Change.encode(self) -> List<u8> {
-  var out = List<u8>()
-  match self {
-    :put(name, pieces) => encode_put(edit out, name, pieces)
-    :patch(name, at, pieces) => {
-      encode_head(edit out, :patch, name)
-      out.put_le64(u64(at))
-      encode_pieces(edit out, pieces)
-    }
-    :truncate(name, size) => {
-      encode_head(edit out, :truncate, name)
-      out.put_le64(u64(size))
-    }
-    :rename(from, to) => {
-      encode_head(edit out, :rename, from)
-      encode_name(edit out, to)
-    }
-    :remove(name) => encode_head(edit out, :remove, name)
-    :take_snapshot(name) => encode_head(edit out, :take_snapshot, name)
-    :delete_snapshot(name) => encode_head(edit out, :delete_snapshot, name)
-    :restore(versions) => {
-      encode_head(edit out, :restore, "")
-      encode_versions(edit out, versions)
-    }
-  }
-
-  out
-}
-
-// The size of its encoding.
-pub fn Change.size(self) -> Size {
-  match self {
-    :put(name, pieces) => entry_overhead + name.size + pieces.size * piece_size
-    :patch(name, _, pieces) => entry_overhead + name.size + 8 + pieces.size * piece_size
-    :truncate(name, _) => entry_size(name, none) + 8
-    :rename(from, to) => entry_size(from, none) + 8 + to.size
-    :remove(name) | :take_snapshot(name) | :delete_snapshot(name) => entry_size(name, none)
-    :restore(versions) => entry_size("", none) + 8 + versions.size
-  }
-}
-
-fn encode_put(edit out: List<u8>, name: Str, pieces: [Piece]) {
-  encode_head(edit out, :put, name)
-  encode_pieces(edit out, pieces)
-}
-
-// A version takes just the room that it would as a live file, so that a removal needs none.
-fn encode_versions(edit out: List<u8>, versions: Versions) {
-  out.put_le64(u64(versions.by_name.size))
-  for (name, version) in versions.by_name.pairs() {
-    if version.file is some(file) {
-      encode_put(edit out, name, file.pieces)
-    } else {
-      encode_head(edit out, :remove, name)
-    }
-  }
-}
-
-fn encode_head(edit out: List<u8>, kind: Kind, name: Str) {
-  out.push(u8(Int(kind)))
-  encode_name(edit out, name)
-}
-
-fn encode_name(edit out: List<u8>, name: Str) {
-  out.put_le64(u64(name.size))
-  out.extend(name)
-}
-
-// Offsets are left out, since each piece begins where the last one ended.
-fn encode_pieces(edit out: List<u8>, pieces: [Piece]) {
-  out.put_le64(u64(pieces.size))
-  for piece in pieces {
-    out.put_le32(u32(piece.skip))
-    out.put_le32(u32(piece.size))
-    encode_pointer(edit out, piece.pointer)
-  }
-}
-
-// No record is empty, so a size of zero stands for none.
-pub fn encode_pointer(edit out: List<u8>, pointer: Pointer?) {
-  out.put_le64(u64(pointer?.start else 0))
-  out.put_le32(u32(pointer?.size else 0))
-  out.put_le64(pointer?.checksum else 0)
-}
-
-pub data Malformed {}
-
-fn decode_kind(edit input: Cursor) -> Kind { Kind.all.get(input.u8()) else fail Malformed {} }
-
-fn decode(edit input: Cursor, kind: Kind) -> Change {
-  claim if succeeds { result.has_no_gap() }
-
-  name = decode_name(edit input)
-  match kind {
-    :put => :put(name, decode_pieces(edit input, 0))
-    :patch => {
-      at = decode_size(edit input)
-      :patch(name, at, decode_pieces(edit input, at))
-    }
-    :truncate => :truncate(name, decode_size(edit input))
-    :rename => :rename(name, decode_name(edit input))
-    :remove => :remove(name)
-    :take_snapshot => :take_snapshot(name)
-    :delete_snapshot => :delete_snapshot(name)
-    :restore => :restore(decode_versions(edit input))
-    :saved_snapshot => fail Malformed {}
-  }
-}
-
-fn decode_snapshot(edit input: Cursor) -> Snapshot {
-  Snapshot { name: decode_name(edit input), earlier: decode_versions(edit input) }
-}
-
-fn decode_versions(edit input: Cursor) -> Versions {
-  var versions = Versions.new()
-  for _ in 0..decode_size(edit input) {
-    kind = decode_kind(edit input)
-    name = decode_name(edit input)
-    match kind {
-      :put => versions.put(name, Version { file: File { pieces: decode_pieces(edit input, 0) } })
-      :remove => versions.put(name, Version { file: none })
-      else => fail Malformed {}
-    }
-  }
-
-  versions
-}
-
-pub fn decode_size(edit input: Cursor) -> Size { Size.of(input.le64()) else fail Malformed {} }
-
-fn decode_name(edit input: Cursor) -> Text {
-  input.bytes(decode_size(edit input)).utf8() else fail Malformed {}
-}
-
-fn decode_pieces(edit input: Cursor, from: Size) -> List<Piece> {
-  claim if succeeds { run_from(result, from) }
-
-  var pieces = List<Piece>(), offset = from
-  for _ in 0..decode_size(edit input) {
-    invariant run_from(pieces, from) and offset == end_of(pieces, pieces.size, from)
-
-    skip = Int(input.le32())
-    size = RecordSize.of(input.le32()) else fail Malformed {}
-    pointer = decode_pointer(edit input) else fail Malformed {}
-    if skip + size > pointer.size { fail Malformed {} }
-    pieces.push(Piece { offset, skip, size, pointer })
-    offset = Size.of(offset + size) else fail Malformed {}
-  }
-
-  pieces
-}
-
-pub fn decode_pointer(edit input: Cursor) -> Pointer? {
-  start = decode_size(edit input)
-  size = input.le32()
-  checksum = input.le64()
-  Pointer { start, size: try RecordSize.of(size), checksum }
 }

@@ -51,10 +51,10 @@ test "a catalog comes back from its changes, and from its checkpoint" (steps: Li
   for step in steps {
     change = catalog.change_for(step) catch _ { continue }
     catalog.check(change) catch _ { continue }
-    changes.extend(change.encode())
-    expect change.size() == change.encode().size
+    changes.extend(entries.encode(change))
+    expect entries.size_of(change) == entries.encode(change).size
     before = catalog.checkpoint_size()
-    bound = catalog.checkpoint_size_after(change, change.encode().size)
+    bound = catalog.checkpoint_size_after(change, entries.encode(change).size)
     _ = catalog.apply(change)
     expect catalog.checkpoint().size == catalog.checkpoint_size()
     expect catalog.checkpoint_size() <= bound
@@ -62,7 +62,7 @@ test "a catalog comes back from its changes, and from its checkpoint" (steps: Li
     // The pool relies on these to find room for a change that it can't refuse.
     if change is :restore(_) { expect bound == max(before, catalog.checkpoint_size()) }
     if change is :restore(_) | :remove(_) | :delete_snapshot(_) {
-      expect change.encode().size <= before
+      expect entries.encode(change).size <= before
     }
   }
 
@@ -128,7 +128,7 @@ test "so it is among many, and after replaying their deletions" (seed: Int) {
       }
     }
 
-    changes.extend(change.encode())
+    changes.extend(entries.encode(change))
     _ = catalog.apply(change)
     catalog.expect_like(copies)
     if number % 10 == 0 { expect catalog.equals(Catalog.replay(changes)?.0) }
@@ -179,7 +179,7 @@ test "damaged changes never cause a panic" {
   var built = Catalog.new(), changes = List<u8>()
   for step in steps {
     change = built.change_for(step)
-    changes.extend(change.encode())
+    changes.extend(entries.encode(change))
     _ = built.apply(change)
   }
 

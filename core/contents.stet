@@ -2,7 +2,8 @@
 part terms/contents, proofs/contents
 
 import ./array { Array, Pointer, are_enough, site_of, states }
-import ./catalog { Catalog, Change }
+import ./catalog { Catalog }
+import ./change { Change }
 import ./disk { State }
 import ./file { File, Piece, end_of, is_spliced, run_from }
 import ./layout { Geometry }

@@ -5,9 +5,9 @@ part terms/history, proofs/history
 
 import sorted { SortedMap }
 import ./array { Pointer }
-import ./catalog { entry_size }
 import ./differences { Differences }
 import ./doubts { Doubts }
+import ./entries { entry_size }
 import ./errors { Error, SnapshotFile }
 import ./file { File, Piece, bytes_in, run_from }
 

@@ -2,7 +2,7 @@
 // before it, so the label's checksum vouches for the whole chain, and so for every file.
 import cursor
 import ./array { Array, Depth, Pointer, states }
-import ./catalog { decode_pointer, encode_pointer, pointer_size }
+import ./encoding { decode_pointer, encode_pointer, pointer_size }
 import ./layout { Geometry, RecordSize, Usage, allocation_unit }
 import ./ledger { Ledger, is_in_bounds, is_usage_of, sectors_of, users }
 

@@ -2,8 +2,8 @@
 // in place, and a change takes effect when the labels do.
 import cursor
 import ./array { Member, Pointer, only_took_a_label, states, still_have }
-import ./catalog { Malformed, decode_pointer, decode_size, encode_pointer }
 import ./disk { Disk }
+import ./encoding { Malformed, decode_pointer, decode_size, encode_pointer }
 import ./errors { Error }
 import ./layout { DiskCount, Geometry, RecordSize, SectorSize }
 import ./parity { checksum }

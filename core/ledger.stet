@@ -3,7 +3,7 @@ part terms/ledger, proofs/ledger
 
 import ./allocator { Allocator, Run }
 import ./array { Array, Pointer }
-import ./catalog { Turnover }
+import ./change { Turnover }
 import ./file { LiveStripe, Piece, bytes_in, live_in }
 import ./layout { Geometry, RecordSize, Usage, allocation_unit }
 

@@ -2,7 +2,9 @@
 //
 // The journal may grow to twice the worst case of a checkpoint, and then needs room for a new one
 // beside it. All of that is held back from the files.
-import ./catalog { Catalog, Change, piece_size }
+import ./catalog { Catalog }
+import ./change { Change }
+import ./entries { piece_size }
 import ./journal { Journal, worst_case }
 import ./layout { Geometry, allocation_unit }
 import ./ledger { Ledger }
@@ -40,7 +42,7 @@ pub fn Room.judge(self, catalog: Catalog, change: Change, new_pieces: Size = 0) 
   // So a full pool can always be emptied.
   claim if change is :remove(_) | :delete_snapshot(_) { result is not :full }
 
-  entry_size = change.size() + new_pieces * piece_size
+  entry_size = entries.size_of(change) + new_pieces * piece_size
   checkpoint_size = catalog.checkpoint_size_after(change, entry_size)
   entry = worst_case(@geometry, entry_size)
   spare = @available(checkpoint_size)

@@ -213,7 +213,7 @@ fn Pool.record(edit self, change: Change) fails Error {
 
   proof free_space_is_clear(self)
   blocks_before = @journal.blocks.size
-  @journal.append(edit @array, edit @ledger, @label.record_size, change.encode())
+  @journal.append(edit @array, edit @ledger, @label.record_size, entries.encode(change))
   @write_labels(@label.generation + 1) catch e {
     @journal.cut_back(edit @ledger, blocks_before)
     fail e
