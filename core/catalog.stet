@@ -6,7 +6,7 @@ import ./array { Pointer }
 import ./change { Change, Turnover }
 import ./differences { Differences }
 import ./doubts { Doubts }
-import ./entries { entry_overhead, entry_size, piece_size }
+import ./entries { absence_size, piece_size, put_size, version_size }
 import ./errors { Error, Losses }
 import ./file { File, LiveStripe, Piece, bytes_in, end_of, fits, is_spliced, live_in, run_from }
 import ./history { History, Snapshot, Version, Versions }
@@ -447,10 +447,13 @@ fn Catalog.put(edit self, take name: Text, take file: File) -> List<Piece> {
       == (old self).bytes_in(stripe) + bytes_in(file.pieces, stripe)
   }
 
-  overhead = entry_overhead + name.size
-  @files_size += overhead + file.pieces.size * piece_size
-  replaced = @files.put(name, file) else return []
-  @files_size -= overhead + replaced.pieces.size * piece_size
+  (size, count) = (put_size(name, file.pieces), file.pieces.size)
+  replaced = @files.put(name, file) else {
+    @files_size += size
+    return []
+  }
+
+  @files_size += (count - replaced.pieces.size) * piece_size
   replaced.pieces
 }
 
@@ -462,7 +465,7 @@ fn Catalog.remove(edit self, name: Str) -> File {
   }
 
   file = @files.remove(name) else panic("the change was checked")
-  @files_size -= entry_size(name, file)
+  @files_size -= put_size(name, file.pieces)
   file
 }
 
@@ -554,11 +557,12 @@ pub fn Catalog.checkpoint_size_after(self, change: Change, change_size: Size) ->
   grown = size + change_size + piece_size
   if @history.is_empty() { return grown }
   match change {
-    // A file that's replaced or removed only moves to the history, if it stays at all.
-    :put(name, _) => grown + entry_size(name, none)
+    // A file that's replaced or removed only moves to the history, if it stays at all. If a name is
+    // new, the newest snapshot notes that it had no such file.
+    :put(name, _) => grown + absence_size(name)
     :remove(_) | :delete_snapshot(_) => size
     :patch(name, _, _) | :truncate(name, _) => grown + @size_to_keep(name)
-    :rename(from, to) => grown + @size_to_keep(from) + entry_size(to, none)
+    :rename(from, to) => grown + @size_to_keep(from) + absence_size(to)
     :take_snapshot(_) => grown
     :restore(versions) => size + max(@growth_by_restoring(versions), 0)
   }
@@ -569,12 +573,12 @@ fn Catalog.growth_by_restoring(self, versions: Versions) -> Int {
   var growth = 0
   for (name, version) in versions.by_name.pairs() {
     growth += @size_to_keep(name)
-    if version.file is some(file) { growth += entry_size(name, file) }
-    if @files.get(name) is some(file) { growth -= entry_size(name, file) }
+    if version.file is some(file) { growth += put_size(name, file.pieces) }
+    if @files.get(name) is some(file) { growth -= put_size(name, file.pieces) }
 
     // The newest snapshot no longer needs a version of its own.
     if @history.snapshots.last()?.earlier.by_name.get(name) == version {
-      growth -= entry_size(name, version.file)
+      growth -= version_size(name, version.file)
     }
   }
 
@@ -584,7 +588,7 @@ fn Catalog.growth_by_restoring(self, versions: Versions) -> Int {
 // What the history would grow by, if a live file were to change.
 fn Catalog.size_to_keep(self, name: Str) -> Size {
   newest = @history.snapshots.last() else return 0
-  if newest.earlier.by_name.has(name) { 0 } else { entry_size(name, @files.get(name)) }
+  if newest.earlier.by_name.has(name) { 0 } else { version_size(name, @files.get(name)) }
 }
 
 // Builds the catalog from a series of changes, and also returns the stripes that the last one

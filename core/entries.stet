@@ -10,15 +10,6 @@ import ./layout { RecordSize }
 // A checkpoint puts each live file, and then has each snapshot with its versions.
 pub type Entry = change(Change) | saved_snapshot(Snapshot)
 
-pub const piece_size = 8 + pointer_size
-pub const entry_overhead = 1 + 8 + 8  // The kind, and the lengths of the name and the pieces.
-
-// The bytes of an entry that puts a file, or that removes it if there's none.
-pub fn entry_size(name: Str, file: read File?) -> Size {
-  found = file else return 1 + 8 + name.size
-  entry_overhead + name.size + found.pieces.size * piece_size
-}
-
 table Kind {
   put
   patch
@@ -29,6 +20,42 @@ table Kind {
   delete_snapshot
   restore
   saved_snapshot  // Only a checkpoint has these.
+}
+
+// Every entry's head is its kind and a name. A restore's names are in its versions, so it has this.
+const no_name = ""
+
+// Room is worked out from these sizes, so each has to agree with its encoder below.
+const number_size = 8  // A length, a count or an offset.
+pub const piece_size = 4 + 4 + pointer_size
+
+fn name_size(name: Str) -> Size { number_size + name.size }
+fn head_size(name: Str) -> Size { 1 + name_size(name) }
+fn pieces_size(pieces: [Piece]) -> Size { number_size + pieces.size * piece_size }
+fn versions_size(versions: Versions) -> Size { number_size + versions.size }
+
+pub fn put_size(name: Str, pieces: [Piece]) -> Size { head_size(name) + pieces_size(pieces) }
+
+// A version which says that a snapshot has no file of this name.
+pub fn absence_size(name: Str) -> Size { head_size(name) }
+
+pub fn version_size(name: Str, file: read File?) -> Size {
+  if file is some(found) { put_size(name, found.pieces) } else { absence_size(name) }
+}
+
+pub fn snapshot_size(snapshot: Snapshot) -> Size {
+  head_size(snapshot.name) + versions_size(snapshot.earlier)
+}
+
+pub fn size_of(change: Change) -> Size {
+  match change {
+    :put(name, pieces) => put_size(name, pieces)
+    :patch(name, _, pieces) => head_size(name) + number_size + pieces_size(pieces)
+    :truncate(name, _) => head_size(name) + number_size
+    :rename(from, to) => head_size(from) + name_size(to)
+    :remove(name) | :take_snapshot(name) | :delete_snapshot(name) => head_size(name)
+    :restore(versions) => head_size(no_name) + versions_size(versions)
+  }
 }
 
 pub fn encode(change: Change) -> List<u8> {
@@ -52,24 +79,12 @@ pub fn encode(change: Change) -> List<u8> {
     :take_snapshot(name) => encode_head(edit out, :take_snapshot, name)
     :delete_snapshot(name) => encode_head(edit out, :delete_snapshot, name)
     :restore(versions) => {
-      encode_head(edit out, :restore, "")
+      encode_head(edit out, :restore, no_name)
       encode_versions(edit out, versions)
     }
   }
 
   out
-}
-
-// The size of its encoding.
-pub fn size_of(change: Change) -> Size {
-  match change {
-    :put(name, pieces) => entry_overhead + name.size + pieces.size * piece_size
-    :patch(name, _, pieces) => entry_overhead + name.size + 8 + pieces.size * piece_size
-    :truncate(name, _) => entry_size(name, none) + 8
-    :rename(from, to) => entry_size(from, none) + 8 + to.size
-    :remove(name) | :take_snapshot(name) | :delete_snapshot(name) => entry_size(name, none)
-    :restore(versions) => entry_size("", none) + 8 + versions.size
-  }
 }
 
 pub fn encode_put(edit out: List<u8>, name: Str, pieces: [Piece]) {

@@ -7,7 +7,7 @@ import sorted { SortedMap }
 import ./array { Pointer }
 import ./differences { Differences }
 import ./doubts { Doubts }
-import ./entries { entry_size }
+import ./entries { snapshot_size, version_size }
 import ./errors { Error, SnapshotFile }
 import ./file { File, Piece, bytes_in, run_from }
 
@@ -40,8 +40,8 @@ pub fn Versions.put(edit self, name: Text, take version: Version) {
       == (old self).bytes_in(stripe) + version.bytes_in(stripe)
   }
 
-  @size += entry_size(name, version.file)
-  if @by_name.put(name, version) is some(replaced) { @size -= entry_size(name, replaced.file) }
+  @size += version_size(name, version.file)
+  if @by_name.put(name, version) is some(replaced) { @size -= version_size(name, replaced.file) }
 }
 
 fn Versions.remove(edit self, name: Text) -> Version {
@@ -55,7 +55,7 @@ fn Versions.remove(edit self, name: Text) -> Version {
   }
 
   version = @by_name.remove(name) else panic("the caller found it")
-  @size -= entry_size(name, version.file)
+  @size -= version_size(name, version.file)
   version
 }
 
@@ -226,9 +226,7 @@ pub fn History.position(self, snapshot: Str) -> Size fails Error {
 }
 
 // The bytes that it takes in a checkpoint.
-pub fn History.size(self) -> Size {
-  @snapshots.sum(each => entry_size(each.name, File {}) + each.earlier.size)
-}
+pub fn History.size(self) -> Size { @snapshots.sum(each => snapshot_size(each)) }
 
 pub fn History.push(edit self, take snapshot: Snapshot) {
   claim identical(@snapshots, old @snapshots + [snapshot])
