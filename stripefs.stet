@@ -19,7 +19,7 @@ import ./core/contents { have_written, read_range, stores, stores_in, would_stor
 import ./core/disk as simulated
 import ./core/entries
 import ./core/errors
-import ./core/file { File, LiveStripe, Piece, bytes_in, end_of, run_from }
+import ./core/file { File, UsedStripe, Piece, bytes_in, end_of, run_from }
 import ./core/history
 import ./core/journal { Journal }
 import ./core/label { Label, Laggard }
@@ -578,7 +578,7 @@ pub fn Pool.replace_disk(edit self, at: Size, take disk: Disk) -> ignorable Walk
   if @array.members[at].disk.is_online and is_needed(@array.members, at) { fail :still_needed(at) }
 
   var member = Member { disk, health: Health { is_stale: true } }
-  if not label.erase(edit member) { fail :offline(at) }
+  if not label.clear(edit member) { fail :offline(at) }
   if @array.members[at].disk.is_online { return @hand_over(at, member) }
   @array.members[at] = member
   if @is_interrupted { @resume() } else { @rebuild() }

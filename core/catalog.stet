@@ -8,7 +8,7 @@ import ./differences { Differences }
 import ./doubts { Doubts }
 import ./entries { absence_size, piece_size, put_size, version_size }
 import ./errors { Error, Losses }
-import ./file { File, LiveStripe, Piece, bytes_in, end_of, fits, is_spliced, live_in, run_from }
+import ./file { File, UsedStripe, Piece, bytes_in, end_of, fits, is_spliced, used_in, run_from }
 import ./history { History, Snapshot, Version, Versions }
 
 pub type Catalog {
@@ -490,14 +490,14 @@ fn Catalog.splice(edit self, name: Str, from: Size, to: Size, pieces: [Piece]) -
 }
 
 // Each stripe of each live file.
-pub fn Catalog.stripes(self) -> List<LiveStripe> {
-  claim every which: Pointer? { live_in(result, which) == @bytes_in(which) }
+pub fn Catalog.stripes(self) -> List<UsedStripe> {
+  claim every which: Pointer? { used_in(result, which) == @bytes_in(which) }
 
-  var stripes = List<LiveStripe>()
+  var stripes = List<UsedStripe>()
   stripes.reserve(@files.size)
   for entry in @files.iter() {
     invariant every which: Pointer? {
-      live_in(stripes, which) + _rest.entries().sum(each => bytes_in(each.value.pieces, which))
+      used_in(stripes, which) + _rest.entries().sum(each => bytes_in(each.value.pieces, which))
         == @bytes_in(which)
     }
 
@@ -522,19 +522,20 @@ pub fn Catalog.all_files(self) -> List<read File> {
   all
 }
 
-pub fn Catalog.losses(self, lost: Set<File>) -> Losses {
+// Each name that any of these files has, live or in a snapshot.
+pub fn Catalog.names_of(self, wanted: Set<File>) -> Losses {
   claim every entry in @files.entries() {
-    if lost.has(entry.value) { result.files.has(entry.key) }
+    if wanted.has(entry.value) { result.files.has(entry.key) }
   }
 
-  claim every snapshot in @history.snapshots { snapshot.is_named_in(result.in_snapshots, lost) }
+  claim every snapshot in @history.snapshots { snapshot.is_named_in(result.in_snapshots, wanted) }
 
   var files = List<Text>()
   for entry in @files.iter() {
-    if lost.has(entry.value) { files.push(entry.key) }
+    if wanted.has(entry.value) { files.push(entry.key) }
   }
 
-  Losses { in_snapshots: @history.losses(files, lost), files }
+  Losses { in_snapshots: @history.names_of(files, wanted), files }
 }
 
 // The shortest series of entries that builds this catalog: the live files, and then each snapshot

@@ -184,12 +184,12 @@ pub spec fn fits(file: [Piece], from: Int, to: Int, pieces: [Piece]) -> Bool {
     and (to == end_of(pieces, pieces.size, from) or (pieces.is_empty() and to >= size))
 }
 
-// A stripe, and how many bytes one or more files have in it.
-pub data LiveStripe { pointer: Pointer, live_bytes: Size } where live_bytes > 0
+// A stripe, and how many bytes one or more files have in it. They may be live or a snapshot's.
+pub data UsedStripe { pointer: Pointer, used_bytes: Size } where used_bytes > 0
 
-pub spec fn live_in(stripes: [LiveStripe], which: Pointer?) -> Int {
+pub spec fn used_in(stripes: [UsedStripe], which: Pointer?) -> Int {
   stripes.sum(stripe => if which is none or which == some(stripe.pointer) {
-    stripe.live_bytes
+    stripe.used_bytes
   } else {
     0
   })
@@ -200,54 +200,54 @@ pub spec fn File.points_to(self, pointer: Pointer) -> Bool {
 }
 
 // Each stripe that the file uses, once, in order of address.
-pub fn File.stripes(self) -> List<LiveStripe> {
+pub fn File.stripes(self) -> List<UsedStripe> {
   claim every stripe in result { @points_to(stripe.pointer) }
-  claim every which: Pointer? { live_in(result, which) == bytes_in(@pieces, which) }
+  claim every which: Pointer? { used_in(result, which) == bytes_in(@pieces, which) }
   claim every piece in @pieces {
     any stripe in result { stripe.pointer == piece.pointer }
   }
 
   // Most files are like this, and `open` and each walk ask it of them all.
   if @pieces is [only] { return [only.stripe()] }
-  var stripes = List<LiveStripe>()
+  var stripes = List<UsedStripe>()
   in_order = @pieces.sorted_by(piece => piece.pointer.start)
   for done, piece in in_order {
-    invariant every which: Pointer? { live_in(stripes, which) == bytes_in(in_order[..done], which) }
+    invariant every which: Pointer? { used_in(stripes, which) == bytes_in(in_order[..done], which) }
     invariant every earlier in in_order[..done] {
       any stripe in stripes { stripe.pointer == earlier.pointer }
     }
 
     if edit stripes.last() is some(stripe) and stripe.pointer == piece.pointer {
-      stripe.live_bytes += piece.size
+      stripe.used_bytes += piece.size
     } else {
-      stripes.push(LiveStripe { pointer: piece.pointer, live_bytes: piece.size })
+      stripes.push(UsedStripe { pointer: piece.pointer, used_bytes: piece.size })
     }
   }
 
   stripes
 }
 
-fn Piece.stripe(self) -> LiveStripe { LiveStripe { pointer: @pointer, live_bytes: @size } }
+fn Piece.stripe(self) -> UsedStripe { UsedStripe { pointer: @pointer, used_bytes: @size } }
 
 // The stripe of each piece.
-pub fn stripes_of(pieces: [Piece]) -> List<LiveStripe> {
-  claim every which: Pointer? { live_in(result, which) == bytes_in(pieces, which) }
+pub fn stripes_of(pieces: [Piece]) -> List<UsedStripe> {
+  claim every which: Pointer? { used_in(result, which) == bytes_in(pieces, which) }
 
   pieces.map(piece => piece.stripe())
 }
 
 // Each of these stripes once, with all the bytes that they have in it.
-pub fn merged(take stripes: List<LiveStripe>) -> List<LiveStripe> {
-  claim every which: Pointer? { live_in(result, which) == live_in(old stripes, which) }
+pub fn merged(take stripes: List<UsedStripe>) -> List<UsedStripe> {
+  claim every which: Pointer? { used_in(result, which) == used_in(old stripes, which) }
 
   stripes.sort_by_int(stripe => stripe.pointer.start)
-  var distinct = List<LiveStripe>()
+  var distinct = List<UsedStripe>()
   distinct.reserve(stripes.size)
   for done, stripe in stripes {
-    invariant every which: Pointer? { live_in(distinct, which) == live_in(stripes[..done], which) }
+    invariant every which: Pointer? { used_in(distinct, which) == used_in(stripes[..done], which) }
 
     if edit distinct.last() is some(last) and last.pointer == stripe.pointer {
-      last.live_bytes += stripe.live_bytes
+      last.used_bytes += stripe.used_bytes
     } else {
       distinct.push(stripe)
     }

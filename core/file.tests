@@ -32,9 +32,9 @@ test "a file's pieces agree with a list of where each byte came from" (steps: Li
     }
 
     stripes = file.stripes()
-    expect stripes.sum(stripe => Int(stripe.live_bytes)) == model.size
+    expect stripes.sum(stripe => Int(stripe.used_bytes)) == model.size
     for stripe in stripes {
-      expect stripe.live_bytes == model.count(source => source.0 == stripe.pointer.start)
+      expect stripe.used_bytes == model.count(source => source.0 == stripe.pointer.start)
     }
   }
 }

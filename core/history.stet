@@ -480,21 +480,21 @@ pub fn History.pieces(self) -> List<Piece> {
   pieces
 }
 
-// Names each lost file for each snapshot that has it, given the names of the live ones.
-pub fn History.losses(self, take names: List<Text>, lost: Set<File>) -> List<SnapshotFile> {
-  claim every snapshot in @snapshots { snapshot.is_named_in(result, lost) }
+// Names each of these files for each snapshot that has it, given the names of the live ones.
+pub fn History.names_of(self, take names: List<Text>, wanted: Set<File>) -> List<SnapshotFile> {
+  claim every snapshot in @snapshots { snapshot.is_named_in(result, wanted) }
 
-  var losses = List<SnapshotFile>()
+  var named = List<SnapshotFile>()
   for at, snapshot in reverse @snapshots {
-    invariant every newer in @snapshots[at..] { newer.is_named_in(losses, lost) }
+    invariant every newer in @snapshots[at..] { newer.is_named_in(named, wanted) }
 
     // It has the files of the one after it, apart from its own versions.
     names.retain(name => not snapshot.earlier.by_name.has(name))
-    names.append(snapshot.earlier.names_of(lost))
+    names.append(snapshot.earlier.names_of(wanted))
     names.sort()
-    losses.append(names.reversed().map(name => SnapshotFile { snapshot: snapshot.name, name }))
+    named.append(names.reversed().map(name => SnapshotFile { snapshot: snapshot.name, name }))
   }
 
-  losses.reverse()
-  losses
+  named.reverse()
+  named
 }

@@ -89,7 +89,7 @@ pub fn Label.write_to(self, edit members: [Member], recipients: Recipients = :ev
 }
 
 // Makes sure that a disk can't be taken for a member of any pool. Returns false if it's offline.
-pub fn erase(edit member: Member) -> Bool {
+pub fn clear(edit member: Member) -> Bool {
   member.write(0, List.filled(member.disk.sector_size, u8(0)))
 }
 

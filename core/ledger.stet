@@ -4,7 +4,7 @@ part terms/ledger, proofs/ledger
 import ./allocator { Allocator, Run }
 import ./array { Array, Pointer }
 import ./change { Turnover }
-import ./file { LiveStripe, Piece, bytes_in, live_in }
+import ./file { UsedStripe, Piece, bytes_in, used_in }
 import ./layout { Geometry, RecordSize, Usage, allocation_unit }
 
 pub type Ledger {
@@ -50,11 +50,11 @@ pub fn is_in_bounds(geometry: Geometry, pointer: Pointer) -> Bool {
 
 // Works out what's free from the stripes that are in use, each of which is listed once. Returns
 // none if they can't all exist.
-pub fn Ledger.of(geometry: Geometry, journal: [Pointer], files: [LiveStripe]) -> Ledger? {
+pub fn Ledger.of(geometry: Geometry, journal: [Pointer], files: [UsedStripe]) -> Ledger? {
   claim if result is some(made) {
     made.geometry == geometry
       and made.balances(journal)
-      and (every which: Pointer? { made.live_bytes(which) == live_in(files, which) })
+      and (every which: Pointer? { made.live_bytes(which) == used_in(files, which) })
       and every stripe: Pointer { made.kept_bytes(stripe) == 0 }
   }
 
@@ -66,13 +66,13 @@ pub fn Ledger.of(geometry: Geometry, journal: [Pointer], files: [LiveStripe]) ->
   for done, stripe in files {
     invariant ledger.balances(pointers[..journal.size] + pointers[journal.size + done..])
 
-    // The stripes so far are counted, each with its live bytes.
-    invariant every which: Pointer? { ledger.live_bytes(which) == live_in(files[..done], which) }
+    // The stripes so far are counted, each with its bytes taken as live.
+    invariant every which: Pointer? { ledger.live_bytes(which) == used_in(files[..done], which) }
 
     spec others = pointers[..journal.size] + pointers[journal.size + done..]
     spec before = ledger
     proof a_block_is_lent(ledger, others, journal.size)
-    ledger.count_file_stripe(stripe.pointer, stripe.live_bytes)
+    ledger.count_file_stripe(stripe.pointer, stripe.used_bytes)
     proof counting_a_block_balances(before, ledger, others, journal.size)
   }
 
@@ -82,13 +82,13 @@ pub fn Ledger.of(geometry: Geometry, journal: [Pointer], files: [LiveStripe]) ->
 pub fn Ledger.free_sectors(self) -> Size { @allocator.free }
 
 // Whether a stripe that's held has bytes in use besides these.
-pub fn Ledger.has_other_users(self, stripe: LiveStripe) -> Bool {
+pub fn Ledger.has_other_users(self, stripe: UsedStripe) -> Bool {
   claim if @holds(stripe.pointer) {
-    result == (@live_bytes(stripe.pointer) + @kept_bytes(stripe.pointer) > stripe.live_bytes)
+    result == (@live_bytes(stripe.pointer) + @kept_bytes(stripe.pointer) > stripe.used_bytes)
   }
 
   use = @uses.get(stripe.pointer.start) else sole_use(stripe.pointer)
-  use.live + use.kept > stripe.live_bytes
+  use.live + use.kept > stripe.used_bytes
 }
 
 // Takes room for a record of this size, or for as much of it as the largest hole holds. So free

@@ -12,7 +12,7 @@ test "a record is cut to fit the largest hole" {
 test "a stripe is freed when its last byte is dropped" {
   pointer = pointer_to(2, 1000)
   var ledger =
-    Ledger.of(geometry, [], [LiveStripe { pointer, live_bytes: 900 }]) else panic("the stripe fits")
+    Ledger.of(geometry, [], [UsedStripe { pointer, used_bytes: 900 }]) else panic("the stripe fits")
   ledger.drop(:live, [Piece { offset: 0, skip: 0, size: 899, pointer }])
   expect ledger.held == Usage { data: 1000, parity: 512, padding: 24 + 512 }
   expect ledger.live_size == 1 and ledger.free_sectors() == 8
@@ -24,7 +24,7 @@ test "a stripe that's shared is held until its last user drops it" {
   pointer = pointer_to(2, 1000)
   whole = Piece { offset: 0, skip: 0, size: 1000, pointer }
   usage = Usage { data: 1000, parity: 512, padding: 24 + 512 }
-  var ledger = Ledger.of(geometry, [], [LiveStripe { pointer, live_bytes: 2000 }])
+  var ledger = Ledger.of(geometry, [], [UsedStripe { pointer, used_bytes: 2000 }])
     else panic("the stripe fits")
   ledger.share(:kept, [whole, whole.clip(0, 1)])
   ledger.drop(:live, [whole])
@@ -42,7 +42,7 @@ test "a stripe that's shared is held until its last user drops it" {
 
 test "stripes that no pool would write are refused" {
   expect Ledger.of(geometry, [pointer_to(each(1, 12, 1 << 56), 1)], []) is none
-  stripe = LiveStripe { pointer: pointer_to(0, 1), live_bytes: 1 }
+  stripe = UsedStripe { pointer: pointer_to(0, 1), used_bytes: 1 }
   expect Ledger.of(geometry, [stripe.pointer], [stripe]) is none
   expect Ledger.of(geometry, [], [stripe, stripe]) is none
 }

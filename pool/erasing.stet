@@ -3,21 +3,21 @@ part of stripefs
 
 // Whether one of a live file's stripes would still be in use without that file. The ledger doesn't
 // count a snapshot's use of a file until the file changes.
-fn Pool.is_shared(self, name: Str, stripe: LiveStripe) -> Bool {
+fn Pool.is_shared(self, name: Str, stripe: UsedStripe) -> Bool {
   @catalog.history.shows_live(name) or @ledger.has_other_users(stripe)
 }
 
 // The files that use any of a live file's stripes, apart from that one.
-fn Pool.sharers(self, name: Str, stripes: [LiveStripe]) -> Losses {
-  var users = @losses(:all_stripes, Set.of(stripes.map(stripe => stripe.pointer)))
+fn Pool.sharers(self, name: Str, stripes: [UsedStripe]) -> Losses {
+  var users = @users_of(:all_stripes, Set.of(stripes.map(stripe => stripe.pointer)))
   users.files.retain(other => other != name)
   users
 }
 
 // Removes a file that has these stripes to itself, and returns their pointers.
-fn Pool.remove_unshared(edit self, name: Str, stripes: [LiveStripe]) -> List<Pointer> fails Error {
+fn Pool.remove_unshared(edit self, name: Str, stripes: [UsedStripe]) -> List<Pointer> fails Error {
   proved require @catalog.files.get(name) is some(found) and every which: Pointer? {
-    file.live_in(stripes, which) == bytes_in(found.pieces, which)
+    file.used_in(stripes, which) == bytes_in(found.pieces, which)
   }
 
   proved require every stripe in stripes { not @is_shared(name, stripe) }

@@ -89,7 +89,7 @@ fn ledger_for(geometry: Geometry, blocks: [Pointer], catalog: Catalog) -> (Ledge
   // Every piece is counted as live at first, and then the history's are moved over.
   kept = catalog.history.pieces()
   var stripes = catalog.stripes()
-  if stripes.any(stripe => stripe.live_bytes > stripe.pointer.size) { return none }
+  if stripes.any(stripe => stripe.used_bytes > stripe.pointer.size) { return none }
   stripes.append(file.stripes_of(kept))
   listed = stripes.size
   distinct = file.merged(stripes)

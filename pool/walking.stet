@@ -55,39 +55,40 @@ fn Pool.survey(edit self, scope: Scope) -> Findings {
 
   repairs_before = @repairs()
   var stripes = 0
-  lost = @losses(scope, mend(edit @array, @stripes_for(scope), scope, edit stripes))
+  lost = @users_of(scope, mend(edit @array, @stripes_for(scope), scope, edit stripes))
   is_journal_sound = mend(edit @array, @journal.blocks, scope, edit stripes).is_empty()
   Findings { walk: Walk { stripes, repairs: @repairs() - repairs_before }, lost, is_journal_sound }
 }
 
-// Names the files that a scope takes in and that have any of these stripes.
-fn Pool.losses(self, scope: Scope, broken: Set<Pointer>) -> Losses {
+// Names the files that a scope takes in and that have any of these stripes. Those are the ones that
+// are lost if the stripes are broken, or that would be if they were erased.
+fn Pool.users_of(self, scope: Scope, stripes: Set<Pointer>) -> Losses {
   claim every entry in @catalog.files.entries() {
-    if @is_lost(entry.value, scope, broken) { result.files.has(entry.key) }
+    if @is_user(entry.value, scope, stripes) { result.files.has(entry.key) }
   }
 
   claim every snapshot in @catalog.history.snapshots {
     every entry in snapshot.earlier.by_name.entries() {
-      if entry.value.file is some(found) and @is_lost(found, scope, broken) {
+      if entry.value.file is some(found) and @is_user(found, scope, stripes) {
         result.in_snapshots.has(SnapshotFile { snapshot: snapshot.name, name: entry.key })
       }
     }
   }
 
-  if broken.is_empty() { return Losses {} }
-  var lost = Set<File>()
+  if stripes.is_empty() { return Losses {} }
+  var users = Set<File>()
   all = @catalog.all_files()
   for done, found in all {
     invariant every earlier in all[..done] {
-      if @is_lost(earlier, scope, broken) { lost.has(earlier) }
+      if @is_user(earlier, scope, stripes) { users.has(earlier) }
     }
 
-    if @takes_in(scope, found) and found.pieces.any(piece => broken.has(piece.pointer)) {
-      _ = lost.add(found)
+    if @takes_in(scope, found) and found.pieces.any(piece => stripes.has(piece.pointer)) {
+      _ = users.add(found)
     }
   }
 
-  @catalog.losses(lost)
+  @catalog.names_of(users)
 }
 
 fn Pool.takes_in(self, scope: Scope, found: File) -> Bool {

@@ -37,18 +37,18 @@ proof fn an_unshared_stripe_is_freed(
   pool: Pool,
   before: Pool,
   name: Text,
-  stripes: [LiveStripe],
-  stripe: LiveStripe,
+  stripes: [UsedStripe],
+  stripe: UsedStripe,
 ) {
   require before.catalog.files.get(name) is some(found)
-    and file.live_in(stripes, stripe.pointer) == bytes_in(found.pieces, stripe.pointer)
+    and file.used_in(stripes, stripe.pointer) == bytes_in(found.pieces, stripe.pointer)
   require stripes.has(stripe), not before.is_shared(name, stripe)
   require pool.catalog.has_let_go(before.catalog, :remove(name)), pool.has_same_surplus(before)
   require pool.ledger.has_freed_the_rest(before.ledger)
 
   claim pool.ledger.is_clear(stripe.pointer.start, stripe.pointer.size)
 
-  prove stripe.live_bytes <= file.live_in(stripes, stripe.pointer)
+  prove stripe.used_bytes <= file.used_in(stripes, stripe.pointer)
   prove not pool.ledger.holds(stripe.pointer)
 }
 

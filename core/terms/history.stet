@@ -153,11 +153,11 @@ pub spec fn History.lacks_only(
     }
 }
 
-// Each lost file that the snapshot has for itself is among these.
-pub spec fn Snapshot.is_named_in(self, losses: [SnapshotFile], lost: Set<File>) -> Bool {
+// Each wanted file that the snapshot has for itself is among these.
+pub spec fn Snapshot.is_named_in(self, named: [SnapshotFile], wanted: Set<File>) -> Bool {
   every entry in @earlier.by_name.entries() {
-    if entry.value.file is some(found) and lost.has(found) {
-      losses.has(SnapshotFile { snapshot: @name, name: entry.key })
+    if entry.value.file is some(found) and wanted.has(found) {
+      named.has(SnapshotFile { snapshot: @name, name: entry.key })
     }
   }
 }

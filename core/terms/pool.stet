@@ -133,8 +133,8 @@ spec fn Pool.is_in_scope(self, found: File, scope: Scope) -> Bool {
   }
 }
 
-spec fn Pool.is_lost(self, found: File, scope: Scope, broken: Set<Pointer>) -> Bool {
-  @is_in_scope(found, scope) and any piece in found.pieces { broken.has(piece.pointer) }
+spec fn Pool.is_user(self, found: File, scope: Scope, stripes: Set<Pointer>) -> Bool {
+  @is_in_scope(found, scope) and any piece in found.pieces { stripes.has(piece.pointer) }
 }
 
 spec fn was_mended(found: File) -> Bool {
