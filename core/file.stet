@@ -209,22 +209,7 @@ pub fn File.stripes(self) -> List<UsedStripe> {
 
   // Most files are like this, and `open` and each walk ask it of them all.
   if @pieces is [only] { return [only.stripe()] }
-  var stripes = List<UsedStripe>()
-  in_order = @pieces.sorted_by(piece => piece.pointer.start)
-  for done, piece in in_order {
-    invariant every which: Pointer? { used_in(stripes, which) == bytes_in(in_order[..done], which) }
-    invariant every earlier in in_order[..done] {
-      any stripe in stripes { stripe.pointer == earlier.pointer }
-    }
-
-    if edit stripes.last() is some(stripe) and stripe.pointer == piece.pointer {
-      stripe.used_bytes += piece.size
-    } else {
-      stripes.push(UsedStripe { pointer: piece.pointer, used_bytes: piece.size })
-    }
-  }
-
-  stripes
+  merged(stripes_of(@pieces))
 }
 
 fn Piece.stripe(self) -> UsedStripe { UsedStripe { pointer: @pointer, used_bytes: @size } }
@@ -236,15 +221,25 @@ pub fn stripes_of(pieces: [Piece]) -> List<UsedStripe> {
   pieces.map(piece => piece.stripe())
 }
 
-// Each of these stripes once, with all the bytes that they have in it.
+// Each of these stripes once, in order of address, with all the bytes that they have in it.
 pub fn merged(take stripes: List<UsedStripe>) -> List<UsedStripe> {
   claim every which: Pointer? { used_in(result, which) == used_in(old stripes, which) }
+  claim every stripe in result {
+    any given in old stripes { given.pointer == stripe.pointer }
+  }
+
+  claim every given in old stripes {
+    any stripe in result { stripe.pointer == given.pointer }
+  }
 
   stripes.sort_by_int(stripe => stripe.pointer.start)
   var distinct = List<UsedStripe>()
   distinct.reserve(stripes.size)
   for done, stripe in stripes {
     invariant every which: Pointer? { used_in(distinct, which) == used_in(stripes[..done], which) }
+    invariant every earlier in stripes[..done] {
+      any kept in distinct { kept.pointer == earlier.pointer }
+    }
 
     if edit distinct.last() is some(last) and last.pointer == stripe.pointer {
       last.used_bytes += stripe.used_bytes
