@@ -25,14 +25,15 @@ table Kind {
 // Every entry's head is its kind and a name. A restore's names are in its versions, so it has this.
 const no_name = ""
 
-// Room is worked out from these sizes, so each has to agree with its encoder below.
+// Room is worked out from these sizes, so each has to agree with its encoder below. Every change
+// adds up the snapshots', which is why those parts are plain Ints and need no check of their range.
 const number_size = 8  // A length, a count or an offset.
 pub const piece_size = 4 + 4 + pointer_size
 
-fn name_size(name: Str) -> Size { number_size + name.size }
-fn head_size(name: Str) -> Size { 1 + name_size(name) }
-fn pieces_size(pieces: [Piece]) -> Size { number_size + pieces.size * piece_size }
-fn versions_size(versions: Versions) -> Size { number_size + versions.size }
+fn name_size(name: Str) -> Int { number_size + name.size }
+fn head_size(name: Str) -> Int { 1 + name_size(name) }
+fn pieces_size(pieces: [Piece]) -> Int { number_size + pieces.size * piece_size }
+fn versions_size(versions: Versions) -> Int { number_size + versions.size }
 
 pub fn put_size(name: Str, pieces: [Piece]) -> Size { head_size(name) + pieces_size(pieces) }
 
@@ -43,7 +44,7 @@ pub fn version_size(name: Str, file: read File?) -> Size {
   if file is some(found) { put_size(name, found.pieces) } else { absence_size(name) }
 }
 
-pub fn snapshot_size(snapshot: Snapshot) -> Size {
+pub fn snapshot_size(snapshot: Snapshot) -> Int {
   head_size(snapshot.name) + versions_size(snapshot.earlier)
 }
 
