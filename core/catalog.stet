@@ -343,13 +343,7 @@ fn Catalog.keep(edit self, names: [Text]) -> List<Piece> {
   claim if every name in names { not (old @history).shows_live(name) } { result.is_empty() }
 
   var kept = List<Piece>()
-  for name in names {
-    invariant every stripe: Pointer {
-      if bytes_in(kept, stripe) > 0 { @bytes_in(stripe) > 0 }
-    }
-
-    @history.keep(name, @files.get(name), edit kept)
-  }
+  for name in names { @history.keep(name, @files.get(name), edit kept) }
 
   kept
 }

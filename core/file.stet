@@ -237,9 +237,6 @@ pub fn merged(take stripes: List<UsedStripe>) -> List<UsedStripe> {
   distinct.reserve(stripes.size)
   for done, stripe in stripes {
     invariant every which: Pointer? { used_in(distinct, which) == used_in(stripes[..done], which) }
-    invariant every earlier in stripes[..done] {
-      any kept in distinct { kept.pointer == earlier.pointer }
-    }
 
     if edit distinct.last() is some(last) and last.pointer == stripe.pointer {
       last.used_bytes += stripe.used_bytes

@@ -64,6 +64,7 @@ pub fn Ledger.of(geometry: Geometry, journal: [Pointer], files: [UsedStripe]) ->
   var ledger = Ledger { geometry, allocator: try Allocator.around(geometry.capacity(), used) }
   proof a_new_ledger_balances(ledger, pointers)
   for done, stripe in files {
+    // The stripes that aren't counted yet have their room, just as the journal's blocks do.
     invariant ledger.balances(pointers[..journal.size] + pointers[journal.size + done..])
 
     // The stripes so far are counted, each with its bytes taken as live.
@@ -153,9 +154,6 @@ pub fn Ledger.allocate_all(edit self, size: Size, record_size: RecordSize) -> Li
 
     // Nothing is freed meanwhile, so each slot was free from the start.
     invariant every slot in slots { (old self).is_clear(slot.start, slot.size) }
-    invariant every address: Int {
-      if @is_free(address) { (old self).is_free(address) }
-    }
 
     slot = @allocate(min(left, record_size)) else {
       @release_all(slots)

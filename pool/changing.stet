@@ -6,6 +6,7 @@ part of stripefs
 fn Pool.change_contents(edit self, take change: Change, bytes: [u8]) fails Error {
   proved require change is :put(_, _) | :patch(_, _, _), change.pieces().is_empty()
 
+  claim if (old self).is_plain() { @overlaps.is_idle() }
   claim if succeeds { @lacks_one_disk_at_most() }
   claim if succeeds and change is :put(name, _) { @stores(name, bytes) }
   claim if succeeds and change is :patch(name, at, _) {
@@ -22,6 +23,8 @@ fn Pool.change_contents(edit self, take change: Change, bytes: [u8]) fails Error
   if @is_journal_long() { @compact() }
   offset = if change is :patch(_, at, _) { at } else { 0 }
   pieces = @store(change, offset, bytes)
+
+  // An overwritten file is the new pieces, with its old bytes around them.
   spec made = change.with_pieces(pieces)
   prove if change is :patch(name, _, _) {
     every was: List<u8> {
@@ -76,9 +79,7 @@ fn Pool.change_catalog(edit self, take change: Change) fails Error {
 fn Pool.prepare(edit self, change: Change) fails Error {
   claim if succeeds { @catalog.reaches(change) }
   claim identical(@catalog, old @catalog) and @spares(old self)
-  claim @keeps_files(old self, []) by {
-    contents.files_stay(@array, old @array, old @ledger, @catalog)
-  }
+  claim @keeps_files(old self, [])
 
   @catalog.check(change)
   @unplug_misfits()

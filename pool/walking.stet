@@ -111,7 +111,6 @@ fn Pool.stripes_for(self, scope: Scope) -> List<Pointer> {
   all = @catalog.all_files()
   pointers.reserve(all.size)
   for done, found in all {
-    invariant every pointer in shared { pointers.has(pointer) }
     invariant every earlier in all[..done] {
       if @is_in_scope(earlier, scope) {
         every piece in earlier.pieces { pointers.has(piece.pointer) }

@@ -200,7 +200,6 @@ proof fn parity_takes_the_rest(
   claim columns.has_parity(mended)
 
   columns_are_in_order(columns, column, width)
-  columns_are_in_order(columns, 0, width)
   prove every depth in 0..errors.size { columns.xor_across(mended, width, depth) == 0 } by {
     one_column_differs(columns, stripe, guess, column, width, depth)
     one_column_differs(columns, guess, mended, 0, width, depth)

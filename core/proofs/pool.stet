@@ -49,7 +49,6 @@ proof fn an_unshared_stripe_is_freed(
   claim pool.ledger.is_clear(stripe.pointer.start, stripe.pointer.size)
 
   prove stripe.used_bytes <= file.used_in(stripes, stripe.pointer)
-  prove not pool.ledger.holds(stripe.pointer)
 }
 
 // Whatever a pool holds, a file that's written to it reads back with any one disk missing. This
