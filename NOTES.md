@@ -11,10 +11,10 @@ None.
    that's missing, or that's stale because it was away or blank.
 2. No two sectors that are protected by the same parity share a disk.
 3. A repair is written back only when the reconstructed data matches its checksum.
-4. A change, including an erase, never reads from a disk, and never touches a stripe that a live file
-   or a snapshot uses. If the power fails, it happened entirely or not at all, except that an erased
-   file may be gone without all of its zeros. If it's refused as full, it leaves none of its contents
-   on the disks, and no parity of them.
+4. A change, including an erase, never reads from a disk, and never touches a stripe that a live
+   file or a snapshot uses. If the power fails, it happened entirely or not at all, except that an
+   erased file may be gone without all of its zeros. If it's refused as full, it leaves none of its
+   contents on the disks, and no parity of them.
 5. A rebuild or a replacement visits only space that's in use. It and a scrub visit a stripe once,
    however many files and snapshots share it.
 6. The space report counts parity and padding exactly, and reports every byte once. Deleting the
@@ -31,8 +31,8 @@ None.
     Taking, restoring and deleting copy no file's bytes, and write no stripes but the catalog's.
 12. When erasing succeeds, every stripe that the file was stored in is all zeros, on every disk.
     So it's refused if a snapshot or another live file shares one of them.
-13. If they're replaced before the pool is closed, disks that die during a change cost no more of the
-    other files than if they had died earlier.
+13. If they're replaced before the pool is closed, disks that die during a change cost no more of
+    the other files than if they had died earlier.
 
 ## Other rules that a user would notice
 
@@ -55,17 +55,16 @@ None.
 ### Space
 - All disks have one sector size, of at least 512 bytes. The pool uses as much of each as the
   smallest had when it was formatted, and `Space.total` counts only that.
-- Padding is the zeros in a stripe's last sector, plus the sector that makes its count even. That
-  sector may hold older bytes until an `erase` zeros it.
+- A whole sector of padding isn't written with its stripe, so it may hold older bytes until an
+  `erase` zeros it.
 - A record is cut shorter when no hole is large enough for it, which costs more parity.
 - A partial overwrite gets its own stripe. The old stripe is held, and reported as
   `Space.overwritten`, until no live file uses any of it. If a snapshot still does, it then counts
   whole in `Space.snapshots`.
-- The first change to a file after a snapshot keeps a copy of its name and all of its pointers. That
-  counts in `Space.catalog`, and not in `Space.snapshots` or `freed_by_deleting`.
 - Room is held back for rewriting the catalog. Any change that rule 10 doesn't name can fail with
-  `full`, even `truncate` or `rename`, and replacing a file needs room for both versions. A restore is
-  refused only if it makes the catalog larger, so rolling back to the newest snapshot always works.
+  `full`, even `truncate` or `rename`, and replacing a file needs room for both versions. A restore
+  is refused only if it makes the catalog larger, so rolling back to the newest snapshot always
+  works.
 - A refusal as full never alters `Space.available`. It may shrink `Space.catalog` if the call writes
   bytes, or is a `truncate` or a `rename` in a pool with no snapshot. Any other writes nothing.
 
@@ -75,9 +74,9 @@ None.
 - `open` needs two readable labels, and all the disks but one to be online. If one is stale, it may
   need all the others, and fails with `offline` until they're back. It refuses a disk that doesn't
   fit with `unsuitable_disk`, even if that's unplugged.
-- A disk that fails a write is taken offline. A disk that was offline during a change or an `open`,
-  or whose label is damaged at `open`, is stale until a `rebuild` or a `scrub` succeeds. A stale
-  disk that's replaced is still stale if it's put back.
+- A disk that was offline during a change or an `open`, or whose label is damaged at `open`, is
+  stale until a `rebuild` or a `scrub` succeeds. A stale disk that's replaced is still stale if it's
+  put back.
 - Changes are refused while one disk is offline and another is offline or stale. Reads are still
   tried.
 - `open` mends a disk whose label is one behind. It checks the catalog and the last change's
@@ -95,12 +94,12 @@ None.
   that disk, live or in a snapshot. If such a file is beyond repair in any stripe, it's named, and
   the new disk goes in stale.
 - If the new disk fails at any point, the working one stays, online and as stale as it was. The call
-  fails with `offline` for that position, even if some files were already lost or another disk failed
-  too. The old disk isn't written, unless the catalog was lost and has to be written again. If it
-  fails that write, it goes offline like any other.
+  fails with `offline` for that position, even if some files were already lost or another disk
+  failed too. The old disk isn't written, unless the catalog was lost and has to be written again.
+  If it fails that write, it goes offline like any other.
 - If another disk fails meanwhile, the call fails. The old disk stays, unless the new one works and
   has all that the old one could give.
 - If an offline disk's replacement fails partway, it goes in offline and stale.
 - Replacing a disk in an interrupted pool leaves the change absent, except that an `erase` which got
-  as far as its zeros has removed its file. The pool stays interrupted if the call ends with any disk
-  offline, even the new one. Plugging that disk back in doesn't end it, but `open` does.
+  as far as its zeros has removed its file. The pool stays interrupted if the call ends with any
+  disk offline, even the new one. Plugging that disk back in doesn't end it, but `open` does.
